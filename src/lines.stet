@@ -1,0 +1,92 @@
+// Looks at the lines of a log. They're bytes, since a log needn't be valid UTF-8.
+
+// A trace is only recognized across this many lines of one exception's message. Without a limit,
+// one line that names an exception could hold back all of the log that follows it.
+pub const max_message_lines = 200
+
+const blanks = ascii_set(" \t")
+const digits = ascii_set("0123456789")
+const capitals = ascii_set_where(c => c is 'A'..='Z')
+
+pub fn indent(line: [u8]) -> Int { line.skip(0, blanks) }
+
+pub fn is_number(text: [u8]) -> Bool { not text.is_empty() and text.skip(0, digits) == text.size }
+
+// The line break to use for a line that's printed beside this one.
+pub fn line_break(line: [u8]) -> Str {
+  if line.ends_with("\r\n") { "\r\n" } else { "\n" }
+}
+
+table is_level(word: [u8]) -> Bool {
+  "TRACE" or "DEBUG" or "INFO" or "NOTICE" or "WARN" or "WARNING" => true
+  "ERROR" or "SEVERE" or "CRITICAL" or "FATAL" => true
+  else                                         => false
+}
+
+table is_month(word: [u8]) -> Bool {
+  "Jan " or "Feb " or "Mar " or "Apr " or "May " or "Jun " => true
+  "Jul " or "Aug " or "Sep " or "Oct " or "Nov " or "Dec " => true
+  else => false
+}
+
+// Whether the line starts with a date, a time, an IP address or a level, as a log's records do.
+pub fn is_log_record(line: [u8]) -> Bool {
+  start = line.strip_prefix("[") else line
+  after_digits = start[start.skip(0, digits)..]
+  if after_digits.size < start.size {
+    return after_digits is ['-' | '/' | ':' | '.', '0'..='9', ..]
+  }
+
+  if is_month(start.first_items(4)) { return start[4..].trim_start() is ['0'..='9', ..] }
+  is_level(start[..start.skip(0, capitals)])
+}
+
+// A position in the lines that have arrived so far.
+pub type Cursor {
+  lines: [[u8]],
+  pub readonly at: Size = 0,
+  // Whether a reader asked for a line that hasn't arrived, which might have changed its answer.
+  pub readonly wants_more: Bool = false,
+} where at <= lines.size
+
+pub fn Cursor.new(lines: [[u8]]) -> Cursor { Cursor { lines } }
+
+// Returns a coming line, without its line break or the blanks before that.
+pub fn Cursor.peek(edit self, ahead: Size = 0) -> [u8]? {
+  if ahead >= @lines.size - @at {
+    @wants_more = true
+    return none
+  }
+
+  @lines[@at + ahead].trim_end()
+}
+
+// Moves past lines that `peek` has returned.
+pub fn Cursor.skip(edit self, count: Size = 1) { @at += count }
+
+pub fn Cursor.rewind(edit self, to: Size) { @at = to }
+
+// Counts the lines of the message that starts at the cursor. Only what comes after a message can
+// tell its lines from ordinary ones, so this is none unless it reaches a line that `is_after`
+// accepts, before a log record or a line that `interrupts` accepts.
+pub fn Cursor.message_size(
+  edit self,
+  is_after: fn([u8]) -> Bool,
+  interrupts: fn([u8]) -> Bool,
+) -> Size? {
+  for size in 1..=max_message_lines {
+    line = try @peek(size)
+    if is_after(line) { return size }
+    if is_log_record(line) or interrupts(line) { return none }
+  }
+
+  none
+}
+
+// Moves past a message, and returns its lines without the blanks around them.
+pub fn Cursor.take_message(edit self, size: Size) -> List<[u8]> {
+  var message = List<[u8]>()
+  for at in @at..@at + size { message.push(@lines[at].trim()) }
+  @skip(size)
+  message
+}
