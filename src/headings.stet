@@ -1,0 +1,115 @@
+// Finds an exception's type in its heading, the lines above its frames. A logger may have put
+// anything in front of the type, and the message after it may name other types.
+import ./lines { Cursor, indent }
+
+const word_bytes = ascii_set_where(c => c is 'a'..='z' | 'A'..='Z' | '0'..='9' | '_' | '$' | '.')
+const type_suffixes: List<Text> = ["Exception", "Error", "Throwable"]
+
+// A word that could be an exception's type, such as `TypeError`, `com.acme.Boom` or `NotFound`.
+type Name {
+  word: [u8],
+  text: [u8],  // The word, and Node's code if one follows it, as in `Error [ERR_CLOSED]`.
+  start: Size,
+  has_colon: Bool,
+}
+
+fn Name.has_suffix(self) -> Bool { type_suffixes.any(suffix => @word.ends_with(suffix)) }
+fn Name.is_qualified(self) -> Bool { @word.has('.') }
+
+// A plain "Error:" is as often a logger's prefix as it is a type.
+fn Name.is_specific(self) -> Bool {
+  @has_suffix() and not type_suffixes.any(suffix => @word == suffix.bytes)
+}
+
+fn word_start(line: [u8], end: Int) -> Size {
+  var start = end
+  while start > 0 and (word_bytes.has(line[start - 1]) or line[start - 1] >= 128) { start -= 1 }
+  start
+}
+
+// Types start with a capital, and aren't all capitals. Node's Postgres client calls its own
+// "error".
+fn is_spelled_like_type(word: [u8]) -> Bool {
+  (whole, last_part) = word.cut_last('.')
+  simple = last_part else whole
+  word == "error" or (simple is not ['a'..='z' | '0'..='9', ..] and simple.any(c => c is 'a'..='z'))
+}
+
+fn name_ending_at(line: [u8], end: Int) -> Name? {
+  var word_end = end
+  if line[..end].ends_with("]") {
+    word_end = (try line[..word_start(line, end - 1)].strip_suffix(" [")).size
+  }
+
+  start = word_start(line, word_end)
+  word = line[start..word_end]
+  if not is_spelled_like_type(word) { return none }
+  Name { word, text: line[start..end], start, has_colon: end < line.size }
+}
+
+// A name comes before ": " or ends the line. Any sentence may end with a capitalized word, so that
+// needs something more in its favor.
+fn names_in(line: [u8]) -> List<Name> {
+  var names = List<Name>(), at = 0
+  while line[at..].find(':') is some(offset) {
+    at += offset + 1
+    if line.get(at) is none | some(' ') and name_ending_at(line, at - 1) is some(name) {
+      names.push(name)
+    }
+  }
+
+  if name_ending_at(line, line.size) is some(name)
+      and (name.start == 0 or name.has_suffix() or name.is_qualified()) {
+    names.push(name)
+  }
+
+  names
+}
+
+fn Name.is_surely_type(self) -> Bool { @has_suffix() or (@start == 0 and @is_qualified()) }
+
+// Whether the line names an exception beyond much doubt, where "Hint: try again" only might.
+pub fn names_exception(line: [u8]) -> Bool {
+  names_in(line.trim()).any(name => name.is_surely_type())
+}
+
+pub fn starts_with_name(line: [u8]) -> Bool { names_in(line).first()?.start == 0 }
+
+// Returns the type in a heading that may have a logger's prefix. Where several words could be the
+// type, it's all of them together, so that a wrong guess can't make two types look alike.
+pub fn type_in(heading: [[u8]]) -> List<u8> {
+  var found = List<[u8]>(), is_settled = false
+  for number, line in heading {
+    for name in names_in(line) {
+      if number == 0 and name.start == 0 and name.is_qualified() and name.has_suffix() {
+        return name.text
+      }
+
+      if not is_settled or name.has_suffix() or (name.is_qualified() and name.has_colon) {
+        found.push(name.text)
+      }
+
+      if name.is_specific() { is_settled = true }
+    }
+  }
+
+  found.dedup()
+  found.join(" ".bytes)
+}
+
+// Returns the type in a heading that's known to start with it.
+pub fn leading_type(line: [u8]) -> [u8] { line.cut(':').0 }
+
+// Counts the lines of the heading that opens a trace at the cursor, if one does. A doubtful name
+// has to be directly above the line that `is_after` accepts.
+pub fn opening_size(edit cursor: Cursor, is_after: fn([u8]) -> Bool) -> Size? {
+  first = try cursor.peek()
+  names = names_in(first.trim_start())
+  if names.is_empty() { return none }
+
+  is_sure = names.any(name => name.is_surely_type())
+  cursor.message_size(
+    is_after,
+    line => not is_sure or (indent(line) <= indent(first) and names_exception(line)),
+  )
+}

@@ -1,0 +1,42 @@
+fn type_of(heading: Str) -> Text { type_in(heading.bytes.lines()).utf8_lossy() }
+
+test "a type is found with or without a message or a prefix" {
+  expect type_of(
+    each(
+      "java.io.IOException",
+      "java.io.IOException: no such host: Alpha",
+      "java.io.IOException: can't load com.acme.OtherException",
+      "Exception in thread \"main\" java.io.IOException: closed",
+      "2027-01-06 12:00:00 ERROR [pool-1] failed: java.io.IOException: can't read com.acme.Order",
+    )
+  ) == "java.io.IOException"
+  expect type_of("com.acme.Shop$Boom: x") == "com.acme.Shop$Boom"
+  expect type_of("com.acme.订单Exception: x") == "com.acme.订单Exception"
+  expect type_of("request failed: TypeError: bad user Bob: x\nHint: y") == "TypeError"
+  expect type_of("handleError: Error [ERR_CLOSED]: x") == "Error [ERR_CLOSED]"
+  expect type_of("Error: ENOENT: no such file") == "Error"
+  expect type_of("NotFound") == "NotFound"
+}
+
+test "a prefix that looks like a type doesn't hide the real one" {
+  prefix = each("", "Error: ", "ERROR Failed: ", "AppError: oops ", "com.acme.Service: ")
+  message = each(": x", ": after RangeError: x")
+  expect type_of("{prefix}TypeError{message}") != type_of("{prefix}SyntaxError{message}")
+  expect type_of("{prefix}com.acme.Boom{message}") != type_of("{prefix}com.acme.Bang{message}")
+  expect type_of("Error: NoSuchKey{message}") != type_of("Error: AccessDenied{message}")
+}
+
+fn opening(text: Str) -> Size? {
+  lines = text.bytes.split_inclusive('\n')
+  var cursor = Cursor.new(lines)
+  opening_size(edit cursor, line => line == "frame")
+}
+
+test "a heading is the nearest exception above the frames" {
+  expect opening("TypeError: a\nb\nframe\n") == 2
+  expect opening("TypeError: a\n  RangeError: b\nframe\n") == 2
+  expect opening("NotFound: a\nframe\n") == 1
+  expect opening("Note: a\nb\nframe\n") is none
+  expect opening("TypeError: a\nRangeError: b\nframe\n") is none
+  expect opening("started\nframe\n") is none
+}
