@@ -32,7 +32,8 @@ fn word_start(line: [u8], end: Int) -> Size {
 fn is_spelled_like_type(word: [u8]) -> Bool {
   (whole, last_part) = word.cut_last('.')
   simple = last_part else whole
-  word == "error" or (simple is not ['a'..='z' | '0'..='9', ..] and simple.any(c => c is 'a'..='z'))
+  if simple is [] | ['a'..='z' | '0'..='9', ..] { return word == "error" }
+  word.any(c => c is 'a'..='z')
 }
 
 fn name_ending_at(line: [u8], end: Int) -> Name? {
@@ -73,7 +74,11 @@ pub fn names_exception(line: [u8]) -> Bool {
   names_in(line.trim()).any(name => name.is_surely_type())
 }
 
-pub fn starts_with_name(line: [u8]) -> Bool { names_in(line).first()?.start == 0 }
+// Whether the line starts as a trace does when no logger has added to it.
+pub fn opens_plainly(line: [u8]) -> Bool {
+  line.starts_with("Exception in thread ")
+    or names_in(line).any(name => name.start == 0 and name.is_surely_type())
+}
 
 // Returns the type in a heading that may have a logger's prefix. Where several words could be the
 // type, it's all of them together, so that a wrong guess can't make two types look alike.

@@ -1,0 +1,139 @@
+// Reads the traces of Java, Kotlin and Scala, as the JVM, Logback and Log4j print them.
+import ./headings
+import ./lines { Cursor, indent, is_number }
+import ./traces { Exception, Frame, Owner, Trace }
+
+const library_packages: List<Text> = """
+  java. javax. jakarta. jdk. sun. com.sun. kotlin. kotlinx. scala. groovy. android. androidx.
+  com.android. org.springframework. org.apache. org.hibernate. org.eclipse. org.glassfish.
+  org.jboss. org.junit. org.aspectj. org.postgresql. org.jooq. io.netty. io.grpc. io.undertow.
+  io.vertx. io.quarkus. io.micronaut. io.micrometer. io.opentelemetry. io.reactivex. io.lettuce.
+  io.github.resilience4j. reactor. akka. feign. okhttp3. retrofit2. redis.clients. oracle.
+  com.zaxxer. com.mysql. com.mongodb. com.fasterxml. com.google.common. com.amazonaws.
+  software.amazon.
+  """.words()
+  .map(word => "{word}")
+
+const reflection_packages: List<Text> = [
+  "java.lang.reflect.", "java.lang.invoke.", "jdk.internal.reflect.", "sun.reflect.",
+]
+
+const generated_marks: List<Text> = [
+  "$Proxy", "$$Lambda", "CGLIB$", "$$EnhancerBy", "$$FastClassBy", "$HibernateProxy$",
+  "$auxiliary$",
+]
+
+fn owner(method: [u8]) -> Owner {
+  if reflection_packages.any(package => method.starts_with(package)) { return :glue }
+  if method.has('$') and generated_marks.any(mark => method.contains(mark)) { return :glue }
+  if library_packages.any(package => method.starts_with(package)) { :library } else { :application }
+}
+
+// Drops a class loader and a module, as in `java.base/`. A lambda's address follows a slash too.
+fn without_module(method: [u8]) -> [u8] {
+  before_address = method.cut_bytes("/0x").0
+  if before_address.find_last('/') is some(slash) { method[slash + 1..] } else { method }
+}
+
+// Reads a line such as `at com.acme.Shop.load(Shop.java:7) ~[shop.jar:1.0]`.
+fn parse_frame(line: [u8]) -> Frame? {
+  (method, rest) = (try line.trim_start().strip_prefix("at ")).cut('(')
+  (source, after) = (try rest).cut(')')
+  if after is none or not method.has('.') or method.ends_with(" ") { return none }
+
+  function = without_module(method)
+  (file, number) = source.cut(':')
+  Frame { function, file, line: number else "", owner: owner(function) }
+}
+
+// .NET's frames look much the same, but have parameters where the JVM's have a source file.
+pub fn opens_frames(line: [u8]) -> Bool {
+  if indent(line) == 0 { return false }
+  frame = parse_frame(line) else return false
+  is_number(frame.line)
+    or frame.file is "Native Method" | "Unknown Source" | "<generated>"
+    or (frame.file.has('.') and not frame.file.has(' '))
+}
+
+// Reads the count in `... 12 more` or `... 12 common frames omitted`.
+fn shared_count(text: [u8]) -> Size? {
+  (digits, words) = (try text.strip_prefix("... ")).cut(' ')
+  if words is not some("more" | "common frames omitted") { return none }
+  Size.of(try digits.parse_digits(10))
+}
+
+// Log4j notes the frames that it filtered out as `... suppressed 3 lines`.
+fn is_in_frames(line: [u8]) -> Bool {
+  text = line.trim_start()
+  indent(line) > 0
+    and (parse_frame(line) is not none
+      or shared_count(text) is not none
+      or text.starts_with("... suppressed ")
+      or text == "...")
+}
+
+fn read_frames(edit cursor: Cursor, edit exception: Exception) {
+  while cursor.peek() is some(line) and indent(line) > 0 {
+    if parse_frame(line) is some(frame) {
+      exception.frames.push(frame)
+    } else if shared_count(line.trim_start()) is some(count) {
+      exception.shared_frames = count
+    } else if not is_in_frames(line) {
+      return
+    }
+
+    cursor.skip()
+  }
+}
+
+table Caption | text: Str {
+  caused_by   | "Caused by: "
+  wrapped_by  | "Wrapped by: "
+  suppressed  | "Suppressed: "
+}
+
+fn caption_of(line: [u8]) -> Caption? {
+  Caption.all.first_where(caption => line.trim_start().starts_with(caption.text))
+}
+
+// Reads the exception whose caption is at the cursor. It needn't have any frames.
+fn read_captioned(edit cursor: Cursor, caption: Caption) -> Exception {
+  size = cursor.message_size(
+    line => is_in_frames(line) or caption_of(line) is not none,
+    line => headings.opens_plainly(line),
+  )
+  var heading = cursor.take_message(size else 1)
+  heading[0] = heading[0][caption.text.size..]
+  var exception = Exception { type_name: headings.leading_type(heading[0]), heading }
+  read_frames(edit cursor, edit exception)
+  exception
+}
+
+// Reads the rest of a trace, from the line below its first heading.
+pub fn read_trace(edit cursor: Cursor, take first: Exception) -> Trace {
+  read_frames(edit cursor, edit first)
+  var causes = [first].list(), wrappers = List<Exception>(), attached = List<Exception>()
+
+  // A suppressed exception's own causes are indented as far as it is, or further.
+  var suppressed_indent: Int? = none
+  while cursor.peek() is some(line) and caption_of(line) is some(caption) {
+    var exception = read_captioned(edit cursor, caption)
+    if exception.type_name.starts_with("[CIRCULAR REFERENCE") { continue }
+
+    if suppressed_indent is some(depth) and indent(line) < depth { suppressed_indent = none }
+    if caption == :suppressed and suppressed_indent is none { suppressed_indent = indent(line) }
+
+    if suppressed_indent is not none {
+      exception.relation = :suppressed
+      attached.push(exception)
+    } else if caption == :wrapped_by {
+      wrappers.push(exception)
+    } else {
+      causes.push(exception)
+    }
+  }
+
+  wrappers.reverse()
+  wrappers.append(causes)
+  Trace { chain: wrappers, attached }
+}

@@ -1,0 +1,67 @@
+import ./outlines { outline }
+
+test "frames are told apart by who wrote them" {
+  expect outline("""
+    Exception in thread "main" java.lang.IllegalStateException: closed
+    \tat app//com.acme.Shop.load(Shop.java:7) ~[shop.jar:1.0]
+    \tat java.base/sun.reflect.Accessor.invoke(Native Method)
+    \t... suppressed 3 lines
+    \tat jdk.proxy2/jdk.proxy2.$Proxy9.load(Unknown Source)
+    \tat Shop$$Lambda$1/0x08.run(Unknown Source)
+    \tat java.base/java.lang.Thread.run(Thread.java:840)
+    \tat noon the shop closed
+    """)
+    == "java.lang.IllegalStateException(com.acme.Shop.load:7, sun.reflect.Accessor.invoke: glue, "
+      + "jdk.proxy2.$Proxy9.load: glue, Shop$$Lambda$1/0x08.run: glue, "
+      + "java.lang.Thread.run:840 library), then 1"
+}
+
+test "causes are followed, and a suppressed exception's causes aren't among them" {
+  expect outline("""
+    a.Outer: order 1
+    \tat a.S.load(S.java:7)
+    \tat a.S.main(S.java:11)
+    \tSuppressed: a.Close: x
+    \t\t... 2 more
+    \tCaused by: a.Deep
+    \t\t... 2 more
+    Caused by: a.Root: timeout
+      Detail: row 1
+    ### Cause: java.sql.SQLException: timeout
+    \tat a.S.query(S.java:6)
+    \t... 2 common frames omitted
+    INFO next
+    """)
+    == "a.Outer(a.S.load:7, a.S.main:11) < a.Root(a.S.query:6, +2) "
+      + "suppressed a.Close(+2) suppressed a.Deep(+2), then 1"
+}
+
+test "a cause without frames doesn't take in the next trace" {
+  expect outline("""
+    a.Outer
+    \tat a.S.main(S.java:1)
+    Caused by: a.Root: no frames
+    done
+    java.lang.Exception: next
+    \tat a.S.main(S.java:2)
+    """)
+    == "a.Outer(a.S.main:1) < a.Root(), then 3"
+}
+
+test "the root may come first, and a circle isn't a root" {
+  expect outline("a.Root\n  at a.S.f(S.java:1)\nWrapped by: a.Middle\nWrapped by: a.Outer")
+    == "a.Outer() < a.Middle() < a.Root(a.S.f:1)"
+  expect outline("a.P\n  at a.S.f(S.java:1)\nCaused by: a.Q\nCaused by: [CIRCULAR REFERENCE: a.P]")
+    == "a.P(a.S.f:1) < a.Q()"
+}
+
+test "these aren't the JVM's traces" {
+  expect outline(
+    each(
+      "java.lang.NullPointerException\nINFO next",
+      "Thread dump\n\tat a.S.main(S.java:1)",
+      "System.Exception: x\n   at Shop.Load(String id) in Shop.cs:line 7",
+      "System.Exception: x\n   at Shop.Main()",
+    )
+  ) == "no trace"
+}
