@@ -1,0 +1,72 @@
+import ./lines { Cursor }
+import ./reading
+
+fn identity_of(log: Str) -> Identity {
+  lines = log.bytes.split_inclusive('\n')
+  var cursor = Cursor.new(lines)
+  identify(reading.read_trace(edit cursor) else panic("not a trace: {log}"))
+}
+
+fn is_same(one: Str, other: Str) -> Bool { identity_of(one) == identity_of(other) }
+
+// Writes a JVM exception from frames such as "a.S.load:7 a.S.main:1".
+fn java(heading: Str, frames: Str) -> Text {
+  var text = "{heading}\n"
+  for frame in frames.words() {
+    (method, line) = frame.cut(':')
+    text.add("\tat {method}(S.java:{line else "1"})\n")
+  }
+
+  text
+}
+
+const timeout = java("a.Timeout: 5s", "a.S.query:6 a.S.load:7 a.S.main")
+
+test "messages, libraries, proxies and wrappers don't change a failure" {
+  expect is_same(
+    timeout,
+    each(
+      java("a.Timeout: 9s", "a.S.query:6 a.S.load:7 a.S.main"),
+      java(
+        "a.Timeout",
+        "java.net.Socket.read a.S.query:6 a.S.load:7 a.S$$SpringCGLIB$$0.load a.S.main",
+      ),
+      java("a.Wrapper", "a.Errors.wrap a.S.load:9 a.S.main")
+        + java("Caused by: a.Timeout", "a.S.query:6 a.S.load:7")
+        + "\t... 1 more\n",
+      java("a.Wrapper", "a.Other.wait") + "Caused by: {timeout}",
+      timeout + "\tSuppressed: a.Close\n",
+    ),
+  )
+}
+
+test "another root type, line or caller does" {
+  expect not is_same(
+    timeout,
+    each(
+      java("b.Timeout: 5s", "a.S.query:6 a.S.load:7 a.S.main"),
+      timeout + "Caused by: a.Root\n\t... 3 more\n",
+      java("a.Timeout: 5s", "a.S.query:8 a.S.load:7 a.S.main"),
+      java("a.Timeout: 5s", "a.S.query:6 a.S.save:7 a.S.main"),
+    ),
+  )
+}
+
+test "a root without the application's frames is placed by its wrapper, or else by the libraries" {
+  root = java("Caused by: a.Timeout", "io.netty.Loop.run")
+  expect is_same(java("a.One", "a.S.load") + root, java("a.Two", "a.S.load") + root)
+  expect not is_same(java("a.One", "a.S.load") + root, java("a.One", "a.S.save") + root)
+  expect is_same(java("a.X", "java.A.f"), java("a.X", "java.A.f sun.reflect.Accessor7.invoke"))
+  expect not is_same(java("a.X", "java.A.f"), java("a.X", "java.A.g"))
+}
+
+test "a recursion's depth doesn't matter, nor where its stack ran out" {
+  expect is_same(java("a.X", "a.S.f:2 a.S.main"), java("a.X", "a.S.f:2 a.S.f:3 a.S.f:4 a.S.main"))
+
+  overflow = java("java.lang.StackOverflowError", "a.S.odd a.S.even ".repeat(9))
+  expect is_same(
+    overflow,
+    java("java.lang.StackOverflowError", "a.S.log a.S.even:9 " + "a.S.odd a.S.even ".repeat(8)),
+  )
+  expect not is_same(overflow, java("java.lang.StackOverflowError", "a.S.odd ".repeat(9)))
+}
