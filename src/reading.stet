@@ -10,3 +10,43 @@ pub fn read_trace(edit cursor: Cursor) -> Trace? {
   heading = cursor.take_message(size)
   jvm.read_trace(edit cursor, Exception { type_name: headings.type_in(heading), heading })
 }
+
+// All the lines of one trace, or one ordinary line. They keep their line breaks.
+pub data Piece { lines: [[u8]], trace: Trace? }
+
+// Returns the piece that the lines start with, or none if that depends on lines yet to come.
+fn first_piece(lines: [[u8]], is_complete: Bool) -> Piece? {
+  require lines.size > 0
+  claim if is_complete { result is not none }
+  claim if result is some(piece) {
+    1 <= piece.lines.size <= lines.size and piece.lines == lines[..piece.lines.size]
+  }
+
+  var cursor = Cursor.new(lines)
+  trace = read_trace(edit cursor)
+  if cursor.wants_more and not is_complete { return none }
+  if trace is none { return Piece { lines: lines[..1], trace: none } }
+  if cursor.at == 0 { panic("a trace has at least one line") }
+  Piece { lines: lines.first_items(cursor.at), trace }
+}
+
+spec fn lines_in(pieces: [Piece]) -> [[u8]] { pieces.flat_map(piece => piece.lines) }
+
+// Splits the lines into pieces. Unless they're complete, it leaves out those at the end that may be
+// part of an unfinished trace.
+pub fn split(lines: [[u8]], is_complete: Bool) -> List<Piece> {
+  // Each line goes into exactly one piece, in order.
+  claim lines_in(result).size <= lines.size and lines_in(result) == lines[..lines_in(result).size]
+  claim if is_complete { lines_in(result) == lines }
+
+  var pieces = List<Piece>(), at = 0
+  while at < lines.size {
+    invariant 0 <= at <= lines.size and lines_in(pieces) == lines[..at]
+
+    piece = first_piece(lines[at..], is_complete) else break
+    at += piece.lines.size
+    pieces.push(piece)
+  }
+
+  pieces
+}

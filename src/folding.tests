@@ -1,0 +1,23 @@
+import ./reading
+
+const log = """
+  started
+  a.Timeout: 5s
+  \tat a.S.load(S.java:7)
+  a.Refused
+  \tat a.S.load(S.java:7)
+  a.Timeout: 9s
+  \tat a.S.load(S.java:7)
+  """
+
+test "only a trace that's been seen gets a reference" {
+  var folder = Folder.new(), verdicts = List<Verdict>()
+  lines = log.bytes.split_inclusive('\n')
+  for piece in reading.split(lines, true) { verdicts.push(folder.judge(piece)) }
+  expect verdicts == [:ordinary, :full(1), :full(2), :reference(Tally { label: 1, count: 2 })]
+}
+
+test "a trace waits for the line that ends it" {
+  lines = log.bytes.split_inclusive('\n')
+  expect reading.split(lines, false).map(piece => piece.lines.size) == [1, 2, 2]
+}
