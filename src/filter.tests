@@ -1,0 +1,53 @@
+fn fold_in_chunks(log: [u8], chunk_size: Int) -> List<u8> {
+  var filter = Filter.new(), out = List<u8>()
+  for chunk in log.chunks(chunk_size) { out.append(filter.feed(chunk)) }
+  out + filter.finish()
+}
+
+// Each example is tried whole, and a byte at a time.
+fn fold(log: Str) -> Text { fold_in_chunks(log, each(1, 1 << 20)).utf8_lossy() }
+
+test "a reference has the label, the count and the current messages" {
+  expect fold("""
+    INFO one
+    a.Timeout: 5s
+    \tat a.S.load(S.java:7)
+    INFO two
+    12:00:01 ERROR a.Wrapper: order 2
+    \tat a.Other.wait(Other.java:1)
+    Caused by: a.Timeout: 6s
+
+      Detail: row 2
+    \tat a.S.load(S.java:7)
+    \tSuppressed: a.Close
+    a.Wrapper: a.Timeout: 7s
+    \tat a.Other.wait(Other.java:1)
+    Caused by: a.Timeout: 7s
+    \tat a.S.load(S.java:7)
+    INFO three
+    """)
+    == """
+      INFO one
+      [trace #1]
+      a.Timeout: 5s
+      \tat a.S.load(S.java:7)
+      INFO two
+      [trace #1, seen 2 times] 12:00:01 ERROR a.Wrapper: order 2; caused by a.Timeout: 6s\\nDetail: row 2; suppressed a.Close
+      [trace #1, seen 3 times] a.Wrapper: a.Timeout: 7s
+      INFO three
+      """
+}
+
+test "the lines that it adds end as the trace's do" {
+  trace = "a.X\r\n\tat a.S.f(S.java:1)\r\n"
+  expect fold(trace + trace) == "[trace #1]\r\n{trace}[trace #1, seen 2 times] a.X\r\n"
+}
+
+test "bytes that aren't a trace pass through" (log: List<u8>) {
+  expect fold_in_chunks(log, 3) == log
+}
+
+test "an exception without frames is an ordinary line" {
+  log = "java.lang.NullPointerException\nretrying\n".repeat(2)
+  expect fold(log) == log
+}

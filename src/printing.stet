@@ -1,0 +1,44 @@
+// Writes the output for each piece of the log.
+import ./folding { Verdict }
+import ./ledger { Tally }
+import ./lines { line_break }
+import ./reading { Piece }
+import ./traces { Exception, Trace }
+
+fn one_line(exception: Exception) -> List<u8> {
+  exception.heading.filter(line => not line.is_empty()).join("\\n".bytes)
+}
+
+// A wrapper's message often ends with its cause's, which then isn't said again.
+fn print_messages(trace: Trace, edit out: List<u8>) {
+  out.extend(one_line(trace.chain[0]))
+  for exception in trace.chain[1..] { print_related(exception, edit out) }
+  for exception in trace.attached { print_related(exception, edit out) }
+}
+
+fn print_related(exception: Exception, edit out: List<u8>) {
+  message = one_line(exception)
+  if out.ends_with(concat([": ", message])) { return }
+  out.extend(exception.relation.joiner)
+  out.extend(message)
+}
+
+fn print_reference(piece: Piece, tally: Tally, edit out: List<u8>) {
+  trace = piece.trace else panic("only a trace gets a reference")
+  out.extend("[trace #{tally.label}, seen {tally.count} times] ")
+  print_messages(trace, edit out)
+  out.extend(line_break(piece.lines[0]))
+}
+
+fn print_full(piece: Piece, label: Int, edit out: List<u8>) {
+  out.extend("[trace #{label}]{line_break(piece.lines[0])}")
+  for line in piece.lines { out.extend(line) }
+}
+
+pub fn print(piece: Piece, verdict: Verdict, edit out: List<u8>) {
+  match verdict {
+    :ordinary => for line in piece.lines { out.extend(line) }
+    :full(label) => print_full(piece, label, edit out)
+    :reference(tally) => print_reference(piece, tally, edit out)
+  }
+}
