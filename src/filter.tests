@@ -51,3 +51,10 @@ test "an exception without frames is an ordinary line" {
   log = "java.lang.NullPointerException\nretrying\n".repeat(2)
   expect fold(log) == log
 }
+
+test "a new failure is printed with its recursion folded" {
+  pair = "\tat a.S.even(S.java:1)\n\tat a.S.odd(S.java:2)\n"
+  expect fold("a.X\n" + pair.repeat(50) + "\tat a.S.main(S.java:3)\n".repeat(4))
+    == "[trace #1]\na.X\n{pair}\t[previous 2 lines repeated 49 more times]\n"
+      + "\tat a.S.main(S.java:3)\n\t[previous line repeated 3 more times]\n"
+}

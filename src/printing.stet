@@ -3,6 +3,7 @@ import ./folding { Verdict }
 import ./ledger { Tally }
 import ./lines { line_break }
 import ./reading { Piece }
+import ./recursion { Run }
 import ./traces { Exception, Trace }
 
 fn one_line(exception: Exception) -> List<u8> {
@@ -32,7 +33,16 @@ fn print_reference(piece: Piece, tally: Tally, edit out: List<u8>) {
 
 fn print_full(piece: Piece, label: Int, edit out: List<u8>) {
   out.extend("[trace #{label}]{line_break(piece.lines[0])}")
-  for line in piece.lines { out.extend(line) }
+  for run in recursion.fold(piece.lines) {
+    for line in run.lines { out.extend(line) }
+    if run.copies > 1 { print_repeat_note(run, edit out) }
+  }
+}
+
+fn print_repeat_note(run: Run, edit out: List<u8>) {
+  what = if run.lines.size == 1 { "line" } else { "{run.lines.size} lines" }
+  out.extend(recursion.margin(run.lines[0]))
+  out.extend("[previous {what} repeated {run.copies - 1} more times]{line_break(run.lines[0])}")
 }
 
 pub fn print(piece: Piece, verdict: Verdict, edit out: List<u8>) {
