@@ -58,3 +58,9 @@ test "a new failure is printed with its recursion folded" {
     == "[trace #1]\na.X\n{pair}\t[previous 2 lines repeated 49 more times]\n"
       + "\tat a.S.main(S.java:3)\n\t[previous line repeated 3 more times]\n"
 }
+
+test "a Python reference keeps the logger's prefix" {
+  trace = "12:00 Traceback (most recent call last):\n  File \"a.py\", line 1, in f\nKeyError: 1\n"
+  expect fold("{trace}more\n{trace}more\n")
+    == "[trace #1]\n{trace}more\n[trace #1, seen 2 times] 12:00 KeyError: 1\nmore\n"
+}

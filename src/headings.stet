@@ -106,15 +106,16 @@ pub fn type_in(heading: [[u8]]) -> List<u8> {
 pub fn leading_type(line: [u8]) -> [u8] { line.cut(':').0 }
 
 // Counts the lines of the heading that opens a trace at the cursor, if one does. A doubtful name
-// has to be directly above the line that `is_after` accepts.
+// can have only blank lines between it and the line that `is_after` accepts.
 pub fn opening_size(edit cursor: Cursor, is_after: fn([u8]) -> Bool) -> Size? {
   first = try cursor.peek()
   names = names_in(first.trim_start())
   if names.is_empty() { return none }
 
   is_sure = names.any(name => name.is_surely_type())
-  cursor.message_size(
-    is_after,
-    line => not is_sure or (indent(line) <= indent(first) and names_exception(line)),
-  )
+  cursor.message_size(is_after, line => if is_sure {
+    indent(line) <= indent(first) and names_exception(line)
+  } else {
+    not line.is_empty()
+  })
 }

@@ -33,12 +33,16 @@ fn telling_frames(chain: [Exception]) -> List<Frame> {
 
 fn function_name(frame: Frame) -> List<u8> { concat([frame.function, " ", frame.file]) }
 
-// Only a function's innermost call counts, so that the depth of a recursion doesn't.
+// The usual names for the function that a decorator puts around another.
+fn is_decorator(frame: Frame) -> Bool { frame.function.trim_chars("_") is "wrapper" | "wrapped" }
+
+// Only a function's innermost call counts, so that the depth of a recursion doesn't. A decorator
+// counts only if the failure is its own.
 fn call_path(frames: [Frame]) -> List<u8> {
   var seen = Set<List<u8>>(), path = List<u8>()
   for frame in frames {
     name = function_name(frame)
-    if seen.has(name) { continue }
+    if seen.has(name) or (is_decorator(frame) and not path.is_empty()) { continue }
     path.extend(concat([name, ":", frame.line, "\n"]))
     seen.add(name)
   }
@@ -48,6 +52,7 @@ fn call_path(frames: [Frame]) -> List<u8> {
 
 fn is_stack_overflow(exception: Exception) -> Bool {
   exception.type_name.ends_with("StackOverflowError")
+    or exception.type_name == "RecursionError".bytes
 }
 
 // A stack runs out at any point of its cycle, so an overflow is known by the functions that recur.
@@ -57,7 +62,7 @@ fn recurring_functions(frames: [Frame]) -> List<u8> {
   calls.filter_map((name, count) => if count > 1 { name } else { none }).sorted().join("\n".bytes)
 }
 
-fn origin(trace: Trace) -> List<u8> {
+fn root_origin(trace: Trace) -> List<u8> {
   frames = telling_frames(trace.chain)
   if is_stack_overflow(trace.root()) {
     cycle = recurring_functions(frames)
@@ -67,8 +72,30 @@ fn origin(trace: Trace) -> List<u8> {
   call_path(frames)
 }
 
+// An exception that was raised while another was being handled may be a bug in the handler, so it's
+// a failure of its own and not a wrapper.
+fn side_failures(trace: Trace) -> List<u8> {
+  var failures = List<List<u8>>()
+  for at in 1..trace.chain.size {
+    if trace.chain[at].relation == :context { failures.push(side_failure(trace.chain[at - 1])) }
+  }
+
+  failures.sort()
+  failures.dedup()
+  failures.flatten()
+}
+
+fn side_failure(exception: Exception) -> List<u8> {
+  concat([
+    "\nand ",
+    exception.type_name,
+    "\n",
+    call_path(exception.frames.filter(frame => is_own(frame))),
+  ])
+}
+
 pub fn identify(trace: Trace) -> Identity {
   claim result.root_type == trace.root().type_name
 
-  Identity { root_type: trace.root().type_name, origin: origin(trace) }
+  Identity { root_type: trace.root().type_name, origin: root_origin(trace) + side_failures(trace) }
 }

@@ -70,3 +70,38 @@ test "a recursion's depth doesn't matter, nor where its stack ran out" {
   )
   expect not is_same(overflow, java("java.lang.StackOverflowError", "a.S.odd ".repeat(9)))
 }
+
+// Writes a Python exception from frames such as "main:1 load:7".
+fn python(frames: Str, heading: Str) -> Text {
+  var text = "Traceback (most recent call last):\n"
+  for frame in frames.words() {
+    (function, line) = frame.cut(':')
+    text.add("  File \"shop.py\", line {line else "1"}, in {function}\n")
+  }
+
+  "{text}{heading}\n"
+}
+
+const raised_from = "\nThe above exception was the direct cause of the following exception:\n\n"
+const during = "\nDuring handling of the above exception, another exception occurred:\n\n"
+
+test "in Python, a wrapper or a decorator doesn't change a failure, and a caller does" {
+  plain = python("main load:5 query", "OSError: a")
+  wrapped = python("load:5 query", "OSError: b") + raised_from
+  expect is_same(plain, wrapped + python("main load:6", "RuntimeError"))
+  expect not is_same(plain, wrapped + python("retry load:6", "RuntimeError"))
+  expect is_same(plain, python("main wrapper load:5 _wrapped query", "OSError"))
+  expect not is_same(python("main wrapper:1", "OSError"), python("main wrapper:2", "OSError"))
+}
+
+test "a new bug in a handler isn't hidden behind the failure that it was handling" {
+  handling = python("load:5", "KeyError") + during
+  expect is_same(
+    handling + python("load:6", "OSError: a"),
+    handling + python("load:6", "OSError: b"),
+  )
+  expect not is_same(
+    handling + python("load:6", "OSError"),
+    handling + python("load:6", "NameError"),
+  )
+}

@@ -12,6 +12,7 @@ fn one_line(exception: Exception) -> List<u8> {
 
 // A wrapper's message often ends with its cause's, which then isn't said again.
 fn print_messages(trace: Trace, edit out: List<u8>) {
+  out.extend(trace.prefix)
   out.extend(one_line(trace.chain[0]))
   for exception in trace.chain[1..] { print_related(exception, edit out) }
   for exception in trace.attached { print_related(exception, edit out) }

@@ -2,13 +2,25 @@
 import ./headings
 import ./jvm
 import ./lines { Cursor }
+import ./python
 import ./traces { Exception, Trace }
+
+fn ends_heading(line: [u8]) -> Bool {
+  jvm.opens_frames(line) or python.is_link(line) or python.is_title(line)
+}
 
 // Reads the trace that starts at the cursor. If there's none, the cursor may end up anywhere.
 pub fn read_trace(edit cursor: Cursor) -> Trace? {
-  size = try headings.opening_size(edit cursor, line => jvm.opens_frames(line))
+  if python.is_title(try cursor.peek()) { return python.read_trace(edit cursor) }
+
+  // Every other trace starts with a heading, and the line below that tells whose it is.
+  size = try headings.opening_size(edit cursor, line => ends_heading(line))
   heading = cursor.take_message(size)
-  jvm.read_trace(edit cursor, Exception { type_name: headings.type_in(heading), heading })
+  first = Exception { type_name: headings.type_in(heading), heading }
+  if jvm.opens_frames(try cursor.peek()) { return jvm.read_trace(edit cursor, first) }
+
+  trace = python.read_chain(edit cursor, first)
+  if trace.chain.size > 1 { trace } else { none }
 }
 
 // All the lines of one trace, or one ordinary line. They keep their line breaks.

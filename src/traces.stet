@@ -8,6 +8,7 @@ pub data Frame { function: [u8], file: [u8], line: [u8], owner: Owner }
 // How an exception relates to the one that holds it, and the words for that in a reference.
 pub table Relation | joiner: Str {
   cause            | "; caused by "
+  context          | "; while handling "
   suppressed       | "; suppressed "
 }
 
@@ -29,6 +30,8 @@ pub data Trace {
   chain: Chain,
   // The exceptions that it shows beside the chain.
   attached: List<Exception> = [],
+  // What a logger put on its first line, if that isn't part of a heading.
+  prefix: [u8] = "",
 }
 
 pub fn Trace.root(self) -> read Exception { @chain[@chain.size - 1] }

@@ -1,0 +1,61 @@
+import ./outlines { outline }
+
+test "a chain is turned around, and the root gets its catcher's callers" {
+  expect outline("""
+    ERROR:root:Traceback (most recent call last):
+      File "shop.py", line 5, in load
+        query()
+        ^^^^^^^
+      File "/venv/site-packages/db.py", line 3, in query
+      [Previous line repeated 9 more times]
+    socket.timeout: timed out
+    DETAIL: row 0
+
+
+    The above exception was the direct cause of the following exception:
+
+    Traceback (most recent call last):
+      File "shop.py", line 25, in <module>
+        load()
+      File "shop.py", line 6, in load
+        raise RuntimeError("order") from e
+    RuntimeError: order
+    a second line
+
+    done
+    """)
+    == "RuntimeError(load:6, <module>:25) < socket.timeout(query:3 library, load:5, +1), then 3"
+}
+
+const link = "\nThe above exception was the direct cause of the following exception:\n\n"
+const raised = "Traceback (most recent call last):\n  File \"a.py\", line 1, in f\nKeyError\n"
+
+test "a cause that was never raised is still the root" {
+  expect outline("NotFound: x\n{link}{raised}") == "KeyError(f:1) < NotFound()"
+  expect outline("{raised}{link}OSError: x\n{link}{raised}")
+    == "KeyError(f:1) < OSError() < KeyError(f:1)"
+  expect outline("{raised}ValueError: x\n{link}{raised}") == "KeyError(f:1), then 7"
+}
+
+test "a line above a traceback isn't its cause" {
+  expect outline("failed: OSError: x\n{raised.replace("KeyError", "timeout")}{link}{raised}")
+    == "no trace"
+}
+
+test "a syntax error's place is a frame" {
+  expect outline("""
+    Traceback (most recent call last):
+      File "f.py", line 1
+        x = = 1
+            ^
+    SyntaxError: invalid syntax
+    """)
+    == "SyntaxError(:1)"
+}
+
+test "a traceback that was cut off isn't a trace" {
+  start = "Traceback (most recent call last):\n  File \"a.py\", line 1, in f\n"
+  expect outline(start + each("", "INFO: next", "server has started", raised)) == "no trace"
+  expect outline("ValueError: x\n{link}") == "no trace"
+  expect outline(raised + link + start) == "KeyError(f:1), then 4"
+}
