@@ -73,11 +73,16 @@ fn root_origin(trace: Trace) -> List<u8> {
 }
 
 // An exception that was raised while another was being handled may be a bug in the handler, so it's
-// a failure of its own and not a wrapper.
+// a failure of its own and not a wrapper. So is each member of a group, in whatever order they
+// come.
 fn side_failures(trace: Trace) -> List<u8> {
   var failures = List<List<u8>>()
   for at in 1..trace.chain.size {
     if trace.chain[at].relation == :context { failures.push(side_failure(trace.chain[at - 1])) }
+  }
+
+  for exception in trace.attached {
+    if exception.relation == :member { failures.push(side_failure(exception)) }
   }
 
   failures.sort()

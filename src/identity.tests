@@ -105,3 +105,14 @@ test "a new bug in a handler isn't hidden behind the failure that it was handlin
     handling + python("load:6", "NameError"),
   )
 }
+
+fn group(members: [Text]) -> Text {
+  var text = "  + Exception Group Traceback (most recent call last):\n  | ExceptionGroup: g\n"
+  for member in members { text.add("    +---- 1 ----\n    | {member}\n") }
+  text
+}
+
+test "groups are the same if their members' types are" {
+  expect is_same(group(["OSError: a", "KeyError"]), group(["KeyError", "OSError: b", "KeyError"]))
+  expect not is_same(group(["OSError", "KeyError"]), group(["OSError", "TypeError"]))
+}

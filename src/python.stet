@@ -4,6 +4,7 @@ import ./lines { Cursor, indent, is_log_record, is_number }
 import ./traces { Exception, Frame, Owner, Relation, Trace }
 
 const title = "Traceback (most recent call last):"
+const group_title = "+ Exception Group {title}"
 
 const library_folders: List<Text> = [
   "site-packages", "dist-packages", "/lib/python3", "/lib/python2", "/lib64/python", "\\Lib\\",
@@ -64,8 +65,59 @@ fn message_size(edit cursor: Cursor) -> Size? {
   cursor.message_size(line => is_link(line), line => is_title(line) or headings.opens_plainly(line))
 }
 
-// Reads one exception. One that was never raised has no traceback, and needs a link after it.
-fn read_exception(edit cursor: Cursor) -> Exception? {
+// Reads a group, which is drawn in a box. Returns the group itself, and then all that's inside it.
+fn read_box(edit cursor: Cursor) -> List<Exception> {
+  var found = List<Exception>(), frames = List<Frame>(), in_message = false
+  var closed_indent: Int? = none
+  cursor.skip()
+  while cursor.peek() is some(line) and indent(line) > 0 {
+    if closed_indent is some(depth) and indent(line) >= depth { break }
+
+    text = line.trim_start()
+    closed_indent = if text.trim_end_chars("-") == "+" { indent(line) } else { none }
+    if text.starts_with("+-") {
+      in_message = false
+    } else {
+      inside = (text.strip_prefix("|") else break).trim_start()
+      if is_link(inside) {
+        in_message = false
+      } else if in_message {
+        found[found.size - 1].heading.push(inside)
+      } else if parse_frame(inside) is some(frame) {
+        frames.push(frame)
+      } else if not text.starts_with("|  ") and parse_type(inside) is some(type_name) {
+        found.push(Exception {
+          type_name,
+          heading: [inside],
+          frames: frames.reversed(),
+          relation: :member,
+        })
+
+        frames.clear()
+        in_message = true
+      }
+    }
+
+    cursor.skip()
+  }
+
+  found
+}
+
+// Reads one exception, and adds to `members` if it's a group. One that was never raised has no
+// traceback, and needs a link after it.
+fn read_exception(edit cursor: Cursor, edit members: List<Exception>) -> Exception? {
+  if (try cursor.peek()).ends_with(group_title) {
+    var found = read_box(edit cursor)
+    if found.is_empty() { return none }
+    members.append(found.split_off(1))
+    if cursor.peek() is some([]) and cursor.peek(1) is some(next) and is_link(next) {
+      cursor.skip()
+    }
+
+    return found.pop()
+  }
+
   var frames = List<Frame>()
   if is_title(try cursor.peek()) {
     cursor.skip()
@@ -80,11 +132,11 @@ fn read_exception(edit cursor: Cursor) -> Exception? {
 }
 
 // Reads the link at the cursor and the exception after it.
-fn read_linked(edit cursor: Cursor) -> (Relation, Exception)? {
+fn read_linked(edit cursor: Cursor, edit members: List<Exception>) -> (Relation, Exception)? {
   relation = try parse_link((try cursor.peek()).trim_start())
   cursor.skip()
   if (try cursor.peek()).is_empty() { cursor.skip() }
-  (relation, try read_exception(edit cursor))
+  (relation, try read_exception(edit cursor, edit members))
 }
 
 // A cause's traceback stops at the function that caught it. That function's callers are in the
@@ -98,11 +150,15 @@ fn count_shared(cause: Exception, wrapper: Exception) -> Size {
 }
 
 // Reads the rest of a trace, from the line below its root cause.
-pub fn read_chain(edit cursor: Cursor, take root: Exception) -> Trace {
+pub fn read_chain(
+  edit cursor: Cursor,
+  take root: Exception,
+  take members: List<Exception> = [],
+) -> Trace {
   var chain = [root].list()
   loop {
     start = cursor.at
-    (relation, next) = read_linked(edit cursor) else {
+    (relation, next) = read_linked(edit cursor, edit members) else {
       cursor.rewind(start)
       break
     }
@@ -116,12 +172,14 @@ pub fn read_chain(edit cursor: Cursor, take root: Exception) -> Trace {
     chain[at].shared_frames = count_shared(chain[at], chain[at - 1])
   }
 
-  Trace { chain }
+  Trace { chain, attached: members }
 }
 
 // Reads the trace whose title is at the cursor.
 pub fn read_trace(edit cursor: Cursor) -> Trace? {
-  prefix = (try (try cursor.peek()).strip_suffix(title)).trim_start()
-  root = try read_exception(edit cursor)
-  Trace { ..read_chain(edit cursor, root), prefix }
+  first = try cursor.peek()
+  prefix = try (first.strip_suffix(group_title) else first.strip_suffix(title))
+  var members = List<Exception>()
+  root = try read_exception(edit cursor, edit members)
+  Trace { ..read_chain(edit cursor, root, members), prefix: prefix.trim_start() }
 }

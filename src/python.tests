@@ -59,3 +59,35 @@ test "a traceback that was cut off isn't a trace" {
   expect outline("ValueError: x\n{link}") == "no trace"
   expect outline(raised + link + start) == "KeyError(f:1), then 4"
 }
+
+const group = """
+    + Exception Group Traceback (most recent call last):
+    |   File "shop.py", line 21, in run
+    |     wait
+    | ExceptionGroup: two (2 sub-exceptions)
+    +-+---------------- 1 ----------------
+      | Traceback (most recent call last):
+      |   File "shop.py", line 3, in query
+      | TimeoutError: 5s
+      | DETAIL: row 0
+      |
+      | The above exception was the direct cause of the following exception:
+      |
+      | Traceback (most recent call last):
+      |   File "shop.py", line 6, in load
+      | RuntimeError: order
+      +---------------- 2 ----------------
+      | ExceptionGroup: inner (1 sub-exception)
+      +-+---------------- 1 ----------------
+        | TypeError: a
+        +------------------------------------
+
+  """
+
+test "a group's members are read, wherever it is in the chain" {
+  members = "member TimeoutError(query:3) member RuntimeError(load:6) member ExceptionGroup() member TypeError()"
+  expect outline(group) == "ExceptionGroup(run:21) {members}"
+  expect outline("{group}      | a table |\n") == "ExceptionGroup(run:21) {members}, then 1"
+  expect outline(group + link + raised) == "KeyError(f:1) < ExceptionGroup(run:21) {members}"
+  expect outline(raised + link + group) == "ExceptionGroup(run:21) < KeyError(f:1) {members}"
+}

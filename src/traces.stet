@@ -9,6 +9,7 @@ pub data Frame { function: [u8], file: [u8], line: [u8], owner: Owner }
 pub table Relation | joiner: Str {
   cause            | "; caused by "
   context          | "; while handling "
+  member           | "; including "
   suppressed       | "; suppressed "
 }
 
