@@ -74,6 +74,8 @@ pub fn names_exception(line: [u8]) -> Bool {
   names_in(line.trim()).any(name => name.is_surely_type())
 }
 
+pub fn starts_with_name(line: [u8]) -> Bool { names_in(line).first()?.start == 0 }
+
 // Whether the line starts as a trace does when no logger has added to it.
 pub fn opens_plainly(line: [u8]) -> Bool {
   line.starts_with("Exception in thread ")

@@ -53,6 +53,7 @@ fn call_path(frames: [Frame]) -> List<u8> {
 fn is_stack_overflow(exception: Exception) -> Bool {
   exception.type_name.ends_with("StackOverflowError")
     or exception.type_name == "RecursionError".bytes
+    or exception.heading[0].ends_with("RangeError: Maximum call stack size exceeded")
 }
 
 // A stack runs out at any point of its cycle, so an overflow is known by the functions that recur.

@@ -2,11 +2,12 @@
 import ./headings
 import ./jvm
 import ./lines { Cursor }
+import ./node
 import ./python
 import ./traces { Exception, Trace }
 
 fn ends_heading(line: [u8]) -> Bool {
-  jvm.opens_frames(line) or python.is_link(line) or python.is_title(line)
+  jvm.opens_frames(line) or node.opens_frames(line) or python.is_link(line) or python.is_title(line)
 }
 
 // Reads the trace that starts at the cursor. If there's none, the cursor may end up anywhere.
@@ -17,7 +18,9 @@ pub fn read_trace(edit cursor: Cursor) -> Trace? {
   size = try headings.opening_size(edit cursor, line => ends_heading(line))
   heading = cursor.take_message(size)
   first = Exception { type_name: headings.type_in(heading), heading }
-  if jvm.opens_frames(try cursor.peek()) { return jvm.read_trace(edit cursor, first) }
+  below = try cursor.peek()
+  if node.opens_frames(below) { return node.read_trace(edit cursor, first) }
+  if jvm.opens_frames(below) { return jvm.read_trace(edit cursor, first) }
 
   trace = python.read_chain(edit cursor, first)
   if trace.chain.size > 1 { trace } else { none }

@@ -1,0 +1,166 @@
+// Reads JavaScript's traces as Node.js prints them, with causes among the properties in braces.
+import ./headings
+import ./lines { Cursor, indent, is_number }
+import ./traces { Exception, Frame, Owner, Trace }
+
+// How much further than an error's heading its frames and its properties are indented.
+const frame_indent = 4
+const property_indent = 2
+
+// The last frame may open the properties, or end an item of a list.
+const frame_endings = ascii_set(` {,`)
+
+fn is_builtin(place: [u8]) -> Bool {
+  place is "<anonymous>" | "native" or (place.strip_prefix("index ") is some(n) and is_number(n))
+}
+
+fn owner(file: [u8]) -> Owner {
+  if file.starts_with("node:") or file.starts_with("internal/") or file.contains("node_modules") {
+    :library
+  } else {
+    :application
+  }
+}
+
+// How a function was called isn't part of its name, as in `async Layer.handle [as run]`.
+fn function_name(call: [u8]) -> [u8] {
+  name = call.cut_bytes(" [as ").0
+  if name.find_last_where(c => c is '.' | ' ') is some(at) { name[at + 1..] } else { name }
+}
+
+// Reads a line such as `at load (/shop.js:4:25)` or `at /shop.js:10:70 {`.
+fn parse_frame(line: [u8]) -> Frame? {
+  text = (try line.trim_start().strip_prefix("at ")).trim_end_chars(frame_endings)
+  var call: [u8] = "", place = text.strip_prefix("async ") else text
+  if text.strip_suffix(")") is some(open) and open.cut_bytes(" (") is (name, some(inside)) {
+    (call, place) = (name, inside)
+  }
+
+  if is_builtin(place) {
+    return Frame { function: function_name(call), file: place, line: "", owner: :glue }
+  }
+
+  (before_column, column) = place.cut_last(':')
+  (file, row) = before_column.cut_last(':')
+  if not is_number(try row) or not is_number(try column) { return none }
+
+  // A function without a name is known by its place.
+  position = place[file.size + 1..]
+  function = if call.is_empty() { position } else { function_name(call) }
+  Frame { function, file, line: position, owner: owner(file) }
+}
+
+pub fn opens_frames(line: [u8]) -> Bool { indent(line) > 0 and parse_frame(line) is not none }
+
+// Such as `... 6 lines matching cause stack trace ...`.
+fn is_gap(line: [u8]) -> Bool {
+  line.trim_start().starts_with("... ") and line.trim_end_chars(frame_endings).ends_with(" ...")
+}
+
+// Reads an error's frames, and returns whether its properties follow them.
+fn read_frames(edit cursor: Cursor, edit exception: Exception) -> Bool {
+  while cursor.peek() is some(line) and indent(line) > 0 {
+    if parse_frame(line) is some(frame) {
+      exception.frames.push(frame)
+    } else if not is_gap(line) {
+      break
+    }
+
+    cursor.skip()
+    if line.ends_with(` {`) { return true }
+  }
+
+  false
+}
+
+// A property or a list's item that may hold an error. The heading is its text from the type on.
+data Holder { heading: [u8], is_cause: Bool }
+
+fn Holder.is_sure(self) -> Bool { @is_cause or headings.opens_plainly(@heading) }
+
+// An error without a stack is in brackets, and one that's part of a circle is numbered.
+fn unwrapped(value: [u8]) -> [u8] {
+  text = if value.starts_with("<ref *") { value.cut_bytes("> ").1 else value } else { value }
+  inside = text.strip_prefix("[") else return text
+  inside.trim_end_chars(frame_endings).strip_suffix("]") else inside
+}
+
+fn parse_holder(line: [u8]) -> Holder? {
+  text = line.trim_start()
+  (key, rest) = text.cut_bytes(": ")
+  value = unwrapped(rest else "")
+  if key is "[cause]" | "cause" {
+    is_error = value is ['A'..='Z' | '_', ..] or headings.names_exception(value)
+    is_quoted = value is ['\'' | '"' | '`' | '{', ..]
+    if not is_error or is_quoted or value.starts_with("Circular *") { return none }
+    return Holder { heading: value, is_cause: true }
+  }
+
+  heading = try [unwrapped(text), value].first_where(part => headings.starts_with_name(part))
+  Holder { heading, is_cause: false }
+}
+
+// Reads the error whose holder is at the cursor. A key such as `Accept` can look like a type, so
+// one that's in doubt needs frames directly below it.
+fn read_held(edit cursor: Cursor, take holder: Holder, depth: Int) -> Exception? {
+  size = cursor.message_size(
+    line => opens_frames(line),
+    line => not line.is_empty()
+      and (not holder.is_sure() or indent(line) < depth or holds_error(line)),
+  )
+  if size is none and not holder.is_sure() { return none }
+
+  var heading = cursor.take_message(size else 1)
+  heading[0] = holder.heading
+  var exception = Exception { type_name: headings.leading_type(holder.heading), heading }
+  _ = read_frames(edit cursor, edit exception)
+  exception
+}
+
+fn holds_error(line: [u8]) -> Bool { parse_holder(line) is some(holder) and holder.is_sure() }
+
+// Most of Node's own errors are a plain Error, and only a line such as `code: 'ENOENT'` tells a
+// missing file from a refused connection. So the code is part of the type.
+fn add_code(edit exception: Exception, property: [u8]) {
+  code = (property.strip_prefix("code: '") else return).cut('\'').0
+  suffix = concat([" [", code, "]"])
+  if not exception.type_name.ends_with(suffix) { exception.type_name.extend(suffix) }
+}
+
+// Reads to the closing brace of the error whose heading has this indent.
+fn read_properties(edit cursor: Cursor, edit trace: Trace, outer_indent: Int) {
+  // Where the properties of the chain's last error are, until its braces close.
+  var cause_indent: Int? = outer_indent + property_indent
+  while cursor.peek() is some(line) {
+    depth = indent(line)
+    if depth <= outer_indent {
+      if line[depth..] is "}" | "}," { cursor.skip() }
+      return
+    }
+
+    if cause_indent is some(expected) and depth < expected { cause_indent = none }
+    if parse_holder(line) is some(holder) and read_held(edit cursor, holder, depth) is some(held) {
+      if holder.is_cause and cause_indent == depth {
+        trace.chain.push(held)
+        cause_indent = depth + property_indent
+      } else {
+        trace.attached.push(Exception { ..held, relation: :member })
+      }
+    } else {
+      if cause_indent == depth {
+        add_code(edit trace.chain[trace.chain.size - 1], line[depth..])
+      }
+
+      cursor.skip()
+    }
+  }
+}
+
+// Reads the rest of a trace, from its first frame.
+pub fn read_trace(edit cursor: Cursor, take first: Exception) -> Trace? {
+  outer_indent = max(indent(try cursor.peek()) - frame_indent, 0)
+  has_properties = read_frames(edit cursor, edit first)
+  var trace = Trace { chain: [first] }
+  if has_properties { read_properties(edit cursor, edit trace, outer_indent) }
+  trace
+}

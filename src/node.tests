@@ -1,0 +1,79 @@
+import ./outlines { outline }
+
+test "frames come in several forms" {
+  expect outline("""
+    request failed: TypeError: x
+        at async Layer.handle [as run] (/app/node_modules/express/layer.js:95:5)
+        at new Order (file:///app/(shop)/order.js:3:9)
+        at Array.map (<anonymous>)
+        at async Promise.all (index 2)
+        at async /app/main.js:10:70
+        at node:internal/main/run_main_module:36:49
+        at the next line
+    """)
+    == "TypeError(handle:95:5 library, Order:3:9, map: glue, all: glue, 10:70:10:70, 36:49:36:49 library), then 1"
+}
+
+test "causes are followed through the properties, to the closing brace" {
+  expect outline("""
+    Error: order
+        at load (/a.js:4:54)
+        ... 6 lines matching cause stack trace ...
+        at main (/a.js:9:1) \{
+      headers: \{
+        Accept: 'text/plain',
+        cause: 'none',
+        Note: 'TypeError: quoted'
+      },
+      [cause]: NotFound [Error]: timeout
+
+      Hint: row 0
+          at query (/a.js:3:30) \{
+        code: 'X',
+        cause: [Error: ENOENT: no such file] \{
+          errno: -2
+        }
+      }
+    }
+      indented, but ordinary
+    """)
+    == "Error(load:4:54, main:9:1) < NotFound [Error] [X](query:3:30) < Error(), then 1"
+}
+
+test "errors in other properties are members, and so are their causes" {
+  expect outline("""
+    AggregateError: all
+        at f (/a.js:1:1) \{
+      [cause]: [TypeError],
+      parent: SyntaxError: p
+          at g (/a.js:2:1) \{
+        [cause]: [URIError: deep]
+      },
+      [errors]: [
+        RangeError: a
+            at h (/a.js:3:1),
+        NotFound: b
+            at i (/a.js:4:1)
+      ]
+    }
+    """)
+    == "AggregateError(f:1:1) < TypeError() member SyntaxError(g:2:1) member URIError() member RangeError(h:3:1) member NotFound(i:4:1)"
+}
+
+test "an error's own code is part of its type" {
+  expect outline(
+    "Error: x\n    at f (/a.js:1:1) \{\n  code: 'ENOENT',\n  reply: \{\n    code: 'r1'\n  }\n}"
+  ) == "Error [ENOENT](f:1:1)"
+  expect outline("Error [E_X]: x\n    at f (/a.js:1:1) \{\n  code: 'E_X'\n}")
+    == "Error [E_X](f:1:1)"
+}
+
+test "a cause that isn't an error isn't the root" {
+  cause = each("'TypeError: x'", "undefined", "\{ Code: 1 }", "[Circular *1]")
+  expect outline("Error: s\n    at f (/a.js:1:1) \{\n  [cause]: {cause}\n}") == "Error(f:1:1)"
+}
+
+test "properties that were cut off end at the next ordinary line" {
+  expect outline("Error: s\n    at f (/a.js:1:1) \{\n  code: 1,\nstarted\n}")
+    == "Error(f:1:1), then 2"
+}
