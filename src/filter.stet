@@ -38,5 +38,9 @@ pub fn Filter.feed(edit self, chunk: [u8]) -> List<u8> {
   @release(false)
 }
 
+// Returns the output for what's held, when the log has gone quiet. A writer that stopped partway
+// through a line has more to say, so then its trace is still held.
+pub fn Filter.pause(edit self) -> List<u8> { @release(@held.ends_with("\n")) }
+
 // Returns the rest of the output, when the log has ended.
 pub fn Filter.finish(edit self) -> List<u8> { @release(true) }

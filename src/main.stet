@@ -1,12 +1,16 @@
 // The command line, and the loop that reads the log and writes the output.
 import cli
 import io
+import tasks
 import ./filter { Filter }
 
 // Prints each distinct stack trace in a log once, and a one-line reference for each repeat.
 data Options {
   file: cli.FileOrDash?,  // the log, if it isn't on standard input
+  wait: Wait = 1s,        // take a trace as finished after this much silence
 }
+
+type Wait = Duration where it > 0s, "has to be more than 0s"
 
 Options is cli.Cli { file as "FILE" }
 
@@ -17,17 +21,36 @@ fn write(output: [u8]) {
   io.write_stdout(output) catch e { fail Failure.write_failed(e) }
 }
 
+type Arrival = chunk(List<u8>) | quiet | ended
+
+fn receive(edit input: io.Reader, wait: Duration) -> Arrival {
+  // Only a stream can go quiet. From a file, `busy` means that it was truncated as it was read.
+  next = if input.size() is not none {
+    input.next()
+  } else {
+    tasks.limit_waits(wait, () => input.next()) catch io.Error { reason: :busy | :canceled, .. } {
+      return :quiet
+    }
+  }
+
+  if next is some(chunk) { :chunk(chunk) } else { :ended }
+}
+
 fn run(options: Options) {
   var input = io.reader_or_stdin(options.file?.path()) catch e { fail Failure.read_failed(e) }
-  var filter = Filter.new()
+  var filter = Filter.new(), is_quiet = true
   loop {
-    next = input.next() catch e {
+    arrival = receive(edit input, if is_quiet { forever } else { options.wait }) catch e {
       write(filter.finish())  // What was read before the failure isn't lost.
       fail Failure.read_failed(e)
     }
 
-    chunk = next else break
-    write(filter.feed(chunk))
+    is_quiet = arrival is :quiet
+    match arrival {
+      :chunk(chunk) => write(filter.feed(chunk))
+      :quiet => write(filter.pause())
+      :ended => break
+    }
   }
 
   write(filter.finish())

@@ -1,4 +1,5 @@
 // These tests run the real main on a simulated machine.
+import tasks
 import server/scenarios { CommandResult, run_command, start_command }
 
 const trace = "a.Timeout: 5s\n\tat a.S.load(S.java:7)\n"
@@ -32,5 +33,38 @@ test "a reader that goes away ends the tool with 141" with scenarios {
     process = start_command("in")
     process.close_output()
     expect process.wait_for_exit(1m) == 141
+  })
+}
+
+test "a live log's lines come out at once, and its last trace after a silence" with scenarios {
+  with_tool(() => {
+    process = start_command("")
+    process.type_text("INFO started\n{trace}")
+    _ = tasks.sleep(500ms)
+    expect process.stdout() == "INFO started\n"
+
+    _ = tasks.sleep(1s)
+    expect process.stdout() == "INFO started\n[trace #1]\n{trace}"
+
+    _ = tasks.sleep(1h)
+    process.type_text(trace)
+    _ = tasks.sleep(2s)
+    expect process.stdout().ends_with("{trace}[trace #1, seen 2 times] a.Timeout: 5s\n")
+
+    process.close_input()
+    expect process.wait_for_exit(1s) == 0
+  })
+}
+
+test "a silence in the middle of a line, or shorter than --wait, doesn't cut a trace"
+    with scenarios {
+  (arguments, cut) = each(("", 20), ("--wait 1m", 14))
+  with_tool(() => {
+    process = start_command(arguments)
+    process.type_text(log[..cut])
+    _ = tasks.sleep(30s)
+    process.type_text(log[cut..])
+    process.close_input()
+    expect process.wait_for_exit(1s) == 0 and process.stdout() == folded
   })
 }

@@ -33,3 +33,21 @@ if [ -w /dev/full ]; then
   expect_exit 3 sh -c '"$PROGRAM" in > /dev/full'
   expect_text err 'the output is incomplete'
 fi
+
+# A log that's truncated while it's read, as by a rotation, is an error and not a silence. The tool
+# is held up by its full pipe until the truncation is done.
+seq 1000000 > rotated
+{ code=0; "$PROGRAM" rotated 2> err || code=$?; echo "$code" > code; } |
+  { read -r _; : > rotated; cat > out; }
+expect_text code 2
+expect_text err rotated
+
+# The last trace of a live log comes out while its pipe is still open.
+mkfifo live folded
+"$PROGRAM" --wait 100ms live > folded &
+exec 4< folded 3> live
+printf 'a.Timeout\n\tat a.S.load(S.java:7)\n' >&3
+read -r label <&4
+[ "$label" = '[trace #1]' ]
+exec 3>&-
+wait $!
