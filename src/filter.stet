@@ -1,5 +1,6 @@
 // Turns a log's bytes into the output's, as they arrive. How they're cut up makes no difference.
 import ./folding { Folder }
+import ./identity { Rules }
 import ./printing
 import ./reading
 
@@ -15,7 +16,7 @@ pub type Filter {
   left_over: Size = 0,
 }
 
-pub fn Filter.new() -> Filter { Filter { folder: Folder.new() } }
+pub fn Filter.new(rules: Rules) -> Filter { Filter { folder: Folder.new(rules) } }
 
 fn Filter.release(edit self, is_complete: Bool) -> List<u8> {
   var lines = @held.split_inclusive('\n'), out = List<u8>(), used = 0

@@ -1,5 +1,5 @@
 fn fold_in_chunks(log: [u8], chunk_size: Int) -> List<u8> {
-  var filter = Filter.new(), out = List<u8>()
+  var filter = Filter.new(Rules {}), out = List<u8>()
   for chunk in log.chunks(chunk_size) { out.append(filter.feed(chunk)) }
   out + filter.finish()
 }

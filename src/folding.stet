@@ -1,11 +1,12 @@
 // Decides whether each trace is printed in full or as a reference.
-import ./identity { identify }
+import ./identity { Rules, identify }
 import ./ledger { Ledger, Tally }
 import ./reading { Piece }
 
 pub type Verdict = ordinary | full(label: Int) | reference(Tally)
 
 pub type Folder {
+  rules: Rules,
   pub readonly ledger: Ledger,
   // The root type of each trace that has had the verdict `full`, in order.
   full_types: ProofOnly<List<List<u8>>>,
@@ -15,7 +16,9 @@ pub type Folder {
     @full_types[tally.label - 1] == identity.root_type
   }
 
-pub fn Folder.new() -> Folder { Folder { ledger: Ledger.new(), full_types: proof_only([]) } }
+pub fn Folder.new(rules: Rules) -> Folder {
+  Folder { rules, ledger: Ledger.new(), full_types: proof_only([]) }
+}
 
 pub fn Folder.judge(edit self, piece: Piece) -> Verdict {
   // Each trace gets either a full print or a reference, and is counted once. Nothing else is.
@@ -25,8 +28,8 @@ pub fn Folder.judge(edit self, piece: Piece) -> Verdict {
 
   // A failure is printed in full just once.
   claim if piece.trace is some(trace) {
-    (result is :reference(_)) == (old @ledger).tallies.has(identify(trace))
-      and @ledger.tallies.has(identify(trace))
+    (result is :reference(_)) == (old @ledger).tallies.has(identify(trace, @rules))
+      and @ledger.tallies.has(identify(trace, @rules))
   }
 
   claim every identity, _ in (old @ledger).tallies { @ledger.tallies.has(identity) }
@@ -44,7 +47,7 @@ pub fn Folder.judge(edit self, piece: Piece) -> Verdict {
   }
 
   trace = piece.trace else return :ordinary
-  tally = @ledger.record(identify(trace))
+  tally = @ledger.record(identify(trace, @rules))
   if tally.count > 1 { return :reference(tally) }
   @full_types = proof_only(@full_types + [trace.root().type_name])
   :full(tally.label)

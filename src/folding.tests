@@ -11,7 +11,7 @@ const log = """
   """
 
 test "only a trace that's been seen gets a reference" {
-  var folder = Folder.new(), verdicts = List<Verdict>()
+  var folder = Folder.new(Rules {}), verdicts = List<Verdict>()
   lines = log.bytes.split_inclusive('\n')
   for piece in reading.split(lines, true) { verdicts.push(folder.judge(piece)) }
   expect verdicts == [:ordinary, :full(1), :full(2), :reference(Tally { label: 1, count: 2 })]

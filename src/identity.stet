@@ -3,6 +3,14 @@
 import ./ledger { Identity }
 import ./traces { Exception, Frame, Trace }
 
+// The user's say in which frames count. A pattern is any part of a frame's function or file.
+pub data Rules {
+  // If there are any, they alone make a frame the application's.
+  application: List<Text> = [],
+  library: List<Text> = [],
+  ignores_lines: Bool = false,
+}
+
 // The whole stack of one exception in a chain, innermost first, with the frames that it shares.
 fn whole_stack(chain: [Exception], position: Size) -> List<Frame> {
   var outermost_first = List<Frame>()
@@ -15,16 +23,23 @@ fn whole_stack(chain: [Exception], position: Size) -> List<Frame> {
   outermost_first
 }
 
-fn is_own(frame: Frame) -> Bool { frame.owner == :application }
+fn matches(frame: Frame, patterns: [Text]) -> Bool {
+  patterns.any(pattern => frame.function.contains(pattern) or frame.file.contains(pattern))
+}
+
+fn Rules.is_own(self, frame: Frame) -> Bool {
+  if frame.owner == :glue or matches(frame, @library) { return false }
+  if @application.is_empty() { frame.owner == :application } else { matches(frame, @application) }
+}
 
 // A root that was raised on a library's own thread has none of the application's frames, so the
 // nearest wrapper that has some stands in. If there's none, the libraries' frames have to do.
-fn telling_frames(chain: [Exception]) -> List<Frame> {
-  own = whole_stack(chain, chain.size - 1).filter(frame => is_own(frame))
+fn Rules.telling_frames(self, chain: [Exception]) -> List<Frame> {
+  own = whole_stack(chain, chain.size - 1).filter(frame => @is_own(frame))
   if not own.is_empty() { return own }
 
-  if chain.find_last_where(link => link.frames.any(frame => is_own(frame))) is some(position) {
-    return whole_stack(chain, position).filter(frame => is_own(frame))
+  if chain.find_last_where(link => link.frames.any(frame => @is_own(frame))) is some(position) {
+    return whole_stack(chain, position).filter(frame => @is_own(frame))
   }
 
   position = chain.find_last_where(link => not link.frames.is_empty()) else return []
@@ -38,12 +53,12 @@ fn is_decorator(frame: Frame) -> Bool { frame.function.trim_chars("_") is "wrapp
 
 // Only a function's innermost call counts, so that the depth of a recursion doesn't. A decorator
 // counts only if the failure is its own.
-fn call_path(frames: [Frame]) -> List<u8> {
+fn Rules.call_path(self, frames: [Frame]) -> List<u8> {
   var seen = Set<List<u8>>(), path = List<u8>()
   for frame in frames {
     name = function_name(frame)
     if seen.has(name) or (is_decorator(frame) and not path.is_empty()) { continue }
-    path.extend(concat([name, ":", frame.line, "\n"]))
+    path.extend(concat([name, ":", if @ignores_lines { "" } else { frame.line }, "\n"]))
     seen.add(name)
   }
 
@@ -63,27 +78,27 @@ fn recurring_functions(frames: [Frame]) -> List<u8> {
   calls.filter_map((name, count) => if count > 1 { name } else { none }).sorted().join("\n".bytes)
 }
 
-fn root_origin(trace: Trace) -> List<u8> {
-  frames = telling_frames(trace.chain)
+fn Rules.root_origin(self, trace: Trace) -> List<u8> {
+  frames = @telling_frames(trace.chain)
   if is_stack_overflow(trace.root()) {
     cycle = recurring_functions(frames)
     if not cycle.is_empty() { return cycle }
   }
 
-  call_path(frames)
+  @call_path(frames)
 }
 
 // An exception that was raised while another was being handled may be a bug in the handler, so it's
 // a failure of its own and not a wrapper. So is each member of a group, in whatever order they
 // come.
-fn side_failures(trace: Trace) -> List<u8> {
+fn Rules.side_failures(self, trace: Trace) -> List<u8> {
   var failures = List<List<u8>>()
   for at in 1..trace.chain.size {
-    if trace.chain[at].relation == :context { failures.push(side_failure(trace.chain[at - 1])) }
+    if trace.chain[at].relation == :context { failures.push(@side_failure(trace.chain[at - 1])) }
   }
 
   for exception in trace.attached {
-    if exception.relation == :member { failures.push(side_failure(exception)) }
+    if exception.relation == :member { failures.push(@side_failure(exception)) }
   }
 
   failures.sort()
@@ -91,17 +106,20 @@ fn side_failures(trace: Trace) -> List<u8> {
   failures.flatten()
 }
 
-fn side_failure(exception: Exception) -> List<u8> {
+fn Rules.side_failure(self, exception: Exception) -> List<u8> {
   concat([
     "\nand ",
     exception.type_name,
     "\n",
-    call_path(exception.frames.filter(frame => is_own(frame))),
+    @call_path(exception.frames.filter(frame => @is_own(frame))),
   ])
 }
 
-pub fn identify(trace: Trace) -> Identity {
+pub fn identify(trace: Trace, rules: Rules) -> Identity {
   claim result.root_type == trace.root().type_name
 
-  Identity { root_type: trace.root().type_name, origin: root_origin(trace) + side_failures(trace) }
+  Identity {
+    root_type: trace.root().type_name,
+    origin: rules.root_origin(trace) + rules.side_failures(trace),
+  }
 }

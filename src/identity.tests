@@ -1,13 +1,15 @@
 import ./lines { Cursor }
 import ./reading
 
-fn identity_of(log: Str) -> Identity {
+fn identity_of(log: Str, rules: Rules) -> Identity {
   lines = log.bytes.split_inclusive('\n')
   var cursor = Cursor.new(lines)
-  identify(reading.read_trace(edit cursor) else panic("not a trace: {log}"))
+  identify(reading.read_trace(edit cursor) else panic("not a trace: {log}"), rules)
 }
 
-fn is_same(one: Str, other: Str) -> Bool { identity_of(one) == identity_of(other) }
+fn is_same(one: Str, other: Str, rules: Rules = Rules {}) -> Bool {
+  identity_of(one, rules) == identity_of(other, rules)
+}
 
 // Writes a JVM exception from frames such as "a.S.load:7 a.S.main:1".
 fn java(heading: Str, frames: Str) -> Text {
@@ -115,4 +117,16 @@ fn group(members: [Text]) -> Text {
 test "groups are the same if their members' types are" {
   expect is_same(group(["OSError: a", "KeyError"]), group(["KeyError", "OSError: b", "KeyError"]))
   expect not is_same(group(["OSError", "KeyError"]), group(["OSError", "TypeError"]))
+}
+
+test "the user can say whose frames are whose" {
+  retried = java("a.Timeout", "a.S.query:6 b.Retry.run a.S.load:7 a.S.main")
+  expect not is_same(timeout, retried)
+  expect is_same(timeout, retried, Rules { library: ["b.Retry"] })
+  expect is_same(timeout, retried, Rules { application: ["a.S."] })
+
+  one = java("a.X", "org.apache.mine.A.f a.S.main")
+  other = java("a.X", "org.apache.mine.A.g a.S.main")
+  expect is_same(one, other)
+  expect not is_same(one, other, Rules { application: ["org.apache.mine", "a.S."] })
 }

@@ -3,16 +3,22 @@ import cli
 import io
 import tasks
 import ./filter { Filter }
+import ./identity { Rules }
 
 // Prints each distinct stack trace in a log once, and a one-line reference for each repeat.
 data Options {
   file: cli.FileOrDash?,  // the log, if it isn't on standard input
+  app: List<Text>,        // count only frames whose function or file contains this
+  library: List<Text>,    // don't count frames whose function or file contains this
+  ignore_lines: Bool,     // compare frames without their line numbers
   wait: Wait = 1s,        // take a trace as finished after this much silence
 }
 
 type Wait = Duration where it > 0s, "has to be more than 0s"
 
-Options is cli.Cli { file as "FILE" }
+Options is cli.Cli {
+  file as "FILE", app as "--app TEXT", library as "--library TEXT"
+}
 
 type Failure = read_failed(io.Error) | write_failed(io.Error)
 
@@ -38,7 +44,13 @@ fn receive(edit input: io.Reader, wait: Duration) -> Arrival {
 
 fn run(options: Options) {
   var input = io.reader_or_stdin(options.file?.path()) catch e { fail Failure.read_failed(e) }
-  var filter = Filter.new(), is_quiet = true
+  rules = Rules {
+    application: options.app,
+    library: options.library,
+    ignores_lines: options.ignore_lines,
+  }
+
+  var filter = Filter.new(rules), is_quiet = true
   loop {
     arrival = receive(edit input, if is_quiet { forever } else { options.wait }) catch e {
       write(filter.finish())  // What was read before the failure isn't lost.

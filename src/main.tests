@@ -68,3 +68,15 @@ test "a silence in the middle of a line, or shorter than --wait, doesn't cut a t
     expect process.wait_for_exit(1s) == 0 and process.stdout() == folded
   })
 }
+
+test "options widen what counts as the same failure, but never to another type" with scenarios {
+  called = "a.X\n\tat a.S.f(S.java:1)\n\tat b.T.g(T.java:"
+  input = "{called}1)\n{called}2)\n{called.replace("a.X", "a.Y")}2)\n"
+  with_tool(() => {
+    expect run_command("", input: input).stdout.count("seen 2 times") == 0
+    for arguments in ["--ignore-lines", "--app a.S", "--library x --library T.java"] {
+      expect run_command(arguments, input: input).stdout
+        .contains("seen 2 times] a.X\n[trace #2]\na.Y")
+    }
+  })
+}
