@@ -4,6 +4,7 @@ import io
 import tasks
 import ./filter { Filter }
 import ./identity { Rules }
+import ./printing
 
 // Prints each distinct stack trace in a log once, and a one-line reference for each repeat.
 data Options {
@@ -11,6 +12,7 @@ data Options {
   app: List<Text>,        // count only frames whose function or file contains this
   library: List<Text>,    // don't count frames whose function or file contains this
   ignore_lines: Bool,     // compare frames without their line numbers
+  summary: Bool,          // end with a count of each failure, on standard error
   wait: Wait = 1s,        // take a trace as finished after this much silence
 }
 
@@ -66,6 +68,7 @@ fn run(options: Options) {
   }
 
   write(filter.finish())
+  if options.summary { io.print_error(printing.summary(filter.folder.ledger)) }
 }
 
 fn main() -> u8 {

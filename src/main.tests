@@ -80,3 +80,12 @@ test "options widen what counts as the same failure, but never to another type" 
     }
   })
 }
+
+test "a summary goes to standard error, with the commonest failure first" with scenarios {
+  with_tool(() => {
+    result = run_command("--summary", input: trace.replace("Timeout", "Refused") + log)
+    expect result.stderr
+      == "3 traces: 2 in full, 1 reference\n       2  #2 a.Timeout\n       1  #1 a.Refused\n"
+    expect run_command("--summary in").stdout == folded
+  })
+}

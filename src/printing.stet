@@ -1,6 +1,6 @@
 // Writes the output for each piece of the log.
 import ./folding { Verdict }
-import ./ledger { Tally }
+import ./ledger { Ledger, Tally }
 import ./lines { line_break }
 import ./reading { Piece }
 import ./recursion { Run }
@@ -52,4 +52,16 @@ pub fn print(piece: Piece, verdict: Verdict, edit out: List<u8>) {
     :full(label) => print_full(piece, label, edit out)
     :reference(tally) => print_reference(piece, tally, edit out)
   }
+}
+
+// The totals, and then each failure, with the commonest first.
+pub fn summary(ledger: Ledger) -> Text {
+  var text = "{ledger.traces.with_noun("trace", "traces")}: {ledger.tallies.size} in full, "
+    + ledger.repeats.with_noun("reference", "references")
+  for entry in ledger.tallies.entry_list().sorted_by(entry => -entry.value.count) {
+    count = "{entry.value.count}".pad_start(8)
+    text.add("\n{count}  #{entry.value.label} {entry.key.root_type.utf8_lossy()}")
+  }
+
+  text
 }
