@@ -92,7 +92,12 @@ pub fn type_in(heading: [[u8]]) -> List<u8> {
         return name.text
       }
 
-      if not is_settled or name.has_suffix() or (name.is_qualified() and name.has_colon) {
+      // The line above the frames may be the real heading, and those before it ordinary.
+      starts_last_line = number == heading.size - 1 and name.start == 0
+      if not is_settled
+          or starts_last_line
+          or name.has_suffix()
+          or (name.is_qualified() and name.has_colon) {
         found.push(name.text)
       }
 

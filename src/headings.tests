@@ -12,7 +12,7 @@ test "a type is found with or without a message or a prefix" {
   ) == "java.io.IOException"
   expect type_of("com.acme.Shop$Boom: x") == "com.acme.Shop$Boom"
   expect type_of("com.acme.订单Exception: x") == "com.acme.订单Exception"
-  expect type_of("request failed: TypeError: bad user Bob: x\nHint: y") == "TypeError"
+  expect type_of("request failed: TypeError: bad user Bob: x\nHint: y\nz") == "TypeError"
   expect type_of("handleError: Error [ERR_CLOSED]: x") == "Error [ERR_CLOSED]"
   expect type_of("Error: ENOENT: no such file") == "Error"
   expect type_of("NotFound") == "NotFound"
@@ -24,6 +24,11 @@ test "a prefix that looks like a type doesn't hide the real one" {
   expect type_of("{prefix}TypeError{message}") != type_of("{prefix}SyntaxError{message}")
   expect type_of("{prefix}com.acme.Boom{message}") != type_of("{prefix}com.acme.Bang{message}")
   expect type_of("Error: NoSuchKey{message}") != type_of("Error: AccessDenied{message}")
+}
+
+test "a line that mentions an exception doesn't hide the type below it" {
+  expect type_of("TypeError: x\nRefused: y") != type_of("TypeError: x\nDenied: y")
+  expect type_of("TypeError: x\nHint: y") != type_of("RangeError: x\nHint: y")
 }
 
 fn opening(text: Str) -> Size? {
