@@ -1,0 +1,80 @@
+// Shuffles pieces of every runtime's traces, as interleaved or truncated logs do.
+import ./filter { Filter }
+import ./identity { Rules }
+
+const fragments: List<Text> = [
+  "a.X: m\n\tat a.S.f(S.java:1)",
+  "\tat a.S.f(S.java:1)\n".repeat(3) + "\tat a.S.f(S.java:1)",
+  "\t... 9223372036854775807 more",
+  "\t... 2 more",
+  "Caused by: a.Y: m",
+  "Caused by: ",
+  "Wrapped by: a.Z",
+  "\tSuppressed: a.W",
+  "Traceback (most recent call last):\n  File \"a.py\", line 1, in f",
+  "  + Exception Group Traceback (most recent call last):",
+  "  | ExceptionGroup: g",
+  "  +-+---- 1 ----",
+  "    |",
+  "    +--------",
+  "KeyError: 1",
+  "\nDuring handling of the above exception, another exception occurred:\n",
+  "Error: m\n    at f (a.js:1:1) \{",
+  "  [cause]: TypeError: m",
+  "  [cause]: [",
+  "      at a.js:2:2 \{",
+  "  code: 'X',",
+  "}",
+  "Error []: ]",
+  "",
+]
+
+// A line of a trace, perhaps with one byte changed, or a numbered record.
+type Step = fragment(u8) | damaged(u8, at: u8, byte: u8) | record
+
+fn build(steps: [Step]) -> List<u8> {
+  var log = List<u8>()
+  for number, step in steps {
+    match step {
+      :fragment(pick) => log.extend(fragments[Int(pick) % fragments.size] + "\n")
+      :damaged(pick, at, byte) => {
+        var text = concat([fragments[Int(pick) % fragments.size], " "])
+        text[Int(at) % text.size] = byte
+        log.append(concat([text, "\n"]))
+      }
+      :record => log.extend("12:00:00 record {number}\n")
+    }
+  }
+
+  log
+}
+
+fn records(text: [u8]) -> List<[u8]> { text.lines().filter(line => line.starts_with("12:00:00 ")) }
+
+test "in any jumble, records survive, references point back, and the counts add up" (
+  steps: List<Step>,
+  size: u8,
+) {
+  log = build(steps + steps)
+  var filter = Filter.new(Rules {}), out = List<u8>()
+  for chunk in log.chunks(Int(size) + 1) { out.append(filter.feed(chunk)) }
+  out.append(filter.finish())
+
+  var at_once = Filter.new(Rules {})
+  expect at_once.feed(log) + at_once.finish() == out
+  expect records(out) == records(log)
+
+  var counts = List<Int>()
+  for line in out.lines() {
+    if line == "[trace #{counts.size + 1}]".bytes {
+      counts.push(1)
+    } else if line.strip_prefix("[trace #") is some(rest) {
+      label = try rest.cut(',').0.to_int()
+      expect 1 <= label <= counts.size
+      counts[label - 1] += 1
+      expect rest.starts_with("{label}, seen {counts[label - 1]} times] ")
+    }
+  }
+
+  expect counts.sum() == filter.folder.ledger.traces
+}
