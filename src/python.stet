@@ -44,7 +44,7 @@ pub fn is_title(line: [u8]) -> Bool { line.ends_with(title) }
 
 fn read_frames(edit cursor: Cursor) -> List<Frame> {
   var frames = List<Frame>(), frame_indent: Int? = none
-  while cursor.peek() is some(line) {
+  while cursor.peek() is some(line) and not is_title(line) {
     if parse_frame(line) is some(frame) {
       frames.push(frame)
       frame_indent = indent(line)
@@ -70,7 +70,7 @@ fn read_box(edit cursor: Cursor) -> List<Exception> {
   var found = List<Exception>(), frames = List<Frame>(), in_message = false
   var closed_indent: Int? = none
   cursor.skip()
-  while cursor.peek() is some(line) and indent(line) > 0 {
+  while cursor.peek() is some(line) and indent(line) > 0 and not line.ends_with(group_title) {
     if closed_indent is some(depth) and indent(line) >= depth { break }
 
     text = line.trim_start()

@@ -1,0 +1,56 @@
+#!/usr/bin/env python3
+"""Runs the built program, $PROGRAM, on an outage's worth of traces and on huge or awkward ones."""
+import os
+import subprocess
+import time
+
+FRAME = "\tat a.S.f(S.java:1)\n"
+FRAMEWORK = "".join(f"\tat org.springframework.web.F{n}.run(F.java:{n})\n" for n in range(60))
+PYTHON = 'Traceback (most recent call last):\n  File "a.py", line 1, in f\nKeyError: 1\n'
+LINK = "\nThe above exception was the direct cause of the following exception:\n\n"
+
+
+def fold(name, log):
+    """Returns the output's lines. Quadratic time on any of these logs would pass the timeout."""
+    with open("log", "w") as file:
+        file.write(log)
+    start = time.monotonic()
+    result = subprocess.run([os.environ["PROGRAM"], "log"], capture_output=True, timeout=60)
+    print(f"{name}: {len(log) / 1e6:.0f} MB in {time.monotonic() - start:.2f} s")
+    assert result.returncode == 0, result.stderr
+    return result.stdout.decode().splitlines()
+
+
+def expect_folded(name, trace):
+    lines = fold(name, trace * 2)
+    assert lines[0] == "[trace #1]" and lines[-1].startswith("[trace #1, seen 2 times] ")
+    assert sum(line.startswith("[trace #") for line in lines) == 2
+    return lines
+
+
+def expect_unchanged(name, log):
+    assert fold(name, log) == log.splitlines()
+
+
+lines = fold("an outage", "".join(
+    f"INFO request {n}\na.Timeout: {n}\n\tat a.S.f(S.java:{n % 10})\n{FRAMEWORK}"
+    for n in range(50_000)
+))
+assert [line for line in lines if line.startswith("INFO")] == [f"INFO request {n}" for n in range(50_000)]
+assert sum(line.startswith("[trace #") for line in lines) == 50_000
+assert lines[-1] == "[trace #10, seen 5000 times] a.Timeout: 49999"
+
+lines = fold("all distinct", "".join(f"a.Bug: x\n\tat a.S.f(S.java:{n})\n" for n in range(300_000)))
+assert lines[-3] == "[trace #300000]"
+
+assert len(expect_folded("deep recursion", "a.Bug\n" + FRAME * 1_000_000)) == 5
+expect_folded("many frames", "a.Bug\n" + "".join(f"\tat a.S.f{n}(S.java:1)\n" for n in range(200_000)))
+expect_folded("many causes", "a.Bug\n" + FRAME + f"Caused by: a.Bug\n{FRAME}\t... 999999 more\n" * 100_000)
+expect_folded("many links", LINK.join([PYTHON] * 50_000))
+expect_folded("many properties", "Error\n    at a.js:1:1 {\n" + "  Key: 1,\n" * 300_000 + "}\n")
+
+expect_unchanged("one long line", "Word: " * 5_000_000)
+expect_unchanged("no frames", ("TypeError: x\n" + "  RangeError: y\n" * 150) * 500)
+expect_unchanged("only titles", "  | + Exception Group Traceback (most recent call last):\n" * 200_000)
+expect_unchanged("titles in frames", '  File "a", line 1, in Traceback (most recent call last):\n' * 200_000)
+expect_unchanged("no traces", "2027-01-06 12:00:00 INFO request served in 5 ms: ok\n" * 1_000_000)
