@@ -47,6 +47,9 @@ fn print_repeat_note(run: Run, edit out: List<u8>) {
 }
 
 pub fn print(piece: Piece, verdict: Verdict, edit out: List<u8>) {
+  // An ordinary line is copied byte for byte.
+  claim if verdict == :ordinary { out == old out + piece.lines.flatten() }
+
   match verdict {
     :ordinary => for line in piece.lines { out.extend(line) }
     :full(label) => print_full(piece, label, edit out)
