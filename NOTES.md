@@ -6,6 +6,8 @@
 - It doesn't say whether a line number is part of a frame. It is, because two lines of one function
   can fail for different reasons.
 - It doesn't say which of a chain's messages is "the current message". A reference gives them all.
+- It doesn't say how to tell a message's later lines from ordinary ones, and the text alone can't
+  always tell. "Where a trace starts and ends", below, has the choice. Either way the text is printed.
 
 ## Rules that must always hold
 1. Traces with different root exception types are never folded together.
@@ -14,3 +16,32 @@
 4. Ordinary lines come out unchanged and in their order, and none is lost.
 5. The same failure is printed in full only once, whatever its messages and wrapper frames.
 6. Folding a recursion loses nothing: the original lines can be written out again from what's printed.
+
+## Where a trace starts and ends
+- A trace needs a recognizable exception type and frames. Anything less is ordinary text.
+- A heading starts at the nearest line above the frames that names an exception. The lines between
+  are its message, up to 200 in all, unless one starts with a date, a time, an address or a level.
+- The lines after the first of a Python trace's last message are ordinary, since nothing ends them.
+- Another writer's line in the middle of a trace ends it, and so does a silence of `--wait` after a
+  whole line. Each part is then judged by what it holds, so a cut-off wrapper counts as a root.
+- A file is read to the size that it had when it was opened. If it shrinks, that's an error.
+
+## What makes two traces the same failure
+- If several words in a heading could be the type, they all count. A Node error's `code` does too.
+- The frames are those of the root's whole stack, with the ones that it shares with its wrappers.
+- If none of them is the application's, the nearest wrapper that has some stands in. Failing that,
+  the libraries' frames count.
+- Proxies and reflection never count. Nor does a function named `wrapper` or `wrapped`, unless it's
+  the innermost that would.
+- Only a function's innermost call counts, so a recursion's depth doesn't.
+- A stack overflow is known by the set of functions that recur, without line numbers.
+- The type and frames of each member of a group count, as do those of an error in a Node error's
+  other properties, and of a Python exception that was raised "during handling" of another.
+- The JVM's suppressed exceptions don't count.
+
+## What's printed
+- A reference's count includes the trace that was printed in full.
+- A reference keeps what a logger put on the trace's first line, and shows a line break in a message
+  as `\n`. It leaves out a cause that its wrapper's message ends with, and a Node error's properties.
+- A cycle of frames is folded if it's at most 200 lines long and occurs at least four times in a row.
+- Added lines end in CR LF if the trace's lines do.
