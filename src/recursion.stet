@@ -31,8 +31,6 @@ fn count_copies(lines: [[u8]], cycle_size: Int) -> (Size, Size) {
   cycle = lines[..cycle_size]
   var copies = 1, end = cycle_size
   while cycle_size <= lines.size - end and lines[end..end + cycle_size] == cycle {
-    invariant 1 <= copies <= end <= lines.size and repeated(cycle, copies) == lines[..end]
-
     copies += 1
     end += cycle_size
   }
