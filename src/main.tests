@@ -89,3 +89,13 @@ test "a summary goes to standard error, with the commonest failure first" with s
     expect run_command("--summary in").stdout == folded
   })
 }
+
+test "a summary gives a type without its message's words" with scenarios {
+  input = ["Alice", "Bob"]
+    .map(name => "Error: Payment failed for {name}: declined\n    at charge (/srv/pay.js:4:9)\n")
+    .join("")
+  with_tool(() => {
+    expect run_command("--summary", input: input).stderr
+      == "2 traces: 1 in full, 1 reference\n       2  #1 Error\n"
+  })
+}
