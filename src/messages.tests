@@ -1,6 +1,7 @@
 // What a message may and may not do to a trace's label.
 import ./filter { Filter }
 import ./identity { Rules }
+import ./printing
 
 fn fold(log: Str) -> Text {
   var filter = Filter.new(Rules {})
@@ -191,4 +192,169 @@ test "an error's code still counts" {
       [trace #1, seen 2 times] Error: cannot read for Bob: gone
 
       """
+}
+
+// The words that generated headings are made of. A suffix is Error, Exception or Throwable.
+table Word     | text: Str                      | is_type: Bool | is_dotted: Bool | has_suffix: Bool {
+  prose        | "failed"                       | false         | false           | false
+  capitals     | "ENOENT"                       | false         | false           | false
+  quoted       | "\"cart\""                     | false         | false           | false
+  thread       | "Exception in thread \"main\"" | false         | false           | false
+  person       | "Alice"                        | true          | false           | false
+  order_id     | "HtmD7nFdaq3n"                 | true          | false           | false
+  coded        | "NotFound [E404]"              | true          | false           | false
+  file         | "Report.Pdf"                   | true          | true            | false
+  declined     | "com.acme.Declined"            | true          | true            | false
+  error        | "Error"                        | true          | false           | true
+  exception    | "Exception"                    | true          | false           | true
+  type_error   | "TypeError"                    | true          | false           | true
+  throwable    | "OddThrowable"                 | true          | false           | true
+  io_exception | "java.io.IOException"          | true          | true            | true
+}
+
+data Part { word: Word, has_colon: Bool }
+
+fn line_of(parts: [Part]) -> Text {
+  parts.map(part => "{part.word.text}{if part.has_colon { ":" } else { "" }}").join(" ")
+}
+
+fn summary_of(log: Str) -> Text {
+  var filter = Filter.new(Rules {})
+  _ = filter.feed(log) + filter.finish()
+  printing.summary(filter.folder.ledger)
+}
+
+const node_frame = "    at charge (/srv/pay.js:4:9)"
+const jvm_frame = "\tat com.acme.Pay.charge(Pay.java:4)"
+const traceback = "Traceback (most recent call last):\n  File \"pay.py\", line 4, in charge"
+const raised_from = "\n\nThe above exception was the direct cause of the following exception:\n\n"
+
+type Runtime = node | jvm | python
+
+// Traces of one failure, with its root's heading in each place where the runtime may print it.
+fn traces_of(runtime: Runtime, heading: Str) -> List<Text> {
+  match runtime {
+    :node => [
+      "{heading}\n{node_frame}",
+      "TypeError: x\n    at run (/srv/run.js:1:1) \{\n  [cause]: {heading}\n  {node_frame}\n}",
+    ]
+    :jvm => [
+      "{heading}\n{jvm_frame}",
+      "Exception in thread \"pool: 1\" {heading}\n{jvm_frame}",
+      "12:00:01 Exception in thread \"the \"pay\" job\" {heading}\n{jvm_frame}",
+      "Exception in thread \"a\" Exception in thread \"b\" {heading}\n{jvm_frame}",
+      "Error: an ordinary line\nException in thread \"main\" {heading}\n{jvm_frame}",
+      "Exception in thread \"main\" {heading}\nand a later line\n{jvm_frame}",
+      "a.Wrapper\n\tat a.S.run(S.java:1)\nCaused by: {heading}\n{jvm_frame}",
+    ]
+    :python => [
+      "{traceback}\n{heading}",
+      "{traceback}\n{heading}{raised_from}{traceback}\nKeyError",
+      "{heading}{raised_from}{traceback}\nKeyError",
+    ]
+  }
+}
+
+// Writes a message that has neither of the two kinds of word that may still count.
+fn harmless_message(root: Word, parts: [Part]) -> Text {
+  var kept = List<Part>()
+  for part in parts.filter(part => not part.word.has_suffix) {
+    is_alone = part.has_colon and (kept.last()?.has_colon else true)
+    if root == :error and is_alone { kept.push(Part { word: :prose, has_colon: false }) }
+    kept.push(part)
+  }
+
+  line_of(kept)
+}
+
+test "no message changes a failure's label or type, wherever its root is printed" (
+  runtime: Runtime,
+  parts: List<Part>,
+) {
+  for root in Word.all.filter(word => word.has_suffix or word.is_dotted) {
+    traces = traces_of(runtime, root.text)
+      + traces_of(runtime, "{root.text}: {harmless_message(root, parts)}")
+    expect summary_of(traces.join("\n"))
+      == "{traces.size} traces: 1 in full, {traces.size - 1} references\n"
+        + "{traces.size}".pad_start(8)
+        + "  #1 {root.text}"
+  }
+}
+
+test "no message makes two sure types one failure, wherever they're printed" (
+  runtime: Runtime,
+  parts: List<Part>,
+) {
+  roots = Word.all.filter(word => word.has_suffix or word.is_dotted)
+  for place in 0..traces_of(runtime, "").size {
+    traces = roots.map(root => traces_of(runtime, "{root.text}: {line_of(parts)}")[place])
+    expect summary_of(traces.join("\n")).starts_with("{roots.size} traces: {roots.size} in full")
+  }
+}
+
+// The words of a one-line heading that tell failures apart, by the rule in README.md.
+fn counted_words(parts: [Part]) -> List<Word> {
+  var counted = List<Word>(), sure_types = List<Word>()
+  for at, part in parts {
+    word = part.word
+    may_end_line = at == 0 or word.has_suffix or word.is_dotted
+    if not word.is_type or not (part.has_colon or (at == parts.size - 1 and may_end_line)) {
+      continue
+    }
+
+    // The JVM starts a line this way, so nothing after it can be the type.
+    if at == 0 and word.is_dotted and word.has_suffix { return [word] }
+
+    is_alone = at > 0 and parts[at - 1].has_colon and part.has_colon
+    if sure_types.is_empty()
+        or word.has_suffix
+        or (is_alone and sure_types.all(sure => sure == :error)) {
+      counted.push(word)
+    }
+
+    follows_thread = at > 0 and parts[at - 1] == Part { word: :thread, has_colon: false }
+    if word.has_suffix or (word.is_dotted and (at == 0 or follows_thread)) { sure_types.push(word) }
+  }
+
+  counted.dedup()
+  counted
+}
+
+fn expect_counted_words(parts: [Part]) {
+  words = counted_words(parts).map(word => word.text).join(" ")
+  expect summary_of("{line_of(parts)}\n{node_frame}")
+    == if words.is_empty() {
+      "0 traces: 0 in full, 0 references"
+    } else {
+      "1 trace: 1 in full, 0 references\n       1  #1 {words}"
+    }
+}
+
+test "a heading's type is the words that the rule counts" (parts: List<Part>) {
+  expect_counted_words(parts)
+}
+
+test "that holds for every heading of three words" {
+  parts = Word.all.flat_map(word => [false, true].map(has_colon => Part { word, has_colon }))
+  for first in parts {
+    for second in parts {
+      for third in parts { expect_counted_words([first, second, third]) }
+    }
+  }
+}
+
+test "a message's later lines count by their own rule, whatever is above them" {
+  expect summary_of("Error: failed for Alice: x\nretry for Bob: y\n{node_frame}")
+    .ends_with("#1 Error Bob")
+  expect summary_of("com.acme.Declined: for Alice: x\n  Error: for Bob: y\n{jvm_frame}")
+    .ends_with("#1 com.acme.Declined Error Bob")
+  expect summary_of("TypeError: for Alice: x\nfor Bob: y\nfor a.Cart: z\nHint: w\n{node_frame}")
+    .ends_with("#1 TypeError a.Cart Hint")
+}
+
+test "a later line doesn't hide the class after a thread's name" {
+  log = ["Declined", "Expired"]
+    .map(name => "Exception in thread \"main\" com.acme.{name}: x\nDetail: y\n{jvm_frame}\n")
+    .join("")
+  expect summary_of(log).starts_with("2 traces: 2 in full")
 }
