@@ -8,18 +8,24 @@
 - It doesn't say which of a chain's messages is "the current message". A reference gives them all.
 - It doesn't say how to tell a message's later lines from ordinary ones, and the text alone can't
   always tell. "Where a trace starts and ends", below, has the choice. Either way the text is printed.
+- Should a `RangeError`'s message ever change its label? One does. Only the words "Maximum call
+  stack size exceeded" mark a stack overflow in Node, and without them one overflow would get a new
+  label for each point at which its stack ran out.
+- Is `Declined [Error]`, which Node prints for a class without a name of its own, a sure type? It's
+  read as `Declined` with a code, so it isn't, and a name in its message can split a failure.
 
 ## Rules that must always hold
-1. Traces with different root exception types are never folded together.
+1. Traces whose root types differ, by README.md's rule for a type, are never folded together.
 2. Every reference points to a trace that was already printed in full.
 3. Full traces plus references equal the number of traces read.
 4. Ordinary lines come out unchanged and in their order, and none is lost.
-5. The same failure is printed in full only once, whatever its messages and wrapper frames.
+5. The same failure is printed in full only once, whatever its wrapper frames. Within that rule for a
+   type, changing a message never changes a label, whether the error is printed alone or as a cause.
 6. Folding a recursion loses nothing: the original lines can be written out again from what's printed.
 
 ## Where a trace starts and ends
 - A trace needs a recognizable exception type and frames. Anything less is ordinary text.
-- A heading starts at the nearest line above the frames that names an exception. The lines between
+- A heading starts at the nearest line above the frames that has a sure type. The lines between
   are its message, up to 200 in all, unless one starts with a date, a time, an address or a level.
 - The lines after the first of a Python trace's last message are ordinary, since nothing ends them.
 - Another writer's line in the middle of a trace ends it, and so does a silence of `--wait` after a
@@ -27,7 +33,9 @@
 - A file is read to the size that it had when it was opened. If it shrinks, that's an error.
 
 ## What makes two traces the same failure
-- If several words in a heading could be the type, they all count. A Node error's `code` does too.
+- If several words in a heading could be the type, they all count, but for those that README.md's
+  rule reads as message. That rule is for a heading's first line. A Node error's `code` counts too.
+- A code in brackets goes with the word before it, so `Error [E_X]` is still a plain `Error`.
 - The frames are those of the root's whole stack, with the ones that it shares with its wrappers.
 - If none of them is the application's, the nearest wrapper that has some stands in. Failing that,
   the libraries' frames count.

@@ -44,6 +44,32 @@ It exits with 2 for a wrong option or input that can't be read, and with 3 if ou
 Traces from other runtimes pass through unfolded, as do those in color, inside JSON or with a prefix
 on every line. So use `journalctl -o cat` or `docker compose logs --no-log-prefix`.
 
+## Type or message?
+Text can't always tell a logger's prefix from a message, so there's one rule. A word is a *sure
+type* if it's a type that ends in Error, Exception or Throwable (a plain `Error` too), or a dotted
+class name that opens the line or directly follows `Exception in thread "…"`. After a sure type, the
+rest of that line is message. It doesn't tell failures apart, and `--summary` leaves it out. So
+`Error: Payment failed for Alice: declined` is the same failure with Bob in her place.
+
+Just two kinds of word in that message still count, since either may be the real type:
+- one that ends in Error, Exception or Throwable, before a colon or at the end of the line;
+- one that's spelled like a type and stands alone between two colons, when the only sure type before
+  it is a plain `Error`, as in `Error: request failed: NotFound: order 7`.
+
+Neither counts where the runtime shows which word is the type: in a JVM or Node cause, below a Python
+traceback, or on a line that opens with a name such as `java.io.IOException`.
+
+The rule has two limits:
+- **Some messages can still split one failure.** Those two kinds of word do, as in
+  `Error: Alice: declined` and `Error: Bob: declined`, and they set such an error apart from the same
+  one as a cause. So can a word that's spelled like a type before the sure type, on a line that has
+  none (`Declined: no card for Alice: skipped`), or on a message's later lines. And Node's
+  `RangeError: Maximum call stack size exceeded` is a stack overflow, unlike other RangeErrors.
+- **A type in mid-sentence after a logger's `Error:` is read as message,** unless it ends in Error,
+  Exception or Throwable. So `Error: request failed NotFound: order 7` and
+  `Error: request failed Conflict: order 7` are folded together if their frames are the same. After
+  any other sure type, so are types that stand between colons. The reference still shows the line.
+
 ## What's proved
 - Splitting puts each line into exactly one trace or ordinary piece, in order, and an ordinary piece
   is copied byte for byte.
@@ -55,7 +81,8 @@ on every line. So use `journalctl -o cat` or `docker compose logs --no-log-prefi
 - The runs that a recursion is folded into give back the original lines when written out.
 
 ## What's only tested
-Finding where a trace starts and ends, reading its root type, and which frames make up its identity.
-So are the text of labels, references and recursion notes, the loop that joins these steps as input
-arrives, and that nothing crashes. The tests use examples, a model of generated logs, jumbled and
-damaged logs, the real output of Java, Python and Node, and logs of up to 143 MB.
+Finding where a trace starts and ends, telling its root type from its message, and which frames make
+up its identity. So are the text of labels, references and recursion notes, the loop that joins these
+steps as input arrives, and that nothing crashes. The tests use examples, models of generated logs
+and headings, jumbled and damaged logs, the real output of Java, Python and Node, and logs of up to
+143 MB.

@@ -4,6 +4,7 @@ import ./lines { Cursor, indent }
 
 const word_bytes = ascii_set_where(c => c is 'a'..='z' | 'A'..='Z' | '0'..='9' | '_' | '$' | '.')
 const type_suffixes: List<Text> = ["Exception", "Error", "Throwable"]
+const thread_opening = "Exception in thread "
 
 // A word that could be an exception's type, such as `TypeError`, `com.acme.Boom` or `NotFound`.
 type Name {
@@ -11,6 +12,7 @@ type Name {
   text: [u8],  // The word, and Node's code if one follows it, as in `Error [ERR_CLOSED]`.
   start: Size,
   has_colon: Bool,
+  follows_thread: Bool = false,  // Whether it's directly after `Exception in thread "main" `.
 }
 
 fn Name.has_suffix(self) -> Bool { type_suffixes.any(suffix => @word.ends_with(suffix)) }
@@ -48,6 +50,32 @@ fn name_ending_at(line: [u8], end: Int) -> Name? {
   Name { word, text: line[start..end], start, has_colon: end < line.size }
 }
 
+// The size of the quotation that the text starts with, which may have others inside it.
+fn quotation_size(text: [u8]) -> Size? {
+  if not text.starts_with("\"") { return none }
+
+  var depth = 1
+  for at in 1..text.size {
+    if text[at] != '"' { continue }
+    depth += if text[at - 1] == ' ' and text.get(at + 1) != ' ' { 1 } else { -1 }
+    if depth == 0 { return at + 1 }
+  }
+
+  none
+}
+
+// Where each `Exception in thread "main" ` ends. Threads that die together may share a line.
+fn thread_ends(line: [u8]) -> Set<Int> {
+  var ends = Set<Int>(), at = 0
+  while line[at..].find_bytes(thread_opening) is some(offset) {
+    at += offset + thread_opening.size
+    at += quotation_size(line[at..]) else break
+    if line.get(at) == ' ' { ends.add(at + 1) }
+  }
+
+  ends
+}
+
 // A name comes before ": " or ends the line. Any sentence may end with a capitalized word, so that
 // needs something more in its favor.
 fn names_in(line: [u8]) -> List<Name> {
@@ -64,10 +92,17 @@ fn names_in(line: [u8]) -> List<Name> {
     names.push(name)
   }
 
+  if names.any(name => name.start > 0 and name.is_qualified()) {
+    ends = thread_ends(line)
+    for edit name in names { name.follows_thread = ends.has(name.start) }
+  }
+
   names
 }
 
-fn Name.is_surely_type(self) -> Bool { @has_suffix() or (@start == 0 and @is_qualified()) }
+fn Name.is_surely_type(self) -> Bool {
+  @has_suffix() or (@is_qualified() and (@start == 0 or @follows_thread))
+}
 
 // Whether the line names an exception beyond much doubt, where "Hint: try again" only might.
 pub fn names_exception(line: [u8]) -> Bool {
@@ -78,8 +113,28 @@ pub fn starts_with_name(line: [u8]) -> Bool { names_in(line).first()?.start == 0
 
 // Whether the line starts as a trace does when no logger has added to it.
 pub fn opens_plainly(line: [u8]) -> Bool {
-  line.starts_with("Exception in thread ")
+  line.starts_with(thread_opening)
     or names_in(line).any(name => name.start == 0 and name.is_surely_type())
+}
+
+// After a sure type, the rest of a heading's first line is message. But that type may have been a
+// logger's prefix, so a name with a suffix still counts. After nothing but a plain "Error", so does
+// one that stands alone between two colons.
+fn names_that_count(line: [u8]) -> List<Name> {
+  var counted = List<Name>(), in_message = false, only_plain_errors = true
+  for name in names_in(line) {
+    is_alone = name.has_colon and line[..name.start].trim_end().ends_with(":")
+    if not in_message or name.has_suffix() or (only_plain_errors and is_alone) {
+      counted.push(name)
+    }
+
+    if name.is_surely_type() {
+      in_message = true
+      if name.word != "Error" { only_plain_errors = false }
+    }
+  }
+
+  counted
 }
 
 // Returns the type in a heading that may have a logger's prefix. Where several words could be the
@@ -87,7 +142,8 @@ pub fn opens_plainly(line: [u8]) -> Bool {
 pub fn type_in(heading: [[u8]]) -> List<u8> {
   var found = List<[u8]>(), is_settled = false
   for number, line in heading {
-    for name in names_in(line) {
+    names = if number == 0 { names_that_count(line) } else { names_in(line) }
+    for name in names {
       if number == 0 and name.start == 0 and name.is_qualified() and name.has_suffix() {
         return name.text
       }

@@ -18,11 +18,17 @@ test "a type is found with or without a message or a prefix" {
   expect type_of("NotFound") == "NotFound"
 }
 
-test "a prefix that looks like a type doesn't hide the real one" {
+test "a prefix that looks like a type doesn't hide a real one that the rule counts" {
   prefix = each("", "Error: ", "ERROR Failed: ", "AppError: oops ", "com.acme.Service: ")
   message = each(": x", ": after RangeError: x")
   expect type_of("{prefix}TypeError{message}") != type_of("{prefix}SyntaxError{message}")
-  expect type_of("{prefix}com.acme.Boom{message}") != type_of("{prefix}com.acme.Bang{message}")
+  if prefix is "AppError: oops " | "com.acme.Service: " {
+    // After these sure types, a name without a suffix is message.
+    expect type_of("{prefix}com.acme.Boom{message}") == type_of("{prefix}boom{message}")
+  } else {
+    expect type_of("{prefix}com.acme.Boom{message}") != type_of("{prefix}com.acme.Bang{message}")
+  }
+
   expect type_of("Error: NoSuchKey{message}") != type_of("Error: AccessDenied{message}")
 }
 

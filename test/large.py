@@ -48,6 +48,7 @@ expect_folded("many frames", "a.Bug\n" + "".join(f"\tat a.S.f{n}(S.java:1)\n" fo
 expect_folded("many causes", "a.Bug\n" + FRAME + f"Caused by: a.Bug\n{FRAME}\t... 999999 more\n" * 100_000)
 expect_folded("many links", LINK.join([PYTHON] * 50_000))
 expect_folded("many properties", "Error\n    at a.js:1:1 {\n" + "  Key: 1,\n" * 300_000 + "}\n")
+expect_folded("a long heading", "Error: " + 'Exception in thread "t" a.Bug: x" a.Bug: Bob: ' * 200_000 + "x\n" + FRAME)
 
 expect_unchanged("one long line", "Word: " * 5_000_000)
 expect_unchanged("no frames", ("TypeError: x\n" + "  RangeError: y\n" * 150) * 500)
