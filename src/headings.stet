@@ -12,15 +12,16 @@ type Name {
   text: [u8],  // The word, and Node's code if one follows it, as in `Error [ERR_CLOSED]`.
   start: Size,
   has_colon: Bool,
-  follows_thread: Bool = false,  // Whether it's directly after `Exception in thread "main" `.
+  has_suffix: Bool,
+  // Whether it's directly after `Exception in thread "main" `. It's only set where it matters.
+  follows_thread: Bool = false,
 }
 
-fn Name.has_suffix(self) -> Bool { type_suffixes.any(suffix => @word.ends_with(suffix)) }
 fn Name.is_qualified(self) -> Bool { @word.has('.') }
 
 // A plain "Error:" is as often a logger's prefix as it is a type.
 fn Name.is_specific(self) -> Bool {
-  @has_suffix() and not type_suffixes.any(suffix => @word == suffix.bytes)
+  @has_suffix and not type_suffixes.any(suffix => @word == suffix.bytes)
 }
 
 fn word_start(line: [u8], end: Int) -> Size {
@@ -47,7 +48,8 @@ fn name_ending_at(line: [u8], end: Int) -> Name? {
   start = word_start(line, word_end)
   word = line[start..word_end]
   if not is_spelled_like_type(word) { return none }
-  Name { word, text: line[start..end], start, has_colon: end < line.size }
+  has_suffix = type_suffixes.any(suffix => word.ends_with(suffix))
+  Name { word, text: line[start..end], start, has_colon: end < line.size, has_suffix }
 }
 
 // The size of the quotation that the text starts with, which may have others inside it.
@@ -88,11 +90,11 @@ fn names_in(line: [u8]) -> List<Name> {
   }
 
   if name_ending_at(line, line.size) is some(name)
-      and (name.start == 0 or name.has_suffix() or name.is_qualified()) {
+      and (name.start == 0 or name.has_suffix or name.is_qualified()) {
     names.push(name)
   }
 
-  if names.any(name => name.start > 0 and name.is_qualified()) {
+  if names.any(name => not name.is_surely_type() and name.is_qualified()) {
     ends = thread_ends(line)
     for edit name in names { name.follows_thread = ends.has(name.start) }
   }
@@ -101,7 +103,7 @@ fn names_in(line: [u8]) -> List<Name> {
 }
 
 fn Name.is_surely_type(self) -> Bool {
-  @has_suffix() or (@is_qualified() and (@start == 0 or @follows_thread))
+  @has_suffix or (@is_qualified() and (@start == 0 or @follows_thread))
 }
 
 // Whether the line names an exception beyond much doubt, where "Hint: try again" only might.
@@ -124,9 +126,7 @@ fn names_that_count(line: [u8]) -> List<Name> {
   var counted = List<Name>(), in_message = false, only_plain_errors = true
   for name in names_in(line) {
     is_alone = name.has_colon and line[..name.start].trim_end().ends_with(":")
-    if not in_message or name.has_suffix() or (only_plain_errors and is_alone) {
-      counted.push(name)
-    }
+    if not in_message or name.has_suffix or (only_plain_errors and is_alone) { counted.push(name) }
 
     if name.is_surely_type() {
       in_message = true
@@ -144,7 +144,7 @@ pub fn type_in(heading: [[u8]]) -> List<u8> {
   for number, line in heading {
     names = if number == 0 { names_that_count(line) } else { names_in(line) }
     for name in names {
-      if number == 0 and name.start == 0 and name.is_qualified() and name.has_suffix() {
+      if number == 0 and name.start == 0 and name.is_qualified() and name.has_suffix {
         return name.text
       }
 
@@ -152,7 +152,7 @@ pub fn type_in(heading: [[u8]]) -> List<u8> {
       starts_last_line = number == heading.size - 1 and name.start == 0
       if not is_settled
           or starts_last_line
-          or name.has_suffix()
+          or name.has_suffix
           or (name.is_qualified() and name.has_colon) {
         found.push(name.text)
       }
