@@ -8,12 +8,16 @@ const blanks = ascii_set(" \t")
 const digits = ascii_set("0123456789")
 const capitals = ascii_set_where(c => c is 'A'..='Z')
 
+pub spec fn joined(lines: [[u8]]) -> [u8] { lines.flat_map(line => line) }
+
 pub fn indent(line: [u8]) -> Int { line.skip(0, blanks) }
 
 pub fn is_number(text: [u8]) -> Bool { not text.is_empty() and text.skip(0, digits) == text.size }
 
 // The line break to use for a line that's printed beside this one.
 pub fn line_break(line: [u8]) -> Str {
+  claim result == "\n" or (result == "\r\n" and line.ends_with("\r\n"))
+
   if line.ends_with("\r\n") { "\r\n" } else { "\n" }
 }
 

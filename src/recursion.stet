@@ -11,7 +11,11 @@ const margin_bytes = ascii_set(" \t|")
 // Lines that occur this many times in a row.
 pub data Run { lines: [[u8]], copies: Size }
 
-pub fn margin(line: [u8]) -> [u8] { line[..line.skip(0, margin_bytes)] }
+pub fn margin(line: [u8]) -> [u8] {
+  claim every byte in result { byte is ' ' | '\t' | '|' }
+
+  line[..line.skip(0, margin_bytes)]
+}
 
 // A Python frame takes several lines, and a cycle should start with the first of them.
 fn starts_frame(line: [u8]) -> Bool {
@@ -40,6 +44,8 @@ fn count_copies(lines: [[u8]], cycle_size: Int) -> (Size, Size) {
 
 // The length of the cycle at the start of the lines whose folding saves the most.
 fn best_cycle_size(lines: [[u8]]) -> Size? {
+  claim if result is some(size) { 1 <= size <= lines.size and count_copies(lines, size).0 >= 4 }
+
   if not starts_frame(lines[0]) { return none }
 
   var best: Size? = none, most_saved = 0
@@ -59,6 +65,9 @@ spec fn written_out(runs: [Run]) -> [[u8]] { runs.flat_map(run => repeated(run.l
 pub fn fold(lines: [[u8]]) -> List<Run> {
   // Writing each run out again gives back the trace.
   claim written_out(result) == lines
+
+  // Every run is part of the trace, and only four or more copies are folded.
+  claim every run in result { run.lines.size >= 1 and (run.copies == 1 or run.copies >= 4) }
 
   var runs = List<Run>(), at = 0
   while at < lines.size {

@@ -24,3 +24,9 @@ test "a cycle starts at a frame" {
   expect shape("......") == "......"
   expect shape(".a".repeat(5) + ".") == ".(a.)5"
 }
+
+test "a cycle is folded if it's at most 200 lines long" {
+  longest = "a" + ".".repeat(199)
+  expect shape(longest.repeat(4)) == "({longest})4"
+  expect shape("{longest}.".repeat(4)) == "{longest}.".repeat(4)
+}
