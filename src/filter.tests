@@ -64,3 +64,20 @@ test "a Python reference keeps the logger's prefix" {
   expect fold("{trace}more\n{trace}more\n")
     == "[trace #1]\n{trace}more\n[trace #1, seen 2 times] 12:00 KeyError: 1\nmore\n"
 }
+
+test "a reference says how each exception relates to the one that holds it" {
+  raised = "Traceback (most recent call last):\n  File \"a.py\", line 1, in f\n"
+  during = "\nDuring handling of the above exception, another exception occurred:\n\n"
+  expect fold("{raised}KeyError: 1\n{during}{raised}OSError: 2\n".repeat(2))
+    .ends_with("\n[trace #1, seen 2 times] OSError: 2; while handling KeyError: 1\n")
+
+  group =
+    "AggregateError: all\n    at f (/a.js:1:1) \{\n  [errors]: [\n    [TypeError: 3]\n  ]\n}\n"
+  expect fold(group.repeat(2))
+    .ends_with("\n[trace #1, seen 2 times] AggregateError: all; including TypeError: 3\n")
+}
+
+test "a cause is only left out if it's all that follows a colon in its wrapper's message" {
+  trace = "a.Wrapper: no a.Timeout\n\tat a.S.f(S.java:1)\nCaused by: a.Timeout\n"
+  expect fold(trace.repeat(2)).ends_with("times] a.Wrapper: no a.Timeout; caused by a.Timeout\n")
+}

@@ -1,4 +1,6 @@
 // Writes the output for each piece of the log.
+part proofs/printing
+
 import ./folding { Verdict }
 import ./ledger { Ledger, Tally }
 import ./lines { joined, line_break }
@@ -6,29 +8,84 @@ import ./reading { Piece }
 import ./recursion { Run }
 import ./traces { Exception, Trace }
 
+// An exception's heading, with `\n` for each line break in it.
+spec fn heading_text(exception: Exception) -> [u8] {
+  exception.heading.filter(line => line.size > 0).join("\\n")
+}
+
+// The exceptions that a reference gives after the outermost one.
+spec fn related(trace: Trace) -> [Exception] { trace.chain[1..] + trace.attached }
+
+// A wrapper's message often ends with its cause's, which then isn't said again.
+spec fn continued(opening: [u8], exceptions: [Exception]) -> [u8] {
+  last = exceptions.last() else return opening
+  said = continued(opening, exceptions[..exceptions.size - 1])
+  if said.ends_with(": " + heading_text(last)) { return said }
+  said + last.relation.joiner + heading_text(last)
+}
+
+spec fn messages_text(trace: Trace) -> [u8] {
+  continued(trace.prefix + heading_text(trace.chain[0]), related(trace))
+}
+
+spec fn reference_text(piece: Piece, tally: Tally) -> [u8] {
+  (some(trace), some(first)) = (piece.trace, piece.lines.first()) else return []
+  "[trace #"
+    + signed_decimal(tally.label)
+    + ", seen "
+    + signed_decimal(tally.count)
+    + " times] "
+    + messages_text(trace)
+    + line_break(first)
+}
+
+// A reference is all that's left of a repeated trace, so it mustn't lose any exception's message.
+pub proof fn reference_has_every_message(trace: Trace) {
+  claim every exception in trace.chain + trace.attached {
+    messages_text(trace).contains(heading_text(exception))
+  } by {
+    continued_keeps(
+      trace.prefix + heading_text(trace.chain[0]),
+      related(trace),
+      heading_text(exception),
+    )
+  }
+}
+
 fn one_line(exception: Exception) -> List<u8> {
+  claim result == heading_text(exception)
+
   exception.heading.filter(line => not line.is_empty()).join("\\n".bytes)
 }
 
-// A wrapper's message often ends with its cause's, which then isn't said again.
-fn print_messages(trace: Trace, edit out: List<u8>) {
-  out.extend(trace.prefix)
-  out.extend(one_line(trace.chain[0]))
-  for exception in trace.chain[1..] { print_related(exception, edit out) }
-  for exception in trace.attached { print_related(exception, edit out) }
+fn messages(trace: Trace) -> List<u8> {
+  claim result == messages_text(trace)
+
+  var said = concat([trace.prefix, one_line(trace.chain[0])])
+  add_related(trace.chain[1..], edit said)
+  add_related(trace.attached, edit said)
+  said
 }
 
-fn print_related(exception: Exception, edit out: List<u8>) {
-  message = one_line(exception)
-  if out.ends_with(concat([": ", message])) { return }
-  out.extend(exception.relation.joiner)
-  out.extend(message)
+fn add_related(exceptions: [Exception], edit said: List<u8>) {
+  claim said == continued(old said, exceptions)
+
+  for at, exception in exceptions {
+    invariant said == continued(old said, exceptions[..at])
+
+    message = one_line(exception)
+    if said.ends_with(concat([": ", message])) { continue }
+    said.extend(exception.relation.joiner)
+    said.extend(message)
+  }
 }
 
 fn print_reference(piece: Piece, tally: Tally, edit out: List<u8>) {
+  claim out == old out + reference_text(piece, tally)
+
   trace = piece.trace else panic("only a trace gets a reference")
   out.extend("[trace #{tally.label}, seen {tally.count} times] ")
-  print_messages(trace, edit out)
+  out.append(messages(trace))
   out.extend(line_break(piece.lines[0]))
 }
 
@@ -88,10 +145,17 @@ fn print_run(run: Run, edit out: List<u8>) {
   out.extend("[previous {what} repeated {run.copies - 1} more times]{line_break(run.lines[0])}")
 }
 
+// All that's written for a piece. An ordinary line is copied byte for byte.
+pub spec fn piece_text(piece: Piece, verdict: Verdict) -> [u8] {
+  match verdict {
+    :ordinary => joined(piece.lines)
+    :full(label) => full_text(piece, label)
+    :reference(tally) => reference_text(piece, tally)
+  }
+}
+
 pub fn print(piece: Piece, verdict: Verdict, edit out: List<u8>) {
-  // An ordinary line is copied byte for byte.
-  claim if verdict == :ordinary { out == old out + joined(piece.lines) }
-  claim if verdict is :full(label) { out == old out + full_text(piece, label) }
+  claim out == old out + piece_text(piece, verdict)
 
   match verdict {
     :ordinary => print_lines(piece.lines, edit out)
