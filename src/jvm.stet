@@ -1,7 +1,9 @@
 // Reads the traces of Java, Kotlin and Scala, as the JVM, Logback and Log4j print them.
+part proofs/jvm
+
 import ./headings
-import ./lines { Cursor, indent, is_number }
-import ./traces { Exception, Frame, Owner, Trace }
+import ./lines { Cursor, agree, are_alike, indent, is_in_step, is_number, must_agree }
+import ./traces { Chain, Exception, Frame, Owner, Trace }
 
 const library_packages: List<Text> = """
   java. javax. jakarta. jdk. sun. com.sun. kotlin. kotlinx. scala. groovy. android. androidx.
@@ -73,6 +75,8 @@ fn is_in_frames(line: [u8]) -> Bool {
 }
 
 fn read_frames(edit cursor: Cursor, edit exception: Exception) {
+  claim cursor.follows(old cursor)
+
   while cursor.peek() is some(line) and indent(line) > 0 {
     if parse_frame(line) is some(frame) {
       exception.frames.push(frame)
@@ -98,6 +102,8 @@ fn caption_of(line: [u8]) -> Caption? {
 
 // Reads the exception whose caption is at the cursor. It needn't have any frames.
 fn read_captioned(edit cursor: Cursor, caption: Caption) -> Exception {
+  claim cursor.follows(old cursor)
+
   size = cursor.message_size(
     line => is_in_frames(line) or caption_of(line) is not none,
     line => headings.opens_plainly(line),
@@ -109,31 +115,42 @@ fn read_captioned(edit cursor: Cursor, caption: Caption) -> Exception {
   exception
 }
 
+// The exceptions of a trace so far.
+type Found {
+  causes: Chain,
+  wrappers: List<Exception> = [],
+  attached: List<Exception> = [],
+  // A suppressed exception's own causes are indented as far as it is, or further.
+  suppressed_indent: Int? = none,
+}
+
+fn Found.add(edit self, take exception: Exception, caption: Caption, depth: Int) {
+  if exception.type_name.starts_with("[CIRCULAR REFERENCE") { return }
+
+  if @suppressed_indent is some(least) and depth < least { @suppressed_indent = none }
+  if caption == :suppressed and @suppressed_indent is none { @suppressed_indent = depth }
+
+  if @suppressed_indent is not none {
+    exception.relation = :suppressed
+    @attached.push(exception)
+  } else if caption == :wrapped_by {
+    @wrappers.push(exception)
+  } else {
+    @causes.push(exception)
+  }
+}
+
 // Reads the rest of a trace, from the line below its first heading.
 pub fn read_trace(edit cursor: Cursor, take first: Exception) -> Trace {
+  claim cursor.follows(old cursor)
+
   read_frames(edit cursor, edit first)
-  var causes = [first].list(), wrappers = List<Exception>(), attached = List<Exception>()
-
-  // A suppressed exception's own causes are indented as far as it is, or further.
-  var suppressed_indent: Int? = none
+  var found = Found { causes: [first] }
   while cursor.peek() is some(line) and caption_of(line) is some(caption) {
-    var exception = read_captioned(edit cursor, caption)
-    if exception.type_name.starts_with("[CIRCULAR REFERENCE") { continue }
-
-    if suppressed_indent is some(depth) and indent(line) < depth { suppressed_indent = none }
-    if caption == :suppressed and suppressed_indent is none { suppressed_indent = indent(line) }
-
-    if suppressed_indent is not none {
-      exception.relation = :suppressed
-      attached.push(exception)
-    } else if caption == :wrapped_by {
-      wrappers.push(exception)
-    } else {
-      causes.push(exception)
-    }
+    found.add(read_captioned(edit cursor, caption), caption, indent(line))
   }
 
-  wrappers.reverse()
-  wrappers.append(causes)
-  Trace { chain: wrappers, attached }
+  found.wrappers.reverse()
+  found.wrappers.append(take found.causes)
+  Trace { chain: found.wrappers, attached: found.attached }
 }

@@ -1,4 +1,5 @@
 // Looks at the lines of a log. They're bytes, since a log needn't be valid UTF-8.
+part proofs/lines
 
 // A trace is only recognized across this many lines of one exception's message. Without a limit,
 // one line that names an exception could hold back all of the log that follows it.
@@ -53,6 +54,16 @@ pub type Cursor {
   pub readonly wants_more: Bool = false,
 } where at <= lines.size
 
+// A reader leaves the lines alone, and never forgets that it wanted more of them.
+pub spec fn Cursor.follows(self, earlier: Cursor) -> Bool {
+  @lines == earlier.lines and (@wants_more or not earlier.wants_more)
+}
+
+// The lines below the cursor that its message might reach.
+pub spec fn Cursor.lines_below(self) -> [[u8]] {
+  @lines[min(@at + 1, @lines.size)..min(@at + 1 + max_message_lines, @lines.size)]
+}
+
 pub fn Cursor.new(lines: [[u8]]) -> Cursor { Cursor { lines } }
 
 // Returns a coming line, without its line break or the blanks before that.
@@ -78,6 +89,17 @@ pub fn Cursor.message_size(
   is_after: fn([u8]) -> Bool,
   interrupts: fn([u8]) -> Bool,
 ) -> Size? {
+  spec coming = (old self).lines_below()
+  spec stop = coming.find_where(
+    line => is_after(line.trim_end())
+      or is_log_record(line.trim_end())
+      or interrupts(line.trim_end())
+  )
+  claim @follows(old self) and @at == old @at
+  claim result
+    == if stop is some(at) and is_after(coming[at].trim_end()) { some(at + 1) } else { none }
+  claim @wants_more == (old @wants_more or (stop is none and coming.size < max_message_lines))
+
   for size in 1..=max_message_lines {
     line = try @peek(size)
     if is_after(line) { return size }
@@ -89,6 +111,9 @@ pub fn Cursor.message_size(
 
 // Moves past a message, and returns its lines without the blanks around them.
 pub fn Cursor.take_message(edit self, size: Size) -> List<[u8]> {
+  claim @follows(old self) and @at == old @at + size and @wants_more == old @wants_more
+  claim result == @lines[old @at..@at].map(line => line.trim())
+
   var message = List<[u8]>()
   for at in @at..@at + size { message.push(@lines[at].trim()) }
   @skip(size)
