@@ -1,6 +1,8 @@
 // Reads JavaScript's traces as Node.js prints them, with causes among the properties in braces.
+part proofs/node
+
 import ./headings
-import ./lines { Cursor, indent, is_number }
+import ./lines { Cursor, agree, are_alike, indent, is_in_step, is_number, must_agree }
 import ./traces { Exception, Frame, Owner, Trace }
 
 // How much further than an error's heading its frames and its properties are indented.
@@ -59,6 +61,8 @@ fn is_gap(line: [u8]) -> Bool {
 
 // Reads an error's frames, and returns whether its properties follow them.
 fn read_frames(edit cursor: Cursor, edit exception: Exception) -> Bool {
+  claim cursor.follows(old cursor)
+
   while cursor.peek() is some(line) and indent(line) > 0 {
     if parse_frame(line) is some(frame) {
       exception.frames.push(frame)
@@ -103,6 +107,8 @@ fn parse_holder(line: [u8]) -> Holder? {
 // Reads the error whose holder is at the cursor. A key such as `Accept` can look like a type, so
 // one that's in doubt needs frames directly below it.
 fn read_held(edit cursor: Cursor, take holder: Holder, depth: Int) -> Exception? {
+  claim cursor.follows(old cursor)
+
   size = cursor.message_size(
     line => opens_frames(line),
     line => not line.is_empty()
@@ -127,40 +133,75 @@ fn add_code(edit exception: Exception, property: [u8]) {
   if not exception.type_name.ends_with(suffix) { exception.type_name.extend(suffix) }
 }
 
-// Reads to the closing brace of the error whose heading has this indent.
-fn read_properties(edit cursor: Cursor, edit trace: Trace, outer_indent: Int) {
+type Property = cause(Exception) | error(Exception) | other
+
+// Reads the line that's at the cursor, and the rest of any error that it holds.
+fn read_property(edit cursor: Cursor) -> Property {
+  claim cursor.follows(old cursor)
+
+  line = cursor.peek() else return :other
+  if parse_holder(line) is some(holder)
+      and read_held(edit cursor, holder, indent(line)) is some(held) {
+    return if holder.is_cause { :cause(held) } else { :error(held) }
+  }
+
+  cursor.skip()
+  :other
+}
+
+// The errors of a trace so far.
+type Found {
+  trace: Trace,
   // Where the properties of the chain's last error are, until its braces close.
-  var cause_indent: Int? = outer_indent + property_indent
-  while cursor.peek() is some(line) {
-    depth = indent(line)
-    if depth <= outer_indent {
-      if line[depth..] is "}" | "}," { cursor.skip() }
-      return
+  cause_indent: Int?,
+}
+
+fn Found.add(edit self, take property: Property, line: [u8]) {
+  depth = indent(line)
+  if @cause_indent is some(expected) and depth < expected { @cause_indent = none }
+
+  match take property {
+    :cause(held) if @cause_indent == depth => {
+      @trace.chain.push(held)
+      @cause_indent = depth + property_indent
     }
-
-    if cause_indent is some(expected) and depth < expected { cause_indent = none }
-    if parse_holder(line) is some(holder) and read_held(edit cursor, holder, depth) is some(held) {
-      if holder.is_cause and cause_indent == depth {
-        trace.chain.push(held)
-        cause_indent = depth + property_indent
-      } else {
-        trace.attached.push(Exception { ..held, relation: :member })
-      }
-    } else {
-      if cause_indent == depth {
-        add_code(edit trace.chain[trace.chain.size - 1], line[depth..])
-      }
-
-      cursor.skip()
+    :cause(held) | :error(held) => @trace.attached.push(Exception { ..held, relation: :member })
+    :other => if @cause_indent == depth {
+      add_code(edit @trace.chain[@trace.chain.size - 1], line[depth..])
     }
   }
 }
 
+// Reads to the closing brace of the error whose heading has this indent.
+fn read_properties(edit cursor: Cursor, take first: Exception, outer_indent: Int) -> Trace {
+  claim cursor.follows(old cursor)
+
+  var found = Found {
+    trace: Trace { chain: [first] },
+    cause_indent: outer_indent + property_indent,
+  }
+
+  while cursor.peek() is some(line) {
+    if indent(line) <= outer_indent {
+      if line[indent(line)..] is "}" | "}," { cursor.skip() }
+      break
+    }
+
+    found.add(read_property(edit cursor), line)
+  }
+
+  found.trace
+}
+
 // Reads the rest of a trace, from its first frame.
 pub fn read_trace(edit cursor: Cursor, take first: Exception) -> Trace? {
+  claim cursor.follows(old cursor)
+
   outer_indent = max(indent(try cursor.peek()) - frame_indent, 0)
   has_properties = read_frames(edit cursor, edit first)
-  var trace = Trace { chain: [first] }
-  if has_properties { read_properties(edit cursor, edit trace, outer_indent) }
-  trace
+  if has_properties {
+    read_properties(edit cursor, first, outer_indent)
+  } else {
+    Trace { chain: [first] }
+  }
 }

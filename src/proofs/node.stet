@@ -1,0 +1,190 @@
+// Each of Node's readers settles, as proofs/lines.stet describes.
+part of node
+
+fn after_frames(take cursor: Cursor, take exception: Exception) -> (Cursor, (Exception, Bool))? {
+  has_properties = read_frames(edit cursor, edit exception)
+  (cursor, (exception, has_properties))
+}
+
+proof fn frames_pass_alike(early: Cursor, late: Cursor, exception: Exception, n: Int) {
+  require is_in_step(early, late),
+    must_agree(after_frames(early, exception), after_frames(late, exception))
+  require n >= 0, read_frames.given(early, exception).reaches(n)
+  claim read_frames.given(early, exception).after(n).cursor.wants_more
+    or are_alike(
+      (
+        read_frames.given(early, exception).after(n).cursor,
+        read_frames.given(early, exception).after(n).exception,
+      ),
+      (
+        read_frames.given(late, exception).after(n).cursor,
+        read_frames.given(late, exception).after(n).exception,
+      ),
+    )
+
+  if n == 0 { return }
+  frames_pass_alike(early, late, exception, n - 1)
+}
+
+proof fn frames_end_alike(early: Cursor, late: Cursor, exception: Exception, n: Int) {
+  require must_agree(after_frames(early, exception), after_frames(late, exception))
+  require n == read_frames.given(early, exception).passes()
+  require are_alike(
+    (
+      read_frames.given(early, exception).after(n).cursor,
+      read_frames.given(early, exception).after(n).exception,
+    ),
+    (
+      read_frames.given(late, exception).after(n).cursor,
+      read_frames.given(late, exception).after(n).exception,
+    ),
+  )
+  claim agree(after_frames(early, exception), after_frames(late, exception))
+}
+
+proof fn frames_settle(early: Cursor, late: Cursor, exception: Exception) {
+  require is_in_step(early, late)
+  claim if after_frames(early, exception) returns one
+      and after_frames(late, exception) returns other {
+    agree(one, other)
+  }
+
+  if not must_agree(after_frames(early, exception), after_frames(late, exception)) { return }
+  passes = read_frames.given(early, exception).passes()
+  frames_pass_alike(early, late, exception, passes)
+  frames_end_alike(early, late, exception, passes)
+}
+
+fn after_held(take cursor: Cursor, take holder: Holder, depth: Int) -> (Cursor, Exception?)? {
+  held = read_held(edit cursor, holder, depth)
+  (cursor, held)
+}
+
+proof fn held_settles(early: Cursor, late: Cursor, holder: Holder, depth: Int) {
+  require is_in_step(early, late)
+  claim if after_held(early, holder, depth) returns one
+      and after_held(late, holder, depth) returns other {
+    agree(one, other)
+  }
+
+  prove every a: Cursor {
+    every b: Cursor {
+      every exception: Exception {
+        if is_in_step(a, b) {
+          agree(after_frames(a, exception), after_frames(b, exception))
+        }
+      }
+    }
+  } by {
+    frames_settle(a, b, exception)
+  }
+}
+
+fn after_property(take cursor: Cursor) -> (Cursor, Property)? {
+  property = read_property(edit cursor)
+  (cursor, property)
+}
+
+proof fn property_settles(early: Cursor, late: Cursor) {
+  require is_in_step(early, late)
+  claim if after_property(early) returns one and after_property(late) returns other {
+    agree(one, other)
+  }
+
+  prove every holder: Holder {
+    every depth: Int {
+      agree(after_held(early, holder, depth), after_held(late, holder, depth))
+    }
+  } by {
+    held_settles(early, late, holder, depth)
+  }
+}
+
+fn after_properties(take cursor: Cursor, take first: Exception, outer: Int) -> (Cursor, Trace)? {
+  trace = read_properties(edit cursor, first, outer)
+  (cursor, trace)
+}
+
+proof fn properties_pass_alike(early: Cursor, late: Cursor, first: Exception, outer: Int, n: Int) {
+  require is_in_step(early, late),
+    must_agree(after_properties(early, first, outer), after_properties(late, first, outer))
+  require n >= 0, read_properties.given(early, first, outer).reaches(n)
+  claim read_properties.given(early, first, outer).after(n).cursor.wants_more
+    or are_alike(
+      (
+        read_properties.given(early, first, outer).after(n).cursor,
+        read_properties.given(early, first, outer).after(n).found,
+      ),
+      (
+        read_properties.given(late, first, outer).after(n).cursor,
+        read_properties.given(late, first, outer).after(n).found,
+      ),
+    )
+
+  if n == 0 { return }
+  properties_pass_alike(early, late, first, outer, n - 1)
+  if read_properties.given(early, first, outer).after(n - 1).cursor.wants_more { return }
+  property_settles(
+    read_properties.given(early, first, outer).after(n - 1).cursor,
+    read_properties.given(late, first, outer).after(n - 1).cursor,
+  )
+}
+
+proof fn properties_end_alike(early: Cursor, late: Cursor, first: Exception, outer: Int, n: Int) {
+  require must_agree(after_properties(early, first, outer), after_properties(late, first, outer))
+  require n == read_properties.given(early, first, outer).passes()
+  require are_alike(
+    (
+      read_properties.given(early, first, outer).after(n).cursor,
+      read_properties.given(early, first, outer).after(n).found,
+    ),
+    (
+      read_properties.given(late, first, outer).after(n).cursor,
+      read_properties.given(late, first, outer).after(n).found,
+    ),
+  )
+  claim agree(after_properties(early, first, outer), after_properties(late, first, outer))
+}
+
+proof fn properties_settle(early: Cursor, late: Cursor, first: Exception, outer: Int) {
+  require is_in_step(early, late)
+  claim if after_properties(early, first, outer) returns one
+      and after_properties(late, first, outer) returns other {
+    agree(one, other)
+  }
+
+  if not must_agree(after_properties(early, first, outer), after_properties(late, first, outer)) {
+    return
+  }
+
+  passes = read_properties.given(early, first, outer).passes()
+  properties_pass_alike(early, late, first, outer, passes)
+  properties_end_alike(early, late, first, outer, passes)
+}
+
+pub fn after_trace(take cursor: Cursor, take first: Exception) -> (Cursor, Trace?)? {
+  trace = read_trace(edit cursor, first)
+  (cursor, trace)
+}
+
+pub proof fn trace_settles(early: Cursor, late: Cursor, first: Exception) {
+  require is_in_step(early, late)
+  claim if after_trace(early, first) returns one and after_trace(late, first) returns other {
+    agree(one, other)
+  }
+
+  frames_settle(early, late, first)
+  prove every a: Cursor {
+    every b: Cursor {
+      every exception: Exception {
+        every outer: Int {
+          if is_in_step(a, b) {
+            agree(after_properties(a, exception, outer), after_properties(b, exception, outer))
+          }
+        }
+      }
+    }
+  } by {
+    properties_settle(a, b, exception, outer)
+  }
+}
