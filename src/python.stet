@@ -1,7 +1,11 @@
 // Reads Python's tracebacks, which give the root cause first and the innermost frame last.
+part proofs/python
+
 import ./headings
-import ./lines { Cursor, indent, is_log_record, is_number }
-import ./traces { Exception, Frame, Owner, Relation, Trace }
+import ./lines {
+  Cursor, agree, are_alike, indent, is_in_step, is_log_record, is_number, must_agree,
+}
+import ./traces { Chain, Exception, Frame, Owner, Relation, Trace }
 
 const title = "Traceback (most recent call last):"
 const group_title = "+ Exception Group {title}"
@@ -43,6 +47,8 @@ pub fn is_link(line: [u8]) -> Bool { parse_link(line.trim_start()) is not none }
 pub fn is_title(line: [u8]) -> Bool { line.ends_with(title) }
 
 fn read_frames(edit cursor: Cursor) -> List<Frame> {
+  claim cursor.follows(old cursor)
+
   var frames = List<Frame>(), frame_indent: Int? = none
   while cursor.peek() is some(line) and not is_title(line) {
     if parse_frame(line) is some(frame) {
@@ -65,48 +71,65 @@ fn message_size(edit cursor: Cursor) -> Size? {
   cursor.message_size(line => is_link(line), line => is_title(line) or headings.opens_plainly(line))
 }
 
-// Reads a group, which is drawn in a box. Returns the group itself, and then all that's inside it.
-fn read_box(edit cursor: Cursor) -> List<Exception> {
-  var found = List<Exception>(), frames = List<Frame>(), in_message = false
-  var closed_indent: Int? = none
-  cursor.skip()
-  while cursor.peek() is some(line) and indent(line) > 0 and not line.ends_with(group_title) {
-    if closed_indent is some(depth) and indent(line) >= depth { break }
+// What has been read of a group, which is drawn in a box.
+type Group {
+  // The group itself, and then all that's inside it.
+  found: List<Exception> = [],
+  // The frames of the exception that's yet to be named.
+  frames: List<Frame> = [],
+  in_message: Bool = false,
+  closed_indent: Int? = none,
+}
 
-    text = line.trim_start()
-    closed_indent = if text.trim_end_chars("-") == "+" { indent(line) } else { none }
-    if text.starts_with("+-") {
-      in_message = false
-    } else {
-      inside = (text.strip_prefix("|") else break).trim_start()
-      if is_link(inside) {
-        in_message = false
-      } else if in_message {
-        found[found.size - 1].heading.push(inside)
-      } else if parse_frame(inside) is some(frame) {
-        frames.push(frame)
-      } else if not text.starts_with("|  ") and parse_type(inside) is some(type_name) {
-        found.push(Exception {
-          type_name,
-          heading: [inside],
-          frames: frames.reversed(),
-          relation: :member,
-        })
+// Returns false if the line is past the end of the box.
+fn Group.add(edit self, take line: [u8]) -> Bool {
+  if indent(line) == 0 or line.ends_with(group_title) { return false }
+  if @closed_indent is some(depth) and indent(line) >= depth { return false }
 
-        frames.clear()
-        in_message = true
-      }
-    }
-
-    cursor.skip()
+  text = line.trim_start()
+  @closed_indent = if text.trim_end_chars("-") == "+" { indent(line) } else { none }
+  if text.starts_with("+-") {
+    @in_message = false
+    return true
   }
 
-  found
+  inside = (text.strip_prefix("|") else return false).trim_start()
+  if is_link(inside) {
+    @in_message = false
+  } else if @in_message {
+    @found[@found.size - 1].heading.push(inside)
+  } else if parse_frame(inside) is some(frame) {
+    @frames.push(frame)
+  } else if not text.starts_with("|  ") and parse_type(inside) is some(type_name) {
+    @found.push(Exception {
+      type_name,
+      heading: [inside],
+      frames: @frames.reversed(),
+      relation: :member,
+    })
+
+    @frames.clear()
+    @in_message = true
+  }
+
+  true
+}
+
+// Reads a group from its title on. Returns the group itself, and then all that's inside it.
+fn read_box(edit cursor: Cursor) -> List<Exception> {
+  claim cursor.follows(old cursor)
+
+  var group = Group {}
+  cursor.skip()
+  while cursor.peek() is some(line) and group.add(line) { cursor.skip() }
+  group.found
 }
 
 // Reads one exception, and adds to `members` if it's a group. One that was never raised has no
 // traceback, and needs a link after it.
 fn read_exception(edit cursor: Cursor, edit members: List<Exception>) -> Exception? {
+  claim cursor.follows(old cursor)
+
   if (try cursor.peek()).ends_with(group_title) {
     var found = read_box(edit cursor)
     if found.is_empty() { return none }
@@ -133,6 +156,8 @@ fn read_exception(edit cursor: Cursor, edit members: List<Exception>) -> Excepti
 
 // Reads the link at the cursor and the exception after it.
 fn read_linked(edit cursor: Cursor, edit members: List<Exception>) -> (Relation, Exception)? {
+  claim cursor.follows(old cursor)
+
   relation = try parse_link((try cursor.peek()).trim_start())
   cursor.skip()
   if (try cursor.peek()).is_empty() { cursor.skip() }
@@ -149,12 +174,24 @@ fn count_shared(cause: Exception, wrapper: Exception) -> Size {
   wrapper.frames.size - at - 1 + wrapper.shared_frames
 }
 
+// Turns the exceptions around, so that the root is last.
+fn outermost_first(take chain: Chain) -> Chain {
+  chain.reverse()
+  for at in 1..chain.size {
+    chain[at].shared_frames = count_shared(chain[at], chain[at - 1])
+  }
+
+  chain
+}
+
 // Reads the rest of a trace, from the line below its root cause.
 pub fn read_chain(
   edit cursor: Cursor,
   take root: Exception,
   take members: List<Exception> = [],
 ) -> Trace {
+  claim cursor.follows(old cursor)
+
   var chain = [root].list()
   loop {
     start = cursor.at
@@ -167,16 +204,13 @@ pub fn read_chain(
     chain.push(next)
   }
 
-  chain.reverse()
-  for at in 1..chain.size {
-    chain[at].shared_frames = count_shared(chain[at], chain[at - 1])
-  }
-
-  Trace { chain, attached: members }
+  Trace { chain: outermost_first(chain), attached: members }
 }
 
 // Reads the trace whose title is at the cursor.
 pub fn read_trace(edit cursor: Cursor) -> Trace? {
+  claim cursor.follows(old cursor)
+
   first = try cursor.peek()
   prefix = try (first.strip_suffix(group_title) else first.strip_suffix(title))
   var members = List<Exception>()
