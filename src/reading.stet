@@ -1,7 +1,9 @@
 // Tells traces from the ordinary lines around them.
+part proofs/reading
+
 import ./headings
 import ./jvm
-import ./lines { Cursor }
+import ./lines { Cursor, agree, is_in_step }
 import ./node
 import ./python
 import ./traces { Exception, Trace }
@@ -10,14 +12,20 @@ fn ends_heading(line: [u8]) -> Bool {
   jvm.opens_frames(line) or node.opens_frames(line) or python.is_link(line) or python.is_title(line)
 }
 
+fn read_heading(edit cursor: Cursor) -> Exception? {
+  claim cursor.follows(old cursor)
+
+  size = try headings.opening_size(edit cursor, line => ends_heading(line))
+  heading = cursor.take_message(size)
+  Exception { type_name: headings.type_in(heading), heading }
+}
+
 // Reads the trace that starts at the cursor. If there's none, the cursor may end up anywhere.
 pub fn read_trace(edit cursor: Cursor) -> Trace? {
   if python.is_title(try cursor.peek()) { return python.read_trace(edit cursor) }
 
   // Every other trace starts with a heading, and the line below that tells whose it is.
-  size = try headings.opening_size(edit cursor, line => ends_heading(line))
-  heading = cursor.take_message(size)
-  first = Exception { type_name: headings.type_in(heading), heading }
+  first = try read_heading(edit cursor)
   below = try cursor.peek()
   if node.opens_frames(below) { return node.read_trace(edit cursor, first) }
   if jvm.opens_frames(below) { return jvm.read_trace(edit cursor, first) }
@@ -45,7 +53,25 @@ fn first_piece(lines: [[u8]], is_complete: Bool) -> Piece? {
   Piece { lines: lines.first_items(cursor.at), trace }
 }
 
-spec fn lines_in(pieces: [Piece]) -> [[u8]] { pieces.flat_map(piece => piece.lines) }
+pub spec fn lines_in(pieces: [Piece]) -> [[u8]] { pieces.flat_map(piece => piece.lines) }
+
+// The pieces that a log's lines make when they've all arrived. It's none if reading them panics, or
+// if they're too many for any machine.
+pub spec fn pieces_of(lines: [[u8]]) -> List<Piece>? {
+  decreases lines.size
+
+  if lines.size == 0 { return some([]) }
+  if lines.size > 1 << 48 or any line in lines { line.size > 1 << 48 } { return none }
+  piece = try first_piece(lines, true)
+  some([piece] + try pieces_of(lines[piece.lines.size..]))
+}
+
+// Whether a whole log starts with these pieces, and the rest of it is read as if it stood alone.
+pub spec fn starts_with_pieces(lines: [[u8]], pieces: [Piece]) -> Bool {
+  all = pieces_of(lines) else return true
+  size = lines_in(pieces).size
+  size <= lines.size and pieces_of(lines[size..]) is some(rest) and all == pieces + rest
+}
 
 // Splits the lines into pieces. Unless they're complete, it leaves out those at the end that may be
 // part of an unfinished trace.
@@ -54,11 +80,26 @@ pub fn split(lines: [[u8]], is_complete: Bool) -> List<Piece> {
   claim lines_in(result).size <= lines.size and lines_in(result) == lines[..lines_in(result).size]
   claim if is_complete { lines_in(result) == lines }
 
+  // They're the pieces that the whole log would start with, whatever is yet to come.
+  claim if is_complete { starts_with_pieces(lines, result) }
+  claim if not is_complete {
+    every more: List<[u8]> { starts_with_pieces(lines + more, result) }
+  }
+
   var pieces = List<Piece>(), at = 0
   while at < lines.size {
     invariant 0 <= at <= lines.size and lines_in(pieces) == lines[..at]
+    invariant every more: List<[u8]> {
+      if not is_complete or more.size == 0 { starts_with_pieces(lines + more, pieces) }
+    }
 
     piece = first_piece(lines[at..], is_complete) else break
+    prove every more: List<[u8]> {
+      if not is_complete or more.size == 0 { starts_with_pieces(lines + more, pieces + [piece]) }
+    } by {
+      one_more_piece(lines, more, is_complete, pieces, piece)
+    }
+
     at += piece.lines.size
     pieces.push(piece)
   }

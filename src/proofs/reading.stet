@@ -1,0 +1,69 @@
+// A piece that didn't wait for more lines is the same once they've come (see proofs/lines.stet).
+part of reading
+
+fn after_heading(take cursor: Cursor) -> (Cursor, Exception?)? {
+  first = read_heading(edit cursor)
+  (cursor, first)
+}
+
+proof fn heading_settles(early: Cursor, late: Cursor) {
+  require is_in_step(early, late)
+  claim if after_heading(early) returns one and after_heading(late) returns other {
+    agree(one, other)
+  }
+}
+
+fn after_trace(take cursor: Cursor) -> (Cursor, Trace?)? {
+  trace = read_trace(edit cursor)
+  (cursor, trace)
+}
+
+proof fn trace_settles(early: Cursor, late: Cursor) {
+  require is_in_step(early, late)
+  claim if after_trace(early) returns one and after_trace(late) returns other { agree(one, other) }
+
+  python.trace_settles(early, late)
+  heading_settles(early, late)
+  if after_heading(early) is some((a, some(first)))
+      and after_heading(late) is some((b, _))
+      and not a.wants_more {
+    node.trace_settles(a, b, first)
+    jvm.trace_settles(a, b, first)
+    python.chain_settles(a, b, first, [])
+  }
+}
+
+proof fn first_piece_settles(early: [[u8]], late: [[u8]], piece: Piece) {
+  require early.size > 0, early.is_prefix_of(late), first_piece(early, false) == piece
+  claim if first_piece(late, true) is some(other) { other == piece }
+
+  trace_settles(Cursor.new(early), Cursor.new(late))
+}
+
+proof fn one_more_piece(
+  lines: [[u8]],
+  more: [[u8]],
+  is_complete: Bool,
+  pieces: [Piece],
+  piece: Piece,
+) {
+  require not is_complete or more.size == 0
+  require lines_in(pieces).size < lines.size
+  require first_piece(lines[lines_in(pieces).size..], is_complete) == piece
+  require starts_with_pieces(lines + more, pieces)
+  claim starts_with_pieces(lines + more, pieces + [piece])
+
+  if pieces_of(lines + more) is none { return }
+  at = lines_in(pieces).size
+  rest = (lines + more)[at..]
+  prove pieces_of(rest) is not none
+  if is_complete {
+    prove rest == lines[at..]
+  } else {
+    first_piece_settles(lines[at..], rest, piece)
+  }
+
+  prove first_piece(rest, true) == piece
+  prove lines_in(pieces + [piece]).size == at + piece.lines.size
+  prove rest[piece.lines.size..] == (lines + more)[at + piece.lines.size..]
+}
