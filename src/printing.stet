@@ -28,12 +28,12 @@ spec fn messages_text(trace: Trace) -> [u8] {
   continued(trace.prefix + heading_text(trace.chain[0]), related(trace))
 }
 
-spec fn reference_text(piece: Piece, tally: Tally) -> [u8] {
+pub spec fn reference_text(piece: Piece, label: Int, count: Int) -> [u8] {
   (some(trace), some(first)) = (piece.trace, piece.lines.first()) else return []
   "[trace #"
-    + signed_decimal(tally.label)
+    + signed_decimal(label)
     + ", seen "
-    + signed_decimal(tally.count)
+    + signed_decimal(count)
     + " times] "
     + messages_text(trace)
     + line_break(first)
@@ -81,7 +81,7 @@ fn add_related(exceptions: [Exception], edit said: List<u8>) {
 }
 
 fn print_reference(piece: Piece, tally: Tally, edit out: List<u8>) {
-  claim out == old out + reference_text(piece, tally)
+  claim out == old out + reference_text(piece, tally.label, tally.count)
 
   trace = piece.trace else panic("only a trace gets a reference")
   out.extend("[trace #{tally.label}, seen {tally.count} times] ")
@@ -106,7 +106,7 @@ spec fn run_text(run: Run) -> [u8] {
 }
 
 // The label on a line of its own, and then the trace. `fold` claims that its runs hold every line.
-spec fn full_text(piece: Piece, label: Int) -> [u8] {
+pub spec fn full_text(piece: Piece, label: Int) -> [u8] {
   first = piece.lines.first() else return []
   "[trace #"
     + signed_decimal(label)
@@ -150,7 +150,7 @@ pub spec fn piece_text(piece: Piece, verdict: Verdict) -> [u8] {
   match verdict {
     :ordinary => joined(piece.lines)
     :full(label) => full_text(piece, label)
-    :reference(tally) => reference_text(piece, tally)
+    :reference(tally) => reference_text(piece, tally.label, tally.count)
   }
 }
 
