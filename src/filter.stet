@@ -4,9 +4,9 @@ part proofs/filter
 import ./folding { Folder, identities }
 import ./identity { Rules, identify }
 import ./ledger { label_after }
-import ./lines { joined }
+import ./lines { joined, lines_of }
 import ./printing
-import ./reading { Piece, lines_in }
+import ./reading { Piece, lines_in, pieces_of }
 
 // Held bytes are read again when more arrive. Past this size they have to double first, so that a
 // huge trace or line doesn't take quadratic time.
@@ -29,23 +29,55 @@ pub spec fn folded(pieces: [Piece], rules: Rules) -> [u8] {
   folded(earlier, rules) + text_after(earlier, last, rules)
 }
 
+// The pieces that some bytes make when they're read all at once.
+pub spec fn read_whole(bytes: [u8]) -> List<Piece>? {
+  if bytes.size <= Size.max_items() { pieces_of(lines_of(bytes)) } else { none }
+}
+
+// The same for a log with silences in it, where each stretch between two is read on its own.
+pub spec fn read_stretches(stretches: [[u8]]) -> List<Piece>? {
+  last = stretches.last() else return some([])
+  some((try read_stretches(stretches[..stretches.size - 1])) + try read_whole(last))
+}
+
+// Whether a log is read as these pieces, and then those of the bytes that are left.
+spec fn is_read_as(ended: [[u8]], open: [u8], pieces: [Piece], left: [u8]) -> Bool {
+  all = read_stretches(ended + [open]) else return true
+  read_whole(left) is some(rest) and all == pieces + rest
+}
+
+// Input that's yet to come. Unlike a List's, its size has no limit.
+spec data Coming { bytes: List<u8> }
+
 pub type Filter {
   pub readonly folder: Folder,
   // The end of the input so far, which may be part of an unfinished trace or line.
   held: List<u8> = [],
   // How much was still held after the last reading.
   left_over: Size = 0,
-  // All that has been fed.
-  pub readonly log: ProofOnly<List<u8>> = proof_only([]),
+  // All that has been fed: the stretches that a silence has ended, and then the one that's open.
+  pub readonly ended: ProofOnly<List<List<u8>>> = proof_only([]),
+  pub readonly open: ProofOnly<List<u8>> = proof_only([]),
 }
   // Each byte of the log is in exactly one released piece, in order, or else it's still held.
-  claim joined(lines_in(@folder.pieces)) + @held == @log
+  claim joined(lines_in(@folder.pieces)) + @held == joined(@ended) + @open
+
+  // Whatever comes next, the released pieces are those that reading it all at once would give.
+  claim every coming: Coming {
+    is_read_as(@ended, @open + coming.bytes, @folder.pieces, @held + coming.bytes)
+  }
+
+// All that has been fed.
+pub spec fn Filter.log(self) -> [u8] { joined(@ended) + @open }
 
 // All that has been returned.
 pub spec fn Filter.output(self) -> [u8] { folded(@folder.pieces, @folder.rules) }
 
 pub fn Filter.new(rules: Rules) -> Filter {
-  claim result.folder.rules == rules and result.folder.pieces.is_empty() and result.log.is_empty()
+  claim result.folder.rules == rules
+    and result.folder.pieces.is_empty()
+    and result.ended.is_empty()
+    and result.open.is_empty()
 
   Filter { folder: Folder.new(rules) }
 }
@@ -79,30 +111,61 @@ fn size_of(pieces: [Piece]) -> Int {
   pieces.sum(piece => piece.lines.sum(line => line.size))
 }
 
+// Leaves out a last line that may be unfinished.
+fn whole_lines(held: [u8], is_complete: Bool) -> List<[u8]> {
+  claim are_whole_lines(result, held, is_complete) by { splits_into_lines(held) }
+
+  var lines = held.split_inclusive('\n')
+  if not is_complete and not held.ends_with("\n") { _ = lines.pop() }
+  lines
+}
+
 fn Filter.release(edit self, is_complete: Bool) -> List<u8> {
-  claim @output() == (old self).output() + result
-  claim @log == old @log and @folder.rules == old @folder.rules
-  claim if is_complete { @held.is_empty() }
+  claim @output() == (old self).output() + result and @folder.rules == old @folder.rules
+  claim if is_complete {
+    @ended == old @ended + [old @open] and @open.is_empty() and @held.is_empty()
+  } else {
+    @ended == old @ended and @open == old @open
+  }
 
-  var lines = @held.split_inclusive('\n')
-  prove joined(lines) == @held
-  if not is_complete and not @held.ends_with("\n") { _ = lines.pop() }
-
+  spec before = self
+  lines = whole_lines(@held, is_complete)
   pieces = reading.split(lines, is_complete)
-  prove joined(lines_in(pieces)).is_prefix_of(@held)
+  proof pieces_are_certain(@held, lines, pieces, is_complete)
   out = print_pieces(pieces, edit @folder)
-  @held.remove_range(0, size_of(pieces))
+  used = size_of(pieces)
+  @held.remove_range(0, used)
   @left_over = @held.size
+  @ended = proof_only(if is_complete { @ended + [@open] } else { @ended })
+  @open = proof_only(if is_complete { [] } else { @open })
+  prove every coming: Coming {
+    is_read_as(@ended, @open + coming.bytes, @folder.pieces, @held + coming.bytes)
+  } by {
+    if is_complete {
+      holds_for(before, Coming { bytes: [] })
+      next_stretch(before.ended, before.open, @folder.pieces, coming.bytes)
+    } else {
+      holds_for(before, coming)
+    }
+  }
+
   out
 }
 
 // Takes more of the log, and returns the output that's now certain.
 pub fn Filter.feed(edit self, chunk: [u8]) -> List<u8> {
-  claim @output() == (old self).output() + result
-  claim @log == old @log + chunk and @folder.rules == old @folder.rules
+  claim @output() == (old self).output() + result and @folder.rules == old @folder.rules
+  claim @ended == old @ended and @open == old @open + chunk
 
+  spec before = self
   @held.extend(chunk)
-  @log = proof_only(@log + chunk)
+  @open = proof_only(@open + chunk)
+  prove every coming: Coming {
+    is_read_as(@ended, @open + coming.bytes, @folder.pieces, @held + coming.bytes)
+  } by {
+    holds_for(before, Coming { bytes: chunk + coming.bytes })
+  }
+
   if @left_over > eager_bytes and @held.size < 2 * @left_over { return [] }
   @release(false)
 }
@@ -110,18 +173,27 @@ pub fn Filter.feed(edit self, chunk: [u8]) -> List<u8> {
 // Returns the output for what's held, when the log has gone quiet. A writer that stopped partway
 // through a line has more to say, so then its trace is still held.
 pub fn Filter.pause(edit self) -> List<u8> {
-  claim @output() == (old self).output() + result
-  claim @log == old @log and @folder.rules == old @folder.rules
-  claim if @log.ends_with("\n") { joined(lines_in(@folder.pieces)) == @log }
+  claim @output() == (old self).output() + result and @folder.rules == old @folder.rules
+  claim @log() == (old self).log()
+
+  // After a whole line, nothing is held back. In the middle of one, a silence ends nothing.
+  claim if @log().ends_with("\n") {
+    joined(lines_in(@folder.pieces)) == @log()
+  } else {
+    @ended == old @ended and @open == old @open
+  }
 
   @release(@held.ends_with("\n"))
 }
 
 // Returns the rest of the output, when the log has ended.
 pub fn Filter.finish(edit self) -> List<u8> {
-  claim @output() == (old self).output() + result
-  claim @log == old @log and @folder.rules == old @folder.rules
-  claim joined(lines_in(@folder.pieces)) == @log
+  claim @output() == (old self).output() + result and @folder.rules == old @folder.rules
+  claim @ended == old @ended + [old @open] and @open.is_empty()
+  claim joined(lines_in(@folder.pieces)) == @log()
+  claim if read_stretches(@ended) is some(all) { @folder.pieces == all }
 
-  @release(true)
+  out = @release(true)
+  proof holds_for(self, Coming { bytes: [] })
+  out
 }

@@ -11,6 +11,15 @@ const capitals = ascii_set_where(c => c is 'A'..='Z')
 
 pub spec fn joined(lines: [[u8]]) -> [u8] { lines.flat_map(line => line) }
 
+// Each line keeps its line break, which only the last may lack.
+pub spec fn lines_of(bytes: [u8]) -> [[u8]] {
+  decreases bytes.size
+  claim result.size <= bytes.size and every line in result { line.size <= bytes.size }
+
+  end = bytes.find('\n') else return if bytes.size == 0 { [] } else { [bytes] }
+  [bytes[..end + 1]] + lines_of(bytes[end + 1..])
+}
+
 pub fn indent(line: [u8]) -> Int { line.skip(0, blanks) }
 
 pub fn is_number(text: [u8]) -> Bool { not text.is_empty() and text.skip(0, digits) == text.size }

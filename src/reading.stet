@@ -61,7 +61,7 @@ pub spec fn pieces_of(lines: [[u8]]) -> List<Piece>? {
   decreases lines.size
 
   if lines.size == 0 { return some([]) }
-  if lines.size > 1 << 48 or any line in lines { line.size > 1 << 48 } { return none }
+  if lines.size > Size.max_items() { return none }
   piece = try first_piece(lines, true)
   some([piece] + try pieces_of(lines[piece.lines.size..]))
 }

@@ -13,3 +13,83 @@ proof fn pieces_add_up(pieces: [Piece]) {
     prove joined(lines_in(earlier) + last.lines) == joined(lines_in(earlier)) + joined(last.lines)
   }
 }
+
+proof fn splits_into_lines(bytes: [u8]) { claim bytes.split_inclusive('\n') == lines_of(bytes) }
+
+// More bytes don't change the lines that were whole.
+proof fn lines_go_on(bytes: [u8], count: Int, more: [u8]) {
+  require 0 <= count <= lines_of(bytes).size
+  require count == 0 or count < lines_of(bytes).size or bytes.ends_with("\n") or more.is_empty()
+  decreases count
+
+  spec first = lines_of(bytes)[..count]
+  claim joined(first).size <= bytes.size
+    and lines_of(bytes + more) == first + lines_of(bytes[joined(first).size..] + more)
+
+  if count > 0 and bytes.find('\n') is some(end) {
+    rest = bytes[end + 1..]
+    prove (bytes + more).find('\n') == end
+    prove (bytes + more)[end + 1..] == rest + more
+    lines_go_on(rest, count - 1, more)
+    prove first == [bytes[..end + 1]] + lines_of(rest)[..count - 1]
+    prove joined(first) == bytes[..end + 1] + joined(lines_of(rest)[..count - 1])
+    prove bytes[joined(first).size..] == rest[joined(lines_of(rest)[..count - 1]).size..]
+  }
+}
+
+spec fn are_whole_lines(lines: [[u8]], held: [u8], is_complete: Bool) -> Bool {
+  all = lines_of(held)
+  lines == if is_complete or held.ends_with("\n") { all } else { all[..max(all.size - 1, 0)] }
+}
+
+proof fn lines_rejoin(bytes: [u8]) {
+  claim joined(lines_of(bytes)) == bytes
+
+  lines_go_on(bytes, lines_of(bytes).size, [])
+}
+
+proof fn pieces_are_certain(held: [u8], lines: [[u8]], pieces: [Piece], is_complete: Bool) {
+  require are_whole_lines(lines, held, is_complete), lines_in(pieces).is_prefix_of(lines)
+  require if is_complete {
+    lines_in(pieces) == lines and reading.starts_with_pieces(lines, pieces)
+  } else {
+    every more: List<[u8]> { reading.starts_with_pieces(lines + more, pieces) }
+  }
+
+  spec released = joined(lines_in(pieces))
+  claim released.is_prefix_of(held) and (released == held or not is_complete)
+  claim every coming: Coming {
+    if (not is_complete or coming.bytes.is_empty())
+        and read_whole(held + coming.bytes) is some(all) {
+      read_whole(held[released.size..] + coming.bytes) is some(rest) and all == pieces + rest
+    }
+  } by {
+    lines_go_on(held, lines.size, coming.bytes)
+    lines_go_on(held, lines_in(pieces).size, coming.bytes)
+    more = lines_of(held[joined(lines).size..] + coming.bytes)
+    prove lines_of(held + coming.bytes) == lines + more
+    prove more.size <= 1 << 48 and every line in more { line.size <= 1 << 48 }
+    prove reading.starts_with_pieces(lines + more, pieces)
+  }
+
+  lines_rejoin(held)
+  prove lines_of(held) == lines_in(pieces) + lines_of(held)[lines_in(pieces).size..]
+  prove held == released + joined(lines_of(held)[lines_in(pieces).size..])
+}
+
+// A Filter's second claim, for one choice of what's to come.
+proof fn holds_for(filter: Filter, coming: Coming) {
+  claim is_read_as(
+    filter.ended,
+    filter.open + coming.bytes,
+    filter.folder.pieces,
+    filter.held + coming.bytes,
+  )
+}
+
+proof fn next_stretch(ended: [[u8]], open: [u8], pieces: [Piece], next: [u8]) {
+  require is_read_as(ended, open, pieces, [])
+  claim is_read_as(ended + [open], next, pieces, next)
+
+  prove (ended + [open] + [next])[..ended.size + 1] == ended + [open]
+}
