@@ -23,14 +23,14 @@ spec fn text_after(earlier: [Piece], piece: Piece, rules: Rules) -> [u8] {
 }
 
 // The whole output for a log's pieces.
-pub spec fn folded(pieces: [Piece], rules: Rules) -> [u8] {
+pub spec fn output_for(pieces: [Piece], rules: Rules) -> [u8] {
   last = pieces.last() else return []
   earlier = pieces[..pieces.size - 1]
-  folded(earlier, rules) + text_after(earlier, last, rules)
+  output_for(earlier, rules) + text_after(earlier, last, rules)
 }
 
 // The pieces that some bytes make when they're read all at once.
-pub spec fn read_whole(bytes: [u8]) -> List<Piece>? {
+spec fn read_whole(bytes: [u8]) -> List<Piece>? {
   if bytes.size <= Size.max_items() { pieces_of(lines_of(bytes)) } else { none }
 }
 
@@ -71,7 +71,7 @@ pub type Filter {
 pub spec fn Filter.log(self) -> [u8] { joined(@ended) + @open }
 
 // All that has been returned.
-pub spec fn Filter.output(self) -> [u8] { folded(@folder.pieces, @folder.rules) }
+pub spec fn Filter.output(self) -> [u8] { output_for(@folder.pieces, @folder.rules) }
 
 pub fn Filter.new(rules: Rules) -> Filter {
   claim result.folder.rules == rules
@@ -85,12 +85,14 @@ pub fn Filter.new(rules: Rules) -> Filter {
 // Prints each piece with its own verdict.
 fn print_pieces(pieces: [Piece], edit folder: Folder) -> List<u8> {
   claim folder.pieces == old folder.pieces + pieces and folder.rules == old folder.rules
-  claim folded(folder.pieces, folder.rules) == folded(old folder.pieces, folder.rules) + result
+  claim output_for(folder.pieces, folder.rules)
+    == output_for(old folder.pieces, folder.rules) + result
 
   var out = List<u8>()
   for at, piece in pieces {
     invariant folder.pieces == old folder.pieces + pieces[..at] and folder.rules == old folder.rules
-    invariant folded(folder.pieces, folder.rules) == folded(old folder.pieces, folder.rules) + out
+    invariant output_for(folder.pieces, folder.rules)
+      == output_for(old folder.pieces, folder.rules) + out
 
     print_piece(piece, edit folder, edit out)
   }

@@ -81,3 +81,21 @@ test "a cause is only left out if it's all that follows a colon in its wrapper's
   trace = "a.Wrapper: no a.Timeout\n\tat a.S.f(S.java:1)\nCaused by: a.Timeout\n"
   expect fold(trace.repeat(2)).ends_with("times] a.Wrapper: no a.Timeout; caused by a.Timeout\n")
 }
+
+test "a trace that's too long to read again for each chunk is still read whole" {
+  heading = "a.X: {"m".repeat(2 * eager_bytes)}\n"
+  trace = "{heading}\tat a.S.f(S.java:1)\n"
+  var filter = Filter.new(Rules {}), out = List<u8>()
+  for chunk in "{trace}{trace}done\n".bytes.chunks(60_000) { out.append(filter.feed(chunk)) }
+  out.append(filter.pause())
+  expect out == "[trace #1]\n{trace}[trace #1, seen 2 times] {heading}done\n".bytes
+}
+
+test "a silence after a whole line ends a trace, and each part is judged by what it holds" {
+  wrapper = "a.Wrapper\n\tat a.S.f(S.java:1)\n"
+  var filter = Filter.new(Rules {})
+  expect filter.feed(wrapper) == [] and filter.pause() == "[trace #1]\n{wrapper}".bytes
+  expect filter.feed("{wrapper}Caused") == [] and filter.pause() == []
+  expect filter.feed(" by: a.Root\n") == []
+  expect filter.finish() == "[trace #2]\n{wrapper}Caused by: a.Root\n".bytes
+}

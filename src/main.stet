@@ -2,9 +2,11 @@
 import cli
 import io
 import tasks
-import ./filter { Filter }
+import ./filter { Filter, output_for, read_stretches }
 import ./identity { Rules }
+import ./lines { joined }
 import ./printing
+import ./reading { lines_in }
 
 // Prints each distinct stack trace in a log once, and a one-line reference for each repeat.
 data Options {
@@ -25,6 +27,8 @@ Options is cli.Cli {
 type Failure = read_failed(io.Error) | write_failed(io.Error)
 
 fn write(output: [u8]) {
+  claim if succeeds { io.printed() == output } else { fails :write_failed(_) }
+
   if output.is_empty() { return }
   io.write_stdout(output) catch e { fail Failure.write_failed(e) }
 }
@@ -32,6 +36,15 @@ fn write(output: [u8]) {
 type Arrival = chunk(List<u8>) | quiet | ended
 
 fn receive(edit input: io.Reader, wait: Duration) -> Arrival {
+  claim io.Reader.next.calls.size <= 1
+  claim if succeeds {
+    match result {
+      :chunk(chunk) => any io.Reader.next(_) returned next { next == chunk }
+      :quiet => io.Reader.next failed _
+      :ended => io.Reader.next returned none
+    }
+  }
+
   // Only a stream can go quiet. From a file, `busy` means that it was truncated as it was read.
   next = if input.size() is not none {
     input.next()
@@ -44,17 +57,45 @@ fn receive(edit input: io.Reader, wait: Duration) -> Arrival {
   if next is some(chunk) { :chunk(chunk) } else { :ended }
 }
 
-fn run(options: Options) {
-  var input = io.reader_or_stdin(options.file?.path()) catch e { fail Failure.read_failed(e) }
-  rules = Rules {
-    application: options.app,
-    library: options.library,
-    ignores_lines: options.ignore_lines,
+// All that has been read from the input.
+spec fn received() -> [u8] {
+  receive.calls.flat_map(call => if call.result is some(:chunk(chunk)) { chunk } else { [] })
+}
+
+// Prints the output for the whole input, as it arrives.
+fn fold_input(edit input: io.Reader, rules: Rules, wait: Duration) -> Filter {
+  // What's printed is the output for the pieces, which hold all that was read, in order.
+  claim if succeeds {
+    io.printed() == output_for(result.folder.pieces, rules)
+      and joined(lines_in(result.folder.pieces)) == received()
+  }
+
+  // They're the pieces of each stretch between two silences, read all at once. So without a
+  // silence, the output depends on the input's bytes alone.
+  claim if succeeds and read_stretches(result.ended) is some(pieces) {
+    result.folder.pieces == pieces
+  }
+
+  claim if succeeds {
+    joined(result.ended) == received() and (result.ended == [received()] or receive returned :quiet)
+  }
+
+  // It reads to the end. If a read fails, the output for all that came before is still printed.
+  claim if succeeds { last receive returned :ended }
+  claim if fails :read_failed(_) {
+    any Filter.finish(finished) returned _ {
+      io.printed() == output_for(finished.folder.pieces, rules)
+        and joined(lines_in(finished.folder.pieces)) == received()
+    }
   }
 
   var filter = Filter.new(rules), is_quiet = true
   loop {
-    arrival = receive(edit input, if is_quiet { forever } else { options.wait }) catch e {
+    invariant io.printed() == filter.output() and filter.folder.rules == rules
+    invariant filter.log() == received()
+    invariant filter.ended.is_empty() or receive returned :quiet
+
+    arrival = receive(edit input, if is_quiet { forever } else { wait }) catch e {
       write(filter.finish())  // What was read before the failure isn't lost.
       fail Failure.read_failed(e)
     }
@@ -68,6 +109,21 @@ fn run(options: Options) {
   }
 
   write(filter.finish())
+  filter
+}
+
+fn run(options: Options) {
+  claim never uses Stdout except [fold_input]
+  claim if succeeds { fold_input.calls.size == 1 and fold_input returned _ }
+
+  var input = io.reader_or_stdin(options.file?.path()) catch e { fail Failure.read_failed(e) }
+  rules = Rules {
+    application: options.app,
+    library: options.library,
+    ignores_lines: options.ignore_lines,
+  }
+
+  filter = fold_input(edit input, rules, options.wait)
   if options.summary { io.print_error(printing.summary(filter.folder.ledger)) }
 }
 

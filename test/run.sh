@@ -42,6 +42,10 @@ seq 1000000 > rotated
 expect_text code 2
 expect_text err rotated
 
+# What had been read by then came out, to the byte.
+[ -s out ]
+seq 2 1000000 | head -c "$(wc -c < out)" | cmp - out
+
 # The last trace of a live log comes out while its pipe is still open.
 mkfifo live folded
 "$PROGRAM" --wait 100ms live > folded &
