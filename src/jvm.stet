@@ -1,8 +1,8 @@
 // Reads the traces of Java, Kotlin and Scala, as the JVM, Logback and Log4j print them.
-part proofs/jvm
+part proofs/jvm, proofs/jvm_root
 
 import ./headings
-import ./lines { Cursor, agree, are_alike, indent, is_in_step, is_number, must_agree }
+import ./lines { Cursor, agree, are_alike, depth_of, indent, is_in_step, is_number, must_agree }
 import ./traces { Chain, Exception, Frame, Owner, Trace }
 
 const library_packages: List<Text> = """
@@ -75,7 +75,8 @@ fn is_in_frames(line: [u8]) -> Bool {
 }
 
 fn read_frames(edit cursor: Cursor, edit exception: Exception) {
-  claim cursor.follows(old cursor)
+  claim cursor.follows(old cursor) and exception.type_name == old exception.type_name
+  claim every at in old cursor.at..cursor.at { not has_caption((old cursor).line(at)) }
 
   while cursor.peek() is some(line) and indent(line) > 0 {
     if parse_frame(line) is some(frame) {
@@ -97,12 +98,23 @@ table Caption | text: Str {
 }
 
 fn caption_of(line: [u8]) -> Caption? {
+  claim if result is some(caption) {
+    type_after(caption.text, line) is not none
+  } else {
+    not has_caption(line)
+  }
+
   Caption.all.first_where(caption => line.trim_start().starts_with(caption.text))
 }
 
 // Reads the exception whose caption is at the cursor. It needn't have any frames.
 fn read_captioned(edit cursor: Cursor, caption: Caption) -> Exception {
-  claim cursor.follows(old cursor)
+  claim cursor.follows(old cursor) and cursor.at > old cursor.at
+  claim if type_after(caption.text, (old cursor).line(old cursor.at)) is some(name) {
+    result.type_name == name
+  }
+
+  claim every at in old cursor.at + 1..cursor.at { not has_caption((old cursor).line(at)) }
 
   size = cursor.message_size(
     line => is_in_frames(line) or caption_of(line) is not none,
@@ -125,6 +137,8 @@ type Found {
 }
 
 fn Found.add(edit self, take exception: Exception, caption: Caption, depth: Int) {
+  claim is_added(old self, self, exception.type_name, caption, depth)
+
   if exception.type_name.starts_with("[CIRCULAR REFERENCE") { return }
 
   if @suppressed_indent is some(least) and depth < least { @suppressed_indent = none }
@@ -140,14 +154,69 @@ fn Found.add(edit self, take exception: Exception, caption: Caption, depth: Int)
   }
 }
 
+// The type is all that's between a caption and the next colon.
+spec fn type_after(caption: [u8], line: [u8]) -> [u8]? {
+  some((try line.trim_start().strip_prefix(caption)).cut(':').0)
+}
+
+spec fn has_caption(line: [u8]) -> Bool {
+  text = line.trim_start()
+  text.starts_with("Caused by: ")
+    or text.starts_with("Wrapped by: ")
+    or text.starts_with("Suppressed: ")
+}
+
+// Whether the line gives an exception with this caption, and doesn't just point back to one.
+spec fn gives(caption: [u8], line: [u8]) -> Bool {
+  type_after(caption, line) is some(name) and not name.starts_with("[CIRCULAR REFERENCE")
+}
+
+spec fn gives_any(line: [u8]) -> Bool {
+  gives("Caused by: ", line) or gives("Wrapped by: ", line) or gives("Suppressed: ", line)
+}
+
+// Whether a suppressed exception starts at `from`, and none before `to` is indented less.
+spec fn is_suppressing(log: Cursor, from: Int, to: Int) -> Bool {
+  gives("Suppressed: ", log.line(from)) and every at in from..to {
+    if gives_any(log.line(at)) { depth_of(log.line(at)) >= depth_of(log.line(from)) }
+  }
+}
+
+// The root is the last cause among these lines that isn't a suppressed exception's. If there's
+// none, it's the first exception.
+pub spec fn root_type(first: [u8], log: Cursor, from: Int, to: Int) -> [u8] {
+  decreases to - from
+
+  if to <= from { return first }
+  last = log.line(to - 1)
+  if gives("Caused by: ", last) and not (any above in from..to { is_suppressing(log, above, to) }) {
+    return type_after("Caused by: ", last) else []
+  }
+
+  root_type(first, log, from, to - 1)
+}
+
 // Reads the rest of a trace, from the line below its first heading.
 pub fn read_trace(edit cursor: Cursor, take first: Exception) -> Trace {
   claim cursor.follows(old cursor)
+  claim result.root().type_name == root_type(first.type_name, old cursor, old cursor.at, cursor.at)
 
+  // It doesn't stop short of a cause.
+  claim not has_caption((old cursor).line(cursor.at))
+
+  spec log = cursor
+  spec first_type = first.type_name
   read_frames(edit cursor, edit first)
+  proof passes_over(first_type, log, log.at, log.at, cursor.at)
   var found = Found { causes: [first] }
   while cursor.peek() is some(line) and caption_of(line) is some(caption) {
+    invariant cursor.follows(log) and has_found(found, first_type, log, cursor.at)
+
+    spec at = cursor.at
+    spec before = found
     found.add(read_captioned(edit cursor, caption), caption, indent(line))
+    proof adds_caption(before, found, first_type, log, at, caption)
+    proof passes_over(first_type, log, log.at, at + 1, cursor.at)
   }
 
   found.wrappers.reverse()

@@ -20,7 +20,13 @@ pub spec fn lines_of(bytes: [u8]) -> [[u8]] {
   [bytes[..end + 1]] + lines_of(bytes[end + 1..])
 }
 
-pub fn indent(line: [u8]) -> Int { line.skip(0, blanks) }
+pub spec fn depth_of(line: [u8]) -> Int { line.skip(0, blanks) }
+
+pub fn indent(line: [u8]) -> Int {
+  claim result == depth_of(line)
+
+  line.skip(0, blanks)
+}
 
 pub fn is_number(text: [u8]) -> Bool { not text.is_empty() and text.skip(0, digits) == text.size }
 
@@ -63,9 +69,12 @@ pub type Cursor {
   pub readonly wants_more: Bool = false,
 } where at <= lines.size
 
+// A line that has arrived, as `peek` returns it.
+pub spec fn Cursor.line(self, at: Int) -> [u8] { (@lines.get(at) else []).trim_end() }
+
 // A reader leaves the lines alone, and never forgets that it wanted more of them.
 pub spec fn Cursor.follows(self, earlier: Cursor) -> Bool {
-  @lines == earlier.lines and (@wants_more or not earlier.wants_more)
+  @lines == earlier.lines and @at >= earlier.at and (@wants_more or not earlier.wants_more)
 }
 
 // The lines below the cursor that its message might reach.

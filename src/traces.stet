@@ -35,4 +35,8 @@ pub data Trace {
   prefix: [u8] = "",
 }
 
-pub fn Trace.root(self) -> read Exception { @chain[@chain.size - 1] }
+pub fn Trace.root(self) -> read Exception {
+  claim result == @chain.last()
+
+  @chain[@chain.size - 1]
+}
