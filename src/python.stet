@@ -3,7 +3,7 @@ part proofs/python
 
 import ./headings
 import ./lines {
-  Cursor, agree, are_alike, indent, is_in_step, is_log_record, is_number, must_agree,
+  Cursor, agree, are_alike, depth_of, indent, is_in_step, is_log_record, is_number, must_agree,
 }
 import ./traces { Chain, Exception, Frame, Owner, Relation, Trace }
 
@@ -29,6 +29,10 @@ fn parse_frame(line: [u8]) -> Frame? {
 
 // Reads the type in a line such as `socket.timeout: timed out`.
 fn parse_type(line: [u8]) -> [u8]? {
+  claim if result is some(name) {
+    name == line.cut(':').0 and name.size > 0 and not name.has(' ')
+  }
+
   (name, message) = line.cut(':')
   if message is some([first, ..]) and first != ' ' { return none }
   if name.is_empty() or name.has(' ') or is_log_record(name) { return none }
@@ -46,11 +50,34 @@ pub fn is_link(line: [u8]) -> Bool { parse_link(line.trim_start()) is not none }
 
 pub fn is_title(line: [u8]) -> Bool { line.ends_with(title) }
 
+// How far the last frame among these lines is indented.
+spec fn frame_depth(log: Cursor, from: Int, to: Int) -> Int? {
+  decreases to - from
+
+  if to <= from { return none }
+  last = log.line(to - 1)
+  if parse_frame(last) is not none { some(depth_of(last)) } else { frame_depth(log, from, to - 1) }
+}
+
+// Whether a line is a frame, the source that's quoted below one, or Python's note of a recursion.
+spec fn is_in_frames(log: Cursor, from: Int, at: Int) -> Bool {
+  line = log.line(at)
+  parse_frame(line) is not none
+    or (frame_depth(log, from, at) is some(depth) and depth_of(line) > depth)
+    or line.trim_start().starts_with("[Previous line repeated ")
+}
+
 fn read_frames(edit cursor: Cursor) -> List<Frame> {
-  claim cursor.follows(old cursor)
+  spec log = old cursor
+  claim cursor.follows(log)
+  claim every at in log.at..cursor.at { is_in_frames(log, log.at, at) }
+  claim not is_in_frames(log, log.at, cursor.at) or log.line(cursor.at).ends_with(title)
 
   var frames = List<Frame>(), frame_indent: Int? = none
   while cursor.peek() is some(line) and not is_title(line) {
+    invariant cursor.follows(log) and frame_indent == frame_depth(log, log.at, cursor.at)
+    invariant every at in log.at..cursor.at { is_in_frames(log, log.at, at) }
+
     if parse_frame(line) is some(frame) {
       frames.push(frame)
       frame_indent = indent(line)
@@ -80,9 +107,25 @@ type Group {
   in_message: Bool = false,
   closed_indent: Int? = none,
 }
+  claim if @in_message { not @found.is_empty() }
+
+// The type that a line of a box gives, if it isn't part of a message.
+spec fn boxed_type(line: [u8]) -> [u8]? {
+  text = line.trim_start()
+  inside = (try text.strip_prefix("|")).trim_start()
+  if text.starts_with("|  ") or is_link(inside) or parse_frame(inside) is not none { return none }
+  parse_type(inside)
+}
 
 // Returns false if the line is past the end of the box.
 fn Group.add(edit self, take line: [u8]) -> Bool {
+  claim @found.first()?.type_name
+    == if result and old @found.is_empty() {
+      boxed_type(line)
+    } else {
+      (old @found).first()?.type_name
+    }
+
   if indent(line) == 0 or line.ends_with(group_title) { return false }
   if @closed_indent is some(depth) and indent(line) >= depth { return false }
 
@@ -115,20 +158,58 @@ fn Group.add(edit self, take line: [u8]) -> Bool {
   true
 }
 
+// Whether this is the first type in the box whose title is at the cursor.
+spec fn is_first_in_box(name: [u8], log: Cursor, to: Int) -> Bool {
+  any at in log.at + 1..to {
+    boxed_type(log.line(at)) == name
+      and every above in log.at + 1..at { boxed_type(log.line(above)) is none }
+  }
+}
+
 // Reads a group from its title on. Returns the group itself, and then all that's inside it.
 fn read_box(edit cursor: Cursor) -> List<Exception> {
-  claim cursor.follows(old cursor)
+  spec log = old cursor
+  claim cursor.follows(log)
+  claim if result.first() is some(first) { is_first_in_box(first.type_name, log, cursor.at) }
 
   var group = Group {}
   cursor.skip()
-  while cursor.peek() is some(line) and group.add(line) { cursor.skip() }
+  spec var type_at = cursor.at
+  while cursor.peek() is some(line) and group.add(line) {
+    invariant cursor.follows(log) and log.at < type_at <= cursor.at
+    invariant every at in log.at + 1..type_at { boxed_type(log.line(at)) is none }
+    invariant if group.found.first() is some(first) {
+      type_at < cursor.at and boxed_type(log.line(type_at)) == first.type_name
+    } else {
+      type_at == cursor.at
+    }
+
+    cursor.skip()
+    spec type_at = if group.found.is_empty() { cursor.at } else { type_at }
+  }
+
   group.found
+}
+
+// Whether this is the type of the first exception below the title that's at the cursor. That's all
+// that comes before the colon, on the line that ends its frames.
+pub spec fn is_first_type(name: [u8], log: Cursor, to: Int) -> Bool {
+  if log.line(log.at).ends_with(group_title) { return is_first_in_box(name, log, to) }
+  any at in log.at + 1..to {
+    (every above in log.at + 1..at { is_in_frames(log, log.at + 1, above) })
+      and (not is_in_frames(log, log.at + 1, at) or log.line(at).ends_with(title))
+      and name == log.line(at).trim_start().cut(':').0
+  }
 }
 
 // Reads one exception, and adds to `members` if it's a group. One that was never raised has no
 // traceback, and needs a link after it.
 fn read_exception(edit cursor: Cursor, edit members: List<Exception>) -> Exception? {
-  claim cursor.follows(old cursor)
+  spec log = old cursor
+  claim cursor.follows(log)
+  claim if result is some(exception) and log.line(log.at).ends_with(title) {
+    is_first_type(exception.type_name, log, cursor.at)
+  }
 
   if (try cursor.peek()).ends_with(group_title) {
     var found = read_box(edit cursor)
@@ -176,6 +257,8 @@ fn count_shared(cause: Exception, wrapper: Exception) -> Size {
 
 // Turns the exceptions around, so that the root is last.
 fn outermost_first(take chain: Chain) -> Chain {
+  claim result.last()?.type_name == chain[0].type_name
+
   chain.reverse()
   for at in 1..chain.size {
     chain[at].shared_frames = count_shared(chain[at], chain[at - 1])
@@ -191,6 +274,9 @@ pub fn read_chain(
   take members: List<Exception> = [],
 ) -> Trace {
   claim cursor.follows(old cursor)
+
+  // Whatever is linked to it, the exception that Python prints first is the root.
+  claim result.root().type_name == root.type_name
 
   var chain = [root].list()
   loop {
@@ -210,6 +296,7 @@ pub fn read_chain(
 // Reads the trace whose title is at the cursor.
 pub fn read_trace(edit cursor: Cursor) -> Trace? {
   claim cursor.follows(old cursor)
+  claim if result is some(trace) { is_first_type(trace.root().type_name, old cursor, cursor.at) }
 
   first = try cursor.peek()
   prefix = try (first.strip_suffix(group_title) else first.strip_suffix(title))
