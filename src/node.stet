@@ -2,7 +2,7 @@
 part proofs/node
 
 import ./headings
-import ./lines { Cursor, agree, are_alike, indent, is_in_step, is_number, must_agree }
+import ./lines { Cursor, agree, are_alike, depth_of, indent, is_in_step, is_number, must_agree }
 import ./traces { Exception, Frame, Owner, Trace }
 
 // How much further than an error's heading its frames and its properties are indented.
@@ -61,7 +61,8 @@ fn is_gap(line: [u8]) -> Bool {
 
 // Reads an error's frames, and returns whether its properties follow them.
 fn read_frames(edit cursor: Cursor, edit exception: Exception) -> Bool {
-  claim cursor.follows(old cursor)
+  claim cursor.follows(old cursor) and exception.type_name == old exception.type_name
+  claim has_no_cause(old cursor, old cursor.at, cursor.at)
 
   while cursor.peek() is some(line) and indent(line) > 0 {
     if parse_frame(line) is some(frame) {
@@ -89,9 +90,35 @@ fn unwrapped(value: [u8]) -> [u8] {
   inside.trim_end_chars(frame_endings).strip_suffix("]") else inside
 }
 
+spec fn after_cause_key(line: [u8]) -> [u8]? {
+  line.trim_start().strip_prefix("[cause]: ") else line.trim_start().strip_prefix("cause: ")
+}
+
+spec fn has_no_cause(log: Cursor, from: Int, to: Int) -> Bool {
+  every at in from..to { cause_type(log.line(at)) is none }
+}
+
+// The type of the cause that a line holds, which is all that comes before the next colon.
+spec fn cause_type(line: [u8]) -> [u8]? {
+  if after_cause_key(line) is none { return none }
+  holder = try parse_holder(line)
+  if holder.is_cause { some(holder.heading.cut(':').0) } else { none }
+}
+
 fn parse_holder(line: [u8]) -> Holder? {
+  claim if result is some(holder) and holder.is_cause { after_cause_key(line) is not none }
+
+  // A cause that starts with a capital is never missed, and its heading is all that follows the
+  // key.
+  claim if after_cause_key(line) is some(value)
+      and value is ['A'..='Z', ..]
+      and not value.starts_with("Circular *") {
+    result is some(holder) and holder.is_cause and holder.heading == value
+  }
+
   text = line.trim_start()
   (key, rest) = text.cut_bytes(": ")
+  proof cuts_after_key(text)
   value = unwrapped(rest else "")
   if key is "[cause]" | "cause" {
     is_error = value is ['A'..='Z' | '_', ..] or headings.names_exception(value)
@@ -107,7 +134,12 @@ fn parse_holder(line: [u8]) -> Holder? {
 // Reads the error whose holder is at the cursor. A key such as `Accept` can look like a type, so
 // one that's in doubt needs frames directly below it.
 fn read_held(edit cursor: Cursor, take holder: Holder, depth: Int) -> Exception? {
-  claim cursor.follows(old cursor)
+  claim cursor.follows(old cursor) and has_no_cause(old cursor, old cursor.at + 1, cursor.at)
+  claim if result is some(held) {
+    held.type_name == holder.heading.cut(':').0 and cursor.at > old cursor.at
+  } else {
+    not holder.is_cause and cursor.at == old cursor.at
+  }
 
   size = cursor.message_size(
     line => opens_frames(line),
@@ -125,9 +157,16 @@ fn read_held(edit cursor: Cursor, take holder: Holder, depth: Int) -> Exception?
 
 fn holds_error(line: [u8]) -> Bool { parse_holder(line) is some(holder) and holder.is_sure() }
 
+// Whether a type is this name, perhaps with codes in brackets after it.
+spec fn is_coded(type_name: [u8], name: [u8]) -> Bool {
+  type_name == name or type_name.starts_with(name + " [")
+}
+
 // Most of Node's own errors are a plain Error, and only a line such as `code: 'ENOENT'` tells a
 // missing file from a refused connection. So the code is part of the type.
 fn add_code(edit exception: Exception, property: [u8]) {
+  claim is_coded(exception.type_name, old exception.type_name)
+
   code = (property.strip_prefix("code: '") else return).cut('\'').0
   suffix = concat([" [", code, "]"])
   if not exception.type_name.ends_with(suffix) { exception.type_name.extend(suffix) }
@@ -137,7 +176,11 @@ type Property = cause(Exception) | error(Exception) | other
 
 // Reads the line that's at the cursor, and the rest of any error that it holds.
 fn read_property(edit cursor: Cursor) -> Property {
-  claim cursor.follows(old cursor)
+  spec log = old cursor
+  claim cursor.follows(log) and has_no_cause(log, log.at + 1, cursor.at)
+  claim cause_type(log.line(log.at))
+    == if result is :cause(held) { some(held.type_name) } else { none }
+  claim cursor.at > log.at or log.line(log.at).is_empty()
 
   line = cursor.peek() else return :other
   if parse_holder(line) is some(holder)
@@ -157,6 +200,21 @@ type Found {
 }
 
 fn Found.add(edit self, take property: Property, line: [u8]) {
+  claim if property is :cause(held) and old @cause_indent == depth_of(line) {
+    @trace.chain.size == old @trace.chain.size + 1
+      and @trace.root().type_name == held.type_name
+      and @cause_indent == depth_of(line) + property_indent
+  } else {
+    @trace.chain.size == old @trace.chain.size
+      and is_coded(@trace.root().type_name, (old @trace).root().type_name)
+      and @cause_indent
+        == if old @cause_indent is some(expected) and depth_of(line) >= expected {
+          some(expected)
+        } else {
+          none
+        }
+  }
+
   depth = indent(line)
   if @cause_indent is some(expected) and depth < expected { @cause_indent = none }
 
@@ -172,22 +230,76 @@ fn Found.add(edit self, take property: Property, line: [u8]) {
   }
 }
 
-// Reads to the closing brace of the error whose heading has this indent.
-fn read_properties(edit cursor: Cursor, take first: Exception, outer_indent: Int) -> Trace {
-  claim cursor.follows(old cursor)
+// Whether each cause at this depth comes after a line that has closed the braces around it.
+spec fn has_no_open_cause(log: Cursor, from: Int, to: Int, depth: Int) -> Bool {
+  every at in from..to {
+    if cause_type(log.line(at)) is not none and depth_of(log.line(at)) == depth {
+      any above in from..at { depth_of(log.line(above)) < depth }
+    }
+  }
+}
 
+// Whether the trace's root is the error whose heading is on the line above `below`: the first one,
+// or else a cause that's nested as deep as the chain is long. It has no cause of its own.
+spec fn is_root_above(
+  below: Int,
+  trace: Trace,
+  first: [u8],
+  log: Cursor,
+  to: Int,
+  outer_indent: Int,
+) -> Bool {
+  depth = outer_indent + property_indent * (trace.chain.size - 1)
+  has_no_open_cause(log, below, to, depth + property_indent)
+    and if trace.chain.size == 1 {
+      below == log.at and is_coded(trace.root().type_name, first)
+    } else {
+      below > log.at
+        and depth_of(log.line(below - 1)) == depth
+        and cause_type(log.line(below - 1)) is some(name)
+        and is_coded(trace.root().type_name, name)
+    }
+}
+
+// Whether the trace has the right root, if its first frame is at the cursor.
+pub spec fn has_root(trace: Trace, first: [u8], log: Cursor, to: Int) -> Bool {
+  outer_indent = max(depth_of(log.line(log.at)) - frame_indent, 0)
+  any below in log.at..to + 1 { is_root_above(below, trace, first, log, to, outer_indent) }
+}
+
+// Reads to the closing brace of the error whose heading has this indent.
+fn read_properties(edit cursor: Cursor, take first: Exception, outer_indent: Size) -> Trace {
+  spec log = old cursor
+  claim cursor.follows(log)
+  claim any below in log.at..cursor.at + 1 {
+    is_root_above(below, result, first.type_name, log, cursor.at, outer_indent)
+  }
+
+  spec first_type = first.type_name
+  spec var below = cursor.at
   var found = Found {
     trace: Trace { chain: [first] },
     cause_indent: outer_indent + property_indent,
   }
 
   while cursor.peek() is some(line) {
+    spec depth = outer_indent + property_indent * found.trace.chain.size
+
+    invariant cursor.follows(log) and log.at <= below <= cursor.at
+    invariant is_root_above(below, found.trace, first_type, log, cursor.at, outer_indent)
+    invariant found.cause_indent == depth
+      or (found.cause_indent is none
+        and any above in below..cursor.at { depth_of(log.line(above)) < depth })
+
     if indent(line) <= outer_indent {
       if line[indent(line)..] is "}" | "}," { cursor.skip() }
       break
     }
 
+    spec at = cursor.at
+    spec size = found.trace.chain.size
     found.add(read_property(edit cursor), line)
+    spec below = if found.trace.chain.size > size { at + 1 } else { below }
   }
 
   found.trace
@@ -196,6 +308,7 @@ fn read_properties(edit cursor: Cursor, take first: Exception, outer_indent: Int
 // Reads the rest of a trace, from its first frame.
 pub fn read_trace(edit cursor: Cursor, take first: Exception) -> Trace? {
   claim cursor.follows(old cursor)
+  claim if result is some(trace) { has_root(trace, first.type_name, old cursor, cursor.at) }
 
   outer_indent = max(indent(try cursor.peek()) - frame_indent, 0)
   has_properties = read_frames(edit cursor, edit first)

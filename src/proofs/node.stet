@@ -100,12 +100,12 @@ proof fn property_settles(early: Cursor, late: Cursor) {
   }
 }
 
-fn after_properties(take cursor: Cursor, take first: Exception, outer: Int) -> (Cursor, Trace)? {
+fn after_properties(take cursor: Cursor, take first: Exception, outer: Size) -> (Cursor, Trace)? {
   trace = read_properties(edit cursor, first, outer)
   (cursor, trace)
 }
 
-proof fn properties_pass_alike(early: Cursor, late: Cursor, first: Exception, outer: Int, n: Int) {
+proof fn properties_pass_alike(early: Cursor, late: Cursor, first: Exception, outer: Size, n: Int) {
   require is_in_step(early, late),
     must_agree(after_properties(early, first, outer), after_properties(late, first, outer))
   require n >= 0, read_properties.given(early, first, outer).reaches(n)
@@ -130,7 +130,7 @@ proof fn properties_pass_alike(early: Cursor, late: Cursor, first: Exception, ou
   )
 }
 
-proof fn properties_end_alike(early: Cursor, late: Cursor, first: Exception, outer: Int, n: Int) {
+proof fn properties_end_alike(early: Cursor, late: Cursor, first: Exception, outer: Size, n: Int) {
   require must_agree(after_properties(early, first, outer), after_properties(late, first, outer))
   require n == read_properties.given(early, first, outer).passes()
   require are_alike(
@@ -146,7 +146,7 @@ proof fn properties_end_alike(early: Cursor, late: Cursor, first: Exception, out
   claim agree(after_properties(early, first, outer), after_properties(late, first, outer))
 }
 
-proof fn properties_settle(early: Cursor, late: Cursor, first: Exception, outer: Int) {
+proof fn properties_settle(early: Cursor, late: Cursor, first: Exception, outer: Size) {
   require is_in_step(early, late)
   claim if after_properties(early, first, outer) returns one
       and after_properties(late, first, outer) returns other {
@@ -159,6 +159,7 @@ proof fn properties_settle(early: Cursor, late: Cursor, first: Exception, outer:
 
   passes = read_properties.given(early, first, outer).passes()
   properties_pass_alike(early, late, first, outer, passes)
+  prove not read_properties.given(early, first, outer).after(passes).cursor.wants_more
   properties_end_alike(early, late, first, outer, passes)
 }
 
@@ -177,7 +178,7 @@ pub proof fn trace_settles(early: Cursor, late: Cursor, first: Exception) {
   prove every a: Cursor {
     every b: Cursor {
       every exception: Exception {
-        every outer: Int {
+        every outer: Size {
           if is_in_step(a, b) {
             agree(after_properties(a, exception, outer), after_properties(b, exception, outer))
           }
@@ -186,5 +187,23 @@ pub proof fn trace_settles(early: Cursor, late: Cursor, first: Exception) {
     }
   } by {
     properties_settle(a, b, exception, outer)
+  }
+}
+
+proof fn cuts_after_key(text: [u8]) {
+  claim if text.starts_with("[cause]: ") {
+    text.cut_bytes(": ").0 == "[cause]" and text.cut_bytes(": ").1 == text[9..]
+  }
+
+  claim if text.starts_with("cause: ") {
+    text.cut_bytes(": ").0 == "cause" and text.cut_bytes(": ").1 == text[7..]
+  }
+
+  prove if text.starts_with("[cause]: ") {
+    appears_at(text, ": ", 7) and every at in 0..7 { not appears_at(text, ": ", at) }
+  }
+
+  prove if text.starts_with("cause: ") {
+    appears_at(text, ": ", 5) and every at in 0..5 { not appears_at(text, ": ", at) }
   }
 }
