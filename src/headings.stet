@@ -1,5 +1,7 @@
 // Finds an exception's type in its heading, the lines above its frames. A logger may have put
 // anything in front of the type, and the message after it may name other types.
+part proofs/headings
+
 import ./lines { Cursor, indent }
 
 const word_bytes = ascii_set_where(c => c is 'a'..='z' | 'A'..='Z' | '0'..='9' | '_' | '$' | '.')
@@ -24,7 +26,28 @@ fn Name.is_specific(self) -> Bool {
   @has_suffix and not type_suffixes.any(suffix => @word == suffix.bytes)
 }
 
+spec fn is_word(text: [u8]) -> Bool {
+  every byte in text { word_bytes.has(byte) or byte >= 128 }
+}
+
+// The type that a line opens with, if no logger has put anything before it.
+pub spec fn opening_type(line: [u8]) -> [u8]? {
+  (word, message) = line.cut(':')
+  if message is some([first, ..]) and first != ' ' { return none }
+  if is_word(word) and is_spelled_like_type(word) { some(word) } else { none }
+}
+
+// Whether the type that the line opens with, if there is one, is the first of the names, and no
+// other starts where it does.
+spec fn open_with_type(names: [Name], line: [u8]) -> Bool {
+  word = opening_type(line) else return true
+  names.first()?.text == word and every name in names { name.start > 0 or name.text == word }
+}
+
 fn word_start(line: [u8], end: Int) -> Size {
+  claim if 0 <= end <= line.size and is_word(line[..end]) { result == 0 }
+  claim if 0 <= end <= line.size { result <= end and is_word(line[result..end]) }
+
   var start = end
   while start > 0 and (word_bytes.has(line[start - 1]) or line[start - 1] >= 128) { start -= 1 }
   start
@@ -40,6 +63,14 @@ fn is_spelled_like_type(word: [u8]) -> Bool {
 }
 
 fn name_ending_at(line: [u8], end: Int) -> Name? {
+  claim if opening_type(line) is some(word) and word.size == end {
+    result is some(name) and name.text == word and name.start == 0
+  }
+
+  claim if opening_type(line) is some(word) and end > word.size and result is some(name) {
+    name.start > 0
+  }
+
   var word_end = end
   if line[..end].ends_with("]") {
     word_end = (try line[..word_start(line, end - 1)].strip_suffix(" [")).size
@@ -81,8 +112,12 @@ fn thread_ends(line: [u8]) -> Set<Int> {
 // A name comes before ": " or ends the line. Any sentence may end with a capitalized word, so that
 // needs something more in its favor.
 fn names_in(line: [u8]) -> List<Name> {
+  claim open_with_type(result, line)
+
   var names = List<Name>(), at = 0
   while line[at..].find(':') is some(offset) {
+    invariant if at == 0 { names.is_empty() } else { open_with_type(names, line) }
+
     at += offset + 1
     if line.get(at) is none | some(' ') and name_ending_at(line, at - 1) is some(name) {
       names.push(name)
@@ -123,8 +158,17 @@ pub fn opens_plainly(line: [u8]) -> Bool {
 // logger's prefix, so a name with a suffix still counts. After nothing but a plain "Error", so does
 // one that stands alone between two colons.
 fn names_that_count(line: [u8]) -> List<Name> {
+  claim open_with_type(result, line)
+
   var counted = List<Name>(), in_message = false, only_plain_errors = true
-  for name in names_in(line) {
+  names = names_in(line)
+  for at, name in names {
+    invariant if at == 0 {
+      counted.is_empty() and not in_message
+    } else {
+      counted.first() == names[0]
+    }
+
     is_alone = name.has_colon and line[..name.start].trim_end().ends_with(":")
     if not in_message or name.has_suffix or (only_plain_errors and is_alone) { counted.push(name) }
 
@@ -140,10 +184,28 @@ fn names_that_count(line: [u8]) -> List<Name> {
 // Returns the type in a heading that may have a logger's prefix. Where several words could be the
 // type, it's all of them together, so that a wrong guess can't make two types look alike.
 pub fn type_in(heading: [[u8]]) -> List<u8> {
+  // No message can take the place of the type that a heading opens with.
+  claim if heading.first() is some(line) and opening_type(line) is some(word) {
+    result.cut(' ').0 == word
+  }
+
   var found = List<[u8]>(), is_settled = false
+  spec opening = opening_type(heading.first() else [])
   for number, line in heading {
+    invariant if number == 0 {
+      found.is_empty() and not is_settled
+    } else {
+      opening is none or found.first() == opening
+    }
+
     names = if number == 0 { names_that_count(line) } else { names_in(line) }
-    for name in names {
+    for at, name in names {
+      invariant if number == 0 and at == 0 {
+        found.is_empty() and not is_settled
+      } else {
+        opening is none or found.first() == opening
+      }
+
       if number == 0 and name.start == 0 and name.is_qualified() and name.has_suffix {
         return name.text
       }
@@ -161,6 +223,7 @@ pub fn type_in(heading: [[u8]]) -> List<u8> {
     }
   }
 
+  proof if opening is some(word) { first_word_is_kept(found, word) }
   found.dedup()
   found.join(" ".bytes)
 }

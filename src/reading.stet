@@ -13,15 +13,37 @@ fn ends_heading(line: [u8]) -> Bool {
 }
 
 fn read_heading(edit cursor: Cursor) -> Exception? {
-  claim cursor.follows(old cursor)
+  spec log = old cursor
+  claim cursor.follows(log)
+  claim if result is some(first)
+      and headings.opening_type(log.line(log.at).trim_start()) is some(word) {
+    first.type_name.cut(' ').0 == word
+  }
 
   size = try headings.opening_size(edit cursor, line => ends_heading(line))
   heading = cursor.take_message(size)
   Exception { type_name: headings.type_in(heading), heading }
 }
 
+// Whether the trace that runs from the cursor to `to` has the root that its runtime's rule gives.
+spec fn has_root(trace: Trace, log: Cursor, to: Int) -> Bool {
+  root = trace.root().type_name
+  if python.is_title(log.line(log.at)) { return python.is_first_type(root, log, to) }
+
+  some((below, some(first))) = after_heading(log) else return false
+  next = below.line(below.at)
+  if node.opens_frames(next) { return node.has_root(trace, first.type_name, below, to) }
+  if jvm.opens_frames(next) {
+    return root == jvm.root_type(first.type_name, below, below.at, to)
+  }
+
+  root == first.type_name  // This is a Python cause that was never raised.
+}
+
 // Reads the trace that starts at the cursor. If there's none, the cursor may end up anywhere.
 pub fn read_trace(edit cursor: Cursor) -> Trace? {
+  claim if result is some(trace) { has_root(trace, old cursor, cursor.at) }
+
   if python.is_title(try cursor.peek()) { return python.read_trace(edit cursor) }
 
   // Every other trace starts with a heading, and the line below that tells whose it is.
@@ -43,6 +65,13 @@ fn first_piece(lines: [[u8]], is_complete: Bool) -> Piece? {
   claim if is_complete { result is not none }
   claim if result is some(piece) {
     1 <= piece.lines.size <= lines.size and piece.lines == lines[..piece.lines.size]
+  }
+
+  claim if result is some(piece) {
+    match piece.trace {
+      some(trace) => has_root(trace, Cursor.new(lines), piece.lines.size)
+      none => piece.lines.size == 1
+    }
   }
 
   var cursor = Cursor.new(lines)
