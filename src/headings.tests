@@ -16,6 +16,7 @@ test "a type is found with or without a message or a prefix" {
   expect type_of("handleError: Error [ERR_CLOSED]: x") == "Error [ERR_CLOSED]"
   expect type_of("Error: ENOENT: no such file") == "Error"
   expect type_of("NotFound") == "NotFound"
+  expect type_of("error: relation \"orders\" does not exist") == "error"
 }
 
 test "a prefix that looks like a type doesn't hide a real one that the rule counts" {

@@ -130,3 +130,67 @@ test "the user can say whose frames are whose" {
   expect is_same(one, other)
   expect not is_same(one, other, Rules { application: ["org.apache.mine", "a.S."] })
 }
+
+test "a proxy doesn't count, even if the user's pattern matches it" {
+  proxied = java("a.Timeout", "a.S.query:6 a.S$$SpringCGLIB$$0.query a.S.load:7 a.S.main")
+  expect is_same(timeout, proxied, Rules { application: ["a.S"] })
+}
+
+test "of several wrappers that could stand in for a root, it's the nearest" {
+  package = each("a", "java")  // The application's frames, or else only the libraries'.
+  root = "Caused by: a.Timeout\n"
+  load = java("Caused by: a.Inner", "{package}.S.load") + root
+  save = java("Caused by: a.Inner", "{package}.S.save") + root
+  outer = java("a.Outer", "{package}.S.get")
+  expect is_same(outer + load, java("a.Outer", "{package}.S.put") + load)
+  expect not is_same(outer + load, outer + save)
+}
+
+test "functions of one name in two files are different functions" {
+  load = python("main load", "KeyError")
+  expect not is_same(load, load.replace("shop.py", "till.py"))
+}
+
+// Writes a Node error from frames such as "load:7 main:1".
+fn node(heading: Str, frames: Str) -> Text { java(heading, frames).replace("(S.java", " (/s.js:1") }
+
+test "Python's and Node's overflows are known by the functions that recur too" {
+  cycle = "odd even ".repeat(5)
+  expect is_same(python(cycle, "RecursionError"), python(cycle + "odd:9 log", "RecursionError"))
+  expect not is_same(python(cycle, "KeyError"), python(cycle + "odd:9 log", "KeyError"))
+
+  overflow = "RangeError: Maximum call stack size exceeded"
+  expect is_same(node(overflow, cycle), node(overflow, "log even:9 " + cycle))
+  expect not is_same(node("RangeError: x", cycle), node("RangeError: x", "log even:9 " + cycle))
+}
+
+test "an overflow in which nothing recurs is known by its frames" {
+  overflow = "java.lang.StackOverflowError"
+  expect not is_same(java(overflow, "a.S.load"), java(overflow, "a.S.save"))
+}
+
+test "a handler's failure is known by the application's frames" {
+  handling = python("load:5", "KeyError") + during
+  failure = python("load:6 undo", "OSError")
+  in_library = "  File \"site-packages/db.py\", line 1, in close\nOSError"
+  expect is_same(handling + failure, handling + failure.replace("OSError", in_library))
+  expect not is_same(handling + failure, handling + python("load:6 report", "OSError"))
+}
+
+test "a Python root gets its callers through any number of wrappers" {
+  wrapped = python("query:2", "OSError")
+    + raised_from
+    + python("load:5 query:3", "KeyError")
+    + raised_from
+    + python("main load:6", "RuntimeError")
+  expect is_same(wrapped, python("main load:5 query:2", "OSError"))
+}
+
+test "a function of the catcher's name in another file isn't the catcher" {
+  helper = "  File \"errors.py\", line 1, in load\nRuntimeError"
+  wrapper = python("main load:6", "RuntimeError").replace("RuntimeError", helper)
+  expect is_same(
+    python("load:5", "OSError") + raised_from + wrapper,
+    python("main load:5", "OSError"),
+  )
+}

@@ -65,3 +65,21 @@ test "these aren't the JVM's traces" {
     )
   ) == "no trace"
 }
+
+test "a framework's frames aren't the application's, and nor are generated ones" {
+  library =
+    each("org.springframework", "org.apache", "org.hibernate", "io.netty", "kotlin", "scala")
+  glue = each(
+    "a.S$HibernateProxy$1",
+    "a.S$$EnhancerByGuice$$1",
+    "a.S$$FastClassByGuice$$1",
+    "a.S$auxiliary$1",
+  )
+  expect outline("a.X\n\tat {library}.F.f(F.java:1)\n\tat {glue}.f(S.java:2)")
+    == "a.X({library}.F.f:1 library, {glue}.f:2 glue)"
+}
+
+test "the first frame needn't have a line number, and frames may be cut short" {
+  source = each("Native Method", "Unknown Source", "<generated>", "S.kt")
+  expect outline("a.X\n\tat a.S.f({source})\n\t...\nCaused by: a.Y") == "a.X(a.S.f:) < a.Y()"
+}

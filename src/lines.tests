@@ -7,6 +7,10 @@ test "a log record is known by how it starts" {
       "Jan  6 12:00:00 web started",
       "INFO:root:started",
       "[WARN] slow",
+      "2027/01/06 started",
+      "Dec 24 12:00:00 web started",
+      "ERROR failed",
+      "FATAL failed",
     )
   )
   expect not is_log_record(each("", "1) Error in x", "42", "DETAIL: row 1", "May not be", "  INFO"))

@@ -77,3 +77,32 @@ test "properties that were cut off end at the next ordinary line" {
   expect outline("Error: s\n    at f (/a.js:1:1) \{\n  code: 1,\nstarted\n}")
     == "Error(f:1:1), then 2"
 }
+
+test "the frames of older versions of Node aren't the application's" {
+  expect outline("Error\n    at load (internal/modules/loader.js:1:2)\n    at Array.map (native)")
+    == "Error(load:1:2 library, map: glue)"
+}
+
+test "a cause that's part of a circle is still the root" {
+  expect outline("Error\n    at f (/a.js:1:1) \{\n  [cause]: <ref *1> TypeError: x\n}")
+    == "Error(f:1:1) < TypeError()"
+}
+
+test "an error that's indented, as in a list, has its causes and ends at its own brace" {
+  expect outline(
+    "  Error: x\n      at f (/a.js:1:1) \{\n    [cause]: [TypeError: y]\n  },\n  'next'\n]"
+  ) == "Error(f:1:1) < TypeError(), then 2"
+}
+
+test "a member's cause isn't the root, even as deep as the root's own would be" {
+  expect outline("""
+    Error: x
+        at f (/a.js:1:1) \{
+      [cause]: [TypeError: y],
+      parent: [SyntaxError: p] \{
+        [cause]: [URIError: deep]
+      }
+    }
+    """)
+    == "Error(f:1:1) < TypeError() member SyntaxError() member URIError()"
+}

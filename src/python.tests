@@ -91,3 +91,20 @@ test "a group's members are read, wherever it is in the chain" {
   expect outline(group + link + raised) == "KeyError(f:1) < ExceptionGroup(run:21) {members}"
   expect outline(raised + link + group) == "ExceptionGroup(run:21) < KeyError(f:1) {members}"
 }
+
+test "a library's frames are known by its folder" {
+  folder = each(
+    "/usr/lib/python3.12",
+    "/usr/lib64/python3.9",
+    "/x/dist-packages",
+    "C:\\Py\\Lib\\x",
+    "<frozen os>",
+  )
+  expect outline(raised.replace("a.py", "{folder}/a.py")) == "KeyError(f:1 library)"
+}
+
+test "a member's frames are turned around too" {
+  inner = "|   File \"shop.py\", line 3, in query\n"
+  expect outline(group.replace(inner, "|   File \"shop.py\", line 2, in load\n    {inner}"))
+    .contains("member TimeoutError(query:3, load:2)")
+}
