@@ -188,7 +188,7 @@ test "a Python root gets its callers through any number of wrappers" {
 
 test "a function of the catcher's name in another file isn't the catcher" {
   helper = "  File \"errors.py\", line 1, in load\nRuntimeError"
-  wrapper = python("main load:6", "RuntimeError").replace("RuntimeError", helper)
+  wrapper = python("main load:6 report", "RuntimeError").replace("RuntimeError", helper)
   expect is_same(
     python("load:5", "OSError") + raised_from + wrapper,
     python("main load:5", "OSError"),
