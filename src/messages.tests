@@ -358,3 +358,14 @@ test "a later line doesn't hide the class after a thread's name" {
     .join("")
   expect summary_of(log).starts_with("2 traces: 2 in full")
 }
+
+test "a Postgres error is the same failure alone or as a cause, and isn't its wrapper's" {
+  wrapper = "Error: query failed\n    at run (/srv/run.js:1:1)"
+  log = [
+    "error: no table\n{node_frame}",
+    "{wrapper} \{\n  [cause]: error: no column\n  {node_frame}\n}",
+    wrapper,
+  ].join("\n")
+  expect summary_of(log)
+    == "3 traces: 2 in full, 1 reference\n       2  #1 error\n       1  #2 Error"
+}

@@ -105,13 +105,22 @@ spec fn cause_type(line: [u8]) -> [u8]? {
   if holder.is_cause { some(holder.heading.cut(':').0) } else { none }
 }
 
+// Node puts a string in quotes, so a bare word before a message is an error's name, as is the
+// Postgres client's "error", with or without one.
+fn is_named_in_lower_case(value: [u8]) -> Bool {
+  claim if value.starts_with("error: ") { result }
+
+  (name, message) = value.cut(':')
+  name == "error" or (name is ['a'..='z', ..] and not name.has(' ') and message is some([' ', ..]))
+}
+
 fn parse_holder(line: [u8]) -> Holder? {
   claim if result is some(holder) and holder.is_cause { after_cause_key(line) is not none }
 
-  // A cause that starts with a capital is never missed, and its heading is all that follows the
-  // key.
+  // A cause that starts with a capital or "error: " is never missed, and its heading is all that
+  // follows the key.
   claim if after_cause_key(line) is some(value)
-      and value is ['A'..='Z', ..]
+      and (value is ['A'..='Z', ..] or value.starts_with("error: "))
       and not value.starts_with("Circular *") {
     result is some(holder) and holder.is_cause and holder.heading == value
   }
@@ -121,7 +130,9 @@ fn parse_holder(line: [u8]) -> Holder? {
   proof cuts_after_key(text)
   value = unwrapped(rest else "")
   if key is "[cause]" | "cause" {
-    is_error = value is ['A'..='Z' | '_', ..] or headings.names_exception(value)
+    is_error = value is ['A'..='Z' | '_', ..]
+      or is_named_in_lower_case(value)
+      or headings.names_exception(value)
     is_quoted = value is ['\'' | '"' | '`' | '{', ..]
     if not is_error or is_quoted or value.starts_with("Circular *") { return none }
     return Holder { heading: value, is_cause: true }

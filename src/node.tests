@@ -69,7 +69,15 @@ test "an error's own code is part of its type" {
 }
 
 test "a cause that isn't an error isn't the root" {
-  cause = each("'TypeError: x'", "undefined", "\{ Code: 1 }", "[Circular *1]")
+  cause = each(
+    "'TypeError: x'",
+    "undefined",
+    "/a: b/",
+    "reply \{ code: 1 }",
+    "[ a: 1 ]",
+    "\{ Code: 1 }",
+    "[Circular *1]",
+  )
   expect outline("Error: s\n    at f (/a.js:1:1) \{\n  [cause]: {cause}\n}") == "Error(f:1:1)"
 }
 
@@ -105,4 +113,12 @@ test "a member's cause isn't the root, even as deep as the root's own would be" 
     }
     """)
     == "Error(f:1:1) < TypeError() member SyntaxError() member URIError()"
+}
+
+test "a cause whose type is in lower case is still the root" {
+  // Node's Postgres client calls its own "error".
+  name = each("error", "abortError")
+  expect outline(
+    "Error: x\n    at f (/a.js:1:1) \{\n  [cause]: {name}: y\n      at g (/a.js:2:1) \{\n    code: 'C'\n  }\n}"
+  ) == "Error(f:1:1) < {name} [C](g:2:1)"
 }
