@@ -202,6 +202,31 @@ pub spec fn is_first_type(name: [u8], log: Cursor, to: Int) -> Bool {
   }
 }
 
+fn read_group(edit cursor: Cursor, edit members: List<Exception>) -> Exception? {
+  claim cursor.follows(old cursor)
+  claim if result is some(group) { is_first_in_box(group.type_name, old cursor, cursor.at) }
+
+  var found = read_box(edit cursor)
+  if found.is_empty() { return none }
+  members.append(found.split_off(1))
+  if cursor.peek() is some([]) and cursor.peek(1) is some(next) and is_link(next) { cursor.skip() }
+  found.pop()
+}
+
+// Reads the type and the message that come below an exception's frames.
+fn read_heading(edit cursor: Cursor, take frames: List<Frame>) -> Exception? {
+  spec log = old cursor
+  claim cursor.follows(log)
+  claim if result is some(exception) {
+    cursor.at > log.at and exception.type_name == log.line(log.at).trim_start().cut(':').0
+  }
+
+  type_name = try parse_type((try cursor.peek()).trim_start())
+  size = message_size(edit cursor)
+  if size is none and frames.is_empty() { return none }
+  Exception { type_name, heading: cursor.take_message(size else 1), frames }
+}
+
 // Reads one exception, and adds to `members` if it's a group. One that was never raised has no
 // traceback, and needs a link after it.
 fn read_exception(edit cursor: Cursor, edit members: List<Exception>) -> Exception? {
@@ -211,16 +236,7 @@ fn read_exception(edit cursor: Cursor, edit members: List<Exception>) -> Excepti
     is_first_type(exception.type_name, log, cursor.at)
   }
 
-  if (try cursor.peek()).ends_with(group_title) {
-    var found = read_box(edit cursor)
-    if found.is_empty() { return none }
-    members.append(found.split_off(1))
-    if cursor.peek() is some([]) and cursor.peek(1) is some(next) and is_link(next) {
-      cursor.skip()
-    }
-
-    return found.pop()
-  }
+  if (try cursor.peek()).ends_with(group_title) { return read_group(edit cursor, edit members) }
 
   var frames = List<Frame>()
   if is_title(try cursor.peek()) {
@@ -229,10 +245,7 @@ fn read_exception(edit cursor: Cursor, edit members: List<Exception>) -> Excepti
     if frames.is_empty() { return none }
   }
 
-  type_name = try parse_type((try cursor.peek()).trim_start())
-  size = message_size(edit cursor)
-  if size is none and frames.is_empty() { return none }
-  Exception { type_name, heading: cursor.take_message(size else 1), frames }
+  read_heading(edit cursor, frames)
 }
 
 // Reads the link at the cursor and the exception after it.

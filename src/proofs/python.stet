@@ -1,6 +1,11 @@
 // Each of Python's readers settles, as proofs/lines.stet describes.
 part of python
 
+fn after_skip(take cursor: Cursor) -> Cursor? {
+  cursor.skip()
+  cursor
+}
+
 fn after_frames(take cursor: Cursor) -> (Cursor, List<Frame>)? {
   frames = read_frames(edit cursor)
   (cursor, frames)
@@ -93,6 +98,35 @@ proof fn box_settles(early: Cursor, late: Cursor) {
   box_lines_end_alike(early, late, passes)
 }
 
+fn after_group(
+  take cursor: Cursor,
+  take members: List<Exception>,
+) -> (Cursor, (Exception?, List<Exception>))? {
+  group = read_group(edit cursor, edit members)
+  (cursor, (group, members))
+}
+
+proof fn group_settles(early: Cursor, late: Cursor, members: List<Exception>) {
+  require is_in_step(early, late)
+  claim if after_group(early, members) returns one and after_group(late, members) returns other {
+    agree(one, other)
+  }
+
+  box_settles(early, late)
+}
+
+fn after_heading(take cursor: Cursor, take frames: List<Frame>) -> (Cursor, Exception?)? {
+  exception = read_heading(edit cursor, frames)
+  (cursor, exception)
+}
+
+proof fn heading_settles(early: Cursor, late: Cursor, frames: List<Frame>) {
+  require is_in_step(early, late)
+  claim if after_heading(early, frames) returns one and after_heading(late, frames) returns other {
+    agree(one, other)
+  }
+}
+
 fn after_exception(
   take cursor: Cursor,
   take members: List<Exception>,
@@ -108,13 +142,15 @@ proof fn exception_settles(early: Cursor, late: Cursor, members: List<Exception>
     agree(one, other)
   }
 
-  box_settles(early, late)
-  prove every a: Cursor {
-    every b: Cursor {
-      if is_in_step(a, b) { agree(after_frames(a), after_frames(b)) }
-    }
-  } by {
+  group_settles(early, late, members)
+  heading_settles(early, late, [])
+  if after_skip(early) is some(a) and after_skip(late) is some(b) {
     frames_settle(a, b)
+    if after_frames(a) is some((c, frames))
+        and after_frames(b) is some((d, _))
+        and not c.wants_more {
+      heading_settles(c, d, frames)
+    }
   }
 }
 
@@ -132,14 +168,9 @@ proof fn linked_settles(early: Cursor, late: Cursor, members: List<Exception>) {
     agree(one, other)
   }
 
-  prove every a: Cursor {
-    every b: Cursor {
-      if is_in_step(a, b) {
-        agree(after_exception(a, members), after_exception(b, members))
-      }
-    }
-  } by {
+  if after_skip(early) is some(a) and after_skip(late) is some(b) {
     exception_settles(a, b, members)
+    if after_skip(a) is some(c) and after_skip(b) is some(d) { exception_settles(c, d, members) }
   }
 }
 
