@@ -89,13 +89,7 @@ fn print_pieces(pieces: [Piece], edit folder: Folder) -> List<u8> {
     == output_for(old folder.pieces, folder.rules) + result
 
   var out = List<u8>()
-  for at, piece in pieces {
-    invariant folder.pieces == old folder.pieces + pieces[..at] and folder.rules == old folder.rules
-    invariant output_for(folder.pieces, folder.rules)
-      == output_for(old folder.pieces, folder.rules) + out
-
-    print_piece(piece, edit folder, edit out)
-  }
+  for piece in pieces { print_piece(piece, edit folder, edit out) }
 
   out
 }
@@ -146,8 +140,6 @@ fn Filter.release(edit self, is_complete: Bool) -> List<u8> {
     if is_complete {
       holds_for(before, Coming { bytes: [] })
       next_stretch(before.ended, before.open, @folder.pieces, coming.bytes)
-    } else {
-      holds_for(before, coming)
     }
   }
 

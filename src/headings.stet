@@ -192,12 +192,6 @@ pub fn type_in(heading: [[u8]]) -> List<u8> {
   var found = List<[u8]>(), is_settled = false
   spec opening = opening_type(heading.first() else [])
   for number, line in heading {
-    invariant if number == 0 {
-      found.is_empty() and not is_settled
-    } else {
-      opening is none or found.first() == opening
-    }
-
     names = if number == 0 { names_that_count(line) } else { names_in(line) }
     for at, name in names {
       invariant if number == 0 and at == 0 {

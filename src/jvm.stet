@@ -210,6 +210,7 @@ pub fn read_trace(edit cursor: Cursor, take first: Exception) -> Trace {
   proof passes_over(first_type, log, log.at, log.at, cursor.at)
   var found = Found { causes: [first] }
   while cursor.peek() is some(line) and caption_of(line) is some(caption) {
+    // What's found so far has the root of the lines so far.
     invariant cursor.follows(log) and has_found(found, first_type, log, cursor.at)
 
     spec at = cursor.at

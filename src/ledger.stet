@@ -26,6 +26,7 @@ pub proof fn labels_tell_failures_apart(seen: [Identity], one: Size, other: Size
   claim (label_after(seen[..one], seen[one]) == label_after(seen[..other], seen[other]))
     == (seen[one].root_type == seen[other].root_type and seen[one].origin == seen[other].origin)
 
+  // Each label is the failure's place among all of the log's failures.
   label_is_kept(seen, one)
   label_is_kept(seen, other)
   distinct_has(seen, seen[one])

@@ -70,9 +70,7 @@ fn messages(trace: Trace) -> List<u8> {
 fn add_related(exceptions: [Exception], edit said: List<u8>) {
   claim said == continued(old said, exceptions)
 
-  for at, exception in exceptions {
-    invariant said == continued(old said, exceptions[..at])
-
+  for exception in exceptions {
     message = one_line(exception)
     if said.ends_with(concat([": ", message])) { continue }
     said.extend(exception.relation.joiner)

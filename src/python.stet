@@ -176,7 +176,6 @@ fn read_box(edit cursor: Cursor) -> List<Exception> {
   cursor.skip()
   spec var type_at = cursor.at
   while cursor.peek() is some(line) and group.add(line) {
-    invariant cursor.follows(log) and log.at < type_at <= cursor.at
     invariant every at in log.at + 1..type_at { boxed_type(log.line(at)) is none }
     invariant if group.found.first() is some(first) {
       type_at < cursor.at and boxed_type(log.line(type_at)) == first.type_name

@@ -10,7 +10,6 @@ proof fn pieces_add_up(pieces: [Piece]) {
     earlier = pieces[..pieces.size - 1]
     pieces_add_up(earlier)
     lines_add_up(last.lines)
-    prove joined(lines_in(earlier) + last.lines) == joined(lines_in(earlier)) + joined(last.lines)
   }
 }
 
@@ -29,11 +28,8 @@ proof fn lines_go_on(bytes: [u8], count: Int, more: [u8]) {
   if count > 0 and bytes.find('\n') is some(end) {
     rest = bytes[end + 1..]
     prove (bytes + more).find('\n') == end
-    prove (bytes + more)[end + 1..] == rest + more
     lines_go_on(rest, count - 1, more)
     prove first == [bytes[..end + 1]] + lines_of(rest)[..count - 1]
-    prove joined(first) == bytes[..end + 1] + joined(lines_of(rest)[..count - 1])
-    prove bytes[joined(first).size..] == rest[joined(lines_of(rest)[..count - 1]).size..]
   }
 }
 
@@ -42,11 +38,7 @@ spec fn are_whole_lines(lines: [[u8]], held: [u8], is_complete: Bool) -> Bool {
   lines == if is_complete or held.ends_with("\n") { all } else { all[..max(all.size - 1, 0)] }
 }
 
-proof fn lines_rejoin(bytes: [u8]) {
-  claim joined(lines_of(bytes)) == bytes
-
-  lines_go_on(bytes, lines_of(bytes).size, [])
-}
+proof fn lines_rejoin(bytes: [u8]) { claim joined(lines_of(bytes)) == bytes }
 
 proof fn pieces_are_certain(held: [u8], lines: [[u8]], pieces: [Piece], is_complete: Bool) {
   require are_whole_lines(lines, held, is_complete), lines_in(pieces).is_prefix_of(lines)
@@ -67,14 +59,11 @@ proof fn pieces_are_certain(held: [u8], lines: [[u8]], pieces: [Piece], is_compl
     lines_go_on(held, lines.size, coming.bytes)
     lines_go_on(held, lines_in(pieces).size, coming.bytes)
     more = lines_of(held[joined(lines).size..] + coming.bytes)
-    prove lines_of(held + coming.bytes) == lines + more
-    prove more.size <= 1 << 48 and every line in more { line.size <= 1 << 48 }
     prove reading.starts_with_pieces(lines + more, pieces)
   }
 
   lines_rejoin(held)
   prove lines_of(held) == lines_in(pieces) + lines_of(held)[lines_in(pieces).size..]
-  prove held == released + joined(lines_of(held)[lines_in(pieces).size..])
 }
 
 // A Filter's second claim, for one choice of what's to come.
@@ -90,6 +79,4 @@ proof fn holds_for(filter: Filter, coming: Coming) {
 proof fn next_stretch(ended: [[u8]], open: [u8], pieces: [Piece], next: [u8]) {
   require is_read_as(ended, open, pieces, [])
   claim is_read_as(ended + [open], next, pieces, next)
-
-  prove (ended + [open] + [next])[..ended.size + 1] == ended + [open]
 }

@@ -28,14 +28,6 @@ proof fn open_depth_is_least(log: Cursor, from: Int, to: Int) {
 
   if to <= from { return }
   open_depth_is_least(log, from, to - 1)
-  last = log.line(to - 1)
-  prove every above in from..to - 1 {
-    is_suppressing(log, above, to)
-      == (is_suppressing(log, above, to - 1)
-        and (not gives_any(last) or depth_of(last) >= depth_of(log.line(above))))
-  }
-
-  prove is_suppressing(log, to - 1, to) == gives("Suppressed: ", last)
 }
 
 spec fn has_found(found: Found, first: [u8], log: Cursor, to: Int) -> Bool {
@@ -86,7 +78,4 @@ proof fn adds_caption(
   claim has_found(after, first, log, at + 1)
 
   open_depth_is_least(log, log.at, at + 1)
-  prove every other: Caption {
-    other == caption or type_after(other.text, log.line(at)) is none
-  }
 }

@@ -16,12 +16,7 @@ proof fn labels_last(seen: [Identity], next: Identity) {
     if seen.has(identity) or identity == next {
       label_after(seen + [next], identity) == label_after(seen, identity)
     }
-  } by {
-    distinct_has(seen, identity)
   }
-
-  distinct_has(seen, next)
-  prove (seen + [next])[..seen.size] == seen
 }
 
 proof fn label_is_kept(seen: [Identity], at: Size) {
@@ -31,6 +26,5 @@ proof fn label_is_kept(seen: [Identity], at: Size) {
 
   earlier = seen[..seen.size - 1]
   labels_last(earlier, seen[earlier.size])
-  prove earlier + [seen[earlier.size]] == seen
   if at < earlier.size { label_is_kept(earlier, at) }
 }

@@ -198,12 +198,4 @@ proof fn cuts_after_key(text: [u8]) {
   claim if text.starts_with("cause: ") {
     text.cut_bytes(": ").0 == "cause" and text.cut_bytes(": ").1 == text[7..]
   }
-
-  prove if text.starts_with("[cause]: ") {
-    appears_at(text, ": ", 7) and every at in 0..7 { not appears_at(text, ": ", at) }
-  }
-
-  prove if text.starts_with("cause: ") {
-    appears_at(text, ": ", 5) and every at in 0..5 { not appears_at(text, ": ", at) }
-  }
 }

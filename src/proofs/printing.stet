@@ -1,19 +1,8 @@
 part of printing
 
-proof fn still_contains(text: [u8], more: [u8], part: [u8]) {
-  require text.contains(part)
-  claim (text + more).contains(part)
-
-  prove every at in 0..text.size + 1 {
-    if appears_at(text, part, at) { appears_at(text + more, part, at) }
-  }
-}
-
 proof fn contains_its_end(text: [u8], part: [u8]) {
   require text.ends_with(part)
   claim text.contains(part)
-
-  prove appears_at(text, part, text.size - part.size)
 }
 
 proof fn continued_keeps(opening: [u8], exceptions: [Exception], heading: [u8]) {
@@ -25,7 +14,6 @@ proof fn continued_keeps(opening: [u8], exceptions: [Exception], heading: [u8]) 
   if exceptions.last() is some(last) and heading_text(last) != heading {
     earlier = exceptions[..exceptions.size - 1]
     continued_keeps(opening, earlier, heading)
-    still_contains(continued(opening, earlier), last.relation.joiner + heading_text(last), heading)
   } else {
     contains_its_end(continued(opening, exceptions), heading)
   }

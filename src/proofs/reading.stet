@@ -56,14 +56,9 @@ proof fn one_more_piece(
   if pieces_of(lines + more) is none { return }
   at = lines_in(pieces).size
   rest = (lines + more)[at..]
-  prove pieces_of(rest) is not none
   if is_complete {
     prove rest == lines[at..]
   } else {
     first_piece_settles(lines[at..], rest, piece)
   }
-
-  prove first_piece(rest, true) == piece
-  prove lines_in(pieces + [piece]).size == at + piece.lines.size
-  prove rest[piece.lines.size..] == (lines + more)[at + piece.lines.size..]
 }
