@@ -80,6 +80,10 @@ fn fold_input(edit input: io.Reader, rules: Rules, wait: Duration) -> Filter {
     joined(result.ended) == received() and (result.ended == [received()] or receive returned :quiet)
   }
 
+  // Nothing but a silence or the end of the input ends a stretch.
+  claim before Filter.pause(_) { last receive returned :quiet }
+  claim Filter.finish.calls.size <= 1
+
   // It reads to the end. If a read fails, the output for all that came before is still printed.
   claim if succeeds { last receive returned :ended }
   claim if fails :read_failed(_) {
