@@ -13,6 +13,8 @@
   label for each point at which its stack ran out.
 - Is `Declined [Error]`, which Node prints for a class without a name of its own, a sure type? It's
   read as `Declined` with a code, so it isn't, and a name in its message can split a failure.
+- Should a line of the log that looks like a label, a reference or a recursion's note be marked? It
+  isn't, as rule 4 asks. So in a log that was already folded, a reader can't tell it from a new one.
 
 ## Rules that must always hold
 1. Traces whose root types differ, by README.md's rule for a type, are never folded together.
@@ -22,6 +24,7 @@
 5. The same failure is printed in full only once, whatever its wrapper frames. Within that rule for a
    type, changing a message never changes a label, whether the error is printed alone or as a cause.
 6. Folding a recursion loses nothing: the original lines can be written out again from what's printed.
+7. How the input is cut into chunks never changes the output. Only a silence of `--wait` can.
 
 ## Where a trace starts and ends
 - A trace needs a recognizable exception type and frames. Anything less is ordinary text.
@@ -35,6 +38,8 @@
 ## What makes two traces the same failure
 - If several words in a heading could be the type, they all count, but for those that README.md's
   rule reads as message. That rule is for a heading's first line. A Node error's `code` counts too.
+- A Node cause is an error if it starts with a capital, names a sure type, or has a bare word before
+  its message, as the Postgres client's `error: …` does. Any other is a plain property.
 - A code in brackets goes with the word before it, so `Error [E_X]` is still a plain `Error`.
 - The frames are those of the root's whole stack, with the ones that it shares with its wrappers.
 - If none of them is the application's, the nearest wrapper that has some stands in. Failing that,

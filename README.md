@@ -71,18 +71,52 @@ The rule has two limits:
   any other sure type, so are types that stand between colons. The reference still shows the line.
 
 ## What's proved
-- Splitting puts each line into exactly one trace or ordinary piece, in order, and an ordinary piece
-  is copied byte for byte.
-- Each trace is chosen for either a full print or a reference, and the two counts add up to the
-  number of traces.
-- A reference has the label of an earlier trace that was chosen for a full print, and the root type
-  that was read from the two is the same. No two failures share a label.
-- Once a trace has been chosen for a full print, every later one with its identity gets a reference.
-- The runs that a recursion is folded into give back the original lines when written out.
+These hold for every input, in a run that doesn't crash or lose its output.
+
+**From input to output** (src/main.stet, src/filter.stet)
+- Each line that's read goes into exactly one trace or is one ordinary line, once and in order. The
+  output is the text for each of those, in that order, and nothing else. If a read fails, that's
+  still so for all that came before it.
+- How the input is cut into chunks makes no difference: it's split into the traces and lines that
+  reading it all at once gives, provided that reading it that way wouldn't crash. Only a silence of
+  `--wait` after a whole line can matter. Then the same is true of each stretch between silences.
+
+**What's written** (src/filter.stet, src/ledger.stet, src/printing.stet)
+- An ordinary line is copied byte for byte.
+- The first trace with an identity is printed in full, and each later one as a reference, so the two
+  add up to the traces read. An identity is a root type and the frames that count.
+- Two traces get the same label exactly if they have the same identity. So a reference has the label
+  of an earlier full print with the same root type. Its count is of that identity's traces so far.
+- A full print is its label and then every line of the trace, in order, but for a cycle that occurs
+  four times or more in a row. That's written once, with a note of its length and its other copies.
+- A reference is its label, its count and the heading of every exception that was read in the trace.
+
+**Which exception is the root, and its type** (src/reading.stet, and each runtime's module)
+- JVM: it's the trace's last `Caused by:` that isn't a suppressed exception's or a circular
+  reference, or else the first exception. A cause's type is its text up to the next colon.
+- Python: it's the exception that's printed first, whatever is linked to it. Its type is the text up
+  to the colon, on the line that ends its frames or on the first line of a group's box that has one.
+- Node: it's the first error, or a cause that's nested as deep as the chain is long, and the trace
+  has no cause directly inside it. A cause's type is its text up to the next colon, perhaps with
+  codes after it.
+- If a trace's first heading opens with a word that's spelled like a type, before ": " or alone,
+  that word is the first of its type, whatever the message says.
 
 ## What's only tested
-Finding where a trace starts and ends, telling its root type from its message, and which frames make
-up its identity. So are the text of labels, references and recursion notes, the loop that joins these
-steps as input arrives, and that nothing crashes. The tests use examples, models of generated logs
-and headings, jumbled and damaged logs, the real output of Java, Python and Node, and logs of up to
-143 MB.
+The proofs start from what was taken to be a trace, so a program that found none would meet them.
+These are tested:
+- Where a trace starts and ends, and which lines are frames, messages and Python's links.
+- The rest of "Type or message?": which words are spelled like a type, a type after a logger's
+  prefix, and which words of a message count. Also Node's codes, and that a member's cause isn't
+  taken for the root.
+- Which of Node's causes are errors. Those that start with a capital or `error: ` are proved to be.
+- Which frames make up an identity, and so that wrappers and messages don't change it.
+- That a recursion is found, that a reference is one line, and that added lines end in CR LF.
+- That output comes promptly, the options, `--summary`, the exit codes, and that nothing crashes.
+
+The tests use examples, models of generated logs and headings, jumbled and damaged logs, the real
+output of Java, Python and Node, and logs of up to 143 MB. That a trace has at least one line is
+checked at run time.
+
+The claims are beside the code, and their lemmas are in src/proofs/. Before you change a loop that
+reads lines, see the top of src/proofs/lines.stet.
