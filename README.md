@@ -80,6 +80,7 @@ These hold for every input, in a run that doesn't crash or lose its output.
 - How the input is cut into chunks makes no difference: it's split into the traces and lines that
   reading it all at once gives, provided that reading it that way wouldn't crash. Only a silence of
   `--wait` after a whole line can matter. Then the same is true of each stretch between silences.
+  A silence is a read that timed out or was canceled, and a regular file never has one.
 
 **What's written** (src/filter.stet, src/ledger.stet, src/printing.stet)
 - An ordinary line is copied byte for byte.
@@ -112,7 +113,8 @@ These are tested:
 - Which of Node's causes are errors. Those that start with a capital or `error: ` are proved to be.
 - Which frames make up an identity, and so that wrappers and messages don't change it.
 - That a recursion is found, that a reference is one line, and that added lines end in CR LF.
-- That output comes promptly, the options, `--summary`, the exit codes, and that nothing crashes.
+- That output comes promptly, and that a read times out only after the wait that it's given.
+- The options, `--summary`, the exit codes, and that nothing crashes.
 
 The tests use examples, models of generated logs and headings, jumbled and damaged logs, the real
 output of Java, Python and Node, and logs of up to 143 MB. That a trace has at least one line is

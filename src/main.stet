@@ -40,7 +40,8 @@ fn receive(edit input: io.Reader, wait: Duration) -> Arrival {
   claim if succeeds {
     match result {
       :chunk(chunk) => any io.Reader.next(_) returned next { next == chunk }
-      :quiet => io.Reader.next failed _
+      :quiet => (old input).size() is none
+        and io.Reader.next failed io.Error { reason: :busy | :canceled, .. }
       :ended => io.Reader.next returned none
     }
   }
@@ -80,7 +81,8 @@ fn fold_input(edit input: io.Reader, rules: Rules, wait: Duration) -> Filter {
     joined(result.ended) == received() and (result.ended == [received()] or receive returned :quiet)
   }
 
-  // Nothing but a silence or the end of the input ends a stretch.
+  // Nothing but a silence of `wait` or the end of the input ends a stretch.
+  claim before receive(_, limit) { limit == wait or limit == forever }
   claim before Filter.pause(_) { last receive returned :quiet }
   claim Filter.finish.calls.size <= 1
 
