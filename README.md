@@ -97,6 +97,7 @@ These hold for every input, in a run that doesn't crash or lose its output.
   reference, or else the first exception. A cause's type is its text up to the next colon.
 - Python: it's the exception that's printed first, whatever is linked to it. Its type is the text up
   to the colon, on the line that ends its frames or on the first line of a group's box that has one.
+  One that was never raised has neither, and its type is read as any first heading's is.
 - Node: it's the first error, or a cause that's nested as deep as the chain is long, and the trace
   has no cause directly inside it. A cause's type is its text up to the next colon, perhaps with
   codes after it.
@@ -110,9 +111,11 @@ These are tested:
 - The rest of "Type or message?": which words are spelled like a type, a type after a logger's
   prefix, and which words of a message count. Also Node's codes, and that a member's cause isn't
   taken for the root.
-- Which of Node's causes are errors. Those that start with a capital or `error: ` are proved to be.
+- Which of Node's causes are errors, and where the text starts in one such as `[TypeError: x]` or
+  `<ref *1> TypeError: x`. Both are proved for those that start with a capital or `error: `.
 - Which frames make up an identity, and so that wrappers and messages don't change it.
-- That a recursion is found, that a reference is one line, and that added lines end in CR LF.
+- That a recursion is found, that a reference is one line with the right words between its headings,
+  and that added lines end in CR LF if the trace's do.
 - That output comes promptly, and that a read times out only after the wait that it's given.
 - The options, `--summary`, the exit codes, and that nothing crashes.
 
