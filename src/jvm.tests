@@ -83,3 +83,16 @@ test "the first frame needn't have a line number, and frames may be cut short" {
   source = each("Native Method", "Unknown Source", "<generated>", "S.kt")
   expect outline("a.X\n\tat a.S.f({source})\n\t...\nCaused by: a.Y") == "a.X(a.S.f:) < a.Y()"
 }
+
+test "a first exception without frames still has its causes and its suppressed exceptions" {
+  expect outline("a.QuietException: x\nCaused by: a.Declined\n\tat a.S.f(S.java:1)")
+    == "a.QuietException() < a.Declined(a.S.f:1)"
+  expect outline("""
+    a.QuietException: x
+    \tSuppressed: a.CloseException
+    \t\tat a.S.f(S.java:1)
+    \tCaused by: a.Deep
+    \t\t... 1 more
+    """)
+    == "a.QuietException() suppressed a.CloseException(a.S.f:1) suppressed a.Deep(+1)"
+}

@@ -122,3 +122,19 @@ test "a cause whose type is in lower case is still the root" {
     "Error: x\n    at f (/a.js:1:1) \{\n  [cause]: {name}: y\n      at g (/a.js:2:1) \{\n    code: 'C'\n  }\n}"
   ) == "Error(f:1:1) < {name} [C](g:2:1)"
 }
+
+test "a first error without a stack still has its cause and its members" {
+  expect outline("[TypeError: x] \{\n  [cause]: NotFound: y\n      at f (/a.js:1:1)\n}")
+    == "TypeError() < NotFound(f:1:1)"
+  expect outline("""
+    failed: [AggregateError: All promises were rejected] \{
+      [errors]: [
+        TypeError: a
+            at f (/a.js:1:1),
+        URIError: b
+            at g (/a.js:2:1)
+      ]
+    }
+    """)
+    == "AggregateError() member TypeError(f:1:1) member URIError(g:2:1)"
+}
