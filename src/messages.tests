@@ -237,6 +237,9 @@ fn traces_of(runtime: Runtime, heading: Str) -> List<Text> {
     :node => [
       "{heading}\n{node_frame}",
       "TypeError: x\n    at run (/srv/run.js:1:1) \{\n  [cause]: {heading}\n  {node_frame}\n}",
+      "[TypeError: x] \{\n  [cause]: {heading}\n  {node_frame}\n}",
+      "12:00:01 failed: [Wrapper: x] \{\n  code: 'W',\n  [cause]: {heading}\n  {node_frame}\n}",
+      "[TypeError] \{\n  [cause]: [URIError] \{\n    [cause]: {heading}\n    {node_frame}\n  }\n}",
     ]
     :jvm => [
       "{heading}\n{jvm_frame}",
@@ -246,6 +249,10 @@ fn traces_of(runtime: Runtime, heading: Str) -> List<Text> {
       "Error: an ordinary line\nException in thread \"main\" {heading}\n{jvm_frame}",
       "Exception in thread \"main\" {heading}\nand a later line\n{jvm_frame}",
       "a.Wrapper\n\tat a.S.run(S.java:1)\nCaused by: {heading}\n{jvm_frame}",
+      "a.WrapperException: x\nCaused by: {heading}\n{jvm_frame}",
+      "a.Wrapper: x\nand a later line\nCaused by: a.Middle\nCaused by: {heading}\n{jvm_frame}",
+      "a.Wrapper\n\tSuppressed: a.Close\n\t\tat a.S.f(S.java:1)\nCaused by: {heading}\n{jvm_frame}",
+      "{heading}\nWrapped by: a.WrapperException\n{jvm_frame}",
     ]
     :python => [
       "{traceback}\n{heading}",
