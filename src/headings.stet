@@ -148,6 +148,10 @@ pub fn names_exception(line: [u8]) -> Bool {
 
 pub fn starts_with_name(line: [u8]) -> Bool { names_in(line).first()?.start == 0 }
 
+pub fn has_name_in_brackets(line: [u8]) -> Bool {
+  names_in(line).any(name => line[..name.start].ends_with("["))
+}
+
 // Whether the line starts as a trace does when no logger has added to it.
 pub fn opens_plainly(line: [u8]) -> Bool {
   line.starts_with(thread_opening)

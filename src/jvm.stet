@@ -107,6 +107,12 @@ fn caption_of(line: [u8]) -> Caption? {
   Caption.all.first_where(caption => line.trim_start().starts_with(caption.text))
 }
 
+// Whether a caption has a type after it, where a message's "Caused by: a slow disk" has none.
+pub fn has_captioned_type(line: [u8]) -> Bool {
+  caption = caption_of(line) else return false
+  headings.starts_with_name(line.trim_start()[caption.text.size..])
+}
+
 // Reads the exception whose caption is at the cursor. It needn't have any frames.
 fn read_captioned(edit cursor: Cursor, caption: Caption) -> Exception {
   claim cursor.follows(old cursor) and cursor.at > old cursor.at

@@ -96,3 +96,11 @@ test "a first exception without frames still has its causes and its suppressed e
     """)
     == "a.QuietException() suppressed a.CloseException(a.S.f:1) suppressed a.Deep(+1)"
 }
+
+test "a caption only ends a first heading if it has a type, and the JVM's frames come below it" {
+  expect outline("a.XException: x\nCaused by: a slow disk\n\tat a.S.f(S.java:1)")
+    == "a.XException(a.S.f:1)"
+  expect outline("a.XException: x\nCaused by: Timeout\n    at f (/a.js:1:1)")
+    == "a.XException(f:1:1)"
+  expect outline("a.X: x\nCaused by: a.Y\n{each("", "a.Z\n\tat a.S.f(S.java:1)")}") == "no trace"
+}

@@ -329,3 +329,42 @@ pub fn read_trace(edit cursor: Cursor, take first: Exception) -> Trace? {
     Trace { chain: [first] }
   }
 }
+
+// Reads a line such as `[AggregateError: all failed] {`, if an error in its braces has frames.
+fn read_stackless_heading(edit cursor: Cursor) -> Exception? {
+  claim cursor.follows(old cursor)
+
+  opening = try cursor.peek()
+  text = try opening.trim_start().strip_suffix(`] {`)
+  if not headings.has_name_in_brackets(text) { return none }
+
+  _ = try cursor.message_size(
+    line => opens_frames(line) and indent(line) > indent(opening) + frame_indent,
+    line => opens_frames(line) or (not line.is_empty() and indent(line) <= indent(opening)),
+  )
+  cursor.skip()
+  heading = opening.trim_start().trim_end_chars(frame_endings)
+  Exception { type_name: headings.type_in([text]), heading: [heading] }
+}
+
+// Whether the trace has the right root, if such a line is at the cursor.
+pub spec fn has_stackless_root(trace: Trace, log: Cursor, to: Int) -> Bool {
+  some((inside, some(first))) = after_stackless_heading(log) else return false
+  any below in inside.at..to + 1 {
+    is_root_above(below, trace, first.type_name, inside, to, depth_of(log.line(log.at)))
+  }
+}
+
+// Reads a trace whose first error has no stack. If there's none, the cursor stays where it is.
+pub fn read_stackless(edit cursor: Cursor) -> Trace? {
+  claim cursor.follows(old cursor)
+  claim if result is some(trace) {
+    has_stackless_root(trace, old cursor, cursor.at)
+  } else {
+    cursor.at == old cursor.at
+  }
+
+  outer_indent = indent(try cursor.peek())
+  first = try read_stackless_heading(edit cursor)
+  read_properties(edit cursor, first, outer_indent)
+}

@@ -138,3 +138,9 @@ test "a first error without a stack still has its cause and its members" {
     """)
     == "AggregateError() member TypeError(f:1:1) member URIError(g:2:1)"
 }
+
+test "an error without a stack is only a trace if one in its braces has frames" {
+  stackless = "[Error: no such file] \{\n  errno: -2\n}\n"
+  expect outline(stackless + each("", "TypeError: x\n    at f (/a.js:1:1)")) == "no trace"
+  expect outline("Error: can't read {stackless}    at f (/a.js:1:1)") == "Error(f:1:1)"
+}

@@ -12,6 +12,31 @@ fn ends_heading(line: [u8]) -> Bool {
   jvm.opens_frames(line) or node.opens_frames(line) or python.is_link(line) or python.is_title(line)
 }
 
+fn size_to_end(edit cursor: Cursor, ends_at_caption: Bool) -> Size? {
+  headings.opening_size(
+    edit cursor,
+    line => ends_heading(line) or (ends_at_caption and jvm.has_captioned_type(line)),
+  )
+}
+
+fn reaches_jvm_frames(edit cursor: Cursor) -> Bool {
+  size = cursor.message_size(
+    line => jvm.opens_frames(line),
+    line => ends_heading(line) or headings.opens_plainly(line),
+  )
+  size is not none
+}
+
+// A JVM exception without frames ends at a caption, if an exception below that has some.
+fn heading_size(edit cursor: Cursor) -> Size? {
+  size = try size_to_end(edit cursor, true)
+  if not jvm.has_captioned_type(try cursor.peek(size)) or reaches_jvm_frames(edit cursor) {
+    return size
+  }
+
+  size_to_end(edit cursor, false)
+}
+
 fn read_heading(edit cursor: Cursor) -> Exception? {
   spec log = old cursor
   claim cursor.follows(log)
@@ -20,7 +45,7 @@ fn read_heading(edit cursor: Cursor) -> Exception? {
     first.type_name.cut(' ').0 == word
   }
 
-  size = try headings.opening_size(edit cursor, line => ends_heading(line))
+  size = try heading_size(edit cursor)
   heading = cursor.take_message(size)
   Exception { type_name: headings.type_in(heading), heading }
 }
@@ -30,10 +55,13 @@ spec fn has_root(trace: Trace, log: Cursor, to: Int) -> Bool {
   root = trace.root().type_name
   if python.is_title(log.line(log.at)) { return python.is_first_type(root, log, to) }
 
-  some((below, some(first))) = after_heading(log) else return false
+  some((rest, stackless)) = node.after_stackless(log) else return false
+  if stackless is not none { return node.has_stackless_root(trace, log, to) }
+
+  some((below, some(first))) = after_heading(rest) else return false
   next = below.line(below.at)
   if node.opens_frames(next) { return node.has_root(trace, first.type_name, below, to) }
-  if jvm.opens_frames(next) {
+  if jvm.opens_frames(next) or jvm.has_captioned_type(next) {
     return root == jvm.root_type(first.type_name, below, below.at, to)
   }
 
@@ -45,12 +73,15 @@ pub fn read_trace(edit cursor: Cursor) -> Trace? {
   claim if result is some(trace) { has_root(trace, old cursor, cursor.at) }
 
   if python.is_title(try cursor.peek()) { return python.read_trace(edit cursor) }
+  if node.read_stackless(edit cursor) is some(trace) { return trace }
 
   // Every other trace starts with a heading, and the line below that tells whose it is.
   first = try read_heading(edit cursor)
   below = try cursor.peek()
   if node.opens_frames(below) { return node.read_trace(edit cursor, first) }
-  if jvm.opens_frames(below) { return jvm.read_trace(edit cursor, first) }
+  if jvm.opens_frames(below) or jvm.has_captioned_type(below) {
+    return jvm.read_trace(edit cursor, first)
+  }
 
   trace = python.read_chain(edit cursor, first)
   if trace.chain.size > 1 { trace } else { none }

@@ -190,6 +190,38 @@ pub proof fn trace_settles(early: Cursor, late: Cursor, first: Exception) {
   }
 }
 
+fn after_stackless_heading(take cursor: Cursor) -> (Cursor, Exception?)? {
+  first = read_stackless_heading(edit cursor)
+  (cursor, first)
+}
+
+proof fn stackless_heading_settles(early: Cursor, late: Cursor) {
+  require is_in_step(early, late)
+  claim if after_stackless_heading(early) returns one
+      and after_stackless_heading(late) returns other {
+    agree(one, other)
+  }
+}
+
+pub fn after_stackless(take cursor: Cursor) -> (Cursor, Trace?)? {
+  trace = read_stackless(edit cursor)
+  (cursor, trace)
+}
+
+pub proof fn stackless_settles(early: Cursor, late: Cursor) {
+  require is_in_step(early, late)
+  claim if after_stackless(early) returns one and after_stackless(late) returns other {
+    agree(one, other)
+  }
+
+  stackless_heading_settles(early, late)
+  if after_stackless_heading(early) is some((a, some(first)))
+      and after_stackless_heading(late) is some((b, _))
+      and not a.wants_more {
+    properties_settle(a, b, first, depth_of(early.line(early.at)))
+  }
+}
+
 proof fn cuts_after_key(text: [u8]) {
   claim if text.starts_with("[cause]: ") {
     text.cut_bytes(": ").0 == "[cause]" and text.cut_bytes(": ").1 == text[9..]

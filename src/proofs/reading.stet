@@ -1,6 +1,52 @@
 // A piece that didn't wait for more lines is the same once they've come (see proofs/lines.stet).
 part of reading
 
+fn after_size_to_end(take cursor: Cursor, ends_at_caption: Bool) -> (Cursor, Size?)? {
+  size = size_to_end(edit cursor, ends_at_caption)
+  (cursor, size)
+}
+
+proof fn size_to_end_settles(early: Cursor, late: Cursor, ends_at_caption: Bool) {
+  require is_in_step(early, late)
+  claim if after_size_to_end(early, ends_at_caption) returns one
+      and after_size_to_end(late, ends_at_caption) returns other {
+    agree(one, other)
+  }
+}
+
+fn after_reaching(take cursor: Cursor) -> (Cursor, Bool)? {
+  reaches = reaches_jvm_frames(edit cursor)
+  (cursor, reaches)
+}
+
+proof fn reaching_settles(early: Cursor, late: Cursor) {
+  require is_in_step(early, late)
+  claim if after_reaching(early) returns one and after_reaching(late) returns other {
+    agree(one, other)
+  }
+}
+
+fn after_heading_size(take cursor: Cursor) -> (Cursor, Size?)? {
+  size = heading_size(edit cursor)
+  (cursor, size)
+}
+
+proof fn heading_size_settles(early: Cursor, late: Cursor) {
+  require is_in_step(early, late)
+  claim if after_heading_size(early) returns one and after_heading_size(late) returns other {
+    agree(one, other)
+  }
+
+  size_to_end_settles(early, late, true)
+  (some((a, _)), some((b, _))) =
+    (after_size_to_end(early, true), after_size_to_end(late, true)) else return
+  if a.wants_more { return }
+
+  reaching_settles(a, b)
+  (some((c, _)), some((d, _))) = (after_reaching(a), after_reaching(b)) else return
+  if not c.wants_more { size_to_end_settles(c, d, false) }
+}
+
 fn after_heading(take cursor: Cursor) -> (Cursor, Exception?)? {
   first = read_heading(edit cursor)
   (cursor, first)
@@ -11,6 +57,8 @@ proof fn heading_settles(early: Cursor, late: Cursor) {
   claim if after_heading(early) returns one and after_heading(late) returns other {
     agree(one, other)
   }
+
+  heading_size_settles(early, late)
 }
 
 fn after_trace(take cursor: Cursor) -> (Cursor, Trace?)? {
@@ -23,9 +71,14 @@ proof fn trace_settles(early: Cursor, late: Cursor) {
   claim if after_trace(early) returns one and after_trace(late) returns other { agree(one, other) }
 
   python.trace_settles(early, late)
-  heading_settles(early, late)
-  if after_heading(early) is some((a, some(first)))
-      and after_heading(late) is some((b, _))
+  node.stackless_settles(early, late)
+  some((one, none)) = node.after_stackless(early) else return
+  some((other, _)) = node.after_stackless(late) else return
+  if one.wants_more { return }
+
+  heading_settles(one, other)
+  if after_heading(one) is some((a, some(first)))
+      and after_heading(other) is some((b, _))
       and not a.wants_more {
     node.trace_settles(a, b, first)
     jvm.trace_settles(a, b, first)
