@@ -99,3 +99,24 @@ test "a silence after a whole line ends a trace, and each part is judged by what
   expect filter.feed(" by: a.Root\n") == []
   expect filter.finish() == "[trace #2]\n{wrapper}Caused by: a.Root\n".bytes
 }
+
+const boxed = """
+    + Exception Group Traceback (most recent call last):
+    |   File "a.py", line 1, in f
+    | ExceptionGroup: g (1 sub-exception)
+    +-+---------------- 1 ----------------
+      | KeyError: 1
+      +------------------------------------
+
+  """
+
+test "an ordinary line isn't lost because it's a little like a trace's" {
+  (above, line) = each(
+    ("Error: x\n    at f (/a.js:1:1)\n", "  ... retrying order 17 ...\n"),
+    ("a.X\n\tat a.S.f(S.java:1)\n", "  ... suppressed 17 alerts\n"),
+    ("a.X\n\tat a.S.f(S.java:1)\n\tat a.S.g(S.java:2)", "12:00:00 INFO paid\n"),
+    ("Backup: done\n", "  at 12:30:45\n"),
+    (boxed, "  | order 17 | paid |\n"),
+  )
+  expect fold("{above}{line}".repeat(2)).count(line) == 2
+}
