@@ -120,3 +120,29 @@ test "an ordinary line isn't lost because it's a little like a trace's" {
   )
   expect fold("{above}{line}".repeat(2)).count(line) == 2
 }
+
+test "no sentence after a trace is lost, whatever marks of a trace are around it" {
+  nested = "    | ExceptionGroup: h (1 sub-exception)\n    +-+---------------- 1 ----------------\n"
+  traces: List<Text> = [
+    "a.X\n\tat a.S.f(S.java:1)\n",
+    "a.X\n\tat a.S.f(S.java:1)\nCaused by: a.Y\n\t... 1 more\n",
+    "a.X\n\tat a.S.f(S.java:1)\nCaused by: a.Y\n",
+    "Error: x\n    at f (/a.js:1:1)\n",
+    "Error: x\n    at f (/a.js:1:1) \{\n  code: 'C'\n}\n",
+    "Traceback (most recent call last):\n  File \"a.py\", line 1, in f\nKeyError: 1\n",
+    boxed,
+    boxed.replace("    | KeyError: 1\n", "{nested}      | KeyError: 1\n  "),
+  ]
+  indents = ["", " ", "  ", "    ", "      ", "\t"]
+  openings = ["", "... ", "... suppressed ", "... 3 ", "at ", "| ", "+- ", "+-- ", "File ", "} "]
+  sentences = ["order 17 paid", "12:30:45", "2027-01-06 12:30:45", "v1.2 (beta)"]
+  endings = ["", " ...", " more", " |", " --", ",", " \{"]
+  starts = indents.flat_map(indent => openings.map(opening => "{indent}{opening}"))
+  rests = sentences.flat_map(sentence => endings.map(ending => "{sentence}{ending}\n"))
+  for trace in traces {
+    for line in starts.flat_map(start => rests.map(rest => start + rest)) {
+      out = fold_in_chunks("{trace}{trace}{line}", 1 << 20).utf8_lossy()
+      expect out.contains("seen 2 times") and out.ends_with("\n{line}")
+    }
+  }
+}
