@@ -2,7 +2,9 @@
 part proofs/jvm, proofs/jvm_root
 
 import ./headings
-import ./lines { Cursor, agree, are_alike, depth_of, indent, is_in_step, is_number, must_agree }
+import ./lines {
+  Cursor, agree, are_alike, depth_of, indent, is_in_step, is_log_record, is_number, must_agree,
+}
 import ./traces { Chain, Exception, Frame, Owner, Trace }
 
 const library_packages: List<Text> = """
@@ -37,11 +39,16 @@ fn without_module(method: [u8]) -> [u8] {
   if before_address.find_last('/') is some(slash) { method[slash + 1..] } else { method }
 }
 
+// Whether the text after a frame is another writer's, which got in before the frame's line break.
+fn is_another_line(after: [u8]) -> Bool {
+  after is ['a'..='z' | 'A'..='Z' | '0'..='9', ..] or is_log_record(after)
+}
+
 // Reads a line such as `at com.acme.Shop.load(Shop.java:7) ~[shop.jar:1.0]`.
 fn parse_frame(line: [u8]) -> Frame? {
   (method, rest) = (try line.trim_start().strip_prefix("at ")).cut('(')
   (source, after) = (try rest).cut(')')
-  if after is none or not method.has('.') or method.ends_with(" ") { return none }
+  if is_another_line(try after) or not method.has('.') or method.ends_with(" ") { return none }
 
   function = without_module(method)
   (file, number) = source.cut(':')
@@ -64,14 +71,18 @@ fn shared_count(text: [u8]) -> Size? {
   Size.of(try digits.parse_digits(10))
 }
 
-// Log4j notes the frames that it filtered out as `... suppressed 3 lines`.
+// Log4j notes the frames that it filtered out as `... suppressed 3 lines`, or for one as `...`.
+fn notes_filtered_frames(text: [u8]) -> Bool {
+  (count, words) = (text.strip_prefix("... suppressed ") else return text == "...").cut(' ')
+  is_number(count) and words is some("lines")
+}
+
 fn is_in_frames(line: [u8]) -> Bool {
   text = line.trim_start()
   indent(line) > 0
     and (parse_frame(line) is not none
       or shared_count(text) is not none
-      or text.starts_with("... suppressed ")
-      or text == "...")
+      or notes_filtered_frames(text))
 }
 
 fn read_frames(edit cursor: Cursor, edit exception: Exception) {

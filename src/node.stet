@@ -2,7 +2,9 @@
 part proofs/node
 
 import ./headings
-import ./lines { Cursor, agree, are_alike, depth_of, indent, is_in_step, is_number, must_agree }
+import ./lines {
+  Cursor, agree, are_alike, depth_of, indent, is_in_step, is_log_record, is_number, must_agree,
+}
 import ./traces { Exception, Frame, Owner, Trace }
 
 // How much further than an error's heading its frames and its properties are indented.
@@ -42,6 +44,8 @@ fn parse_frame(line: [u8]) -> Frame? {
     return Frame { function: function_name(call), file: place, line: "", owner: :glue }
   }
 
+  if call.is_empty() and is_log_record(place) { return none }  // Such as `at 12:30:45`.
+
   (before_column, column) = place.cut_last(':')
   (file, row) = before_column.cut_last(':')
   if not is_number(try row) or not is_number(try column) { return none }
@@ -56,7 +60,9 @@ pub fn opens_frames(line: [u8]) -> Bool { indent(line) > 0 and parse_frame(line)
 
 // Such as `... 6 lines matching cause stack trace ...`.
 fn is_gap(line: [u8]) -> Bool {
-  line.trim_start().starts_with("... ") and line.trim_end_chars(frame_endings).ends_with(" ...")
+  line.trim_start().starts_with("... ")
+    and line.contains(" lines matching ")
+    and line.trim_end_chars(frame_endings).ends_with(" ...")
 }
 
 // Reads an error's frames, and returns whether its properties follow them.

@@ -10,6 +10,10 @@ import ./traces { Chain, Exception, Frame, Owner, Relation, Trace }
 const title = "Traceback (most recent call last):"
 const group_title = "+ Exception Group {title}"
 
+// What's drawn above a group's later members, and how far the outermost group's are indented.
+const member_rule = "+---------------- "
+const member_indent = 4
+
 const library_folders: List<Text> = [
   "site-packages", "dist-packages", "/lib/python3", "/lib/python2", "/lib64/python", "\\Lib\\",
   "<frozen ",
@@ -117,6 +121,13 @@ spec fn boxed_type(line: [u8]) -> [u8]? {
   parse_type(inside)
 }
 
+// Once a box has closed, one around it can only go on with its next member, or with the blank line
+// before a link.
+fn is_in_outer_box(line: [u8], closed_indent: Int) -> Bool {
+  text = line.trim_start()
+  member_indent <= indent(line) < closed_indent and (text == "|" or text.starts_with(member_rule))
+}
+
 // Returns false if the line is past the end of the box.
 fn Group.add(edit self, take line: [u8]) -> Bool {
   claim @found.first()?.type_name
@@ -127,7 +138,7 @@ fn Group.add(edit self, take line: [u8]) -> Bool {
     }
 
   if indent(line) == 0 or line.ends_with(group_title) { return false }
-  if @closed_indent is some(depth) and indent(line) >= depth { return false }
+  if @closed_indent is some(depth) and not is_in_outer_box(line, depth) { return false }
 
   text = line.trim_start()
   @closed_indent = if text.trim_end_chars("-") == "+" { indent(line) } else { none }

@@ -108,3 +108,11 @@ test "a member's frames are turned around too" {
   expect outline(group.replace(inner, "|   File \"shop.py\", line 2, in load\n    {inner}"))
     .contains("member TimeoutError(query:3, load:2)")
 }
+
+test "a group goes on after one inside it has closed" {
+  closed = group.trim_end()
+  linked = "    |\n    | {link.trim()}\n    |"
+  between = each("    +---------------- 3 ----------------", linked)
+  expect outline("{closed}\n{between}\n    | OSError: b\n    +------------------------------------")
+    .ends_with("member TypeError() member OSError()")
+}
