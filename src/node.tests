@@ -144,3 +144,24 @@ test "an error without a stack is only a trace if one in its braces has frames" 
   expect outline(stackless + each("", "TypeError: x\n    at f (/a.js:1:1)")) == "no trace"
   expect outline("Error: can't read {stackless}    at f (/a.js:1:1)") == "Error(f:1:1)"
 }
+
+test "a trace goes on past WebAssembly's frames, and past where its error was emitted" {
+  expect outline("""
+    Error: x
+        at f (/a.js:1:1)
+        at wasm://wasm/22cad77e:wasm-function[1]:0x27
+        at g (/a.js:2:1) \{
+      [cause]: [TypeError: y]
+    }
+    """)
+    == "Error(f:1:1, : library, g:2:1) < TypeError()"
+  expect outline("""
+    Error: listen EADDRINUSE: address already in use
+        at Server.listen (node:net:2120:5)
+    Emitted 'error' event on Server instance at:
+        at emitErrorNT (node:net:1977:8) \{
+      code: 'EADDRINUSE'
+    }
+    """)
+    == "Error [EADDRINUSE](listen:2120:5 library)"
+}
