@@ -165,3 +165,32 @@ test "a trace goes on past WebAssembly's frames, and past where its error was em
     """)
     == "Error [EADDRINUSE](listen:2120:5 library)"
 }
+
+// The lines that Node may print below an error's first frame.
+table StackLine | text: Str {
+  named         | "    at Shop.load [as run] (/a.js:1:1)"
+  unnamed       | "    at async file:///a.mjs:1:1"
+  on_windows    | "    at C:\\Program Files (x86)\\a.js:1:1"
+  builtin       | "    at new Promise (<anonymous>)"
+  awaited       | "    at async Promise.all (index 0)"
+  evaluated     | "    at eval (eval at load (/a.js:1:1), <anonymous>:1:7)"
+  wasm          | "    at wasm://wasm/22cad77e:wasm-function[1]:0x27"
+  named_wasm    | "    at db.query (wasm://wasm/db-22cad77e:wasm-function[12]:0x1f3)"
+  gap           | "    ... 6 lines matching cause stack trace ..."
+}
+
+test "whatever its stack has, an error's code and cause are read" (
+  stack: List<StackLine>,
+  emitter: List<StackLine>?,
+) {
+  var lines = ["Error: x", "    at f (/a.js:1:1)"].list() + stack.map(line => line.text)
+  if emitter is some(frames) {
+    lines.push(each("Emitted 'error' event at:", "Emitted 'error' event on Socket instance at:"))
+    lines.append(frames.map(line => line.text))
+    lines.push("    at emit (/a.js:9:1)")
+  }
+
+  found = outline("{lines.join("\n")} \{\n  code: 'C',\n  [cause]: [TypeError: y]\n}")
+  expect found.starts_with("Error [C](f:1:1") and found.ends_with(") < TypeError()")
+  expect not found.contains("emit")
+}
