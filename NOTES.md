@@ -51,7 +51,8 @@
 - A stack overflow is known by the set of functions that recur, without line numbers.
 - The type and frames of each member of a group count, as do those of an error in a Node error's
   other properties, and of a Python exception that was raised "during handling" of another.
-- The JVM's suppressed exceptions don't count.
+- The JVM's suppressed exceptions don't count, and nor do the frames below Node's "Emitted 'error'
+  event". WebAssembly's frames are a library's.
 
 ## What's printed
 - A reference's count includes the trace that was printed in full.

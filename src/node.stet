@@ -44,6 +44,10 @@ fn parse_frame(line: [u8]) -> Frame? {
     return Frame { function: function_name(call), file: place, line: "", owner: :glue }
   }
 
+  if place.cut_bytes(":wasm-function[") is (binary, some(_)) {
+    return Frame { function: function_name(call), file: binary, line: "", owner: :library }
+  }
+
   if call.is_empty() and is_log_record(place) { return none }  // Such as `at 12:30:45`.
 
   (before_column, column) = place.cut_last(':')
@@ -82,6 +86,21 @@ fn read_frames(edit cursor: Cursor, edit exception: Exception) -> Bool {
   }
 
   false
+}
+
+// Does the same for a trace's first error. If that came as an event that nobody handled, Node puts
+// the emitter's frames before its properties.
+fn read_first_frames(edit cursor: Cursor, edit first: Exception) -> Bool {
+  claim cursor.follows(old cursor) and first.type_name == old first.type_name
+  claim has_no_cause(old cursor, old cursor.at, cursor.at)
+
+  if read_frames(edit cursor, edit first) { return true }
+  line = cursor.peek() else return false
+  if not line.starts_with("Emitted 'error' event ") or not line.ends_with(" at:") { return false }
+
+  cursor.skip()
+  var emitter = Exception { type_name: [], heading: [line] }
+  read_frames(edit cursor, edit emitter)
 }
 
 // A property or a list's item that may hold an error. The heading is its text from the type on.
@@ -328,7 +347,7 @@ pub fn read_trace(edit cursor: Cursor, take first: Exception) -> Trace? {
   claim if result is some(trace) { has_root(trace, first.type_name, old cursor, cursor.at) }
 
   outer_indent = max(indent(try cursor.peek()) - frame_indent, 0)
-  has_properties = read_frames(edit cursor, edit first)
+  has_properties = read_first_frames(edit cursor, edit first)
   if has_properties {
     read_properties(edit cursor, first, outer_indent)
   } else {

@@ -55,6 +55,31 @@ proof fn frames_settle(early: Cursor, late: Cursor, exception: Exception) {
   frames_end_alike(early, late, exception, passes)
 }
 
+fn after_first_frames(take cursor: Cursor, take first: Exception) -> (Cursor, (Exception, Bool))? {
+  has_properties = read_first_frames(edit cursor, edit first)
+  (cursor, (first, has_properties))
+}
+
+proof fn first_frames_settle(early: Cursor, late: Cursor, first: Exception) {
+  require is_in_step(early, late)
+  claim if after_first_frames(early, first) returns one
+      and after_first_frames(late, first) returns other {
+    agree(one, other)
+  }
+
+  prove every a: Cursor {
+    every b: Cursor {
+      every exception: Exception {
+        if is_in_step(a, b) {
+          agree(after_frames(a, exception), after_frames(b, exception))
+        }
+      }
+    }
+  } by {
+    frames_settle(a, b, exception)
+  }
+}
+
 fn after_held(take cursor: Cursor, take holder: Holder, depth: Int) -> (Cursor, Exception?)? {
   held = read_held(edit cursor, holder, depth)
   (cursor, held)
@@ -174,7 +199,7 @@ pub proof fn trace_settles(early: Cursor, late: Cursor, first: Exception) {
     agree(one, other)
   }
 
-  frames_settle(early, late, first)
+  first_frames_settle(early, late, first)
   prove every a: Cursor {
     every b: Cursor {
       every exception: Exception {
