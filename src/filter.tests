@@ -146,3 +146,8 @@ test "no sentence after a trace is lost, whatever marks of a trace are around it
     }
   }
 }
+
+test "a reference has the later lines of a cause that has no stack" {
+  trace = "Error: x\n    at f (/a.js:1:1) \{\n  [cause]: [TypeError: y\n  order 17]\n}\n"
+  expect fold(trace.repeat(2)).ends_with("times] Error: x; caused by TypeError: y\\norder 17\n")
+}

@@ -194,3 +194,17 @@ test "whatever its stack has, an error's code and cause are read" (
   expect found.starts_with("Error [C](f:1:1") and found.ends_with(") < TypeError()")
   expect not found.contains("emit")
 }
+
+test "an error that a cause's message mentions doesn't take its frames or its code" {
+  expect outline("""
+    Error: x
+        at f (/a.js:1:1) \{
+      [cause]: Error: Command failed
+      TypeError: y
+          at g (/a.js:2:1) \{
+        code: 'EACCES'
+      }
+    }
+    """)
+    == "Error(f:1:1) < Error [EACCES](g:2:1)"
+}
