@@ -376,3 +376,30 @@ test "a Postgres error is the same failure alone or as a cause, and isn't its wr
   expect summary_of(log)
     == "3 traces: 2 in full, 1 reference\n       2  #1 error\n       1  #2 Error"
 }
+
+type Holding = cause | property | item
+
+// A Node trace that holds an error with this heading, which has a code and a cause of its own.
+fn holding(place: Holding, heading: Str, has_stack: Bool) -> Text {
+  error = (if has_stack { "{heading}\n{node_frame}" } else { "[{heading}]" })
+    + " \{\n  code: 'C',\n  [cause]: [URIError: deep]\n}"
+  property = match place {
+    :cause => "[cause]: {error}"
+    :property => "parent: {error}"
+    :item => "[errors]: [\n  {error.replace("\n", "\n  ")}\n]"
+  }
+
+  "TypeError: x\n    at run (/srv/run.js:1:1) \{\n  {property.replace("\n", "\n  ")}\n}\n"
+}
+
+test "the later lines of a held error's message are in its reference, and don't change its label" (
+  place: Holding,
+  later: List<List<Part>>,
+) {
+  (heading, has_stack) = each(("Error: y", true), ("Error: y", false), ("NotFound: y", true))
+  lines = ["{heading}"].list() + later.map(parts => line_of(parts)) + ["the end"]
+  out = fold(holding(place, heading, has_stack) + holding(place, lines.join("\n"), has_stack))
+  reference = try out.lines().last()
+  expect reference.starts_with("[trace #1, seen 2 times] ")
+  expect reference.contains(" {lines.filter(line => not line.is_empty()).join("\\n")}; ")
+}
