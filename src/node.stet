@@ -104,15 +104,28 @@ fn read_first_frames(edit cursor: Cursor, edit first: Exception) -> Bool {
 }
 
 // A property or a list's item that may hold an error. The heading is its text from the type on.
-data Holder { heading: [u8], is_cause: Bool }
+data Holder { line: [u8], heading: [u8], is_cause: Bool }
 
 fn Holder.is_sure(self) -> Bool { @is_cause or headings.opens_plainly(@heading) }
+
+// Whether the next line may be another property or item. If not, it's more of this one's message.
+fn Holder.may_be_finished(self) -> Bool { @line is [.., ',' | '{' | '[' | '+'] }
+
+fn Holder.leaves_bracket_open(self) -> Bool {
+  @line.ends_with(concat(["[", @heading])) and not @heading.contains(`] { `)
+}
+
+// The text before a last bracket, unless that closes one of the text's own.
+fn before_closing_bracket(text: [u8]) -> [u8]? {
+  if text.count(c => c == '[') >= text.count(c => c == ']') { return none }
+  text.trim_end_chars(frame_endings).strip_suffix("]")
+}
 
 // An error without a stack is in brackets, and one that's part of a circle is numbered.
 fn unwrapped(value: [u8]) -> [u8] {
   text = if value.starts_with("<ref *") { value.cut_bytes("> ").1 else value } else { value }
   inside = text.strip_prefix("[") else return text
-  inside.trim_end_chars(frame_endings).strip_suffix("]") else inside
+  before_closing_bracket(inside) else inside
 }
 
 spec fn after_cause_key(line: [u8]) -> [u8]? {
@@ -160,16 +173,55 @@ fn parse_holder(line: [u8]) -> Holder? {
       or headings.names_exception(value)
     is_quoted = value is ['\'' | '"' | '`' | '{', ..]
     if not is_error or is_quoted or value.starts_with("Circular *") { return none }
-    return Holder { heading: value, is_cause: true }
+    return Holder { line, heading: value, is_cause: true }
   }
 
   heading = try [unwrapped(text), value].first_where(part => headings.starts_with_name(part))
-  Holder { heading, is_cause: false }
+  Holder { line, heading, is_cause: false }
 }
 
-// Reads the error whose holder is at the cursor. A key such as `Accept` can look like a type, so
-// one that's in doubt needs frames directly below it.
-fn read_held(edit cursor: Cursor, take holder: Holder, depth: Int) -> Exception? {
+// Whether this later line is past the end of the held error's message. A key such as `Accept` can
+// look like a type, so one that's in doubt and may be finished needs frames directly below it.
+fn Holder.is_interrupted_by(self, later: [u8]) -> Bool {
+  claim if cause_type(later) is not none { result }
+
+  if later.is_empty() { return false }
+  if indent(later) < indent(@line) or (@may_be_finished() and not @is_sure()) { return true }
+  next = parse_holder(later) else return false
+  next.is_cause or (next.is_sure() and @may_be_finished())
+}
+
+// Reads a heading that takes several lines in brackets, if there's one at the cursor.
+fn read_bracketed(edit cursor: Cursor, holder: Holder) -> List<[u8]>? {
+  claim cursor.follows(old cursor) and has_no_cause(old cursor, old cursor.at + 1, cursor.at)
+  claim (cursor.at > old cursor.at) == (result is not none)
+
+  if not holder.leaves_bracket_open() or not holder.is_sure() { return none }
+  last = try cursor.message_size(
+    line => before_closing_bracket(line) is not none and not holder.is_interrupted_by(line),
+    line => opens_frames(line) or holder.is_interrupted_by(line),
+  )
+  var heading = cursor.take_message(last + 1)
+  heading[last] = before_closing_bracket(heading[last]) else panic("this line closes the bracket")
+  heading
+}
+
+fn read_held_heading(edit cursor: Cursor, holder: Holder) -> List<[u8]>? {
+  claim cursor.follows(old cursor) and has_no_cause(old cursor, old cursor.at + 1, cursor.at)
+  claim if result is none {
+    not holder.is_cause and cursor.at == old cursor.at
+  } else {
+    cursor.at > old cursor.at
+  }
+
+  if read_bracketed(edit cursor, holder) is some(heading) { return heading }
+  size = cursor.message_size(line => opens_frames(line), line => holder.is_interrupted_by(line))
+  if size is none and not holder.is_sure() { return none }
+  cursor.take_message(size else 1)
+}
+
+// Reads the error whose holder is at the cursor.
+fn read_held(edit cursor: Cursor, take holder: Holder) -> Exception? {
   claim cursor.follows(old cursor) and has_no_cause(old cursor, old cursor.at + 1, cursor.at)
   claim if result is some(held) {
     held.type_name == holder.heading.cut(':').0 and cursor.at > old cursor.at
@@ -177,21 +229,12 @@ fn read_held(edit cursor: Cursor, take holder: Holder, depth: Int) -> Exception?
     not holder.is_cause and cursor.at == old cursor.at
   }
 
-  size = cursor.message_size(
-    line => opens_frames(line),
-    line => not line.is_empty()
-      and (not holder.is_sure() or indent(line) < depth or holds_error(line)),
-  )
-  if size is none and not holder.is_sure() { return none }
-
-  var heading = cursor.take_message(size else 1)
+  var heading = try read_held_heading(edit cursor, holder)
   heading[0] = holder.heading
   var exception = Exception { type_name: headings.leading_type(holder.heading), heading }
   _ = read_frames(edit cursor, edit exception)
   exception
 }
-
-fn holds_error(line: [u8]) -> Bool { parse_holder(line) is some(holder) and holder.is_sure() }
 
 // Whether a type is this name, perhaps with codes in brackets after it.
 spec fn is_coded(type_name: [u8], name: [u8]) -> Bool {
@@ -219,8 +262,7 @@ fn read_property(edit cursor: Cursor) -> Property {
   claim cursor.at > log.at or log.line(log.at).is_empty()
 
   line = cursor.peek() else return :other
-  if parse_holder(line) is some(holder)
-      and read_held(edit cursor, holder, indent(line)) is some(held) {
+  if parse_holder(line) is some(holder) and read_held(edit cursor, holder) is some(held) {
     return if holder.is_cause { :cause(held) } else { :error(held) }
   }
 

@@ -80,18 +80,46 @@ proof fn first_frames_settle(early: Cursor, late: Cursor, first: Exception) {
   }
 }
 
-fn after_held(take cursor: Cursor, take holder: Holder, depth: Int) -> (Cursor, Exception?)? {
-  held = read_held(edit cursor, holder, depth)
-  (cursor, held)
+fn after_bracketed(take cursor: Cursor, holder: Holder) -> (Cursor, List<[u8]>?)? {
+  heading = read_bracketed(edit cursor, holder)
+  (cursor, heading)
 }
 
-proof fn held_settles(early: Cursor, late: Cursor, holder: Holder, depth: Int) {
+proof fn bracketed_settles(early: Cursor, late: Cursor, holder: Holder) {
   require is_in_step(early, late)
-  claim if after_held(early, holder, depth) returns one
-      and after_held(late, holder, depth) returns other {
+  claim if after_bracketed(early, holder) returns one
+      and after_bracketed(late, holder) returns other {
+    agree(one, other)
+  }
+}
+
+fn after_held_heading(take cursor: Cursor, holder: Holder) -> (Cursor, List<[u8]>?)? {
+  heading = read_held_heading(edit cursor, holder)
+  (cursor, heading)
+}
+
+proof fn held_heading_settles(early: Cursor, late: Cursor, holder: Holder) {
+  require is_in_step(early, late)
+  claim if after_held_heading(early, holder) returns one
+      and after_held_heading(late, holder) returns other {
     agree(one, other)
   }
 
+  bracketed_settles(early, late, holder)
+}
+
+fn after_held(take cursor: Cursor, take holder: Holder) -> (Cursor, Exception?)? {
+  held = read_held(edit cursor, holder)
+  (cursor, held)
+}
+
+proof fn held_settles(early: Cursor, late: Cursor, holder: Holder) {
+  require is_in_step(early, late)
+  claim if after_held(early, holder) returns one and after_held(late, holder) returns other {
+    agree(one, other)
+  }
+
+  held_heading_settles(early, late, holder)
   prove every a: Cursor {
     every b: Cursor {
       every exception: Exception {
@@ -116,12 +144,8 @@ proof fn property_settles(early: Cursor, late: Cursor) {
     agree(one, other)
   }
 
-  prove every holder: Holder {
-    every depth: Int {
-      agree(after_held(early, holder, depth), after_held(late, holder, depth))
-    }
-  } by {
-    held_settles(early, late, holder, depth)
+  prove every holder: Holder { agree(after_held(early, holder), after_held(late, holder)) } by {
+    held_settles(early, late, holder)
   }
 }
 
