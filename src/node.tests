@@ -225,3 +225,39 @@ test "a member has a code too, and so has a cause that fits on one line" {
     """)
     == "AggregateError(f:1:1) member Error [EACCES](g:2:1)"
 }
+
+// An error, with its type and message, that may hold others.
+data Drawn { code: u8?, has_message: Bool, has_stack: Bool, is_code_last: Bool, held: List<Drawn> }
+
+// Writes it as Node does, with the errors that it holds under this key.
+fn inspect(error: Drawn, key: Str) -> Text {
+  heading = if error.has_message { "TypeError: x" } else { "TypeError" }
+  base = if error.has_stack { "{heading}\n    at f (/a.js:1:1)" } else { "[{heading}]" }
+  var properties = error.held.map(held => "{key}: {inspect(held, key)}")
+  if error.code is some(code) {
+    properties.insert(if error.is_code_last { properties.size } else { 0 }, "code: 'E{code}'")
+    properties.insert(0, "errno: -2")
+  }
+
+  if properties.is_empty() { return base }
+  if not error.has_stack and error.held.is_empty() { return "{base} \{ {properties.join(", ")} }" }
+  "{base} \{\n  {properties.join(",\n").replace("\n", "\n  ")}\n}"
+}
+
+fn outlines_in(error: Drawn) -> List<Text> {
+  code = error.code.map(number => " [E{number}]") else ""
+  ["TypeError{code}({if error.has_stack { "f:1:1" } else { "" }})"].list()
+    + error.held.flat_map(held => outlines_in(held))
+}
+
+fn with_one_cause(error: Drawn) -> Drawn {
+  Drawn { ..error, held: error.held.first_items(1).map(held => with_one_cause(held)) }
+}
+
+test "each error of a trace has its own code, and no other's" (drawn: Drawn) {
+  group = Drawn { ..drawn, has_stack: true }
+  expect outline(inspect(group, "parent")) == outlines_in(group).join(" member ")
+
+  chain = with_one_cause(group)
+  expect outline(inspect(chain, "[cause]")) == outlines_in(chain).join(" < ")
+}
