@@ -38,7 +38,9 @@
 
 ## What makes two traces the same failure
 - If several words in a heading could be the type, they all count, but for those that README.md's
-  rule reads as message. That rule is for a heading's first line. A Node error's `code` counts too.
+  rule reads as message. That rule is for a heading's first line.
+- A Node error's `code` is part of its type if it's a string. If Node prints an error and all of its
+  properties on one line, so is every code there, and the type of a cause.
 - A Node cause is an error if it starts with a capital, names a sure type, or has a bare word before
   its message, as the Postgres client's `error: …` does. Any other is a plain property.
 - A code in brackets goes with the word before it, so `Error [E_X]` is still a plain `Error`.

@@ -151,3 +151,10 @@ test "a reference has the later lines of a cause that has no stack" {
   trace = "Error: x\n    at f (/a.js:1:1) \{\n  [cause]: [TypeError: y\n  order 17]\n}\n"
   expect fold(trace.repeat(2)).ends_with("times] Error: x; caused by TypeError: y\\norder 17\n")
 }
+
+test "a cause on its holder's line tells failures apart, and is in a reference" {
+  trace = "Error: x\n    at f (/a.js:1:1) \{\n  [cause]: [Error: y] \{ cause: [TypeError: 1] }\n}\n"
+  out = fold(trace + trace.replace("TypeError", "URIError") + trace.replace(": 1", ": 2"))
+  expect out.contains("[trace #2]\n")
+  expect out.cut_text("[trace #1, seen 2 times]").1?.contains("TypeError: 2") == true
+}

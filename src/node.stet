@@ -14,6 +14,10 @@ const property_indent = 2
 // The last frame may open the properties, or end an item of a list.
 const frame_endings = ascii_set(` {,`)
 
+// An error without a stack has its properties after its brackets, if they fit on that line.
+const inline_opening = `] { `
+const inline_separators = ascii_set(`,{}`)
+
 fn is_builtin(place: [u8]) -> Bool {
   place is "<anonymous>" | "native" or (place.strip_prefix("index ") is some(n) and is_number(n))
 }
@@ -112,7 +116,7 @@ fn Holder.is_sure(self) -> Bool { @is_cause or headings.opens_plainly(@heading) 
 fn Holder.may_be_finished(self) -> Bool { @line is [.., ',' | '{' | '[' | '+'] }
 
 fn Holder.leaves_bracket_open(self) -> Bool {
-  @line.ends_with(concat(["[", @heading])) and not @heading.contains(`] { `)
+  @line.ends_with(concat(["[", @heading])) and not @heading.contains(inline_opening)
 }
 
 // The text before a last bracket, unless that closes one of the text's own.
@@ -125,6 +129,10 @@ fn before_closing_bracket(text: [u8]) -> [u8]? {
 fn unwrapped(value: [u8]) -> [u8] {
   text = if value.starts_with("<ref *") { value.cut_bytes("> ").1 else value } else { value }
   inside = text.strip_prefix("[") else return text
+
+  // A cause on the same line stays in the heading, so that a reference shows it.
+  (heading, inline) = inside.cut_bytes(inline_opening)
+  if inline is some(properties) and not properties.contains("cause") { return heading }
   before_closing_bracket(inside) else inside
 }
 
@@ -241,14 +249,35 @@ spec fn is_coded(type_name: [u8], name: [u8]) -> Bool {
   type_name == name or type_name.starts_with(name + " [")
 }
 
+fn add_to_type(edit exception: Exception, word: [u8]) {
+  claim is_coded(exception.type_name, old exception.type_name)
+
+  suffix = concat([" [", word, "]"])
+  if not exception.type_name.ends_with(suffix) { exception.type_name.extend(suffix) }
+}
+
 // Most of Node's own errors are a plain Error, and only a line such as `code: 'ENOENT'` tells a
 // missing file from a refused connection. So the code is part of the type.
 fn add_code(edit exception: Exception, property: [u8]) {
   claim is_coded(exception.type_name, old exception.type_name)
 
-  code = (property.strip_prefix("code: '") else return).cut('\'').0
-  suffix = concat([" [", code, "]"])
-  if not exception.type_name.ends_with(suffix) { exception.type_name.extend(suffix) }
+  add_to_type(edit exception, (property.strip_prefix("code: '") else return).cut('\'').0)
+}
+
+// Every code among the properties on an error's own line counts, and so does a cause's type.
+fn with_inline_codes(take exception: Exception, line: [u8]) -> Exception {
+  claim is_coded(result.type_name, exception.type_name)
+
+  if not exception.frames.is_empty() { return exception }
+  properties = line.cut_bytes(inline_opening).1 else return exception
+  for property in properties.split_where(c => inline_separators.has(c)) {
+    add_code(edit exception, property.trim())
+    if parse_holder(property.trim()) is some(holder) and holder.is_cause {
+      add_to_type(edit exception, headings.leading_type(holder.heading))
+    }
+  }
+
+  exception
 }
 
 type Property = cause(Exception) | error(Exception) | other
@@ -270,17 +299,24 @@ fn read_property(edit cursor: Cursor) -> Property {
   :other
 }
 
+// A member whose braces haven't closed, and where its properties are.
+data OpenMember { at: Size, indent: Int }
+
 // The errors of a trace so far.
 type Found {
   trace: Trace,
   // Where the properties of the chain's last error are, until its braces close.
   cause_indent: Int?,
+  // Outermost first.
+  open_members: List<OpenMember> = [],
 }
 
 fn Found.add(edit self, take property: Property, line: [u8]) {
+  from line
+
   claim if property is :cause(held) and old @cause_indent == depth_of(line) {
     @trace.chain.size == old @trace.chain.size + 1
-      and @trace.root().type_name == held.type_name
+      and is_coded(@trace.root().type_name, held.type_name)
       and @cause_indent == depth_of(line) + property_indent
   } else {
     @trace.chain.size == old @trace.chain.size
@@ -295,15 +331,21 @@ fn Found.add(edit self, take property: Property, line: [u8]) {
 
   depth = indent(line)
   if @cause_indent is some(expected) and depth < expected { @cause_indent = none }
+  @open_members.truncate(@open_members.partition_point(member => member.indent <= depth))
 
   match take property {
     :cause(held) if @cause_indent == depth => {
-      @trace.chain.push(held)
+      @trace.chain.push(with_inline_codes(held, line))
       @cause_indent = depth + property_indent
     }
-    :cause(held) | :error(held) => @trace.attached.push(Exception { ..held, relation: :member })
+    :cause(held) | :error(held) => {
+      @open_members.push(OpenMember { at: @trace.attached.size, indent: depth + property_indent })
+      @trace.attached.push(Exception { ..with_inline_codes(held, line), relation: :member })
+    }
     :other => if @cause_indent == depth {
       add_code(edit @trace.chain[@trace.chain.size - 1], line[depth..])
+    } else if @open_members.last() is some(member) and member.indent == depth {
+      add_code(edit @trace.attached[member.at], line[depth..])
     }
   }
 }

@@ -254,10 +254,13 @@ fn with_one_cause(error: Drawn) -> Drawn {
   Drawn { ..error, held: error.held.first_items(1).map(held => with_one_cause(held)) }
 }
 
-test "each error of a trace has its own code, and no other's" (drawn: Drawn) {
+test "the root and each member have their own code, and no other's" (drawn: Drawn) {
   group = Drawn { ..drawn, has_stack: true }
   expect outline(inspect(group, "parent")) == outlines_in(group).join(" member ")
 
+  // A wrapper's type has no say, so only the root's code matters.
   chain = with_one_cause(group)
-  expect outline(inspect(chain, "[cause]")) == outlines_in(chain).join(" < ")
+  found = outline(inspect(chain, "[cause]"))
+  expect found.count(" < ") == outlines_in(chain).size - 1
+  expect found.ends_with(try outlines_in(chain).last())
 }
