@@ -194,3 +194,10 @@ test "a function of the catcher's name in another file isn't the catcher" {
     python("main load:5", "OSError"),
   )
 }
+
+test "the application's own class isn't a proxy because of its name" {
+  expect not is_same(
+    java("a.X", "a.Gateway$ProxyHandler.route:7 a.S.main"),
+    java("a.X", "a.Gateway$ProxyHandler.close:9 a.S.main"),
+  )
+}
