@@ -104,3 +104,14 @@ test "a caption only ends a first heading if it has a type, and the JVM's frames
     == "a.XException(f:1:1)"
   expect outline("a.X: x\nCaused by: a.Y\n{each("", "a.Z\n\tat a.S.f(S.java:1)")}") == "no trace"
 }
+
+test "a class is generated if it has a generator's whole mark, and not just its word" {
+  word =
+    each("Proxy", "Lambda", "CGLIB", "EnhancerBy", "FastClassBy", "HibernateProxy", "auxiliary")
+  written = "a.{each("", "S", "S$")}{word}{each("", "Handler", "Handler$1")}"
+  expect outline("a.X\n\tat {written}.f(S.java:1)") == "a.X({written}.f:1)"
+
+  for generated in ["com.sun.proxy.$Proxy0", "a.$Proxy12", "a.S$Proxy$_$$_WeldClientProxy"] {
+    expect outline("a.X\n\tat {generated}.f(S.java:1)") == "a.X({generated}.f:1 glue)"
+  }
+}
