@@ -23,13 +23,19 @@ const reflection_packages: List<Text> = [
 ]
 
 const generated_marks: List<Text> = [
-  "$Proxy", "$$Lambda", "CGLIB$", "$$EnhancerBy", "$$FastClassBy", "$HibernateProxy$",
+  "$Proxy$_$$_", "$$Lambda", "CGLIB$", "$$EnhancerBy", "$$FastClassBy", "$HibernateProxy$",
   "$auxiliary$",
 ]
 
+// The JVM's own proxies are numbered, as in `$Proxy9`.
+fn is_generated(method: [u8]) -> Bool {
+  method.cut_bytes("$Proxy").1 is some(['0'..='9', ..])
+    or generated_marks.any(mark => method.contains(mark))
+}
+
 fn owner(method: [u8]) -> Owner {
   if reflection_packages.any(package => method.starts_with(package)) { return :glue }
-  if method.has('$') and generated_marks.any(mark => method.contains(mark)) { return :glue }
+  if method.has('$') and is_generated(method) { return :glue }
   if library_packages.any(package => method.starts_with(package)) { :library } else { :application }
 }
 
