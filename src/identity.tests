@@ -201,3 +201,9 @@ test "the application's own class isn't a proxy because of its name" {
     java("a.X", "a.Gateway$ProxyHandler.close:9 a.S.main"),
   )
 }
+
+test "without line numbers, a Node function that has no name may move" {
+  expect is_same("Error\n    at /a.js:10:7", "Error\n    at /a.js:12:7", Rules {
+    ignores_lines: true,
+  })
+}
