@@ -207,3 +207,23 @@ test "without line numbers, a Node function that has no name may move" {
     ignores_lines: true,
   })
 }
+
+test "a frame's line tells failures apart exactly if lines aren't ignored" (one: u16, other: u16) {
+  python_frame = "Traceback (most recent call last):\n  File \"a.py\", line #"
+  trace = each(
+    "a.X\n\tat a.S.f(S.java:#)",
+    "a.X\n\tat app//a.S.lambda$f$0(S.java:#) ~[a.jar:1.0]",
+    "{python_frame}, in <lambda>\nKeyError",
+    "{python_frame}\nSyntaxError",
+    "Error\n    at f (/a.js:#:#)",
+    "Error\n    at Object.<anonymous> (/a.js:#:#)",
+    "Error\n    at eval (eval at f (/a.js:#:#), <anonymous>:#:#)",
+    "Error\n    at eval (eval at g (eval at f (/a.js:#:#)), <anonymous>:1:1)",
+    "Error\n    at async file:///a.mjs:#:#",
+    "Error\n    at f (/a.js:1:1) \{\n  parent: TypeError\n      at /a.js:#:#\n}",
+    "RangeError: Maximum call stack size exceeded\n    at /a.js:#:#\n    at /a.js:#:#",
+  )
+  (first, second) = (trace.replace("#", "{one}"), trace.replace("#", "{other}"))
+  expect is_same(first, second, Rules { ignores_lines: true })
+  expect is_same(first, second) == (one == other)
+}
