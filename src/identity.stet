@@ -46,7 +46,18 @@ fn Rules.telling_frames(self, chain: [Exception]) -> List<Frame> {
   whole_stack(chain, position).filter(frame => frame.owner != :glue)
 }
 
-fn function_name(frame: Frame) -> List<u8> { concat([frame.function, " ", frame.file]) }
+fn Rules.line_of(self, frame: Frame) -> [u8] {
+  if @ignores_lines { "" } else { frame.line }
+}
+
+// A function without a name is known by its place.
+fn Rules.function_name(self, frame: Frame) -> List<u8> {
+  concat([
+    if frame.function.is_empty() { @line_of(frame) } else { frame.function },
+    " ",
+    frame.file,
+  ])
+}
 
 // The usual names for the function that a decorator puts around another.
 fn is_decorator(frame: Frame) -> Bool { frame.function.trim_chars("_") is "wrapper" | "wrapped" }
@@ -56,9 +67,9 @@ fn is_decorator(frame: Frame) -> Bool { frame.function.trim_chars("_") is "wrapp
 fn Rules.call_path(self, frames: [Frame]) -> List<u8> {
   var seen = Set<List<u8>>(), path = List<u8>()
   for frame in frames {
-    name = function_name(frame)
+    name = @function_name(frame)
     if seen.has(name) or (is_decorator(frame) and not path.is_empty()) { continue }
-    path.extend(concat([name, ":", if @ignores_lines { "" } else { frame.line }, "\n"]))
+    path.extend(concat([name, ":", @line_of(frame), "\n"]))
     seen.add(name)
   }
 
@@ -72,16 +83,16 @@ fn is_stack_overflow(exception: Exception) -> Bool {
 }
 
 // A stack runs out at any point of its cycle, so an overflow is known by the functions that recur.
-fn recurring_functions(frames: [Frame]) -> List<u8> {
+fn Rules.recurring_functions(self, frames: [Frame]) -> List<u8> {
   var calls = Map<List<u8>, Int>()
-  for frame in frames { calls.increment(function_name(frame)) }
+  for frame in frames { calls.increment(@function_name(frame)) }
   calls.filter_map((name, count) => if count > 1 { name } else { none }).sorted().join("\n".bytes)
 }
 
 fn Rules.root_origin(self, trace: Trace) -> List<u8> {
   frames = @telling_frames(trace.chain)
   if is_stack_overflow(trace.root()) {
-    cycle = recurring_functions(frames)
+    cycle = @recurring_functions(frames)
     if not cycle.is_empty() { return cycle }
   }
 

@@ -36,6 +36,12 @@ fn function_name(call: [u8]) -> [u8] {
   if name.find_last_where(c => c is '.' | ' ') is some(at) { name[at + 1..] } else { name }
 }
 
+// All that comes before the first position, in `eval at load (/shop.js:4:25), <anonymous>`.
+fn evaluating_file(source: [u8]) -> [u8]? {
+  if not source.starts_with("eval at ") { return none }
+  source.cut_last(':').0.cut_last(':').0
+}
+
 // Reads a line such as `at load (/shop.js:4:25)` or `at /shop.js:10:70 {`.
 fn parse_frame(line: [u8]) -> Frame? {
   text = (try line.trim_start().strip_prefix("at ")).trim_end_chars(frame_endings)
@@ -55,13 +61,11 @@ fn parse_frame(line: [u8]) -> Frame? {
   if call.is_empty() and is_log_record(place) { return none }  // Such as `at 12:30:45`.
 
   (before_column, column) = place.cut_last(':')
-  (file, row) = before_column.cut_last(':')
+  (source, row) = before_column.cut_last(':')
   if not is_number(try row) or not is_number(try column) { return none }
 
-  // A function without a name is known by its place.
-  position = place[file.size + 1..]
-  function = if call.is_empty() { position } else { function_name(call) }
-  Frame { function, file, line: position, owner: owner(file) }
+  file = evaluating_file(source) else source
+  Frame { function: function_name(call), file, line: place[file.size + 1..], owner: owner(file) }
 }
 
 pub fn opens_frames(line: [u8]) -> Bool { indent(line) > 0 and parse_frame(line) is not none }

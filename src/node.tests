@@ -11,7 +11,7 @@ test "frames come in several forms" {
         at node:internal/main/run_main_module:36:49
         at the next line
     """)
-    == "TypeError(handle:95:5 library, Order:3:9, map: glue, all: glue, 10:70:10:70, 36:49:36:49 library), then 1"
+    == "TypeError(handle:95:5 library, Order:3:9, map: glue, all: glue, :10:70, :36:49 library), then 1"
 }
 
 test "causes are followed through the properties, to the closing brace" {

@@ -3,6 +3,7 @@
 // Glue is code that a runtime makes up as it runs, such as a proxy or a reflective call.
 pub type Owner = application | library | glue
 
+// The function is empty if it has no name.
 pub data Frame { function: [u8], file: [u8], line: [u8], owner: Owner }
 
 // How an exception relates to the one that holds it, and the words for that in a reference.
