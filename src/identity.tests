@@ -227,3 +227,16 @@ test "a frame's line tells failures apart exactly if lines aren't ignored" (one:
   expect is_same(first, second, Rules { ignores_lines: true })
   expect is_same(first, second) == (one == other)
 }
+
+test "an overflow is one failure in a handler too, and in a library that calls back" {
+  handling = python("load:5", "KeyError") + during
+  cycle = "odd even ".repeat(5)
+  expect is_same(
+    handling + python(cycle, "RecursionError"),
+    handling + python(cycle + "odd", "RecursionError"),
+  )
+
+  overflow = "java.lang.StackOverflowError"
+  hashing = "java.util.ArrayList.hashCodeRange java.util.ArrayList.hashCode ".repeat(5)
+  expect is_same(java(overflow, hashing), java(overflow, "a.Key.hashCode {hashing}"))
+}
