@@ -240,3 +240,32 @@ test "an overflow is one failure in a handler too, and in a library that calls b
   hashing = "java.util.ArrayList.hashCodeRange java.util.ArrayList.hashCode ".repeat(5)
   expect is_same(java(overflow, hashing), java(overflow, "a.Key.hashCode {hashing}"))
 }
+
+// A Python overflow that main starts, which runs out this far into its cycle and then in a leaf.
+fn overflow_in(cycle: Str, further: Int, leaf: Str) -> Text {
+  last_pass = cycle.words().list().first_items(further).join(" ")
+  python("main {"{cycle} ".repeat(3)}{last_pass} {leaf}", "RecursionError")
+    .replace("shop.py\", line 1, in lib_", "site-packages/lib.py\", line 1, in ")
+}
+
+// Traces that have this Python exception in each place where it counts.
+fn placings(exception: Str) -> List<Text> {
+  other = python("load", "KeyError")
+  [
+    exception,
+    exception + raised_from + other,
+    other + during + exception,
+    group([exception.trim_end().replace("\n", "\n    | ")]),
+  ]
+}
+
+test "wherever an overflow is, its label doesn't depend on where its stack ran out" {
+  cycle = each("a b c", "a lib_b c", "lib_a lib_b lib_c")
+  first = placings(overflow_in(cycle, 0, ""))
+  again = placings(overflow_in(cycle, each(0..3), each("", "log", "lib_log", "log lib_write")))
+  another = placings(overflow_in("a b d", 0, ""))
+  for at, trace in first {
+    expect is_same(trace, again[at])
+    expect not is_same(trace, another[at])
+  }
+}
