@@ -12,11 +12,11 @@ pub data Rules {
 }
 
 // The whole stack of one exception in a chain, innermost first, with the frames that it shares.
-fn whole_stack(chain: [Exception], position: Size) -> List<Frame> {
+fn Rules.whole_stack(self, chain: [Exception], position: Size) -> List<Frame> {
   var outermost_first = List<Frame>()
   for exception in chain[..position + 1] {
     outermost_first.truncate(exception.shared_frames)
-    for frame in reverse exception.frames { outermost_first.push(frame) }
+    for frame in reverse @steady_frames(exception) { outermost_first.push(frame) }
   }
 
   outermost_first.reverse()
@@ -35,15 +35,16 @@ fn Rules.is_own(self, frame: Frame) -> Bool {
 // A root that was raised on a library's own thread has none of the application's frames, so the
 // nearest wrapper that has some stands in. If there's none, the libraries' frames have to do.
 fn Rules.telling_frames(self, chain: [Exception]) -> List<Frame> {
-  own = whole_stack(chain, chain.size - 1).filter(frame => @is_own(frame))
+  own = @whole_stack(chain, chain.size - 1).filter(frame => @is_own(frame))
   if not own.is_empty() { return own }
 
-  if chain.find_last_where(link => link.frames.any(frame => @is_own(frame))) is some(position) {
-    return whole_stack(chain, position).filter(frame => @is_own(frame))
+  if chain.find_last_where(link => @steady_frames(link).any(frame => @is_own(frame)))
+      is some(position) {
+    return @whole_stack(chain, position).filter(frame => @is_own(frame))
   }
 
   position = chain.find_last_where(link => not link.frames.is_empty()) else return []
-  whole_stack(chain, position).filter(frame => frame.owner != :glue)
+  @whole_stack(chain, position).filter(frame => frame.owner != :glue)
 }
 
 fn Rules.line_of(self, frame: Frame) -> [u8] {
@@ -82,16 +83,29 @@ fn is_stack_overflow(exception: Exception) -> Bool {
     or exception.heading[0].ends_with("RangeError: Maximum call stack size exceeded")
 }
 
-// A stack runs out at any point of its cycle, so an overflow is known by the functions that recur.
-fn Rules.recurring_functions(self, frames: [Frame]) -> List<u8> {
+fn Rules.count_calls(self, frames: [Frame]) -> Map<List<u8>, Int> {
   var calls = Map<List<u8>, Int>()
   for frame in frames { calls.increment(@function_name(frame)) }
+  calls
+}
+
+// An exception's frames, without any call off an overflow's cycle that its stack ran out in.
+fn Rules.steady_frames(self, exception: Exception) -> [Frame] {
+  if not is_stack_overflow(exception) { return exception.frames }
+
+  calls = @count_calls(exception.frames)
+  start = exception.frames.find_where(frame => calls.get(@function_name(frame)) != 1)
+  exception.frames[(start else 0)..]
+}
+
+// A stack runs out at any point of its cycle, so an overflow is known by the functions that recur.
+fn Rules.recurring_functions(self, frames: [Frame]) -> List<u8> {
+  calls = @count_calls(frames)
   calls.filter_map((name, count) => if count > 1 { name } else { none }).sorted().join("\n".bytes)
 }
 
-fn Rules.root_origin(self, trace: Trace) -> List<u8> {
-  frames = @telling_frames(trace.chain)
-  if is_stack_overflow(trace.root()) {
+fn Rules.origin(self, exception: Exception, frames: [Frame]) -> List<u8> {
+  if is_stack_overflow(exception) {
     cycle = @recurring_functions(frames)
     if not cycle.is_empty() { return cycle }
   }
@@ -118,12 +132,8 @@ fn Rules.side_failures(self, trace: Trace) -> List<u8> {
 }
 
 fn Rules.side_failure(self, exception: Exception) -> List<u8> {
-  concat([
-    "\nand ",
-    exception.type_name,
-    "\n",
-    @call_path(exception.frames.filter(frame => @is_own(frame))),
-  ])
+  own = @steady_frames(exception).filter(frame => @is_own(frame))
+  concat(["\nand ", exception.type_name, "\n", @origin(exception, own)])
 }
 
 pub fn identify(trace: Trace, rules: Rules) -> Identity {
@@ -131,6 +141,7 @@ pub fn identify(trace: Trace, rules: Rules) -> Identity {
 
   Identity {
     root_type: trace.root().type_name,
-    origin: rules.root_origin(trace) + rules.side_failures(trace),
+    origin: rules.origin(trace.root(), rules.telling_frames(trace.chain))
+      + rules.side_failures(trace),
   }
 }
