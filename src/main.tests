@@ -99,3 +99,22 @@ test "a summary gives a type without its message's words" with scenarios {
       == "2 traces: 1 in full, 1 reference\n       2  #1 Error\n"
   })
 }
+
+// Types a record every half second, so that there's never a silence.
+fn keep_logging(process: scenarios.HostProcess, records: Int) {
+  for number in 0..records {
+    process.type_text("INFO record {number}\n")
+    _ = tasks.sleep(500ms)
+  }
+}
+
+test "a huge line doesn't hold up a busy log" with scenarios {
+  with_tool(() => {
+    process = start_command("")
+    process.type_text("INFO {"x".repeat(400_000)}")
+    _ = tasks.sleep(1ms)
+    process.type_text("\n")
+    keep_logging(process, 10)
+    expect process.stdout().ends_with("INFO record 9\n")
+  })
+}
