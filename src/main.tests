@@ -118,3 +118,20 @@ test "a huge line doesn't hold up a busy log" with scenarios {
     expect process.stdout().ends_with("INFO record 9\n")
   })
 }
+
+test "whatever came before it, a busy log is at most two seconds behind" with scenarios {
+  (start, unit, end) = each(
+    ("INFO ", "x", "\n"),
+    ("a.X\n", "\tat a.S.f(S.java:1)\n", ""),
+    ("Error: ", "x", "\n    at f (/a.js:1:1)\n"),
+  )
+  size = each(1000, 300_000, 3_000_000)
+  with_tool(() => {
+    process = start_command("--wait 1h")
+    process.type_text(start + unit.repeat(size / unit.size))
+    _ = tasks.sleep(1ms)
+    process.type_text(end)
+    keep_logging(process, 4)
+    expect process.stdout().ends_with("INFO record 3\n")
+  })
+}
