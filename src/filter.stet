@@ -164,6 +164,15 @@ pub fn Filter.feed(edit self, chunk: [u8]) -> List<u8> {
   @release(false)
 }
 
+// Returns the output that's certain, which `feed` may have put off while it held a lot.
+pub fn Filter.catch_up(edit self) -> List<u8> {
+  claim @output() == (old self).output() + result and @folder.rules == old @folder.rules
+  claim @ended == old @ended and @open == old @open
+
+  if @held.size == @left_over { return [] }
+  @release(false)
+}
+
 // Returns the output for what's held, when the log has gone quiet. A writer that stopped partway
 // through a line has more to say, so then its trace is still held.
 pub fn Filter.pause(edit self) -> List<u8> {

@@ -8,6 +8,9 @@ import ./lines { joined }
 import ./printing
 import ./reading { lines_in }
 
+// How often a busy log's output catches up after a huge line or trace.
+const catch_up_interval = 1s
+
 // Prints each distinct stack trace in a log once, and a one-line reference for each repeat.
 data Options {
   file: cli.FileOrDash?,  // the log, if it isn't on standard input
@@ -95,7 +98,7 @@ fn fold_input(edit input: io.Reader, rules: Rules, wait: Duration) -> Filter {
     }
   }
 
-  var filter = Filter.new(rules), is_quiet = true
+  var filter = Filter.new(rules), is_quiet = true, caught_up = Clock.monotonic()
   loop {
     invariant io.printed() == filter.output() and filter.folder.rules == rules
     invariant filter.log() == received()
@@ -111,6 +114,11 @@ fn fold_input(edit input: io.Reader, rules: Rules, wait: Duration) -> Filter {
       :chunk(chunk) => write(filter.feed(chunk))
       :quiet => write(filter.pause())
       :ended => break
+    }
+
+    if Clock.monotonic() - caught_up >= catch_up_interval {
+      write(filter.catch_up())
+      caught_up = Clock.monotonic()
     }
   }
 
