@@ -238,6 +238,7 @@ fn traces_of(runtime: Runtime, heading: Str) -> List<Text> {
       "{heading}\n{node_frame}",
       "TypeError: x\n    at run (/srv/run.js:1:1) \{\n  [cause]: {heading}\n  {node_frame}\n}",
       "[TypeError: x] \{\n  [cause]: {heading}\n  {node_frame}\n}",
+      "[TypeError: x [1]\n\nURIError: [2]\nmore] \{\n  [cause]: {heading}\n  {node_frame}\n}",
       "12:00:01 failed: [Wrapper: x] \{\n  code: 'W',\n  [cause]: {heading}\n  {node_frame}\n}",
       "[TypeError] \{\n  [cause]: [URIError] \{\n    [cause]: {heading}\n    {node_frame}\n  }\n}",
     ]

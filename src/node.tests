@@ -264,3 +264,8 @@ test "the root and each member have their own code, and no other's" (drawn: Draw
   expect found.count(" < ") == outlines_in(chain).size - 1
   expect found.ends_with(try outlines_in(chain).last())
 }
+
+test "a first error without a stack may have a message of several lines" {
+  expect outline("[TypeError: x\nmore] \{\n  [cause]: NotFound: y\n      at f (/a.js:1:1)\n}")
+    == "TypeError() < NotFound(f:1:1)"
+}
