@@ -119,6 +119,8 @@ pub fn Cursor.message_size(
   claim @wants_more == (old @wants_more or (stop is none and coming.size < max_message_lines))
 
   for size in 1..=max_message_lines {
+    invariant size - 1 <= coming.size and (stop is not some(at) or at >= size - 1)
+
     line = try @peek(size)
     if is_after(line) { return size }
     if is_log_record(line) or interrupts(line) { return none }

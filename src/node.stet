@@ -123,9 +123,11 @@ fn Holder.leaves_bracket_open(self) -> Bool {
   @line.ends_with(concat(["[", @heading])) and not @heading.contains(inline_opening)
 }
 
+fn open_brackets(text: [u8]) -> Int { text.count(c => c == '[') - text.count(c => c == ']') }
+
 // The text before a last bracket, unless that closes one of the text's own.
 fn before_closing_bracket(text: [u8]) -> [u8]? {
-  if text.count(c => c == '[') >= text.count(c => c == ']') { return none }
+  if open_brackets(text) >= 0 { return none }
   text.trim_end_chars(frame_endings).strip_suffix("]")
 }
 
@@ -443,28 +445,53 @@ pub fn read_trace(edit cursor: Cursor, take first: Exception) -> Trace? {
   }
 }
 
-// Reads a line such as `[AggregateError: all failed] {`, if an error in its braces has frames.
-fn read_stackless_heading(edit cursor: Cursor) -> Exception? {
-  claim cursor.follows(old cursor)
-
+// How far below the cursor a heading such as `[AggregateError: all failed] {` ends, if one starts
+// there.
+fn stackless_end(edit cursor: Cursor) -> Size? {
   opening = try cursor.peek()
-  text = try opening.trim_start().strip_suffix(`] {`)
-  if not headings.has_name_in_brackets(text) { return none }
-
-  _ = try cursor.message_size(
-    line => opens_frames(line) and indent(line) > indent(opening) + frame_indent,
-    line => opens_frames(line) or (not line.is_empty() and indent(line) <= indent(opening)),
+  if opening.strip_suffix(`] {`) is some(text) and headings.has_name_in_brackets(text) { return 0 }
+  if open_brackets(opening) <= 0 or not headings.has_name_in_brackets(opening) { return none }
+  cursor.message_size(
+    line => line.ends_with(`] {`) and open_brackets(line) < 0,
+    line => opens_frames(line),
   )
-  cursor.skip()
-  heading = opening.trim_start().trim_end_chars(frame_endings)
-  Exception { type_name: headings.type_in([text]), heading: [heading] }
 }
 
-// Whether the trace has the right root, if such a line is at the cursor.
+fn has_frames_in_braces(edit cursor: Cursor, outer_indent: Size) -> Bool {
+  size = cursor.message_size(
+    line => opens_frames(line) and indent(line) > outer_indent + frame_indent,
+    line => opens_frames(line) or (not line.is_empty() and indent(line) <= outer_indent),
+  )
+  size is not none
+}
+
+// Reads such a heading, if an error in its braces has frames.
+fn read_stackless_heading(edit cursor: Cursor, outer_indent: Size) -> Exception? {
+  claim cursor.follows(old cursor) and (result is not none or cursor.at == old cursor.at)
+
+  start = cursor.at
+  end = try stackless_end(edit cursor)
+  above = cursor.take_message(end)
+  if not has_frames_in_braces(edit cursor, outer_indent) {
+    cursor.rewind(start)
+    return none
+  }
+
+  stackless_error(above + cursor.take_message(1))
+}
+
+fn stackless_error(take heading: List<[u8]>) -> Exception {
+  last = heading.remove(heading.size - 1).trim_end_chars(frame_endings)
+  type_name = headings.type_in(heading + [last[..last.size - 1]])
+  Exception { type_name, heading: heading + [last] }
+}
+
+// Whether the trace has the right root, if such a heading is at the cursor.
 pub spec fn has_stackless_root(trace: Trace, log: Cursor, to: Int) -> Bool {
-  some((inside, some(first))) = after_stackless_heading(log) else return false
+  outer_indent = depth_of(log.line(log.at))
+  some((inside, some(first))) = after_stackless_heading(log, outer_indent) else return false
   any below in inside.at..to + 1 {
-    is_root_above(below, trace, first.type_name, inside, to, depth_of(log.line(log.at)))
+    is_root_above(below, trace, first.type_name, inside, to, outer_indent)
   }
 }
 
@@ -478,6 +505,6 @@ pub fn read_stackless(edit cursor: Cursor) -> Trace? {
   }
 
   outer_indent = indent(try cursor.peek())
-  first = try read_stackless_heading(edit cursor)
+  first = try read_stackless_heading(edit cursor, outer_indent)
   read_properties(edit cursor, first, outer_indent)
 }

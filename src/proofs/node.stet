@@ -239,16 +239,49 @@ pub proof fn trace_settles(early: Cursor, late: Cursor, first: Exception) {
   }
 }
 
-fn after_stackless_heading(take cursor: Cursor) -> (Cursor, Exception?)? {
-  first = read_stackless_heading(edit cursor)
-  (cursor, first)
+fn after_stackless_end(take cursor: Cursor) -> (Cursor, Size?)? {
+  answer = stackless_end(edit cursor)
+  (cursor, answer)
 }
 
-proof fn stackless_heading_settles(early: Cursor, late: Cursor) {
+proof fn stackless_end_settles(early: Cursor, late: Cursor) {
   require is_in_step(early, late)
-  claim if after_stackless_heading(early) returns one
-      and after_stackless_heading(late) returns other {
+  claim if after_stackless_end(early) returns one and after_stackless_end(late) returns other {
     agree(one, other)
+  }
+}
+
+fn after_braces(take cursor: Cursor, outer: Size) -> (Cursor, Bool)? {
+  answer = has_frames_in_braces(edit cursor, outer)
+  (cursor, answer)
+}
+
+proof fn braces_settle(early: Cursor, late: Cursor, outer: Size) {
+  require is_in_step(early, late)
+  claim if after_braces(early, outer) returns one and after_braces(late, outer) returns other {
+    agree(one, other)
+  }
+}
+
+fn after_stackless_heading(take cursor: Cursor, outer: Size) -> (Cursor, Exception?)? {
+  answer = read_stackless_heading(edit cursor, outer)
+  (cursor, answer)
+}
+
+proof fn stackless_heading_settles(early: Cursor, late: Cursor, outer: Size) {
+  require is_in_step(early, late)
+  claim if after_stackless_heading(early, outer) returns one
+      and after_stackless_heading(late, outer) returns other {
+    agree(one, other)
+  }
+
+  stackless_end_settles(early, late)
+  prove every a: Cursor {
+    every b: Cursor {
+      if is_in_step(a, b) { agree(after_braces(a, outer), after_braces(b, outer)) }
+    }
+  } by {
+    braces_settle(a, b, outer)
   }
 }
 
@@ -263,11 +296,12 @@ pub proof fn stackless_settles(early: Cursor, late: Cursor) {
     agree(one, other)
   }
 
-  stackless_heading_settles(early, late)
-  if after_stackless_heading(early) is some((a, some(first)))
-      and after_stackless_heading(late) is some((b, _))
+  outer = depth_of(early.line(early.at))
+  stackless_heading_settles(early, late, outer)
+  if after_stackless_heading(early, outer) is some((a, some(first)))
+      and after_stackless_heading(late, outer) is some((b, _))
       and not a.wants_more {
-    properties_settle(a, b, first, depth_of(early.line(early.at)))
+    properties_settle(a, b, first, outer)
   }
 }
 
