@@ -116,3 +116,13 @@ test "a group goes on after one inside it has closed" {
   expect outline("{closed}\n{between}\n    | OSError: b\n    +------------------------------------")
     .ends_with("member TypeError() member OSError()")
 }
+
+test "a group that was never raised is still the root" {
+  untitled = group.lines()[3..].join("\n")
+  expect outline("{untitled}\n{link}{raised}")
+    .starts_with("KeyError(f:1) < ExceptionGroup() member")
+}
+
+test "a group goes on past a message that Python 3.11 lets out of its box" {
+  expect outline(group.replace("    | DETAIL", "DETAIL")) == outline(group)
+}
