@@ -126,3 +126,39 @@ test "a group that was never raised is still the root" {
 test "a group goes on past a message that Python 3.11 lets out of its box" {
   expect outline(group.replace("    | DETAIL", "DETAIL")) == outline(group)
 }
+
+type Message = one_line | boxed | let_out
+data Boxed { was_raised: Bool, message: Message }
+
+fn boxed_text(exception: Boxed, margin: Str, title_line: Str, name: Str, ending: Str) -> Text {
+  traceback = "{title_line}\n{margin}|   File \"a.py\", line 1, in f\n"
+  later = match exception.message {
+    :one_line => ""
+    :boxed => "\n{margin}|\n{margin}| Detail: y"
+    :let_out => "\n\n  field\nDetail: y"
+  }
+
+  "{if exception.was_raised { traceback } else { "" }}{margin}| {name}: x{later}{ending}\n"
+}
+
+test "a group is read whole, however it and its members are printed" (
+  was_raised: Bool,
+  first: Boxed,
+  others: List<Boxed>,
+) {
+  whole = Boxed { was_raised, message: :one_line }
+  var text = boxed_text(whole, "  ", "  {group_title}", "ExceptionGroup", " (2 sub-exceptions)")
+  var members = ""
+  for at, member in [first].list() + others {
+    text.add("{if at == 0 { "  +-" } else { "    " }}+---------------- {at + 1} ----------------\n")
+    text.add(boxed_text(member, "    ", "    | {title}", "OSError", ""))
+    members.add(" member OSError({if member.was_raised { "f:1" } else { "" }})")
+  }
+
+  text.add("    +------------------------------------\n")
+  found = "ExceptionGroup({if was_raised { "f:1" } else { "" }})"
+  expect outline(text + link + raised) == "KeyError(f:1) < {found}{members}"
+  expect outline(raised + link + text + link + raised)
+    == "KeyError(f:1) < {found} < KeyError(f:1){members}"
+  expect outline(raised + text + link + raised).starts_with("KeyError(f:1), then ")
+}
