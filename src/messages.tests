@@ -378,6 +378,9 @@ test "a Postgres error is the same failure alone or as a cause, and isn't its wr
     == "3 traces: 2 in full, 1 reference\n       2  #1 error\n       1  #2 Error"
 }
 
+// With a first and a last line, these make up the 200 that a message may have.
+type LaterLines = List<List<Part>> where it.size <= 198
+
 type Holding = cause | property | item
 
 // A Node trace that holds an error with this heading, which has a code and a cause of its own.
@@ -395,7 +398,7 @@ fn holding(place: Holding, heading: Str, has_stack: Bool) -> Text {
 
 test "the later lines of a held error's message are in its reference, and don't change its label" (
   place: Holding,
-  later: List<List<Part>>,
+  later: LaterLines,
 ) {
   (heading, has_stack) = each(("Error: y", true), ("Error: y", false), ("NotFound: y", true))
   lines = ["{heading}"].list() + later.map(parts => line_of(parts)) + ["the end"]
