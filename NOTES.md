@@ -29,6 +29,7 @@
 ## Where a trace starts and ends
 - A trace needs a recognizable exception type and frames. Anything less is ordinary text. Its first
   exception needn't have frames itself, if another of its exceptions has some within 200 lines.
+  A Python group's box needs none.
 - A heading starts at the nearest line above the frames that has a sure type. The lines between
   are its message, up to 200 in all, unless one starts with a date, a time, an address or a level.
 - The lines after the first of a Python trace's last message are ordinary, since nothing ends them.

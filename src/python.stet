@@ -52,7 +52,19 @@ table parse_link(text: [u8]) -> Relation? {
 
 pub fn is_link(line: [u8]) -> Bool { parse_link(line.trim_start()) is not none }
 
-pub fn is_title(line: [u8]) -> Bool { line.ends_with(title) }
+fn is_title(line: [u8]) -> Bool { line.ends_with(title) }
+
+// A group that was never raised has no title, so its box starts with its heading.
+fn opens_untitled_box(line: [u8]) -> Bool {
+  heading = line.strip_prefix("  | ") else return false
+  (heading.ends_with(" sub-exception)") or heading.ends_with(" sub-exceptions)"))
+    and indent(heading) == 0
+    and parse_type(heading) is not none
+}
+
+fn opens_box(line: [u8]) -> Bool { line.ends_with(group_title) or opens_untitled_box(line) }
+
+pub fn opens_trace(line: [u8]) -> Bool { is_title(line) or opens_untitled_box(line) }
 
 // How far the last frame among these lines is indented.
 spec fn frame_depth(log: Cursor, from: Int, to: Int) -> Int? {
@@ -99,7 +111,10 @@ fn read_frames(edit cursor: Cursor) -> List<Frame> {
 
 // Nothing marks the end of a traceback's last message, so its later lines count as ordinary.
 fn message_size(edit cursor: Cursor) -> Size? {
-  cursor.message_size(line => is_link(line), line => is_title(line) or headings.opens_plainly(line))
+  cursor.message_size(
+    line => is_link(line),
+    line => opens_trace(line) or headings.opens_plainly(line),
+  )
 }
 
 // What has been read of a group, which is drawn in a box.
@@ -169,32 +184,59 @@ fn Group.add(edit self, take line: [u8]) -> Bool {
   true
 }
 
-// Whether this is the first type in the box whose title is at the cursor.
-spec fn is_first_in_box(name: [u8], log: Cursor, to: Int) -> Bool {
-  any at in log.at + 1..to {
+// Moves past a line of a box. Python 3.11 prints the later lines of an uncaught exception's message
+// outside the box, so it takes those too, and returns them.
+fn pass_boxed_line(edit cursor: Cursor, in_message: Bool) -> List<[u8]> {
+  claim cursor.follows(old cursor) and cursor.at > old cursor.at
+  claim in_message or cursor.at == old cursor.at + 1
+
+  size = cursor.message_size(line => is_boxed(line), line => not in_message or is_title(line))
+  var lines = cursor.take_message(size else 1)
+  lines.split_off(1)
+}
+
+fn is_boxed(line: [u8]) -> Bool {
+  indent(line) > 0 and line.trim_start() is ['|', ..] | ['+', '-', ..]
+}
+
+fn Group.add_to_message(edit self, take lines: List<[u8]>) {
+  claim @found.first()?.type_name == (old @found).first()?.type_name
+
+  if @in_message { @found[@found.size - 1].heading.append(lines) }
+}
+
+// Whether this is the first type in these lines of a box.
+spec fn is_first_in_box(name: [u8], log: Cursor, from: Int, to: Int) -> Bool {
+  any at in from..to {
     boxed_type(log.line(at)) == name
-      and every above in log.at + 1..at { boxed_type(log.line(above)) is none }
+      and every above in from..at { boxed_type(log.line(above)) is none }
   }
 }
 
-// Reads a group from its title on. Returns the group itself, and then all that's inside it.
+// Where the box that opens at the cursor starts, below any title.
+spec fn box_start(log: Cursor) -> Int {
+  if log.line(log.at).ends_with(group_title) { log.at + 1 } else { log.at }
+}
+
+// Reads a group from below its title. Returns the group itself, and then all that's inside it.
 fn read_box(edit cursor: Cursor) -> List<Exception> {
   spec log = old cursor
   claim cursor.follows(log)
-  claim if result.first() is some(first) { is_first_in_box(first.type_name, log, cursor.at) }
+  claim if result.first() is some(first) {
+    is_first_in_box(first.type_name, log, log.at, cursor.at)
+  }
 
   var group = Group {}
-  cursor.skip()
   spec var type_at = cursor.at
   while cursor.peek() is some(line) and group.add(line) {
-    invariant every at in log.at + 1..type_at { boxed_type(log.line(at)) is none }
+    invariant every at in log.at..type_at { boxed_type(log.line(at)) is none }
     invariant if group.found.first() is some(first) {
       type_at < cursor.at and boxed_type(log.line(type_at)) == first.type_name
     } else {
       type_at == cursor.at
     }
 
-    cursor.skip()
+    group.add_to_message(pass_boxed_line(edit cursor, group.in_message))
     spec type_at = if group.found.is_empty() { cursor.at } else { type_at }
   }
 
@@ -204,7 +246,7 @@ fn read_box(edit cursor: Cursor) -> List<Exception> {
 // Whether this is the type of the first exception below the title that's at the cursor. That's all
 // that comes before the colon, on the line that ends its frames.
 pub spec fn is_first_type(name: [u8], log: Cursor, to: Int) -> Bool {
-  if log.line(log.at).ends_with(group_title) { return is_first_in_box(name, log, to) }
+  if opens_box(log.line(log.at)) { return is_first_in_box(name, log, box_start(log), to) }
   any at in log.at + 1..to {
     (every above in log.at + 1..at { is_in_frames(log, log.at + 1, above) })
       and (not is_in_frames(log, log.at + 1, at) or log.line(at).ends_with(title))
@@ -214,8 +256,11 @@ pub spec fn is_first_type(name: [u8], log: Cursor, to: Int) -> Bool {
 
 fn read_group(edit cursor: Cursor, edit members: List<Exception>) -> Exception? {
   claim cursor.follows(old cursor)
-  claim if result is some(group) { is_first_in_box(group.type_name, old cursor, cursor.at) }
+  claim if result is some(group) {
+    is_first_in_box(group.type_name, old cursor, box_start(old cursor), cursor.at)
+  }
 
+  if (try cursor.peek()).ends_with(group_title) { cursor.skip() }
   var found = read_box(edit cursor)
   if found.is_empty() { return none }
   members.append(found.split_off(1))
@@ -242,11 +287,11 @@ fn read_heading(edit cursor: Cursor, take frames: List<Frame>) -> Exception? {
 fn read_exception(edit cursor: Cursor, edit members: List<Exception>) -> Exception? {
   spec log = old cursor
   claim cursor.follows(log)
-  claim if result is some(exception) and log.line(log.at).ends_with(title) {
+  claim if result is some(exception) and opens_trace(log.line(log.at)) {
     is_first_type(exception.type_name, log, cursor.at)
   }
 
-  if (try cursor.peek()).ends_with(group_title) { return read_group(edit cursor, edit members) }
+  if opens_box(try cursor.peek()) { return read_group(edit cursor, edit members) }
 
   var frames = List<Frame>()
   if is_title(try cursor.peek()) {
@@ -316,13 +361,15 @@ pub fn read_chain(
   Trace { chain: outermost_first(chain), attached: members }
 }
 
-// Reads the trace whose title is at the cursor.
+// Reads the trace that opens at the cursor.
 pub fn read_trace(edit cursor: Cursor) -> Trace? {
   claim cursor.follows(old cursor)
   claim if result is some(trace) { is_first_type(trace.root().type_name, old cursor, cursor.at) }
 
   first = try cursor.peek()
-  prefix = try (first.strip_suffix(group_title) else first.strip_suffix(title))
+  if not opens_trace(first) { return none }
+
+  prefix = first.strip_suffix(group_title) else first.strip_suffix(title) else ""
   var members = List<Exception>()
   root = try read_exception(edit cursor, edit members)
   Trace { ..read_chain(edit cursor, root, members), prefix: prefix.trim_start() }

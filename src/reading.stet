@@ -9,7 +9,10 @@ import ./python
 import ./traces { Exception, Trace }
 
 fn ends_heading(line: [u8]) -> Bool {
-  jvm.opens_frames(line) or node.opens_frames(line) or python.is_link(line) or python.is_title(line)
+  jvm.opens_frames(line)
+    or node.opens_frames(line)
+    or python.is_link(line)
+    or python.opens_trace(line)
 }
 
 fn size_to_end(edit cursor: Cursor, ends_at_caption: Bool) -> Size? {
@@ -53,7 +56,7 @@ fn read_heading(edit cursor: Cursor) -> Exception? {
 // Whether the trace that runs from the cursor to `to` has the root that its runtime's rule gives.
 spec fn has_root(trace: Trace, log: Cursor, to: Int) -> Bool {
   root = trace.root().type_name
-  if python.is_title(log.line(log.at)) { return python.is_first_type(root, log, to) }
+  if python.opens_trace(log.line(log.at)) { return python.is_first_type(root, log, to) }
 
   some((rest, stackless)) = node.after_stackless(log) else return false
   if stackless is not none { return node.has_stackless_root(trace, log, to) }
@@ -72,7 +75,7 @@ spec fn has_root(trace: Trace, log: Cursor, to: Int) -> Bool {
 pub fn read_trace(edit cursor: Cursor) -> Trace? {
   claim if result is some(trace) { has_root(trace, old cursor, cursor.at) }
 
-  if python.is_title(try cursor.peek()) { return python.read_trace(edit cursor) }
+  if python.opens_trace(try cursor.peek()) { return python.read_trace(edit cursor) }
   if node.read_stackless(edit cursor) is some(trace) { return trace }
 
   // Every other trace starts with a heading, and the line below that tells whose it is.

@@ -59,6 +59,19 @@ proof fn frames_settle(early: Cursor, late: Cursor) {
   frames_end_alike(early, late, passes)
 }
 
+fn after_boxed_line(take cursor: Cursor, in_message: Bool) -> (Cursor, List<[u8]>)? {
+  later = pass_boxed_line(edit cursor, in_message)
+  (cursor, later)
+}
+
+proof fn boxed_line_settles(early: Cursor, late: Cursor, in_message: Bool) {
+  require is_in_step(early, late)
+  claim if after_boxed_line(early, in_message) returns one
+      and after_boxed_line(late, in_message) returns other {
+    agree(one, other)
+  }
+}
+
 fn after_box(take cursor: Cursor) -> (Cursor, List<Exception>)? {
   found = read_box(edit cursor)
   (cursor, found)
@@ -75,6 +88,11 @@ proof fn box_lines_pass_alike(early: Cursor, late: Cursor, n: Int) {
 
   if n == 0 { return }
   box_lines_pass_alike(early, late, n - 1)
+  if read_box.given(early).after(n - 1).cursor.wants_more { return }
+  a = read_box.given(early).after(n - 1).cursor
+  b = read_box.given(late).after(n - 1).cursor
+  boxed_line_settles(a, b, true)
+  boxed_line_settles(a, b, false)
 }
 
 proof fn box_lines_end_alike(early: Cursor, late: Cursor, n: Int) {
@@ -113,6 +131,7 @@ proof fn group_settles(early: Cursor, late: Cursor, members: List<Exception>) {
   }
 
   box_settles(early, late)
+  if after_skip(early) is some(a) and after_skip(late) is some(b) { box_settles(a, b) }
 }
 
 fn after_heading(take cursor: Cursor, take frames: List<Frame>) -> (Cursor, Exception?)? {
