@@ -26,6 +26,13 @@ const fragments: List<Text> = [
   "  code: 'X',",
   "}",
   "Error []: ]",
+  "[TypeError: m] \{",
+  "[TypeError: m",
+  "  m] \{",
+  "  parent: [Error: m] \{ code: 'X', cause: [URIError] }",
+  "Emitted 'error' event at:",
+  "    at eval (eval at f (a.js:1:1), <anonymous>:1:1)",
+  "  | ExceptionGroup: g (1 sub-exception)",
   "",
 ]
 

@@ -123,12 +123,12 @@ fn Holder.leaves_bracket_open(self) -> Bool {
   @line.ends_with(concat(["[", @heading])) and not @heading.contains(inline_opening)
 }
 
-fn open_brackets(text: [u8]) -> Int { text.count(c => c == '[') - text.count(c => c == ']') }
+fn open_brackets(text: [u8]) -> Int { text.split('[').count() - text.split(']').count() }
 
 // The text before a last bracket, unless that closes one of the text's own.
 fn before_closing_bracket(text: [u8]) -> [u8]? {
-  if open_brackets(text) >= 0 { return none }
-  text.trim_end_chars(frame_endings).strip_suffix("]")
+  before = try text.trim_end_chars(frame_endings).strip_suffix("]")
+  if open_brackets(before) > 0 { none } else { before }
 }
 
 // An error without a stack is in brackets, and one that's part of a circle is numbered.
@@ -201,6 +201,12 @@ fn Holder.is_interrupted_by(self, later: [u8]) -> Bool {
 
   if later.is_empty() { return false }
   if indent(later) < indent(@line) or (@may_be_finished() and not @is_sure()) { return true }
+
+  // This runs on up to 200 lines for each holder, so the cheap test comes first.
+  text = later.trim_start()
+  has_cause_key = text.starts_with("[cause]: ") or text.starts_with("cause: ")
+  if not has_cause_key and not @may_be_finished() { return false }
+
   next = parse_holder(later) else return false
   next.is_cause or (next.is_sure() and @may_be_finished())
 }

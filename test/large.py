@@ -48,10 +48,13 @@ expect_folded("many frames", "a.Bug\n" + "".join(f"\tat a.S.f{n}(S.java:1)\n" fo
 expect_folded("many causes", "a.Bug\n" + FRAME + f"Caused by: a.Bug\n{FRAME}\t... 999999 more\n" * 100_000)
 expect_folded("many links", LINK.join([PYTHON] * 50_000))
 expect_folded("many properties", "Error\n    at a.js:1:1 {\n" + "  Key: 1,\n" * 300_000 + "}\n")
+expect_folded("unclosed brackets", "Error\n    at a.js:1:1 {\n" + "  [TypeError: 1\n" * 20_000 + "}\n")
 expect_folded("a long heading", "Error: " + 'Exception in thread "t" a.Bug: x" a.Bug: Bob: ' * 200_000 + "x\n" + FRAME)
 
 expect_unchanged("one long line", "Word: " * 5_000_000)
 expect_unchanged("no frames", ("TypeError: x\n" + "  RangeError: y\n" * 150) * 500)
+expect_unchanged("causes without frames", "failed: a.XException\nCaused by: a.YException\n" * 50_000)
+expect_unchanged("errors without stacks", "[TypeError: x\n" * 100_000)
 expect_unchanged("only titles", "  | + Exception Group Traceback (most recent call last):\n" * 200_000)
 expect_unchanged("titles in frames", '  File "a", line 1, in Traceback (most recent call last):\n' * 200_000)
 expect_unchanged("no traces", "2027-01-06 12:00:00 INFO request served in 5 ms: ok\n" * 1_000_000)
