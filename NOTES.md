@@ -1,6 +1,23 @@
 # Notes
 
 ## Open questions about the spec
+- Should a sure type on a message's later line start the heading? It does, so `TypeError: bad reply`
+  and `RangeError: bad reply`, each with a second line `Internal Server Error`, get one label if their
+  frames are the same. Their first lines come out as ordinary. Counting both lines would keep them
+  apart, but any mention of an exception just above a trace would then split a failure.
+- The opposite choice is made below a JVM cause that has no frames. A trace that follows as
+  `failed: java.io.IOException`, with no date or level, is read as that cause's message and frames,
+  since MyBatis's messages look the same. So is a never-raised Python cause without a sure type that
+  directly follows a traceback. Should these be traces of their own?
+- Should a numeric Node `code`, such as gRPC's 5 and 14, tell failures apart? It doesn't.
+- Should only the innermost few frames count? Node prints just ten, so an extra wrapper frame can
+  push one of the application's off the end and split a failure, despite rule 5. With fewer,
+  failures that have different callers would be folded together.
+- Should more be taken as a trace, at some risk to ordinary lines? These first headings aren't: a
+  type that isn't sure with a message of several lines, a never-raised Python cause in lower case
+  (`socket.gaierror`), and one with a line such as `1.5 !== 2`, which passes for a date or a time.
+- Should a byte-order mark be skipped? It's read as part of a type on the log's first line, so that
+  failure is printed in full twice.
 - It names no languages. The JVM, Python and Node.js are read, since those have exceptions with
   chains of causes. Any other trace is ordinary text.
 - It doesn't say whether a line number is part of a frame. It is, because two lines of one function
@@ -30,8 +47,9 @@
 - A trace needs a recognizable exception type and frames. Anything less is ordinary text. Its first
   exception needn't have frames itself, if another of its exceptions has some within 200 lines.
   A Python group's box needs none.
-- A heading starts at the nearest line above the frames that has a sure type. The lines between
-  are its message, up to 200 in all, unless one starts with a date, a time, an address or a level.
+- A heading starts at the nearest line above the frames that has a sure type, or at one above
+  it that's indented less. The lines between are its message, up to 200 in all, unless one starts
+  with a date, a time, an address or a level.
 - The lines after the first of a Python trace's last message are ordinary, since nothing ends them.
 - Another writer's line in the middle of a trace ends it, and so does a silence of `--wait` after a
   whole line. Each part is then judged by what it holds, so a cut-off wrapper counts as a root.
@@ -50,8 +68,10 @@
   the libraries' frames count.
 - Proxies and reflection never count. Nor does a function named `wrapper` or `wrapped`, unless it's
   the innermost that would.
-- Only a function's innermost call counts, so a recursion's depth doesn't.
-- A stack overflow is known by the set of functions that recur, without line numbers.
+- Only a function's innermost call counts, so a recursion's depth doesn't. Functions of one name in
+  one file are taken as one, but for the JVM's in different classes.
+- A stack overflow is known by the set of functions that recur, without line numbers. If none of
+  those count, it's known by their callers.
 - The type and frames of each member of a group count, as do those of an error in a Node error's
   other properties, and of a Python exception that was raised "during handling" of another.
 - The JVM's suppressed exceptions don't count, and nor do the frames below Node's "Emitted 'error'

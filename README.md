@@ -59,7 +59,7 @@ Just two kinds of word in that message still count, since either may be the real
 Neither counts where the runtime shows which word is the type: in a JVM or Node cause, below a Python
 traceback, or on a line that opens with a name such as `java.io.IOException`.
 
-The rule has two limits:
+The rule has two limits, besides those for later lines that NOTES.md starts with:
 - **Some messages can still split one failure.** Those two kinds of word do, as in
   `Error: Alice: declined` and `Error: Bob: declined`, and they set such an error apart from the same
   one as a cause. So can a word that's spelled like a type before the sure type, on a line that has
@@ -93,21 +93,23 @@ These hold for every input, in a run that doesn't crash or lose its output.
 - A reference is its label, its count and the heading of every exception that was read in the trace.
 
 **Which exception is the root, and its type** (src/reading.stet, and each runtime's module)
-- JVM: it's the trace's last `Caused by:` that isn't a suppressed exception's or a circular
-  reference, or else the first exception. A cause's type is its text up to the next colon.
+- JVM: it's the last `Caused by:` below the first heading that isn't a suppressed exception's or a
+  circular reference, or else the first exception. A cause's type is its text up to the next colon.
 - Python: it's the exception that's printed first, whatever is linked to it. Its type is the text up
   to the colon, on the line that ends its frames or on the first line of a group's box that has one.
-  One that was never raised has neither, and its type is read as any first heading's is.
+  Any other that was never raised has neither, and its type is read as any first heading's is.
 - Node: it's the first error, or a cause that's nested as deep as the chain is long, and the trace
   has no cause directly inside it. A cause's type is its text up to the next colon, perhaps with
   codes after it.
 - If a trace's first heading opens with a word that's spelled like a type, before ": " or alone,
-  that word is the first of its type, whatever the message says.
+  that word is the first of its type, whatever the message says. That leaves out a Node error
+  without a stack, whose heading is in brackets.
 
 ## What's only tested
-The proofs start from what was taken to be a trace, so a program that found none would meet them.
-These are tested:
-- Where a trace starts and ends, and which lines are frames, messages and Python's links.
+The proofs start from what was taken to be a trace, so a program that found none would meet them. So
+would one that took an ordinary line for part of a repeated trace, and dropped it. These are tested:
+- Where a trace and its first heading start and end, and which lines are frames, messages and
+  Python's links.
 - The rest of "Type or message?": which words are spelled like a type, a type after a logger's
   prefix, and which words of a message count. Also Node's codes, and that a member's cause isn't
   taken for the root.
