@@ -96,19 +96,24 @@ fn read_frames(edit cursor: Cursor, edit exception: Exception) -> Bool {
   false
 }
 
-// Does the same for a trace's first error. If that came as an event that nobody handled, Node puts
-// the emitter's frames before its properties.
-fn read_first_frames(edit cursor: Cursor, edit first: Exception) -> Bool {
-  claim cursor.follows(old cursor) and first.type_name == old first.type_name
-  claim has_no_cause(old cursor, old cursor.at, cursor.at)
+// If an error came as an event that nobody handled, Node puts the emitter's frames after its own.
+// Moves past any, and returns whether the error's properties follow them.
+fn pass_emitter(edit cursor: Cursor) -> Bool {
+  claim cursor.follows(old cursor) and has_no_cause(old cursor, old cursor.at, cursor.at)
 
-  if read_frames(edit cursor, edit first) { return true }
   line = cursor.peek() else return false
   if not line.starts_with("Emitted 'error' event ") or not line.ends_with(" at:") { return false }
 
   cursor.skip()
-  var emitter = Exception { type_name: [], heading: [line] }
+  var emitter = Exception { type_name: [], heading: [] }
   read_frames(edit cursor, edit emitter)
+}
+
+fn read_first_frames(edit cursor: Cursor, edit first: Exception) -> Bool {
+  claim cursor.follows(old cursor) and first.type_name == old first.type_name
+  claim has_no_cause(old cursor, old cursor.at, cursor.at)
+
+  read_frames(edit cursor, edit first) or pass_emitter(edit cursor)
 }
 
 // A property or a list's item that may hold an error. The heading is its text from the type on.

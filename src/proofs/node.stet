@@ -55,6 +55,27 @@ proof fn frames_settle(early: Cursor, late: Cursor, exception: Exception) {
   frames_end_alike(early, late, exception, passes)
 }
 
+fn after_skip(take cursor: Cursor) -> Cursor? {
+  cursor.skip()
+  cursor
+}
+
+fn after_emitter(take cursor: Cursor) -> (Cursor, Bool)? {
+  has_properties = pass_emitter(edit cursor)
+  (cursor, has_properties)
+}
+
+proof fn emitter_settles(early: Cursor, late: Cursor) {
+  require is_in_step(early, late)
+  claim if after_emitter(early) returns one and after_emitter(late) returns other {
+    agree(one, other)
+  }
+
+  if after_skip(early) is some(a) and after_skip(late) is some(b) {
+    frames_settle(a, b, Exception { type_name: [], heading: [] })
+  }
+}
+
 fn after_first_frames(take cursor: Cursor, take first: Exception) -> (Cursor, (Exception, Bool))? {
   has_properties = read_first_frames(edit cursor, edit first)
   (cursor, (first, has_properties))
@@ -67,16 +88,11 @@ proof fn first_frames_settle(early: Cursor, late: Cursor, first: Exception) {
     agree(one, other)
   }
 
-  prove every a: Cursor {
-    every b: Cursor {
-      every exception: Exception {
-        if is_in_step(a, b) {
-          agree(after_frames(a, exception), after_frames(b, exception))
-        }
-      }
-    }
-  } by {
-    frames_settle(a, b, exception)
+  frames_settle(early, late, first)
+  if after_frames(early, first) is some((a, _))
+      and after_frames(late, first) is some((b, _))
+      and not a.wants_more {
+    emitter_settles(a, b)
   }
 }
 
