@@ -137,10 +137,7 @@ fn Filter.release(edit self, is_complete: Bool) -> List<u8> {
   prove every coming: Coming {
     is_read_as(@ended, @open + coming.bytes, @folder.pieces, @held + coming.bytes)
   } by {
-    if is_complete {
-      holds_for(before, Coming { bytes: [] })
-      next_stretch(before.ended, before.open, @folder.pieces, coming.bytes)
-    }
+    if is_complete { holds_for(before, Coming { bytes: [] }) }
   }
 
   out

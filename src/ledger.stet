@@ -30,7 +30,7 @@ pub proof fn labels_tell_failures_apart(seen: [Identity], one: Size, other: Size
   label_is_kept(seen, one)
   label_is_kept(seen, other)
   distinct_has(seen, seen[one])
-  distinct_has(seen, seen[other])
+  distinct_has(seen, seen[other])  // The argument is the same for both.
 }
 
 pub type Ledger {

@@ -75,8 +75,3 @@ proof fn holds_for(filter: Filter, coming: Coming) {
     filter.held + coming.bytes,
   )
 }
-
-proof fn next_stretch(ended: [[u8]], open: [u8], pieces: [Piece], next: [u8]) {
-  require is_read_as(ended, open, pieces, [])
-  claim is_read_as(ended + [open], next, pieces, next)
-}

@@ -1,10 +1,5 @@
 part of printing
 
-proof fn contains_its_end(text: [u8], part: [u8]) {
-  require text.ends_with(part)
-  claim text.contains(part)
-}
-
 proof fn continued_keeps(opening: [u8], exceptions: [Exception], heading: [u8]) {
   require opening.ends_with(heading)
     or any exception in exceptions { heading_text(exception) == heading }
@@ -14,7 +9,5 @@ proof fn continued_keeps(opening: [u8], exceptions: [Exception], heading: [u8]) 
   if exceptions.last() is some(last) and heading_text(last) != heading {
     earlier = exceptions[..exceptions.size - 1]
     continued_keeps(opening, earlier, heading)
-  } else {
-    contains_its_end(continued(opening, exceptions), heading)
   }
 }
