@@ -407,3 +407,63 @@ test "the later lines of a held error's message are in its reference, and don't 
   expect reference.starts_with("[trace #1, seen 2 times] ")
   expect reference.contains(" {lines.filter(line => not line.is_empty()).join("\\n")}; ")
 }
+
+test "a message's line that ends in a plain Error doesn't hide the type above it" {
+  expect fold("""
+    TypeError: bad reply
+    Internal Server Error
+        at call (/srv/api.js:4:9)
+    RangeError: bad reply
+    Internal Server Error
+        at call (/srv/api.js:4:9)
+    TypeError: bad reply
+    Not Found
+        at call (/srv/api.js:4:9)
+    12:00:01 ERROR call failed: RangeError: bad reply
+    Unknown Exception
+        at call (/srv/api.js:4:9)
+
+    """)
+    == """
+      [trace #1]
+      TypeError: bad reply
+      Internal Server Error
+          at call (/srv/api.js:4:9)
+      [trace #2]
+      RangeError: bad reply
+      Internal Server Error
+          at call (/srv/api.js:4:9)
+      [trace #1, seen 2 times] TypeError: bad reply\\nNot Found
+      [trace #2, seen 2 times] 12:00:01 ERROR call failed: RangeError: bad reply\\nUnknown Exception
+
+      """
+}
+
+test "a plain Error starts a heading beside a colon, or where no message reaches it" {
+  expect fold("""
+    request failed Error
+        at call (/srv/api.js:4:9)
+    INFO saw a TypeError: retrying
+    request failed: Error
+        at call (/srv/api.js:4:9)
+    INFO saw a RangeError: retrying
+    12:00:02 request failed Error
+        at call (/srv/api.js:4:9)
+    INFO saw a TypeError: retrying
+    request failed Error: no reply
+        at call (/srv/api.js:4:9)
+
+    """)
+    == """
+      [trace #1]
+      request failed Error
+          at call (/srv/api.js:4:9)
+      INFO saw a TypeError: retrying
+      [trace #1, seen 2 times] request failed: Error
+      INFO saw a RangeError: retrying
+      [trace #1, seen 3 times] 12:00:02 request failed Error
+      INFO saw a TypeError: retrying
+      [trace #1, seen 4 times] request failed Error: no reply
+
+      """
+}
