@@ -233,14 +233,16 @@ type Runtime = node | jvm | python
 
 // Traces of one failure, with its root's heading in each place where the runtime may print it.
 fn traces_of(runtime: Runtime, heading: Str) -> List<Text> {
+  // Node indents every line of an error that another holds.
+  (held, deeper) = (heading.replace("\n", "\n  "), heading.replace("\n", "\n    "))
   match runtime {
     :node => [
       "{heading}\n{node_frame}",
-      "TypeError: x\n    at run (/srv/run.js:1:1) \{\n  [cause]: {heading}\n  {node_frame}\n}",
-      "[TypeError: x] \{\n  [cause]: {heading}\n  {node_frame}\n}",
-      "[TypeError: x [1]\n\nURIError: [2]\nmore] \{\n  [cause]: {heading}\n  {node_frame}\n}",
-      "12:00:01 failed: [Wrapper: x] \{\n  code: 'W',\n  [cause]: {heading}\n  {node_frame}\n}",
-      "[TypeError] \{\n  [cause]: [URIError] \{\n    [cause]: {heading}\n    {node_frame}\n  }\n}",
+      "TypeError: x\n    at run (/srv/run.js:1:1) \{\n  [cause]: {held}\n  {node_frame}\n}",
+      "[TypeError: x] \{\n  [cause]: {held}\n  {node_frame}\n}",
+      "[TypeError: x [1]\n\nURIError: [2]\nmore] \{\n  [cause]: {held}\n  {node_frame}\n}",
+      "12:00:01 failed: [Wrapper: x] \{\n  code: 'W',\n  [cause]: {held}\n  {node_frame}\n}",
+      "[TypeError] \{\n  [cause]: [URIError] \{\n    [cause]: {deeper}\n    {node_frame}\n  }\n}",
     ]
     :jvm => [
       "{heading}\n{jvm_frame}",
@@ -466,4 +468,71 @@ test "a plain Error starts a heading beside a colon, or where no message reaches
       [trace #1, seen 4 times] request failed Error: no reply
 
       """
+}
+
+table Plain | text: Str {
+  error     | "Error"
+  exception | "Exception"
+  throwable | "Throwable"
+}
+
+// What may come before a plain type on its line, and whether that ends in a word and one space.
+table Lead  | text: Str                       | is_prose: Bool {
+  words     | "Internal Server "              | true
+  letter    | "a "                            | true
+  number    | "HTTP 500 "                     | true
+  accented  | "café "                         | true
+  indented  | "  unknown "                    | true
+  labeled   | "reply: Bad Gateway "           | true
+  nothing   | ""                              | false
+  colon     | "request failed: "              | false
+  full_stop | "request failed. "              | false
+  dash      | "request failed - "             | false
+  spaces    | "request failed  "              | false
+  tab       | "request failed\t"              | false
+  bracket   | "[main] "                       | false
+  thread    | "Exception in thread \"main\" " | false
+}
+
+// With the lines around them, these are within the 200 that a message may have.
+type ProseLines = List<(Lead, Plain)> where it.size <= 190
+
+test "prose below a sure type neither hides it nor changes it, wherever it's printed" (
+  runtime: Runtime,
+  later: ProseLines,
+) {
+  prose = later
+    .filter(((lead, _)) => lead.is_prose)
+    .map(((lead, plain)) => "\n{lead.text}{plain.text}")
+    .join("")
+  for root in Word.all.filter(word => word.has_suffix or word.is_dotted) {
+    for trace in traces_of(runtime, "{root.text}: bad reply{prose}") {
+      expect summary_of(trace) == "1 trace: 1 in full, 0 references\n       1  #1 {root.text}"
+    }
+  }
+}
+
+test "a plain type that ends a later line starts a heading unless it's prose" {
+  (lead, plain) = (each(Lead.all), each(Plain.all))
+  (above, below) = ("TypeError: x\n", "{lead.text}{plain.text}\n{node_frame}\n")
+  expect fold(above + below)
+    == if lead.is_prose { "[trace #1]\n{above}{below}" } else { "{above}[trace #1]\n{below}" }
+}
+
+test "only a plain type is prose, and only as far as a sure type's message reaches" {
+  (above, line, root) = each(
+    ("TypeError: x\n" + "more\n".repeat(198), "failed Error", "TypeError"),
+    ("TypeError: x\n" + "more\n".repeat(199), "failed Error", "Error"),
+    ("TypeError: x\nINFO next\n", "failed Error", "Error"),
+    ("Note: x\n", "failed Error", "Error"),
+    ("TypeError: x\n", "failed RangeError", "RangeError"),
+    ("TypeError: x\n", "failed Error [E_X]", "Error [E_X]"),
+  )
+  expect summary_of("{above}{line}\n{node_frame}").ends_with("#1 {root}")
+}
+
+test "prose doesn't count in the brackets of an error without a stack" {
+  members = "\{\n  [errors]: [\n    TypeError: y\n    {node_frame}\n  ]\n}"
+  expect summary_of("[AggregateError: x\nInternal Server Error{each("", "\nmore")}] {members}")
+    .ends_with("#1 AggregateError")
 }
