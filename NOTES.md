@@ -1,11 +1,7 @@
 # Notes
 
 ## Open questions about the spec
-- Should a sure type on a message's later line start the heading? It does, so `TypeError: bad reply`
-  and `RangeError: bad reply`, each with a second line `Internal Server Error`, get one label if their
-  frames are the same. Their first lines come out as ordinary. Counting both lines would keep them
-  apart, but any mention of an exception just above a trace would then split a failure.
-- The opposite choice is made below a JVM cause that has no frames. A trace that follows as
+- Below a JVM cause that has no frames, a trace that follows as
   `failed: java.io.IOException`, with no date or level, is read as that cause's message and frames,
   since MyBatis's messages look the same. So is a never-raised Python cause without a sure type that
   directly follows a traceback. Should these be traces of their own?
@@ -47,9 +43,11 @@
 - A trace needs a recognizable exception type and frames. Anything less is ordinary text. Its first
   exception needn't have frames itself, if another of its exceptions has some within 200 lines.
   A Python group's box needs none.
-- A heading starts at the nearest line above the frames that has a sure type, or at one above
-  it that's indented less. The lines between are its message, up to 200 in all, unless one starts
-  with a date, a time, an address or a level.
+- A heading starts at the nearest line above the frames that has a sure type that isn't prose, or at
+  one above it that's indented less. The lines between are its message, up to 200 in all, unless one
+  starts with a date, a time, an address or a level.
+- A number is a word before a plain `Error`, so `HTTP 500 Error` can be prose. `failed. Error`,
+  `[main] Error` and `failed Error [E_X]` can't.
 - The lines after the first of a Python trace's last message are ordinary, since nothing ends them.
 - Another writer's line in the middle of a trace ends it, and so does a silence of `--wait` after a
   whole line. Each part is then judged by what it holds, so a cut-off wrapper counts as a root.

@@ -59,6 +59,11 @@ Just two kinds of word in that message still count, since either may be the real
 Neither counts where the runtime shows which word is the type: in a JVM or Node cause, below a Python
 traceback, or on a line that opens with a name such as `java.io.IOException`.
 
+Below a line with a sure type, as far as its message reaches, a plain `Error`, `Exception` or
+`Throwable` is *prose* if it ends its line and follows another word with only a space between, as in
+`Internal Server Error`. It neither starts a heading nor counts as a type. `request failed: Error`
+does start a heading, and so does `request failed Error` with no such line above it.
+
 The rule has two limits, besides those for later lines that NOTES.md starts with:
 - **Some messages can still split one failure.** Those two kinds of word do, as in
   `Error: Alice: declined` and `Error: Bob: declined`, and they set such an error apart from the same

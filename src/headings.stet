@@ -26,6 +26,16 @@ fn Name.is_specific(self) -> Bool {
   @has_suffix and not type_suffixes.any(suffix => @word == suffix.bytes)
 }
 
+// Whether it reads as the end of a sentence, as in "Internal Server Error". On a later line of a
+// sure type's message, that's all it is.
+fn Name.is_like_prose(self, line: [u8]) -> Bool {
+  not @has_colon
+    and type_suffixes.any(suffix => @text == suffix.bytes)
+    and line[..@start] is [.., last, ' ']
+    and last != '.'
+    and (word_bytes.has(last) or last >= 128)
+}
+
 spec fn is_word(text: [u8]) -> Bool {
   every byte in text { word_bytes.has(byte) or byte >= 128 }
 }
@@ -146,6 +156,12 @@ pub fn names_exception(line: [u8]) -> Bool {
   names_in(line.trim()).any(name => name.is_surely_type())
 }
 
+// The same for a line that a sure type's message reaches.
+fn names_another_exception(line: [u8]) -> Bool {
+  text = line.trim()
+  names_in(text).any(name => name.is_surely_type() and not name.is_like_prose(text))
+}
+
 pub fn starts_with_name(line: [u8]) -> Bool { names_in(line).first()?.start == 0 }
 
 pub fn has_name_in_brackets(line: [u8]) -> Bool {
@@ -193,7 +209,7 @@ pub fn type_in(heading: [[u8]]) -> List<u8> {
     result.cut(' ').0 == word
   }
 
-  var found = List<[u8]>(), is_settled = false
+  var found = List<[u8]>(), is_settled = false, is_below_sure_type = false
   spec opening = opening_type(heading.first() else [])
   for number, line in heading {
     names = if number == 0 { names_that_count(line) } else { names_in(line) }
@@ -208,6 +224,8 @@ pub fn type_in(heading: [[u8]]) -> List<u8> {
         return name.text
       }
 
+      if is_below_sure_type and name.is_like_prose(line) { continue }
+
       // The line above the frames may be the real heading, and those before it ordinary.
       starts_last_line = number == heading.size - 1 and name.start == 0
       if not is_settled
@@ -219,6 +237,8 @@ pub fn type_in(heading: [[u8]]) -> List<u8> {
 
       if name.is_specific() { is_settled = true }
     }
+
+    if names.any(name => name.is_surely_type()) { is_below_sure_type = true }
   }
 
   proof if opening is some(word) { first_word_is_kept(found, word) }
@@ -238,7 +258,7 @@ pub fn opening_size(edit cursor: Cursor, is_after: fn([u8]) -> Bool) -> Size? {
 
   is_sure = names.any(name => name.is_surely_type())
   cursor.message_size(is_after, line => if is_sure {
-    indent(line) <= indent(first) and names_exception(line)
+    indent(line) <= indent(first) and names_another_exception(line)
   } else {
     not line.is_empty()
   })
