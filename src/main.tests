@@ -100,6 +100,13 @@ test "a summary gives a type without its message's words" with scenarios {
   })
 }
 
+test "a summary gives a numeric code" with scenarios {
+  input = "Error: 14 UNAVAILABLE: reset\n    at call (/srv/api.js:4:9) \{\n  code: 14\n}\n"
+  with_tool(() => {
+    expect run_command("--summary", input: input).stderr.ends_with("#1 Error [14]\n")
+  })
+}
+
 // Types a record every half second, so that there's never a silence.
 fn keep_logging(process: scenarios.HostProcess, records: Int) {
   for number in 0..records {

@@ -536,3 +536,90 @@ test "prose doesn't count in the brackets of an error without a stack" {
   expect summary_of("[AggregateError: x\nInternal Server Error{each("", "\nmore")}] {members}")
     .ends_with("#1 AggregateError")
 }
+
+test "a numeric code counts, and is the same in quotes" {
+  expect fold("""
+    Error: 5 NOT_FOUND: order 7
+        at call (/srv/api.js:4:9) \{
+      code: 5,
+      details: 'x'
+    }
+    Error: 14 UNAVAILABLE: no connection
+        at call (/srv/api.js:4:9) \{
+      code: 14,
+      details: 'x'
+    }
+    Error: 5 NOT_FOUND: order 8
+        at call (/srv/api.js:4:9) \{
+      code: '5',
+      details: 'x'
+    }
+    Error: 14 UNAVAILABLE: reset
+        at call (/srv/api.js:4:9) \{
+      code: 14
+    }
+
+    """)
+    == """
+      [trace #1]
+      Error: 5 NOT_FOUND: order 7
+          at call (/srv/api.js:4:9) \{
+        code: 5,
+        details: 'x'
+      }
+      [trace #2]
+      Error: 14 UNAVAILABLE: no connection
+          at call (/srv/api.js:4:9) \{
+        code: 14,
+        details: 'x'
+      }
+      [trace #1, seen 2 times] Error: 5 NOT_FOUND: order 8
+      [trace #2, seen 2 times] Error: 14 UNAVAILABLE: reset
+
+      """
+}
+
+test "so does a cause's, with its sign" {
+  expect fold("""
+    Error: save failed
+        at save (/srv/api.js:9:3) \{
+      [cause]: Error: rpc failed
+          at call (/srv/api.js:4:9) \{
+        code: -32601
+      }
+    }
+    Error: save failed
+        at save (/srv/api.js:9:3) \{
+      [cause]: Error: rpc failed
+          at call (/srv/api.js:4:9) \{
+        code: 32601
+      }
+    }
+    Error: no such method
+        at call (/srv/api.js:4:9) \{
+      code: -32601,
+      details: 'x'
+    }
+
+    """)
+    == """
+      [trace #1]
+      Error: save failed
+          at save (/srv/api.js:9:3) \{
+        [cause]: Error: rpc failed
+            at call (/srv/api.js:4:9) \{
+          code: -32601
+        }
+      }
+      [trace #2]
+      Error: save failed
+          at save (/srv/api.js:9:3) \{
+        [cause]: Error: rpc failed
+            at call (/srv/api.js:4:9) \{
+          code: 32601
+        }
+      }
+      [trace #1, seen 2 times] Error: no such method
+
+      """
+}
