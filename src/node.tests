@@ -226,8 +226,28 @@ test "a member has a code too, and so has a cause that fits on one line" {
     == "AggregateError(f:1:1) member Error [EACCES](g:2:1)"
 }
 
+type Code = named(u8) | whole(i32) | quoted(i32) | fraction(i32) | list(i32) | undefined
+
+// How Node prints a code, and what that adds to its error's type.
+fn printed_and_counted(code: Code) -> (Text, Text) {
+  match code {
+    :named(number) => ("'E{number}'", " [E{number}]")
+    :whole(number) => ("{number}", " [{number}]")
+    :quoted(number) => ("'{number}'", " [{number}]")
+    :fraction(number) => ("{number}.5", "")
+    :list(number) => ("[ {number} ]", "")
+    :undefined => ("undefined", "")
+  }
+}
+
 // An error, with its type and message, that may hold others.
-data Drawn { code: u8?, has_message: Bool, has_stack: Bool, is_code_last: Bool, held: List<Drawn> }
+data Drawn {
+  code: Code?,
+  has_message: Bool,
+  has_stack: Bool,
+  is_code_last: Bool,
+  held: List<Drawn>,
+}
 
 // Writes it as Node does, with the errors that it holds under this key.
 fn inspect(error: Drawn, key: Str) -> Text {
@@ -235,7 +255,8 @@ fn inspect(error: Drawn, key: Str) -> Text {
   base = if error.has_stack { "{heading}\n    at f (/a.js:1:1)" } else { "[{heading}]" }
   var properties = error.held.map(held => "{key}: {inspect(held, key)}")
   if error.code is some(code) {
-    properties.insert(if error.is_code_last { properties.size } else { 0 }, "code: 'E{code}'")
+    at = if error.is_code_last { properties.size } else { 0 }
+    properties.insert(at, "code: {printed_and_counted(code).0}")
     properties.insert(0, "errno: -2")
   }
 
@@ -245,7 +266,7 @@ fn inspect(error: Drawn, key: Str) -> Text {
 }
 
 fn outlines_in(error: Drawn) -> List<Text> {
-  code = error.code.map(number => " [E{number}]") else ""
+  code = error.code.map(drawn => printed_and_counted(drawn).1) else ""
   ["TypeError{code}({if error.has_stack { "f:1:1" } else { "" }})"].list()
     + error.held.flat_map(held => outlines_in(held))
 }
@@ -263,6 +284,12 @@ test "the root and each member have their own code, and no other's" (drawn: Draw
   found = outline(inspect(chain, "[cause]"))
   expect found.count(" < ") == outlines_in(chain).size - 1
   expect found.ends_with(try outlines_in(chain).last())
+}
+
+test "a code in a heading's brackets is the same as one among the properties" (code: Code) {
+  (printed, counted) = printed_and_counted(code)
+  properties = each("", " \{\n  code: {printed}\n}")
+  expect outline("Error{counted}: x\n    at f (/a.js:1:1){properties}") == "Error{counted}(f:1:1)"
 }
 
 test "a first error without a stack may have a message of several lines" {
