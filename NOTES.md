@@ -5,7 +5,6 @@
   `failed: java.io.IOException`, with no date or level, is read as that cause's message and frames,
   since MyBatis's messages look the same. So is a never-raised Python cause without a sure type that
   directly follows a traceback. Should these be traces of their own?
-- Should a numeric Node `code`, such as gRPC's 5 and 14, tell failures apart? It doesn't.
 - Should only the innermost few frames count? Node prints just ten, so an extra wrapper frame can
   push one of the application's off the end and split a failure, despite rule 5. With fewer,
   failures that have different callers would be folded together.
@@ -56,8 +55,9 @@
 ## What makes two traces the same failure
 - If several words in a heading could be the type, they all count, but for those that README.md's
   rule reads as message. That rule is for a heading's first line.
-- A Node error's `code` is part of its type if it's a string. If Node prints an error and all of its
-  properties on one line, so is every code there, and the type of a cause.
+- A Node error's `code` is part of its type if it's in quotes or is plain digits, with or without a
+  minus sign, so `1.5` and `5n` aren't. If Node prints an error and all of its properties on one
+  line, every code there counts, and so does the type of a cause.
 - A Node cause is an error if it starts with a capital, names a sure type, or has a bare word before
   its message, as the Postgres client's `error: …` does. Any other is a plain property.
 - A code in brackets goes with the word before it, so `Error [E_X]` is still a plain `Error`.

@@ -29,7 +29,8 @@ java.lang.StackOverflowError
 
 Two traces are the same failure if their root causes have the same type, and were reached through
 the same frames of the application's own. Frames of the runtime and of well-known libraries don't
-count. NOTES.md has the details.
+count. A Node error's `code` is part of its type if it's a string or a whole number, as in
+`Error [ENOENT]` or `Error [14]`, and `5` is the same code as `'5'`. NOTES.md has the details.
 
 | Option | What it does |
 |-|-|

@@ -2,7 +2,7 @@
 // anything in front of the type, and the message after it may name other types.
 part proofs/headings
 
-import ./lines { Cursor, indent }
+import ./lines { Cursor, indent, is_number }
 
 const word_bytes = ascii_set_where(c => c is 'a'..='z' | 'A'..='Z' | '0'..='9' | '_' | '$' | '.')
 const type_suffixes: List<Text> = ["Exception", "Error", "Throwable"]
@@ -83,7 +83,9 @@ fn name_ending_at(line: [u8], end: Int) -> Name? {
 
   var word_end = end
   if line[..end].ends_with("]") {
-    word_end = (try line[..word_start(line, end - 1)].strip_suffix(" [")).size
+    code_start = word_start(line, end - 1)
+    is_negative = line[..code_start].ends_with("-") and is_number(line[code_start..end - 1])
+    word_end = (try line[..code_start].strip_suffix(if is_negative { " [-" } else { " [" })).size
   }
 
   start = word_start(line, word_end)

@@ -273,12 +273,21 @@ fn add_to_type(edit exception: Exception, word: [u8]) {
   if not exception.type_name.ends_with(suffix) { exception.type_name.extend(suffix) }
 }
 
+// Reads a property such as `code: 'ENOENT'` or `code: -32601,`.
+fn parse_code(property: [u8]) -> [u8]? {
+  value = try property.strip_prefix("code: ")
+  if value.strip_prefix("'") is some(quoted) { return quoted.cut('\'').0 }
+
+  number = value.strip_suffix(",") else value
+  if is_number(number.strip_prefix("-") else number) { number } else { none }
+}
+
 // Most of Node's own errors are a plain Error, and only a line such as `code: 'ENOENT'` tells a
 // missing file from a refused connection. So the code is part of the type.
 fn add_code(edit exception: Exception, property: [u8]) {
   claim is_coded(exception.type_name, old exception.type_name)
 
-  add_to_type(edit exception, (property.strip_prefix("code: '") else return).cut('\'').0)
+  add_to_type(edit exception, parse_code(property) else return)
 }
 
 // Every code among the properties on an error's own line counts, and so does a cause's type.

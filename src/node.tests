@@ -83,7 +83,7 @@ test "a cause that isn't an error isn't the root" {
 
 test "properties that were cut off end at the next ordinary line" {
   expect outline("Error: s\n    at f (/a.js:1:1) \{\n  code: 1,\nstarted\n}")
-    == "Error(f:1:1), then 2"
+    == "Error [1](f:1:1), then 2"
 }
 
 test "the frames of older versions of Node aren't the application's" {
