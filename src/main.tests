@@ -142,3 +142,19 @@ test "whatever came before it, a busy log is at most two seconds behind" with sc
     expect process.stdout().ends_with("INFO record 3\n")
   })
 }
+
+test "Ctrl-C doesn't lose a trace, a mention or the summary" with scenarios {
+  mention = "saw a TypeError: retrying\nstill here\n"
+  (typed, printed, totals) = each(
+    (trace, "[trace #1]\n{trace}", "1 trace: 1 in full"),
+    (mention, mention, "0 traces: 0 in full"),
+  )
+  with_tool(() => {
+    process = start_command("--summary")
+    process.type_text(typed)
+    _ = tasks.sleep(500ms)
+    process.signal(:int)
+    expect process.wait_for_exit(100ms) == 130
+    expect process.stdout() == printed and process.stderr().starts_with(totals)
+  })
+}
