@@ -158,3 +158,21 @@ test "Ctrl-C doesn't lose a trace, a mention or the summary" with scenarios {
     expect process.stdout() == printed and process.stderr().starts_with(totals)
   })
 }
+
+test "wherever and whenever a signal comes, the output is as if the input had ended there" (
+  cut: u8,
+  is_term: Bool,
+  is_after_silence: Bool,
+) with scenarios {
+  whole = "{log}saw a TypeError: retrying\nstill here\n{trace}Caused by: a.Root\n"
+  typed = whole[..Int(cut) % (whole.size + 1)]
+  with_tool(() => {
+    ended = run_command("--summary", input: typed)
+    process = start_command("--summary")
+    process.type_text(typed)
+    _ = tasks.sleep(if is_after_silence { 1h } else { 500ms })
+    process.signal(if is_term { :term } else { :int })
+    expect process.wait_for_exit(100ms) == if is_term { 143 } else { 130 }
+    expect process.stdout() == ended.stdout and process.stderr() == ended.stderr
+  })
+}
