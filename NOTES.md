@@ -37,6 +37,7 @@
    type, changing a message never changes a label, whether the error is printed alone or as a cause.
 6. Folding a recursion loses nothing: the original lines can be written out again from what's printed.
 7. How the input is cut into chunks never changes the output. Only a silence of `--wait` can.
+8. Stopping it by SIGINT or SIGTERM loses nothing that it has read, so long as its output is read.
 
 ## Where a trace starts and ends
 - A trace needs a recognizable exception type and frames. Anything less is ordinary text. Its first
@@ -81,3 +82,8 @@
   as `\n`. It leaves out a cause that its wrapper's message ends with, and a Node error's properties.
 - A cycle of frames is folded if it's at most 200 lines long and occurs at least four times in a row.
 - Added lines end in CR LF if the trace's lines do.
+
+## After a signal
+- Output counts as being read while its reader takes 4 KB every 5 seconds, however long that goes on.
+  On standard error, the report of lost output waits 5 seconds more, and a summary without limit.
+- A second SIGINT within 200 ms is taken for the same one, and a second SIGTERM changes nothing.

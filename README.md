@@ -42,6 +42,10 @@ count. A Node error's `code` is part of its type if it's a string or a whole num
 
 It exits with 2 for a wrong option or input that can't be read, and with 3 if output was lost.
 
+At Ctrl-C (SIGINT) or SIGTERM it stops reading, and prints what it would have printed had the input
+ended there, with an unfinished last line and any `--summary`. Then it ends by that signal. A second
+Ctrl-C ends it at once, and it gives up after about 5 seconds on output that nobody reads.
+
 Traces from other runtimes pass through unfolded, as do those in color, inside JSON or with a prefix
 on every line. So use `journalctl -o cat` or `docker compose logs --no-log-prefix`.
 

@@ -1,6 +1,7 @@
 // The command line, and the loop that reads the log and writes the output.
 import cli
 import io
+import sockets
 import tasks
 import ./filter { Filter, output_for, read_stretches }
 import ./identity { Rules }
@@ -10,6 +11,9 @@ import ./reading { lines_in }
 
 // How often a busy log's output catches up after a huge line or trace.
 const catch_up_interval = 1s
+
+// Output is written in blocks, so that a slow reader can be told from one that has stopped.
+const block_bytes = 4096
 
 // Prints each distinct stack trace in a log once, and a one-line reference for each repeat.
 data Options {
@@ -29,14 +33,31 @@ Options is cli.Cli {
 
 type Failure = read_failed(io.Error) | write_failed(io.Error)
 
+// Whether SIGINT or SIGTERM has come. A task only learns that when it waits or yields, and it's
+// warned if it goes on yielding after that.
+fn is_stopping() -> Bool { tasks.is_canceled() or not tasks.yield_now() }
+
+// A signal doesn't cancel this write. It then has 5 s from the signal, which is what `as_cleanup`
+// gives, or from its own start if that's later.
+fn write_block(block: [u8]) {
+  claim if succeeds { io.printed() == block }
+
+  if tasks.is_canceled() {
+    tasks.uncanceled(5s, () => io.write_stdout(block))
+  } else {
+    as_cleanup(() => io.write_stdout(block))
+  }
+}
+
 fn write(output: [u8]) {
   claim if succeeds { io.printed() == output } else { fails :write_failed(_) }
 
-  if output.is_empty() { return }
-  io.write_stdout(output) catch e { fail Failure.write_failed(e) }
+  for block in output.chunks(block_bytes) {
+    write_block(block) catch e { fail Failure.write_failed(e) }
+  }
 }
 
-type Arrival = chunk(List<u8>) | quiet | ended
+type Arrival = chunk(List<u8>) | quiet | ended | stopped
 
 fn receive(edit input: io.Reader, wait: Duration) -> Arrival {
   claim io.Reader.next.calls.size <= 1
@@ -46,15 +67,19 @@ fn receive(edit input: io.Reader, wait: Duration) -> Arrival {
       :quiet => (old input).size() is none
         and io.Reader.next failed io.Error { reason: :busy | :canceled, .. }
       :ended => io.Reader.next returned none
+      :stopped => not (io.Reader.next returned _)
+        and (is_stopping returned true or io.Reader.next failed io.Error { reason: :canceled, .. })
     }
   }
 
+  if is_stopping() { return :stopped }
+
   // Only a stream can go quiet. From a file, `busy` means that it was truncated as it was read.
   next = if input.size() is not none {
-    input.next()
+    input.next() catch io.Error { reason: :canceled, .. } { return :stopped }
   } else {
     tasks.limit_waits(wait, () => input.next()) catch io.Error { reason: :busy | :canceled, .. } {
-      return :quiet
+      return if is_stopping() { :stopped } else { :quiet }
     }
   }
 
@@ -89,8 +114,9 @@ fn fold_input(edit input: io.Reader, rules: Rules, wait: Duration) -> Filter {
   claim before Filter.pause(_) { last receive returned :quiet }
   claim Filter.finish.calls.size <= 1
 
-  // It reads to the end. If a read fails, the output for all that came before is still printed.
-  claim if succeeds { last receive returned :ended }
+  // It reads to the end or a signal. If a read fails, the output for all that came before is still
+  // printed.
+  claim if succeeds { last receive returned :ended | :stopped }
   claim if fails :read_failed(_) {
     any Filter.finish(finished) returned _ {
       io.printed() == output_for(finished.folder.pieces, rules)
@@ -113,7 +139,7 @@ fn fold_input(edit input: io.Reader, rules: Rules, wait: Duration) -> Filter {
     match arrival {
       :chunk(chunk) => write(filter.feed(chunk))
       :quiet => write(filter.pause())
-      :ended => break
+      :ended | :stopped => break
     }
 
     if Clock.monotonic() - caught_up >= catch_up_interval {
@@ -141,8 +167,7 @@ fn run(options: Options) {
   if options.summary { io.print_error(printing.summary(filter.folder.ledger)) }
 }
 
-fn main() -> u8 {
-  options = cli.read<Options>("tracefold") catch e { return cli.report(e) }
+fn run_and_report(options: Options) -> u8 {
   run(options) catch failure {
     return match failure {
       :read_failed(e) => io.report(2, "tracefold: {e}")
@@ -152,4 +177,13 @@ fn main() -> u8 {
   }
 
   0
+}
+
+fn main() -> u8 {
+  options = cli.read<Options>("tracefold") catch e { return cli.report(e) }
+
+  // A slow reader may need any time at all, so only `stall_limit` bounds the wait after a signal.
+  (exit_code, caught) = sockets.until_signal([:int, :term], forever, () => run_and_report(options))
+  if caught is some(signal) { Signals.exit_with_signal(signal) }
+  exit_code
 }

@@ -1,4 +1,5 @@
 // These tests run the real main on a simulated machine.
+import sim
 import tasks
 import server/scenarios { CommandResult, run_command, start_command }
 
@@ -133,6 +134,9 @@ test "whatever came before it, a busy log is at most two seconds behind" with sc
     ("Error: ", "x", "\n    at f (/a.js:1:1)\n"),
   )
   size = each(1000, 300_000, 3_000_000)
+
+  // A simulated write takes 2 ms whatever its size, which would be 1.5 s for this many blocks.
+  if size == 3_000_000 { sim.set_max_delay(0ms) }
   with_tool(() => {
     process = start_command("--wait 1h")
     process.type_text(start + unit.repeat(size / unit.size))

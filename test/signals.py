@@ -8,7 +8,7 @@ import time
 from signal import SIGINT, SIGTERM, default_int_handler, signal
 from subprocess import PIPE, STDOUT
 
-COMMAND = [os.environ["PROGRAM"], "--summary", "--wait", "1h"]
+COMMAND = [os.environ["PROGRAM"], "--summary"]
 TRACE = b"a.Timeout: 5s\n\tat a.S.load(S.java:7)\n"
 LOG = b"".join(b"INFO request %d\n%b" % (n, TRACE) for n in range(400_000))
 
@@ -35,12 +35,13 @@ def expect_as_if_ended(process, stop, out, log):
     assert process.wait() == -stop, process.returncode
     ended = subprocess.run(COMMAND, input=log, capture_output=True, check=True)
     assert out == ended.stdout, (len(out), len(ended.stdout))
-    assert process.stderr.read() == ended.stderr
+    errors = process.stderr.read()
+    assert errors == ended.stderr, errors
 
 
 def silent_pipe(stop):
     log = b"INFO started\n" + TRACE + b"unfinished"
-    with running() as process:
+    with running("--wait", "1h") as process:
         process.stdin.write(log)
         out = process.stdout.readline()
         process.send_signal(stop)
@@ -49,7 +50,7 @@ def silent_pipe(stop):
 
 def busy_pipe(stop):
     """The program has read exactly what it didn't leave in the pipe."""
-    with subprocess.Popen(["cat", "large"], stdout=PIPE) as cat, running(stdin=cat.stdout) as process:
+    with subprocess.Popen(["cat", "large"], stdout=PIPE) as cat, running("--wait", "1h", stdin=cat.stdout) as process:
         out = b""
         while len(out) < 1_000_000:
             out += process.stdout.read(65536) or exit("the output ended early")
@@ -89,8 +90,8 @@ def slow_reader():
         expect_as_if_ended(process, SIGTERM, out + process.stdout.read(), log)
 
 
-def no_reader(stops, seconds):
-    with running("large", stderr=STDOUT) as process:
+def no_reader(stops, seconds, stderr=PIPE):
+    with running("large", stderr=stderr) as process:
         process.stdout.read(1)
         for stop in stops:
             time.sleep(0.5)
@@ -106,3 +107,4 @@ for stop in [SIGINT, SIGTERM]:
 slow_reader()
 no_reader([SIGINT, SIGINT], seconds=2)
 no_reader([SIGTERM], seconds=10)
+no_reader([SIGTERM], seconds=15, stderr=STDOUT)  # Its complaint then waits 5 s too.
