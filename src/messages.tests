@@ -623,3 +623,42 @@ test "so does a cause's, with its sign" {
 
       """
 }
+
+test "a name in the message of a class such as Declined [Error] doesn't make a new failure" {
+  expect fold("""
+    Declined [Error]: Payment failed for Alice: card declined
+        at call (/srv/api.js:4:9)
+    Declined [Error]: Payment failed for Bob: card declined
+        at call (/srv/api.js:4:9)
+    12:00:01 ERROR failed: Declined [Error]: Carol: card declined
+        at call (/srv/api.js:4:9)
+    Error: save failed
+        at save (/srv/api.js:9:3) \{
+      [cause]: Declined [Error]: Payment failed for Dave: card declined
+          at call (/srv/api.js:4:9)
+    }
+    Expired [Error]: Payment failed for Alice: card declined
+        at call (/srv/api.js:4:9)
+    Declined [TypeError]: Payment failed for Alice: card declined
+        at call (/srv/api.js:4:9)
+    Declined [TypeError]: Payment failed for Bob: card declined
+        at call (/srv/api.js:4:9)
+
+    """)
+    == """
+      [trace #1]
+      Declined [Error]: Payment failed for Alice: card declined
+          at call (/srv/api.js:4:9)
+      [trace #1, seen 2 times] Declined [Error]: Payment failed for Bob: card declined
+      [trace #1, seen 3 times] 12:00:01 ERROR failed: Declined [Error]: Carol: card declined
+      [trace #1, seen 4 times] Error: save failed; caused by Declined [Error]: Payment failed for Dave: card declined
+      [trace #2]
+      Expired [Error]: Payment failed for Alice: card declined
+          at call (/srv/api.js:4:9)
+      [trace #3]
+      Declined [TypeError]: Payment failed for Alice: card declined
+          at call (/srv/api.js:4:9)
+      [trace #3, seen 2 times] Declined [TypeError]: Payment failed for Bob: card declined
+
+      """
+}
