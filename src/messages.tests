@@ -194,7 +194,8 @@ test "an error's code still counts" {
       """
 }
 
-// The words that generated headings are made of. A suffix is Error, Exception or Throwable.
+// The words that generated headings are made of. A suffix is Error, Exception or Throwable, at the
+// end of the word or of a type in brackets after it.
 table Word     | text: Str                      | is_type: Bool | is_dotted: Bool | has_suffix: Bool {
   prose        | "failed"                       | false         | false           | false
   capitals     | "ENOENT"                       | false         | false           | false
@@ -209,6 +210,8 @@ table Word     | text: Str                      | is_type: Bool | is_dotted: Boo
   exception    | "Exception"                    | true          | false           | true
   type_error   | "TypeError"                    | true          | false           | true
   throwable    | "OddThrowable"                 | true          | false           | true
+  subclass     | "Declined [Error]"             | true          | false           | true
+  renamed      | "Error [AbortError]"           | true          | false           | true
   io_exception | "java.io.IOException"          | true          | true            | true
 }
 
@@ -230,6 +233,13 @@ const traceback = "Traceback (most recent call last):\n  File \"pay.py\", line 4
 const raised_from = "\n\nThe above exception was the direct cause of the following exception:\n\n"
 
 type Runtime = node | jvm | python
+
+// Python never puts brackets after a type.
+fn sure_roots(runtime: Runtime) -> List<Word> {
+  Word.all
+    .filter(word => word.has_suffix or word.is_dotted)
+    .filter(word => runtime != :python or not word.text.has('['))
+}
 
 // Traces of one failure, with its root's heading in each place where the runtime may print it.
 fn traces_of(runtime: Runtime, heading: Str) -> List<Text> {
@@ -281,7 +291,7 @@ test "no message changes a failure's label or type, wherever its root is printed
   runtime: Runtime,
   parts: List<Part>,
 ) {
-  for root in Word.all.filter(word => word.has_suffix or word.is_dotted) {
+  for root in sure_roots(runtime) {
     traces = traces_of(runtime, root.text)
       + traces_of(runtime, "{root.text}: {harmless_message(root, parts)}")
     expect summary_of(traces.join("\n"))
@@ -295,7 +305,7 @@ test "no message makes two sure types one failure, wherever they're printed" (
   runtime: Runtime,
   parts: List<Part>,
 ) {
-  roots = Word.all.filter(word => word.has_suffix or word.is_dotted)
+  roots = sure_roots(runtime)
   for place in 0..traces_of(runtime, "").size {
     traces = roots.map(root => traces_of(runtime, "{root.text}: {line_of(parts)}")[place])
     expect summary_of(traces.join("\n")).starts_with("{roots.size} traces: {roots.size} in full")
@@ -360,6 +370,28 @@ test "a message's later lines count by their own rule, whatever is above them" {
     .ends_with("#1 com.acme.Declined Error Bob")
   expect summary_of("TypeError: for Alice: x\nfor Bob: y\nfor a.Cart: z\nHint: w\n{node_frame}")
     .ends_with("#1 TypeError a.Cart Hint")
+}
+
+test "a class is a sure type if what's in its brackets is one" {
+  (inside, is_sure) = each(
+    ("Error", true),
+    ("Exception", true),
+    ("OddThrowable", true),
+    ("java.io.IOException", true),
+    ("E404", false),
+    ("ERROR", false),
+    ("onError", false),
+    ("NotFound", false),
+  )
+  expect summary_of("Declined [{inside}]: Alice: no card\n{node_frame}")
+    .ends_with("#1 Declined [{inside}]{if is_sure { "" } else { " Alice" }}")
+}
+
+test "a logger's name with a level in brackets doesn't hide the type after it" {
+  log = ["TypeError", "RangeError"]
+    .map(name => "com.acme.Shop [Error]: {name}: x\n{node_frame}\n")
+    .join("")
+  expect summary_of(log).starts_with("2 traces: 2 in full")
 }
 
 test "a later line doesn't hide the class after a thread's name" {
@@ -505,7 +537,7 @@ test "prose below a sure type neither hides it nor changes it, wherever it's pri
     .filter(((lead, _)) => lead.is_prose)
     .map(((lead, plain)) => "\n{lead.text}{plain.text}")
     .join("")
-  for root in Word.all.filter(word => word.has_suffix or word.is_dotted) {
+  for root in sure_roots(runtime) {
     for trace in traces_of(runtime, "{root.text}: bad reply{prose}") {
       expect summary_of(trace) == "1 trace: 1 in full, 0 references\n       1  #1 {root.text}"
     }
