@@ -23,8 +23,6 @@
 - Should a `RangeError`'s message ever change its label? One does. Only the words "Maximum call
   stack size exceeded" mark a stack overflow in Node, and without them one overflow would get a new
   label for each point at which its stack ran out.
-- Is `Declined [Error]`, which Node prints for a class without a name of its own, a sure type? It's
-  read as `Declined` with a code, so it isn't, and a name in its message can split a failure.
 - Should a line of the log that looks like a label, a reference or a recursion's note be marked? It
   isn't, as rule 4 asks. So in a log that was already folded, a reader can't tell it from a new one.
 
@@ -62,6 +60,8 @@
 - A Node cause is an error if it starts with a capital, names a sure type, or has a bare word before
   its message, as the Postgres client's `error: …` does. Any other is a plain property.
 - A code in brackets goes with the word before it, so `Error [E_X]` is still a plain `Error`.
+- A class name before `[Error]` has to be spelled like a type, with a capital first but not all in
+  capitals. So `app [Error]` and `INFO [Error]` aren't types.
 - The frames are those of the root's whole stack, with the ones that it shares with its wrappers.
 - If none of them is the application's, the nearest wrapper that has some stands in. Failing that,
   the libraries' frames count.

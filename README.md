@@ -52,12 +52,15 @@ on every line. So use `journalctl -o cat` or `docker compose logs --no-log-prefi
 ## Type or message?
 Text can't always tell a logger's prefix from a message, so there's one rule. A word is a *sure
 type* if it's a type that ends in Error, Exception or Throwable (a plain `Error` too), or a dotted
-class name that opens the line or directly follows `Exception in thread "…"`. After a sure type, the
-rest of that line is message. It doesn't tell failures apart, and `--summary` leaves it out. So
-`Error: Payment failed for Alice: declined` is the same failure with Bob in her place.
+class name that opens the line or directly follows `Exception in thread "…"`. So is a class name with
+a sure type in brackets after it, such as Node's `Declined [Error]`, which isn't a plain `Error`.
+After a sure type, the rest of that line is message. It doesn't tell failures apart, and `--summary`
+leaves it out. So `Error: Payment failed for Alice: declined` is the same failure with Bob in her
+place.
 
 Just two kinds of word in that message still count, since either may be the real type:
-- one that ends in Error, Exception or Throwable, before a colon or at the end of the line;
+- one that ends in Error, Exception or Throwable, or has such a type in its brackets, before a colon
+  or at the end of the line;
 - one that's spelled like a type and stands alone between two colons, when the only sure type before
   it is a plain `Error`, as in `Error: request failed: NotFound: order 7`.
 

@@ -14,16 +14,22 @@ type Name {
   text: [u8],  // The word, and Node's code if one follows it, as in `Error [ERR_CLOSED]`.
   start: Size,
   has_colon: Bool,
-  has_suffix: Bool,
+  has_own_suffix: Bool,
+  // Whether its brackets hold a sure type and not a code, as in `Declined [Error]`.
+  has_base: Bool,
   // Whether it's directly after `Exception in thread "main" `. It's only set where it matters.
   follows_thread: Bool = false,
 }
 
 fn Name.is_qualified(self) -> Bool { @word.has('.') }
 
+fn ends_in_suffix(word: [u8]) -> Bool { type_suffixes.any(suffix => word.ends_with(suffix)) }
+
+fn Name.has_suffix(self) -> Bool { @has_own_suffix or @has_base }
+
 // A plain "Error:" is as often a logger's prefix as it is a type.
 fn Name.is_specific(self) -> Bool {
-  @has_suffix and not type_suffixes.any(suffix => @word == suffix.bytes)
+  @has_base or (@has_own_suffix and not type_suffixes.any(suffix => @word == suffix.bytes))
 }
 
 // Whether it reads as the end of a sentence, as in "Internal Server Error". On a later line of a
@@ -81,18 +87,20 @@ fn name_ending_at(line: [u8], end: Int) -> Name? {
     name.start > 0
   }
 
-  var word_end = end
+  var word_end = end, has_base = false
   if line[..end].ends_with("]") {
     code_start = word_start(line, end - 1)
-    is_negative = line[..code_start].ends_with("-") and is_number(line[code_start..end - 1])
+    code = line[code_start..end - 1]
+    is_negative = line[..code_start].ends_with("-") and is_number(code)
     word_end = (try line[..code_start].strip_suffix(if is_negative { " [-" } else { " [" })).size
+    has_base = ends_in_suffix(code) and is_spelled_like_type(code)
   }
 
   start = word_start(line, word_end)
   word = line[start..word_end]
   if not is_spelled_like_type(word) { return none }
-  has_suffix = type_suffixes.any(suffix => word.ends_with(suffix))
-  Name { word, text: line[start..end], start, has_colon: end < line.size, has_suffix }
+  has_own_suffix = ends_in_suffix(word)
+  Name { word, text: line[start..end], start, has_colon: end < line.size, has_own_suffix, has_base }
 }
 
 // The size of the quotation that the text starts with, which may have others inside it.
@@ -137,7 +145,7 @@ fn names_in(line: [u8]) -> List<Name> {
   }
 
   if name_ending_at(line, line.size) is some(name)
-      and (name.start == 0 or name.has_suffix or name.is_qualified()) {
+      and (name.start == 0 or name.has_suffix() or name.is_qualified()) {
     names.push(name)
   }
 
@@ -150,7 +158,7 @@ fn names_in(line: [u8]) -> List<Name> {
 }
 
 fn Name.is_surely_type(self) -> Bool {
-  @has_suffix or (@is_qualified() and (@start == 0 or @follows_thread))
+  @has_suffix() or (@is_qualified() and (@start == 0 or @follows_thread))
 }
 
 // Whether the line names an exception beyond much doubt, where "Hint: try again" only might.
@@ -192,11 +200,13 @@ fn names_that_count(line: [u8]) -> List<Name> {
     }
 
     is_alone = name.has_colon and line[..name.start].trim_end().ends_with(":")
-    if not in_message or name.has_suffix or (only_plain_errors and is_alone) { counted.push(name) }
+    if not in_message or name.has_suffix() or (only_plain_errors and is_alone) {
+      counted.push(name)
+    }
 
     if name.is_surely_type() {
       in_message = true
-      if name.word != "Error" { only_plain_errors = false }
+      if name.word != "Error" or name.has_base { only_plain_errors = false }
     }
   }
 
@@ -222,7 +232,7 @@ pub fn type_in(heading: [[u8]]) -> List<u8> {
         opening is none or found.first() == opening
       }
 
-      if number == 0 and name.start == 0 and name.is_qualified() and name.has_suffix {
+      if number == 0 and name.start == 0 and name.is_qualified() and name.has_own_suffix {
         return name.text
       }
 
@@ -232,7 +242,7 @@ pub fn type_in(heading: [[u8]]) -> List<u8> {
       starts_last_line = number == heading.size - 1 and name.start == 0
       if not is_settled
           or starts_last_line
-          or name.has_suffix
+          or name.has_suffix()
           or (name.is_qualified() and name.has_colon) {
         found.push(name.text)
       }
