@@ -158,3 +158,10 @@ test "a cause on its holder's line tells failures apart, and is in a reference" 
   expect out.contains("[trace #2]\n")
   expect out.cut_text("[trace #1, seen 2 times]").1?.contains("TypeError: 2") == true
 }
+
+test "a byte-order mark is no part of the first type, and stays on its line" {
+  frame = "\tat com.acme.Disk.read(Disk.java:2)\n"
+  first = "\u{feff}java.io.IOException: a\n{frame}"
+  expect fold("{first}java.io.IOException: b\n{frame}")
+    == "[trace #1]\n{first}[trace #1, seen 2 times] java.io.IOException: b\n"
+}
