@@ -85,3 +85,34 @@ test "in any jumble, records survive, references point back, and the counts add 
 
   expect counts.sum() == filter.folder.ledger.traces
 }
+
+fn fold(log: [u8]) -> List<u8> {
+  var filter = Filter.new(Rules {})
+  filter.feed(log) + filter.finish()
+}
+
+const mark = "\u{feff}"
+
+// Each is read by how its first line starts.
+const openings: List<Text> = [
+  "a.Declined: for Alice: m\nmore\n\tat a.S.f(S.java:1)",
+  "a.XException: after TypeError: m\n\tat a.S.f(S.java:1)",
+  "NotFound\n    at f (a.js:1:1)",
+  "failed: TypeError: m\n    at f (a.js:1:1)",
+  "  Error: m\n  TypeError: m\n      at f (a.js:1:1)",
+  "  [TypeError: m] \{\n    [cause]: Error\n        at f (a.js:1:1)\n  }\n  ordinary",
+  "Traceback (most recent call last):\n  File \"a.py\", line 1, in f\nKeyError: 1",
+  "  | ExceptionGroup: g (1 sub-exception)\n  +-+---- 1 ----\n    | KeyError: 1\n    +--------",
+  "12:00:00 started\n    at f (a.js:1:1)\nTypeError: m",
+]
+
+// Logs that were joined have a mark where each began.
+test "a byte-order mark is kept, and changes nothing else" (steps: List<Step>) {
+  for opening in openings {
+    log = concat([opening, "\n", build(steps), "INFO the end\n"])
+    out = fold(concat([mark, log, log, mark, log]))
+    expect out.replace(mark, "") == fold(log + log + log)
+    expect out.utf8_lossy().count(mark) == 2
+    expect (out.strip_prefix("[trace #1]\n") else out).starts_with(mark + opening.cut('\n').0)
+  }
+}
