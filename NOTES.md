@@ -11,8 +11,6 @@
 - Should more be taken as a trace, at some risk to ordinary lines? These first headings aren't: a
   type that isn't sure with a message of several lines, a never-raised Python cause in lower case
   (`socket.gaierror`), and one with a line such as `1.5 !== 2`, which passes for a date or a time.
-- Should a byte-order mark be skipped? It's read as part of a type on the log's first line, so that
-  failure is printed in full twice.
 - It names no languages. The JVM, Python and Node.js are read, since those have exceptions with
   chains of causes. Any other trace is ordinary text.
 - It doesn't say whether a line number is part of a frame. It is, because two lines of one function
@@ -80,6 +78,8 @@
 - A reference's count includes the trace that was printed in full.
 - A reference keeps what a logger put on the trace's first line, and shows a line break in a message
   as `\n`. It leaves out a cause that its wrapper's message ends with, and a Node error's properties.
+- A byte-order mark is passed over at the start of any line, since joined logs have several. If it's
+  on a repeat's first line, the reference keeps it where it keeps a logger's prefix.
 - A cycle of frames is folded if it's at most 200 lines long and occurs at least four times in a row.
 - Added lines end in CR LF if the trace's lines do.
 

@@ -46,6 +46,8 @@ At Ctrl-C (SIGINT) or SIGTERM it stops reading, and prints what it would have pr
 ended there, with an unfinished last line and any `--summary`. Then it ends by that signal. A second
 Ctrl-C ends it at once, and it gives up after about 5 seconds on output that nobody reads.
 
+UTF-8's byte-order mark is no part of a type. It stays in the output, at the start of its line.
+
 Traces from other runtimes pass through unfolded, as do those in color, inside JSON or with a prefix
 on every line. So use `journalctl -o cat` or `docker compose logs --no-log-prefix`.
 

@@ -5,6 +5,7 @@ part proofs/lines
 // one line that names an exception could hold back all of the log that follows it.
 pub const max_message_lines = 200
 
+const byte_order_mark = "\u{feff}"
 const blanks = ascii_set(" \t")
 const digits = ascii_set("0123456789")
 const capitals = ascii_set_where(c => c is 'A'..='Z')
@@ -36,6 +37,16 @@ pub fn line_break(line: [u8]) -> Str {
 
   if line.ends_with("\r\n") { "\r\n" } else { "\n" }
 }
+
+// The mark that a line starts with, or nothing. Logs that were joined have one where each began.
+pub fn mark_of(line: [u8]) -> [u8] {
+  claim result == if line.starts_with(byte_order_mark) { byte_order_mark.bytes } else { [] }
+
+  line[..if line.starts_with(byte_order_mark) { byte_order_mark.size } else { 0 }]
+}
+
+// What a reader sees of a line: no mark, and no line break or blanks before that.
+fn text_of(line: [u8]) -> [u8] { line[mark_of(line).size..].trim_end() }
 
 table is_level(word: [u8]) -> Bool {
   "TRACE" or "DEBUG" or "INFO" or "NOTICE" or "WARN" or "WARNING" => true
@@ -70,7 +81,7 @@ pub type Cursor {
 } where at <= lines.size
 
 // A line that has arrived, as `peek` returns it.
-pub spec fn Cursor.line(self, at: Int) -> [u8] { (@lines.get(at) else []).trim_end() }
+pub spec fn Cursor.line(self, at: Int) -> [u8] { text_of(@lines.get(at) else []) }
 
 // A reader leaves the lines alone, and never forgets that it wanted more of them.
 pub spec fn Cursor.follows(self, earlier: Cursor) -> Bool {
@@ -84,14 +95,14 @@ pub spec fn Cursor.lines_below(self) -> [[u8]] {
 
 pub fn Cursor.new(lines: [[u8]]) -> Cursor { Cursor { lines } }
 
-// Returns a coming line, without its line break or the blanks before that.
+// Returns the text of a coming line.
 pub fn Cursor.peek(edit self, ahead: Size = 0) -> [u8]? {
   if ahead >= @lines.size - @at {
     @wants_more = true
     return none
   }
 
-  @lines[@at + ahead].trim_end()
+  text_of(@lines[@at + ahead])
 }
 
 // Moves past lines that `peek` has returned.
@@ -109,13 +120,11 @@ pub fn Cursor.message_size(
 ) -> Size? {
   spec coming = (old self).lines_below()
   spec stop = coming.find_where(
-    line => is_after(line.trim_end())
-      or is_log_record(line.trim_end())
-      or interrupts(line.trim_end())
+    line => is_after(text_of(line)) or is_log_record(text_of(line)) or interrupts(text_of(line))
   )
   claim @follows(old self) and @at == old @at
   claim result
-    == if stop is some(at) and is_after(coming[at].trim_end()) { some(at + 1) } else { none }
+    == if stop is some(at) and is_after(text_of(coming[at])) { some(at + 1) } else { none }
   claim @wants_more == (old @wants_more or (stop is none and coming.size < max_message_lines))
 
   for size in 1..=max_message_lines {
@@ -132,10 +141,10 @@ pub fn Cursor.message_size(
 // Moves past a message, and returns its lines without the blanks around them.
 pub fn Cursor.take_message(edit self, size: Size) -> List<[u8]> {
   claim @follows(old self) and @at == old @at + size and @wants_more == old @wants_more
-  claim result == @lines[old @at..@at].map(line => line.trim())
+  claim result == @lines[old @at..@at].map(line => text_of(line).trim_start())
 
   var message = List<[u8]>()
-  for at in @at..@at + size { message.push(@lines[at].trim()) }
+  for at in @at..@at + size { message.push(text_of(@lines[at]).trim_start()) }
   @skip(size)
   message
 }

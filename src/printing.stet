@@ -3,7 +3,7 @@ part proofs/printing
 
 import ./folding { Verdict }
 import ./ledger { Ledger, Tally }
-import ./lines { joined, line_break }
+import ./lines { joined, line_break, mark_of }
 import ./reading { Piece }
 import ./recursion { Run }
 import ./traces { Exception, Trace }
@@ -35,6 +35,7 @@ pub spec fn reference_text(piece: Piece, label: Int, count: Int) -> [u8] {
     + ", seen "
     + signed_decimal(count)
     + " times] "
+    + mark_of(first)
     + messages_text(trace)
     + line_break(first)
 }
@@ -83,6 +84,7 @@ fn print_reference(piece: Piece, tally: Tally, edit out: List<u8>) {
 
   trace = piece.trace else panic("only a trace gets a reference")
   out.extend("[trace #{tally.label}, seen {tally.count} times] ")
+  out.extend(mark_of(piece.lines[0]))
   out.append(messages(trace))
   out.extend(line_break(piece.lines[0]))
 }
