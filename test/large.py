@@ -52,6 +52,7 @@ expect_folded("unclosed brackets", "Error\n    at a.js:1:1 {\n" + "  [TypeError:
 expect_folded("a long heading", "Error: " + 'Exception in thread "t" a.Bug: x" a.Bug: Bob: ' * 200_000 + "x\n" + FRAME)
 
 expect_unchanged("one long line", "Word: " * 5_000_000)
+expect_unchanged("prose without frames", ("TypeError: x\n" + "Internal Server Error\n" * 150) * 500)
 expect_unchanged("no frames", ("TypeError: x\n" + "  RangeError: y\n" * 150) * 500)
 expect_unchanged("causes without frames", "failed: a.XException\nCaused by: a.YException\n" * 50_000)
 expect_unchanged("errors without stacks", "[TypeError: x\n" * 100_000)
