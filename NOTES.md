@@ -1,39 +1,38 @@
 # Notes
 
 ## Open questions about the spec
-- Below a JVM cause that has no frames, a trace that follows as
-  `failed: java.io.IOException`, with no date or level, is read as that cause's message and frames,
-  since MyBatis's messages look the same. So is a never-raised Python cause without a sure type that
-  directly follows a traceback. Should these be traces of their own?
-- Should only the innermost few frames count? Node prints just ten, so an extra wrapper frame can
-  push one of the application's off the end and split a failure, despite rule 5. With fewer,
-  failures that have different callers would be folded together.
-- Should more be taken as a trace, at some risk to ordinary lines? These first headings aren't: a
-  type that isn't sure with a message of several lines, a never-raised Python cause in lower case
-  (`socket.gaierror`), and one with a line such as `1.5 !== 2`, which passes for a date or a time.
-- It names no languages. The JVM, Python and Node.js are read, since those have exceptions with
-  chains of causes. Any other trace is ordinary text.
-- It doesn't say whether a line number is part of a frame. It is, because two lines of one function
-  can fail for different reasons.
-- It doesn't say which of a chain's messages is "the current message". A reference gives them all.
-- It doesn't say how to tell a message's later lines from ordinary ones, and the text alone can't
-  always tell. "Where a trace starts and ends", below, has the choice. Either way the text is printed.
-- Should a `RangeError`'s message ever change its label? One does. Only the words "Maximum call
-  stack size exceeded" mark a stack overflow in Node, and without them one overflow would get a new
-  label for each point at which its stack ran out.
-- Should a line of the log that looks like a label, a reference or a recursion's note be marked? It
-  isn't, as rule 4 asks. So in a log that was already folded, a reader can't tell it from a new one.
+None.
 
 ## Rules that must always hold
-1. Traces whose root types differ, by README.md's rule for a type, are never folded together.
+1. Traces whose root types or codes differ, by README.md's rules, are never folded together.
 2. Every reference points to a trace that was already printed in full.
 3. Full traces plus references equal the number of traces read.
 4. Ordinary lines come out unchanged and in their order, and none is lost.
-5. The same failure is printed in full only once, whatever its wrapper frames. Within that rule for a
-   type, changing a message never changes a label, whether the error is printed alone or as a cause.
+5. The same failure is printed in full only once, whatever its wrapper frames. Within those rules,
+   changing a message never changes a label, whether the error is printed alone or as a cause.
 6. Folding a recursion loses nothing: the original lines can be written out again from what's printed.
 7. How the input is cut into chunks never changes the output. Only a silence of `--wait` can.
 8. Stopping it by SIGINT or SIGTERM loses nothing that it has read, so long as its output is read.
+
+## Decisions
+- The JVM, Python and Node.js are read, since those have exceptions with chains of causes. Any other
+  trace is ordinary text.
+- Below a JVM cause that has no frames, a trace that follows as `failed: java.io.IOException`, with
+  no date or level, is that cause's message and frames, since MyBatis's messages look the same. A
+  never-raised Python cause without a sure type is part of a traceback that it directly follows.
+- All of the application's frames count, and not just the innermost few, so that failures with
+  different callers stay apart. Where Node cuts a stack at ten frames, that comes before rule 5.
+- To keep ordinary lines safe, these aren't first headings: a type that isn't sure with a message of
+  several lines, a never-raised Python cause in lower case (`socket.gaierror`), and one with a line
+  such as `1.5 !== 2`, which passes for a date or a time.
+- A line number is part of a frame, because two lines of one function can fail for different reasons.
+- "The current message" is all of a chain's messages, so a reference gives them all.
+- A message's later lines are told from ordinary ones as the next section says. Either way the text
+  is printed.
+- The message "Maximum call stack size exceeded" does change a `RangeError`'s label. Nothing else
+  marks a stack overflow in Node, which would get a new label for each point where its stack ran out.
+- A line of the log that looks like a label, a reference or a recursion's note isn't marked, as rule
+  4 asks. So in a log that was already folded, a reader can't tell it from a new one.
 
 ## Where a trace starts and ends
 - A trace needs a recognizable exception type and frames. Anything less is ordinary text. Its first
@@ -42,6 +41,8 @@
 - A heading starts at the nearest line above the frames that has a sure type that isn't prose, or at
   one above it that's indented less. The lines between are its message, up to 200 in all, unless one
   starts with a date, a time, an address or a level.
+- A plain `Error` is only prose in such a message. If the sure type above it starts no heading, as
+  when it's over 200 lines above the frames, the plain `Error` may start one.
 - A number is a word before a plain `Error`, so `HTTP 500 Error` can be prose. `failed. Error`,
   `[main] Error` and `failed Error [E_X]` can't.
 - The lines after the first of a Python trace's last message are ordinary, since nothing ends them.

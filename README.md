@@ -74,16 +74,22 @@ Below a line with a sure type, as far as its message reaches, a plain `Error`, `
 `Internal Server Error`. It neither starts a heading nor counts as a type. `request failed: Error`
 does start a heading, and so does `request failed Error` with no such line above it.
 
-The rule has two limits, besides those for later lines that NOTES.md starts with:
-- **Some messages can still split one failure.** Those two kinds of word do, as in
+## Limits
+- **Some messages can still split one failure.** The two kinds of word above do, as in
   `Error: Alice: declined` and `Error: Bob: declined`, and they set such an error apart from the same
   one as a cause. So can a word that's spelled like a type before the sure type, on a line that has
   none (`Declined: no card for Alice: skipped`), or on a message's later lines. And Node's
   `RangeError: Maximum call stack size exceeded` is a stack overflow, unlike other RangeErrors.
-- **A type in mid-sentence after a logger's `Error:` is read as message,** unless it ends in Error,
-  Exception or Throwable. So `Error: request failed NotFound: order 7` and
+- **A type in mid-sentence after a logger's `Error:` is read as message,** unless it's a sure type
+  itself. So `Error: request failed NotFound: order 7` and
   `Error: request failed Conflict: order 7` are folded together if their frames are the same. After
   any other sure type, so are types that stand between colons. The reference still shows the line.
+- **A message's later line that names an exception,** such as `TimeoutError: a`, can be taken for the
+  heading, so that different roots get one label.
+- **A trace directly below a JVM cause without frames** can be absorbed into it, as a never-raised
+  Python cause can into the traceback above.
+- **Node prints only ten frames,** so an extra wrapper can split a failure.
+- **Some headings aren't recognized,** such as one with the line `1.5 !== 2`.
 
 ## What's proved
 These hold for every input, in a run that doesn't crash or lose its output.
@@ -91,7 +97,7 @@ These hold for every input, in a run that doesn't crash or lose its output.
 **From input to output** (src/main.stet, src/filter.stet)
 - Each line that's read goes into exactly one trace or is one ordinary line, once and in order. The
   output is the text for each of those, in that order, and nothing else. If a read fails, that's
-  still so for all that came before it.
+  still so for all that came before it, and likewise if it stops reading at a signal.
 - How the input is cut into chunks makes no difference: it's split into the traces and lines that
   reading it all at once gives, provided that reading it that way wouldn't crash. Only a silence of
   `--wait` after a whole line can matter. Then the same is true of each stretch between silences.
@@ -105,7 +111,8 @@ These hold for every input, in a run that doesn't crash or lose its output.
   of an earlier full print with the same root type. Its count is of that identity's traces so far.
 - A full print is its label and then every line of the trace, in order, but for a cycle that occurs
   four times or more in a row. That's written once, with a note of its length and its other copies.
-- A reference is its label, its count and the heading of every exception that was read in the trace.
+- A reference is its label, its count, any byte-order mark that the trace starts with, and the
+  heading of every exception that was read in the trace.
 
 **Which exception is the root, and its type** (src/reading.stet, and each runtime's module)
 - JVM: it's the last `Caused by:` below the first heading that isn't a suppressed exception's or a
@@ -126,14 +133,16 @@ would one that took an ordinary line for part of a repeated trace, and dropped i
 - Where a trace and its first heading start and end, and which lines are frames, messages and
   Python's links.
 - The rest of "Type or message?": which words are spelled like a type, a type after a logger's
-  prefix, and which words of a message count. Also Node's codes, and that a member's cause isn't
-  taken for the root.
+  prefix, which words of a message count, and which are prose. Also Node's codes, and that a member's
+  cause isn't taken for the root.
+- That a byte-order mark changes nothing about how a log is read.
 - Which of Node's causes are errors, and where the text starts in one such as `[TypeError: x]` or
   `<ref *1> TypeError: x`. Both are proved for those that start with a capital or `error: `.
 - Which frames make up an identity, and so that wrappers and messages don't change it.
 - That a recursion is found, that a reference is one line with the right words between its headings,
   and that added lines end in CR LF if the trace's do.
 - That output comes promptly, and that a read times out only after the wait that it's given.
+- That it stops promptly at a signal and only then, waits for a slow reader, and ends by that signal.
 - The options, `--summary`, the exit codes, and that nothing crashes.
 
 The tests use examples, models of generated logs and headings, jumbled and damaged logs, the real
