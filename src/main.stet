@@ -12,7 +12,8 @@ import ./reading { lines_in }
 // How often a busy log's output catches up after a huge line or trace.
 const catch_up_interval = 1s
 
-// Output is written in blocks, so that a slow reader can be told from one that has stopped.
+// Output is written in blocks, so that a slow reader can be told from one that has stopped. Larger
+// writes are faster, but one that's cut short is reported as lost, even if the rest follows.
 const block_bytes = 4096
 
 // Prints each distinct stack trace in a log once, and a one-line reference for each repeat.
