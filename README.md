@@ -44,9 +44,11 @@ It exits with 2 for a wrong option or input that can't be read, and with 3 if ou
 
 At Ctrl-C (SIGINT) or SIGTERM it stops reading, and prints what it would have printed had the input
 ended there, with an unfinished last line and any `--summary`. Then it ends by that signal. A second
-Ctrl-C ends it at once, and it gives up after about 5 seconds on output that nobody reads.
+Ctrl-C ends it at once. It gives up after about 5 seconds if nobody reads its standard output, but a
+summary waits for its reader.
 
-UTF-8's byte-order mark is no part of a type. It stays in the output, at the start of its line.
+UTF-8's byte-order mark is no part of a type. It stays in the output, at the start of its line, or
+after the count if that line is folded into a reference.
 
 Traces from other runtimes pass through unfolded, as do those in color, inside JSON or with a prefix
 on every line. So use `journalctl -o cat` or `docker compose logs --no-log-prefix`.
