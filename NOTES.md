@@ -7,12 +7,15 @@ None.
 1. Traces whose root types or codes differ, by README.md's rules, are never folded together.
 2. Every reference points to a trace that was already printed in full.
 3. Full traces plus references equal the number of traces read.
-4. Ordinary lines come out unchanged and in their order, and none is lost.
+4. Ordinary lines come out unchanged and in their order, across all sources, and none is lost.
 5. The same failure is printed in full only once, whatever its wrapper frames. Within those rules,
    changing a message never changes a label, whether the error is printed alone or as a cause.
-6. Folding a recursion loses nothing: the original lines can be written out again from what's printed.
-7. How the input is cut into chunks never changes the output. Only a silence of `--wait` can.
+6. Folding a recursion loses nothing but the `--prefix` of each line that its note replaces. The rest
+   of the original lines can be written out again from what's printed.
+7. How the input is cut into chunks never changes the output. Only waiting for input can.
 8. Stopping it by SIGINT or SIGTERM loses nothing that it has read, so long as its output is read.
+9. Lines of different sources never share a trace. Unless it's ended for being quiet, each source has
+   exactly the traces that it would have alone, however the lines are interleaved.
 
 ## Decisions
 - The JVM, Python and Node.js are read, since those have exceptions with chains of causes. Any other
@@ -46,8 +49,9 @@ None.
 - A number is a word before a plain `Error`, so `HTTP 500 Error` can be prose. `failed. Error`,
   `[main] Error` and `failed Error [E_X]` can't.
 - The lines after the first of a Python trace's last message are ordinary, since nothing ends them.
-- Another writer's line in the middle of a trace ends it, and so does a silence of `--wait` after a
-  whole line. Each part is then judged by what it holds, so a cut-off wrapper counts as a root.
+- Another writer's line in the middle of a trace ends it, unless `--prefix` tells them apart, and so
+  does a silence of `--wait` after a whole line. Each part is then judged by what it holds, so a
+  cut-off wrapper counts as a root.
 - A file is read to the size that it had when it was opened. If it shrinks, that's an error.
 
 ## What makes two traces the same failure
@@ -83,6 +87,17 @@ None.
   on a repeat's first line, the reference keeps it where it keeps a logger's prefix.
 - A cycle of frames is folded if it's at most 200 lines long and occurs at least four times in a row.
 - Added lines end in CR LF if the trace's lines do.
+
+## With `--prefix`
+- Spaces at a pattern's start are inside it, so they match a run of one or more. A tab is literal.
+- A line ends before its LF or CR LF. Any number of a pattern's last spaces may be missing there.
+- If a pattern has no `{source}`, the lines that match are one source, and the rest are another.
+- A source that's named `-` isn't the source of unmatched lines, though the summary shows both so.
+- A byte-order mark before a prefix is read as the start of the line without it. So a label's line
+  doesn't copy it, and a recursion's note never loses it. A second one, after the prefix, is text.
+- A source is quiet after 10,000 lines of others, but not after 9,999. Its waits add up until its
+  next line. A half-written line stops that clock for every source, since it could be any one's.
+- If the log's last line has no line break, and its trace comes out before other lines, it gets one.
 
 ## After a signal
 - Output counts as being read while its reader takes 4 KB every 5 seconds, however long that goes on.
