@@ -1,5 +1,4 @@
 // These tests run the real main on a simulated machine.
-import sim
 import tasks
 import server/scenarios { CommandResult, run_command, start_command }
 
@@ -127,7 +126,8 @@ test "a huge line doesn't hold up a busy log" with scenarios {
   })
 }
 
-test "whatever came before it, a busy log is at most two seconds behind" with scenarios {
+test "whatever came before it, a busy log is at most two seconds behind, but for its writes"
+    with scenarios {
   (start, unit, end) = each(
     ("INFO ", "x", "\n"),
     ("a.X\n", "\tat a.S.f(S.java:1)\n", ""),
@@ -135,15 +135,17 @@ test "whatever came before it, a busy log is at most two seconds behind" with sc
   )
   size = each(1000, 300_000, 3_000_000)
 
-  // A simulated write takes 2 ms whatever its size, which would be 1.5 s for this many blocks.
-  if size == 3_000_000 { sim.set_max_delay(0ms) }
+  // A simulated write takes up to 2 ms whatever its size. That's allowed for in whole records, so
+  // only the largest size gets any more time.
+  writing = 2ms * (size / block_bytes)
+  records = (2s + writing).ms() / 500
   with_tool(() => {
     process = start_command("--wait 1h")
     process.type_text(start + unit.repeat(size / unit.size))
     _ = tasks.sleep(1ms)
     process.type_text(end)
-    keep_logging(process, 4)
-    expect process.stdout().ends_with("INFO record 3\n")
+    keep_logging(process, records)
+    expect process.stdout().ends_with("INFO record {records - 1}\n")
   })
 }
 
