@@ -14,7 +14,7 @@ const eager_bytes = 256 * 1024
 
 // What's written for a piece that comes after these others.
 spec fn text_after(earlier: [Piece], piece: Piece, rules: Rules) -> [u8] {
-  trace = piece.trace else return joined(piece.lines)
+  trace = piece.trace else return joined(piece.originals)
   seen = identities(earlier, rules)
   identity = identify(trace, rules)
   label = label_after(seen, identity)

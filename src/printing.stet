@@ -4,6 +4,7 @@ part proofs/printing
 import ./folding { Verdict }
 import ./ledger { Ledger, Tally }
 import ./lines { joined, line_break, mark_of }
+import ./prefixes { prefix_of }
 import ./reading { Piece }
 import ./recursion { Run }
 import ./traces { Exception, Trace }
@@ -28,9 +29,22 @@ spec fn messages_text(trace: Trace) -> [u8] {
   continued(trace.prefix + heading_text(trace.chain[0]), related(trace))
 }
 
+// The prefix of one of a piece's lines. Without `--prefix`, it's empty.
+spec fn prefix_at(piece: Piece, at: Int) -> [u8] {
+  (some(original), some(line)) = (piece.originals.get(at), piece.lines.get(at)) else return []
+  prefix_of(original, line)
+}
+
+fn print_prefix(piece: Piece, at: Int, edit out: List<u8>) {
+  claim out == old out + prefix_at(piece, at)
+
+  out.extend(prefix_of(piece.originals[at], piece.lines[at]))
+}
+
 pub spec fn reference_text(piece: Piece, label: Int, count: Int) -> [u8] {
   (some(trace), some(first)) = (piece.trace, piece.lines.first()) else return []
-  "[trace #"
+  prefix_at(piece, 0)
+    + "[trace #"
     + signed_decimal(label)
     + ", seen "
     + signed_decimal(count)
@@ -83,19 +97,24 @@ fn print_reference(piece: Piece, tally: Tally, edit out: List<u8>) {
   claim out == old out + reference_text(piece, tally.label, tally.count)
 
   trace = piece.trace else panic("only a trace gets a reference")
+  print_prefix(piece, 0, edit out)
   out.extend("[trace #{tally.label}, seen {tally.count} times] ")
   out.extend(mark_of(piece.lines[0]))
   out.append(messages(trace))
   out.extend(line_break(piece.lines[0]))
 }
 
-// A run's lines, once, and a note if there are more copies of them.
-spec fn run_text(run: Run) -> [u8] {
+// A run's first copy as the log has it, and a note if there are more. That has the prefix of the
+// first line that it replaces.
+spec fn run_text(piece: Piece, run: Run) -> [u8] {
   first = run.lines.first() else return []
-  if run.copies <= 1 { return joined(run.lines) }
+  end = run.start + run.lines.size
+  if end > piece.originals.size { return [] }
+  if run.copies <= 1 { return joined(piece.originals[run.start..end]) }
 
   what = if run.lines.size == 1 { "line".bytes } else { signed_decimal(run.lines.size) + " lines" }
-  joined(run.lines)
+  joined(piece.originals[run.start..end])
+    + prefix_at(piece, end)
     + recursion.margin(first)
     + "[previous "
     + what
@@ -108,23 +127,25 @@ spec fn run_text(run: Run) -> [u8] {
 // The label on a line of its own, and then the trace. `fold` claims that its runs hold every line.
 pub spec fn full_text(piece: Piece, label: Int) -> [u8] {
   first = piece.lines.first() else return []
-  "[trace #"
+  prefix_at(piece, 0)
+    + "[trace #"
     + signed_decimal(label)
     + "]"
     + line_break(first)
-    + recursion.fold(piece.lines).flat_map(run => run_text(run))
+    + recursion.fold(piece.lines).flat_map(run => run_text(piece, run))
 }
 
 fn print_full(piece: Piece, label: Int, edit out: List<u8>) {
   claim out == old out + full_text(piece, label)
 
+  print_prefix(piece, 0, edit out)
   out.extend("[trace #{label}]{line_break(piece.lines[0])}")
   runs = recursion.fold(piece.lines)
   spec start = out
   for at, run in runs {
-    invariant out == start + runs[..at].flat_map(done => run_text(done))
+    invariant out == start + runs[..at].flat_map(done => run_text(piece, done))
 
-    print_run(run, edit out)
+    print_run(piece, run, edit out)
   }
 }
 
@@ -134,13 +155,15 @@ fn print_lines(lines: [[u8]], edit out: List<u8>) {
   for line in lines { out.extend(line) }
 }
 
-fn print_run(run: Run, edit out: List<u8>) {
-  claim out == old out + run_text(run)
+fn print_run(piece: Piece, run: Run, edit out: List<u8>) {
+  claim out == old out + run_text(piece, run)
 
-  print_lines(run.lines, edit out)
+  end = run.start + run.lines.size
+  print_lines(piece.originals[run.start..end], edit out)
   if run.copies <= 1 { return }
 
   what = if run.lines.size == 1 { "line" } else { "{run.lines.size} lines" }
+  print_prefix(piece, end, edit out)
   out.extend(recursion.margin(run.lines[0]))
   out.extend("[previous {what} repeated {run.copies - 1} more times]{line_break(run.lines[0])}")
 }
@@ -148,7 +171,7 @@ fn print_run(run: Run, edit out: List<u8>) {
 // All that's written for a piece. An ordinary line is copied byte for byte.
 pub spec fn piece_text(piece: Piece, verdict: Verdict) -> [u8] {
   match verdict {
-    :ordinary => joined(piece.lines)
+    :ordinary => joined(piece.originals)
     :full(label) => full_text(piece, label)
     :reference(tally) => reference_text(piece, tally.label, tally.count)
   }
@@ -158,7 +181,7 @@ pub fn print(piece: Piece, verdict: Verdict, edit out: List<u8>) {
   claim out == old out + piece_text(piece, verdict)
 
   match verdict {
-    :ordinary => print_lines(piece.lines, edit out)
+    :ordinary => print_lines(piece.originals, edit out)
     :full(label) => print_full(piece, label, edit out)
     :reference(tally) => print_reference(piece, tally, edit out)
   }

@@ -90,8 +90,9 @@ pub fn read_trace(edit cursor: Cursor) -> Trace? {
   if trace.chain.size > 1 { trace } else { none }
 }
 
-// All the lines of one trace, or one ordinary line. They keep their line breaks.
-pub data Piece { lines: [[u8]], trace: Trace? }
+// All the lines of one trace, or one ordinary line. They keep their line breaks. `originals` are
+// the same lines as the log has them, with any prefixes that `--prefix` took off.
+pub data Piece { lines: [[u8]], originals: [[u8]], trace: Trace? }
 
 // Returns the piece that the lines start with, or none if that depends on lines yet to come.
 fn first_piece(lines: [[u8]], is_complete: Bool) -> Piece? {
@@ -100,6 +101,8 @@ fn first_piece(lines: [[u8]], is_complete: Bool) -> Piece? {
   claim if result is some(piece) {
     1 <= piece.lines.size <= lines.size and piece.lines == lines[..piece.lines.size]
   }
+
+  claim if result is some(piece) { piece.originals == piece.lines }
 
   claim if result is some(piece) {
     match piece.trace {
@@ -111,9 +114,13 @@ fn first_piece(lines: [[u8]], is_complete: Bool) -> Piece? {
   var cursor = Cursor.new(lines)
   trace = read_trace(edit cursor)
   if cursor.wants_more and not is_complete { return none }
-  if trace is none { return Piece { lines: lines[..1], trace: none } }
+  if trace is none {
+    return Piece { lines: lines[..1], originals: lines[..1], trace: none }
+  }
+
   if cursor.at == 0 { panic("a trace has at least one line") }
-  Piece { lines: lines.first_items(cursor.at), trace }
+  taken = lines.first_items(cursor.at)
+  Piece { lines: taken, originals: taken, trace }
 }
 
 pub spec fn lines_in(pieces: [Piece]) -> [[u8]] { pieces.flat_map(piece => piece.lines) }

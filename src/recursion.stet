@@ -8,8 +8,8 @@ const min_copies = 4
 
 const margin_bytes = ascii_set(" \t|")
 
-// Lines that occur this many times in a row.
-pub data Run { lines: [[u8]], copies: Size }
+// Lines that occur this many times in a row, from the trace's line `start` on.
+pub data Run { start: Size, lines: [[u8]], copies: Size }
 
 pub fn margin(line: [u8]) -> [u8] {
   claim every byte in result { byte is ' ' | '\t' | '|' }
@@ -65,6 +65,7 @@ spec fn written_out(runs: [Run]) -> [[u8]] { runs.flat_map(run => repeated(run.l
 pub fn fold(lines: [[u8]]) -> List<Run> {
   // Writing each run out again gives back the trace.
   claim written_out(result) == lines
+  claim every at, run in result { run.start == written_out(result[..at]).size }
 
   // Every run is part of the trace, and only four or more copies are folded.
   claim every run in result { run.lines.size >= 1 and (run.copies == 1 or run.copies >= 4) }
@@ -72,6 +73,7 @@ pub fn fold(lines: [[u8]]) -> List<Run> {
   var runs = List<Run>(), at = 0
   while at < lines.size {
     invariant 0 <= at <= lines.size and written_out(runs) == lines[..at]
+    invariant every done, run in runs { run.start == written_out(runs[..done]).size }
 
     rest = lines[at..]
     size = best_cycle_size(rest)
@@ -81,7 +83,7 @@ pub fn fold(lines: [[u8]]) -> List<Run> {
       (1, 1)
     }
 
-    runs.push(Run { lines: rest[..size else 1], copies })
+    runs.push(Run { start: at, lines: rest[..size else 1], copies })
     at += covered
   }
 
