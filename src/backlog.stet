@@ -76,6 +76,15 @@ pub fn Backlog.window(self, limit: Int) -> Window {
   }
 }
 
+// The size of all that's held for the next source.
+pub fn Backlog.next_source_bytes(self) -> Int {
+  if @is_empty() { return 0 }
+
+  var bytes = 0
+  for line in @held[@next_source()] { bytes += line.original.size }
+  bytes
+}
+
 // How much more waiting would leave the next source quiet.
 pub fn Backlog.time_left(self) -> Duration {
   require not @is_empty()

@@ -10,7 +10,7 @@ import ./reading { Piece, lines_in, pieces_of }
 
 // Held bytes are read again when more arrive. Past this size they have to double first, so that a
 // huge trace or line doesn't take quadratic time.
-const eager_bytes = 256 * 1024
+pub const eager_bytes = 256 * 1024
 
 // What's written for a piece that comes after these others.
 spec fn text_after(earlier: [Piece], piece: Piece, rules: Rules) -> [u8] {
@@ -94,7 +94,7 @@ fn print_pieces(pieces: [Piece], edit folder: Folder) -> List<u8> {
   out
 }
 
-fn print_piece(piece: Piece, edit folder: Folder, edit out: List<u8>) {
+pub fn print_piece(piece: Piece, edit folder: Folder, edit out: List<u8>) {
   claim folder.pieces == old folder.pieces + [piece] and folder.rules == old folder.rules
   claim out == old out + text_after(old folder.pieces, piece, folder.rules)
 

@@ -3,9 +3,12 @@ import cli
 import io
 import sockets
 import tasks
+import ./backlog { Patience }
 import ./filter { Filter, output_for, read_stretches }
 import ./identity { Rules }
 import ./lines { joined }
+import ./prefixed { PrefixedFilter }
+import ./prefixes { Pattern }
 import ./printing
 import ./reading { lines_in }
 
@@ -22,6 +25,7 @@ data Options {
   app: List<Text>,        // count only frames whose function or file contains this
   library: List<Text>,    // don't count frames whose function or file contains this
   ignore_lines: Bool,     // compare frames without their line numbers
+  prefix: Text?,          // what starts each line: time, compose, journal or a pattern
   summary: Bool,          // end with a count of each failure, on standard error
   wait: Wait = 1s,        // take a trace as finished after this much silence
 }
@@ -29,7 +33,7 @@ data Options {
 type Wait = Duration where it > 0s, "has to be more than 0s"
 
 Options is cli.Cli {
-  file as "FILE", app as "--app TEXT", library as "--library TEXT"
+  file as "FILE", app as "--app TEXT", library as "--library TEXT", prefix as "--prefix PATTERN"
 }
 
 type Failure = read_failed(io.Error) | write_failed(io.Error)
@@ -153,9 +157,39 @@ fn fold_input(edit input: io.Reader, rules: Rules, wait: Duration) -> Filter {
   filter
 }
 
-fn run(options: Options) {
-  claim never uses Stdout except [fold_input]
-  claim if succeeds { fold_input.calls.size == 1 and fold_input returned _ }
+// The same for a log with prefixes.
+fn fold_prefixed(edit input: io.Reader, edit filter: PrefixedFilter) {
+  var caught_up = Clock.monotonic()
+  loop {
+    arrival = receive(edit input, forever) catch e {
+      write(filter.finish())
+      fail Failure.read_failed(e)
+    }
+
+    match arrival {
+      :chunk(chunk) => write(filter.feed(chunk))
+      :quiet => write(filter.catch_up())
+      :ended | :stopped => break
+    }
+
+    if Clock.monotonic() - caught_up >= catch_up_interval {
+      write(filter.catch_up())
+      caught_up = Clock.monotonic()
+    }
+  }
+
+  write(filter.finish())
+}
+
+fn run(options: Options, pattern: Pattern?) {
+  claim never uses Stdout except [fold_input, fold_prefixed]
+  claim if succeeds and pattern is none {
+    fold_input.calls.size == 1 and fold_input returned _ and fold_prefixed never called
+  }
+
+  claim if succeeds and pattern is not none {
+    fold_prefixed.calls.size == 1 and fold_prefixed returned _ and fold_input never called
+  }
 
   var input = io.reader_or_stdin(options.file?.path()) catch e { fail Failure.read_failed(e) }
   rules = Rules {
@@ -164,12 +198,24 @@ fn run(options: Options) {
     ignores_lines: options.ignore_lines,
   }
 
-  filter = fold_input(edit input, rules, options.wait)
-  if options.summary { io.print_error(printing.summary(filter.folder.ledger)) }
+  if pattern is some(prefix) {
+    var filter = PrefixedFilter.new(prefix, rules, Patience { wait: options.wait })
+    fold_prefixed(edit input, edit filter)
+    if options.summary {
+      io.print_error(printing.summary(filter.printer.folder.ledger))
+    }
+  } else {
+    filter = fold_input(edit input, rules, options.wait)
+    if options.summary { io.print_error(printing.summary(filter.folder.ledger)) }
+  }
 }
 
 fn run_and_report(options: Options) -> u8 {
-  run(options) catch failure {
+  pattern = options.prefix.map(text => Pattern.parse(text)) catch mistake {
+    return cli.report(cli.invalid("tracefold", "--prefix {mistake.message}"))
+  }
+
+  run(options, pattern) catch failure {
     return match failure {
       :read_failed(e) => io.report(2, "tracefold: {e}")
       :write_failed(e) if e.reason is :closed => 141  // As after `| head`.

@@ -1,0 +1,49 @@
+fn new_filter() -> PrefixedFilter {
+  PrefixedFilter.new(Pattern.parse("compose"), Rules {}, Patience { wait: 1s })
+}
+
+fn fold_in_chunks(log: Str, chunk_size: Int) -> Text {
+  var filter = new_filter(), out = List<u8>()
+  for chunk in log.bytes.chunks(chunk_size) { out.append(filter.feed(chunk)) }
+  (out + filter.finish()).utf8_lossy()
+}
+
+// Each example is tried whole, and a byte at a time.
+fn fold(log: Str) -> Text { fold_in_chunks(log, each(1, 1 << 20)) }
+
+const trace = "a | a.X\na | \tat a.S.f(S.java:1)\n"
+const cause = "a | Caused by: a.Y\n"
+
+test "a source is ended by 10,000 lines of others, and not by 9,999" {
+  others = "b | up\n".repeat(9_998) + "no prefix\n"
+  size = each(100, 1 << 20)
+  expect fold_in_chunks("{trace}{others}{cause}", size) == "a | [trace #1]\n{trace}{cause}{others}"
+  expect fold_in_chunks("{trace}{others}c | up\n{cause}", size)
+    == "a | [trace #1]\n{trace}{others}c | up\n{cause}"
+}
+
+test "what a quiet source held up comes out with the line that ends it" {
+  var filter = new_filter()
+  expect filter.feed(trace + "b | up\n".repeat(9_999) + "b | up") == []
+  expect filter.feed("\n") == "a | [trace #1]\n{trace}{"b | up\n".repeat(10_000)}".bytes
+}
+
+test "a last line without a line break only gets one if it would run into another" {
+  end = each("\n", "\r\n")
+  (heading, frame, other) = ("a | a.X{end}", "a | \tat a.S.f(S.java:1)", "b | up{end}")
+  expect fold("{heading}{other}{frame}") == "a | [trace #1]{end}{heading}{frame}{end}{other}"
+  expect fold("{other}{heading}{frame}") == "{other}a | [trace #1]{end}{heading}{frame}"
+  expect fold("{heading}{other}b | u") == "{heading}{other}b | u"
+}
+
+test "a trace that's too long to read again for each chunk is still read whole" {
+  long = "a | a.X: {"m".repeat(2 * eager_bytes)}\nb | up\na | \tat a.S.f(S.java:1)\n"
+  expect fold_in_chunks("{long}{trace}", 60_000)
+    == "a | [trace #1]\n{long.replace("b | up\n", "")}b | up\na | [trace #1, seen 2 times] a.X\n"
+}
+
+test "bytes that aren't a trace pass through" (lines: List<(u8, List<u8>)>) {
+  log = lines.flat_map(((name, rest)) => concat(["{name % 3} | ", rest, "\n"]))
+  var filter = new_filter()
+  expect filter.feed(log) + filter.finish() == log
+}
