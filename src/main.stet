@@ -157,14 +157,18 @@ fn fold_input(edit input: io.Reader, rules: Rules, wait: Duration) -> Filter {
   filter
 }
 
-// The same for a log with prefixes.
+// The same for a log with prefixes, where one source can go quiet while others keep writing.
 fn fold_prefixed(edit input: io.Reader, edit filter: PrefixedFilter) {
   var caught_up = Clock.monotonic()
   loop {
-    arrival = receive(edit input, forever) catch e {
+    started = Clock.monotonic()
+    arrival = receive(edit input, filter.wait_limit()) catch e {
       write(filter.finish())
       fail Failure.read_failed(e)
     }
+
+    // Time spent on the output doesn't count, and a file never keeps a line waiting.
+    if input.size() is none { filter.count_wait(Clock.monotonic() - started) }
 
     match arrival {
       :chunk(chunk) => write(filter.feed(chunk))

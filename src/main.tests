@@ -444,3 +444,82 @@ test "without --prefix, a log with prefixes passes through" with scenarios {
     expect run_command("", input: input) == CommandResult { stdout: input }
   })
 }
+
+const heading = "a | a.X\n"
+const frame = "a | \tat a.S.f(S.java:1)\n"
+const cause = "a | Caused by: a.Y\n"
+const busy = "b | up\n"
+
+// Types each text, and waits after it.
+fn type_slowly(process: scenarios.HostProcess, texts: [Str], gap: Duration) {
+  for text in texts {
+    process.type_text(text)
+    _ = tasks.sleep(gap)
+  }
+}
+
+test "a source is ended after --wait without a line, even while another keeps writing"
+    with scenarios {
+  with_tool(() => {
+    process = start_command("--prefix compose")
+    type_slowly(process, [busy + heading + frame, busy, busy], 300ms)
+    expect process.stdout() == busy
+
+    type_slowly(process, [busy], 200ms)
+    expect process.stdout() == "{busy}a | [trace #1]\n{heading}{frame}{busy.repeat(3)}"
+
+    type_slowly(process, [cause], 1h)
+    expect process.stdout().ends_with("{busy}{cause}")
+  })
+}
+
+test "a source is ended on time, even while an older trace holds up its output" with scenarios {
+  older = "b | b.X\n"
+  calls = ["1", "2", "3"].map(line => "b | \tat b.S.f(S.java:{line})\n")
+  with_tool(() => {
+    process = start_command("--prefix compose")
+    type_slowly(process, [older + calls[0] + heading + frame, calls[1], calls[2] + cause], 600ms)
+    _ = tasks.sleep(1s)
+    expect process.stdout()
+      == "b | [trace #1]\n{older}{calls.join("")}a | [trace #2]\n{heading}{frame}{cause}"
+    process.type_text(heading + frame)
+    _ = tasks.sleep(2s)
+    expect process.stdout().ends_with("{cause}a | [trace #2, seen 2 times] a.X\n")
+  })
+}
+
+test "neither shorter waits nor a half-written line of any source splits a trace" with scenarios {
+  with_tool(() => {
+    process = start_command("--prefix compose")
+    type_slowly(process, [heading, frame], 900ms)
+    type_slowly(process, ["b |", " u"], 1h)
+    type_slowly(process, ["p\na"], 1h)
+    type_slowly(process, [cause[1..]], 2s)
+    expect process.stdout() == "a | [trace #1]\n{heading}{frame}{cause}{busy}"
+  })
+}
+
+test "a huge trace doesn't hold up a log with prefixes, whether it's busy or stops in mid-line"
+    with scenarios {
+  is_busy = each(true, false)
+  with_tool(() => {
+    process = start_command(if is_busy { "--prefix compose --wait 1h" } else { "--prefix compose" })
+    type_slowly(process, ["a | a.X: {"m".repeat(400_000)}\n{frame}", "a | INFO done\n"], 100ms)
+    if is_busy { keep_logging(process, 4) } else { type_slowly(process, ["b |"], 2s) }
+    expect process.stdout().ends_with(if is_busy { "INFO record 3\n" } else { "a | INFO done\n" })
+  })
+}
+
+test "wherever a signal comes, all that each source has pending is printed" (cut: u8, is_term: Bool)
+    with scenarios {
+  whole = "{heading}c | a.X\n{busy}{frame}c | \tat a.S.f(S.java:1)\nsaw a TypeError: x\n{cause}"
+  typed = whole[..Int(cut) % (whole.size + 1)]
+  with_tool(() => {
+    ended = run_command("--prefix compose --summary", input: typed)
+    process = start_command("--prefix compose --summary")
+    type_slowly(process, [typed], 500ms)
+    process.signal(if is_term { :term } else { :int })
+    expect process.wait_for_exit(100ms) == if is_term { 143 } else { 130 }
+    expect process.stdout() == ended.stdout and process.stderr() == ended.stderr
+  })
+}

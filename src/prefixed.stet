@@ -51,6 +51,7 @@ pub type PrefixedFilter {
   unfinished: List<u8> = [],
   // How much input has to come before a huge unfinished trace is read again.
   bytes_to_skip: Int = 0,
+  is_behind: Bool = false,
 }
 
 pub fn PrefixedFilter.new(pattern: Pattern, rules: Rules, patience: Patience) -> PrefixedFilter {
@@ -75,16 +76,31 @@ pub fn PrefixedFilter.feed(edit self, chunk: [u8]) -> List<u8> {
   }
 
   @bytes_to_skip -= chunk.size
-  if @bytes_to_skip > 0 { [] } else { @catch_up() }
+  @is_behind = @bytes_to_skip > 0
+  if @is_behind { [] } else { @catch_up() }
 }
 
-// Returns the output that's certain, which `feed` may have put off while it held a lot.
+// Counts time that was spent waiting for input. A half-written line could be any source's, so the
+// wait for the rest of it doesn't count.
+pub fn PrefixedFilter.count_wait(edit self, time: Duration) {
+  if @unfinished.is_empty() { @backlog.count_wait(time) }
+}
+
+// How long a silence can last before `catch_up` may have something to return.
+pub fn PrefixedFilter.wait_limit(self) -> Duration {
+  if @backlog.is_empty() { return forever }
+  if @unfinished.is_empty() { return @backlog.time_left() }
+  if @is_behind { @backlog.patience.wait } else { forever }
+}
+
+// Returns the output that a wait has made certain, or that `feed` put off while it held a lot.
 pub fn PrefixedFilter.catch_up(edit self) -> List<u8> {
   var out = List<u8>()
   while not @backlog.is_empty() and print_next(edit @backlog, edit @printer, edit out) {}
 
   left_over = @backlog.next_source_bytes()
   @bytes_to_skip = if left_over > eager_bytes { left_over } else { 0 }
+  @is_behind = false
   out
 }
 
