@@ -1,7 +1,7 @@
 // Turns a log's bytes into the output's, as they arrive. How they're cut up makes no difference.
 part proofs/filter
 
-import ./folding { Folder, identities }
+import ./folding { Folder, Verdict, identities }
 import ./identity { Rules, identify }
 import ./ledger { label_after }
 import ./lines { joined, lines_of }
@@ -94,11 +94,13 @@ fn print_pieces(pieces: [Piece], edit folder: Folder) -> List<u8> {
   out
 }
 
-pub fn print_piece(piece: Piece, edit folder: Folder, edit out: List<u8>) {
+pub fn print_piece(piece: Piece, edit folder: Folder, edit out: List<u8>) -> ignorable Verdict {
   claim folder.pieces == old folder.pieces + [piece] and folder.rules == old folder.rules
   claim out == old out + text_after(old folder.pieces, piece, folder.rules)
 
-  printing.print(piece, folder.judge(piece), edit out)
+  verdict = folder.judge(piece)
+  printing.print(piece, verdict, edit out)
+  verdict
 }
 
 fn size_of(pieces: [Piece]) -> Int {

@@ -5,6 +5,14 @@ import ./reading { Piece }
 
 pub type Verdict = ordinary | full(label: Int) | reference(Tally)
 
+pub fn Verdict.label(self) -> Int? {
+  match self {
+    :ordinary => none
+    :full(label) => label
+    :reference(tally) => tally.label
+  }
+}
+
 // The identity of each trace among the pieces.
 pub spec fn identities(pieces: [Piece], rules: Rules) -> [Identity] {
   pieces.flat_map(piece => if piece.trace is some(trace) { [identify(trace, rules)] } else { [] })

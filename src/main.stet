@@ -203,11 +203,9 @@ fn run(options: Options, pattern: Pattern?) {
   }
 
   if pattern is some(prefix) {
-    var filter = PrefixedFilter.new(prefix, rules, Patience { wait: options.wait })
+    var filter = PrefixedFilter.new(prefix, rules, Patience { wait: options.wait }, options.summary)
     fold_prefixed(edit input, edit filter)
-    if options.summary {
-      io.print_error(printing.summary(filter.printer.folder.ledger))
-    }
+    if options.summary { io.print_error(filter.summary()) }
   } else {
     filter = fold_input(edit input, rules, options.wait)
     if options.summary { io.print_error(printing.summary(filter.folder.ledger)) }

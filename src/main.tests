@@ -255,9 +255,14 @@ test "one failure in two replicas is printed in full once, where its first line 
     db         | checkpoint complete
 
     """
+  summary = """
+    3 traces: 1 in full, 2 references
+           3  #1 java.io.IOException from web-2 (2), web-1 (1)
+
+    """
   with_tool(() => {
-    result = run_command("--prefix compose", input: input)
-    expect result == CommandResult { stdout: output }
+    result = run_command("--summary --prefix compose", input: input)
+    expect result == CommandResult { stdout: output, stderr: summary }
   })
 }
 
@@ -348,9 +353,14 @@ test "a journal's processes are read apart, with their blank lines" with scenari
     Jan  7 12:00:30 box systemd[1]: shop.service: Main process exited
 
     """
+  summary = """
+    2 traces: 1 in full, 1 reference
+           2  #1 KeyError from box shop[41] (1), box shop[42] (1)
+
+    """
   with_tool(() => {
-    result = run_command("--prefix journal", input: input)
-    expect result == CommandResult { stdout: output }
+    result = run_command("--summary --prefix journal", input: input)
+    expect result == CommandResult { stdout: output, stderr: summary }
   })
 }
 
@@ -390,9 +400,15 @@ test "the lines that don't match a pattern are one more source" with scenarios {
     [pod/pay-b/app] 12:00:05 [trace #1, seen 2 times] ERROR request failed: Error: call 4\\nsecond line\r
 
     """
+  summary = """
+    4 traces: 2 in full, 2 references
+           2  #1 Error [5] from pod/pay-a/app (1), pod/pay-b/app (1)
+           2  #2 Error [14] from pod/pay-b/app (1), - (1)
+
+    """
   with_tool(() => {
-    result = run_command(`--prefix '[{source}] {any} '`, input: input)
-    expect result == CommandResult { stdout: output }
+    result = run_command(`--summary --prefix '[{source}] {any} '`, input: input)
+    expect result == CommandResult { stdout: output, stderr: summary }
   })
 }
 
@@ -423,9 +439,14 @@ test "a byte-order mark comes before a prefix" with scenarios {
     c | [trace #1, seen 6 times] TypeError: row 6
 
     """
+  summary = """
+    6 traces: 1 in full, 5 references
+           6  #1 TypeError from c (2), e (1), b (1) and 2 more
+
+    """
   with_tool(() => {
-    result = run_command("--prefix compose", input: input)
-    expect result == CommandResult { stdout: output }
+    result = run_command("--summary --prefix compose", input: input)
+    expect result == CommandResult { stdout: output, stderr: summary }
   })
 }
 
@@ -521,5 +542,22 @@ test "wherever a signal comes, all that each source has pending is printed" (cut
     process.signal(if is_term { :term } else { :int })
     expect process.wait_for_exit(100ms) == if is_term { 143 } else { 130 }
     expect process.stdout() == ended.stdout and process.stderr() == ended.stderr
+  })
+}
+
+test "a summary's ties go to the source whose trace of that failure came out first" with scenarios {
+  // z is the first to write and to fail, and y's trace is the first of the second failure to end.
+  others = ["y", "z"].map(name => "{heading}{frame}a | up\n".replace("a |", "{name} |"))
+  input = "z | a.Y\nz | \tat a.S.f(S.java:1)\n{heading}{others.join("")}{frame}"
+  with_tool(() => {
+    expect run_command("--prefix compose --summary", input: input).stderr
+      .ends_with("#2 a.X from a (1), y (1), z (1)\n       1  #1 a.Y from z (1)\n")
+  })
+}
+
+test "a summary has no sources if the pattern has none" with scenarios {
+  with_tool(() => {
+    expect run_command(`--prefix '{any} | ' --summary`, input: heading + frame).stderr
+      == "1 trace: 1 in full, 0 references\n       1  #1 a.X\n"
   })
 }

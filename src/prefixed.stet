@@ -7,7 +7,8 @@ import ./filter { eager_bytes, print_piece }
 import ./folding { Folder }
 import ./identity { Rules }
 import ./lines { line_break }
-import ./prefixes { Pattern }
+import ./prefixes { Pattern, Source }
+import ./printing { SourceCounts }
 import ./reading { Piece, first_piece }
 
 // Most pieces are one line, so a reader is shown one, and then this many times more at each try.
@@ -15,14 +16,19 @@ const window_growth = 16
 
 pub type Printer {
   pub readonly folder: Folder,
+  // They're only kept if a summary will show them, since they grow with every new process id.
+  pub readonly sources: SourceCounts?,
   // The log's last line may have no line break, and yet come out before others with its trace.
   missing_break: Text = "",
 }
 
-fn Printer.print(edit self, piece: Piece, edit out: List<u8>) {
+fn Printer.print(edit self, piece: Piece, source: Source, edit out: List<u8>) {
   out.extend(@missing_break)
-  print_piece(piece, edit @folder, edit out)
+  verdict = print_piece(piece, edit @folder, edit out)
   @missing_break = if out.ends_with("\n") { "" } else { line_break(piece.lines[0]) }
+  if edit @sources is some(counts) and verdict.label() is some(label) {
+    counts.get_or_insert(label, Map()).increment(source)
+  }
 }
 
 // Prints the piece that starts at the oldest held line, unless it depends on lines yet to come.
@@ -33,7 +39,8 @@ fn print_next(edit backlog: Backlog, edit printer: Printer, edit out: List<u8>) 
     window = backlog.window(limit)
     if first_piece(window.texts, window.is_complete) is some(piece) {
       size = piece.lines.size
-      printer.print(Piece { ..piece, originals: window.originals[..size] }, edit out)
+      originals = window.originals[..size]
+      printer.print(Piece { ..piece, originals }, backlog.next_source(), edit out)
       backlog.remove(size)
       return true
     }
@@ -54,11 +61,17 @@ pub type PrefixedFilter {
   is_behind: Bool = false,
 }
 
-pub fn PrefixedFilter.new(pattern: Pattern, rules: Rules, patience: Patience) -> PrefixedFilter {
+pub fn PrefixedFilter.new(
+  pattern: Pattern,
+  rules: Rules,
+  patience: Patience,
+  has_summary: Bool = false,
+) -> PrefixedFilter {
+  sources: SourceCounts? = if has_summary and pattern.has_source() { Map() } else { none }
   PrefixedFilter {
     pattern,
     backlog: Backlog.new(patience),
-    printer: Printer { folder: Folder.new(rules) },
+    printer: Printer { folder: Folder.new(rules), sources },
   }
 }
 
@@ -109,4 +122,8 @@ pub fn PrefixedFilter.finish(edit self) -> List<u8> {
   if not @unfinished.is_empty() { @end_line() }
   @backlog.end()
   @catch_up()
+}
+
+pub fn PrefixedFilter.summary(self) -> Text {
+  printing.summary(@printer.folder.ledger, @printer.sources)
 }

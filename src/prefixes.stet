@@ -6,6 +6,13 @@ const blanks = ascii_set(" \t")
 // Who wrote a line. The lines that don't match the pattern are one source, which has no name.
 pub type Source = named(List<u8>) | unmatched
 
+pub fn Source.shown(self) -> Text {
+  match self {
+    :named(name) => name.utf8_lossy()
+    :unmatched => "-"
+  }
+}
+
 // `stop` is the pattern's next character, which may take several bytes.
 type Part = literal(Text) | spaces | field(is_source: Bool, stop: Text)
 

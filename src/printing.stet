@@ -4,10 +4,12 @@ part proofs/printing
 import ./folding { Verdict }
 import ./ledger { Ledger, Tally }
 import ./lines { joined, line_break, mark_of }
-import ./prefixes { prefix_of }
+import ./prefixes { Source, prefix_of }
 import ./reading { Piece }
 import ./recursion { Run }
 import ./traces { Exception, Trace }
+
+const max_sources_shown = 3
 
 // An exception's heading, with `\n` for each line break in it.
 spec fn heading_text(exception: Exception) -> [u8] {
@@ -187,13 +189,25 @@ pub fn print(piece: Piece, verdict: Verdict, edit out: List<u8>) {
   }
 }
 
+// For each label, how many of its traces each source had, in the order that they first came out.
+pub type SourceCounts = Map<Int, Map<Source, Int>>
+
+// The commonest sources first. The sort is stable, so ties stay in their order.
+fn sources_text(counts: Map<Source, Int>) -> Text {
+  ranked = counts.entry_list().sorted_by(entry => -entry.value)
+  shown = ranked.first_items(max_sources_shown).map(entry => "{entry.key.shown()} ({entry.value})")
+  more = if ranked.size > shown.size { " and {ranked.size - shown.size} more" } else { "" }
+  " from {shown.join(", ")}{more}"
+}
+
 // The totals, and then each failure, with the commonest first.
-pub fn summary(ledger: Ledger) -> Text {
+pub fn summary(ledger: Ledger, sources: SourceCounts? = none) -> Text {
   var text = "{ledger.traces.with_noun("trace", "traces")}: {ledger.tallies.size} in full, "
     + ledger.repeats.with_noun("reference", "references")
   for entry in ledger.tallies.entry_list().sorted_by(entry => -entry.value.count) {
     count = "{entry.value.count}".pad_start(8)
     text.add("\n{count}  #{entry.value.label} {entry.key.root_type.utf8_lossy()}")
+    if sources is some(counts) { text.add(sources_text(counts[entry.value.label])) }
   }
 
   text
