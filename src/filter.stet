@@ -94,7 +94,11 @@ fn print_pieces(pieces: [Piece], edit folder: Folder) -> List<u8> {
   out
 }
 
-pub fn print_piece(piece: Piece, edit folder: Folder, edit out: List<u8>) -> ignorable Verdict {
+pub inline fn print_piece(
+  piece: Piece,
+  edit folder: Folder,
+  edit out: List<u8>,
+) -> ignorable Verdict {
   claim folder.pieces == old folder.pieces + [piece] and folder.rules == old folder.rules
   claim out == old out + text_after(old folder.pieces, piece, folder.rules)
 

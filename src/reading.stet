@@ -95,7 +95,7 @@ pub fn read_trace(edit cursor: Cursor) -> Trace? {
 pub data Piece { lines: [[u8]], originals: [[u8]], trace: Trace? }
 
 // Returns the piece that the lines start with, or none if that depends on lines yet to come.
-pub fn first_piece(lines: [[u8]], is_complete: Bool) -> Piece? {
+pub inline fn first_piece(lines: [[u8]], is_complete: Bool) -> Piece? {
   require lines.size > 0
   claim if is_complete { result is not none }
   claim if result is some(piece) {
