@@ -2,7 +2,7 @@
 import ./filter { Filter }
 import ./identity { Rules }
 
-const fragments: List<Text> = [
+pub const fragments: List<Text> = [
   "a.X: m\n\tat a.S.f(S.java:1)",
   "\tat a.S.f(S.java:1)\n".repeat(3) + "\tat a.S.f(S.java:1)",
   "\t... 9223372036854775807 more",

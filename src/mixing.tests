@@ -1,0 +1,165 @@
+// Interleaves several sources' logs, and works out the output from the ticket's words.
+import ./backlog { Patience }
+import ./damage { fragments }
+import ./folding { Folder }
+import ./identity { Rules }
+import ./prefixed { PrefixedFilter }
+import ./prefixes { Pattern }
+import ./printing
+import ./reading { Piece }
+import ./recursion
+
+const whole_traces: List<Text> = [
+  "a.X: m\n\tat a.S.f(S.java:1)\nCaused by: a.Y: m\n\tat a.S.g(S.java:2)\n\t... 1 more",
+  "a.X\n{"\tat a.S.f(S.java:1)\n\tat a.S.g(S.java:2)\n".repeat(12)}INFO done",
+  "Traceback (most recent call last):\n  File \"a.py\", line 1, in f\n    f()\nKeyError: 1",
+  "Error: m\nmore\n    at f (a.js:1:1) \{\n  code: 5\n}",
+]
+
+// The lines of the last source have no prefix.
+type Source = web | api | bare
+
+// A source writes this many lines, and perhaps there's then a second's wait.
+data Turn { source: Source, lines: Burst, waits: Bool }
+type Burst = Int where 1 <= it <= 4
+type Limit = Int where 1 <= it <= 12
+
+data Written { source: Source, prefix: Text, text: Text, is_before_wait: Bool }
+
+fn lines_of(picks: [u8]) -> Deque<Text> {
+  texts = picks.map(pick => if pick % 2 == 0 {
+    whole_traces[Int(pick / 2) % whole_traces.size]
+  } else {
+    fragments[Int(pick / 2) % fragments.size]
+  })
+
+  Deque.of(texts.flat_map(text => "{text}\n".split_inclusive('\n').map(line => "{line}")))
+}
+
+// The turns are repeated until their sources have nothing left. No two prefixes are the same.
+fn interleave(picks: [u8], turns: [Turn]) -> List<Written> {
+  var left = [lines_of(picks), lines_of(picks.reversed()), lines_of(picks)], log = List<Written>()
+  while turns.any(turn => not left[Int(turn.source)].is_empty()) {
+    for turn in turns {
+      for count in 1..=turn.lines {
+        text = left[Int(turn.source)].pop_front() else break
+        log.push(Written {
+          source: turn.source,
+          prefix: if turn.source == :bare { "" } else { "<{turn.source.name}> {log.size} " },
+          text,
+          is_before_wait: turn.waits and count == turn.lines,
+        })
+      }
+    }
+  }
+
+  log
+}
+
+// The numbers of each source's lines, cut wherever it was quiet.
+fn stretches(log: [Written], patience: Patience) -> List<List<Int>> {
+  var found = List<List<Int>>()
+  for source in Source.all {
+    var others = patience.lines, waited = 0s
+    for number, line in log {
+      if line.source == source {
+        if others >= patience.lines or waited >= patience.wait { found.push([]) }
+        found[found.size - 1].push(number)
+        others = 0
+        waited = 0s
+      } else {
+        others += 1
+      }
+
+      if line.is_before_wait { waited += 1s }
+    }
+  }
+
+  found
+}
+
+fn full_print(lines: [Written], label: Int) -> Text {
+  var text = "{lines[0].prefix}[trace #{label}]\n", at = 0
+  for run in recursion.fold(lines.map(line => line.text.bytes)) {
+    size = run.lines.size
+    for line in lines[at..at + size] { text.add(line.prefix + line.text) }
+    if run.copies > 1 {
+      text.add(lines[at + size].prefix + recursion.margin(run.lines[0]).utf8_lossy())
+      text.add("[previous {if size == 1 { "line" } else { "{size} lines" }} ")
+      text.add("repeated {run.copies - 1} more times]\n")
+    }
+
+    at += size * run.copies
+  }
+
+  text
+}
+
+fn model_output(log: [Written], patience: Patience) -> Text {
+  numbered = stretches(log, patience)
+  alone = numbered.map(numbers => numbers.map(number => log[number].text.bytes))
+  var pieces = List<(List<Int>, Piece)>()
+  for stretch, numbers in numbered {
+    var at = 0
+    for piece in reading.split(alone[stretch], true) {
+      pieces.push((numbers[at..at + piece.lines.size], piece))
+      at += piece.lines.size
+    }
+  }
+
+  pieces.sort_by(((numbers, _)) => numbers[0])
+  var folder = Folder.new(Rules {}), out = List<u8>()
+  for (numbers, piece) in pieces {
+    verdict = folder.judge(piece)
+    if verdict is :full(label) {
+      out.extend(full_print(numbers.map(number => log[number]), label))
+    } else {
+      out.extend(log[numbers[0]].prefix)
+      printing.print(piece, verdict, edit out)
+    }
+  }
+
+  out.utf8_lossy()
+}
+
+fn output(log: [Written], patience: Patience, chunk_size: Int) -> Text {
+  var filter = PrefixedFilter.new(Pattern.parse(`<{source}> {any} `), Rules {}, patience)
+  var out = List<u8>(), typed = ""
+  for number, line in log {
+    typed.add(line.prefix + line.text)
+    if not line.is_before_wait and number < log.size - 1 { continue }
+
+    for chunk in typed.bytes.chunks(chunk_size) {
+      out.append(filter.feed(chunk))
+      if not chunk.ends_with("\n") { filter.count_wait(1h) }
+    }
+
+    typed.clear()
+    filter.count_wait(1s)
+    out.append(filter.catch_up())
+  }
+
+  (out + filter.finish()).utf8_lossy()
+}
+
+test "each source has the traces that it would have alone, however the lines are interleaved" (
+  picks: List<u8>,
+  turns: List<Turn>,
+  size: u8,
+) {
+  log = interleave(picks, turns)
+  patience = Patience { wait: 1000h }
+  expect output(log, patience, Int(size) + 1) == model_output(log, patience)
+}
+
+test "a source is ended just where it has been quiet, however the log arrives" (
+  picks: List<u8>,
+  turns: List<Turn>,
+  size: u8,
+  lines: Limit,
+  seconds: Limit,
+) {
+  log = interleave(picks, turns)
+  patience = Patience { lines, wait: 1s * seconds }
+  expect output(log, patience, Int(size) + 1) == model_output(log, patience)
+}
