@@ -8,15 +8,45 @@ pub data Stamp { lines: Size = 0, waited: Duration = 0s }
 pub data Patience { lines: Size = 10_000, wait: Duration }
 
 // Whether a source whose last line came at `last` has gone quiet by `now`.
-pub fn Patience.has_run_out(self, last: Stamp, now: Stamp) -> Bool {
-  now.lines - last.lines - 1 >= @lines or now.waited - last.waited >= @wait
+pub spec fn is_quiet(last: Stamp, now: Stamp, patience: Patience) -> Bool {
+  others = now.lines - (last.lines + 1)
+  others >= patience.lines or now.waited - last.waited >= patience.wait
+}
+
+fn Patience.has_run_out(self, last: Stamp, now: Stamp) -> Bool {
+  claim result == is_quiet(last, now, self)
+
+  now.lines - last.lines > @lines or now.waited - last.waited >= @wait
 }
 
 // `text` is the line without its prefix.
 pub data Line { original: List<u8>, text: List<u8>, stamp: Stamp }
 
+pub spec fn texts_of(lines: [Line]) -> [[u8]] { lines.map(line => line.text[..]) }
+pub spec fn originals_of(lines: [Line]) -> [[u8]] { lines.map(line => line.original[..]) }
+
+// Whether a source wrote these lines without going quiet between any two.
+pub spec fn is_unbroken(lines: [Line], patience: Patience) -> Bool {
+  every at in 1..lines.size { not is_quiet(lines[at - 1].stamp, lines[at].stamp, patience) }
+}
+
 // A source's first held lines. If they're complete, it went quiet or the log ended after them.
 pub data Window { texts: List<[u8]>, originals: List<[u8]>, is_complete: Bool, is_all: Bool }
+
+spec fn lines_held(held: Map<Source, Deque<Line>>, source: Source) -> [Line] {
+  if held.get(source) is some(lines) { lines.items() } else { [] }
+}
+
+// Whether a source's lines are in their order, and each is in its place among the log's last lines.
+spec fn are_in_place(lines: [Line], source: Source, order: [Source], count: Int) -> Bool {
+  oldest = count - order.size
+  (every line in lines {
+    oldest <= line.stamp.lines < count and order[line.stamp.lines - oldest] == source
+  })
+    and every later in 0..lines.size {
+      every earlier in 0..later { lines[earlier].stamp.lines < lines[later].stamp.lines }
+    }
+}
 
 pub type Backlog {
   pub readonly patience: Patience,
@@ -27,13 +57,49 @@ pub type Backlog {
   // The source of the oldest line that's held, and of every line since.
   order: Deque<Source> = Deque(),
 }
+  claim @order.size <= @now.lines
+  claim every source: Source {
+    are_in_place(lines_held(@held, source), source, @order.items(), @now.lines)
+  }
 
-pub fn Backlog.new(patience: Patience) -> Backlog { Backlog { patience } }
+  claim if @order.items().first() is some(source) {
+    lines_held(@held, source).first()?.stamp.lines == @now.lines - @order.size
+  }
 
-pub fn Backlog.is_empty(self) -> Bool { @order.is_empty() }
+pub spec fn Backlog.held_by(self, source: Source) -> [Line] { lines_held(@held, source) }
+
+// The number of the oldest line that's held, or else of the next to come.
+pub spec fn Backlog.oldest(self) -> Int { @now.lines - @order.size }
+
+// Whether a source could go on with these lines.
+pub spec fn Backlog.may_get(self, lines: [Line]) -> Bool {
+  first = lines.first() else return true
+  not @is_ended and first.stamp.lines >= @now.lines and first.stamp.waited >= @now.waited
+}
+
+pub fn Backlog.new(patience: Patience) -> Backlog {
+  claim result.patience == patience and result.now == Stamp {} and not result.is_ended
+  claim result.oldest() == 0 and every source: Source { result.held_by(source).is_empty() }
+
+  Backlog { patience }
+}
+
+pub fn Backlog.is_empty(self) -> Bool {
+  claim if result {
+    every source: Source { @held_by(source).is_empty() }
+  }
+
+  @order.is_empty()
+}
 
 pub fn Backlog.add(edit self, take source: Source, take original: List<u8>, take text: List<u8>) {
   require not @is_ended
+  claim @now.lines == old @now.lines + 1 and @now.waited == old @now.waited
+  claim @patience == old @patience and not @is_ended and @oldest() == (old self).oldest()
+  claim @held_by(source) == (old self).held_by(source) + [Line { original, text, stamp: old @now }]
+  claim every other: Source {
+    other == source or @held_by(other) == (old self).held_by(other)
+  }
 
   @held.get_or_insert(source, Deque()).push_back(Line { original, text, stamp: @now })
   @order.push_back(source)
@@ -51,6 +117,7 @@ pub fn Backlog.end(edit self) { @is_ended = true }
 // The source of the oldest line that's held, which starts the next piece of the output.
 pub fn Backlog.next_source(self) -> read Source {
   require not @is_empty()
+  claim @held_by(result).first()?.stamp.lines == @oldest()
 
   @order[0]
 }
@@ -58,11 +125,21 @@ pub fn Backlog.next_source(self) -> read Source {
 // Returns up to `limit` of the next source's lines, but none from after it went quiet.
 pub fn Backlog.window(self, limit: Int) -> Window {
   require not @is_empty()
+  spec all = @held_by(@next_source())
+  spec count = result.texts.size
+  claim 1 <= count <= all.size and result.is_all == (count == all.size)
+  claim result.texts == texts_of(all[..count]) and result.originals == originals_of(all[..count])
+  claim is_unbroken(all[..count], @patience)
+  claim result.is_complete
+    == ((result.is_all and @is_ended)
+      or is_quiet(all[count - 1].stamp, all.get(count)?.stamp else @now, @patience))
 
   lines = @held[@next_source()]
   var size = 1
   while size < min(limit, lines.size)
       and not @patience.has_run_out(lines[size - 1].stamp, lines[size].stamp) {
+    invariant 1 <= size <= all.size and is_unbroken(all[..size], @patience)
+
     size += 1
   }
 
@@ -96,6 +173,15 @@ pub fn Backlog.time_left(self) -> Duration {
 // Drops the next source's first lines, once they've been printed.
 pub fn Backlog.remove(edit self, count: Size) {
   require not @is_empty()
+  proved require 1 <= count <= @held_by(@next_source()).size
+  spec printed = (old self).next_source()
+  claim @held_by(printed) == (old self).held_by(printed)[count..]
+  claim every other: Source {
+    other == printed or @held_by(other) == (old self).held_by(other)
+  }
+
+  claim @oldest() > (old self).oldest()
+  claim @patience == old @patience and @now == old @now and @is_ended == old @is_ended
 
   source = @order[0]
   edit lines = @held[source]
@@ -105,6 +191,11 @@ pub fn Backlog.remove(edit self, count: Size) {
   // A trace's later lines were printed with its first, ahead of their turn.
   while @order.first() is some(next)
       and @held.get(next)?.first()?.stamp.lines != @now.lines - @order.size {
+    invariant @order.size <= old @order.size
+    invariant every other: Source {
+      are_in_place(lines_held(@held, other), other, @order.items(), @now.lines)
+    }
+
     @order.pop_front()
   }
 }

@@ -96,6 +96,11 @@ fn Pattern.find(self, text: [u8]) -> (Source, Size)? {
 
 // Returns a line's source, and the line without its prefix. A byte-order mark stays at its start.
 pub fn Pattern.strip(self, line: [u8]) -> (Source, List<u8>) {
+  // Only the prefix is taken out, and a line that doesn't match has none.
+  claim result.1.starts_with(mark_of(line))
+    and line == mark_of(line) + lost_prefix(line, result.1) + result.1[mark_of(line).size..]
+  claim if result.0 == :unmatched { result.1 == line }
+
   mark = mark_of(line)
   rest = line[mark.size..]
   bare = rest.strip_suffix("\r\n") else rest.strip_suffix("\n") else rest
@@ -104,8 +109,18 @@ pub fn Pattern.strip(self, line: [u8]) -> (Source, List<u8>) {
 }
 
 // The prefix that a line has lost, given what's left of it.
+pub spec fn lost_prefix(line: [u8], stripped: [u8]) -> [u8] {
+  start = mark_of(line).size
+  if start <= stripped.size <= line.size {
+    line[start..start + line.size - stripped.size]
+  } else {
+    []
+  }
+}
+
 pub fn prefix_of(line: [u8], stripped: [u8]) -> [u8] {
   from line
+  claim result == lost_prefix(line, stripped)
 
   start = mark_of(line).size
   line[start..start + line.size - stripped.size]

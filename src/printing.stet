@@ -4,7 +4,7 @@ part proofs/printing
 import ./folding { Verdict }
 import ./ledger { Ledger, Tally }
 import ./lines { joined, line_break, mark_of }
-import ./prefixes { Source, prefix_of }
+import ./prefixes { Source, lost_prefix, prefix_of }
 import ./reading { Piece }
 import ./recursion { Run }
 import ./traces { Exception, Trace }
@@ -34,7 +34,7 @@ spec fn messages_text(trace: Trace) -> [u8] {
 // The prefix of one of a piece's lines. Without `--prefix`, it's empty.
 spec fn prefix_at(piece: Piece, at: Int) -> [u8] {
   (some(original), some(line)) = (piece.originals.get(at), piece.lines.get(at)) else return []
-  prefix_of(original, line)
+  lost_prefix(original, line)
 }
 
 fn print_prefix(piece: Piece, at: Int, edit out: List<u8>) {
