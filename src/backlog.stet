@@ -122,18 +122,27 @@ pub fn Backlog.next_source(self) -> read Source {
   @order[0]
 }
 
+// Whether the window has the next source's first lines, and says truly what comes after them.
+pub spec fn Backlog.starts_with(self, window: Window) -> Bool {
+  source = @order.items().first() else return false
+  all = @held_by(source)
+  count = window.texts.size
+  if not (1 <= count <= all.size) { return false }
+
+  goes_quiet = is_quiet(all[count - 1].stamp, all.get(count)?.stamp else @now, @patience)
+  window.texts == texts_of(all[..count])
+    and window.originals == originals_of(all[..count])
+    and is_unbroken(all[..count], @patience)
+    and window.is_all == (count == all.size)
+    and window.is_complete == (goes_quiet or (window.is_all and @is_ended))
+}
+
 // Returns up to `limit` of the next source's lines, but none from after it went quiet.
 pub fn Backlog.window(self, limit: Int) -> Window {
   require not @is_empty()
-  spec all = @held_by(@next_source())
-  spec count = result.texts.size
-  claim 1 <= count <= all.size and result.is_all == (count == all.size)
-  claim result.texts == texts_of(all[..count]) and result.originals == originals_of(all[..count])
-  claim is_unbroken(all[..count], @patience)
-  claim result.is_complete
-    == ((result.is_all and @is_ended)
-      or is_quiet(all[count - 1].stamp, all.get(count)?.stamp else @now, @patience))
+  claim @starts_with(result)
 
+  spec all = @held_by(@next_source())
   lines = @held[@next_source()]
   var size = 1
   while size < min(limit, lines.size)

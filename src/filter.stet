@@ -13,7 +13,7 @@ import ./reading { Piece, lines_in, pieces_of }
 pub const eager_bytes = 256 * 1024
 
 // What's written for a piece that comes after these others.
-spec fn text_after(earlier: [Piece], piece: Piece, rules: Rules) -> [u8] {
+pub spec fn text_after(earlier: [Piece], piece: Piece, rules: Rules) -> [u8] {
   trace = piece.trace else return joined(piece.originals)
   seen = identities(earlier, rules)
   identity = identify(trace, rules)
@@ -61,6 +61,9 @@ pub type Filter {
 }
   // Each byte of the log is in exactly one released piece, in order, or else it's still held.
   claim joined(lines_in(@folder.pieces)) + @held == joined(@ended) + @open
+
+  // No line has a prefix taken off.
+  claim every piece in @folder.pieces { piece.originals == piece.lines }
 
   // Whatever comes next, the released pieces are those that reading it all at once would give.
   claim every coming: Coming {

@@ -159,8 +159,22 @@ fn fold_input(edit input: io.Reader, rules: Rules, wait: Duration) -> Filter {
 
 // The same for a log with prefixes, where one source can go quiet while others keep writing.
 fn fold_prefixed(edit input: io.Reader, edit filter: PrefixedFilter) {
+  proved require filter.is_new()
+  claim filter.has_settings_of(old filter)
+
+  // It reads to the end or a signal, and prints the output for all that was read, even if a read
+  // then fails.
+  claim if succeeds { last receive returned :ended | :stopped }
+  claim if succeeds or fails :read_failed(_) {
+    filter.input() == received() and filter.is_all_printed() and io.printed() == filter.output()
+  }
+
   var caught_up = Clock.monotonic()
   loop {
+    invariant io.printed() == filter.output() and filter.has_settings_of(old filter)
+    invariant filter.input() == received()
+    invariant filter.is_cut_into_lines() and not filter.backlog.is_ended
+
     started = Clock.monotonic()
     arrival = receive(edit input, filter.wait_limit()) catch e {
       write(filter.finish())

@@ -149,6 +149,7 @@ pub fn split(lines: [[u8]], is_complete: Bool) -> List<Piece> {
   // Each line goes into exactly one piece, in order.
   claim lines_in(result).size <= lines.size and lines_in(result) == lines[..lines_in(result).size]
   claim if is_complete { lines_in(result) == lines }
+  claim every piece in result { piece.originals == piece.lines }
 
   // They're the pieces that the whole log would start with, whatever is yet to come.
   claim if is_complete { starts_with_pieces(lines, result) }
@@ -159,6 +160,7 @@ pub fn split(lines: [[u8]], is_complete: Bool) -> List<Piece> {
   var pieces = List<Piece>(), at = 0
   while at < lines.size {
     invariant 0 <= at <= lines.size and lines_in(pieces) == lines[..at]
+    invariant every piece in pieces { piece.originals == piece.lines }
     invariant every more: List<[u8]> {
       if not is_complete or more.size == 0 { starts_with_pieces(lines + more, pieces) }
     }

@@ -86,7 +86,7 @@ proof fn trace_settles(early: Cursor, late: Cursor) {
   }
 }
 
-proof fn first_piece_settles(early: [[u8]], late: [[u8]], piece: Piece) {
+pub proof fn first_piece_settles(early: [[u8]], late: [[u8]], piece: Piece) {
   require early.size > 0, early.is_prefix_of(late), first_piece(early, false) == piece
   claim if first_piece(late, true) is some(other) { other == piece }
 
