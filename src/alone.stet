@@ -50,7 +50,6 @@ pub proof fn is_as_without_prefixes(lines: [Line], patience: Patience) {
   if lines.size == 0 or read_alone(lines, patience) is none { return }
   first = first_alone(lines, patience) else return
   size = first.piece.lines.size
-  prove lines[..stretch_size(lines, patience)] == lines
   prove texts_of(lines)[size..] == texts_of(lines[size..])
   is_as_without_prefixes(lines[size..], patience)
 }
@@ -65,10 +64,7 @@ pub proof fn no_line_is_lost(lines: [Line], patience: Patience) {
 
   if lines.size == 0 or read_alone(lines, patience) is none { return }
   first = first_alone(lines, patience) else return
-  size = first.piece.lines.size
-  prove first.piece.lines == texts_of(lines[..size])
-  prove lines == lines[..size] + lines[size..]
-  no_line_is_lost(lines[size..], patience)
+  no_line_is_lost(lines[first.piece.lines.size..], patience)
 }
 
 // A piece that was read from some of a source's first lines is the one that all of them start with.
@@ -92,9 +88,8 @@ pub proof fn window_is_enough(
   }
 
   size = stretch_size(lines, patience)
-  prove size >= count
   if is_complete {
-    prove size == count
+    prove size == count  // The window ends just where the source goes quiet.
   } else {
     reading.first_piece_settles(texts_of(lines[..count]), texts_of(lines[..size]), piece)
   }

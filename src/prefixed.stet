@@ -86,6 +86,7 @@ pub type PrefixedFilter {
   unfinished: List<u8> = [],
   // How much input has to come before a huge unfinished trace is read again.
   bytes_to_skip: Int = 0,
+  // Whether input has come since the last reading.
   is_behind: Bool = false,
   // Each line that has arrived, and each piece that has been printed.
   log: ProofOnly<List<Entry>> = proof_only([]),
@@ -133,8 +134,7 @@ pub spec fn PrefixedFilter.is_cut_into_lines(self) -> Bool {
   not @unfinished.has('\n') and every line in @originals() { is_whole_line(line) }
 }
 
-// Whether the log is the input's lines, and the printed pieces are those of each source, read
-// alone.
+// Whether the input's lines were all read, and each source's pieces are those that it has alone.
 pub spec fn PrefixedFilter.is_all_printed(self) -> Bool {
   @originals() == lines_of(@input()) and every source: Source {
     if read_alone(lines_from(@log, source), @backlog.patience) is some(all) {
@@ -230,8 +230,8 @@ fn PrefixedFilter.print_next(edit self, edit out: List<u8>) -> Bool {
 // Takes more of the log, and returns the output that's now certain.
 pub fn PrefixedFilter.feed(edit self, chunk: [u8]) -> List<u8> {
   require not @backlog.is_ended
-  claim @output() == (old self).output() + result and @has_settings_of(old self)
   proved require @is_cut_into_lines()
+  claim @output() == (old self).output() + result and @has_settings_of(old self)
   claim @input() == (old self).input() + chunk and @is_cut_into_lines()
   claim not @backlog.is_ended
 
@@ -277,10 +277,6 @@ pub fn PrefixedFilter.catch_up(edit self) -> List<u8> {
 
   var out = List<u8>()
   while not @backlog.is_empty() {
-    invariant @output() == (old self).output() + out and @has_settings_of(old self)
-    invariant @log == old @log and @unfinished == old @unfinished
-    invariant @backlog.is_ended == old @backlog.is_ended
-
     if not @print_next(edit out) { break }
   }
 

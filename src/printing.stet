@@ -143,12 +143,7 @@ fn print_full(piece: Piece, label: Int, edit out: List<u8>) {
   print_prefix(piece, 0, edit out)
   out.extend("[trace #{label}]{line_break(piece.lines[0])}")
   runs = recursion.fold(piece.lines)
-  spec start = out
-  for at, run in runs {
-    invariant out == start + runs[..at].flat_map(done => run_text(piece, done))
-
-    print_run(piece, run, edit out)
-  }
+  for run in runs { print_run(piece, run, edit out) }
 }
 
 fn print_lines(lines: [[u8]], edit out: List<u8>) {

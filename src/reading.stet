@@ -160,7 +160,6 @@ pub fn split(lines: [[u8]], is_complete: Bool) -> List<Piece> {
   var pieces = List<Piece>(), at = 0
   while at < lines.size {
     invariant 0 <= at <= lines.size and lines_in(pieces) == lines[..at]
-    invariant every piece in pieces { piece.originals == piece.lines }
     invariant every more: List<[u8]> {
       if not is_complete or more.size == 0 { starts_with_pieces(lines + more, pieces) }
     }

@@ -73,7 +73,6 @@ pub fn fold(lines: [[u8]]) -> List<Run> {
   var runs = List<Run>(), at = 0
   while at < lines.size {
     invariant 0 <= at <= lines.size and written_out(runs) == lines[..at]
-    invariant every done, run in runs { run.start == written_out(runs[..done]).size }
 
     rest = lines[at..]
     size = best_cycle_size(rest)

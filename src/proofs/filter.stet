@@ -13,7 +13,7 @@ proof fn pieces_add_up(pieces: [Piece]) {
   }
 }
 
-pub proof fn splits_into_lines(bytes: [u8]) { claim bytes.split_inclusive('\n') == lines_of(bytes) }
+proof fn splits_into_lines(bytes: [u8]) { claim bytes.split_inclusive('\n') == lines_of(bytes) }
 
 // More bytes don't change the lines that were whole.
 proof fn lines_go_on(bytes: [u8], count: Int, more: [u8]) {
@@ -38,7 +38,7 @@ spec fn are_whole_lines(lines: [[u8]], held: [u8], is_complete: Bool) -> Bool {
   lines == if is_complete or held.ends_with("\n") { all } else { all[..max(all.size - 1, 0)] }
 }
 
-pub proof fn lines_rejoin(bytes: [u8]) { claim joined(lines_of(bytes)) == bytes }
+proof fn lines_rejoin(bytes: [u8]) { claim joined(lines_of(bytes)) == bytes }
 
 proof fn pieces_are_certain(held: [u8], lines: [[u8]], pieces: [Piece], is_complete: Bool) {
   require are_whole_lines(lines, held, is_complete), lines_in(pieces).is_prefix_of(lines)

@@ -54,8 +54,6 @@ proof fn parts_are_lines(chunk: [u8]) {
   claim chunk.split_inclusive('\n') == lines_of(chunk) and joined(lines_of(chunk)) == chunk
   claim every part in lines_of(chunk) { is_whole_line(part) or not part.has('\n') }
 
-  filter.splits_into_lines(chunk)
-  filter.lines_rejoin(chunk)
   if chunk.find('\n') is some(end) { parts_are_lines(chunk[end + 1..]) }
 }
 
@@ -67,5 +65,4 @@ proof fn lines_come_back(whole: [[u8]], rest: [u8]) {
   first = whole.first() else return
   lines_come_back(whole[1..], rest)
   prove joined(whole) + rest == first + (joined(whole[1..]) + rest)
-  prove (joined(whole) + rest).find('\n') == first.size - 1
 }
