@@ -37,6 +37,7 @@ count. A Node error's `code` is part of its type if it's a string or a whole num
 | `--app TEXT` | Counts only frames whose function or file contains TEXT. It can be repeated. |
 | `--library TEXT` | Leaves out such frames, as for a library that it doesn't know. It can be repeated. |
 | `--ignore-lines` | Compares frames without line numbers, as for a log that spans a deploy. |
+| `--prefix PATTERN` | Reads a log with a prefix on every line, and each of its sources apart. See below. |
 | `--summary` | Ends with a count of each failure, on standard error. |
 | `--wait 5s` | How long a pipe has to be silent before its last trace is taken as finished. The default is 1s. |
 
@@ -50,8 +51,56 @@ summary waits for its reader.
 UTF-8's byte-order mark is no part of a type. It stays in the output, at the start of its line, or
 after the count if that line is folded into a reference.
 
-Traces from other runtimes pass through unfolded, as do those in color, inside JSON or with a prefix
-on every line. So use `journalctl -o cat` or `docker compose logs --no-log-prefix`.
+Traces from other runtimes pass through unfolded, as do those in color or inside JSON, and those with
+a prefix on every line unless you give `--prefix`.
+
+## Logs with a prefix on every line
+| The log | The option |
+|-|-|
+| `docker logs -t`, `kubectl logs --timestamps` | `--prefix time`, which stands for `'{any} '` |
+| `docker compose logs` | `--prefix compose`, for `'{source} \| '` |
+| `docker compose logs -t` | `--prefix '{source} \| {any} '` |
+| `kubectl logs --prefix` | `--prefix '[{source}] '` |
+| `kubectl logs --prefix --timestamps` | `--prefix '[{source}] {any} '` |
+| `journalctl` | `--prefix journal`, for `'{any} {any} {any} {source} {source}: '` |
+
+    docker compose logs -t | ./tracefold --prefix '{source} | {any} ' --summary
+
+```
+web-1  | 12:00:01 [trace #1]
+web-1  | 12:00:01 java.io.IOException: disk 1
+web-1  | 12:00:02 	at com.acme.Store.save(Store.java:9)
+web-2  | 12:00:01 [trace #1, seen 2 times] java.io.IOException: disk 2
+db     | 12:00:02 checkpoint starting
+```
+
+**The pattern** matches at a line's start, after any byte-order mark. `{source}` and `{any}` are
+fields. Each takes one or more characters, and stops at a space, a tab, the line's end or the
+pattern's next character. Spaces inside the pattern match any run of spaces. Those at its end match
+exactly, so that indentation survives, but may be missing at a line's end. All else is literal. It
+exits with 2 if a pattern has no field, ends in one, has two that touch, or has any other brace.
+
+**A line's source** is the text of its `{source}` fields, joined by spaces. Lines that don't match
+have no prefix, and form one more source. Each source's lines are read without their prefixes, as a
+log of their own. Labels and counts are shared, so one failure in two replicas is printed in full
+once.
+
+**In the output,** each ordinary line or trace comes out where its first line stood, and a trace's
+lines stay together. Labels are numbered in that order. Copied lines keep their own prefixes. A
+label's line or a reference begins with the prefix of the trace's first line. A recursion is found
+without regard to prefixes, and its note begins with the prefix of the first line that it replaces.
+Only the prefixes of those replaced lines are lost from a full print.
+
+**A quiet source** doesn't hold up the rest. What it has pending is taken as finished once 10,000
+lines of other sources have come since its last. On a pipe, it's also finished after `--wait`
+without a line from it, even while others keep writing. Only time spent waiting for a line to start
+counts, so neither a slow reader nor a half-written line splits a trace. At Ctrl-C or SIGTERM,
+everything that's pending is printed.
+
+**In the summary,** if the pattern has a `{source}`, each row ends with that failure's sources and
+their counts, as in `#1 KeyError from web-2 (5), web-1 (2)`. The commonest comes first, and ties go to
+the one whose trace of that failure came out first. It shows three at most, and then, for instance,
+` and 4 more`. The source of unmatched lines is shown as `-`.
 
 ## Type or message?
 Text can't always tell a logger's prefix from a message, so there's one rule. A word is a *sure
@@ -92,11 +141,13 @@ does start a heading, and so does `request failed Error` with no such line above
   Python cause can into the traceback above.
 - **Node prints only ten frames,** so an extra wrapper can split a failure.
 - **Some headings aren't recognized,** such as one with the line `1.5 !== 2`.
+- **With `--prefix`, all that comes after an unfinished trace waits in memory** until that trace ends
+  or its source goes quiet.
 
 ## What's proved
 These hold for every input, in a run that doesn't crash or lose its output.
 
-**From input to output** (src/main.stet, src/filter.stet)
+**From input to output, without `--prefix`** (src/main.stet, src/filter.stet)
 - Each line that's read goes into exactly one trace or is one ordinary line, once and in order. The
   output is the text for each of those, in that order, and nothing else. If a read fails, that's
   still so for all that came before it, and likewise if it stops reading at a signal.
@@ -104,6 +155,17 @@ These hold for every input, in a run that doesn't crash or lose its output.
   reading it all at once gives, provided that reading it that way wouldn't crash. Only a silence of
   `--wait` after a whole line can matter. Then the same is true of each stretch between silences.
   A silence is a read that timed out or was canceled, and a regular file never has one.
+
+**From input to output, with `--prefix`** (src/main.stet, src/prefixed.stet, src/alone.stet)
+- Each source is split into the traces and ordinary lines that reading its lines alone gives, with
+  their prefixes off, provided that reading them that way wouldn't crash. So each line goes into
+  exactly one, and none has lines of two sources. If the source went quiet, each stretch between is
+  read alone. That depends only on the lines of others and on the time that was counted as waiting.
+- They come out in the order of their first lines, with labels and counts shared in that order. The
+  output is the text for each, and nothing else but a line break where one would run into the next.
+  That's still so if a read fails or a signal comes, and however the input is cut into chunks.
+- Taking a prefix off removes one run of bytes after any byte-order mark, and nothing from a line
+  that doesn't match.
 
 **What's written** (src/filter.stet, src/ledger.stet, src/printing.stet)
 - An ordinary line is copied byte for byte.
@@ -115,6 +177,9 @@ These hold for every input, in a run that doesn't crash or lose its output.
   four times or more in a row. That's written once, with a note of its length and its other copies.
 - A reference is its label, its count, any byte-order mark that the trace starts with, and the
   heading of every exception that was read in the trace.
+- With `--prefix`, a cycle's copies are compared without their prefixes. A line that's written keeps
+  its own, a label or a reference starts with that of the trace's first line, and a note with that of
+  the first line that it replaces.
 
 **Which exception is the root, and its type** (src/reading.stet, and each runtime's module)
 - JVM: it's the last `Caused by:` below the first heading that isn't a suppressed exception's or a
@@ -145,11 +210,13 @@ would one that took an ordinary line for part of a repeated trace, and dropped i
   and that added lines end in CR LF if the trace's do.
 - That output comes promptly, and that a read times out only after the wait that it's given.
 - That it stops promptly at a signal and only then, waits for a slow reader, and ends by that signal.
+- What a pattern matches, and so each line's prefix and source. Also which time counts as waiting,
+  that the limits for a quiet source are 10,000 lines and `--wait`, and that many sources are fast.
 - The options, `--summary`, the exit codes, and that nothing crashes.
 
-The tests use examples, models of generated logs and headings, jumbled and damaged logs, the real
-output of Java, Python and Node, and logs of up to 143 MB. That a trace has at least one line is
-checked at run time.
+The tests use examples, models of generated logs, headings and interleaved sources, jumbled and
+damaged logs, the real output of Java, Python and Node, and logs of up to 143 MB. That a trace has at
+least one line is checked at run time.
 
 The claims are beside the code, and their lemmas are in src/proofs/. Before you change a loop that
 reads lines, see the top of src/proofs/lines.stet.
