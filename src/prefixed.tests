@@ -1,3 +1,5 @@
+import ./filter { Filter }
+
 fn new_filter() -> PrefixedFilter {
   PrefixedFilter.new(Pattern.parse("compose"), Rules {}, Patience { wait: 1s })
 }
@@ -42,8 +44,28 @@ test "a trace that's too long to read again for each chunk is still read whole" 
     == "a | [trace #1]\n{long.replace("b | up\n", "")}b | up\na | [trace #1, seen 2 times] a.X\n"
 }
 
-test "bytes that aren't a trace pass through" (lines: List<(u8, List<u8>)>) {
-  log = lines.flat_map(((name, rest)) => concat(["{name % 3} | ", rest, "\n"]))
+// Counts the traces that these lines have without --prefix.
+fn traces_in(lines: [List<u8>]) -> Int {
+  var plain = Filter.new(Rules {})
+  _ = plain.feed(lines.flat_map(line => concat([line, "\n"]))) + plain.finish()
+  plain.folder.ledger.traces
+}
+
+test "any bytes pass through, unless a source's lines hold a trace on their own" (
+  drawn: List<(u8, List<u8>)>,
+) {
+  lines = drawn.flat_map(((name, text)) => text.split('\n').map(line => (name % 3, copy line)))
+  log = lines.flat_map(((name, line)) => concat(["{name} | ", line, "\n"]))
+  traces = lines.group_by(line => line.0).values().sum(own => traces_in(own.map(line => line.1)))
+
   var filter = new_filter()
-  expect filter.feed(log) + filter.finish() == log
+  out = filter.feed(log) + filter.finish()
+  expect filter.printer.folder.ledger.traces == traces and (out == log) == (traces == 0)
+}
+
+test "Python's link between two words is a trace, as it is without --prefix" {
+  link = "During handling of the above exception, another exception occurred:"
+  lines = ["Aa", link, "\u{0}", link]
+  log = lines.map(line => "a | {line}\n").join("")
+  expect traces_in(lines.map(line => concat([line]))) == 1 and fold(log) == "a | [trace #1]\n{log}"
 }
