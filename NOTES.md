@@ -5,9 +5,10 @@ None.
 
 ## Rules that must always hold
 1. Traces whose root types or codes differ, by README.md's rules, are never folded together.
-2. Every reference points to a trace that was already printed in full.
-3. Full traces plus references equal the number of traces read.
-4. Ordinary lines come out unchanged and in their order, across all sources, and none is lost.
+2. Every reference points to a trace that was already printed in full, even with `--grep`.
+3. Full traces plus references, plus the traces that `--grep` hid, equal the number of traces read.
+4. Ordinary lines come out unchanged and in their order, across all sources, and none is lost. With
+   `--grep`, that holds for those that contain a TEXT.
 5. The same failure is printed in full only once, whatever its wrapper frames. Within those rules,
    changing a message never changes a label, whether the error is printed alone or as a cause.
 6. Folding a recursion loses nothing but the `--prefix` of each line that its note replaces. The rest
@@ -16,6 +17,8 @@ None.
 8. Stopping it by SIGINT or SIGTERM loses nothing that it has read, so long as its output is read.
 9. Lines of different sources never share a trace. Unless it's ended for being quiet, each source has
    exactly the traces that it would have alone, however the lines are interleaved.
+10. `--grep` never changes where a trace starts or ends, which traces are the same failure, or a
+    failure's label and count.
 
 ## Decisions
 - The JVM, Python and Node.js are read, since those have exceptions with chains of causes. Any other
@@ -98,6 +101,14 @@ None.
 - A source is quiet after 10,000 lines of others, but not after 9,999. Its waits add up until its
   next line. A half-written line stops that clock for every source, since it could be any one's.
 - If the log's last line has no line break, and its trace comes out before other lines, it gets one.
+
+## With `--grep`
+- A failure's first trace that's shown is printed in full, even if hidden ones came before it, as
+  rule 2 asks. Its label's line has no count.
+- TEXT is compared byte for byte, so it needn't be UTF-8. It may start with a dash, so
+  `--grep --summary` searches for `--summary`.
+- Hidden lines count toward another source's 10,000, and a hidden trace still holds up what follows.
+- A last line without a line break only gets one if something is shown after it.
 
 ## After a signal
 - Output counts as being read while its reader takes 4 KB every 5 seconds, however long that goes on.
