@@ -1,33 +1,41 @@
 // Turns a log's bytes into the output's, as they arrive. How they're cut up makes no difference.
 part proofs/filter
 
-import ./folding { Folder, Verdict, identities }
+import ./folding { Folder, identities, shown_identities }
 import ./identity { Rules, identify }
 import ./ledger { label_after }
 import ./lines { joined, lines_of }
 import ./printing
 import ./reading { Piece, lines_in, pieces_of }
+import ./search { Search, is_shown }
 
 // Held bytes are read again when more arrive. Past this size they have to double first, so that a
 // huge trace or line doesn't take quadratic time.
 pub const eager_bytes = 256 * 1024
 
 // What's written for a piece that comes after these others.
-pub spec fn text_after(earlier: [Piece], piece: Piece, rules: Rules) -> [u8] {
+pub spec fn text_after(earlier: [Piece], piece: Piece, rules: Rules, search: Search) -> [u8] {
+  if not is_shown(piece, search) { return [] }
+
   trace = piece.trace else return joined(piece.originals)
   seen = identities(earlier, rules)
   identity = identify(trace, rules)
   label = label_after(seen, identity)
-  if not seen.has(identity) { return printing.full_text(piece, label) }
+  if not shown_identities(earlier, rules, search).has(identity) {
+    return printing.full_text(piece, label)
+  }
+
   printing.reference_text(piece, label, seen.count_of(identity) + 1)
 }
 
 // The whole output for a log's pieces.
-pub spec fn output_for(pieces: [Piece], rules: Rules) -> [u8] {
+pub spec fn output_for(pieces: [Piece], rules: Rules, search: Search) -> [u8] {
   last = pieces.last() else return []
   earlier = pieces[..pieces.size - 1]
-  output_for(earlier, rules) + text_after(earlier, last, rules)
+  output_for(earlier, rules, search) + text_after(earlier, last, rules, search)
 }
+
+spec fn output_of(folder: Folder) -> [u8] { output_for(folder.pieces, folder.rules, folder.search) }
 
 // The pieces that some bytes make when they're read all at once.
 spec fn read_whole(bytes: [u8]) -> List<Piece>? {
@@ -74,22 +82,22 @@ pub type Filter {
 pub spec fn Filter.log(self) -> [u8] { joined(@ended) + @open }
 
 // All that has been returned.
-pub spec fn Filter.output(self) -> [u8] { output_for(@folder.pieces, @folder.rules) }
+pub spec fn Filter.output(self) -> [u8] { output_of(@folder) }
 
-pub fn Filter.new(rules: Rules) -> Filter {
+pub fn Filter.new(rules: Rules, search: Search = Search.everything()) -> Filter {
   claim result.folder.rules == rules
+    and result.folder.search == search
     and result.folder.pieces.is_empty()
     and result.ended.is_empty()
     and result.open.is_empty()
 
-  Filter { folder: Folder.new(rules) }
+  Filter { folder: Folder.new(rules, search) }
 }
 
 // Prints each piece with its own verdict.
 fn print_pieces(pieces: [Piece], edit folder: Folder) -> List<u8> {
-  claim folder.pieces == old folder.pieces + pieces and folder.rules == old folder.rules
-  claim output_for(folder.pieces, folder.rules)
-    == output_for(old folder.pieces, folder.rules) + result
+  claim folder.pieces == old folder.pieces + pieces and folder.has_settings_of(old folder)
+  claim output_of(folder) == output_of(old folder) + result
 
   var out = List<u8>()
   for piece in pieces { print_piece(piece, edit folder, edit out) }
@@ -97,17 +105,11 @@ fn print_pieces(pieces: [Piece], edit folder: Folder) -> List<u8> {
   out
 }
 
-pub inline fn print_piece(
-  piece: Piece,
-  edit folder: Folder,
-  edit out: List<u8>,
-) -> ignorable Verdict {
-  claim folder.pieces == old folder.pieces + [piece] and folder.rules == old folder.rules
-  claim out == old out + text_after(old folder.pieces, piece, folder.rules)
+inline fn print_piece(piece: Piece, edit folder: Folder, edit out: List<u8>) {
+  claim folder.pieces == old folder.pieces + [piece] and folder.has_settings_of(old folder)
+  claim out == old out + text_after(old folder.pieces, piece, folder.rules, folder.search)
 
-  verdict = folder.judge(piece)
-  printing.print(piece, verdict, edit out)
-  verdict
+  printing.print(piece, folder.judge(piece), edit out)
 }
 
 fn size_of(pieces: [Piece]) -> Int {
@@ -126,7 +128,7 @@ fn whole_lines(held: [u8], is_complete: Bool) -> List<[u8]> {
 }
 
 fn Filter.release(edit self, is_complete: Bool) -> List<u8> {
-  claim @output() == (old self).output() + result and @folder.rules == old @folder.rules
+  claim @output() == (old self).output() + result and @folder.has_settings_of(old @folder)
   claim if is_complete {
     @ended == old @ended + [old @open] and @open.is_empty() and @held.is_empty()
   } else {
@@ -154,7 +156,7 @@ fn Filter.release(edit self, is_complete: Bool) -> List<u8> {
 
 // Takes more of the log, and returns the output that's now certain.
 pub fn Filter.feed(edit self, chunk: [u8]) -> List<u8> {
-  claim @output() == (old self).output() + result and @folder.rules == old @folder.rules
+  claim @output() == (old self).output() + result and @folder.has_settings_of(old @folder)
   claim @ended == old @ended and @open == old @open + chunk
 
   spec before = self
@@ -172,7 +174,7 @@ pub fn Filter.feed(edit self, chunk: [u8]) -> List<u8> {
 
 // Returns the output that's certain, which `feed` may have put off while it held a lot.
 pub fn Filter.catch_up(edit self) -> List<u8> {
-  claim @output() == (old self).output() + result and @folder.rules == old @folder.rules
+  claim @output() == (old self).output() + result and @folder.has_settings_of(old @folder)
   claim @ended == old @ended and @open == old @open
 
   if @held.size == @left_over { return [] }
@@ -182,7 +184,7 @@ pub fn Filter.catch_up(edit self) -> List<u8> {
 // Returns the output for what's held, when the log has gone quiet. A writer that stopped partway
 // through a line has more to say, so then its trace is still held.
 pub fn Filter.pause(edit self) -> List<u8> {
-  claim @output() == (old self).output() + result and @folder.rules == old @folder.rules
+  claim @output() == (old self).output() + result and @folder.has_settings_of(old @folder)
   claim @log() == (old self).log()
 
   // After a whole line, nothing is held back. In the middle of one, a silence ends nothing.
@@ -197,7 +199,7 @@ pub fn Filter.pause(edit self) -> List<u8> {
 
 // Returns the rest of the output, when the log has ended.
 pub fn Filter.finish(edit self) -> List<u8> {
-  claim @output() == (old self).output() + result and @folder.rules == old @folder.rules
+  claim @output() == (old self).output() + result and @folder.has_settings_of(old @folder)
   claim @ended == old @ended + [old @open] and @open.is_empty()
   claim joined(lines_in(@folder.pieces)) == @log()
   claim if read_stretches(@ended) is some(all) { @folder.pieces == all }

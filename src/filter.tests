@@ -165,3 +165,14 @@ test "a byte-order mark is no part of the first type, and stays on its line" {
   expect fold("{first}java.io.IOException: b\n{frame}")
     == "[trace #1]\n{first}[trace #1, seen 2 times] java.io.IOException: b\n"
 }
+
+test "a search gives no reference to a hidden trace, but counts it in later ones" {
+  [one, two, three, four] = ["Al 1", "Bo 2", "Al 3", "Bo 4"].map(
+    message => "a.X: {message}\n\tat a.S.f(S.java:1)\n"
+  ) else panic("there are four")
+  var filter = Filter.new(Rules {}, Search.of(["Bo"]))
+  expect filter.feed("{one}INFO Al\n{two}INFO Bo\n{three}{four}") + filter.finish()
+    == "[trace #1]\n{two}INFO Bo\n[trace #1, seen 4 times] a.X: Bo 4\n".bytes
+  expect printing.summary(filter.folder)
+    == "4 traces: 1 in full, 1 reference, 2 hidden\n       4  #1 a.X"
+}

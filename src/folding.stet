@@ -1,14 +1,20 @@
-// Decides whether each trace is printed in full or as a reference.
+// Decides whether each trace is printed in full, printed as a reference, or hidden by a search.
 import ./identity { Rules, identify }
 import ./ledger { Identity, Ledger, Tally, label_after }
 import ./reading { Piece }
+import ./search { Search, is_shown }
 
-pub type Verdict = ordinary | full(label: Int) | reference(Tally)
+pub type Verdict =
+  | ordinary
+  | full(label: Int)
+  | reference(Tally)
+  | hidden_line
+  | hidden_trace(label: Int)
 
 pub fn Verdict.label(self) -> Int? {
   match self {
-    :ordinary => none
-    :full(label) => label
+    :ordinary | :hidden_line => none
+    :full(label) | :hidden_trace(label) => label
     :reference(tally) => tally.label
   }
 }
@@ -18,71 +24,122 @@ pub spec fn identities(pieces: [Piece], rules: Rules) -> [Identity] {
   pieces.flat_map(piece => if piece.trace is some(trace) { [identify(trace, rules)] } else { [] })
 }
 
+// The same for just those that the search shows.
+pub spec fn shown_identities(pieces: [Piece], rules: Rules, search: Search) -> [Identity] {
+  pieces.flat_map(piece => if piece.trace is some(trace) and is_shown(piece, search) {
+    [identify(trace, rules)]
+  } else {
+    []
+  })
+}
+
+// How many traces have had each verdict.
+pub data Totals { full: Int = 0, references: Int = 0, hidden: Int = 0 }
+
 pub type Folder {
   pub readonly rules: Rules,
+  pub readonly search: Search,
+  // It has the hidden traces too, so a search changes no label and no count.
   pub readonly ledger: Ledger,
+  pub readonly totals: Totals = Totals {},
+  // Whether each failure has been printed in full, in the order of their labels.
+  is_printed: List<Bool> = [],
   // Each piece that has had a verdict.
-  pub readonly pieces: ProofOnly<List<Piece>>,
-  // The root type of each trace that has had the verdict `full`, in order.
-  full_types: ProofOnly<List<List<u8>>>,
+  pub readonly pieces: ProofOnly<List<Piece>> = proof_only([]),
+  // The label and the root type of each trace that has had the verdict `full`, in order.
+  full_prints: ProofOnly<List<(Int, List<u8>)>> = proof_only([]),
 }
   claim @ledger.seen == identities(@pieces, @rules)
-  claim @full_types.size == @ledger.tallies.size
-  claim every identity, tally in @ledger.tallies {
-    @full_types[tally.label - 1] == identity.root_type
+  claim @totals.full + @totals.references + @totals.hidden == @ledger.traces
+  claim @is_printed.size == @ledger.tallies.size
+  claim every identity: Identity {
+    shown_identities(@pieces, @rules, @search).has(identity)
+      == (@ledger.tallies.get(identity) is some(tally) and @is_printed[tally.label - 1])
   }
 
-pub fn Folder.new(rules: Rules) -> Folder {
-  claim result.rules == rules and result.pieces.is_empty()
+  claim every identity, tally in @ledger.tallies {
+    if @is_printed[tally.label - 1] { @full_prints.has((tally.label, identity.root_type)) }
+  }
 
-  Folder { rules, ledger: Ledger.new(), pieces: proof_only([]), full_types: proof_only([]) }
+  // Without a search, every failure has been printed in full.
+  claim if @search.texts.is_empty() {
+    @full_prints.size == @is_printed.size and not @is_printed.has(false)
+  }
+
+pub spec fn Folder.has_settings_of(self, other: Folder) -> Bool {
+  @rules == other.rules and @search == other.search
+}
+
+pub fn Folder.new(rules: Rules, search: Search = Search.everything()) -> Folder {
+  claim result.rules == rules and result.search == search and result.pieces.is_empty()
+
+  Folder { rules, search, ledger: Ledger.new() }
 }
 
 pub fn Folder.judge(edit self, piece: Piece) -> Verdict {
-  claim @pieces == old @pieces + [piece] and @rules == old @rules
+  claim @pieces == old @pieces + [piece] and @has_settings_of(old self)
 
-  // A trace's label and count are those that the traces before it give it.
+  // A piece is hidden exactly if the search doesn't show it.
+  claim (result is :hidden_line | :hidden_trace(_)) == not is_shown(piece, @search)
+
+  // A trace's label and count are those that all the traces before it give it. A failure is printed
+  // in full just once, the first time that it's shown.
   claim if piece.trace is some(trace) {
     seen = identities(old @pieces, @rules)
+    shown = shown_identities(old @pieces, @rules, @search)
     identity = identify(trace, @rules)
     match result {
-      :full(label) => not seen.has(identity) and label == label_after(seen, identity)
-      :reference(tally) => seen.has(identity)
+      :full(label) => not shown.has(identity) and label == label_after(seen, identity)
+      :reference(tally) => shown.has(identity)
         and tally.label == label_after(seen, identity)
         and tally.count == seen.count_of(identity) + 1
-      :ordinary => false
+      :hidden_trace(label) => label == label_after(seen, identity)
+      :ordinary | :hidden_line => false
     }
   }
 
-  // Each trace gets either a full print or a reference, and is counted once. Nothing else is.
-  claim (result == :ordinary) == (piece.trace is none)
+  // Each trace is counted once, under its verdict. Nothing else is.
+  claim (result is :ordinary | :hidden_line) == (piece.trace is none)
   claim @ledger.traces == old @ledger.traces + if piece.trace is none { 0 } else { 1 }
-  claim @ledger.repeats == old @ledger.repeats + if result is :reference(_) { 1 } else { 0 }
+  claim @totals.full == old @totals.full + Int(result is :full(_))
+  claim @totals.references == old @totals.references + Int(result is :reference(_))
+  claim @totals.hidden == old @totals.hidden + Int(result is :hidden_trace(_))
 
-  // A failure is printed in full just once.
-  claim if piece.trace is some(trace) {
-    (result is :reference(_)) == (old @ledger).tallies.has(identify(trace, @rules))
-      and @ledger.tallies.has(identify(trace, @rules))
-  }
-
+  // No failure is forgotten.
+  claim if piece.trace is some(trace) { @ledger.tallies.has(identify(trace, @rules)) }
   claim every identity, _ in (old @ledger).tallies { @ledger.tallies.has(identity) }
 
-  // Full traces are labeled 1, 2, 3 and so on.
+  // Without a search, full traces are labeled 1, 2, 3 and so on.
   claim if result is :full(label) and piece.trace is some(trace) {
-    @full_types == old @full_types + [trace.root().type_name] and label == @full_types.size
+    @full_prints == old @full_prints + [(label, trace.root().type_name)]
+      and (label == @full_prints.size or not @search.texts.is_empty())
   } else {
-    @full_types == old @full_types
+    @full_prints == old @full_prints
   }
 
   // A reference points to an earlier full trace, whose root has the same type.
   claim if result is :reference(tally) and piece.trace is some(trace) {
-    1 <= tally.label <= @full_types.size and @full_types[tally.label - 1] == trace.root().type_name
+    @full_prints.has((tally.label, trace.root().type_name))
   }
 
   @pieces = proof_only(@pieces + [piece])
-  trace = piece.trace else return :ordinary
+  is_wanted = @search.shows(piece)
+  trace = piece.trace else return if is_wanted { :ordinary } else { :hidden_line }
   tally = @ledger.record(identify(trace, @rules))
-  if tally.count > 1 { return :reference(tally) }
-  @full_types = proof_only(@full_types + [trace.root().type_name])
+  if tally.count == 1 { @is_printed.push(false) }
+
+  if not is_wanted {
+    @totals.hidden += 1
+    return :hidden_trace(tally.label)
+  }
+
+  if @is_printed[tally.label - 1] {
+    @totals.references += 1
+    return :reference(tally)
+  }
+
+  @totals.full += 1
+  @is_printed[tally.label - 1] = true
+  @full_prints = proof_only(@full_prints + [(tally.label, trace.root().type_name)])
   :full(tally.label)
 }

@@ -36,7 +36,6 @@ pub proof fn labels_tell_failures_apart(seen: [Identity], one: Size, other: Size
 pub type Ledger {
   pub readonly tallies: Map<Identity, Tally> = Map(),
   pub readonly traces: Int = 0,
-  pub readonly repeats: Int = 0,
   // The identity of each trace so far.
   pub readonly seen: ProofOnly<List<Identity>> = proof_only([]),
 }
@@ -49,8 +48,6 @@ pub type Ledger {
     }
   }
 
-  // Each trace was either the first of its failure or a repeat.
-  claim @tallies.size + @repeats == @traces
   claim every _, tally in @tallies { 1 <= tally.label <= @tallies.size and tally.count >= 1 }
 
   // No two failures share a label.
@@ -86,7 +83,6 @@ pub fn Ledger.record(edit self, identity: Identity) -> Tally {
   @traces += 1
   if edit @tallies.get(identity) is some(tally) {
     tally.count += 1
-    @repeats += 1
     return tally
   }
 

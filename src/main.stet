@@ -11,6 +11,7 @@ import ./prefixed { PrefixedFilter }
 import ./prefixes { Pattern }
 import ./printing
 import ./reading { lines_in }
+import ./search { Search }
 
 // How often a busy log's output catches up after a huge line or trace.
 const catch_up_interval = 1s
@@ -100,7 +101,7 @@ spec fn received() -> [u8] {
 fn fold_input(edit input: io.Reader, rules: Rules, wait: Duration) -> Filter {
   // What's printed is the output for the pieces, which hold all that was read, in order.
   claim if succeeds {
-    io.printed() == output_for(result.folder.pieces, rules)
+    io.printed() == output_for(result.folder.pieces, rules, Search.everything())
       and joined(lines_in(result.folder.pieces)) == received()
   }
 
@@ -124,7 +125,7 @@ fn fold_input(edit input: io.Reader, rules: Rules, wait: Duration) -> Filter {
   claim if succeeds { last receive returned :ended | :stopped }
   claim if fails :read_failed(_) {
     any Filter.finish(finished) returned _ {
-      io.printed() == output_for(finished.folder.pieces, rules)
+      io.printed() == output_for(finished.folder.pieces, rules, Search.everything())
         and joined(lines_in(finished.folder.pieces)) == received()
     }
   }
@@ -217,12 +218,17 @@ fn run(options: Options, pattern: Pattern?) {
   }
 
   if pattern is some(prefix) {
-    var filter = PrefixedFilter.new(prefix, rules, Patience { wait: options.wait }, options.summary)
+    var filter = PrefixedFilter.new(
+      prefix,
+      rules,
+      Patience { wait: options.wait },
+      has_summary: options.summary,
+    )
     fold_prefixed(edit input, edit filter)
     if options.summary { io.print_error(filter.summary()) }
   } else {
     filter = fold_input(edit input, rules, options.wait)
-    if options.summary { io.print_error(printing.summary(filter.folder.ledger)) }
+    if options.summary { io.print_error(printing.summary(filter.folder)) }
   }
 }
 

@@ -224,7 +224,7 @@ fn line_of(parts: [Part]) -> Text {
 fn summary_of(log: Str) -> Text {
   var filter = Filter.new(Rules {})
   _ = filter.feed(log) + filter.finish()
-  printing.summary(filter.folder.ledger)
+  printing.summary(filter.folder)
 }
 
 const node_frame = "    at charge (/srv/pay.js:4:9)"

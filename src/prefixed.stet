@@ -6,13 +6,14 @@ part proofs/prefixed
 
 import ./alone { Placed, first_alone, read_alone }
 import ./backlog { Backlog, Line, Patience, Window, is_quiet, is_unbroken, originals_of, texts_of }
-import ./filter { eager_bytes, print_piece, text_after }
+import ./filter { eager_bytes, text_after }
 import ./folding { Folder }
 import ./identity { Rules }
 import ./lines { joined, line_break, lines_of }
 import ./prefixes { Pattern, Source }
 import ./printing { SourceCounts }
 import ./reading { Piece, first_piece }
+import ./search { Search, is_shown }
 
 // Most pieces are one line, so a reader is shown one, and then this many times more at each try.
 const window_growth = 16
@@ -21,18 +22,25 @@ const window_growth = 16
 pub spec data Printed { source: Source, placed: Placed }
 
 // The log's last line may have no line break, and yet come out before others with its trace.
-spec fn break_after(pieces: [Piece], rules: Rules) -> [u8] {
+spec fn break_after(pieces: [Piece], rules: Rules, search: Search) -> [u8] {
   last = pieces.last() else return []
+  earlier = pieces[..pieces.size - 1]
+  if not is_shown(last, search) { return break_after(earlier, rules, search) }
+
   first = last.lines.first() else return []
-  if text_after(pieces[..pieces.size - 1], last, rules).ends_with("\n") { return [] }
+  if text_after(earlier, last, rules, search).ends_with("\n") { return [] }
   line_break(first).bytes
 }
 
 // The whole output for the pieces. It's as without prefixes, but for that line break.
-spec fn output_for(pieces: [Piece], rules: Rules) -> [u8] {
+spec fn output_for(pieces: [Piece], rules: Rules, search: Search) -> [u8] {
   last = pieces.last() else return []
   earlier = pieces[..pieces.size - 1]
-  output_for(earlier, rules) + break_after(earlier, rules) + text_after(earlier, last, rules)
+  if not is_shown(last, search) { return output_for(earlier, rules, search) }
+
+  output_for(earlier, rules, search)
+    + break_after(earlier, rules, search)
+    + text_after(earlier, last, rules, search)
 }
 
 pub type Printer {
@@ -41,21 +49,26 @@ pub type Printer {
   sources: SourceCounts?,
   missing_break: Text = "",
 }
-  claim @missing_break.bytes == break_after(@folder.pieces, @folder.rules)
+  claim @missing_break.bytes == break_after(@folder.pieces, @folder.rules, @folder.search)
 
-spec fn Printer.output(self) -> [u8] { output_for(@folder.pieces, @folder.rules) }
+spec fn Printer.output(self) -> [u8] { output_for(@folder.pieces, @folder.rules, @folder.search) }
 
 fn Printer.print(edit self, piece: Piece, source: Source, edit out: List<u8>) {
-  claim @folder.pieces == old @folder.pieces + [piece] and @folder.rules == old @folder.rules
+  claim @folder.pieces == old @folder.pieces + [piece] and @folder.has_settings_of(old @folder)
   claim (old out).is_prefix_of(out) and @output() == (old self).output() + out[(old out).size..]
 
-  out.extend(@missing_break)
-  start = out.size
-  verdict = print_piece(piece, edit @folder, edit out)
-  @missing_break = if out[start..].ends_with("\n") { "" } else { line_break(piece.lines[0]) }
+  verdict = @folder.judge(piece)
   if edit @sources is some(counts) and verdict.label() is some(label) {
     counts.get_or_insert(label, Map()).increment(source)
   }
+
+  // A hidden piece neither needs a line break before it nor leaves one missing.
+  if verdict is :hidden_line | :hidden_trace(_) { return }
+
+  out.extend(@missing_break)
+  start = out.size
+  printing.print(piece, verdict, edit out)
+  @missing_break = if out[start..].ends_with("\n") { "" } else { line_break(piece.lines[0]) }
 }
 
 // A line that has been read, and whose it is.
@@ -145,7 +158,7 @@ pub spec fn PrefixedFilter.is_all_printed(self) -> Bool {
 
 pub spec fn PrefixedFilter.has_settings_of(self, other: PrefixedFilter) -> Bool {
   @pattern == other.pattern
-    and @printer.folder.rules == other.printer.folder.rules
+    and @printer.folder.has_settings_of(other.printer.folder)
     and @backlog.patience == other.backlog.patience
 }
 
@@ -157,16 +170,18 @@ pub fn PrefixedFilter.new(
   pattern: Pattern,
   rules: Rules,
   patience: Patience,
+  search: Search = Search.everything(),
   has_summary: Bool = false,
 ) -> PrefixedFilter {
   claim result.pattern == pattern and result.printer.folder.rules == rules
+  claim result.printer.folder.search == search
   claim result.backlog.patience == patience and result.is_new()
 
   sources: SourceCounts? = if has_summary and pattern.has_source() { Map() } else { none }
   PrefixedFilter {
     pattern,
     backlog: Backlog.new(patience),
-    printer: Printer { folder: Folder.new(rules), sources },
+    printer: Printer { folder: Folder.new(rules, search), sources },
   }
 }
 
@@ -301,6 +316,4 @@ pub fn PrefixedFilter.finish(edit self) -> List<u8> {
   out
 }
 
-pub fn PrefixedFilter.summary(self) -> Text {
-  printing.summary(@printer.folder.ledger, @printer.sources)
-}
+pub fn PrefixedFilter.summary(self) -> Text { printing.summary(@printer.folder, @printer.sources) }

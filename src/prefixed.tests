@@ -38,6 +38,28 @@ test "a last line without a line break only gets one if it would run into anothe
   expect fold("{heading}{other}b | u") == "{heading}{other}b | u"
 }
 
+fn search_log(text: Str, log: Str) -> Text {
+  search = Search.of([copy text.bytes])
+  var filter = PrefixedFilter.new(Pattern.parse("compose"), Rules {}, Patience { wait: 1s }, search)
+  (filter.feed(log) + filter.finish()).utf8_lossy()
+}
+
+test "a search only gives a last line its break if that line and a later one are both shown" {
+  end = each("\n", "\r\n")
+  (heading, frame) = ("a | a.X: red{end}", "a | \tat a.S.f(S.java:1)")
+  (hidden, shown) = ("b | blue{end}", "c | red too{end}")
+  full = "a | [trace #1]{end}{heading}{frame}"
+  expect search_log("red", heading + hidden + frame) == full
+  expect search_log("red", heading + hidden + shown + hidden + frame) == full + end + shown
+  expect search_log("too", heading + hidden + shown + hidden + frame) == shown
+}
+
+test "hidden lines count toward the 10,000 that end a source" {
+  others = "b | up\n".repeat(9_999)
+  expect search_log("a.Y", trace + others + cause) == "a | [trace #1]\n{trace}{cause}"
+  expect search_log("a.Y", "{trace}{others}b | up\n{cause}") == cause
+}
+
 test "a trace that's too long to read again for each chunk is still read whole" {
   long = "a | a.X: {"m".repeat(2 * eager_bytes)}\nb | up\na | \tat a.S.f(S.java:1)\n"
   expect fold_in_chunks("{long}{trace}", 60_000)

@@ -1,8 +1,8 @@
 // Writes the output for each piece of the log.
 part proofs/printing
 
-import ./folding { Verdict }
-import ./ledger { Ledger, Tally }
+import ./folding { Folder, Verdict }
+import ./ledger { Tally }
 import ./lines { joined, line_break, mark_of }
 import ./prefixes { Source, lost_prefix, prefix_of }
 import ./reading { Piece }
@@ -171,6 +171,7 @@ pub spec fn piece_text(piece: Piece, verdict: Verdict) -> [u8] {
     :ordinary => joined(piece.originals)
     :full(label) => full_text(piece, label)
     :reference(tally) => reference_text(piece, tally.label, tally.count)
+    :hidden_line | :hidden_trace(_) => []
   }
 }
 
@@ -181,6 +182,7 @@ pub fn print(piece: Piece, verdict: Verdict, edit out: List<u8>) {
     :ordinary => print_lines(piece.originals, edit out)
     :full(label) => print_full(piece, label, edit out)
     :reference(tally) => print_reference(piece, tally, edit out)
+    :hidden_line | :hidden_trace(_) => {}
   }
 }
 
@@ -195,10 +197,13 @@ fn sources_text(counts: Map<Source, Int>) -> Text {
   " from {shown.join(", ")}{more}"
 }
 
-// The totals, and then each failure, with the commonest first.
-pub fn summary(ledger: Ledger, sources: SourceCounts? = none) -> Text {
-  var text = "{ledger.traces.with_noun("trace", "traces")}: {ledger.tallies.size} in full, "
-    + ledger.repeats.with_noun("reference", "references")
+// The totals, and then each failure of the whole log, with the commonest first.
+pub fn summary(folder: Folder, sources: SourceCounts? = none) -> Text {
+  ledger = folder.ledger
+  var text = "{ledger.traces.with_noun("trace", "traces")}: {folder.totals.full} in full, "
+    + folder.totals.references.with_noun("reference", "references")
+  if not folder.search.texts.is_empty() { text.add(", {folder.totals.hidden} hidden") }
+
   for entry in ledger.tallies.entry_list().sorted_by(entry => -entry.value.count) {
     count = "{entry.value.count}".pad_start(8)
     text.add("\n{count}  #{entry.value.label} {entry.key.root_type.utf8_lossy()}")
