@@ -2,6 +2,7 @@
 import cli
 import io
 import sockets
+import system
 import tasks
 import ./backlog { Patience }
 import ./filter { Filter, output_for, read_stretches }
@@ -22,19 +23,24 @@ const block_bytes = 4096
 
 // Prints each distinct stack trace in a log once, and a one-line reference for each repeat.
 data Options {
-  file: cli.FileOrDash?,  // the log, if it isn't on standard input
-  app: List<Text>,        // count only frames whose function or file contains this
-  library: List<Text>,    // don't count frames whose function or file contains this
-  ignore_lines: Bool,     // compare frames without their line numbers
-  prefix: Text?,          // what starts each line: time, compose, journal or a pattern
-  summary: Bool,          // end with a count of each failure, on standard error
-  wait: Wait = 1s,        // take a trace as finished after this much silence
+  file: cli.FileOrDash?,    // the log, if it isn't on standard input
+  app: List<Text>,          // count only frames whose function or file contains this
+  library: List<Text>,      // don't count frames whose function or file contains this
+  ignore_lines: Bool,       // compare frames without their line numbers
+  prefix: Text?,            // what starts each line: time, compose, journal or a pattern
+  grep: List<cli.AnyText>,  // show only the lines and whole traces that contain this
+  summary: Bool,            // end with a count of each failure, on standard error
+  wait: Wait = 1s,          // take a trace as finished after this much silence
 }
 
 type Wait = Duration where it > 0s, "has to be more than 0s"
 
 Options is cli.Cli {
-  file as "FILE", app as "--app TEXT", library as "--library TEXT", prefix as "--prefix PATTERN"
+  file as "FILE",
+  app as "--app TEXT",
+  library as "--library TEXT",
+  prefix as "--prefix PATTERN",
+  grep as "--grep TEXT"
 }
 
 type Failure = read_failed(io.Error) | write_failed(io.Error)
@@ -98,10 +104,10 @@ spec fn received() -> [u8] {
 }
 
 // Prints the output for the whole input, as it arrives.
-fn fold_input(edit input: io.Reader, rules: Rules, wait: Duration) -> Filter {
+fn fold_input(edit input: io.Reader, rules: Rules, search: Search, wait: Duration) -> Filter {
   // What's printed is the output for the pieces, which hold all that was read, in order.
   claim if succeeds {
-    io.printed() == output_for(result.folder.pieces, rules, Search.everything())
+    io.printed() == output_for(result.folder.pieces, rules, search)
       and joined(lines_in(result.folder.pieces)) == received()
   }
 
@@ -125,14 +131,15 @@ fn fold_input(edit input: io.Reader, rules: Rules, wait: Duration) -> Filter {
   claim if succeeds { last receive returned :ended | :stopped }
   claim if fails :read_failed(_) {
     any Filter.finish(finished) returned _ {
-      io.printed() == output_for(finished.folder.pieces, rules, Search.everything())
+      io.printed() == output_for(finished.folder.pieces, rules, search)
         and joined(lines_in(finished.folder.pieces)) == received()
     }
   }
 
-  var filter = Filter.new(rules), is_quiet = true, caught_up = Clock.monotonic()
+  var filter = Filter.new(rules, search), is_quiet = true, caught_up = Clock.monotonic()
   loop {
-    invariant io.printed() == filter.output() and filter.folder.rules == rules
+    invariant io.printed() == filter.output()
+    invariant filter.folder.rules == rules and filter.folder.search == search
     invariant filter.log() == received()
     invariant filter.ended.is_empty() or receive returned :quiet
 
@@ -200,7 +207,7 @@ fn fold_prefixed(edit input: io.Reader, edit filter: PrefixedFilter) {
   write(filter.finish())
 }
 
-fn run(options: Options, pattern: Pattern?) {
+fn run(options: Options, pattern: Pattern?, search: Search) {
   claim never uses Stdout except [fold_input, fold_prefixed]
   claim if succeeds and pattern is none {
     fold_input.calls.size == 1 and fold_input returned _ and fold_prefixed never called
@@ -218,16 +225,12 @@ fn run(options: Options, pattern: Pattern?) {
   }
 
   if pattern is some(prefix) {
-    var filter = PrefixedFilter.new(
-      prefix,
-      rules,
-      Patience { wait: options.wait },
-      has_summary: options.summary,
-    )
+    patience = Patience { wait: options.wait }
+    var filter = PrefixedFilter.new(prefix, rules, patience, search, options.summary)
     fold_prefixed(edit input, edit filter)
     if options.summary { io.print_error(filter.summary()) }
   } else {
-    filter = fold_input(edit input, rules, options.wait)
+    filter = fold_input(edit input, rules, search, options.wait)
     if options.summary { io.print_error(printing.summary(filter.folder)) }
   }
 }
@@ -237,7 +240,12 @@ fn run_and_report(options: Options) -> u8 {
     return cli.report(cli.invalid("tracefold", "--prefix {mistake.message}"))
   }
 
-  run(options, pattern) catch failure {
+  texts = options.grep.map(given => system.raw_name_bytes(given.text()))
+  search = Search.of(texts) catch mistake {
+    return cli.report(cli.invalid("tracefold", "--grep {mistake.message}"))
+  }
+
+  run(options, pattern, search) catch failure {
     return match failure {
       :read_failed(e) => io.report(2, "tracefold: {e}")
       :write_failed(e) if e.reason is :closed => 141  // As after `| head`.

@@ -29,6 +29,13 @@ expect_text err 'no such file or folder'
 expect_exit 0 "$PROGRAM" --help
 expect_text out usage
 
+# A search's text is bytes, so one in Latin-1 finds the same in a log, and not its UTF-8.
+printf 'caf\351\ncaf\303\251\n' > mixed
+expect_exit 0 "$PROGRAM" --grep "$(printf 'caf\351')" mixed
+printf 'caf\351\n' | cmp - out
+expect_exit 0 "$PROGRAM" --grep "$(printf 'caf\303\251')" mixed
+printf 'caf\303\251\n' | cmp - out
+
 if [ -w /dev/full ]; then
   expect_exit 3 sh -c '"$PROGRAM" in > /dev/full'
   expect_text err 'the output is incomplete'
