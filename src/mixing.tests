@@ -8,6 +8,7 @@ import ./prefixes { Pattern }
 import ./printing
 import ./reading { Piece }
 import ./recursion
+import ./search { Search }
 
 const whole_traces: List<Text> = [
   "a.X: m\n\tat a.S.f(S.java:1)\nCaused by: a.Y: m\n\tat a.S.g(S.java:2)\n\t... 1 more",
@@ -95,7 +96,7 @@ fn full_print(lines: [Written], label: Int) -> Text {
   text
 }
 
-fn model_output(log: [Written], patience: Patience) -> Text {
+fn model_output(log: [Written], patience: Patience, wanted: [Text] = []) -> Text {
   numbered = stretches(log, patience)
   alone = numbered.map(numbers => numbers.map(number => log[number].text.bytes))
   var pieces = List<(List<Int>, Piece)>()
@@ -108,11 +109,16 @@ fn model_output(log: [Written], patience: Patience) -> Text {
   }
 
   pieces.sort_by(((numbers, _)) => numbers[0])
-  var folder = Folder.new(Rules {}), out = List<u8>()
+  var folder = Folder.new(Rules {}), out = List<u8>(), printed = Set<Int>()
   for (numbers, piece) in pieces {
+    // This folder has no search, so it gives the labels and counts of the whole log.
     verdict = folder.judge(piece)
-    if verdict is :full(label) {
-      out.extend(full_print(numbers.map(number => log[number]), label))
+    lines = numbers.map(number => log[number])
+    written = lines.map(line => line.prefix + line.text).join("")
+    if not wanted.is_empty() and not wanted.any(text => written.contains(text)) { continue }
+
+    if verdict.label() is some(label) and printed.add(label) {
+      out.extend(full_print(lines, label))
     } else {
       out.extend(log[numbers[0]].prefix)
       printing.print(piece, verdict, edit out)
@@ -122,8 +128,9 @@ fn model_output(log: [Written], patience: Patience) -> Text {
   out.utf8_lossy()
 }
 
-fn output(log: [Written], patience: Patience, chunk_size: Int) -> Text {
-  var filter = PrefixedFilter.new(Pattern.parse(`<{source}> {any} `), Rules {}, patience)
+fn output(log: [Written], patience: Patience, chunk_size: Int, wanted: [Text] = []) -> Text {
+  search = Search.of(wanted.map(text => copy text.bytes))
+  var filter = PrefixedFilter.new(Pattern.parse(`<{source}> {any} `), Rules {}, patience, search)
   var out = List<u8>(), typed = ""
   for number, line in log {
     typed.add(line.prefix + line.text)
@@ -162,4 +169,20 @@ test "a source is ended just where it has been quiet, however the log arrives" (
   log = interleave(picks, turns)
   patience = Patience { lines, wait: 1s * seconds }
   expect output(log, patience, Int(size) + 1) == model_output(log, patience)
+}
+
+// They're in a prefix, across a prefix's end, in a line's own text, or only in the output.
+const search_texts: List<Text> = ["<api>", "> 1", "7 \tat", "3 a.X", "KeyError", "S.g", "repeated"]
+
+test "a search shows the pieces that have a text, with the labels and counts of the whole log" (
+  picks: List<u8>,
+  turns: List<Turn>,
+  size: u8,
+  lines: Limit,
+  texts: [u8; 2],
+) {
+  log = interleave(picks, turns)
+  patience = Patience { lines, wait: 5s }
+  wanted = texts.map(pick => search_texts[Int(pick) % search_texts.size])
+  expect output(log, patience, Int(size) + 1, wanted) == model_output(log, patience, wanted)
 }

@@ -1,6 +1,8 @@
 // Builds logs from events whose failures are known, and works out the output from the spec's words.
 import ./filter { Filter }
 import ./identity { Rules }
+import ./printing
+import ./search { Search }
 
 type Runtime = jvm | python | node
 
@@ -77,32 +79,53 @@ fn taken_as_message(above: [Ordinary], failure: Failure, looks: Looks) -> [Ordin
   if above[start] == :record { [] } else { above[start..] }
 }
 
-fn text_of(lines: [Ordinary]) -> Text { lines.map(line => "{line.text}\n").join("") }
+// What a search looks for. Each is in some part of a log, but for those that only the output has.
+table Wanted | text: Str {
+  order      | "order 1"
+  wrapper    | "Wrapper"
+  library    | "dispatch"
+  site       | "save"
+  failed     | "failed"
+  retrying   | "retrying"
+  label      | "trace #"
+  joiner     | "; caused by"
+}
 
-fn log_and_output(events: [Event]) -> (Text, Text) {
+fn is_wanted(text: Str, wanted: [Wanted]) -> Bool {
+  wanted.is_empty() or wanted.any(one => text.contains(one.text))
+}
+
+fn text_of(lines: [Ordinary], wanted: [Wanted] = []) -> Text {
+  lines.map(line => "{line.text}\n").filter(line => is_wanted(line, wanted)).join("")
+}
+
+fn log_and_output(events: [Event], wanted: [Wanted] = []) -> (Text, Text) {
   var log = "", output = "", above = List<Ordinary>()
-  var seen = List<(Failure, Text)>(), labels = List<(Failure, Text)>()
+  var seen = List<(Failure, Text)>(), labels = List<(Failure, Text)>(), printed = Set<Int>()
   for event in events {
     match event {
       :ordinary(line) => above.push(line)
       :trace(failure, looks) => {
         message = taken_as_message(above, failure, looks)
         log.add(text_of(above) + trace_text(failure, looks))
-        output.add(text_of(above[..above.size - message.size]))
+        output.add(text_of(above[..above.size - message.size], wanted))
 
         key = (failure, text_of(message.first_items(1)))
         seen.push(key)
-        if labels.find(key) is some(at) {
-          output.add("[trace #{at + 1}, seen {seen.count(other => other == key)} times] ")
+        labels.push_unique(key)
+        label = (labels.find(key) else panic("it was just added")) + 1
+        whole = text_of(message) + trace_text(failure, looks)
+        if is_wanted(whole, wanted) and printed.has(label) {
+          output.add("[trace #{label}, seen {seen.count(other => other == key)} times] ")
           if looks.is_wrapped { output.add("{wrapper}; caused by ") }
           for line in message {
             if line != :blank { output.add("{line.text.trim()}\\n") }
           }
 
           output.add("{root_heading(failure, looks)}\n")
-        } else {
-          labels.push(key)
-          output.add("[trace #{labels.size}]\n{text_of(message)}{trace_text(failure, looks)}")
+        } else if is_wanted(whole, wanted) {
+          printed.add(label)
+          output.add("[trace #{label}]\n{whole}")
         }
 
         above.clear()
@@ -110,7 +133,7 @@ fn log_and_output(events: [Event]) -> (Text, Text) {
     }
   }
 
-  (log + text_of(above), output + text_of(above))
+  (log + text_of(above), output + text_of(above, wanted))
 }
 
 fn fold(log: [u8], chunk_size: Int) -> List<u8> {
@@ -122,6 +145,32 @@ fn fold(log: [u8], chunk_size: Int) -> List<u8> {
 test "the output matches the model's, however the log arrives" (events: List<Event>, size: u8) {
   (log, output) = log_and_output(events)
   expect fold(log, Int(size) + 1).utf8_lossy() == output
+}
+
+test "a search's output matches the model's, and its summary counts what was printed" (
+  events: List<Event>,
+  first: Wanted,
+  second: Wanted?,
+  size: u8,
+) {
+  wanted = [first, second else first]
+  (log, output) = log_and_output(events, wanted)
+  var filter = Filter.new(Rules {}, Search.of(wanted.map(one => copy one.text.bytes)))
+  var out = List<u8>()
+  for chunk in log.bytes.chunks(Int(size) + 1) { out.append(filter.feed(chunk)) }
+  expect (out + filter.finish()).utf8_lossy() == output
+
+  traces = events.count(event => event is :trace(_, _))
+  references = output.count(" times] ")
+  full = output.count("[trace #") - references
+  totals = "{traces.with_noun("trace", "traces")}: {full} in full, "
+    + "{references.with_noun("reference", "references")}, {traces - full - references} hidden"
+
+  var unsearched = Filter.new(Rules {})
+  _ = unsearched.feed(log) + unsearched.finish()
+  summary = printing.summary(filter.folder)
+  whole_summary = printing.summary(unsearched.folder)
+  expect summary.cut('\n') == (totals[..], whole_summary.cut('\n').1)
 }
 
 test "every pair of traces matches the model, with any line between them" {
