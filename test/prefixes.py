@@ -32,6 +32,11 @@ def many_sources():
     assert lines[202:] == [f"p{n} | [trace #1, seen {n + 1} times] a.Timeout: x" for n in range(1, 9000)]
     assert summary.endswith("#1 a.Timeout from p0 (1), p1 (1), p2 (1) and 8997 more\n"), summary
 
+    lines, searched = fold("a search of 9,000 traces", log, "--grep", "p8000 |", "--grep", "p8999 |")
+    assert lines[:202] == ["p8000 | [trace #1]", *(f"p8000 | {line[:-1]}" for line in trace)]
+    assert lines[202:] == ["p8999 | [trace #1, seen 9000 times] a.Timeout: x"]
+    assert searched.splitlines() == ["9,000 traces: 1 in full, 1 reference, 8998 hidden", *summary.splitlines()[1:]]
+
 
 def short_lives():
     """Each source fails and is never heard from again."""
