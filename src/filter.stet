@@ -3,7 +3,7 @@ part proofs/filter
 
 import ./folding { Folder, identities, shown_identities }
 import ./identity { Rules, identify }
-import ./ledger { label_after }
+import ./ledger { Identity, label_after }
 import ./lines { joined, lines_of }
 import ./printing
 import ./reading { Piece, lines_in, pieces_of }
@@ -26,6 +26,31 @@ pub spec fn text_after(earlier: [Piece], piece: Piece, rules: Rules, search: Sea
   }
 
   printing.reference_text(piece, label, seen.count_of(identity) + 1)
+}
+
+// No search leaves a reader with a reference and nothing to look it up in. A shown trace is printed
+// in full, or else an earlier trace of its failure was, under the same label.
+pub proof fn full_print_comes_first(earlier: [Piece], piece: Piece, rules: Rules, search: Search) {
+  claim if piece.trace is some(trace) and is_shown(piece, search) {
+    identity = identify(trace, rules)
+    text_after(earlier, piece, rules, search)
+        == printing.full_text(piece, label_after(identities(earlier, rules), identity))
+      or has_full_print(earlier, identity, rules, search)
+  }
+
+  if piece.trace is some(trace) {
+    first_shown_is_full(earlier, identify(trace, rules), rules, search)
+  }
+}
+
+// Whether one of the pieces is a trace of this failure that's written in full, under its label.
+spec fn has_full_print(pieces: [Piece], identity: Identity, rules: Rules, search: Search) -> Bool {
+  any at, piece in pieces {
+    piece.trace is some(trace)
+      and identify(trace, rules) == identity
+      and text_after(pieces[..at], piece, rules, search)
+        == printing.full_text(piece, label_after(identities(pieces, rules), identity))
+  }
 }
 
 // The whole output for a log's pieces.

@@ -33,6 +33,12 @@ pub spec fn shown_identities(pieces: [Piece], rules: Rules, search: Search) -> [
   })
 }
 
+// Without a search, every trace is shown, so only a failure's very first is printed in full.
+pub proof fn all_are_shown(pieces: [Piece], rules: Rules, search: Search) {
+  require search.texts.is_empty()
+  claim shown_identities(pieces, rules, search) == identities(pieces, rules)
+}
+
 // How many traces have had each verdict.
 pub data Totals { full: Int = 0, references: Int = 0, hidden: Int = 0 }
 

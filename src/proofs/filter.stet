@@ -75,3 +75,17 @@ proof fn holds_for(filter: Filter, coming: Coming) {
     filter.held + coming.bytes,
   )
 }
+
+proof fn first_shown_is_full(pieces: [Piece], identity: Identity, rules: Rules, search: Search) {
+  decreases pieces.size
+  claim if shown_identities(pieces, rules, search).has(identity) {
+    identities(pieces, rules).has(identity) and has_full_print(pieces, identity, rules, search)
+  }
+
+  last = pieces.last() else return
+  earlier = pieces[..pieces.size - 1]
+  first_shown_is_full(earlier, identity, rules, search)
+  if last.trace is some(trace) {
+    ledger.labels_last(identities(earlier, rules), identify(trace, rules))
+  }
+}

@@ -8,7 +8,7 @@ proof fn distinct_has(seen: [Identity], identity: Identity) {
 }
 
 // One more trace changes no label.
-proof fn labels_last(seen: [Identity], next: Identity) {
+pub proof fn labels_last(seen: [Identity], next: Identity) {
   claim distinct(seen + [next])
     == if seen.has(next) { distinct(seen) } else { distinct(seen) + [next] }
   claim seen.has(next) or label_after(seen, next) == distinct(seen).size + 1
