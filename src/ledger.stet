@@ -29,7 +29,7 @@ pub proof fn labels_tell_failures_apart(seen: [Identity], one: Size, other: Size
   // Each label is the failure's place among all of the log's failures.
   label_is_kept(seen, one)
   label_is_kept(seen, other)
-  distinct_has(seen, seen[one])
+  distinct_has(seen, seen[one])    // It does have a place there.
   distinct_has(seen, seen[other])  // The argument is the same for both.
 }
 

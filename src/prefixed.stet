@@ -218,7 +218,6 @@ fn PrefixedFilter.print_next(edit self, edit out: List<u8>) -> Bool {
   loop {
     window = @backlog.window(limit)
     if first_piece(window.texts, window.is_complete) is some(found) {
-      spec before = self
       spec source = @backlog.next_source()
       spec stripped = found
       size = found.lines.size
@@ -230,8 +229,6 @@ fn PrefixedFilter.print_next(edit self, edit out: List<u8>) -> Bool {
       @backlog.remove(size)
       prove every other: Source {
         every coming: Coming { @is_on_course(other, coming) }
-      } by {
-        holds_for(before, other, coming)
       }
 
       return true

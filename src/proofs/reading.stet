@@ -110,7 +110,7 @@ proof fn one_more_piece(
   at = lines_in(pieces).size
   rest = (lines + more)[at..]
   if is_complete {
-    prove rest == lines[at..]
+    prove rest == lines[at..]  // Nothing more comes, so the piece was read from these same lines.
   } else {
     first_piece_settles(lines[at..], rest, piece)
   }
