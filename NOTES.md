@@ -14,7 +14,8 @@ None.
 6. Folding a recursion loses nothing but the `--prefix` of each line that its note replaces. The rest
    of the original lines can be written out again from what's printed.
 7. How the input is cut into chunks never changes the output. Only waiting for input can.
-8. Stopping it by SIGINT or SIGTERM loses nothing that it has read, so long as its output is read.
+8. Stopping it by SIGINT or SIGTERM loses nothing that it has read and would show, so long as its
+   output is read.
 9. Lines of different sources never share a trace. Unless it's ended for being quiet, each source has
    exactly the traces that it would have alone, however the lines are interleaved.
 10. `--grep` never changes where a trace starts or ends, which traces are the same failure, or a
@@ -109,6 +110,7 @@ None.
   `--grep --summary` searches for `--summary`.
 - Hidden lines count toward another source's 10,000, and a hidden trace still holds up what follows.
 - A last line without a line break only gets one if something is shown after it.
+- The summary's count of hidden traces has no thousands comma, like its count of those in full.
 
 ## After a signal
 - Output counts as being read while its reader takes 4 KB every 5 seconds, however long that goes on.

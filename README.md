@@ -38,6 +38,7 @@ count. A Node error's `code` is part of its type if it's a string or a whole num
 | `--library TEXT` | Leaves out such frames, as for a library that it doesn't know. It can be repeated. |
 | `--ignore-lines` | Compares frames without line numbers, as for a log that spans a deploy. |
 | `--prefix PATTERN` | Reads a log with a prefix on every line, and each of its sources apart. See below. |
+| `--grep TEXT` | Shows only the ordinary lines and whole traces that contain TEXT. It can be repeated. See below. |
 | `--summary` | Ends with a count of each failure, on standard error. |
 | `--wait 5s` | How long a pipe has to be silent before its last trace is taken as finished. The default is 1s. |
 
@@ -53,6 +54,35 @@ after the count if that line is folded into a reference.
 
 Traces from other runtimes pass through unfolded, as do those in color or inside JSON, and those with
 a prefix on every line unless you give `--prefix`.
+
+## Searching a log
+    ./tracefold --grep 'order 18' --summary examples/outage.log
+
+```
+[trace #1]
+java.lang.RuntimeException: retry failed
+	at com.acme.Shop.checkout(Shop.java:14)
+Caused by: java.sql.SQLException: timeout on order 18
+	at com.acme.Orders.query(Orders.java:40)
+	at jdk.proxy2/jdk.proxy2.$Proxy9.query(Unknown Source)
+	at com.acme.Shop.checkout(Shop.java:12)
+3 traces: 1 in full, 0 references, 2 hidden
+       2  #1 java.sql.SQLException
+       1  #2 java.lang.StackOverflowError
+```
+
+**TEXT** is plain text, and case matters. If there are several, any one is enough. It's looked for in
+each line as it came in, with any prefix, so `--grep web-2` works. What tracefold adds, such as
+`[trace #1]`, isn't searched. It exits with 2 if TEXT is empty or has a CR or LF, but with 0 if
+nothing matches.
+
+**A trace is shown** if any of its lines contains TEXT, even one that folding leaves out. Otherwise
+all of it is hidden, as is any ordinary line without TEXT. The first trace of a failure that's shown
+is printed in full, as above, so that every reference has one to point to.
+
+**Hidden traces still count.** Each failure has the label that it would have without `--grep`, and a
+reference's count includes the hidden traces before it. The summary's rows are those of the whole
+log. Its first line counts what was printed, and then the traces that were hidden, even if that's 0.
 
 ## Logs with a prefix on every line
 | The log | The option |
@@ -167,12 +197,18 @@ These hold for every input, in a run that doesn't crash or lose its output.
 - Taking a prefix off removes one run of bytes after any byte-order mark, and nothing from a line
   that doesn't match.
 
-**What's written** (src/filter.stet, src/ledger.stet, src/printing.stet)
-- An ordinary line is copied byte for byte.
-- The first trace with an identity is printed in full, and each later one as a reference, so the two
-  add up to the traces read. An identity is a root type and the frames that count.
-- Two traces get the same label exactly if they have the same identity. So a reference has the label
-  of an earlier full print with the same root type. Its count is of that identity's traces so far.
+**What's written** (src/filter.stet, src/search.stet, src/folding.stet, src/ledger.stet,
+src/printing.stet)
+- Without `--grep`, everything is shown. With it, an ordinary line or a trace is shown exactly if one
+  of its lines, with any prefix, contains a TEXT. Nothing is written for the rest. All that's said
+  above of how a log is split holds for any search.
+- An ordinary line that's shown is copied byte for byte.
+- The first trace with an identity that's shown is printed in full, and each later one that's shown
+  as a reference. Those and the hidden ones add up to the traces read. An identity is a root type and
+  the frames that count.
+- Two traces get the same label exactly if they have the same identity, and a search changes no
+  label. A reference has the label of an earlier full print with the same identity. Its count is of
+  that identity's traces so far, hidden or not.
 - A full print is its label and then every line of the trace, in order, but for a cycle that occurs
   four times or more in a row. That's written once, with a note of its length and its other copies.
 - A reference is its label, its count, any byte-order mark that the trace starts with, and the
@@ -212,11 +248,12 @@ would one that took an ordinary line for part of a repeated trace, and dropped i
 - That it stops promptly at a signal and only then, waits for a slow reader, and ends by that signal.
 - What a pattern matches, and so each line's prefix and source. Also which time counts as waiting,
   that the limits for a quiet source are 10,000 lines and `--wait`, and that many sources are fast.
-- The options, `--summary`, the exit codes, and that nothing crashes.
+- The options, and so that each TEXT reaches the search as it was given. Also `--summary`, the exit
+  codes, and that nothing crashes.
 
-The tests use examples, models of generated logs, headings and interleaved sources, jumbled and
-damaged logs, the real output of Java, Python and Node, and logs of up to 143 MB. That a trace has at
-least one line is checked at run time.
+The tests use examples, models of generated logs, headings, searches and interleaved sources,
+jumbled and damaged logs, the real output of Java, Python and Node, and logs of up to 143 MB. That a
+trace has at least one line is checked at run time.
 
 The claims are beside the code, and their lemmas are in src/proofs/. Before you change a loop that
 reads lines, see the top of src/proofs/lines.stet.
