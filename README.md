@@ -177,6 +177,11 @@ does start a heading, and so does `request failed Error` with no such line above
 ## What's proved
 These hold for every input, in a run that doesn't crash or lose its output.
 
+Below, a *trace* is whatever the program took for one, and every other line is *ordinary*. That it
+takes the right lines is only tested. So the proofs don't rule out a trace that's missed, one that's
+cut short before its real root, or an ordinary line that's taken into a trace, and then folded or
+hidden with it. REVIEWS.md has cases of each.
+
 **From input to output, without `--prefix`** (src/main.stet, src/filter.stet)
 - Each line that's read goes into exactly one trace or is one ordinary line, once and in order. The
   output is the text for each of those, in that order, and nothing else. If a read fails, that's
@@ -203,14 +208,14 @@ src/printing.stet)
   of its lines, with any prefix, contains a TEXT. Nothing is written for the rest. All that's said
   above of how a log is split holds for any search.
 - An ordinary line that's shown is copied byte for byte.
-- The first trace with an identity that's shown is printed in full, and each later one that's shown
-  as a reference. Those and the hidden ones add up to the traces read. An identity is a root type and
-  the frames that count.
-- Two traces get the same label exactly if they have the same identity, and a search changes no
-  label. A reference has the label of an earlier full print with the same identity. Its count is of
-  that identity's traces so far, hidden or not.
-- A full print is its label and then every line of the trace, in order, but for a cycle that occurs
-  four times or more in a row. That's written once, with a note of its length and its other copies.
+- Two traces get the same label exactly if they have the same *identity*: the root type that was
+  read, and the frames that count. A search changes no label.
+- Of the traces that are shown, the first with each label is printed in full, and the rest as
+  references. Full prints, references and hidden traces add up to the traces read.
+- A reference has the label of an earlier full print. Its count is of that label's traces so far,
+  hidden or not.
+- A full print is its label and then every line of the trace, in order. Only a cycle that occurs four
+  times or more in a row can be shortened, to one copy and a note of its length and its repeats.
 - A reference is its label, its count, any byte-order mark that the trace starts with, and the
   heading of every exception that was read in the trace.
 - With `--prefix`, a cycle's copies are compared without their prefixes. A line that's written keeps
@@ -218,29 +223,29 @@ src/printing.stet)
   the first line that it replaces.
 
 **Which exception is the root, and its type** (src/reading.stet, and each runtime's module)
-- JVM: it's the last `Caused by:` below the first heading that isn't a suppressed exception's or a
-  circular reference, or else the first exception. A cause's type is its text up to the next colon.
-- Python: it's the exception that's printed first, whatever is linked to it. Its type is the text up
-  to the colon, on the line that ends its frames or on the first line of a group's box that has one.
-  Any other that was never raised has neither, and its type is read as any first heading's is.
-- Node: it's the first error, or a cause that's nested as deep as the chain is long, and the trace
-  has no cause directly inside it. A cause's type is its text up to the next colon, perhaps with
-  codes after it.
+- JVM: the root is the last `Caused by:` below the first heading that isn't a suppressed exception's
+  or a circular reference. If there's none, it's the first exception.
+- Python: the root is the exception that's printed first. Its type is the text up to the colon, on
+  the line below its frames. For a group, that's the first line in its box that has a type. A root
+  with neither frames nor a box has only the rule for first headings, below.
+- Node: the root is the first error or a cause nested in it, and has no cause directly inside it.
+  A cause that starts with a capital or `error: ` is always taken for an error, even if it's another
+  object, such as a `Response`.
+- The type of a JVM or Node cause is its text up to the next colon, or all of it if there's none,
+  even if part of that is a message. Node's may have codes added.
 - If a trace's first heading opens with a word that's spelled like a type, before ": " or alone,
   that word is the first of its type, whatever the message says. That leaves out a Node error
   without a stack, whose heading is in brackets.
 
 ## What's only tested
-The proofs start from what was taken to be a trace, so a program that found none would meet them. So
-would one that took an ordinary line for part of a repeated trace, and dropped it. These are tested:
 - Where a trace and its first heading start and end, and which lines are frames, messages and
   Python's links.
 - The rest of "Type or message?": which words are spelled like a type, a type after a logger's
   prefix, which words of a message count, and which are prose. Also Node's codes, and that a member's
   cause isn't taken for the root.
 - That a byte-order mark changes nothing about how a log is read.
-- Which of Node's causes are errors, and where the text starts in one such as `[TypeError: x]` or
-  `<ref *1> TypeError: x`. Both are proved for those that start with a capital or `error: `.
+- Which of Node's other causes are errors, and where the text starts in one such as `[TypeError: x]`
+  or `<ref *1> TypeError: x`.
 - Which frames make up an identity, and so that wrappers and messages don't change it.
 - That a recursion is found, that a reference is one line with the right words between its headings,
   and that added lines end in CR LF if the trace's do.
