@@ -83,3 +83,95 @@ README.md or NOTES.md allows each of these, or doesn't say. I saw them all, and 
 - **Each TEXT adds to a search's time.** On 97 MB, one took 0.8 s, 100 took 3 s and 1,000 took 25 s,
   where `grep -F` took 0.1 s.
 - **A summary that can't be written still exits with 0,** as with `--summary 2>/dev/full`.
+
+## 2027-01-07, at ce3a581
+The code is as it was at 8317522, so all of the above still stands. This review looked elsewhere:
+- About 100 kinds of real error from libraries and runtimes (requests, asyncio, trio, process pools,
+  `fetch`, `vm`, `assert`, RMI, JNDI and XML). Each came three times alone and three times as a
+  cause, and Python's and Node's in a group too, to see whether it kept one label.
+- Stack overflows with decorators, Node errors with names of their own, and two threads writing at once.
+- 27 logs of about 20 MB that were shaped to make it look ahead, and one of 474 MB.
+- A pipe that's never silent, a paused process, named pipes, closed streams and odd option values.
+
+Nothing crashed, and I found no bug in the options or in opening and reading the input.
+
+### Bugs, worst first
+1. **Another writer's line in a Python traceback is taken for its exception.** The input is
+   `Traceback (most recent call last):\n  File "a.py", line 1, in f\n{"level": "info", "order": 17}\nKeyError: x\n`,
+   and then the same with `18` and `OSError`. NOTES.md says that such a line ends the trace, and that
+   frames without a type are ordinary text, so it should all come out unchanged (rule 4). The second
+   became `[trace #1, seen 2 times] {"level": "info", "order": 18}`. So an ordinary line was changed,
+   and the `OSError` lost its frames to the `KeyError`'s label. In a real run, with one thread
+   writing JSON lines while another printed 300 tracebacks, 167 lines were changed like that, and the
+   commonest failure in `--summary` was `{"level"`.
+2. **Node errors with different names are folded, if the names end in the same word.** Node prints
+   `err.name` as it is: `Payment Required: x\n    at f (/a.js:1:1)\n`, and then the same with
+   `Login Required`. Those are different root types, which SPEC.md says are never folded, and as
+   causes they do get two labels. The second became `[trace #1, seen 2 times] Login Required: x`, and
+   `--summary` gave their type as `Required`. So were the names `403` and `400`, with the message
+   `UnknownError`.
+3. **Decorators decide which Python stack overflows are the same failure.** NOTES.md says that a
+   function named `wrapper` doesn't count, and that an overflow with no recurring function that counts
+   is known by its callers. Let `logged` be a decorator whose `wrapper` just calls the function.
+   - `handle` calls `export`, which overflows in `json.dumps`, and then `clone`, which overflows in
+     `copy.deepcopy`. Those are two failures, and without decorators they get two labels. With
+     `@logged` on all three, the second was folded into the first, and none of its frames was printed.
+   - With `def walk(): walk()`, the calls `walk()` and `logged(logged(walk))()` are one failure (rule
+     5). They got two labels.
+4. **A wrapper splits a Python failure whose chain has "During handling".** A refused connection in
+   `requests` or `urllib` has such a chain, so this is a common one. Run this with `wrap` false and
+   then true, and print each traceback:
+   ```python
+   def fetch(): urllib.request.urlopen("http://127.0.0.1:1/")
+   def load(wrap):
+       try: fetch()
+       except OSError as e:
+           if wrap: raise RuntimeError("failed") from e
+           raise
+   ```
+   The root and the calls that led to it are the same, so the second should be a reference (rule 5),
+   as it is when every link is a `from e`. Both were printed in full, as `#1 ConnectionRefusedError`
+   and `#2 ConnectionRefusedError`.
+5. **A Node cause that quotes its source line cuts the trace in two.** Node prints that for a syntax
+   error in `require`, and for an error in `vm`:
+   `Error: x\n    at f (/a.js:1:1) {\n  [cause]: /p.js:1\n  a b\n    ^\n  \n  SyntaxError: y\n      at g (/a.js:2:1)\n}\n`,
+   and then the same with `ReferenceError`. Those are two traces with different roots (SPEC.md). They
+   counted as four. The outer halves shared a label, so the second became
+   `[trace #1, seen 2 times] Error: x`. A search for the wrapper's message left out the root and its
+   frames, though TICKET.md asks for whole traces. NOTES.md's rule on causes allows the first step of
+   this, but README.md's limits don't warn of it.
+6. **Node errors with some common styles of name aren't seen as traces.** One is
+   `NOT_FOUND: order 17\n    at f (/a.js:1:1)\n`. Others are `E404`, `notFound`, and
+   `Error [Validation Error]`, which Node prints for `err.name = 'Validation Error'`. Repeats should
+   fold, as they do when `NOT_FOUND` is a cause. They never do, `--summary` says `0 traces`, and
+   `--grep 'order 17'` prints just the first line. README.md only says that some headings aren't
+   recognized, and its example is about a message.
+7. **An access log that's full of `Internal Server Error` takes over 60 times as long.** The input is
+   5 million lines (474 MB), with no trace, such as
+   `web-1  | INFO:     172.18.0.1:40000 - "GET /orders/17 HTTP/1.1" 500 Internal Server Error`. It
+   took 108 s, where the same log with `503 Service Unavailable` took 1.6 s. The output was right.
+   With `--prefix compose` it took 6 s, but lines such as `GET /orders/17 … 500 Internal Server Error`
+   are slow with or without a prefix.
+
+### Gaps for the owner to decide
+README.md or NOTES.md allows each of these, or doesn't say. I saw them all, and they could hurt.
+- **A Python program that's installed with pip gets one label for each exception type.** Its code is
+  in `site-packages`, so its only own frame is the launcher's, in `bin/`. A `KeyError` in `pay` and
+  one in `ship` were folded, with no warning. `--app` mends that, if the user knows to give it.
+- **A live log can stall while lines keep coming.** After the ordinary line
+  `{"level":"error","msg":"TimeoutError: upstream"}`, with a JSON line every half second, nothing came
+  out for the 55 s until I closed the pipe. It waits for 200 lines, whatever `--wait` is. With
+  `--prefix`, one such source held up the others too.
+- **Ordinary lines are taken into a trace whose type isn't sure,** even if it isn't indented. Above
+  `NoSuchKey: gone\n    at f (/a.js:1:1)\n`, the lines `{"msg":"retry after TimeoutError: x"}` and
+  `{"msg":"order 2 paid"}` were joined into the reference, and the type was `TimeoutError NoSuchKey`.
+- **Methods of one name in one file hide each other.** If `Order.save` and `User.save` both fail in
+  `super().save()`, and are called from one line, they're folded.
+- **`--ignore-lines` makes all of a Node file's unnamed functions one,** so `TypeError`s from two
+  route handlers in `routes.js` were folded.
+- **Standard exceptions meet the limit on a message that names an exception.** A wrapped
+  `SAXException` with a cause counted as two traces, and so did a wrapped `SympifyError`, and an
+  uncaught Python 3.11 group that holds a process pool's error.
+- **With `--prefix`, time that the process spends paused counts as waiting.** It was stopped for 2 s
+  in mid-trace, while the rest arrived in good time. The `Caused by:` became a trace of its own.
+  Without `--prefix`, the trace stayed whole.
