@@ -753,3 +753,65 @@ test "a live search waits for a trace's later lines, and Ctrl-C doesn't lose the
     expect process.stderr().starts_with("1 trace: 1 in full, 0 references, 0 hidden\n")
   })
 }
+
+test "another thread's line isn't taken for a traceback's exception" with scenarios {
+  input = """
+    Traceback (most recent call last):
+      File "a.py", line 1, in f
+    \{"level": "info", "order": 17}
+    KeyError: x
+    Traceback (most recent call last):
+      File "a.py", line 1, in f
+    \{"level": "info", "order": 18}
+    OSError: x
+
+    """
+  summary = "0 traces: 0 in full, 0 references\n"
+  with_tool(() => {
+    result = run_command("--summary", input: input)
+    expect result == CommandResult { stdout: input, stderr: summary }
+  })
+}
+
+test "only a name is a traceback's exception, even a local class's" with scenarios {
+  input = """
+    Traceback (most recent call last):
+      File "a.py", line 1, in f
+    order_17=paid
+    KeyError: x
+    Traceback (most recent call last):
+      File "a.py", line 1, in f
+    order_17=paid
+    OSError: x
+    12:00:01 INFO next
+    Traceback (most recent call last):
+      File "a.py", line 1, in f
+    f.<locals>.Declined: order 17
+    Traceback (most recent call last):
+      File "a.py", line 1, in f
+    f.<locals>.Declined: order 18
+
+    """
+  output = """
+    Traceback (most recent call last):
+      File "a.py", line 1, in f
+    order_17=paid
+    KeyError: x
+    Traceback (most recent call last):
+      File "a.py", line 1, in f
+    order_17=paid
+    OSError: x
+    12:00:01 INFO next
+    [trace #1]
+    Traceback (most recent call last):
+      File "a.py", line 1, in f
+    f.<locals>.Declined: order 17
+    [trace #1, seen 2 times] f.<locals>.Declined: order 18
+
+    """
+  summary = "2 traces: 1 in full, 1 reference\n       2  #1 f.<locals>.Declined\n"
+  with_tool(() => {
+    result = run_command("--summary", input: input)
+    expect result == CommandResult { stdout: output, stderr: summary }
+  })
+}
