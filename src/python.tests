@@ -162,3 +162,55 @@ test "a group is read whole, however it and its members are printed" (
     == "KeyError(f:1) < {found} < KeyError(f:1){members}"
   expect outline(raised + text + link + raised).starts_with("KeyError(f:1), then ")
 }
+
+// What a line's text up to its colon may be made of, and whether a name can have that in it.
+table Part  | text: Str     | is_in_names: Bool {
+  word      | "Declined"    | true
+  digit     | "7"           | true
+  local     | "f.<locals>." | true
+  script    | "my-app_v"    | true
+  accented  | "Défaut"      | true
+  combining | "e\u{301}"    | true
+  cyrillic  | "Ошибка"      | true
+  han       | "订单"        | true
+  hindi     | "त्रुटि"        | true
+  json      | "\{\"level\"" | false
+  logfmt    | "order=paid"  | false
+  bracketed | "[worker]"    | false
+  path      | "/orders/"    | false
+  sentence  | "all done"    | false
+  color     | "\u{1b}[32m"  | false
+  check     | "✓"           | false
+  ellipsis  | "…"           | false
+  quoted    | "«ok»"        | false
+  wide      | "完成，"      | false
+  no_break  | "a\u{a0}b"    | false
+  emoji     | "🚀"          | false
+}
+
+const frames = "{title}\n  File \"a.py\", line 1, in f\n"
+
+fn expect_exception_only_if(is_name: Bool, text: Str) {
+  for line in ["{text}\n", "{text}: order=17\n"] {
+    expect outline(frames + line) == if is_name { "{text}(f:1)" } else { "no trace" }
+    expect outline(raised + link + frames + line)
+      == if is_name { "{text}(f:1) < KeyError(f:1)" } else { "KeyError(f:1), then 6" }
+    expect outline(raised + link + line + link + raised).contains("{text}()") == is_name
+  }
+}
+
+test "a line is an exception exactly if its text up to any colon is a name" (parts: List<Part>) {
+  text = "x" + parts.map(part => part.text).join("")
+  expect_exception_only_if(parts.all(part => part.is_in_names), text)
+}
+
+test "a name has letters, digits and five marks, and nothing else of ASCII" {
+  byte = u8(each(0..128))
+  if byte == '\n' { return }
+  is_name = byte.is_letter() or byte.is_digit() or "_.-<>".has(byte)
+  expect_exception_only_if(is_name, "Bad{Char(byte)}Order")
+}
+
+test "a name in Latin-1 is still a name" {
+  expect parse_type(concat(["D", [0xe9], "faut: x"])) == concat(["D", [0xe9], "faut"])
+}
