@@ -52,6 +52,8 @@ None.
   when it's over 200 lines above the frames, the plain `Error` may start one.
 - A number is a word before a plain `Error`, so `HTTP 500 Error` can be prose. `failed. Error`,
   `[main] Error` and `failed Error [E_X]` can't.
+- A Python exception's name may have the marks that go with letters, and bytes that aren't UTF-8. One
+  in a group's box, or between two links, needs a name just as one below frames does.
 - The lines after the first of a Python trace's last message are ordinary, since nothing ends them.
 - Another writer's line in the middle of a trace ends it, unless `--prefix` tells them apart, and so
   does a silence of `--wait` after a whole line. Each part is then judged by what it holds, so a

@@ -169,6 +169,9 @@ does start a heading, and so does `request failed Error` with no such line above
   heading, so that different roots get one label.
 - **A trace directly below a JVM cause without frames** can be absorbed into it, as a never-raised
   Python cause can into the traceback above.
+- **Another thread's bare word directly below Python's frames,** such as `done` or `done: 17`, can't
+  be told from their exception. Any line is taken for it whose text up to any colon is a name, made of
+  letters in any alphabet, digits and `_ . - < >`. After any other line, the frames are ordinary text.
 - **Node prints only ten frames,** so an extra wrapper can split a failure.
 - **Some headings aren't recognized,** such as one with the line `1.5 !== 2`.
 - **With `--prefix`, all that comes after an unfinished trace waits in memory** until that trace ends

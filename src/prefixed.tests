@@ -87,7 +87,7 @@ test "any bytes pass through, unless a source's lines hold a trace on their own"
 
 test "Python's link between two words is a trace, as it is without --prefix" {
   link = "During handling of the above exception, another exception occurred:"
-  lines = ["Aa", link, "\u{0}", link]
+  lines = ["Aa", link, "b", link]
   log = lines.map(line => "a | {line}\n").join("")
   expect traces_in(lines.map(line => concat([line]))) == 1 and fold(log) == "a | [trace #1]\n{log}"
 }

@@ -1,6 +1,7 @@
 // Reads Python's tracebacks, which give the root cause first and the innermost frame last.
 part proofs/python
 
+import unicode
 import ./headings
 import ./lines {
   Cursor, agree, are_alike, depth_of, indent, is_in_step, is_log_record, is_number, must_agree,
@@ -31,6 +32,18 @@ fn parse_frame(line: [u8]) -> Frame? {
   Frame { function: function else "", file, line: number, owner: owner(file) }
 }
 
+// Many alphabets write a letter with marks. Bytes that aren't UTF-8 may be another encoding's
+// letters.
+fn is_in_names(c: Char) -> Bool {
+  c is '_' | '.' | '-' | '<' | '>' | '\u{fffd}'
+    or unicode.is_letter(c)
+    or unicode.is_digit(c)
+    or unicode.category(c) is :nonspacing_mark | :spacing_mark
+}
+
+// Such as `KeyError` or `load.<locals>.Declined`, where another writer's `{"level"` is none.
+fn is_name(text: [u8]) -> Bool { text.utf8_lossy().chars.all(c => is_in_names(c)) }
+
 // Reads the type in a line such as `socket.timeout: timed out`.
 fn parse_type(line: [u8]) -> [u8]? {
   claim if result is some(name) {
@@ -39,7 +52,7 @@ fn parse_type(line: [u8]) -> [u8]? {
 
   (name, message) = line.cut(':')
   if message is some([first, ..]) and first != ' ' { return none }
-  if name.is_empty() or name.has(' ') or is_log_record(name) { return none }
+  if name.is_empty() or name.has(' ') or is_log_record(name) or not is_name(name) { return none }
   name
 }
 

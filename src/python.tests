@@ -194,7 +194,7 @@ fn expect_exception_only_if(is_name: Bool, text: Str) {
   for line in ["{text}\n", "{text}: order=17\n"] {
     expect outline(frames + line) == if is_name { "{text}(f:1)" } else { "no trace" }
     expect outline(raised + link + frames + line)
-      == if is_name { "{text}(f:1) < KeyError(f:1)" } else { "KeyError(f:1), then 6" }
+      == if is_name { "{text}(f:1) < KeyError(f:1)" } else { "KeyError(f:1), then 5" }
     expect outline(raised + link + line + link + raised).contains("{text}()") == is_name
   }
 }
