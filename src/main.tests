@@ -815,3 +815,103 @@ test "only a name is a traceback's exception, even a local class's" with scenari
     expect result == CommandResult { stdout: output, stderr: summary }
   })
 }
+
+test "a thread dump comes out unchanged, and the traces around it fold" with scenarios {
+  input = """
+    java.io.IOException: disk 1
+    \tat D.work(D.java:2)
+    Full thread dump OpenJDK 64-Bit Server VM (17.0.9+9 mixed mode):
+
+    "a" #12 prio=5 runnable
+       java.lang.Thread.State: RUNNABLE
+    \tat D.work(D.java:2)
+    \t- locked <0x01> (a java.lang.Object)
+    \tat D.run(D.java:7)
+
+    "b" #13 prio=5 waiting for monitor entry
+       java.lang.Thread.State: BLOCKED (on object monitor)
+    \tat D.work(D.java:2)
+    \t- waiting to lock <0x01> (a java.lang.Object)
+    \tat D.run(D.java:7)
+
+    java.io.IOException: disk 2
+    \tat D.work(D.java:2)
+
+    """
+  output = """
+    [trace #1]
+    java.io.IOException: disk 1
+    \tat D.work(D.java:2)
+    Full thread dump OpenJDK 64-Bit Server VM (17.0.9+9 mixed mode):
+
+    "a" #12 prio=5 runnable
+       java.lang.Thread.State: RUNNABLE
+    \tat D.work(D.java:2)
+    \t- locked <0x01> (a java.lang.Object)
+    \tat D.run(D.java:7)
+
+    "b" #13 prio=5 waiting for monitor entry
+       java.lang.Thread.State: BLOCKED (on object monitor)
+    \tat D.work(D.java:2)
+    \t- waiting to lock <0x01> (a java.lang.Object)
+    \tat D.run(D.java:7)
+
+    [trace #1, seen 2 times] java.io.IOException: disk 2
+
+    """
+  summary = "2 traces: 1 in full, 1 reference\n       2  #1 java.io.IOException\n"
+  with_tool(() => {
+    result = run_command("--summary", input: input)
+    expect result == CommandResult { stdout: output, stderr: summary }
+  })
+}
+
+test "so do Rust's backtraces" with scenarios {
+  input = """
+    TypeError: order 17
+        at f (/a.js:1:1)
+    Error: no such order
+
+    Stack backtrace:
+       0: m::report
+                 at ./m.rs:2:68
+       1: m::load
+                 at ./m.rs:3:12
+    Error: card declined
+
+    Stack backtrace:
+       0: m::report
+                 at ./m.rs:2:68
+       1: m::pay
+                 at ./m.rs:3:12
+    TypeError: order 18
+        at f (/a.js:1:1)
+
+    """
+  output = """
+    [trace #1]
+    TypeError: order 17
+        at f (/a.js:1:1)
+    Error: no such order
+
+    Stack backtrace:
+       0: m::report
+                 at ./m.rs:2:68
+       1: m::load
+                 at ./m.rs:3:12
+    Error: card declined
+
+    Stack backtrace:
+       0: m::report
+                 at ./m.rs:2:68
+       1: m::pay
+                 at ./m.rs:3:12
+    [trace #1, seen 2 times] TypeError: order 18
+
+    """
+  summary = "2 traces: 1 in full, 1 reference\n       2  #1 TypeError\n"
+  with_tool(() => {
+    result = run_command("--summary", input: input)
+    expect result == CommandResult { stdout: output, stderr: summary }
+  })
+}
