@@ -70,3 +70,46 @@ for command, file, source in [("java", "Shop.java", JAVA), ("python3", "shop.py"
     assert re.findall(r"^INFO request (\d+)$", folded, re.M) == [str(n) for n in range(23)], folded
     assert re.search(r"seen 20 times\] .*wrapped; caused by .*order 19\nINFO request 20\n", folded), folded
     assert re.search(r"\[previous \d+ lines repeated \d+ more times\]", folded), folded
+
+# These print stacks that aren't an exception's: a deadlock's thread dump, and a panic's backtraces.
+DUMP = """
+public class Dump {
+  static void lock(Object first, Object second) {
+    synchronized (first) { try { Thread.sleep(200); } catch (Exception e) {} synchronized (second) {} }
+  }
+  public static void main(String[] args) throws Exception {
+    Object a = new Object(), b = new Object();
+    new Thread(() -> lock(a, b), "Pool: TimeoutError: 1").start();
+    new Thread(() -> lock(b, a)).start();
+    Thread.sleep(600);
+    var beans = java.lang.management.ManagementFactory.getPlatformMBeanServer();
+    System.out.println(beans.invoke(new javax.management.ObjectName("com.sun.management:type=DiagnosticCommand"),
+      "threadPrint", new Object[] {new String[] {"-l"}}, new String[] {String[].class.getName()}));
+    for (var thread : java.lang.management.ManagementFactory.getThreadMXBean().dumpAllThreads(true, true)) System.out.print(thread);
+    System.exit(0);
+  }
+}
+"""
+
+RUST = """
+fn main() {
+    eprintln!("Error: no such order\\n\\nStack backtrace:\\n{}", std::backtrace::Backtrace::capture());
+    Err::<(), _>(std::fmt::Error).unwrap();
+}
+"""
+
+for compiler, file, source, command, mark in [
+    ("javac", "Dump.java", DUMP, "java Dump", b"java.lang.Thread.State: BLOCKED"),
+    ("rustc -g", "fail.rs", RUST, "RUST_BACKTRACE=1 ./fail; RUST_BACKTRACE=full ./fail", b"stack backtrace:"),
+]:
+    if subprocess.run(f"{compiler} --version", shell=True, capture_output=True).returncode != 0:
+        print(f"{compiler} can't be run, so {file} wasn't tried")
+        continue
+
+    with open(file, "w") as out:
+        out.write(source)
+    subprocess.run(f"{compiler} {file}", shell=True, check=True)
+    log = subprocess.run(command, shell=True, stdout=subprocess.PIPE, stderr=subprocess.STDOUT).stdout
+    assert mark in log, log
+    folded = subprocess.run([os.environ["PROGRAM"]], input=log, capture_output=True, check=True).stdout
+    assert folded == log, folded.decode()
