@@ -48,7 +48,11 @@ None.
 - A heading starts at the nearest line above the frames that has a sure type that isn't prose, or at
   one above it that's indented less. The lines between are its message, up to 200 in all, unless one
   starts with a date, a time, an address or a level.
-- A plain `Error` is only prose in such a message. If the sure type above it starts no heading, as
+- A message never runs into a thread dump, so an exception that quotes a thread's state or its
+  `prio=` line on a line of its own isn't seen to have the frames below that.
+- A first heading's message may end with a Rust backtrace that has no `at` lines. If it has any, or
+  other text comes after it, it's taken for Rust's own error.
+- A plain `Error` is only prose in a heading's message. If the sure type above it starts no heading, as
   when it's over 200 lines above the frames, the plain `Error` may start one.
 - A number is a word before a plain `Error`, so `HTTP 500 Error` can be prose. `failed. Error`,
   `[main] Error` and `failed Error [E_X]` can't.

@@ -53,7 +53,8 @@ UTF-8's byte-order mark is no part of a type. It stays in the output, at the sta
 after the count if that line is folded into a reference.
 
 Traces from other runtimes pass through unfolded, as do those in color or inside JSON, and those with
-a prefix on every line unless you give `--prefix`.
+a prefix on every line unless you give `--prefix`. A JVM's thread dump and the backtraces of Rust's
+errors and panics come out unchanged, and count as no trace.
 
 ## Searching a log
     ./tracefold --grep 'order 18' --summary examples/outage.log

@@ -5,6 +5,7 @@ import ./headings
 import ./lines {
   Cursor, agree, are_alike, depth_of, indent, is_in_step, is_log_record, is_number, must_agree,
 }
+import ./lookalikes
 import ./traces { Chain, Exception, Frame, Owner, Trace }
 
 const library_packages: List<Text> = """
@@ -130,6 +131,11 @@ pub fn has_captioned_type(line: [u8]) -> Bool {
   headings.starts_with_name(line.trim_start()[caption.text.size..])
 }
 
+// Whether the frames below this line can't be those of an exception above it.
+pub fn interrupts_message(line: [u8]) -> Bool {
+  headings.opens_plainly(line) or lookalikes.is_in_thread_dump(line)
+}
+
 // Reads the exception whose caption is at the cursor. It needn't have any frames.
 fn read_captioned(edit cursor: Cursor, caption: Caption) -> Exception {
   claim cursor.follows(old cursor) and cursor.at > old cursor.at
@@ -141,7 +147,7 @@ fn read_captioned(edit cursor: Cursor, caption: Caption) -> Exception {
 
   size = cursor.message_size(
     line => is_in_frames(line) or caption_of(line) is not none,
-    line => headings.opens_plainly(line),
+    line => interrupts_message(line),
   )
   var heading = cursor.take_message(size else 1)
   heading[0] = heading[0][caption.text.size..]

@@ -4,6 +4,7 @@ part proofs/reading
 import ./headings
 import ./jvm
 import ./lines { Cursor, agree, is_in_step }
+import ./lookalikes
 import ./node
 import ./python
 import ./traces { Exception, Trace }
@@ -25,7 +26,7 @@ fn size_to_end(edit cursor: Cursor, ends_at_caption: Bool) -> Size? {
 fn reaches_jvm_frames(edit cursor: Cursor) -> Bool {
   size = cursor.message_size(
     line => jvm.opens_frames(line),
-    line => ends_heading(line) or headings.opens_plainly(line),
+    line => ends_heading(line) or jvm.interrupts_message(line),
   )
   size is not none
 }
@@ -49,7 +50,9 @@ fn read_heading(edit cursor: Cursor) -> Exception? {
   }
 
   size = try heading_size(edit cursor)
+  below = try cursor.peek(size)
   heading = cursor.take_message(size)
+  if lookalikes.reaches_other_stack(heading, below) { return none }
   Exception { type_name: headings.type_in(heading), heading }
 }
 
