@@ -915,3 +915,36 @@ test "so do Rust's backtraces" with scenarios {
     expect result == CommandResult { stdout: output, stderr: summary }
   })
 }
+
+test "a Node error's name may have several words" with scenarios {
+  input = """
+    Payment Required: order 17
+        at f (/a.js:1:1)
+    Login Required: order 18
+        at f (/a.js:1:1)
+    12:00:01 ERROR Payment Required: order 19
+        at f (/a.js:1:1)
+    Error: retry failed
+        at g (/a.js:5:1) \{
+      [cause]: Login Required: order 20
+          at f (/a.js:1:1)
+    }
+
+    """
+  output = """
+    [trace #1]
+    Payment Required: order 17
+        at f (/a.js:1:1)
+    [trace #2]
+    Login Required: order 18
+        at f (/a.js:1:1)
+    [trace #1, seen 2 times] 12:00:01 ERROR Payment Required: order 19
+    [trace #2, seen 2 times] Error: retry failed; caused by Login Required: order 20
+
+    """
+  summary = "4 traces: 2 in full, 2 references\n       2  #1 Payment Required\n       2  #2 Login Required\n"
+  with_tool(() => {
+    result = run_command("--summary", input: input)
+    expect result == CommandResult { stdout: output, stderr: summary }
+  })
+}
