@@ -312,9 +312,19 @@ test "no message makes two sure types one failure, wherever they're printed" (
   }
 }
 
+// A word, and those that are spelled like a type and directly precede it.
+fn with_words_before(parts: [Part], at: Int) -> Text {
+  before = parts.get(at - 1) else return parts[at].word.text
+  if before.has_colon or not before.word.is_type or before.word.text.ends_with("]") {
+    return parts[at].word.text
+  }
+
+  "{with_words_before(parts, at - 1)} {parts[at].word.text}"
+}
+
 // The words of a one-line heading that tell failures apart, by the rule in README.md.
-fn counted_words(parts: [Part]) -> List<Word> {
-  var counted = List<Word>(), sure_types = List<Word>()
+fn counted_words(parts: [Part], runtime: Runtime) -> List<Text> {
+  var counted = List<Text>(), sure_types = List<Word>()
   for at, part in parts {
     word = part.word
     may_end_line = at == 0 or word.has_suffix or word.is_dotted
@@ -323,17 +333,20 @@ fn counted_words(parts: [Part]) -> List<Word> {
     }
 
     // The JVM starts a line this way, so nothing after it can be the type.
-    if at == 0 and word.is_dotted and word.has_suffix { return [word] }
+    if at == 0 and word.is_dotted and word.has_suffix { return [word.text] }
 
+    follows_thread = at > 0 and parts[at - 1] == Part { word: :thread, has_colon: false }
+    is_sure = word.has_suffix or (word.is_dotted and (at == 0 or follows_thread))
     is_alone = at > 0 and parts[at - 1].has_colon and part.has_colon
     if sure_types.is_empty()
         or word.has_suffix
         or (is_alone and sure_types.all(sure => sure == :error)) {
-      counted.push(word)
+      counted.push(
+        if runtime == :node and not is_sure { with_words_before(parts, at) } else { word.text }
+      )
     }
 
-    follows_thread = at > 0 and parts[at - 1] == Part { word: :thread, has_colon: false }
-    if word.has_suffix or (word.is_dotted and (at == 0 or follows_thread)) { sure_types.push(word) }
+    if is_sure { sure_types.push(word) }
   }
 
   counted.dedup()
@@ -341,13 +354,15 @@ fn counted_words(parts: [Part]) -> List<Word> {
 }
 
 fn expect_counted_words(parts: [Part]) {
-  words = counted_words(parts).map(word => word.text).join(" ")
-  expect summary_of("{line_of(parts)}\n{node_frame}")
-    == if words.is_empty() {
-      "0 traces: 0 in full, 0 references"
-    } else {
-      "1 trace: 1 in full, 0 references\n       1  #1 {words}"
-    }
+  for (runtime, frame) in [(Runtime.node, node_frame), (Runtime.jvm, jvm_frame)] {
+    words = counted_words(parts, runtime).join(" ")
+    expect summary_of("{line_of(parts)}\n{frame}")
+      == if words.is_empty() {
+        "0 traces: 0 in full, 0 references"
+      } else {
+        "1 trace: 1 in full, 0 references\n       1  #1 {words}"
+      }
+  }
 }
 
 test "a heading's type is the words that the rule counts" (parts: List<Part>) {
@@ -693,4 +708,55 @@ test "a name in the message of a class such as Declined [Error] doesn't make a n
       [trace #3, seen 2 times] Declined [TypeError]: Payment failed for Bob: card declined
 
       """
+}
+
+table NameWord | text: Str {
+  payment      | "Payment"
+  login        | "Login"
+  not_found    | "NotFound"
+  error        | "Error"
+  accented     | "Échec"
+}
+
+// A Node error's name whose last word isn't a sure type.
+fn unsure_name(words: [NameWord]) -> Text {
+  words.map(word => "{word.text} ").join("") + "Required"
+}
+
+test "a Node error's whole name is its type, wherever it's printed" (words: List<NameWord>) {
+  name = unsure_name(words)
+  logged = [
+    "12:00:01 ERROR ", "12:00:01 error ", "[Shop] ", "request failed: ", "Shop  ", "Shop\t",
+  ].map(prefix => "{prefix}{name}: order 17\n{node_frame}")
+  traces = traces_of(:node, "{name}: order 18") + logged
+  expect summary_of(traces.join("\n"))
+    == "{traces.size} traces: 1 in full, {traces.size - 1} references\n"
+      + "{traces.size}".pad_start(8)
+      + "  #1 {name}"
+}
+
+test "two Node errors are one failure only if their names are the same, even as members" (
+  one: List<NameWord>,
+  other: List<NameWord>,
+) {
+  headings = [one, other].map(words => "{unsure_name(words)}: x")
+  full = if one == other { 1 } else { 2 }
+  alone = headings.map(heading => "{heading}\n{node_frame}\n")
+  expect summary_of(alone.join("")).starts_with("2 traces: {full} in full")
+  for place in Holding.all {
+    held =
+      headings.map(heading => holding(place, heading, true).replace("[cause]: [URI", "a: [URI"))
+    expect summary_of(held.join("")).starts_with("2 traces: {full} in full")
+  }
+}
+
+test "the words before a sure type, or in its message, are no part of a name" {
+  (heading, root) = each(
+    ("Uncaught TypeError: x", "TypeError"),
+    ("Payment Error: x", "Error"),
+    ("Error: Payment Required: x", "Error"),
+    ("TypeError: x\nBad Gateway: y", "TypeError"),
+    ("Error: x\nfor Alice Smith: y", "Error Smith"),
+  )
+  expect summary_of("{heading}\n{node_frame}").ends_with("#1 {root}")
 }
