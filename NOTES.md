@@ -70,8 +70,13 @@ None.
 - A Node error's `code` is part of its type if it's in quotes or is plain digits, with or without a
   minus sign, so `1.5` and `5n` aren't. If Node prints an error and all of its properties on one
   line, every code there counts, and so does the type of a cause.
-- A Node cause is an error if it starts with a capital, names a sure type, or has a bare word before
-  its message, as the Postgres client's `error: …` does. Any other is a plain property.
+- A Node cause is an error if it starts with a capital or a name such as `Échec: `, names a sure type,
+  or has a bare word before its message, as the Postgres client's `error: …` does. Any other is a plain
+  property.
+- On a Node heading's first line, each word that counts and isn't a sure type has the words before it,
+  even if a sure type comes later. So does a member's name. A lower-case `error` isn't such a word.
+- A name of several words needs a colon after it to start a heading, and starts none in brackets. On
+  a message's later line, only its last word can count, so that `Bad Gateway: x` changes no label there.
 - A code in brackets goes with the word before it, so `Error [E_X]` is still a plain `Error`.
 - A class name before `[Error]` has to be spelled like a type, with a capital first but not all in
   capitals. So `app [Error]` and `INFO [Error]` aren't types.

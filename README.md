@@ -151,6 +151,11 @@ Just two kinds of word in that message still count, since either may be the real
 Neither counts where the runtime shows which word is the type: in a JVM or Node cause, below a Python
 traceback, or on a line that opens with a name such as `java.io.IOException`.
 
+A Node error's name may have several words. So where its type isn't sure, the words that are spelled
+like a type and directly precede it, with single spaces between, are part of it. `Payment Required`
+and `Login Required` are two failures, and each is the same alone, after `12:00:01 ERROR ` or as a
+cause.
+
 Below a line with a sure type, as far as its message reaches, a plain `Error`, `Exception` or
 `Throwable` is *prose* if it ends its line and follows another word with only a space between, as in
 `Internal Server Error`. It neither starts a heading nor counts as a type. `request failed: Error`
@@ -166,6 +171,9 @@ does start a heading, and so does `request failed Error` with no such line above
   itself. So `Error: request failed NotFound: order 7` and
   `Error: request failed Conflict: order 7` are folded together if their frames are the same. After
   any other sure type, so are types that stand between colons. The reference still shows the line.
+- **A Node error's name of several words can't always be told from a logger's.** A logger's
+  capitalized word can split such a failure, as in `Warning Payment Required: x`. And the words before
+  a sure type don't count, so `Payment Error` can be folded with `Login Error`.
 - **A message's later line that names an exception,** such as `TimeoutError: a`, can be taken for the
   heading, so that different roots get one label.
 - **A trace directly below a JVM cause without frames** can be absorbed into it, as a never-raised

@@ -57,7 +57,9 @@ pub spec fn opening_type(line: [u8]) -> [u8]? {
 // other starts where it does.
 spec fn open_with_type(names: [Name], line: [u8]) -> Bool {
   word = opening_type(line) else return true
-  names.first()?.text == word and every name in names { name.start > 0 or name.text == word }
+  names.first()?.text == word
+    and names.first()?.start == 0
+    and every name in names { name.start > 0 or name.text == word }
 }
 
 fn word_start(line: [u8], end: Int) -> Size {
@@ -161,6 +163,24 @@ fn Name.is_surely_type(self) -> Bool {
   @has_suffix() or (@is_qualified() and (@start == 0 or @follows_thread))
 }
 
+// A Node error's name may have several words, as in `Payment Required`. Returns where it starts.
+// The words before a sure type are a logger's, and so is a level such as "error".
+fn Name.start_in_node(self, line: [u8]) -> Size {
+  claim result <= @start
+
+  if @is_surely_type() { return @start }
+
+  var start = @start
+  while line[..start].ends_with(" ") {
+    earlier = word_start(line, start - 1)
+    word = line[earlier..start - 1]
+    if not is_spelled_like_type(word) or word == "error" { break }
+    start = earlier
+  }
+
+  start
+}
+
 // Whether the line names an exception beyond much doubt, where "Hint: try again" only might.
 pub fn names_exception(line: [u8]) -> Bool {
   names_in(line.trim()).any(name => name.is_surely_type())
@@ -173,6 +193,10 @@ fn names_another_exception(line: [u8]) -> Bool {
 }
 
 pub fn starts_with_name(line: [u8]) -> Bool { names_in(line).first()?.start == 0 }
+
+pub fn starts_with_node_name(line: [u8]) -> Bool {
+  names_in(line).first() is some(name) and name.start_in_node(line) == 0
+}
 
 pub fn has_name_in_brackets(line: [u8]) -> Bool {
   names_in(line).any(name => line[..name.start].ends_with("["))
@@ -215,7 +239,7 @@ fn names_that_count(line: [u8]) -> List<Name> {
 
 // Returns the type in a heading that may have a logger's prefix. Where several words could be the
 // type, it's all of them together, so that a wrong guess can't make two types look alike.
-pub fn type_in(heading: [[u8]]) -> List<u8> {
+pub fn type_in(heading: [[u8]], is_node: Bool = false) -> List<u8> {
   // No message can take the place of the type that a heading opens with.
   claim if heading.first() is some(line) and opening_type(line) is some(word) {
     result.cut(' ').0 == word
@@ -244,7 +268,10 @@ pub fn type_in(heading: [[u8]]) -> List<u8> {
           or starts_last_line
           or name.has_suffix()
           or (name.is_qualified() and name.has_colon) {
-        found.push(name.text)
+        start = if is_node and number == 0 { name.start_in_node(line) } else { name.start }
+        found.push(
+          if start < name.start { line[start..name.start + name.text.size] } else { name.text }
+        )
       }
 
       if name.is_specific() { is_settled = true }

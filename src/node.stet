@@ -190,12 +190,13 @@ fn parse_holder(line: [u8]) -> Holder? {
     is_error = value is ['A'..='Z' | '_', ..]
       or is_named_in_lower_case(value)
       or headings.names_exception(value)
+      or headings.starts_with_node_name(value)
     is_quoted = value is ['\'' | '"' | '`' | '{', ..]
     if not is_error or is_quoted or value.starts_with("Circular *") { return none }
     return Holder { line, heading: value, is_cause: true }
   }
 
-  heading = try [unwrapped(text), value].first_where(part => headings.starts_with_name(part))
+  heading = try [unwrapped(text), value].first_where(part => headings.starts_with_node_name(part))
   Holder { line, heading, is_cause: false }
 }
 
@@ -502,7 +503,7 @@ fn read_stackless_heading(edit cursor: Cursor, outer_indent: Size) -> Exception?
 
 fn stackless_error(take heading: List<[u8]>) -> Exception {
   last = heading.remove(heading.size - 1).trim_end_chars(frame_endings)
-  type_name = headings.type_in(heading + [last[..last.size - 1]])
+  type_name = headings.type_in(heading + [last[..last.size - 1]], is_node: true)
   Exception { type_name, heading: heading + [last] }
 }
 

@@ -296,3 +296,9 @@ test "a first error without a stack may have a message of several lines" {
   expect outline("[TypeError: x\nmore] \{\n  [cause]: NotFound: y\n      at f (/a.js:1:1)\n}")
     == "TypeError() < NotFound(f:1:1)"
 }
+
+test "a cause's name may start with a capital that isn't ASCII" {
+  expect outline(
+    "Error: x\n    at f (/a.js:1:1) \{\n  [cause]: Échec Total: y\n      at g (/a.js:2:1)\n}"
+  ) == "Error(f:1:1) < Échec Total(g:2:1)"
+}

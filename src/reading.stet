@@ -53,7 +53,7 @@ fn read_heading(edit cursor: Cursor) -> Exception? {
   below = try cursor.peek(size)
   heading = cursor.take_message(size)
   if lookalikes.reaches_other_stack(heading, below) { return none }
-  Exception { type_name: headings.type_in(heading), heading }
+  Exception { type_name: headings.type_in(heading, is_node: node.opens_frames(below)), heading }
 }
 
 // Whether the trace that runs from the cursor to `to` has the root that its runtime's rule gives.
