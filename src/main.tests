@@ -948,3 +948,60 @@ test "a Node error's name may have several words" with scenarios {
     expect result == CommandResult { stdout: output, stderr: summary }
   })
 }
+
+test "bad XML is one failure, whatever follows its type's semicolon" with scenarios {
+  input = """
+    org.xml.sax.SAXParseException; lineNumber: 1; columnNumber: 1; Content is not allowed in prolog.
+    \tat X.parse(X.java:5)
+    \tat X.main(X.java:9)
+    org.xml.sax.SAXParseException; lineNumber: 3; columnNumber: 9; Premature end of file.
+    \tat X.parse(X.java:5)
+    \tat X.main(X.java:9)
+    java.lang.RuntimeException: bad order
+    \tat X.main(X.java:9)
+    Caused by: org.xml.sax.SAXParseException; systemId: file:///a.xml; lineNumber: 2; columnNumber: 4; Premature end of file.
+    \tat X.parse(X.java:5)
+    \t... 1 more
+
+    """
+  output = """
+    [trace #1]
+    org.xml.sax.SAXParseException; lineNumber: 1; columnNumber: 1; Content is not allowed in prolog.
+    \tat X.parse(X.java:5)
+    \tat X.main(X.java:9)
+    [trace #1, seen 2 times] org.xml.sax.SAXParseException; lineNumber: 3; columnNumber: 9; Premature end of file.
+    [trace #1, seen 3 times] java.lang.RuntimeException: bad order; caused by org.xml.sax.SAXParseException; systemId: file:///a.xml; lineNumber: 2; columnNumber: 4; Premature end of file.
+
+    """
+  summary = "3 traces: 1 in full, 2 references\n       3  #1 org.xml.sax.SAXParseException\n"
+  with_tool(() => {
+    result = run_command("--summary", input: input)
+    expect result == CommandResult { stdout: output, stderr: summary }
+  })
+}
+
+test "a search for bad XML shows its frames" with scenarios {
+  input = """
+    org.xml.sax.SAXParseException; lineNumber: 3; columnNumber: 9; Premature end of file.
+    \tat X.parse(X.java:5)
+    \tat X.main(X.java:9)
+    12:00:01 INFO next
+    org.xml.sax.SAXParseException; lineNumber: 1; columnNumber: 1; Content is not allowed in prolog.
+    \tat X.parse(X.java:5)
+    \tat X.main(X.java:9)
+
+    """
+  output = """
+    [trace #1]
+    org.xml.sax.SAXParseException; lineNumber: 1; columnNumber: 1; Content is not allowed in prolog.
+    \tat X.parse(X.java:5)
+    \tat X.main(X.java:9)
+
+    """
+  summary =
+    "2 traces: 1 in full, 0 references, 1 hidden\n       2  #1 org.xml.sax.SAXParseException\n"
+  with_tool(() => {
+    result = run_command("--grep prolog --summary", input: input)
+    expect result == CommandResult { stdout: output, stderr: summary }
+  })
+}
