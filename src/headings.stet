@@ -42,7 +42,7 @@ fn Name.is_like_prose(self, line: [u8]) -> Bool {
     and (word_bytes.has(last) or last >= 128)
 }
 
-spec fn is_word(text: [u8]) -> Bool {
+pub spec fn is_word(text: [u8]) -> Bool {
   every byte in text { word_bytes.has(byte) or byte >= 128 }
 }
 

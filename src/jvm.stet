@@ -183,9 +183,11 @@ fn Found.add(edit self, take exception: Exception, caption: Caption, depth: Int)
   }
 }
 
-// The type is all that's between a caption and the next colon.
+// The type is all that's between a caption and the next colon, or a dotted name before a semicolon.
 spec fn type_after(caption: [u8], line: [u8]) -> [u8]? {
-  some((try line.trim_start().strip_prefix(caption)).cut(':').0)
+  text = try line.trim_start().strip_prefix(caption)
+  name = text.cut(';').0
+  some(if headings.is_word(name) and name.has('.') { name } else { text.cut(':').0 })
 }
 
 spec fn has_caption(line: [u8]) -> Bool {

@@ -760,3 +760,60 @@ test "the words before a sure type, or in its message, are no part of a name" {
   )
   expect summary_of("{heading}\n{node_frame}").ends_with("#1 {root}")
 }
+
+test "a semicolon after a JVM exception's dotted name ends its type, wherever it's printed" (
+  parts: List<Part>,
+) {
+  for root in Word.all.filter(word => word.is_dotted) {
+    traces = traces_of(:jvm, root.text)
+      + traces_of(:jvm, "{root.text};")
+      + traces_of(:jvm, "{root.text}; {harmless_message(root, parts)}")
+    expect summary_of(traces.join("\n"))
+      == "{traces.size} traces: 1 in full, {traces.size - 1} references\n"
+        + "{traces.size}".pad_start(8)
+        + "  #1 {root.text}"
+  }
+}
+
+test "it does so just as a colon does, whatever is above it or before it" (parts: List<Part>) {
+  above = each(
+    "",
+    "saw a TypeError: x\n",
+    "a.XException: x\n",
+    "a.X\n{jvm_frame}\nCaused by: a.Y\n",
+    "a.X\nCaused by: a.Y\n",
+  )
+  (prefix, name) = each(
+    ("", "a.Declined"),
+    ("12:00:01 ERROR ", "a.Declined"),
+    ("12:00:01 ERROR Failed: ", "a.Declined"),
+    ("failed: ", "a.SAXParseException"),
+    ("Error: ", "a.SAXParseException"),
+    ("com.acme.Shop: ", "a.SAXParseException"),
+  )
+  message = harmless_message(:declined, parts)
+  expect summary_of("{above}{prefix}{name}; {message}\n{jvm_frame}")
+    == summary_of("{above}{prefix}{name}: {message}\n{jvm_frame}")
+}
+
+test "no other semicolon ends a type" {
+  sax = "a.SAXParseException; lineNumber: 1"
+  (log, root) = each(
+    ("Exception in thread \"main\" a.XException: {sax}\n{jvm_frame}", "a.XException"),
+    ("Exception in thread \"main\" a.Declined: {sax}\n{jvm_frame}", "a.Declined"),
+    ("12:00:01 can't load a.Order; a.XException: x\n{jvm_frame}", "a.XException"),
+    (
+      "a.UnmarshalException\n - with linked exception:\n[{sax}]\n{jvm_frame}",
+      "a.UnmarshalException",
+    ),
+    ("a.X\n{jvm_frame}\nCaused by: Declined; order: 17", "Declined; order"),
+    ("a.X\n{jvm_frame}\nCaused by: a.Declined(17; 18): x", "a.Declined(17; 18)"),
+    ("Error: {sax}\n{node_frame}", "Error"),
+    ("TypeError: x\n{sax}\n{node_frame}", "TypeError"),
+    ("Error: x\n{node_frame} \{\n  [cause]: A.Error; at: 1\n}", "A.Error; at"),
+    ("OSError: x\n{sax}{raised_from}{traceback}\nKeyError", "OSError"),
+  )
+  expect summary_of(log) == "1 trace: 1 in full, 0 references\n       1  #1 {root}"
+  expect summary_of("{sax}\n{node_frame}\nSAXParseException; x\n{jvm_frame}")
+    .starts_with("0 traces")
+}
