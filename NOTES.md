@@ -77,6 +77,9 @@ None.
   even if a sure type comes later. So does a member's name. A lower-case `error` isn't such a word.
 - A name of several words needs a colon after it to start a heading, and starts none in brackets. On
   a message's later line, only its last word can count, so that `Bad Gateway: x` changes no label there.
+- In a JVM first heading, a semicolon needs a space or the line's end after it, as a colon does. It
+  ends no type in the message of a name such as `java.io.IOException:`, nor in a line that opens with
+  the name in brackets, as JAXB's messages have.
 - A code in brackets goes with the word before it, so `Error [E_X]` is still a plain `Error`.
 - A class name before `[Error]` has to be spelled like a type, with a capital first but not all in
   capitals. So `app [Error]` and `INFO [Error]` aren't types.

@@ -151,6 +151,9 @@ Just two kinds of word in that message still count, since either may be the real
 Neither counts where the runtime shows which word is the type: in a JVM or Node cause, below a Python
 traceback, or on a line that opens with a name such as `java.io.IOException`.
 
+A semicolon directly after a JVM exception's dotted name ends its type as a colon does, in a first
+heading or a cause. So `org.xml.sax.SAXParseException; lineNumber: 1` has the type before it.
+
 A Node error's name may have several words. So where its type isn't sure, the words that are spelled
 like a type and directly precede it, with single spaces between, are part of it. `Payment Required`
 and `Login Required` are two failures, and each is the same alone, after `12:00:01 ERROR ` or as a
@@ -244,7 +247,8 @@ src/printing.stet)
   A cause that starts with a capital or `error: ` is always taken for an error, even if it's another
   object, such as a `Response`.
 - The type of a JVM or Node cause is its text up to the next colon, or all of it if there's none,
-  even if part of that is a message. Node's may have codes added.
+  even if part of that is a message. But the JVM's ends sooner, at a semicolon directly after its
+  dotted name. Node's may have codes added.
 - If a trace's first heading opens with a word that's spelled like a type, before ": " or alone,
   that word is the first of its type, whatever the message says. That leaves out a Node error
   without a stack, whose heading is in brackets.

@@ -163,6 +163,38 @@ fn Name.is_surely_type(self) -> Bool {
   @has_suffix() or (@is_qualified() and (@start == 0 or @follows_thread))
 }
 
+// The dotted names that a semicolon ends, as in the JVM's `org.xml.sax.SAXParseException; line…`.
+// It leaves out those in another exception's message, and the line in brackets that JAXB's have.
+fn semicolon_names_in(line: [u8]) -> List<Name> {
+  var names = List<Name>(), at = 0
+  while line[at..].find(';') is some(offset) {
+    at += offset + 1
+    if line.get(at) is none | some(' ')
+        and name_ending_at(line, at - 1) is some(name)
+        and name.is_qualified()
+        and name.text == name.word
+        and line[..name.start] != "[".bytes {
+      names.push(name)
+    }
+  }
+
+  if names.is_empty() { return names }
+
+  ends = thread_ends(line)
+  for edit name in names { name.follows_thread = ends.has(name.start) }
+  others = names_in(line)
+  exception = others.first_where(
+    name => name.is_qualified() and (name.has_suffix() or name.follows_thread)
+  ) else return names
+  names.filter(name => name.start < exception.start)
+}
+
+pub fn has_semicolon_name(line: [u8]) -> Bool { not semicolon_names_in(line).is_empty() }
+
+pub fn starts_with_semicolon_name(line: [u8]) -> Bool {
+  semicolon_names_in(line).first()?.start == 0
+}
+
 // A Node error's name may have several words, as in `Payment Required`. Returns where it starts.
 // The words before a sure type are a logger's, and so is a level such as "error".
 fn Name.start_in_node(self, line: [u8]) -> Size {
@@ -187,9 +219,10 @@ pub fn names_exception(line: [u8]) -> Bool {
 }
 
 // The same for a line that a sure type's message reaches.
-fn names_another_exception(line: [u8]) -> Bool {
+fn names_another_exception(line: [u8], is_jvm: Bool) -> Bool {
   text = line.trim()
   names_in(text).any(name => name.is_surely_type() and not name.is_like_prose(text))
+    or (is_jvm and semicolon_names_in(text).any(name => name.is_surely_type()))
 }
 
 pub fn starts_with_name(line: [u8]) -> Bool { names_in(line).first()?.start == 0 }
@@ -285,19 +318,45 @@ pub fn type_in(heading: [[u8]], is_node: Bool = false) -> List<u8> {
   found.join(" ".bytes)
 }
 
+fn with_colons(line: [u8]) -> List<u8> {
+  claim if opening_type(line) is some(word) { opening_type(result) == word }
+
+  var changed = copy line
+  for name in semicolon_names_in(line) { changed[name.start + name.text.size] = ':' }
+  changed
+}
+
+// The same for the JVM, where a semicolon after a dotted name is as good as a colon.
+pub fn jvm_type_in(heading: [[u8]]) -> List<u8> {
+  claim if opening_type(heading[0]) is some(word) { result.cut(' ').0 == word }
+
+  first = with_colons(heading[0])
+  type_in([first[..]] + heading[1..])
+}
+
 // Returns the type in a heading that's known to start with it.
 pub fn leading_type(line: [u8]) -> [u8] { line.cut(':').0 }
 
+pub fn leading_jvm_type(line: [u8]) -> [u8] {
+  name = line.cut(';').0
+  if word_start(name, name.size) == 0 and name.has('.') { name } else { leading_type(line) }
+}
+
 // Counts the lines of the heading that opens a trace at the cursor, if one does. A doubtful name
 // can have only blank lines between it and the line that `is_after` accepts.
-pub fn opening_size(edit cursor: Cursor, is_after: fn([u8]) -> Bool) -> Size? {
+pub fn opening_size(
+  edit cursor: Cursor,
+  is_after: fn([u8]) -> Bool,
+  is_jvm: Bool = false,
+) -> Size? {
   first = try cursor.peek()
-  names = names_in(first.trim_start())
+  var names = names_in(first.trim_start())
+  if is_jvm { names.append(semicolon_names_in(first.trim_start())) }
   if names.is_empty() { return none }
 
   is_sure = names.any(name => name.is_surely_type())
   cursor.message_size(is_after, line => if is_sure {
-    indent(line) <= indent(first) and names_another_exception(line)
+    indent(line) <= indent(first) and names_another_exception(line, is_jvm)
   } else {
     not line.is_empty()
   })

@@ -128,12 +128,18 @@ fn caption_of(line: [u8]) -> Caption? {
 // Whether a caption has a type after it, where a message's "Caused by: a slow disk" has none.
 pub fn has_captioned_type(line: [u8]) -> Bool {
   caption = caption_of(line) else return false
-  headings.starts_with_name(line.trim_start()[caption.text.size..])
+  heading = line.trim_start()[caption.text.size..]
+  headings.starts_with_name(heading) or headings.starts_with_semicolon_name(heading)
 }
+
+// Whether the heading above this line is the JVM's.
+pub fn follows_heading(line: [u8]) -> Bool { opens_frames(line) or has_captioned_type(line) }
 
 // Whether the frames below this line can't be those of an exception above it.
 pub fn interrupts_message(line: [u8]) -> Bool {
-  headings.opens_plainly(line) or lookalikes.is_in_thread_dump(line)
+  headings.opens_plainly(line)
+    or headings.starts_with_semicolon_name(line)
+    or lookalikes.is_in_thread_dump(line)
 }
 
 // Reads the exception whose caption is at the cursor. It needn't have any frames.
@@ -151,7 +157,7 @@ fn read_captioned(edit cursor: Cursor, caption: Caption) -> Exception {
   )
   var heading = cursor.take_message(size else 1)
   heading[0] = heading[0][caption.text.size..]
-  var exception = Exception { type_name: headings.leading_type(heading[0]), heading }
+  var exception = Exception { type_name: headings.leading_jvm_type(heading[0]), heading }
   read_frames(edit cursor, edit exception)
   exception
 }

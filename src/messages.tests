@@ -796,12 +796,16 @@ test "it does so just as a colon does, whatever is above it or before it" (parts
     == summary_of("{above}{prefix}{name}: {message}\n{jvm_frame}")
 }
 
+test "so a sure type in the message doesn't hide a doubtful one before it" {
+  expect summary_of("12:00:01 ERROR a.Declined; after a.XException: x\n{jvm_frame}")
+    .ends_with("#1 a.Declined a.XException")
+}
+
 test "no other semicolon ends a type" {
   sax = "a.SAXParseException; lineNumber: 1"
   (log, root) = each(
     ("Exception in thread \"main\" a.XException: {sax}\n{jvm_frame}", "a.XException"),
     ("Exception in thread \"main\" a.Declined: {sax}\n{jvm_frame}", "a.Declined"),
-    ("12:00:01 can't load a.Order; a.XException: x\n{jvm_frame}", "a.XException"),
     (
       "a.UnmarshalException\n - with linked exception:\n[{sax}]\n{jvm_frame}",
       "a.UnmarshalException",

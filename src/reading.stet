@@ -16,10 +16,11 @@ fn ends_heading(line: [u8]) -> Bool {
     or python.opens_trace(line)
 }
 
-fn size_to_end(edit cursor: Cursor, ends_at_caption: Bool) -> Size? {
+fn size_to_end(edit cursor: Cursor, ends_at_caption: Bool, is_jvm: Bool) -> Size? {
   headings.opening_size(
     edit cursor,
     line => ends_heading(line) or (ends_at_caption and jvm.has_captioned_type(line)),
+    is_jvm,
   )
 }
 
@@ -32,13 +33,26 @@ fn reaches_jvm_frames(edit cursor: Cursor) -> Bool {
 }
 
 // A JVM exception without frames ends at a caption, if an exception below that has some.
-fn heading_size(edit cursor: Cursor) -> Size? {
-  size = try size_to_end(edit cursor, true)
+fn size_as(edit cursor: Cursor, is_jvm: Bool) -> Size? {
+  size = try size_to_end(edit cursor, true, is_jvm)
   if not jvm.has_captioned_type(try cursor.peek(size)) or reaches_jvm_frames(edit cursor) {
     return size
   }
 
-  size_to_end(edit cursor, false)
+  size_to_end(edit cursor, false, is_jvm)
+}
+
+// Only the JVM's types may end at a semicolon, and only the line below a heading tells whose it is.
+// So it's read again as the JVM's, where that could make a difference.
+fn heading_size(edit cursor: Cursor) -> Size? {
+  if size_as(edit cursor, is_jvm: false) is some(size) {
+    if size == 1 or not jvm.follows_heading(try cursor.peek(size)) { return size }
+  } else if not headings.has_semicolon_name((try cursor.peek()).trim_start()) {
+    return none
+  }
+
+  jvm_size = try size_as(edit cursor, is_jvm: true)
+  if jvm.follows_heading(try cursor.peek(jvm_size)) { jvm_size } else { none }
 }
 
 fn read_heading(edit cursor: Cursor) -> Exception? {
@@ -53,7 +67,14 @@ fn read_heading(edit cursor: Cursor) -> Exception? {
   below = try cursor.peek(size)
   heading = cursor.take_message(size)
   if lookalikes.reaches_other_stack(heading, below) { return none }
-  Exception { type_name: headings.type_in(heading, is_node: node.opens_frames(below)), heading }
+
+  type_name = if heading[0].has(';') and jvm.follows_heading(below) {
+    headings.jvm_type_in(heading)
+  } else {
+    headings.type_in(heading, is_node: node.opens_frames(below))
+  }
+
+  Exception { type_name, heading }
 }
 
 // Whether the trace that runs from the cursor to `to` has the root that its runtime's rule gives.
@@ -85,9 +106,7 @@ pub fn read_trace(edit cursor: Cursor) -> Trace? {
   first = try read_heading(edit cursor)
   below = try cursor.peek()
   if node.opens_frames(below) { return node.read_trace(edit cursor, first) }
-  if jvm.opens_frames(below) or jvm.has_captioned_type(below) {
-    return jvm.read_trace(edit cursor, first)
-  }
+  if jvm.follows_heading(below) { return jvm.read_trace(edit cursor, first) }
 
   trace = python.read_chain(edit cursor, first)
   if trace.chain.size > 1 { trace } else { none }
