@@ -1005,3 +1005,19 @@ test "a search for bad XML shows its frames" with scenarios {
     expect result == CommandResult { stdout: output, stderr: summary }
   })
 }
+
+test "every number on a summary's first line has commas, and no other does" with scenarios {
+  distinct = List.filled_by(1200, line => "Error: order\n    at f (/a.js:{line}:1)\n").join("")
+  repeats = "Error: order\n    at f (/a.js:0:1)\n".repeat(1300)
+  hidden = "Error: x\n    at f (/a.js:1:1)\n".repeat(1001)
+  with_tool(() => {
+    expect run_command("--grep order --summary", input: hidden) == CommandResult {
+      stderr: "1,001 traces: 0 in full, 0 references, 1,001 hidden\n    1001  #1 Error\n",
+    }
+
+    result = run_command("--summary", input: distinct + repeats)
+    expect result.stderr.starts_with("2,500 traces: 1,200 in full, 1,300 references\n    1301  #1 ")
+    expect result.stderr.ends_with("\n       1  #1200 Error\n")
+    expect result.stdout.ends_with("\n[trace #1, seen 1301 times] Error: order\n")
+  })
+}

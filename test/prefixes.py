@@ -35,7 +35,7 @@ def many_sources():
     lines, searched = fold("a search of 9,000 traces", log, "--grep", "p8000 |", "--grep", "p8999 |")
     assert lines[:202] == ["p8000 | [trace #1]", *(f"p8000 | {line[:-1]}" for line in trace)]
     assert lines[202:] == ["p8999 | [trace #1, seen 9000 times] a.Timeout: x"]
-    assert searched.splitlines() == ["9,000 traces: 1 in full, 1 reference, 8998 hidden", *summary.splitlines()[1:]]
+    assert searched.splitlines() == ["9,000 traces: 1 in full, 1 reference, 8,998 hidden", *summary.splitlines()[1:]]
 
 
 def short_lives():
