@@ -104,6 +104,7 @@ None.
 - A byte-order mark is passed over at the start of any line, since joined logs have several. If it's
   on a repeat's first line, the reference keeps it where it keeps a logger's prefix.
 - A cycle of frames is folded if it's at most 200 lines long and occurs at least four times in a row.
+- Every number on the summary's first line has thousands commas. Its rows and references have none.
 - Added lines end in CR LF if the trace's lines do.
 
 ## With `--prefix`
@@ -124,7 +125,6 @@ None.
   `--grep --summary` searches for `--summary`.
 - Hidden lines count toward another source's 10,000, and a hidden trace still holds up what follows.
 - A last line without a line break only gets one if something is shown after it.
-- The summary's count of hidden traces has no thousands comma, like its count of those in full.
 
 ## After a signal
 - Output counts as being read while its reader takes 4 KB every 5 seconds, however long that goes on.

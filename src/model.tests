@@ -163,8 +163,9 @@ test "a search's output matches the model's, and its summary counts what was pri
   traces = events.count(event => event is :trace(_, _))
   references = output.count(" times] ")
   full = output.count("[trace #") - references
-  totals = "{traces.with_noun("trace", "traces")}: {full} in full, "
-    + "{references.with_noun("reference", "references")}, {traces - full - references} hidden"
+  totals = "{traces.with_noun("trace", "traces")}: {full.with_commas()} in full, "
+    + "{references.with_noun("reference", "references")}, "
+    + "{(traces - full - references).with_commas()} hidden"
 
   var unsearched = Filter.new(Rules {})
   _ = unsearched.feed(log) + unsearched.finish()

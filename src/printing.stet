@@ -200,9 +200,12 @@ fn sources_text(counts: Map<Source, Int>) -> Text {
 // The totals, and then each failure of the whole log, with the commonest first.
 pub fn summary(folder: Folder, sources: SourceCounts? = none) -> Text {
   ledger = folder.ledger
-  var text = "{ledger.traces.with_noun("trace", "traces")}: {folder.totals.full} in full, "
-    + folder.totals.references.with_noun("reference", "references")
-  if not folder.search.texts.is_empty() { text.add(", {folder.totals.hidden} hidden") }
+  var text =
+    "{ledger.traces.with_noun("trace", "traces")}: {folder.totals.full.with_commas()} in full, "
+      + folder.totals.references.with_noun("reference", "references")
+  if not folder.search.texts.is_empty() {
+    text.add(", {folder.totals.hidden.with_commas()} hidden")
+  }
 
   for entry in ledger.tallies.entry_list().sorted_by(entry => -entry.value.count) {
     count = "{entry.value.count}".pad_start(8)
