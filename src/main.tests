@@ -1021,3 +1021,24 @@ test "every number on a summary's first line has commas, and no other does" with
     expect result.stdout.ends_with("\n[trace #1, seen 1301 times] Error: order\n")
   })
 }
+
+const json_error = `{"level":"error","msg":"TimeoutError: upstream"}` + "\n"
+const json_line = `{"level":"info"}` + "\n"
+
+// Each test of a live log is run without a prefix, and with one.
+fn each_prefix() -> (Str, Str) { each(("", ""), ("--prefix compose", "a | ")) }
+
+fn with_prefix(prefix: Str, lines: Str) -> Text {
+  lines.split_inclusive('\n').map(line => prefix + line).join("")
+}
+
+test "a line that names an exception doesn't stall a log that keeps coming" with scenarios {
+  (arguments, prefix) = each_prefix()
+  first = prefix + each(json_error, "GET /orders/17 500 Internal Server Error\n")
+  later = prefix + json_line
+  with_tool(() => {
+    process = start_command(arguments)
+    type_slowly(process, [first, later, later], 400ms)
+    expect process.stdout() == first + later.repeat(2)
+  })
+}
