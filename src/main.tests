@@ -1042,3 +1042,133 @@ test "a line that names an exception doesn't stall a log that keeps coming" with
     expect process.stdout() == first + later.repeat(2)
   })
 }
+
+// Lines that may wait for frames, and others that don't end that wait.
+table Chatter | text: Str {
+  plain       | json_line
+  json        | json_error
+  access      | "GET /orders/17 500 Internal Server Error\n"
+  bracket     | "got [TypeError: x\n"
+  caption     | "Caused by: a.SlowException\n"
+  stack       | "  File \"a.py\", line 1, in f\n"
+  doubtful    | "Note: slow\n"
+  blank       | "\n"
+}
+
+// A trace's heading, its first frame, and a later one.
+table Opening | heading: Str        | first_frame: Str         | later_frame: Str {
+  jvm         | "a.XException: x\n" | "\tat a.S.f(S.java:1)\n" | "\tat a.S.g(S.java:2)\n"
+  node        | "TypeError: x\n"    | "    at f (/a.js:1:1)\n" | "    at g (/a.js:2:1)\n"
+}
+
+type MessageLines = Int where 0 <= it <= 4
+type LiveEvent = line(Chatter) | trace(Opening, MessageLines)
+type LiveEvents = List<LiveEvent> where it.size <= 12
+
+// An event's lines, and how many of them come before its first frame if it has any.
+fn live_lines(event: LiveEvent) -> (Text, Int?) {
+  match event {
+    :line(chatter) => (chatter.text, none)
+    :trace(opening, more) => {
+      calls = opening.first_frame + opening.later_frame.repeat(3)
+      (opening.heading + "more\n".repeat(more) + calls + "INFO next\n", 1 + more)
+    }
+  }
+}
+
+// A line is typed every 300 ms, so --wait is over between the third and the fourth after it.
+test "no line waits longer than --wait for frames, and every heading waits that long" (
+  events: LiveEvents,
+) with scenarios {
+  (arguments, prefix) = each_prefix()
+  with_tool(() => {
+    process = start_command(arguments)
+
+    // After each line, the output that's due once --wait is over.
+    var due = List<Text>(), output = "", label = 0
+    for number, event in events {
+      (text, before_frame) = live_lines(event)
+      is_trace = before_frame is some(count) and count <= 3
+
+      // Each trace is a new failure.
+      lines = with_prefix(prefix, text.replace(":1", ":{number}"))
+      earlier = copy output
+      if is_trace {
+        label += 1
+        output.add("{prefix}[trace #{label}]\n")
+      }
+
+      for line in lines.split_inclusive('\n') {
+        output.add(line)
+        due.push(if is_trace and not line.ends_with("INFO next\n") { earlier } else { output })
+        type_slowly(process, [line], 300ms)
+        expect process.stdout().starts_with(due.get(due.size - 4) else "")
+      }
+    }
+
+    process.close_input()
+    expect process.wait_for_exit(1s) == 0 and process.stdout() == output
+  })
+}
+
+test "a trace whose frames have begun may take any time, and ends after a silence of --wait"
+    with scenarios {
+  (arguments, prefix) = each_prefix()
+  title = "Traceback (most recent call last):\n"
+  call = "  File \"a.py\", line 1, in f\n"
+  link = "\nThe above exception was the direct cause of the following exception:\n\n"
+  (start, rest) = each(
+    ("a.X\n\tat a.S.f(S.java:1)\n", "Caused by: a.Y: x\nmore\nmore\n\tat a.S.g(S.java:2)\n"),
+    (title + call, "    f()\n{call}    f()\nKeyError: x\n"),
+    ("OSError: x\n{link}{title}{call}", "    f()\n{call}    f()\nKeyError: x\n"),
+    ("[Error: x] \{\n  [cause]: Error: y\n      at f (/a.js:1:1)\n", "  a: 1,\n  b: 2,\n  c: 3\n"),
+    ("  + Exception Group {title}  | {call}", "  |     f()\n  | {call}  | ExceptionGroup: g\n"),
+  )
+  with_tool(() => {
+    process = start_command(arguments)
+    type_slowly(process, [with_prefix(prefix, start)], 700ms)
+    for line in rest.split_inclusive('\n') { type_slowly(process, [prefix + line], 700ms) }
+    expect process.stdout() == ""
+
+    _ = tasks.sleep(400ms)
+    expect process.stdout() == with_prefix(prefix, "[trace #1]\n{start}{rest}")
+  })
+}
+
+test "the wait for the rest of a line doesn't count against a heading" with scenarios {
+  (arguments, prefix) = each_prefix()
+  with_tool(() => {
+    process = start_command(arguments)
+    type_slowly(process, ["{prefix}a.X: x\n"], 600ms)
+    type_slowly(process, ["{prefix}mo", "re\n{prefix}\tat a.S"], 1h)
+    type_slowly(process, [".f(S.java:1)\n"], 2s)
+    expect process.stdout()
+      == with_prefix(prefix, "[trace #1]\na.X: x\nmore\n\tat a.S.f(S.java:1)\n")
+  })
+}
+
+test "a heading in an earlier line's message gets its own wait" with scenarios {
+  (arguments, prefix) = each_prefix()
+  later = ["  RangeError: x\n", "  more\n", "      at f (/a.js:1:1)\n"].map(line => prefix + line)
+  with_tool(() => {
+    process = start_command(arguments)
+    type_slowly(process, [prefix + json_error], 800ms)
+    type_slowly(process, later.map(line => line[..]), 400ms)
+    _ = tasks.sleep(1s)
+    expect process.stdout() == "{prefix}{json_error}{prefix}[trace #1]\n{later.join("")}"
+  })
+}
+
+test "a line's wait runs out even while another source's trace holds up its output" with scenarios {
+  calls = ["1", "2", "3"].map(line => "b | \tat b.S.f(S.java:{line})\n")
+  with_tool(() => {
+    process = start_command("--prefix compose")
+    type_slowly(
+      process,
+      ["b | b.X\n" + calls[0] + heading, calls[1] + "a | more\n", calls[2] + frame],
+      600ms,
+    )
+    _ = tasks.sleep(1s)
+    expect process.stdout() == "b | [trace #1]\nb | b.X\n{calls.join("")}{heading}a | more\n{frame}"
+  })
+}
