@@ -8,6 +8,7 @@ import ./lines { joined, lines_of }
 import ./printing
 import ./reading { Piece, lines_in, pieces_of }
 import ./search { Search, is_shown }
+import ./waits { Waits }
 
 // Held bytes are read again when more arrive. Past this size they have to double first, so that a
 // huge trace or line doesn't take quadratic time.
@@ -67,15 +68,23 @@ spec fn read_whole(bytes: [u8]) -> List<Piece>? {
   if bytes.size <= Size.max_items() { pieces_of(lines_of(bytes)) } else { none }
 }
 
-// The same for a log with silences in it, where each stretch between two is read on its own.
-pub spec fn read_stretches(stretches: [[u8]]) -> List<Piece>? {
+// Part of a log that's read on its own. A silence ends one, and a line that waited too long for
+// frames is one by itself. The stretch above such a line has `ahead`, all that had come after it.
+pub spec data Stretch { bytes: List<u8>, ahead: List<u8> = [] }
+
+pub spec fn bytes_of(stretches: [Stretch]) -> [u8] { stretches.flat_map(one => one.bytes[..]) }
+
+// The pieces of each stretch in turn. It's read with what's ahead of it, whose pieces are left out.
+pub spec fn read_stretches(stretches: [Stretch]) -> List<Piece>? {
   last = stretches.last() else return some([])
-  some((try read_stretches(stretches[..stretches.size - 1])) + try read_whole(last))
+  earlier = try read_stretches(stretches[..stretches.size - 1])
+  all = earlier + try read_whole(last.bytes + last.ahead)
+  some(all[..max(all.size - (try read_whole(last.ahead)).size, 0)])
 }
 
 // Whether a log is read as these pieces, and then those of the bytes that are left.
-spec fn is_read_as(ended: [[u8]], open: [u8], pieces: [Piece], left: [u8]) -> Bool {
-  all = read_stretches(ended + [open]) else return true
+spec fn is_read_as(ended: [Stretch], open: [u8], pieces: [Piece], left: [u8]) -> Bool {
+  all = read_stretches(ended + [Stretch { bytes: open }]) else return true
   read_whole(left) is some(rest) and all == pieces + rest
 }
 
@@ -88,12 +97,16 @@ pub type Filter {
   held: List<u8> = [],
   // How much was still held after the last reading.
   left_over: Size = 0,
-  // All that has been fed: the stretches that a silence has ended, and then the one that's open.
-  pub readonly ended: ProofOnly<List<List<u8>>> = proof_only([]),
+  waits: Waits = Waits.new(),
+  // Whether the first held line is known to have frames, so that only a silence ends its wait.
+  has_frames: Bool = false,
+  // All that has been fed: the stretches that have ended, and then the one that's open.
+  pub readonly ended: ProofOnly<List<Stretch>> = proof_only([]),
   pub readonly open: ProofOnly<List<u8>> = proof_only([]),
 }
   // Each byte of the log is in exactly one released piece, in order, or else it's still held.
-  claim joined(lines_in(@folder.pieces)) + @held == joined(@ended) + @open
+  claim joined(lines_in(@folder.pieces)) + @held == bytes_of(@ended) + @open
+  claim @held.size <= @open.size
 
   // No line has a prefix taken off.
   claim every piece in @folder.pieces { piece.originals == piece.lines }
@@ -104,7 +117,7 @@ pub type Filter {
   }
 
 // All that has been fed.
-pub spec fn Filter.log(self) -> [u8] { joined(@ended) + @open }
+pub spec fn Filter.log(self) -> [u8] { bytes_of(@ended) + @open }
 
 // All that has been returned.
 pub spec fn Filter.output(self) -> [u8] { output_of(@folder) }
@@ -155,7 +168,7 @@ fn whole_lines(held: [u8], is_complete: Bool) -> List<[u8]> {
 fn Filter.release(edit self, is_complete: Bool) -> List<u8> {
   claim @output() == (old self).output() + result and @folder.has_settings_of(old @folder)
   claim if is_complete {
-    @ended == old @ended + [old @open] and @open.is_empty() and @held.is_empty()
+    @ended == old @ended + [Stretch { bytes: old @open }] and @open.is_empty() and @held.is_empty()
   } else {
     @ended == old @ended and @open == old @open
   }
@@ -168,7 +181,9 @@ fn Filter.release(edit self, is_complete: Bool) -> List<u8> {
   used = size_of(pieces)
   @held.remove_range(0, used)
   @left_over = @held.size
-  @ended = proof_only(if is_complete { @ended + [@open] } else { @ended })
+  @waits.remove(used)
+  if used > 0 { @has_frames = false }
+  @ended = proof_only(if is_complete { @ended + [Stretch { bytes: @open }] } else { @ended })
   @open = proof_only(if is_complete { [] } else { @open })
   prove every coming: Coming {
     is_read_as(@ended, @open + coming.bytes, @folder.pieces, @held + coming.bytes)
@@ -179,10 +194,8 @@ fn Filter.release(edit self, is_complete: Bool) -> List<u8> {
   out
 }
 
-// Takes more of the log, and returns the output that's now certain.
-pub fn Filter.feed(edit self, chunk: [u8]) -> List<u8> {
-  claim @output() == (old self).output() + result and @folder.has_settings_of(old @folder)
-  claim @ended == old @ended and @open == old @open + chunk
+fn Filter.hold(edit self, chunk: [u8]) {
+  claim identical(@folder, old @folder) and @ended == old @ended and @open == old @open + chunk
 
   spec before = self
   @held.extend(chunk)
@@ -192,7 +205,15 @@ pub fn Filter.feed(edit self, chunk: [u8]) -> List<u8> {
   } by {
     holds_for(before, Coming { bytes: chunk + coming.bytes })
   }
+}
 
+// Takes more of the log, and returns the output that's now certain.
+pub fn Filter.feed(edit self, chunk: [u8]) -> List<u8> {
+  claim @output() == (old self).output() + result and @folder.has_settings_of(old @folder)
+  claim @ended == old @ended and @open == old @open + chunk
+
+  @hold(chunk)
+  @waits.add(chunk.size)
   if @left_over > eager_bytes and @held.size < 2 * @left_over { return [] }
   @release(false)
 }
@@ -204,6 +225,55 @@ pub fn Filter.catch_up(edit self) -> List<u8> {
 
   if @held.size == @left_over { return [] }
   @release(false)
+}
+
+// Counts time that was spent waiting for input, unless that was for the rest of a line.
+pub fn Filter.count_wait(edit self, time: Duration) {
+  if @held.ends_with("\n") { @waits.count(time) }
+}
+
+// How much longer the first held line may wait for frames.
+pub fn Filter.time_left(self, wait: Duration) -> Duration {
+  if @has_frames or not @held.ends_with("\n") { return forever }
+  max(wait - @waits.longest(), 0s)
+}
+
+// Reads the first held line on its own, and then those after it without it.
+fn Filter.release_line(edit self, size: Size) -> List<u8> {
+  require size <= @held.size
+  claim @output() == (old self).output() + result and @folder.has_settings_of(old @folder)
+  claim @log() == (old self).log()
+
+  spec before = self
+  @ended = proof_only(@ended + [Stretch { bytes: @open[..@open.size - @held.size], ahead: @held }])
+  later = @held.split_off(size)
+  @open = proof_only(@held)
+  proof holds_for(before, Coming { bytes: [] })
+  out = @release(true)
+  @hold(later)
+  out + @release(false)
+}
+
+// Returns the output for the lines that have had no frames within `wait`, and all that they held
+// up.
+pub fn Filter.release_overdue(edit self, wait: Duration) -> List<u8> {
+  claim @output() == (old self).output() + result and @folder.has_settings_of(old @folder)
+  claim @log() == (old self).log()
+  claim @time_left(wait) > 0s
+
+  var out = @catch_up()
+  while @time_left(wait) == 0s {
+    invariant @output() == (old self).output() + out and @folder.has_settings_of(old @folder)
+    invariant @log() == (old self).log()
+
+    if reading.without_frames(whole_lines(@held, true))?.lines[0].size is some(size) {
+      out.append(@release_line(size))
+    } else {
+      @has_frames = true
+    }
+  }
+
+  out
 }
 
 // Returns the output for what's held, when the log has gone quiet. A writer that stopped partway
@@ -225,7 +295,7 @@ pub fn Filter.pause(edit self) -> List<u8> {
 // Returns the rest of the output, when the log has ended.
 pub fn Filter.finish(edit self) -> List<u8> {
   claim @output() == (old self).output() + result and @folder.has_settings_of(old @folder)
-  claim @ended == old @ended + [old @open] and @open.is_empty()
+  claim @ended == old @ended + [Stretch { bytes: old @open }] and @open.is_empty()
   claim joined(lines_in(@folder.pieces)) == @log()
   claim if read_stretches(@ended) is some(all) { @folder.pieces == all }
 

@@ -5,7 +5,7 @@ import sockets
 import system
 import tasks
 import ./backlog { Patience }
-import ./filter { Filter, output_for, read_stretches }
+import ./filter { Filter, Stretch, bytes_of, output_for, read_stretches }
 import ./identity { Rules }
 import ./lines { joined }
 import ./prefixed { PrefixedFilter }
@@ -30,7 +30,7 @@ data Options {
   prefix: Text?,            // what starts each line: time, compose, journal or a pattern
   grep: List<cli.AnyText>,  // show only the lines and whole traces that contain this
   summary: Bool,            // end with a count of each failure, on standard error
-  wait: Wait = 1s,          // take a trace as finished after this much silence
+  wait: Wait = 1s,          // how long a line waits for frames, and a trace for its next line
 }
 
 type Wait = Duration where it > 0s, "has to be more than 0s"
@@ -69,14 +69,15 @@ fn write(output: [u8]) {
   }
 }
 
-type Arrival = chunk(List<u8>) | quiet | ended | stopped
+type Arrival = chunk(List<u8>) | quiet(Duration) | ended | stopped
 
 fn receive(edit input: io.Reader, wait: Duration) -> Arrival {
   claim io.Reader.next.calls.size <= 1
   claim if succeeds {
     match result {
       :chunk(chunk) => any io.Reader.next(_) returned next { next == chunk }
-      :quiet => (old input).size() is none
+      :quiet(time) => time == wait
+        and (old input).size() is none
         and io.Reader.next failed io.Error { reason: :busy | :canceled, .. }
       :ended => io.Reader.next returned none
       :stopped => not (io.Reader.next returned _)
@@ -91,7 +92,7 @@ fn receive(edit input: io.Reader, wait: Duration) -> Arrival {
     input.next() catch io.Error { reason: :canceled, .. } { return :stopped }
   } else {
     tasks.limit_waits(wait, () => input.next()) catch io.Error { reason: :busy | :canceled, .. } {
-      return if is_stopping() { :stopped } else { :quiet }
+      return if is_stopping() { :stopped } else { :quiet(wait) }
     }
   }
 
@@ -103,6 +104,14 @@ spec fn received() -> [u8] {
   receive.calls.flat_map(call => if call.result is some(:chunk(chunk)) { chunk } else { [] })
 }
 
+// How long it has been silent since the last chunk.
+spec fn silent_time() -> Duration { silence_after(receive.calls.map(call => call.result)) }
+
+spec fn silence_after(arrivals: [Arrival?]) -> Duration {
+  some(some(:quiet(time))) = arrivals.last() else return 0s
+  silence_after(arrivals[..arrivals.size - 1]) + time
+}
+
 // Prints the output for the whole input, as it arrives.
 fn fold_input(edit input: io.Reader, rules: Rules, search: Search, wait: Duration) -> Filter {
   // What's printed is the output for the pieces, which hold all that was read, in order.
@@ -111,19 +120,25 @@ fn fold_input(edit input: io.Reader, rules: Rules, search: Search, wait: Duratio
       and joined(lines_in(result.folder.pieces)) == received()
   }
 
-  // They're the pieces of each stretch between two silences, read all at once. So without a
-  // silence, the output depends on the input's bytes alone.
+  // They're the pieces of each stretch, read all at once. So unless a read times out, the output
+  // depends on the input's bytes alone.
   claim if succeeds and read_stretches(result.ended) is some(pieces) {
     result.folder.pieces == pieces
   }
 
   claim if succeeds {
-    joined(result.ended) == received() and (result.ended == [received()] or receive returned :quiet)
+    bytes_of(result.ended) == received()
+      and (result.ended == [Stretch { bytes: received() }] or receive returned :quiet(_))
   }
 
-  // Nothing but a silence of `wait` or the end of the input ends a stretch.
-  claim before receive(_, limit) { limit == wait or limit == forever }
-  claim before Filter.pause(_) { last receive returned :quiet }
+  // Nothing but a silence of `wait`, a line that has waited as long, or the end of the input ends a
+  // stretch.
+  claim before receive(_, limit) { limit <= wait or limit == forever }
+  claim before Filter.pause(_) { last receive returned :quiet(_) and silent_time() >= wait }
+  claim before Filter.release_overdue(_, limit) {
+    last receive returned :quiet(_) and limit == wait
+  }
+
   claim Filter.finish.calls.size <= 1
 
   // It reads to the end or a signal. If a read fails, the output for all that came before is still
@@ -136,22 +151,29 @@ fn fold_input(edit input: io.Reader, rules: Rules, search: Search, wait: Duratio
     }
   }
 
-  var filter = Filter.new(rules, search), is_quiet = true, caught_up = Clock.monotonic()
+  var filter = Filter.new(rules, search), silence = 0s, caught_up = Clock.monotonic()
   loop {
     invariant io.printed() == filter.output()
     invariant filter.folder.rules == rules and filter.folder.search == search
     invariant filter.log() == received()
-    invariant filter.ended.is_empty() or receive returned :quiet
+    invariant filter.ended.is_empty() or receive returned :quiet(_)
+    invariant silence == silent_time() and silence >= 0s
 
-    arrival = receive(edit input, if is_quiet { forever } else { wait }) catch e {
+    limit = if silence >= wait { forever } else { min(wait - silence, filter.time_left(wait)) }
+    started = Clock.monotonic()
+    arrival = receive(edit input, limit) catch e {
       write(filter.finish())  // What was read before the failure isn't lost.
       fail Failure.read_failed(e)
     }
 
-    is_quiet = arrival is :quiet
+    // Time spent on the output doesn't count, and a file never keeps a line waiting.
+    if input.size() is none { filter.count_wait(Clock.monotonic() - started) }
+
+    silence = if arrival is :quiet(time) { silence + time } else { 0s }
     match arrival {
       :chunk(chunk) => write(filter.feed(chunk))
-      :quiet => write(filter.pause())
+      :quiet(_) =>
+        write(if silence >= wait { filter.pause() } else { filter.release_overdue(wait) })
       :ended | :stopped => break
     }
 
@@ -189,12 +211,11 @@ fn fold_prefixed(edit input: io.Reader, edit filter: PrefixedFilter) {
       fail Failure.read_failed(e)
     }
 
-    // Time spent on the output doesn't count, and a file never keeps a line waiting.
     if input.size() is none { filter.count_wait(Clock.monotonic() - started) }
 
     match arrival {
       :chunk(chunk) => write(filter.feed(chunk))
-      :quiet => write(filter.catch_up())
+      :quiet(_) => write(filter.catch_up())
       :ended | :stopped => break
     }
 

@@ -374,6 +374,22 @@ pub fn read_chain(
   Trace { chain: outermost_first(chain), attached: members }
 }
 
+// Whether a title is at the cursor, with a frame or a line of its box below it.
+pub fn begins_frames(edit cursor: Cursor) -> Bool {
+  opens_trace(cursor.peek() else return false)
+    and cursor.peek(1) is some(below)
+    and (parse_frame(below) is not none or is_boxed(below))
+}
+
+// The same for the title that follows a link at the cursor.
+pub fn links_to_frames(edit cursor: Cursor) -> Bool {
+  if not is_link(cursor.peek() else return false) { return false }
+
+  cursor.skip()
+  if cursor.peek() is some([]) { cursor.skip() }
+  begins_frames(edit cursor)
+}
+
 // Reads the trace that opens at the cursor.
 pub fn read_trace(edit cursor: Cursor) -> Trace? {
   claim cursor.follows(old cursor)

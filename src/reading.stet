@@ -145,6 +145,21 @@ pub inline fn first_piece(lines: [[u8]], is_complete: Bool) -> Piece? {
   Piece { lines: taken, originals: taken, trace }
 }
 
+// Python's frames come above their exception, so they can have begun in lines that hold no trace.
+pub fn starts_python_frames(lines: [[u8]]) -> Bool {
+  var cursor = Cursor.new(lines)
+  python.begins_frames(edit cursor)
+    or (read_heading(edit cursor) is not none and python.links_to_frames(edit cursor))
+}
+
+// Returns the first line as an ordinary one, unless its frames have begun in these lines.
+pub fn without_frames(lines: [[u8]]) -> Piece? {
+  require lines.size > 0
+
+  piece = try first_piece(lines, true)
+  if piece.trace is none and not starts_python_frames(lines) { piece } else { none }
+}
+
 pub spec fn lines_in(pieces: [Piece]) -> [[u8]] { pieces.flat_map(piece => piece.lines) }
 
 // The pieces that a log's lines make when they've all arrived. It's none if reading them panics, or
