@@ -1,14 +1,17 @@
 # Notes
 
 ## Open questions about the spec
-None.
+- Should `--wait` also limit the lines after a Python trace's last message, or after a JVM cause without
+  frames? Ordinary lines are to come out promptly, but a trace whose frames have begun is to end as it
+  always has. The second was followed, so JSON lines that keep coming there wait for up to 200 lines.
 
 ## Rules that must always hold
 1. Traces whose root types or codes differ, by README.md's rules, are never folded together.
 2. Every reference points to a trace that was already printed in full, even with `--grep`.
 3. Full traces plus references, plus the traces that `--grep` hid, equal the number of traces read.
 4. Ordinary lines come out unchanged and in their order, across all sources, and none is lost. With
-   `--grep`, that holds for those that contain a TEXT.
+   `--grep`, that holds for those that contain a TEXT. On a live log, none waits for frames longer
+   than about `--wait`.
 5. The same failure is printed in full only once, whatever its wrapper frames. Within those rules,
    changing a message never changes a label, whether the error is printed alone or as a cause.
 6. Folding a recursion loses nothing but the `--prefix` of each line that its note replaces. The rest
@@ -16,8 +19,9 @@ None.
 7. How the input is cut into chunks never changes the output. Only waiting for input can.
 8. Stopping it by SIGINT or SIGTERM loses nothing that it has read and would show, so long as its
    output is read.
-9. Lines of different sources never share a trace. Unless it's ended for being quiet, each source has
-   exactly the traces that it would have alone, however the lines are interleaved.
+9. Lines of different sources never share a trace. Unless it's ended for being quiet, or a line's wait
+   for frames runs out, each source has exactly the traces that it would have alone, however the lines
+   are interleaved.
 10. `--grep` never changes where a trace starts or ends, which traces are the same failure, or a
     failure's label and count.
 
@@ -62,6 +66,9 @@ None.
 - Another writer's line in the middle of a trace ends it, unless `--prefix` tells them apart, and so
   does a silence of `--wait` after a whole line. Each part is then judged by what it holds, so a
   cut-off wrapper counts as a root.
+- A line's frames have begun once any exception of its trace has one, or a Python group's box has
+  opened. If they come after its `--wait`, they and the lines between are read without it.
+- Without `--prefix`, a heading that's held up by an earlier trace keeps any frames that come meanwhile.
 - A file is read to the size that it had when it was opened. If it shrinks, that's an error.
 
 ## What makes two traces the same failure

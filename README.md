@@ -40,9 +40,14 @@ count. A Node error's `code` is part of its type if it's a string or a whole num
 | `--prefix PATTERN` | Reads a log with a prefix on every line, and each of its sources apart. See below. |
 | `--grep TEXT` | Shows only the ordinary lines and whole traces that contain TEXT. It can be repeated. See below. |
 | `--summary` | Ends with a count of each failure, on standard error. |
-| `--wait 5s` | How long a pipe has to be silent before its last trace is taken as finished. The default is 1s. |
+| `--wait 5s` | How long a line waits for frames on a pipe, and how long a silence ends a trace. The default is 1s. |
 
 It exits with 2 for a wrong option or input that can't be read, and with 3 if output was lost.
+
+On a live log, a line that could be a heading but has no frames below it yet is held for about `--wait`
+at most, even while other lines keep coming, and then comes out as ordinary. Each line's wait starts
+when it comes. Only time spent waiting for a line to start counts, so a file, a slow reader or a
+half-written line uses none of it. Once a trace's frames have begun, it may take any time.
 
 At Ctrl-C (SIGINT) or SIGTERM it stops reading, and prints what it would have printed had the input
 ended there, with an unfinished last line and any `--summary`. Then it ends by that signal. A second
@@ -124,7 +129,7 @@ Only the prefixes of those replaced lines are lost from a full print.
 
 **A quiet source** doesn't hold up the rest. What it has pending is taken as finished once 10,000
 lines of other sources have come since its last. On a pipe, it's also finished after `--wait`
-without a line from it, even while others keep writing. Only time spent waiting for a line to start
+without a line from it, even while others keep writing, and a line waits no longer for frames. Only time spent waiting for a line to start
 counts, so neither a slow reader nor a half-written line splits a trace. At Ctrl-C or SIGTERM,
 everything that's pending is printed.
 
@@ -186,6 +191,8 @@ does start a heading, and so does `request failed Error` with no such line above
   letters in any alphabet, digits and `_ . - < >`. After any other line, the frames are ordinary text.
 - **Node prints only ten frames,** so an extra wrapper can split a failure.
 - **Some headings aren't recognized,** such as one with the line `1.5 !== 2`.
+- **A live log can still be held up by a trace that ends in a message,** as Python's do, or a JVM cause
+  without frames. Only a silence, a line that starts a record or a trace, or 200 lines show its end.
 - **With `--prefix`, all that comes after an unfinished trace waits in memory** until that trace ends
   or its source goes quiet.
 

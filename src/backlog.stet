@@ -19,6 +19,17 @@ fn Patience.has_run_out(self, last: Stamp, now: Stamp) -> Bool {
   now.lines - last.lines > @lines or now.waited - last.waited >= @wait
 }
 
+// Whether a line that came at `start` has waited for frames as long as it may by `now`.
+pub spec fn is_late(start: Stamp, now: Stamp, patience: Patience) -> Bool {
+  now.waited - start.waited >= patience.wait
+}
+
+fn Patience.time_left(self, start: Stamp, now: Stamp) -> Duration {
+  claim (result == 0s) == is_late(start, now, self)
+
+  max(@wait - (now.waited - start.waited), 0s)
+}
+
 // `text` is the line without its prefix.
 pub data Line { original: List<u8>, text: List<u8>, stamp: Stamp }
 
@@ -30,8 +41,22 @@ pub spec fn is_unbroken(lines: [Line], patience: Patience) -> Bool {
   every at in 1..lines.size { not is_quiet(lines[at - 1].stamp, lines[at].stamp, patience) }
 }
 
+// Whether these lines all came while the first could still wait for frames.
+pub spec fn are_in_time(lines: [Line], patience: Patience) -> Bool {
+  every at in 1..lines.size { not is_late(lines[0].stamp, lines[at].stamp, patience) }
+}
+
 // A source's first held lines. If they're complete, it went quiet or the log ended after them.
-pub data Window { texts: List<[u8]>, originals: List<[u8]>, is_complete: Bool, is_all: Bool }
+pub data Window {
+  texts: List<[u8]>,
+  originals: List<[u8]>,
+  is_complete: Bool,
+  is_all: Bool,
+  // How many of them came while the first could wait for frames, and whether that wait then ran
+  // out.
+  in_time: Size,
+  is_overdue: Bool,
+}
 
 spec fn lines_held(held: Map<Source, Deque<Line>>, source: Source) -> [Line] {
   if held.get(source) is some(lines) { lines.items() } else { [] }
@@ -127,7 +152,7 @@ pub spec fn Backlog.starts_with(self, window: Window) -> Bool {
   source = @order.items().first() else return false
   all = @held_by(source)
   count = window.texts.size
-  if not (1 <= count <= all.size) { return false }
+  if not (1 <= window.in_time <= count <= all.size) { return false }
 
   goes_quiet = is_quiet(all[count - 1].stamp, all.get(count)?.stamp else @now, @patience)
   window.texts == texts_of(all[..count])
@@ -135,6 +160,10 @@ pub spec fn Backlog.starts_with(self, window: Window) -> Bool {
     and is_unbroken(all[..count], @patience)
     and window.is_all == (count == all.size)
     and window.is_complete == (goes_quiet or (window.is_all and @is_ended))
+    and are_in_time(all[..window.in_time], @patience)
+    and window.is_overdue
+      == is_late(all[0].stamp, all.get(window.in_time)?.stamp else @now, @patience)
+    and (window.is_overdue or window.in_time == count)
 }
 
 // Returns up to `limit` of the next source's lines, but none from after it went quiet.
@@ -152,6 +181,13 @@ pub fn Backlog.window(self, limit: Int) -> Window {
     size += 1
   }
 
+  var in_time = 1
+  while in_time < size and @patience.time_left(lines[0].stamp, lines[in_time].stamp) > 0s {
+    invariant 1 <= in_time <= size and are_in_time(all[..in_time], @patience)
+
+    in_time += 1
+  }
+
   is_all = size == lines.size
   next = if is_all { @now } else { lines[size].stamp }
   Window {
@@ -159,6 +195,8 @@ pub fn Backlog.window(self, limit: Int) -> Window {
     originals: List.filled_by(size, at => lines[at].original[..]),
     is_complete: (is_all and @is_ended) or @patience.has_run_out(lines[size - 1].stamp, next),
     is_all,
+    in_time,
+    is_overdue: @patience.time_left(lines[0].stamp, lines.get(in_time)?.stamp else @now) == 0s,
   }
 }
 
@@ -171,12 +209,13 @@ pub fn Backlog.next_source_bytes(self) -> Int {
   bytes
 }
 
-// How much more waiting would leave the next source quiet.
+// How much more waiting would leave the oldest line overdue, or if it is, its source quiet.
 pub fn Backlog.time_left(self) -> Duration {
   require not @is_empty()
 
   lines = @held[@next_source()]
-  max(@patience.wait - (@now.waited - lines[lines.size - 1].stamp.waited), 0s)
+  for_frames = @patience.time_left(lines[0].stamp, @now)
+  if for_frames > 0s { for_frames } else { @patience.time_left(lines[lines.size - 1].stamp, @now) }
 }
 
 // Drops the next source's first lines, once they've been printed.

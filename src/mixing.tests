@@ -96,13 +96,32 @@ fn full_print(lines: [Written], label: Int) -> Text {
   text
 }
 
+// How many of a source's lines, from the first of these, came before it had waited its fill.
+fn lines_in_time(log: [Written], numbers: [Int], patience: Patience) -> Int {
+  numbers.count(
+    number => 1s * log[numbers[0]..number].count(line => line.is_before_wait) < patience.wait
+  )
+}
+
+// Whether the lines start with a trace, or would if Python's exception came next.
+fn have_frames(lines: [[u8]]) -> Bool {
+  reading.split(lines, true)[0].trace is not none or ["KeyError\n", "  | KeyError\n"].any(last => {
+    more = lines + [last.bytes]
+    first = reading.split(more, true)[0]
+    first.lines.size == more.size and first.trace?.chain[0].frames.is_empty() == false
+  })
+}
+
 fn model_output(log: [Written], patience: Patience, wanted: [Text] = []) -> Text {
   numbered = stretches(log, patience)
   alone = numbered.map(numbers => numbers.map(number => log[number].text.bytes))
   var pieces = List<(List<Int>, Piece)>()
   for stretch, numbers in numbered {
     var at = 0
-    for piece in reading.split(alone[stretch], true) {
+    while at < numbers.size {
+      rest = alone[stretch][at..]
+      in_time = rest[..lines_in_time(log, numbers[at..], patience)]
+      piece = reading.split(if have_frames(in_time) { rest } else { in_time }, true)[0]
       pieces.push((numbers[at..at + piece.lines.size], piece))
       at += piece.lines.size
     }
@@ -159,7 +178,7 @@ test "each source has the traces that it would have alone, however the lines are
   expect output(log, patience, Int(size) + 1) == model_output(log, patience)
 }
 
-test "a source is ended just where it has been quiet, however the log arrives" (
+test "a source is ended just where it has been quiet, and a heading where it's overdue, however the log arrives" (
   picks: List<u8>,
   turns: List<Turn>,
   size: u8,

@@ -205,6 +205,15 @@ fn PrefixedFilter.end_line(edit self) {
   }
 }
 
+// Returns the piece that a window starts with, or none if that depends on lines yet to come.
+inline fn piece_in(window: Window) -> Piece? {
+  if window.is_overdue and reading.without_frames(window.texts[..window.in_time]) is some(line) {
+    return line
+  }
+
+  first_piece(window.texts, window.is_complete)
+}
+
 // Prints the piece that starts at the oldest held line, unless it depends on lines yet to come.
 // Returns whether it did.
 fn PrefixedFilter.print_next(edit self, edit out: List<u8>) -> Bool {
@@ -217,7 +226,7 @@ fn PrefixedFilter.print_next(edit self, edit out: List<u8>) -> Bool {
   var limit = 1
   loop {
     window = @backlog.window(limit)
-    if first_piece(window.texts, window.is_complete) is some(found) {
+    if piece_in(window) is some(found) {
       spec source = @backlog.next_source()
       spec stripped = found
       size = found.lines.size

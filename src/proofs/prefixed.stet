@@ -12,7 +12,7 @@ proof fn piece_is_certain(filter: PrefixedFilter, window: Window, found: Piece, 
   spec held = backlog.held_by(backlog.next_source())
 
   require backlog.starts_with(window)
-  require first_piece(window.texts, window.is_complete) == found
+  require piece_in(window) == found
   require placed.number == backlog.oldest()
   require placed.piece.lines == found.lines and placed.piece.trace == found.trace
   require placed.piece.originals == window.originals[..found.lines.size]
