@@ -166,6 +166,8 @@ fn Name.is_surely_type(self) -> Bool {
 // The dotted names that a semicolon ends, as in the JVM's `org.xml.sax.SAXParseException; line…`.
 // It leaves out those in another exception's message, and the line in brackets that JAXB's have.
 fn semicolon_names_in(line: [u8]) -> List<Name> {
+  claim every name in result { line.get(name.start + name.text.size) == ';' }
+
   var names = List<Name>(), at = 0
   while line[at..].find(';') is some(offset) {
     at += offset + 1
@@ -322,7 +324,13 @@ fn with_colons(line: [u8]) -> List<u8> {
   claim if opening_type(line) is some(word) { opening_type(result) == word }
 
   var changed = copy line
-  for name in semicolon_names_in(line) { changed[name.start + name.text.size] = ':' }
+  for name in semicolon_names_in(line) {
+    invariant changed.size == line.size
+    invariant every at, byte in line { byte == ';' or changed[at] == byte }
+
+    changed[name.start + name.text.size] = ':'
+  }
+
   changed
 }
 

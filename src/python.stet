@@ -374,20 +374,19 @@ pub fn read_chain(
   Trace { chain: outermost_first(chain), attached: members }
 }
 
-// Whether a title is at the cursor, with a frame or a line of its box below it.
-pub fn begins_frames(edit cursor: Cursor) -> Bool {
-  opens_trace(cursor.peek() else return false)
-    and cursor.peek(1) is some(below)
-    and (parse_frame(below) is not none or is_boxed(below))
+// The first frame, or the first line of a box, if its title is at the cursor.
+pub fn frame_below_title(edit cursor: Cursor) -> [u8]? {
+  if not opens_trace(try cursor.peek()) { return none }
+  below = try cursor.peek(1)
+  if parse_frame(below) is not none or is_boxed(below) { below } else { none }
 }
 
-// The same for the title that follows a link at the cursor.
-pub fn links_to_frames(edit cursor: Cursor) -> Bool {
-  if not is_link(cursor.peek() else return false) { return false }
-
+// The same for a title that follows a link at the cursor.
+pub fn frame_below_link(edit cursor: Cursor) -> [u8]? {
+  if not is_link(try cursor.peek()) { return none }
   cursor.skip()
-  if cursor.peek() is some([]) { cursor.skip() }
-  begins_frames(edit cursor)
+  if (try cursor.peek()).is_empty() { cursor.skip() }
+  frame_below_title(edit cursor)
 }
 
 // Reads the trace that opens at the cursor.

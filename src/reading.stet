@@ -102,8 +102,21 @@ pub fn read_trace(edit cursor: Cursor) -> Trace? {
   if python.opens_trace(try cursor.peek()) { return python.read_trace(edit cursor) }
   if node.read_stackless(edit cursor) is some(trace) { return trace }
 
-  // Every other trace starts with a heading, and the line below that tells whose it is.
+  read_from_heading(edit cursor)
+}
+
+// Every other trace starts with a heading.
+fn read_from_heading(edit cursor: Cursor) -> Trace? {
+  claim cursor.follows(old cursor)
+
   first = try read_heading(edit cursor)
+  read_below_heading(edit cursor, first)
+}
+
+// The line below a heading tells whose trace it is.
+fn read_below_heading(edit cursor: Cursor, take first: Exception) -> Trace? {
+  claim cursor.follows(old cursor)
+
   below = try cursor.peek()
   if node.opens_frames(below) { return node.read_trace(edit cursor, first) }
   if jvm.follows_heading(below) { return jvm.read_trace(edit cursor, first) }
@@ -146,18 +159,29 @@ pub inline fn first_piece(lines: [[u8]], is_complete: Bool) -> Piece? {
 }
 
 // Python's frames come above their exception, so they can have begun in lines that hold no trace.
-pub fn starts_python_frames(lines: [[u8]]) -> Bool {
+fn first_python_frame(lines: [[u8]]) -> [u8]? {
   var cursor = Cursor.new(lines)
-  python.begins_frames(edit cursor)
-    or (read_heading(edit cursor) is not none and python.links_to_frames(edit cursor))
+  if python.opens_trace(try cursor.peek()) { return python.frame_below_title(edit cursor) }
+
+  _ = try read_heading(edit cursor)
+  python.frame_below_link(edit cursor)
+}
+
+// Whether the first line's frames have begun in these lines.
+pub spec fn has_frames(lines: [[u8]]) -> Bool {
+  if not (0 < lines.size <= Size.max_items()) { return false }
+  (first_piece(lines, true) returns _ and first_piece(lines, true)?.trace is not none)
+    or (first_python_frame(lines) returns _ and first_python_frame(lines) is not none)
 }
 
 // Returns the first line as an ordinary one, unless its frames have begun in these lines.
 pub fn without_frames(lines: [[u8]]) -> Piece? {
   require lines.size > 0
+  claim (result is none) == has_frames(lines)
+  claim result is none or result == first_piece(lines, true)
 
   piece = try first_piece(lines, true)
-  if piece.trace is none and not starts_python_frames(lines) { piece } else { none }
+  if piece.trace is none and first_python_frame(lines) is none { piece } else { none }
 }
 
 pub spec fn lines_in(pieces: [Piece]) -> [[u8]] { pieces.flat_map(piece => piece.lines) }

@@ -27,7 +27,19 @@ proof fn piece_is_certain(filter: PrefixedFilter, window: Window, found: Piece, 
     lines = held + coming.lines
     count = window.texts.size
     prove lines[..count] == held[..count]
-    alone.window_is_enough(lines, count, window.is_complete, found, backlog.patience)
+    in_time = window.in_time
+    prove lines[..in_time] == held[..in_time]
+      and texts_of(lines[..in_time]) == window.texts[..in_time]
+    if window.is_overdue and not reading.has_frames(window.texts[..in_time]) {
+      alone.overdue_line_is_ordinary(lines, in_time, found, backlog.patience)
+    } else {
+      alone.window_is_enough(lines, count, in_time, window.is_complete, found, backlog.patience)
+    }
+
+    prove first_alone(lines, backlog.patience) is some(first)
+      and alone.is_placed_as(first, found, lines)
+    prove found.lines.size <= count
+    prove originals_of(lines[..found.lines.size]) == window.originals[..found.lines.size]
     prove first_alone(lines, backlog.patience) == placed
     prove lines[found.lines.size..] == held[found.lines.size..] + coming.lines
   }

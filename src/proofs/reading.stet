@@ -78,6 +78,41 @@ proof fn heading_settles(early: Cursor, late: Cursor) {
   heading_size_settles(early, late)
 }
 
+fn after_rest(take cursor: Cursor, take first: Exception) -> (Cursor, Trace?)? {
+  trace = read_below_heading(edit cursor, first)
+  (cursor, trace)
+}
+
+proof fn rest_settles(early: Cursor, late: Cursor, first: Exception) {
+  require is_in_step(early, late)
+  claim if after_rest(early, first) returns one and after_rest(late, first) returns other {
+    agree(one, other)
+  }
+
+  node.trace_settles(early, late, first)
+  jvm.trace_settles(early, late, first)
+  python.chain_settles(early, late, first, [])
+}
+
+fn after_from_heading(take cursor: Cursor) -> (Cursor, Trace?)? {
+  trace = read_from_heading(edit cursor)
+  (cursor, trace)
+}
+
+proof fn from_heading_settles(early: Cursor, late: Cursor) {
+  require is_in_step(early, late)
+  claim if after_from_heading(early) returns one and after_from_heading(late) returns other {
+    agree(one, other)
+  }
+
+  heading_settles(early, late)
+  if after_heading(early) is some((a, some(first)))
+      and after_heading(late) is some((b, _))
+      and not a.wants_more {
+    rest_settles(a, b, first)
+  }
+}
+
 fn after_trace(take cursor: Cursor) -> (Cursor, Trace?)? {
   trace = read_trace(edit cursor)
   (cursor, trace)
@@ -91,16 +126,7 @@ proof fn trace_settles(early: Cursor, late: Cursor) {
   node.stackless_settles(early, late)
   some((one, none)) = node.after_stackless(early) else return
   some((other, _)) = node.after_stackless(late) else return
-  if one.wants_more { return }
-
-  heading_settles(one, other)
-  if after_heading(one) is some((a, some(first)))
-      and after_heading(other) is some((b, _))
-      and not a.wants_more {
-    node.trace_settles(a, b, first)
-    jvm.trace_settles(a, b, first)
-    python.chain_settles(a, b, first, [])
-  }
+  if not one.wants_more { from_heading_settles(one, other) }
 }
 
 pub proof fn first_piece_settles(early: [[u8]], late: [[u8]], piece: Piece) {
