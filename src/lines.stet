@@ -105,6 +105,11 @@ pub fn Cursor.peek(edit self, ahead: Size = 0) -> [u8]? {
   text_of(@lines[@at + ahead])
 }
 
+// Whether a later line of a message that `peek` has reached the end of has this byte.
+pub fn Cursor.has_below(self, size: Size, byte: u8) -> Bool {
+  @lines[@at + 1..@at + size].any(line => line.has(byte))
+}
+
 // Moves past lines that `peek` has returned.
 pub fn Cursor.skip(edit self, count: Size = 1) { @at += count }
 

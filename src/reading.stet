@@ -46,7 +46,9 @@ fn size_as(edit cursor: Cursor, is_jvm: Bool) -> Size? {
 // So it's read again as the JVM's, where that could make a difference.
 fn heading_size(edit cursor: Cursor) -> Size? {
   if size_as(edit cursor, is_jvm: false) is some(size) {
-    if size == 1 or not jvm.follows_heading(try cursor.peek(size)) { return size }
+    if not cursor.has_below(size, ';') or not jvm.follows_heading(try cursor.peek(size)) {
+      return size
+    }
   } else if not headings.has_semicolon_name((try cursor.peek()).trim_start()) {
     return none
   }
@@ -68,7 +70,7 @@ fn read_heading(edit cursor: Cursor) -> Exception? {
   heading = cursor.take_message(size)
   if lookalikes.reaches_other_stack(heading, below) { return none }
 
-  type_name = if heading[0].has(';') and jvm.follows_heading(below) {
+  type_name = if headings.has_semicolon_name(heading[0]) and jvm.follows_heading(below) {
     headings.jvm_type_in(heading)
   } else {
     headings.type_in(heading, is_node: node.opens_frames(below))

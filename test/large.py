@@ -59,7 +59,11 @@ expect_folded("many links", LINK.join([PYTHON] * 50_000))
 expect_folded("many properties", "Error\n    at a.js:1:1 {\n" + "  Key: 1,\n" * 300_000 + "}\n")
 expect_folded("unclosed brackets", "Error\n    at a.js:1:1 {\n" + "  [TypeError: 1\n" * 20_000 + "}\n")
 expect_folded("a long heading", "Error: " + 'Exception in thread "t" a.Bug: x" a.Bug: Bob: ' * 200_000 + "x\n" + FRAME)
+expect_folded("many semicolons", "a.Bug; " * 1_000_000 + "x\n" + FRAME)
+expect_folded("a long name", "Payment " * 1_000_000 + "Required: x\n    at a.js:1:1\n")
 
+expect_unchanged("a huge thread dump", f'"t" #1\n   java.lang.Thread.State: RUNNABLE\n{FRAME}\n' * 300_000)
+expect_unchanged("Rust's errors", "Error: x\n\nStack backtrace:\n   0: m::f\n             at ./m.rs:2:68\n" * 300_000)
 expect_unchanged("one long line", "Word: " * 5_000_000)
 expect_unchanged("prose without frames", ("TypeError: x\n" + "Internal Server Error\n" * 150) * 500)
 expect_unchanged("no frames", ("TypeError: x\n" + "  RangeError: y\n" * 150) * 500)
