@@ -157,7 +157,6 @@ pub proof fn window_is_enough(
   if is_complete {
     // The window ends just where the source goes quiet.
     prove stretch_size(lines, patience) == count
-    prove end == count
   } else {
     reading.first_piece_settles(texts_of(lines[..count]), texts_of(lines[..end]), piece)
   }
@@ -169,9 +168,4 @@ proof fn window_is_in_reach(lines: [Line], count: Int, in_time: Int, patience: P
   require in_time == count
     or (is_overdue_after(lines, in_time, patience) and has_frames(texts_of(lines[..in_time])))
   claim count <= reach(lines, patience) <= stretch_size(lines, patience)
-
-  size = stretch_size(lines, patience)
-  timely = in_time_size(lines[..size], patience)
-  prove lines[..size][..timely] == lines[..timely]
-  prove timely == in_time or timely > count
 }

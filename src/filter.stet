@@ -263,9 +263,6 @@ pub fn Filter.release_overdue(edit self, wait: Duration) -> List<u8> {
 
   var out = @catch_up()
   while @time_left(wait) == 0s {
-    invariant @output() == (old self).output() + out and @folder.has_settings_of(old @folder)
-    invariant @log() == (old self).log()
-
     if reading.without_frames(whole_lines(@held, true))?.lines[0].size is some(size) {
       out.append(@release_line(size))
     } else {

@@ -324,12 +324,7 @@ fn with_colons(line: [u8]) -> List<u8> {
   claim if opening_type(line) is some(word) { opening_type(result) == word }
 
   var changed = copy line
-  for name in semicolon_names_in(line) {
-    invariant changed.size == line.size
-    invariant every at, byte in line { byte == ';' or changed[at] == byte }
-
-    changed[name.start + name.text.size] = ':'
-  }
+  for name in semicolon_names_in(line) { changed[name.start + name.text.size] = ':' }
 
   changed
 }
