@@ -1,17 +1,18 @@
 # Notes
 
 ## Open questions about the spec
-- Should `--wait` also limit the lines after a Python trace's last message, or after a JVM cause without
-  frames? Ordinary lines are to come out promptly, but a trace whose frames have begun is to end as it
-  always has. The second was followed, so JSON lines that keep coming there wait for up to 200 lines.
+- Should `--wait` also limit the lines after a Python trace's last message, or after a JVM cause
+  without frames? Ordinary lines are to come out promptly, but a trace whose frames have begun is to
+  end as it always has. The second was followed, so JSON lines that keep coming there wait for up to
+  200 lines.
 
 ## Rules that must always hold
 1. Traces whose root types or codes differ, by README.md's rules, are never folded together.
 2. Every reference points to a trace that was already printed in full, even with `--grep`.
 3. Full traces plus references, plus the traces that `--grep` hid, equal the number of traces read.
 4. Ordinary lines come out unchanged and in their order, across all sources, and none is lost. With
-   `--grep`, that holds for those that contain a TEXT. On a live log, none waits for frames longer
-   than about `--wait`.
+   `--grep`, that holds for those that contain a TEXT. On a live log, none waits for its own frames
+   longer than about `--wait`.
 5. The same failure is printed in full only once, whatever its wrapper frames. Within those rules,
    changing a message never changes a label, whether the error is printed alone or as a cause.
 6. Folding a recursion loses nothing but the `--prefix` of each line that its note replaces. The rest
@@ -56,8 +57,8 @@
   `prio=` line on a line of its own isn't seen to have the frames below that.
 - A first heading's message may end with a Rust backtrace that has no `at` lines. If it has any, or
   other text comes after it, it's taken for Rust's own error.
-- A plain `Error` is only prose in a heading's message. If the sure type above it starts no heading, as
-  when it's over 200 lines above the frames, the plain `Error` may start one.
+- A plain `Error` is only prose in a heading's message. If the sure type above it starts no heading,
+  as when it's over 200 lines above the frames, the plain `Error` may start one.
 - A number is a word before a plain `Error`, so `HTTP 500 Error` can be prose. `failed. Error`,
   `[main] Error` and `failed Error [E_X]` can't.
 - A Python exception's name may have the marks that go with letters, and bytes that aren't UTF-8. One
@@ -68,7 +69,8 @@
   cut-off wrapper counts as a root.
 - A line's frames have begun once any exception of its trace has one, or a Python group's box has
   opened. If they come after its `--wait`, they and the lines between are read without it.
-- Without `--prefix`, a heading that's held up by an earlier trace keeps any frames that come meanwhile.
+- Without `--prefix`, a heading that's held up by an earlier trace keeps any frames that come
+  meanwhile.
 - A file is read to the size that it had when it was opened. If it shrinks, that's an error.
 
 ## What makes two traces the same failure
@@ -77,13 +79,14 @@
 - A Node error's `code` is part of its type if it's in quotes or is plain digits, with or without a
   minus sign, so `1.5` and `5n` aren't. If Node prints an error and all of its properties on one
   line, every code there counts, and so does the type of a cause.
-- A Node cause is an error if it starts with a capital or a name such as `Échec: `, names a sure type,
-  or has a bare word before its message, as the Postgres client's `error: …` does. Any other is a plain
-  property.
+- A Node cause is an error if it starts with a capital or a name such as `Échec: `, names a sure
+  type, or has a bare word before its message, as the Postgres client's `error: …` does. Any other
+  is a plain property.
 - On a Node heading's first line, each word that counts and isn't a sure type has the words before it,
   even if a sure type comes later. So does a member's name. A lower-case `error` isn't such a word.
 - A name of several words needs a colon after it to start a heading, and starts none in brackets. On
-  a message's later line, only its last word can count, so that `Bad Gateway: x` changes no label there.
+  a message's later line, only its last word can count, so that `Bad Gateway: x` changes no label
+  there.
 - In a JVM first heading, a semicolon needs a space or the line's end after it, as a colon does. It
   ends no type in the message of a name such as `java.io.IOException:`, nor in a line that opens with
   the name in brackets, as JAXB's messages have.

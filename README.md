@@ -44,10 +44,11 @@ count. A Node error's `code` is part of its type if it's a string or a whole num
 
 It exits with 2 for a wrong option or input that can't be read, and with 3 if output was lost.
 
-On a live log, a line that could be a heading but has no frames below it yet is held for about `--wait`
-at most, even while other lines keep coming, and then comes out as ordinary. Each line's wait starts
-when it comes. Only time spent waiting for a line to start counts, so a file, a slow reader or a
-half-written line uses none of it. Once a trace's frames have begun, it may take any time.
+On a live log, a line that could be a heading but has no frames below it yet is held for about
+`--wait` at most, even while other lines keep coming, and then comes out as ordinary. Each line's
+wait starts when it comes. Only time spent waiting for a line to start counts, so a file, a slow
+reader or a half-written line uses none of it. Once a trace's frames have begun, it may take any
+time.
 
 At Ctrl-C (SIGINT) or SIGTERM it stops reading, and prints what it would have printed had the input
 ended there, with an unfinished last line and any `--summary`. Then it ends by that signal. A second
@@ -129,9 +130,9 @@ Only the prefixes of those replaced lines are lost from a full print.
 
 **A quiet source** doesn't hold up the rest. What it has pending is taken as finished once 10,000
 lines of other sources have come since its last. On a pipe, it's also finished after `--wait`
-without a line from it, even while others keep writing, and a line waits no longer for frames. Only time spent waiting for a line to start
-counts, so neither a slow reader nor a half-written line splits a trace. At Ctrl-C or SIGTERM,
-everything that's pending is printed.
+without a line from it, even while others keep writing, and a line waits no longer for frames. Only
+time spent waiting for a line to start counts, so neither a slow reader nor a half-written line
+splits a trace. At Ctrl-C or SIGTERM, everything that's pending is printed.
 
 **In the summary,** if the pattern has a `{source}`, each row ends with that failure's sources and
 their counts, as in `#1 KeyError from web-2 (5), web-1 (2)`. The commonest comes first, and ties go to
@@ -191,8 +192,9 @@ does start a heading, and so does `request failed Error` with no such line above
   letters in any alphabet, digits and `_ . - < >`. After any other line, the frames are ordinary text.
 - **Node prints only ten frames,** so an extra wrapper can split a failure.
 - **Some headings aren't recognized,** such as one with the line `1.5 !== 2`.
-- **A live log can still be held up by a trace that ends in a message,** as Python's do, or a JVM cause
-  without frames. Only a silence, a line that starts a record or a trace, or 200 lines show its end.
+- **A live log can still be held up by a trace that ends in a message,** as Python's do, or a JVM
+  cause without frames. Only a silence, a line that starts a record or a trace, or 200 lines show
+  its end.
 - **With `--prefix`, all that comes after an unfinished trace waits in memory** until that trace ends
   or its source goes quiet.
 
@@ -209,15 +211,18 @@ hidden with it. REVIEWS.md has cases of each.
   output is the text for each of those, in that order, and nothing else. If a read fails, that's
   still so for all that came before it, and likewise if it stops reading at a signal.
 - How the input is cut into chunks makes no difference: it's split into the traces and lines that
-  reading it all at once gives, provided that reading it that way wouldn't crash. Only a silence of
-  `--wait` after a whole line can matter. Then the same is true of each stretch between silences.
-  A silence is a read that timed out or was canceled, and a regular file never has one.
+  reading it all at once gives, provided that reading it that way wouldn't crash. Only a read that
+  timed out or was canceled can matter, and a regular file never has one.
+- Such a read can end a stretch of the log in two ways: by a silence of `--wait` after a whole line,
+  or by releasing a held line, which is then read by itself. The rest is split as if each stretch
+  were read all at once. That only an overdue line without frames is released is just tested.
 
 **From input to output, with `--prefix`** (src/main.stet, src/prefixed.stet, src/alone.stet)
 - Each source is split into the traces and ordinary lines that reading its lines alone gives, with
   their prefixes off, provided that reading them that way wouldn't crash. So each line goes into
   exactly one, and none has lines of two sources. If the source went quiet, each stretch between is
-  read alone. That depends only on the lines of others and on the time that was counted as waiting.
+  read alone. A line starts no trace if its frames hadn't begun in the lines that came within `--wait`
+  of it. Both depend only on the lines and on the time that was counted as waiting.
 - They come out in the order of their first lines, with labels and counts shared in that order. The
   output is the text for each, and nothing else but a line break where one would run into the next.
   That's still so if a read fails or a signal comes, and however the input is cut into chunks.
@@ -251,7 +256,7 @@ src/printing.stet)
   the line below its frames. For a group, that's the first line in its box that has a type. A root
   with neither frames nor a box has only the rule for first headings, below.
 - Node: the root is the first error or a cause nested in it, and has no cause directly inside it.
-  A cause that starts with a capital or `error: ` is always taken for an error, even if it's another
+  A cause that starts with A to Z or `error: ` is always taken for an error, even if it's another
   object, such as a `Response`.
 - The type of a JVM or Node cause is its text up to the next colon, or all of it if there's none,
   even if part of that is a message. But the JVM's ends sooner, at a semicolon directly after its
@@ -262,17 +267,19 @@ src/printing.stet)
 
 ## What's only tested
 - Where a trace and its first heading start and end, and which lines are frames, messages and
-  Python's links.
+  Python's links. Also which text is a Python exception's name, and that thread dumps and Rust's
+  backtraces are no traces.
 - The rest of "Type or message?": which words are spelled like a type, a type after a logger's
-  prefix, which words of a message count, and which are prose. Also Node's codes, and that a member's
-  cause isn't taken for the root.
+  prefix, which words of a message count, and which are prose. Also a semicolon in a first heading,
+  Node's codes and names of several words, and that a member's cause isn't taken for the root.
 - That a byte-order mark changes nothing about how a log is read.
 - Which of Node's other causes are errors, and where the text starts in one such as `[TypeError: x]`
   or `<ref *1> TypeError: x`.
 - Which frames make up an identity, and so that wrappers and messages don't change it.
 - That a recursion is found, that a reference is one line with the right words between its headings,
   and that added lines end in CR LF if the trace's do.
-- That output comes promptly, and that a read times out only after the wait that it's given.
+- That output comes promptly, and that a read times out only after the wait that it's given. Also when
+  a line's frames have begun, and how long it waits for them.
 - That it stops promptly at a signal and only then, waits for a slow reader, and ends by that signal.
 - What a pattern matches, and so each line's prefix and source. Also which time counts as waiting,
   that the limits for a quiet source are 10,000 lines and `--wait`, and that many sources are fast.
@@ -280,8 +287,8 @@ src/printing.stet)
   codes, and that nothing crashes.
 
 The tests use examples, models of generated logs, headings, searches and interleaved sources,
-jumbled and damaged logs, the real output of Java, Python and Node, and logs of up to 143 MB. That a
-trace has at least one line is checked at run time.
+jumbled and damaged logs, live logs, the real output of Java, Python, Node and Rust, and logs of up
+to 143 MB. That a trace has at least one line is checked at run time.
 
 The claims are beside the code, and their lemmas are in src/proofs/. Before you change a loop that
 reads lines, see the top of src/proofs/lines.stet.

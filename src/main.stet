@@ -131,8 +131,8 @@ fn fold_input(edit input: io.Reader, rules: Rules, search: Search, wait: Duratio
       and (result.ended == [Stretch { bytes: received() }] or receive returned :quiet(_))
   }
 
-  // Nothing but a silence of `wait`, a line that has waited as long, or the end of the input ends a
-  // stretch.
+  // Only a silence of `wait` or the end of the input ends all that's held, and overdue lines are
+  // only looked for when a read has timed out.
   claim before receive(_, limit) { limit <= wait or limit == forever }
   claim before Filter.pause(_) { last receive returned :quiet(_) and silent_time() >= wait }
   claim before Filter.release_overdue(_, limit) {
