@@ -96,32 +96,43 @@ fn full_print(lines: [Written], label: Int) -> Text {
   text
 }
 
-// How many of a source's lines, from the first of these, came before it had waited its fill.
-fn lines_in_time(log: [Written], numbers: [Int], patience: Patience) -> Int {
-  numbers.count(
-    number => 1s * log[numbers[0]..number].count(line => line.is_before_wait) < patience.wait
-  )
+// How much waiting there has been before each line.
+fn times_of(log: [Written]) -> List<Duration> {
+  var times = List<Duration>(), now = 0s
+  for line in log {
+    times.push(now)
+    if line.is_before_wait { now += 1s }
+  }
+
+  times
+}
+
+fn first_of(lines: [[u8]]) -> Piece {
+  reading.first_piece(lines, true) else panic("they're complete")
 }
 
 // Whether the lines start with a trace, or would if Python's exception came next.
 fn have_frames(lines: [[u8]]) -> Bool {
-  reading.split(lines, true)[0].trace is not none or ["KeyError\n", "  | KeyError\n"].any(last => {
+  first_of(lines).trace is not none or ["KeyError\n", "  | KeyError\n"].any(last => {
     more = lines + [last.bytes]
-    first = reading.split(more, true)[0]
+    first = first_of(more)
     first.lines.size == more.size and first.trace?.chain[0].frames.is_empty() == false
   })
 }
 
 fn model_output(log: [Written], patience: Patience, wanted: [Text] = []) -> Text {
   numbered = stretches(log, patience)
+  times = times_of(log)
   alone = numbered.map(numbers => numbers.map(number => log[number].text.bytes))
   var pieces = List<(List<Int>, Piece)>()
   for stretch, numbers in numbered {
     var at = 0
     while at < numbers.size {
       rest = alone[stretch][at..]
-      in_time = rest[..lines_in_time(log, numbers[at..], patience)]
-      piece = reading.split(if have_frames(in_time) { rest } else { in_time }, true)[0]
+      deadline = times[numbers[at]] + patience.wait
+      in_time = rest[..numbers[at..].partition_point(number => times[number] < deadline)]
+      is_late = first_of(rest).trace is not none and not have_frames(in_time)
+      piece = first_of(if is_late { in_time } else { rest })
       pieces.push((numbers[at..at + piece.lines.size], piece))
       at += piece.lines.size
     }
