@@ -1,6 +1,5 @@
 // Shuffles pieces of every runtime's traces, as interleaved or truncated logs do.
-import ./filter { Filter }
-import ./identity { Rules }
+import ./helpers { fold_bytes, new_filter, run_filter }
 
 pub const fragments: List<Text> = [
   "a.X: m\n\tat a.S.f(S.java:1)",
@@ -63,12 +62,9 @@ test "in any jumble, records survive, references point back, and the counts add 
   size: u8,
 ) {
   log = build(steps + steps)
-  var filter = Filter.new(Rules {}), out = List<u8>()
-  for chunk in log.chunks(Int(size) + 1) { out.append(filter.feed(chunk)) }
-  out.append(filter.finish())
-
-  var at_once = Filter.new(Rules {})
-  expect at_once.feed(log) + at_once.finish() == out
+  var filter = new_filter()
+  out = run_filter(edit filter, log, Int(size) + 1)
+  expect fold_bytes(log) == out
   expect records(out) == records(log)
 
   var counts = List<Int>()
@@ -84,11 +80,6 @@ test "in any jumble, records survive, references point back, and the counts add 
   }
 
   expect counts.sum() == filter.folder.ledger.traces
-}
-
-fn fold(log: [u8]) -> List<u8> {
-  var filter = Filter.new(Rules {})
-  filter.feed(log) + filter.finish()
 }
 
 const mark = "\u{feff}"
@@ -110,8 +101,8 @@ const openings: List<Text> = [
 test "a byte-order mark is kept, and changes nothing else" (steps: List<Step>) {
   for opening in openings {
     log = concat([opening, "\n", build(steps), "INFO the end\n"])
-    out = fold(concat([mark, log, log, mark, log]))
-    expect out.replace(mark, "") == fold(log + log + log)
+    out = fold_bytes(concat([mark, log, log, mark, log]))
+    expect out.replace(mark, "") == fold_bytes(log + log + log)
     expect out.utf8_lossy().count(mark) == 2
     expect (out.strip_prefix("[trace #1]\n") else out).starts_with(mark + opening.cut('\n').0)
   }

@@ -1,14 +1,7 @@
-fn fold_in_chunks(log: [u8], chunk_size: Int) -> List<u8> {
-  var filter = Filter.new(Rules {}), out = List<u8>()
-  for chunk in log.chunks(chunk_size) { out.append(filter.feed(chunk)) }
-  out + filter.finish()
-}
-
-// Each example is tried whole, and a byte at a time.
-fn fold(log: Str) -> Text { fold_in_chunks(log, each(1, 1 << 20)).utf8_lossy() }
+import ./helpers { fold, fold_both_ways, fold_bytes, new_filter }
 
 test "a reference has the label, the count and the current messages" {
-  expect fold("""
+  expect fold_both_ways("""
     INFO one
     a.Timeout: 5s
     \tat a.S.load(S.java:7)
@@ -40,52 +33,51 @@ test "a reference has the label, the count and the current messages" {
 
 test "the lines that it adds end as the trace's do" {
   trace = "a.X\r\n\tat a.S.f(S.java:1)\r\n"
-  expect fold(trace + trace) == "[trace #1]\r\n{trace}[trace #1, seen 2 times] a.X\r\n"
+  expect fold_both_ways(trace + trace) == "[trace #1]\r\n{trace}[trace #1, seen 2 times] a.X\r\n"
 }
 
-test "bytes that aren't a trace pass through" (log: List<u8>) {
-  expect fold_in_chunks(log, 3) == log
-}
+test "bytes that aren't a trace pass through" (log: List<u8>) { expect fold_bytes(log, 3) == log }
 
 test "an exception without frames is an ordinary line" {
   log = "java.lang.NullPointerException\nretrying\n".repeat(2)
-  expect fold(log) == log
+  expect fold_both_ways(log) == log
 }
 
 test "a new failure is printed with its recursion folded" {
   pair = "\tat a.S.even(S.java:1)\n\tat a.S.odd(S.java:2)\n"
-  expect fold("a.X\n" + pair.repeat(50) + "\tat a.S.main(S.java:3)\n".repeat(4))
+  expect fold_both_ways("a.X\n" + pair.repeat(50) + "\tat a.S.main(S.java:3)\n".repeat(4))
     == "[trace #1]\na.X\n{pair}\t[previous 2 lines repeated 49 more times]\n"
       + "\tat a.S.main(S.java:3)\n\t[previous line repeated 3 more times]\n"
 }
 
 test "a Python reference keeps the logger's prefix" {
   trace = "12:00 Traceback (most recent call last):\n  File \"a.py\", line 1, in f\nKeyError: 1\n"
-  expect fold("{trace}more\n{trace}more\n")
+  expect fold_both_ways("{trace}more\n{trace}more\n")
     == "[trace #1]\n{trace}more\n[trace #1, seen 2 times] 12:00 KeyError: 1\nmore\n"
 }
 
 test "a reference says how each exception relates to the one that holds it" {
   raised = "Traceback (most recent call last):\n  File \"a.py\", line 1, in f\n"
   during = "\nDuring handling of the above exception, another exception occurred:\n\n"
-  expect fold("{raised}KeyError: 1\n{during}{raised}OSError: 2\n".repeat(2))
+  expect fold_both_ways("{raised}KeyError: 1\n{during}{raised}OSError: 2\n".repeat(2))
     .ends_with("\n[trace #1, seen 2 times] OSError: 2; while handling KeyError: 1\n")
 
   group =
     "AggregateError: all\n    at f (/a.js:1:1) \{\n  [errors]: [\n    [TypeError: 3]\n  ]\n}\n"
-  expect fold(group.repeat(2))
+  expect fold_both_ways(group.repeat(2))
     .ends_with("\n[trace #1, seen 2 times] AggregateError: all; including TypeError: 3\n")
 }
 
 test "a cause is only left out if it's all that follows a colon in its wrapper's message" {
   trace = "a.Wrapper: no a.Timeout\n\tat a.S.f(S.java:1)\nCaused by: a.Timeout\n"
-  expect fold(trace.repeat(2)).ends_with("times] a.Wrapper: no a.Timeout; caused by a.Timeout\n")
+  expect fold_both_ways(trace.repeat(2))
+    .ends_with("times] a.Wrapper: no a.Timeout; caused by a.Timeout\n")
 }
 
 test "a trace that's too long to read again for each chunk is still read whole" {
   heading = "a.X: {"m".repeat(2 * eager_bytes)}\n"
   trace = "{heading}\tat a.S.f(S.java:1)\n"
-  var filter = Filter.new(Rules {}), out = List<u8>()
+  var filter = new_filter(), out = List<u8>()
   for chunk in "{trace}{trace}done\n".bytes.chunks(60_000) { out.append(filter.feed(chunk)) }
   out.append(filter.pause())
   expect out == "[trace #1]\n{trace}[trace #1, seen 2 times] {heading}done\n".bytes
@@ -93,7 +85,7 @@ test "a trace that's too long to read again for each chunk is still read whole" 
 
 test "a silence after a whole line ends a trace, and each part is judged by what it holds" {
   wrapper = "a.Wrapper\n\tat a.S.f(S.java:1)\n"
-  var filter = Filter.new(Rules {})
+  var filter = new_filter()
   expect filter.feed(wrapper) == [] and filter.pause() == "[trace #1]\n{wrapper}".bytes
   expect filter.feed("{wrapper}Caused") == [] and filter.pause() == []
   expect filter.feed(" by: a.Root\n") == []
@@ -118,7 +110,7 @@ test "an ordinary line isn't lost because it's a little like a trace's" {
     ("Backup: done\n", "  at 12:30:45\n"),
     (boxed, "  | order 17 | paid |\n"),
   )
-  expect fold("{above}{line}".repeat(2)).count(line) == 2
+  expect fold_both_ways("{above}{line}".repeat(2)).count(line) == 2
 }
 
 test "no sentence after a trace is lost, whatever marks of a trace are around it" {
@@ -141,7 +133,7 @@ test "no sentence after a trace is lost, whatever marks of a trace are around it
   rests = sentences.flat_map(sentence => endings.map(ending => "{sentence}{ending}\n"))
   for trace in traces {
     for line in starts.flat_map(start => rests.map(rest => start + rest)) {
-      out = fold_in_chunks("{trace}{trace}{line}", 1 << 20).utf8_lossy()
+      out = fold("{trace}{trace}{line}")
       expect out.contains("seen 2 times") and out.ends_with("\n{line}")
     }
   }
@@ -149,12 +141,13 @@ test "no sentence after a trace is lost, whatever marks of a trace are around it
 
 test "a reference has the later lines of a cause that has no stack" {
   trace = "Error: x\n    at f (/a.js:1:1) \{\n  [cause]: [TypeError: y\n  order 17]\n}\n"
-  expect fold(trace.repeat(2)).ends_with("times] Error: x; caused by TypeError: y\\norder 17\n")
+  expect fold_both_ways(trace.repeat(2))
+    .ends_with("times] Error: x; caused by TypeError: y\\norder 17\n")
 }
 
 test "a cause on its holder's line tells failures apart, and is in a reference" {
   trace = "Error: x\n    at f (/a.js:1:1) \{\n  [cause]: [Error: y] \{ cause: [TypeError: 1] }\n}\n"
-  out = fold(trace + trace.replace("TypeError", "URIError") + trace.replace(": 1", ": 2"))
+  out = fold_both_ways(trace + trace.replace("TypeError", "URIError") + trace.replace(": 1", ": 2"))
   expect out.contains("[trace #2]\n")
   expect out.cut_text("[trace #1, seen 2 times]").1?.contains("TypeError: 2") == true
 }
@@ -162,7 +155,7 @@ test "a cause on its holder's line tells failures apart, and is in a reference" 
 test "a byte-order mark is no part of the first type, and stays on its line" {
   frame = "\tat com.acme.Disk.read(Disk.java:2)\n"
   first = "\u{feff}java.io.IOException: a\n{frame}"
-  expect fold("{first}java.io.IOException: b\n{frame}")
+  expect fold_both_ways("{first}java.io.IOException: b\n{frame}")
     == "[trace #1]\n{first}[trace #1, seen 2 times] java.io.IOException: b\n"
 }
 
@@ -170,7 +163,7 @@ test "a search gives no reference to a hidden trace, but counts it in later ones
   [one, two, three, four] = ["Al 1", "Bo 2", "Al 3", "Bo 4"].map(
     message => "a.X: {message}\n\tat a.S.f(S.java:1)\n"
   ) else panic("there are four")
-  var filter = Filter.new(Rules {}, Search.of(["Bo"]))
+  var filter = new_filter(Search.of(["Bo"]))
   expect filter.feed("{one}INFO Al\n{two}INFO Bo\n{three}{four}") + filter.finish()
     == "[trace #1]\n{two}INFO Bo\n[trace #1, seen 4 times] a.X: Bo 4\n".bytes
   expect printing.summary(filter.folder)

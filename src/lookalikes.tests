@@ -1,11 +1,5 @@
 // Stacks that aren't an exception's, among the traces and mentions that a log has around them.
-import ./filter { Filter }
-import ./identity { Rules }
-
-fn fold(log: Str) -> Text {
-  var filter = Filter.new(Rules {})
-  (filter.feed(log) + filter.finish()).utf8_lossy()
-}
+import ./helpers { fold }
 
 const calls =
   "\tat D.work(D.java:2)\n\t- locked <0x01> (a java.lang.Object)\n\tat D.run(D.java:7)\n"

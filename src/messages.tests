@@ -1,12 +1,5 @@
 // What a message may and may not do to a trace's label.
-import ./filter { Filter }
-import ./identity { Rules }
-import ./printing
-
-fn fold(log: Str) -> Text {
-  var filter = Filter.new(Rules {})
-  (filter.feed(log) + filter.finish()).utf8_lossy()
-}
+import ./helpers { fold, summary_of }
 
 test "a name in a plain Error's message doesn't make a new failure" {
   expect fold("""
@@ -219,12 +212,6 @@ data Part { word: Word, has_colon: Bool }
 
 fn line_of(parts: [Part]) -> Text {
   parts.map(part => "{part.word.text}{if part.has_colon { ":" } else { "" }}").join(" ")
-}
-
-fn summary_of(log: Str) -> Text {
-  var filter = Filter.new(Rules {})
-  _ = filter.feed(log) + filter.finish()
-  printing.summary(filter.folder)
 }
 
 const node_frame = "    at charge (/srv/pay.js:4:9)"

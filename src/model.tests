@@ -1,6 +1,5 @@
 // Builds logs from events whose failures are known, and works out the output from the spec's words.
-import ./filter { Filter }
-import ./identity { Rules }
+import ./helpers { fold, new_filter, run_filter, summary_of }
 import ./printing
 import ./search { Search }
 
@@ -136,15 +135,9 @@ fn log_and_output(events: [Event], wanted: [Wanted] = []) -> (Text, Text) {
   (log + text_of(above), output + text_of(above, wanted))
 }
 
-fn fold(log: [u8], chunk_size: Int) -> List<u8> {
-  var filter = Filter.new(Rules {}), out = List<u8>()
-  for chunk in log.chunks(chunk_size) { out.append(filter.feed(chunk)) }
-  out + filter.finish()
-}
-
 test "the output matches the model's, however the log arrives" (events: List<Event>, size: u8) {
   (log, output) = log_and_output(events)
-  expect fold(log, Int(size) + 1).utf8_lossy() == output
+  expect fold(log, Int(size) + 1) == output
 }
 
 test "a search's output matches the model's, and its summary counts what was printed" (
@@ -155,10 +148,8 @@ test "a search's output matches the model's, and its summary counts what was pri
 ) {
   wanted = [first, second else first]
   (log, output) = log_and_output(events, wanted)
-  var filter = Filter.new(Rules {}, Search.of(wanted.map(one => copy one.text.bytes)))
-  var out = List<u8>()
-  for chunk in log.bytes.chunks(Int(size) + 1) { out.append(filter.feed(chunk)) }
-  expect (out + filter.finish()).utf8_lossy() == output
+  var filter = new_filter(Search.of(wanted.map(one => copy one.text.bytes)))
+  expect run_filter(edit filter, log, Int(size) + 1).utf8_lossy() == output
 
   traces = events.count(event => event is :trace(_, _))
   references = output.count(" times] ")
@@ -167,10 +158,8 @@ test "a search's output matches the model's, and its summary counts what was pri
     + "{references.with_noun("reference", "references")}, "
     + "{(traces - full - references).with_commas()} hidden"
 
-  var unsearched = Filter.new(Rules {})
-  _ = unsearched.feed(log) + unsearched.finish()
   summary = printing.summary(filter.folder)
-  whole_summary = printing.summary(unsearched.folder)
+  whole_summary = summary_of(log)
   expect summary.cut('\n') == (totals[..], whole_summary.cut('\n').1)
 }
 
@@ -193,5 +182,5 @@ test "every pair of traces matches the model, with any line between them" {
 
   between: Event = :ordinary(each(Ordinary.all))
   (log, output) = log_and_output([:trace(one, looks), between, :trace(other, changed)])
-  expect fold(log, log.size).utf8_lossy() == output
+  expect fold(log) == output
 }
