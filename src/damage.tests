@@ -1,5 +1,6 @@
 // Shuffles pieces of every runtime's traces, as interleaved or truncated logs do.
 import ./helpers { fold_bytes, new_filter, run_filter }
+import ./samples { context_link, python_frames, python_title, python_trace }
 
 pub const fragments: List<Text> = [
   "a.X: m\n\tat a.S.f(S.java:1)",
@@ -10,14 +11,14 @@ pub const fragments: List<Text> = [
   "Caused by: ",
   "Wrapped by: a.Z",
   "\tSuppressed: a.W",
-  "Traceback (most recent call last):\n  File \"a.py\", line 1, in f",
-  "  + Exception Group Traceback (most recent call last):",
+  python_frames.trim_end(),
+  "  + Exception Group {python_title}",
   "  | ExceptionGroup: g",
   "  +-+---- 1 ----",
   "    |",
   "    +--------",
   "KeyError: 1",
-  "\nDuring handling of the above exception, another exception occurred:\n",
+  "\n{context_link.trim()}\n",
   "Error: m\n    at f (a.js:1:1) \{",
   "  [cause]: TypeError: m",
   "  [cause]: [",
@@ -92,7 +93,7 @@ const openings: List<Text> = [
   "failed: TypeError: m\n    at f (a.js:1:1)",
   "  Error: m\n  TypeError: m\n      at f (a.js:1:1)",
   "  [TypeError: m] \{\n    [cause]: Error\n        at f (a.js:1:1)\n  }\n  ordinary",
-  "Traceback (most recent call last):\n  File \"a.py\", line 1, in f\nKeyError: 1",
+  python_trace.trim_end(),
   "  | ExceptionGroup: g (1 sub-exception)\n  +-+---- 1 ----\n    | KeyError: 1\n    +--------",
   "12:00:00 started\n    at f (a.js:1:1)\nTypeError: m",
 ]

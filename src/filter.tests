@@ -1,4 +1,5 @@
 import ./helpers { fold, fold_both_ways, fold_bytes, new_filter }
+import ./samples { context_link, python_frames, python_title, python_trace }
 
 test "a reference has the label, the count and the current messages" {
   expect fold_both_ways("""
@@ -51,15 +52,13 @@ test "a new failure is printed with its recursion folded" {
 }
 
 test "a Python reference keeps the logger's prefix" {
-  trace = "12:00 Traceback (most recent call last):\n  File \"a.py\", line 1, in f\nKeyError: 1\n"
+  trace = "12:00 {python_trace}"
   expect fold_both_ways("{trace}more\n{trace}more\n")
     == "[trace #1]\n{trace}more\n[trace #1, seen 2 times] 12:00 KeyError: 1\nmore\n"
 }
 
 test "a reference says how each exception relates to the one that holds it" {
-  raised = "Traceback (most recent call last):\n  File \"a.py\", line 1, in f\n"
-  during = "\nDuring handling of the above exception, another exception occurred:\n\n"
-  expect fold_both_ways("{raised}KeyError: 1\n{during}{raised}OSError: 2\n".repeat(2))
+  expect fold_both_ways("{python_trace}{context_link}{python_frames}OSError: 2\n".repeat(2))
     .ends_with("\n[trace #1, seen 2 times] OSError: 2; while handling KeyError: 1\n")
 
   group =
@@ -93,7 +92,7 @@ test "a silence after a whole line ends a trace, and each part is judged by what
 }
 
 const boxed = """
-    + Exception Group Traceback (most recent call last):
+    + Exception Group {python_title}
     |   File "a.py", line 1, in f
     | ExceptionGroup: g (1 sub-exception)
     +-+---------------- 1 ----------------
@@ -121,7 +120,7 @@ test "no sentence after a trace is lost, whatever marks of a trace are around it
     "a.X\n\tat a.S.f(S.java:1)\nCaused by: a.Y\n",
     "Error: x\n    at f (/a.js:1:1)\n",
     "Error: x\n    at f (/a.js:1:1) \{\n  code: 'C'\n}\n",
-    "Traceback (most recent call last):\n  File \"a.py\", line 1, in f\nKeyError: 1\n",
+    python_trace,
     boxed,
     boxed.replace("    | KeyError: 1\n", "{nested}      | KeyError: 1\n  "),
   ]

@@ -1,5 +1,6 @@
 import ./lines { Cursor }
 import ./reading
+import ./samples { cause_link, context_link, python_title }
 
 fn identity_of(log: Str, rules: Rules) -> Identity {
   lines = log.bytes.split_inclusive('\n')
@@ -75,7 +76,7 @@ test "a recursion's depth doesn't matter, nor where its stack ran out" {
 
 // Writes a Python exception from frames such as "main:1 load:7".
 fn python(frames: Str, heading: Str) -> Text {
-  var text = "Traceback (most recent call last):\n"
+  var text = "{python_title}\n"
   for frame in frames.words() {
     (function, line) = frame.cut(':')
     text.add("  File \"shop.py\", line {line else "1"}, in {function}\n")
@@ -84,12 +85,9 @@ fn python(frames: Str, heading: Str) -> Text {
   "{text}{heading}\n"
 }
 
-const raised_from = "\nThe above exception was the direct cause of the following exception:\n\n"
-const during = "\nDuring handling of the above exception, another exception occurred:\n\n"
-
 test "in Python, a wrapper or a decorator doesn't change a failure, and a caller does" {
   plain = python("main load:5 query", "OSError: a")
-  wrapped = python("load:5 query", "OSError: b") + raised_from
+  wrapped = python("load:5 query", "OSError: b") + cause_link
   expect is_same(plain, wrapped + python("main load:6", "RuntimeError"))
   expect not is_same(plain, wrapped + python("retry load:6", "RuntimeError"))
   expect is_same(plain, python("main wrapper load:5 _wrapped query", "OSError"))
@@ -97,7 +95,7 @@ test "in Python, a wrapper or a decorator doesn't change a failure, and a caller
 }
 
 test "a new bug in a handler isn't hidden behind the failure that it was handling" {
-  handling = python("load:5", "KeyError") + during
+  handling = python("load:5", "KeyError") + context_link
   expect is_same(
     handling + python("load:6", "OSError: a"),
     handling + python("load:6", "OSError: b"),
@@ -109,7 +107,7 @@ test "a new bug in a handler isn't hidden behind the failure that it was handlin
 }
 
 fn group(members: [Text]) -> Text {
-  var text = "  + Exception Group Traceback (most recent call last):\n  | ExceptionGroup: g\n"
+  var text = "  + Exception Group {python_title}\n  | ExceptionGroup: g\n"
   for member in members { text.add("    +---- 1 ----\n    | {member}\n") }
   text
 }
@@ -170,7 +168,7 @@ test "an overflow in which nothing recurs is known by its frames" {
 }
 
 test "a handler's failure is known by the application's frames" {
-  handling = python("load:5", "KeyError") + during
+  handling = python("load:5", "KeyError") + context_link
   failure = python("load:6 undo", "OSError")
   in_library = "  File \"site-packages/db.py\", line 1, in close\nOSError"
   expect is_same(handling + failure, handling + failure.replace("OSError", in_library))
@@ -179,9 +177,9 @@ test "a handler's failure is known by the application's frames" {
 
 test "a Python root gets its callers through any number of wrappers" {
   wrapped = python("query:2", "OSError")
-    + raised_from
+    + cause_link
     + python("load:5 query:3", "KeyError")
-    + raised_from
+    + cause_link
     + python("main load:6", "RuntimeError")
   expect is_same(wrapped, python("main load:5 query:2", "OSError"))
 }
@@ -190,7 +188,7 @@ test "a function of the catcher's name in another file isn't the catcher" {
   helper = "  File \"errors.py\", line 1, in load\nRuntimeError"
   wrapper = python("main load:6 report", "RuntimeError").replace("RuntimeError", helper)
   expect is_same(
-    python("load:5", "OSError") + raised_from + wrapper,
+    python("load:5", "OSError") + cause_link + wrapper,
     python("main load:5", "OSError"),
   )
 }
@@ -209,7 +207,7 @@ test "without line numbers, a Node function that has no name may move" {
 }
 
 test "a frame's line tells failures apart exactly if lines aren't ignored" (one: u16, other: u16) {
-  python_frame = "Traceback (most recent call last):\n  File \"a.py\", line #"
+  python_frame = "{python_title}\n  File \"a.py\", line #"
   trace = each(
     "a.X\n\tat a.S.f(S.java:#)",
     "a.X\n\tat app//a.S.lambda$f$0(S.java:#) ~[a.jar:1.0]",
@@ -229,7 +227,7 @@ test "a frame's line tells failures apart exactly if lines aren't ignored" (one:
 }
 
 test "an overflow is one failure in a handler too, and in a library that calls back" {
-  handling = python("load:5", "KeyError") + during
+  handling = python("load:5", "KeyError") + context_link
   cycle = "odd even ".repeat(5)
   expect is_same(
     handling + python(cycle, "RecursionError"),
@@ -253,8 +251,8 @@ fn placings(exception: Str) -> List<Text> {
   other = python("load", "KeyError")
   [
     exception,
-    exception + raised_from + other,
-    other + during + exception,
+    exception + cause_link + other,
+    other + context_link + exception,
     group([exception.trim_end().replace("\n", "\n    | ")]),
   ]
 }

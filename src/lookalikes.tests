@@ -1,5 +1,6 @@
 // Stacks that aren't an exception's, among the traces and mentions that a log has around them.
 import ./helpers { fold }
+import ./samples { cause_link, python_trace }
 
 const calls =
   "\tat D.work(D.java:2)\n\t- locked <0x01> (a java.lang.Object)\n\tat D.run(D.java:7)\n"
@@ -49,16 +50,13 @@ fn other_stacks() -> List<Text> {
     + ["Error: failed: {rust_stacks[0]}"].list()
 }
 
-const python = "Traceback (most recent call last):\n  File \"a.py\", line 1, in f\nKeyError: 1\n"
-const link = "\nThe above exception was the direct cause of the following exception:\n\n"
-
 // Each trace, and what its reference says.
 const traces: List<(Text, Text)> = [
   ("a.XException: m\n\tat a.S.f(S.java:1)\n", "a.XException: m"),
   ("a.X\n\tat a.S.f(S.java:1)\nCaused by: a.Y\n", "a.X; caused by a.Y"),
   ("TypeError: m\n    at /a.js:1:1\n", "TypeError: m"),
   ("NotFound: m\n    at f (/a.js:1:1)\n", "NotFound: m"),
-  (python, "KeyError: 1"),
+  (python_trace, "KeyError: 1"),
 ]
 
 test "a dump or a backtrace comes out unchanged, whatever is around it, and traces still fold" {
@@ -74,7 +72,8 @@ test "a dump or a backtrace comes out unchanged, whatever is around it, and trac
 
 test "nor is one the message of a Python cause below it" {
   for stack in other_stacks() {
-    expect fold("{stack}NotFound: m\n{link}{python}").starts_with("{stack}[trace #1]\nNotFound")
+    expect fold("{stack}NotFound: m\n{cause_link}{python_trace}")
+      .starts_with("{stack}[trace #1]\nNotFound")
   }
 }
 

@@ -1,6 +1,7 @@
 // These tests run the real main on a simulated machine.
 import tasks
 import server/scenarios { CommandResult, run_command, start_command }
+import ./samples { cause_link, python_frames, python_title }
 
 const trace = "a.Timeout: 5s\n\tat a.S.load(S.java:7)\n"
 const log = "{trace}INFO retrying\n{trace}"
@@ -1114,15 +1115,16 @@ test "no line waits longer than --wait for frames, and every heading waits that 
 test "a trace whose frames have begun may take any time, and ends after a silence of --wait"
     with scenarios {
   (arguments, prefix) = each_prefix()
-  title = "Traceback (most recent call last):\n"
   call = "  File \"a.py\", line 1, in f\n"
-  link = "\nThe above exception was the direct cause of the following exception:\n\n"
   (start, rest) = each(
     ("a.X\n\tat a.S.f(S.java:1)\n", "Caused by: a.Y: x\nmore\nmore\n\tat a.S.g(S.java:2)\n"),
-    (title + call, "    f()\n{call}    f()\nKeyError: x\n"),
-    ("OSError: x\n{link}{title}{call}", "    f()\n{call}    f()\nKeyError: x\n"),
+    (python_frames, "    f()\n{call}    f()\nKeyError: x\n"),
+    ("OSError: x\n{cause_link}{python_frames}", "    f()\n{call}    f()\nKeyError: x\n"),
     ("[Error: x] \{\n  [cause]: Error: y\n      at f (/a.js:1:1)\n", "  a: 1,\n  b: 2,\n  c: 3\n"),
-    ("  + Exception Group {title}  | {call}", "  |     f()\n  | {call}  | ExceptionGroup: g\n"),
+    (
+      "  + Exception Group {python_title}\n  | {call}",
+      "  |     f()\n  | {call}  | ExceptionGroup: g\n",
+    ),
   )
   with_tool(() => {
     process = start_command(arguments)

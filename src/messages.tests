@@ -1,5 +1,6 @@
 // What a message may and may not do to a trace's label.
 import ./helpers { fold, summary_of }
+import ./samples { cause_link, python_frames }
 
 test "a name in a plain Error's message doesn't make a new failure" {
   expect fold("""
@@ -216,8 +217,6 @@ fn line_of(parts: [Part]) -> Text {
 
 const node_frame = "    at charge (/srv/pay.js:4:9)"
 const jvm_frame = "\tat com.acme.Pay.charge(Pay.java:4)"
-const traceback = "Traceback (most recent call last):\n  File \"pay.py\", line 4, in charge"
-const raised_from = "\n\nThe above exception was the direct cause of the following exception:\n\n"
 
 type Runtime = node | jvm | python
 
@@ -255,9 +254,9 @@ fn traces_of(runtime: Runtime, heading: Str) -> List<Text> {
       "{heading}\nWrapped by: a.WrapperException\n{jvm_frame}",
     ]
     :python => [
-      "{traceback}\n{heading}",
-      "{traceback}\n{heading}{raised_from}{traceback}\nKeyError",
-      "{heading}{raised_from}{traceback}\nKeyError",
+      "{python_frames}{heading}",
+      "{python_frames}{heading}\n{cause_link}{python_frames}KeyError",
+      "{heading}\n{cause_link}{python_frames}KeyError",
     ]
   }
 }
@@ -802,7 +801,7 @@ test "no other semicolon ends a type" {
     ("Error: {sax}\n{node_frame}", "Error"),
     ("TypeError: x\n{sax}\n{node_frame}", "TypeError"),
     ("Error: x\n{node_frame} \{\n  [cause]: A.Error; at: 1\n}", "A.Error; at"),
-    ("OSError: x\n{sax}{raised_from}{traceback}\nKeyError", "OSError"),
+    ("OSError: x\n{sax}\n{cause_link}{python_frames}KeyError", "OSError"),
   )
   expect summary_of(log) == "1 trace: 1 in full, 0 references\n       1  #1 {root}"
   expect summary_of("{sax}\n{node_frame}\nSAXParseException; x\n{jvm_frame}")

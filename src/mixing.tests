@@ -8,12 +8,13 @@ import ./prefixes { Pattern }
 import ./printing
 import ./reading { Piece }
 import ./recursion
+import ./samples { python_frames }
 import ./search { Search }
 
 const whole_traces: List<Text> = [
   "a.X: m\n\tat a.S.f(S.java:1)\nCaused by: a.Y: m\n\tat a.S.g(S.java:2)\n\t... 1 more",
   "a.X\n{"\tat a.S.f(S.java:1)\n\tat a.S.g(S.java:2)\n".repeat(12)}INFO done",
-  "Traceback (most recent call last):\n  File \"a.py\", line 1, in f\n    f()\nKeyError: 1",
+  "{python_frames}    f()\nKeyError: 1",
   "Error: m\nmore\n    at f (a.js:1:1) \{\n  code: 5\n}",
 ]
 

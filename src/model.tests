@@ -1,6 +1,7 @@
 // Builds logs from events whose failures are known, and works out the output from the spec's words.
 import ./helpers { fold, new_filter, run_filter, summary_of }
 import ./printing
+import ./samples { cause_link, python_title }
 import ./search { Search }
 
 type Runtime = jvm | python | node
@@ -56,15 +57,13 @@ fn trace_text(failure: Failure, looks: Looks) -> Text {
   stack = frames.join("\n")
   heading = root_heading(failure, looks)
   outer = frame(runtime, "wrap")
-  title = "Traceback (most recent call last):"
   match (runtime, looks.is_wrapped) {
     (:jvm | :node, false) => "{heading}\n{stack}\n"
-    (:python, false) => "{title}\n{stack}\n{heading}\n"
+    (:python, false) => "{python_title}\n{stack}\n{heading}\n"
     (:jvm, true) => "{wrapper}\n{outer}\nCaused by: {heading}\n{stack}\n"
     (:node, true) => "{wrapper}\n{outer} \{\n  [cause]: {heading}\n  {frames.join("\n  ")}\n}\n"
-    (:python, true) => "{title}\n{stack}\n{heading}\n\n"
-      + "The above exception was the direct cause of the following exception:\n\n"
-      + "{title}\n{outer}\n{wrapper}\n"
+    (:python, true) =>
+      "{python_title}\n{stack}\n{heading}\n{cause_link}{python_title}\n{outer}\n{wrapper}\n"
   }
 }
 

@@ -1,4 +1,5 @@
 import ./helpers { count_traces }
+import ./samples { context_link }
 
 fn compose_filter(search: Search = Search.everything()) -> PrefixedFilter {
   PrefixedFilter.new(Pattern.parse("compose"), Rules {}, Patience { wait: 1s }, search)
@@ -85,7 +86,7 @@ test "any bytes pass through, unless a source's lines hold a trace on their own"
 }
 
 test "Python's link between two words is a trace, as it is without --prefix" {
-  link = "During handling of the above exception, another exception occurred:"
+  link = context_link.trim()
   lines = ["Aa", link, "b", link]
   log = lines.map(line => "a | {line}\n").join("")
   expect traces_in(lines.map(line => concat([line]))) == 1

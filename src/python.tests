@@ -1,4 +1,5 @@
 import ./outlines { outline }
+import ./samples { cause_link, python_frames }
 
 test "a chain is turned around, and the root gets its catcher's callers" {
   expect outline("""
@@ -27,18 +28,17 @@ test "a chain is turned around, and the root gets its catcher's callers" {
     == "RuntimeError(load:6, <module>:25) < socket.timeout(query:3 library, load:5, +1), then 3"
 }
 
-const link = "\nThe above exception was the direct cause of the following exception:\n\n"
-const raised = "Traceback (most recent call last):\n  File \"a.py\", line 1, in f\nKeyError\n"
+const raised = "{python_frames}KeyError\n"
 
 test "a cause that was never raised is still the root" {
-  expect outline("NotFound: x\n{link}{raised}") == "KeyError(f:1) < NotFound()"
-  expect outline("{raised}{link}OSError: x\n{link}{raised}")
+  expect outline("NotFound: x\n{cause_link}{raised}") == "KeyError(f:1) < NotFound()"
+  expect outline("{raised}{cause_link}OSError: x\n{cause_link}{raised}")
     == "KeyError(f:1) < OSError() < KeyError(f:1)"
-  expect outline("{raised}ValueError: x\n{link}{raised}") == "KeyError(f:1), then 7"
+  expect outline("{raised}ValueError: x\n{cause_link}{raised}") == "KeyError(f:1), then 7"
 }
 
 test "a line above a traceback isn't its cause" {
-  expect outline("failed: OSError: x\n{raised.replace("KeyError", "timeout")}{link}{raised}")
+  expect outline("failed: OSError: x\n{raised.replace("KeyError", "timeout")}{cause_link}{raised}")
     == "no trace"
 }
 
@@ -54,10 +54,9 @@ test "a syntax error's place is a frame" {
 }
 
 test "a traceback that was cut off isn't a trace" {
-  start = "Traceback (most recent call last):\n  File \"a.py\", line 1, in f\n"
-  expect outline(start + each("", "INFO: next", "server has started", raised)) == "no trace"
-  expect outline("ValueError: x\n{link}") == "no trace"
-  expect outline(raised + link + start) == "KeyError(f:1), then 4"
+  expect outline(python_frames + each("", "INFO: next", "server has started", raised)) == "no trace"
+  expect outline("ValueError: x\n{cause_link}") == "no trace"
+  expect outline(raised + cause_link + python_frames) == "KeyError(f:1), then 4"
 }
 
 const group = """
@@ -88,8 +87,8 @@ test "a group's members are read, wherever it is in the chain" {
   members = "member TimeoutError(query:3) member RuntimeError(load:6) member ExceptionGroup() member TypeError()"
   expect outline(group) == "ExceptionGroup(run:21) {members}"
   expect outline("{group}      | a table |\n") == "ExceptionGroup(run:21) {members}, then 1"
-  expect outline(group + link + raised) == "KeyError(f:1) < ExceptionGroup(run:21) {members}"
-  expect outline(raised + link + group) == "ExceptionGroup(run:21) < KeyError(f:1) {members}"
+  expect outline(group + cause_link + raised) == "KeyError(f:1) < ExceptionGroup(run:21) {members}"
+  expect outline(raised + cause_link + group) == "ExceptionGroup(run:21) < KeyError(f:1) {members}"
 }
 
 test "a library's frames are known by its folder" {
@@ -111,7 +110,7 @@ test "a member's frames are turned around too" {
 
 test "a group goes on after one inside it has closed" {
   closed = group.trim_end()
-  linked = "    |\n    | {link.trim()}\n    |"
+  linked = "    |\n    | {cause_link.trim()}\n    |"
   between = each("    +---------------- 3 ----------------", linked)
   expect outline("{closed}\n{between}\n    | OSError: b\n    +------------------------------------")
     .ends_with("member TypeError() member OSError()")
@@ -119,7 +118,7 @@ test "a group goes on after one inside it has closed" {
 
 test "a group that was never raised is still the root" {
   untitled = group.lines()[3..].join("\n")
-  expect outline("{untitled}\n{link}{raised}")
+  expect outline("{untitled}\n{cause_link}{raised}")
     .starts_with("KeyError(f:1) < ExceptionGroup() member")
 }
 
@@ -157,10 +156,10 @@ test "a group is read whole, however it and its members are printed" (
 
   text.add("    +------------------------------------\n")
   found = "ExceptionGroup({if was_raised { "f:1" } else { "" }})"
-  expect outline(text + link + raised) == "KeyError(f:1) < {found}{members}"
-  expect outline(raised + link + text + link + raised)
+  expect outline(text + cause_link + raised) == "KeyError(f:1) < {found}{members}"
+  expect outline(raised + cause_link + text + cause_link + raised)
     == "KeyError(f:1) < {found} < KeyError(f:1){members}"
-  expect outline(raised + text + link + raised).starts_with("KeyError(f:1), then ")
+  expect outline(raised + text + cause_link + raised).starts_with("KeyError(f:1), then ")
 }
 
 // What a line's text up to its colon may be made of, and whether a name can have that in it.
@@ -188,14 +187,12 @@ table Part  | text: Str     | is_in_names: Bool {
   emoji     | "🚀"          | false
 }
 
-const frames = "{title}\n  File \"a.py\", line 1, in f\n"
-
 fn expect_exception_only_if(is_name: Bool, text: Str) {
   for line in ["{text}\n", "{text}: order=17\n"] {
-    expect outline(frames + line) == if is_name { "{text}(f:1)" } else { "no trace" }
-    expect outline(raised + link + frames + line)
+    expect outline(python_frames + line) == if is_name { "{text}(f:1)" } else { "no trace" }
+    expect outline(raised + cause_link + python_frames + line)
       == if is_name { "{text}(f:1) < KeyError(f:1)" } else { "KeyError(f:1), then 5" }
-    expect outline(raised + link + line + link + raised).contains("{text}()") == is_name
+    expect outline(raised + cause_link + line + cause_link + raised).contains("{text}()") == is_name
   }
 }
 
