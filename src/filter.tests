@@ -1,5 +1,5 @@
-import ./helpers { fold, fold_both_ways, fold_bytes, new_filter }
-import ./samples { context_link, python_frames, python_title, python_trace }
+import ./helpers { count_traces, fold, fold_both_ways, fold_bytes, new_filter }
+import ./samples { cause_link, context_link, python_frames, python_title, python_trace }
 
 test "a reference has the label, the count and the current messages" {
   expect fold_both_ways("""
@@ -37,7 +37,20 @@ test "the lines that it adds end as the trace's do" {
   expect fold_both_ways(trace + trace) == "[trace #1]\r\n{trace}[trace #1, seen 2 times] a.X\r\n"
 }
 
-test "bytes that aren't a trace pass through" (log: List<u8>) { expect fold_bytes(log, 3) == log }
+// Every trace has one of these: a frame, or else Python's title, link or box.
+const signs_of_traces: List<Text> = [
+  "at ",
+  python_title,
+  cause_link.trim(),
+  context_link.trim(),
+  " sub-exception",
+]
+
+test "any bytes pass through, unless they hold a trace" (log: List<u8>) {
+  is_unchanged = fold_bytes(log, 3) == log
+  expect is_unchanged or signs_of_traces.any(sign => log.contains(sign))
+  expect is_unchanged == (count_traces(log) == 0)
+}
 
 test "an exception without frames is an ordinary line" {
   log = "java.lang.NullPointerException\nretrying\n".repeat(2)
