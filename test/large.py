@@ -1,55 +1,41 @@
 #!/usr/bin/env python3
 """Runs the built program, $PROGRAM, on an outage's worth of traces and on huge or awkward ones."""
-import os
-import subprocess
-import time
+from running import FRAME, fold_file
 
-FRAME = "\tat a.S.f(S.java:1)\n"
 FRAMEWORK = "".join(f"\tat org.springframework.web.F{n}.run(F.java:{n})\n" for n in range(60))
 PYTHON = 'Traceback (most recent call last):\n  File "a.py", line 1, in f\nKeyError: 1\n'
 LINK = "\nThe above exception was the direct cause of the following exception:\n\n"
 
 
-def fold(name, log, *arguments):
-    """Returns the output's lines. Quadratic time on any of these logs would pass the timeout."""
-    with open("log", "w") as file:
-        file.write(log)
-    start = time.monotonic()
-    result = subprocess.run([os.environ["PROGRAM"], *arguments, "log"], capture_output=True, timeout=60)
-    print(f"{name}: {len(log) / 1e6:.0f} MB in {time.monotonic() - start:.2f} s")
-    assert result.returncode == 0, result.stderr
-    return result.stdout.decode().splitlines()
-
-
 def expect_folded(name, trace):
-    lines = fold(name, trace * 2)
+    lines, _ = fold_file(name, trace * 2)
     assert lines[0] == "[trace #1]" and lines[-1].startswith("[trace #1, seen 2 times] ")
     assert sum(line.startswith("[trace #") for line in lines) == 2
     return lines
 
 
 def expect_unchanged(name, log):
-    assert fold(name, log) == log.splitlines()
+    assert fold_file(name, log)[0] == log.splitlines()
 
 
 outage = "".join(
     f"INFO request {n}\na.Timeout: {n}\n\tat a.S.f(S.java:{n % 10})\n{FRAMEWORK}"
     for n in range(50_000)
 )
-lines = fold("an outage", outage)
+lines, _ = fold_file("an outage", outage)
 assert [line for line in lines if line.startswith("INFO")] == [f"INFO request {n}" for n in range(50_000)]
 assert sum(line.startswith("[trace #") for line in lines) == 50_000
 assert lines[-1] == "[trace #10, seen 5000 times] a.Timeout: 49999"
 
-lines = fold("a search of an outage", outage, "--grep", "49989", "--grep", "49999")
+lines, _ = fold_file("a search of an outage", outage, "--grep", "49989", "--grep", "49999")
 assert lines[:3] == ["INFO request 49989", "[trace #10]", "a.Timeout: 49989"]
 assert lines[64:] == ["INFO request 49999", "[trace #10, seen 5000 times] a.Timeout: 49999"]
 
-lines = fold("a search of a deep recursion", "a.Bug\n" + FRAME * 1_000_000 + "\tat a.S.main(S.java:2)\n", "--grep", "main")
+lines, _ = fold_file("a search of a deep recursion", "a.Bug\n" + FRAME * 1_000_000 + "\tat a.S.main(S.java:2)\n", "--grep", "main")
 assert lines[0] == "[trace #1]" and len(lines) == 5
-assert fold("a long text that nearly matches", "a" * 30_000_000, "--grep", "a" * 50_000 + "b" + "a" * 50_000) == []
+assert fold_file("a long text that nearly matches", "a" * 30_000_000, "--grep", "a" * 50_000 + "b" + "a" * 50_000)[0] == []
 
-lines = fold("all distinct", "".join(f"a.Bug: x\n\tat a.S.f(S.java:{n})\n" for n in range(300_000)))
+lines, _ = fold_file("all distinct", "".join(f"a.Bug: x\n\tat a.S.f(S.java:{n})\n" for n in range(300_000)))
 assert lines[-3] == "[trace #300000]"
 
 assert len(expect_folded("deep recursion", "a.Bug\n" + FRAME * 1_000_000)) == 5

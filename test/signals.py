@@ -1,14 +1,14 @@
 #!/usr/bin/env python3
 """Stops the built program, $PROGRAM, by real signals, with each kind of input and of reader."""
-import contextlib
 import os
 import subprocess
-import threading
 import time
 from signal import SIGINT, SIGTERM, default_int_handler, signal
 from subprocess import PIPE, STDOUT
 
-COMMAND = [os.environ["PROGRAM"], "--summary"]
+from running import FRAME, PROGRAM, running, send
+
+COMMAND = [PROGRAM, "--summary"]
 TRACE = b"a.Timeout: 5s\n\tat a.S.load(S.java:7)\n"
 LOG = b"".join(b"INFO request %d\n%b" % (n, TRACE) for n in range(400_000))
 
@@ -18,17 +18,8 @@ with open("large", "wb") as file:
     file.write(LOG)
 
 
-@contextlib.contextmanager
-def running(*arguments, stdin=PIPE, stderr=PIPE):
-    """A program that hangs is killed, and then has the wrong exit code."""
-    with subprocess.Popen([*COMMAND, *arguments], stdin=stdin, stdout=PIPE, stderr=stderr, bufsize=0) as process:
-        timer = threading.Timer(30, process.kill)
-        timer.start()
-        try:
-            yield process
-        finally:
-            timer.cancel()
-            process.kill()
+def summarizing(*arguments, stdin=PIPE, stderr=PIPE):
+    return running("--summary", *arguments, stdin=stdin, stderr=stderr, bufsize=0)
 
 
 def expect_as_if_ended(process, stop, out, log):
@@ -41,7 +32,7 @@ def expect_as_if_ended(process, stop, out, log):
 
 def silent_pipe(stop):
     log = b"INFO started\n" + TRACE + b"unfinished"
-    with running("--wait", "1h") as process:
+    with summarizing("--wait", "1h") as process:
         process.stdin.write(log)
         out = process.stdout.readline()
         process.send_signal(stop)
@@ -50,7 +41,7 @@ def silent_pipe(stop):
 
 def busy_pipe(stop):
     """The program has read exactly what it didn't leave in the pipe."""
-    with subprocess.Popen(["cat", "large"], stdout=PIPE) as cat, running("--wait", "1h", stdin=cat.stdout) as process:
+    with subprocess.Popen(["cat", "large"], stdout=PIPE) as cat, summarizing("--wait", "1h", stdin=cat.stdout) as process:
         out = b""
         while len(out) < 1_000_000:
             out += process.stdout.read(65536) or exit("the output ended early")
@@ -80,7 +71,7 @@ def large_file(stop):
 def slow_reader():
     """The signal comes partway through a write, whose reader goes on for longer than a stall may."""
     log = b"x" * 3_000_000 + b"\n"
-    with running() as process:
+    with summarizing() as process:
         process.stdin.write(log)
         out = process.stdout.read(1)
         process.send_signal(SIGTERM)
@@ -90,8 +81,18 @@ def slow_reader():
         expect_as_if_ended(process, SIGTERM, out + process.stdout.read(), log)
 
 
+def several_sources():
+    with running("--prefix", "compose", "--wait", "1h") as process:
+        send(process, f"c | INFO up\na | a.Bug\nb | a.Bug\nb | {FRAME}a | {FRAME}c | unfin")
+        assert process.stdout.readline() == b"c | INFO up\n"
+        process.send_signal(SIGTERM)
+        out = process.stdout.read().decode()
+        assert out == f"a | [trace #1]\na | a.Bug\na | {FRAME}b | [trace #1, seen 2 times] a.Bug\nc | unfin", out
+        assert process.wait() == -SIGTERM
+
+
 def no_reader(stops, seconds, stderr=PIPE):
-    with running("large", stderr=stderr) as process:
+    with summarizing("large", stderr=stderr) as process:
         process.stdout.read(1)
         for stop in stops:
             time.sleep(0.5)
@@ -105,6 +106,7 @@ for stop in [SIGINT, SIGTERM]:
     large_file(stop)
 
 slow_reader()
+several_sources()
 no_reader([SIGINT, SIGINT], seconds=2)
 no_reader([SIGTERM], seconds=10)
 no_reader([SIGTERM], seconds=15, stderr=STDOUT)  # Its complaint then waits 5 s too.
