@@ -1,21 +1,42 @@
-// These tests run the real main on a simulated machine.
+// Runs the real main on a simulated machine. The tests here are of its input, its exit codes and
+// the options on frames. Those in command/ use these helpers, and have a file for each other
+// subject.
 import tasks
 import server/scenarios { CommandResult, run_command, start_command }
-import ./samples { cause_link, python_frames, python_title }
-
-const trace = "a.Timeout: 5s\n\tat a.S.load(S.java:7)\n"
-const log = "{trace}INFO retrying\n{trace}"
-const folded = "[trace #1]\n{trace}INFO retrying\n[trace #1, seen 2 times] a.Timeout: 5s\n"
-
-fn with_tool(scene: fn()) {
-  scenarios.run(main, autostart: false, files: [("in", log)], scene)
+import ./samples {
+  cause_from_a, cause_link, folded_retry_log, frame_from_a, heading_from_a, line_from_b,
+  python_frames, python_title, retry_log, timeout_trace,
 }
 
-test "it reads a file or standard input" with scenarios {
+// The machine has one file, "in".
+pub fn with_tool(scene: fn()) {
+  scenarios.run(main, autostart: false, files: [("in", retry_log)], scene)
+}
+
+// Types each text, and waits after it.
+pub fn type_slowly(process: scenarios.HostProcess, texts: [Str], gap: Duration) {
+  for text in texts {
+    process.type_text(text)
+    _ = tasks.sleep(gap)
+  }
+}
+
+// Types a record every half second, so that there's never a silence.
+pub fn keep_logging(process: scenarios.HostProcess, records: Int) {
+  for number in 0..records {
+    process.type_text("INFO record {number}\n")
+    _ = tasks.sleep(500ms)
+  }
+}
+
+// A simulated write takes up to 2 ms, whatever its size.
+pub fn time_to_write(size: Int) -> Duration { 2ms * (size / block_bytes) }
+
+test "the command reads a file or standard input" with scenarios {
   with_tool(() => {
-    expect run_command("in") == CommandResult { stdout: folded }
-    expect run_command("", input: log) == CommandResult { stdout: folded }
-    expect run_command("-", input: log) == CommandResult { stdout: folded }
+    expect run_command("in") == CommandResult { stdout: folded_retry_log }
+    expect run_command("", input: retry_log) == CommandResult { stdout: folded_retry_log }
+    expect run_command("-", input: retry_log) == CommandResult { stdout: folded_retry_log }
     expect run_command("") == CommandResult {}
   })
 }
@@ -40,17 +61,17 @@ test "a reader that goes away ends the tool with 141" with scenarios {
 test "a live log's lines come out at once, and its last trace after a silence" with scenarios {
   with_tool(() => {
     process = start_command("")
-    process.type_text("INFO started\n{trace}")
+    process.type_text("INFO started\n{timeout_trace}")
     _ = tasks.sleep(500ms)
     expect process.stdout() == "INFO started\n"
 
     _ = tasks.sleep(1s)
-    expect process.stdout() == "INFO started\n[trace #1]\n{trace}"
+    expect process.stdout() == "INFO started\n[trace #1]\n{timeout_trace}"
 
     _ = tasks.sleep(1h)
-    process.type_text(trace)
+    process.type_text(timeout_trace)
     _ = tasks.sleep(2s)
-    expect process.stdout().ends_with("{trace}[trace #1, seen 2 times] a.Timeout: 5s\n")
+    expect process.stdout().ends_with("{timeout_trace}[trace #1, seen 2 times] a.Timeout: 5s\n")
 
     process.close_input()
     expect process.wait_for_exit(1s) == 0
@@ -62,11 +83,11 @@ test "a silence in the middle of a line, or shorter than --wait, doesn't cut a t
   (arguments, cut) = each(("", 20), ("--wait 1m", 14))
   with_tool(() => {
     process = start_command(arguments)
-    process.type_text(log[..cut])
+    process.type_text(retry_log[..cut])
     _ = tasks.sleep(30s)
-    process.type_text(log[cut..])
+    process.type_text(retry_log[cut..])
     process.close_input()
-    expect process.wait_for_exit(1s) == 0 and process.stdout() == folded
+    expect process.wait_for_exit(1s) == 0 and process.stdout() == folded_retry_log
   })
 }
 
@@ -84,10 +105,11 @@ test "options widen what counts as the same failure, but never to another type" 
 
 test "a summary goes to standard error, with the commonest failure first" with scenarios {
   with_tool(() => {
-    result = run_command("--summary", input: trace.replace("Timeout", "Refused") + log)
+    result =
+      run_command("--summary", input: timeout_trace.replace("Timeout", "Refused") + retry_log)
     expect result.stderr
       == "3 traces: 2 in full, 1 reference\n       2  #2 a.Timeout\n       1  #1 a.Refused\n"
-    expect run_command("--summary in").stdout == folded
+    expect run_command("--summary in").stdout == folded_retry_log
   })
 }
 
@@ -106,14 +128,6 @@ test "a summary gives a numeric code" with scenarios {
   with_tool(() => {
     expect run_command("--summary", input: input).stderr.ends_with("#1 Error [14]\n")
   })
-}
-
-// Types a record every half second, so that there's never a silence.
-fn keep_logging(process: scenarios.HostProcess, records: Int) {
-  for number in 0..records {
-    process.type_text("INFO record {number}\n")
-    _ = tasks.sleep(500ms)
-  }
 }
 
 test "a huge line doesn't hold up a busy log" with scenarios {
@@ -136,10 +150,8 @@ test "whatever came before it, a busy log is at most two seconds behind, but for
   )
   size = each(1000, 300_000, 3_000_000)
 
-  // A simulated write takes up to 2 ms whatever its size. That's allowed for in whole records, so
-  // only the largest size gets any more time.
-  writing = 2ms * (size / block_bytes)
-  records = (2s + writing).ms() / 500
+  // The writes are allowed for in whole records, so only the largest size gets any more time.
+  records = (2s + time_to_write(size)).ms() / 500
   with_tool(() => {
     process = start_command("--wait 1h")
     process.type_text(start + unit.repeat(size / unit.size))
@@ -153,7 +165,7 @@ test "whatever came before it, a busy log is at most two seconds behind, but for
 test "Ctrl-C doesn't lose a trace, a mention or the summary" with scenarios {
   mention = "saw a TypeError: retrying\nstill here\n"
   (typed, printed, totals) = each(
-    (trace, "[trace #1]\n{trace}", "1 trace: 1 in full"),
+    (timeout_trace, "[trace #1]\n{timeout_trace}", "1 trace: 1 in full"),
     (mention, mention, "0 traces: 0 in full"),
   )
   with_tool(() => {
@@ -171,7 +183,7 @@ test "wherever and whenever a signal comes, the output is as if the input had en
   is_term: Bool,
   is_after_silence: Bool,
 ) with scenarios {
-  whole = "{log}saw a TypeError: retrying\nstill here\n{trace}Caused by: a.Root\n"
+  whole = "{retry_log}saw a TypeError: retrying\nstill here\n{timeout_trace}Caused by: a.Root\n"
   typed = whole[..Int(cut) % (whole.size + 1)]
   with_tool(() => {
     ended = run_command("--summary", input: typed)
@@ -467,31 +479,23 @@ test "without --prefix, a log with prefixes passes through" with scenarios {
   })
 }
 
-const heading = "a | a.X\n"
-const frame = "a | \tat a.S.f(S.java:1)\n"
-const cause = "a | Caused by: a.Y\n"
-const busy = "b | up\n"
-
-// Types each text, and waits after it.
-fn type_slowly(process: scenarios.HostProcess, texts: [Str], gap: Duration) {
-  for text in texts {
-    process.type_text(text)
-    _ = tasks.sleep(gap)
-  }
-}
-
 test "a source is ended after --wait without a line, even while another keeps writing"
     with scenarios {
   with_tool(() => {
     process = start_command("--prefix compose")
-    type_slowly(process, [busy + heading + frame, busy, busy], 300ms)
-    expect process.stdout() == busy
+    type_slowly(
+      process,
+      [line_from_b + heading_from_a + frame_from_a, line_from_b, line_from_b],
+      300ms,
+    )
+    expect process.stdout() == line_from_b
 
-    type_slowly(process, [busy], 200ms)
-    expect process.stdout() == "{busy}a | [trace #1]\n{heading}{frame}{busy.repeat(3)}"
+    type_slowly(process, [line_from_b], 200ms)
+    expect process.stdout()
+      == "{line_from_b}a | [trace #1]\n{heading_from_a}{frame_from_a}{line_from_b.repeat(3)}"
 
-    type_slowly(process, [cause], 1h)
-    expect process.stdout().ends_with("{busy}{cause}")
+    type_slowly(process, [cause_from_a], 1h)
+    expect process.stdout().ends_with("{line_from_b}{cause_from_a}")
   })
 }
 
@@ -500,24 +504,29 @@ test "a source is ended on time, even while an older trace holds up its output" 
   calls = ["1", "2", "3"].map(line => "b | \tat b.S.f(S.java:{line})\n")
   with_tool(() => {
     process = start_command("--prefix compose")
-    type_slowly(process, [older + calls[0] + heading + frame, calls[1], calls[2] + cause], 600ms)
+    type_slowly(
+      process,
+      [older + calls[0] + heading_from_a + frame_from_a, calls[1], calls[2] + cause_from_a],
+      600ms,
+    )
     _ = tasks.sleep(1s)
     expect process.stdout()
-      == "b | [trace #1]\n{older}{calls.join("")}a | [trace #2]\n{heading}{frame}{cause}"
-    process.type_text(heading + frame)
+      == "b | [trace #1]\n{older}{calls.join("")}a | [trace #2]\n{heading_from_a}{frame_from_a}{cause_from_a}"
+    process.type_text(heading_from_a + frame_from_a)
     _ = tasks.sleep(2s)
-    expect process.stdout().ends_with("{cause}a | [trace #2, seen 2 times] a.X\n")
+    expect process.stdout().ends_with("{cause_from_a}a | [trace #2, seen 2 times] a.X\n")
   })
 }
 
 test "neither shorter waits nor a half-written line of any source splits a trace" with scenarios {
   with_tool(() => {
     process = start_command("--prefix compose")
-    type_slowly(process, [heading, frame], 900ms)
+    type_slowly(process, [heading_from_a, frame_from_a], 900ms)
     type_slowly(process, ["b |", " u"], 1h)
     type_slowly(process, ["p\na"], 1h)
-    type_slowly(process, [cause[1..]], 2s)
-    expect process.stdout() == "a | [trace #1]\n{heading}{frame}{cause}{busy}"
+    type_slowly(process, [cause_from_a[1..]], 2s)
+    expect process.stdout()
+      == "a | [trace #1]\n{heading_from_a}{frame_from_a}{cause_from_a}{line_from_b}"
   })
 }
 
@@ -526,7 +535,11 @@ test "a huge trace doesn't hold up a log with prefixes, whether it's busy or sto
   is_busy = each(true, false)
   with_tool(() => {
     process = start_command(if is_busy { "--prefix compose --wait 1h" } else { "--prefix compose" })
-    type_slowly(process, ["a | a.X: {"m".repeat(400_000)}\n{frame}", "a | INFO done\n"], 100ms)
+    type_slowly(
+      process,
+      ["a | a.X: {"m".repeat(400_000)}\n{frame_from_a}", "a | INFO done\n"],
+      100ms,
+    )
     if is_busy { keep_logging(process, 4) } else { type_slowly(process, ["b |"], 2s) }
     expect process.stdout().ends_with(if is_busy { "INFO record 3\n" } else { "a | INFO done\n" })
   })
@@ -534,7 +547,7 @@ test "a huge trace doesn't hold up a log with prefixes, whether it's busy or sto
 
 test "wherever a signal comes, all that each source has pending is printed" (cut: u8, is_term: Bool)
     with scenarios {
-  whole = "{heading}c | a.X\n{busy}{frame}c | \tat a.S.f(S.java:1)\nsaw a TypeError: x\n{cause}"
+  whole = "{heading_from_a}c | a.X\n{line_from_b}{frame_from_a}c | \tat a.S.f(S.java:1)\nsaw a TypeError: x\n{cause_from_a}"
   typed = whole[..Int(cut) % (whole.size + 1)]
   with_tool(() => {
     ended = run_command("--prefix compose --summary", input: typed)
@@ -548,8 +561,9 @@ test "wherever a signal comes, all that each source has pending is printed" (cut
 
 test "a summary's ties go to the source whose trace of that failure came out first" with scenarios {
   // z is the first to write and to fail, and y's trace is the first of the second failure to end.
-  others = ["y", "z"].map(name => "{heading}{frame}a | up\n".replace("a |", "{name} |"))
-  input = "z | a.Y\nz | \tat a.S.f(S.java:1)\n{heading}{others.join("")}{frame}"
+  others =
+    ["y", "z"].map(name => "{heading_from_a}{frame_from_a}a | up\n".replace("a |", "{name} |"))
+  input = "z | a.Y\nz | \tat a.S.f(S.java:1)\n{heading_from_a}{others.join("")}{frame_from_a}"
   with_tool(() => {
     expect run_command("--prefix compose --summary", input: input).stderr
       .ends_with("#2 a.X from a (1), y (1), z (1)\n       1  #1 a.Y from z (1)\n")
@@ -558,7 +572,7 @@ test "a summary's ties go to the source whose trace of that failure came out fir
 
 test "a summary has no sources if the pattern has none" with scenarios {
   with_tool(() => {
-    expect run_command(`--prefix '{any} | ' --summary`, input: heading + frame).stderr
+    expect run_command(`--prefix '{any} | ' --summary`, input: heading_from_a + frame_from_a).stderr
       == "1 trace: 1 in full, 0 references\n       1  #1 a.X\n"
   })
 }
@@ -744,13 +758,14 @@ test "--help gives --grep, and its text may look like an option" with scenarios 
 test "a live search waits for a trace's later lines, and Ctrl-C doesn't lose them" with scenarios {
   with_tool(() => {
     process = start_command("--prefix compose --grep a.Y --summary")
-    type_slowly(process, [heading + frame, busy, "b | saw a.Y\n"], 300ms)
+    type_slowly(process, [heading_from_a + frame_from_a, line_from_b, "b | saw a.Y\n"], 300ms)
     expect process.stdout() == ""
 
-    type_slowly(process, [cause], 300ms)
+    type_slowly(process, [cause_from_a], 300ms)
     process.signal(:int)
     expect process.wait_for_exit(100ms) == 130
-    expect process.stdout() == "a | [trace #1]\n{heading}{frame}{cause}b | saw a.Y\n"
+    expect process.stdout()
+      == "a | [trace #1]\n{heading_from_a}{frame_from_a}{cause_from_a}b | saw a.Y\n"
     expect process.stderr().starts_with("1 trace: 1 in full, 0 references, 0 hidden\n")
   })
 }
@@ -1167,10 +1182,11 @@ test "a line's wait runs out even while another source's trace holds up its outp
     process = start_command("--prefix compose")
     type_slowly(
       process,
-      ["b | b.X\n" + calls[0] + heading, calls[1] + "a | more\n", calls[2] + frame],
+      ["b | b.X\n" + calls[0] + heading_from_a, calls[1] + "a | more\n", calls[2] + frame_from_a],
       600ms,
     )
     _ = tasks.sleep(1s)
-    expect process.stdout() == "b | [trace #1]\nb | b.X\n{calls.join("")}{heading}a | more\n{frame}"
+    expect process.stdout()
+      == "b | [trace #1]\nb | b.X\n{calls.join("")}{heading_from_a}a | more\n{frame_from_a}"
   })
 }
