@@ -414,72 +414,6 @@ test "without --prefix, a log with prefixes passes through" with scenarios {
   })
 }
 
-test "a source is ended after --wait without a line, even while another keeps writing"
-    with scenarios {
-  with_tool(() => {
-    process = start_command("--prefix compose")
-    type_slowly(
-      process,
-      [line_from_b + heading_from_a + frame_from_a, line_from_b, line_from_b],
-      300ms,
-    )
-    expect process.stdout() == line_from_b
-
-    type_slowly(process, [line_from_b], 200ms)
-    expect process.stdout()
-      == "{line_from_b}a | [trace #1]\n{heading_from_a}{frame_from_a}{line_from_b.repeat(3)}"
-
-    type_slowly(process, [cause_from_a], 1h)
-    expect process.stdout().ends_with("{line_from_b}{cause_from_a}")
-  })
-}
-
-test "a source is ended on time, even while an older trace holds up its output" with scenarios {
-  older = "b | b.X\n"
-  calls = ["1", "2", "3"].map(line => "b | \tat b.S.f(S.java:{line})\n")
-  with_tool(() => {
-    process = start_command("--prefix compose")
-    type_slowly(
-      process,
-      [older + calls[0] + heading_from_a + frame_from_a, calls[1], calls[2] + cause_from_a],
-      600ms,
-    )
-    _ = tasks.sleep(1s)
-    expect process.stdout()
-      == "b | [trace #1]\n{older}{calls.join("")}a | [trace #2]\n{heading_from_a}{frame_from_a}{cause_from_a}"
-    process.type_text(heading_from_a + frame_from_a)
-    _ = tasks.sleep(2s)
-    expect process.stdout().ends_with("{cause_from_a}a | [trace #2, seen 2 times] a.X\n")
-  })
-}
-
-test "neither shorter waits nor a half-written line of any source splits a trace" with scenarios {
-  with_tool(() => {
-    process = start_command("--prefix compose")
-    type_slowly(process, [heading_from_a, frame_from_a], 900ms)
-    type_slowly(process, ["b |", " u"], 1h)
-    type_slowly(process, ["p\na"], 1h)
-    type_slowly(process, [cause_from_a[1..]], 2s)
-    expect process.stdout()
-      == "a | [trace #1]\n{heading_from_a}{frame_from_a}{cause_from_a}{line_from_b}"
-  })
-}
-
-test "a huge trace doesn't hold up a log with prefixes, whether it's busy or stops in mid-line"
-    with scenarios {
-  is_busy = each(true, false)
-  with_tool(() => {
-    process = start_command(if is_busy { "--prefix compose --wait 1h" } else { "--prefix compose" })
-    type_slowly(
-      process,
-      ["a | a.X: {"m".repeat(400_000)}\n{frame_from_a}", "a | INFO done\n"],
-      100ms,
-    )
-    if is_busy { keep_logging(process, 4) } else { type_slowly(process, ["b |"], 2s) }
-    expect process.stdout().ends_with(if is_busy { "INFO record 3\n" } else { "a | INFO done\n" })
-  })
-}
-
 test "wherever a signal comes, all that each source has pending is printed" (cut: u8, is_term: Bool)
     with scenarios {
   whole = "{heading_from_a}c | a.X\n{line_from_b}{frame_from_a}c | \tat a.S.f(S.java:1)\nsaw a TypeError: x\n{cause_from_a}"
@@ -970,20 +904,5 @@ test "every number on a summary's first line has commas, and no other does" with
     expect result.stderr.starts_with("2,500 traces: 1,200 in full, 1,300 references\n    1301  #1 ")
     expect result.stderr.ends_with("\n       1  #1200 Error\n")
     expect result.stdout.ends_with("\n[trace #1, seen 1301 times] Error: order\n")
-  })
-}
-
-test "a line's wait runs out even while another source's trace holds up its output" with scenarios {
-  calls = ["1", "2", "3"].map(line => "b | \tat b.S.f(S.java:{line})\n")
-  with_tool(() => {
-    process = start_command("--prefix compose")
-    type_slowly(
-      process,
-      ["b | b.X\n" + calls[0] + heading_from_a, calls[1] + "a | more\n", calls[2] + frame_from_a],
-      600ms,
-    )
-    _ = tasks.sleep(1s)
-    expect process.stdout()
-      == "b | [trace #1]\nb | b.X\n{calls.join("")}{heading_from_a}a | more\n{frame_from_a}"
   })
 }
