@@ -32,7 +32,7 @@ test "a reference has the label, the count and the current messages" {
       """
 }
 
-test "the lines that it adds end as the trace's do" {
+test "a label's line and a reference end in CR LF if the trace's lines do" {
   trace = "a.X\r\n\tat a.S.f(S.java:1)\r\n"
   expect fold_both_ways(trace + trace) == "[trace #1]\r\n{trace}[trace #1, seen 2 times] a.X\r\n"
 }

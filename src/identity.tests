@@ -43,7 +43,7 @@ test "messages, libraries, proxies and wrappers don't change a failure" {
   )
 }
 
-test "another root type, line or caller does" {
+test "another root type, line or caller makes another failure" {
   expect not is_same(
     timeout,
     each(
@@ -152,7 +152,7 @@ test "functions of one name in two files are different functions" {
 // Writes a Node error from frames such as "load:7 main:1".
 fn node(heading: Str, frames: Str) -> Text { java(heading, frames).replace("(S.java", " (/s.js:1") }
 
-test "Python's and Node's overflows are known by the functions that recur too" {
+test "Python's and Node's overflows are known by the functions that recur" {
   cycle = "odd even ".repeat(5)
   expect is_same(python(cycle, "RecursionError"), python(cycle + "odd:9 log", "RecursionError"))
   expect not is_same(python(cycle, "KeyError"), python(cycle + "odd:9 log", "KeyError"))

@@ -55,7 +55,7 @@ test "the root may come first, and a circle isn't a root" {
     == "a.P(a.S.f:1) < a.Q()"
 }
 
-test "these aren't the JVM's traces" {
+test "an exception without frames, frames without one and .NET's traces aren't the JVM's" {
   expect outline(
     each(
       "java.lang.NullPointerException\nINFO next",

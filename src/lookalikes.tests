@@ -70,14 +70,14 @@ test "a dump or a backtrace comes out unchanged, whatever is around it, and trac
   }
 }
 
-test "nor is one the message of a Python cause below it" {
+test "a dump or a backtrace isn't the message of a Python cause below it" {
   for stack in other_stacks() {
     expect fold("{stack}NotFound: m\n{cause_link}{python_trace}")
       .starts_with("{stack}[trace #1]\nNotFound")
   }
 }
 
-test "a real trace may have a line that's a little like theirs" {
+test "a real trace may have a line that's a little like a dump's or a backtrace's" {
   message = each(
     "java.lang.Thread.State: BLOCKED",
     "m\n\"order\" #12 is unpaid",

@@ -25,7 +25,7 @@ test "a name in a plain Error's message doesn't make a new failure" {
       """
 }
 
-test "nor does one after a dotted class name, though another class does" {
+test "a name in a dotted class's message doesn't make a new failure, but another class does" {
   expect fold("""
     com.acme.Declined: Payment failed for Alice: card declined
     \tat com.acme.Pay.charge(Pay.java:4)
@@ -50,7 +50,7 @@ test "nor does one after a dotted class name, though another class does" {
       """
 }
 
-test "nor does a class that a message mentions" {
+test "a class that a message mentions doesn't make a new failure" {
   expect fold("""
     Exception in thread "Thread-0" java.lang.IllegalStateException: No handler for com.acme.Cart: giving up
     \tat com.acme.Pay.charge(Pay.java:4)
@@ -156,7 +156,7 @@ test "a line without a sure type is known by every word that could be one" {
       """
 }
 
-test "an error's code still counts" {
+test "a code tells Node errors apart, whatever their messages" {
   expect fold("""
     Error: cannot read for Alice: gone
         at charge (/srv/pay.js:4:9) \{
@@ -355,7 +355,7 @@ test "a heading's type is the words that the rule counts" (parts: List<Part>) {
   expect_counted_words(parts)
 }
 
-test "that holds for every heading of three words" {
+test "every heading of three words has the type that the rule counts" {
   parts = Word.all.flat_map(word => [false, true].map(has_colon => Part { word, has_colon }))
   for first in parts {
     for second in parts {
@@ -612,7 +612,7 @@ test "a numeric code counts, and is the same in quotes" {
       """
 }
 
-test "so does a cause's, with its sign" {
+test "a cause's numeric code counts, with its sign" {
   expect fold("""
     Error: save failed
         at save (/srv/api.js:9:3) \{
@@ -761,7 +761,9 @@ test "a semicolon after a JVM exception's dotted name ends its type, wherever it
   }
 }
 
-test "it does so just as a colon does, whatever is above it or before it" (parts: List<Part>) {
+test "a semicolon ends a JVM type just as a colon does, whatever is above it or before it" (
+  parts: List<Part>,
+) {
   above = each(
     "",
     "saw a TypeError: x\n",
@@ -782,12 +784,12 @@ test "it does so just as a colon does, whatever is above it or before it" (parts
     == summary_of("{above}{prefix}{name}: {message}\n{jvm_frame}")
 }
 
-test "so a sure type in the message doesn't hide a doubtful one before it" {
+test "a sure type after a semicolon doesn't hide a doubtful one before it" {
   expect summary_of("12:00:01 ERROR a.Declined; after a.XException: x\n{jvm_frame}")
     .ends_with("#1 a.Declined a.XException")
 }
 
-test "no other semicolon ends a type" {
+test "a semicolon ends no type in a message, after an undotted name, or in Node or Python" {
   sax = "a.SAXParseException; lineNumber: 1"
   (log, root) = each(
     ("Exception in thread \"main\" a.XException: {sax}\n{jvm_frame}", "a.XException"),

@@ -209,7 +209,7 @@ test "an error that a cause's message mentions doesn't take its frames or its co
     == "Error(f:1:1) < Error [EACCES](g:2:1)"
 }
 
-test "a member has a code too, and so has a cause that fits on one line" {
+test "a member has its code, and so has a cause that fits on one line" {
   expect outline("Error\n    at f (/a.js:1:1) \{\n  [cause]: [Error: x] \{ code: 'ENOENT' }\n}")
     == "Error(f:1:1) < Error [ENOENT]()"
   expect outline("""

@@ -102,7 +102,7 @@ test "a library's frames are known by its folder" {
   expect outline(raised.replace("a.py", "{folder}/a.py")) == "KeyError(f:1 library)"
 }
 
-test "a member's frames are turned around too" {
+test "a member's frames are turned around, so that the innermost is first" {
   inner = "|   File \"shop.py\", line 3, in query\n"
   expect outline(group.replace(inner, "|   File \"shop.py\", line 2, in load\n    {inner}"))
     .contains("member TimeoutError(query:3, load:2)")
