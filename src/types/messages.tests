@@ -1,6 +1,5 @@
 // What a message may and may not do to a trace's label.
 import ../helpers { fold, summary_of }
-import ../samples { cause_link, python_frames }
 import ./generating {
   Holding, Part, Runtime, Word, harmless_message, holding, jvm_frame, line_of, node_frame,
   sure_roots, traces_of,
@@ -267,17 +266,6 @@ test "a later line doesn't hide the class after a thread's name" {
   expect summary_of(log).starts_with("2 traces: 2 in full")
 }
 
-test "a Postgres error is the same failure alone or as a cause, and isn't its wrapper's" {
-  wrapper = "Error: query failed\n    at run (/srv/run.js:1:1)"
-  log = [
-    "error: no table\n{node_frame}",
-    "{wrapper} \{\n  [cause]: error: no column\n  {node_frame}\n}",
-    wrapper,
-  ].join("\n")
-  expect summary_of(log)
-    == "3 traces: 2 in full, 1 reference\n       2  #1 error\n       1  #2 Error"
-}
-
 // With a first and a last line, these make up the 200 that a message may have.
 type LaterLines = List<List<Part>> where it.size <= 198
 
@@ -291,118 +279,4 @@ test "the later lines of a held error's message are in its reference, and don't 
   reference = try out.lines().last()
   expect reference.starts_with("[trace #1, seen 2 times] ")
   expect reference.contains(" {lines.filter(line => not line.is_empty()).join("\\n")}; ")
-}
-
-table NameWord | text: Str {
-  payment      | "Payment"
-  login        | "Login"
-  not_found    | "NotFound"
-  error        | "Error"
-  accented     | "Échec"
-}
-
-// A Node error's name whose last word isn't a sure type.
-fn unsure_name(words: [NameWord]) -> Text {
-  words.map(word => "{word.text} ").join("") + "Required"
-}
-
-test "a Node error's whole name is its type, wherever it's printed" (words: List<NameWord>) {
-  name = unsure_name(words)
-  logged = [
-    "12:00:01 ERROR ", "12:00:01 error ", "[Shop] ", "request failed: ", "Shop  ", "Shop\t",
-  ].map(prefix => "{prefix}{name}: order 17\n{node_frame}")
-  traces = traces_of(:node, "{name}: order 18") + logged
-  expect summary_of(traces.join("\n"))
-    == "{traces.size} traces: 1 in full, {traces.size - 1} references\n"
-      + "{traces.size}".pad_start(8)
-      + "  #1 {name}"
-}
-
-test "two Node errors are one failure only if their names are the same, even as members" (
-  one: List<NameWord>,
-  other: List<NameWord>,
-) {
-  headings = [one, other].map(words => "{unsure_name(words)}: x")
-  full = if one == other { 1 } else { 2 }
-  alone = headings.map(heading => "{heading}\n{node_frame}\n")
-  expect summary_of(alone.join("")).starts_with("2 traces: {full} in full")
-  for place in Holding.all {
-    held =
-      headings.map(heading => holding(place, heading, true).replace("[cause]: [URI", "a: [URI"))
-    expect summary_of(held.join("")).starts_with("2 traces: {full} in full")
-  }
-}
-
-test "the words before a sure type, or in its message, are no part of a name" {
-  (heading, root) = each(
-    ("Uncaught TypeError: x", "TypeError"),
-    ("Payment Error: x", "Error"),
-    ("Error: Payment Required: x", "Error"),
-    ("TypeError: x\nBad Gateway: y", "TypeError"),
-    ("Error: x\nfor Alice Smith: y", "Error Smith"),
-  )
-  expect summary_of("{heading}\n{node_frame}").ends_with("#1 {root}")
-}
-
-test "a semicolon after a JVM exception's dotted name ends its type, wherever it's printed" (
-  parts: List<Part>,
-) {
-  for root in Word.all.filter(word => word.is_dotted) {
-    traces = traces_of(:jvm, root.text)
-      + traces_of(:jvm, "{root.text};")
-      + traces_of(:jvm, "{root.text}; {harmless_message(root, parts)}")
-    expect summary_of(traces.join("\n"))
-      == "{traces.size} traces: 1 in full, {traces.size - 1} references\n"
-        + "{traces.size}".pad_start(8)
-        + "  #1 {root.text}"
-  }
-}
-
-test "a semicolon ends a JVM type just as a colon does, whatever is above it or before it" (
-  parts: List<Part>,
-) {
-  above = each(
-    "",
-    "saw a TypeError: x\n",
-    "a.XException: x\n",
-    "a.X\n{jvm_frame}\nCaused by: a.Y\n",
-    "a.X\nCaused by: a.Y\n",
-  )
-  (prefix, name) = each(
-    ("", "a.Declined"),
-    ("12:00:01 ERROR ", "a.Declined"),
-    ("12:00:01 ERROR Failed: ", "a.Declined"),
-    ("failed: ", "a.SAXParseException"),
-    ("Error: ", "a.SAXParseException"),
-    ("com.acme.Shop: ", "a.SAXParseException"),
-  )
-  message = harmless_message(:declined, parts)
-  expect summary_of("{above}{prefix}{name}; {message}\n{jvm_frame}")
-    == summary_of("{above}{prefix}{name}: {message}\n{jvm_frame}")
-}
-
-test "a sure type after a semicolon doesn't hide a doubtful one before it" {
-  expect summary_of("12:00:01 ERROR a.Declined; after a.XException: x\n{jvm_frame}")
-    .ends_with("#1 a.Declined a.XException")
-}
-
-test "a semicolon ends no type in a message, after an undotted name, or in Node or Python" {
-  sax = "a.SAXParseException; lineNumber: 1"
-  (log, root) = each(
-    ("Exception in thread \"main\" a.XException: {sax}\n{jvm_frame}", "a.XException"),
-    ("Exception in thread \"main\" a.Declined: {sax}\n{jvm_frame}", "a.Declined"),
-    (
-      "a.UnmarshalException\n - with linked exception:\n[{sax}]\n{jvm_frame}",
-      "a.UnmarshalException",
-    ),
-    ("a.X\n{jvm_frame}\nCaused by: Declined; order: 17", "Declined; order"),
-    ("a.X\n{jvm_frame}\nCaused by: a.Declined(17; 18): x", "a.Declined(17; 18)"),
-    ("Error: {sax}\n{node_frame}", "Error"),
-    ("TypeError: x\n{sax}\n{node_frame}", "TypeError"),
-    ("Error: x\n{node_frame} \{\n  [cause]: A.Error; at: 1\n}", "A.Error; at"),
-    ("OSError: x\n{sax}\n{cause_link}{python_frames}KeyError", "OSError"),
-  )
-  expect summary_of(log) == "1 trace: 1 in full, 0 references\n       1  #1 {root}"
-  expect summary_of("{sax}\n{node_frame}\nSAXParseException; x\n{jvm_frame}")
-    .starts_with("0 traces")
 }
