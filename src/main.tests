@@ -1,6 +1,5 @@
-// Runs the real main on a simulated machine. The tests here are of its input, its exit codes and
-// the options on frames. Those in command/ use these helpers, and have a file for each other
-// subject.
+// Runs the real main on a simulated machine. The tests here are of its input and its exit codes.
+// Those in command/ use these helpers, and have a file for each other subject.
 import tasks
 import server/scenarios { CommandResult, run_command, start_command }
 import ./samples { folded_retry_log, retry_log }
@@ -49,22 +48,17 @@ test "a missing file or a wrong option exits with 2" with scenarios {
   })
 }
 
+test "a --wait of no time exits with 2, and the message names it" with scenarios {
+  with_tool(() => {
+    result = run_command("--wait 0s", input: "hello\n")
+    expect result.exit_code == 2 and result.stdout == "" and result.stderr.contains("--wait")
+  })
+}
+
 test "a reader that goes away ends the tool with 141" with scenarios {
   with_tool(() => {
     process = start_command("in")
     process.close_output()
     expect process.wait_for_exit(1m) == 141
-  })
-}
-
-test "options widen what counts as the same failure, but never to another type" with scenarios {
-  called = "a.X\n\tat a.S.f(S.java:1)\n\tat b.T.g(T.java:"
-  input = "{called}1)\n{called}2)\n{called.replace("a.X", "a.Y")}2)\n"
-  with_tool(() => {
-    expect run_command("", input: input).stdout.count("seen 2 times") == 0
-    for arguments in ["--ignore-lines", "--app a.S", "--library x --library T.java"] {
-      expect run_command(arguments, input: input).stdout
-        .contains("seen 2 times] a.X\n[trace #2]\na.Y")
-    }
   })
 }

@@ -40,6 +40,28 @@ test "a search shows whole traces, with the labels and counts of the whole log" 
   })
 }
 
+test "a search treats a logger's line and the trace below it apart" with scenarios {
+  input = """
+    12:00:01 ERROR order 17 failed
+    Traceback (most recent call last):
+      File "shop.py", line 7, in load
+    KeyError: 'cart'
+    12:00:02 ERROR order 18 failed
+    Traceback (most recent call last):
+      File "shop.py", line 7, in load
+    KeyError: 'cart'
+
+    """
+  output = """
+    12:00:02 ERROR order 18 failed
+
+    """
+  with_tool(() => {
+    result = run_command("--grep 'order 18'", input: input)
+    expect result == CommandResult { stdout: output }
+  })
+}
+
 test "a search shows a repeat for a frame that its reference leaves out" with scenarios {
   call = "\tat com.acme.Store.save(Store.java:9)\r\n"
   first = "java.io.IOException: disk 1\r\n{call}"
