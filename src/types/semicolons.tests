@@ -1,5 +1,5 @@
 // Where a semicolon ends a type, as in the JVM's `org.xml.sax.SAXParseException; lineNumber: 1`.
-import ../helpers { summary_of }
+import ../helpers { fold, summary_of }
 import ../samples { cause_link, python_frames }
 import ./generating { Part, Word, harmless_message, jvm_frame, node_frame, traces_of }
 
@@ -64,4 +64,27 @@ test "a semicolon ends no type in a message, after an undotted name, or in Node 
   expect summary_of(log) == "1 trace: 1 in full, 0 references\n       1  #1 {root}"
   expect summary_of("{sax}\n{node_frame}\nSAXParseException; x\n{jvm_frame}")
     .starts_with("0 traces")
+}
+
+test "a word between a type's semicolon and a colon stands alone, as it does between two colons" {
+  expect summary_of("Error: failed a.Declined; NoCard: x\n{jvm_frame}").ends_with("#1 Error NoCard")
+}
+
+test "a later line with a semicolon starts a JVM heading, unless it's indented further" {
+  (above, sax) = ("TypeError: x\n", "a.SAXParseException; line 1\n{jvm_frame}\n")
+  expect fold("{above}{sax}") == "{above}[trace #1]\n{sax}"
+  expect fold("{above}  {sax}") == "[trace #1]\n{above}  {sax}"
+}
+
+test "a name before a semicolon only lets a heading have several lines above the JVM's frames" {
+  first = "a.SAXParseException; Line: 1\n"
+  expect summary_of("{first}more\n{jvm_frame}").ends_with("#1 a.SAXParseException")
+  expect summary_of("{first}more\n{node_frame}").starts_with("0 traces")
+  expect summary_of("{first}\n{node_frame}").ends_with("#1 Line")
+}
+
+test "above a frame that could be the JVM's or Node's, a semicolon decides whose rule is used" {
+  frame = "    at /srv/v1.0/(shop.old)/pay.js:4:9"
+  expect summary_of("Payment Required: x\n{frame}").ends_with("#1 Payment Required")
+  expect summary_of("Payment Required: a.Declined; x\n{frame}").ends_with("#1 Required a.Declined")
 }
