@@ -1,8 +1,7 @@
 // Says which pieces a source's lines make when they're read alone. Only claims use it.
-import ./backlog {
-  Line, Patience, are_in_time, is_late, is_quiet, is_unbroken, originals_of, texts_of,
-}
+import ./backlog { Line, are_in_time, is_unbroken, originals_of, texts_of }
 import ./reading { Piece, first_piece, has_frames, without_frames }
+import ./waiting { Patience, is_overdue, is_quiet }
 
 // A piece, and the number of its first line in the whole log.
 pub spec data Placed { piece: Piece, number: Int }
@@ -22,11 +21,11 @@ spec fn stretch_size(lines: [Line], patience: Patience) -> Int {
 spec fn in_time_size(lines: [Line], patience: Patience) -> Int {
   decreases lines.size
   claim min(1, lines.size) <= result <= lines.size and are_in_time(lines[..result], patience)
-  claim result == lines.size or is_late(lines[0].stamp, lines[result].stamp, patience)
+  claim result == lines.size or is_overdue(lines[0].stamp, lines[result].stamp, patience)
 
   if lines.size <= 1 { return lines.size }
   earlier = in_time_size(lines[..lines.size - 1], patience)
-  if earlier < lines.size - 1 or is_late(lines[0].stamp, lines[earlier].stamp, patience) {
+  if earlier < lines.size - 1 or is_overdue(lines[0].stamp, lines[earlier].stamp, patience) {
     return earlier
   }
 
@@ -71,7 +70,7 @@ pub spec fn read_alone(lines: [Line], patience: Patience) -> List<Placed>? {
 pub proof fn is_as_without_prefixes(lines: [Line], patience: Patience) {
   require is_unbroken(lines, patience)
   require every one in lines {
-    every other in lines { not is_late(one.stamp, other.stamp, patience) }
+    every other in lines { not is_overdue(one.stamp, other.stamp, patience) }
   }
 
   decreases lines.size
@@ -116,7 +115,7 @@ pub spec fn is_placed_as(placed: Placed, piece: Piece, lines: [Line]) -> Bool {
 pub spec fn is_overdue_after(lines: [Line], count: Int, patience: Patience) -> Bool {
   1 <= count <= lines.size
     and are_in_time(lines[..count], patience)
-    and (count == lines.size or is_late(lines[0].stamp, lines[count].stamp, patience))
+    and (count == lines.size or is_overdue(lines[0].stamp, lines[count].stamp, patience))
 }
 
 // A line that had no frames when its wait ran out is ordinary, whatever comes later.

@@ -1,34 +1,6 @@
 // Holds the lines of a log with prefixes until they're printed, with each source's kept apart.
 import ./prefixes { Source }
-
-// A point in the log: how many lines came before it, and how long was spent waiting for them.
-pub data Stamp { lines: Size = 0, waited: Duration = 0s }
-
-// A source is quiet after this many lines of other sources, or this much waiting.
-pub data Patience { lines: Size = 10_000, wait: Duration }
-
-// Whether a source whose last line came at `last` has gone quiet by `now`.
-pub spec fn is_quiet(last: Stamp, now: Stamp, patience: Patience) -> Bool {
-  others = now.lines - (last.lines + 1)
-  others >= patience.lines or now.waited - last.waited >= patience.wait
-}
-
-fn Patience.has_run_out(self, last: Stamp, now: Stamp) -> Bool {
-  claim result == is_quiet(last, now, self)
-
-  now.lines - last.lines > @lines or now.waited - last.waited >= @wait
-}
-
-// Whether a line that came at `start` has waited for frames as long as it may by `now`.
-pub spec fn is_late(start: Stamp, now: Stamp, patience: Patience) -> Bool {
-  now.waited - start.waited >= patience.wait
-}
-
-fn Patience.time_left(self, start: Stamp, now: Stamp) -> Duration {
-  claim (result == 0s) == is_late(start, now, self)
-
-  max(@wait - (now.waited - start.waited), 0s)
-}
+import ./waiting { Patience, Stamp, is_overdue, is_quiet }
 
 // `text` is the line without its prefix.
 pub data Line { original: List<u8>, text: List<u8>, stamp: Stamp }
@@ -43,7 +15,7 @@ pub spec fn is_unbroken(lines: [Line], patience: Patience) -> Bool {
 
 // Whether these lines all came while the first could still wait for frames.
 pub spec fn are_in_time(lines: [Line], patience: Patience) -> Bool {
-  every at in 1..lines.size { not is_late(lines[0].stamp, lines[at].stamp, patience) }
+  every at in 1..lines.size { not is_overdue(lines[0].stamp, lines[at].stamp, patience) }
 }
 
 // A source's first held lines. If they're complete, it went quiet or the log ended after them.
@@ -162,7 +134,7 @@ pub spec fn Backlog.starts_with(self, window: Window) -> Bool {
     and window.is_complete == (goes_quiet or (window.is_all and @is_ended))
     and are_in_time(all[..window.in_time], @patience)
     and window.is_overdue
-      == is_late(all[0].stamp, all.get(window.in_time)?.stamp else @now, @patience)
+      == is_overdue(all[0].stamp, all.get(window.in_time)?.stamp else @now, @patience)
     and (window.is_overdue or window.in_time == count)
 }
 
@@ -175,7 +147,7 @@ pub fn Backlog.window(self, limit: Int) -> Window {
   lines = @held[@next_source()]
   var size = 1
   while size < min(limit, lines.size)
-      and not @patience.has_run_out(lines[size - 1].stamp, lines[size].stamp) {
+      and not @patience.finds_quiet(lines[size - 1].stamp, lines[size].stamp) {
     invariant 1 <= size <= all.size and is_unbroken(all[..size], @patience)
 
     size += 1
@@ -193,7 +165,7 @@ pub fn Backlog.window(self, limit: Int) -> Window {
   Window {
     texts: List.filled_by(size, at => lines[at].text[..]),
     originals: List.filled_by(size, at => lines[at].original[..]),
-    is_complete: (is_all and @is_ended) or @patience.has_run_out(lines[size - 1].stamp, next),
+    is_complete: (is_all and @is_ended) or @patience.finds_quiet(lines[size - 1].stamp, next),
     is_all,
     in_time,
     is_overdue: @patience.time_left(lines[0].stamp, lines.get(in_time)?.stamp else @now) == 0s,

@@ -8,7 +8,7 @@ import ./lines { joined, lines_of }
 import ./printing
 import ./reading { Piece, lines_in, pieces_of }
 import ./search { Search, is_shown }
-import ./waits { Waits }
+import ./waiting { Patience, Waits }
 
 // Held bytes are read again when more arrive. Past this size they have to double first, so that a
 // huge trace or line doesn't take quadratic time.
@@ -68,8 +68,12 @@ spec fn read_whole(bytes: [u8]) -> List<Piece>? {
   if bytes.size <= Size.max_items() { pieces_of(lines_of(bytes)) } else { none }
 }
 
-// Part of a log that's read on its own. A silence ends one, and a line that waited too long for
-// frames is one by itself. The stretch above such a line has `ahead`, all that had come after it.
+// Part of a log that's read on its own. One ends where the log goes quiet, and an overdue line is
+// one by itself.
+//
+// The stretch above an overdue line didn't end at a quiet point. Its pieces were read while later
+// lines were already there, and a reader looks at those to find where a piece ends. So the pieces
+// are only known to be right for the stretch with `ahead`, all that had come after it by then.
 pub spec data Stretch { bytes: List<u8>, ahead: List<u8> = [] }
 
 pub spec fn bytes_of(stretches: [Stretch]) -> [u8] { stretches.flat_map(one => one.bytes[..]) }
@@ -97,9 +101,7 @@ pub type Filter {
   held: List<u8> = [],
   // How much was still held after the last reading.
   left_over: Size = 0,
-  waits: Waits = Waits.new(),
-  // Whether the first held line is known to have frames, so that only a silence ends its wait.
-  has_frames: Bool = false,
+  pub readonly waits: Waits,
   // All that has been fed: the stretches that have ended, and then the one that's open.
   pub readonly ended: ProofOnly<List<Stretch>> = proof_only([]),
   pub readonly open: ProofOnly<List<u8>> = proof_only([]),
@@ -117,19 +119,28 @@ pub type Filter {
   }
 
 // All that has been fed.
-pub spec fn Filter.log(self) -> [u8] { bytes_of(@ended) + @open }
+pub spec fn Filter.input(self) -> [u8] { bytes_of(@ended) + @open }
 
 // All that has been returned.
 pub spec fn Filter.output(self) -> [u8] { output_of(@folder) }
 
-pub fn Filter.new(rules: Rules, search: Search = Search.everything()) -> Filter {
+pub spec fn Filter.has_settings_of(self, other: Filter) -> Bool {
+  @folder.has_settings_of(other.folder) and @waits.patience == other.waits.patience
+}
+
+pub fn Filter.new(
+  rules: Rules,
+  patience: Patience,
+  search: Search = Search.everything(),
+) -> Filter {
   claim result.folder.rules == rules
     and result.folder.search == search
     and result.folder.pieces.is_empty()
     and result.ended.is_empty()
     and result.open.is_empty()
+  claim result.waits.patience == patience and result.waits.timeouts == 0s
 
-  Filter { folder: Folder.new(rules, search) }
+  Filter { folder: Folder.new(rules, search), waits: Waits.new(patience) }
 }
 
 // Prints each piece with its own verdict.
@@ -166,7 +177,7 @@ fn whole_lines(held: [u8], is_complete: Bool) -> List<[u8]> {
 }
 
 fn Filter.release(edit self, is_complete: Bool) -> List<u8> {
-  claim @output() == (old self).output() + result and @folder.has_settings_of(old @folder)
+  claim @output() == (old self).output() + result and @has_settings_of(old self)
   claim if is_complete {
     @ended == old @ended + [Stretch { bytes: old @open }] and @open.is_empty() and @held.is_empty()
   } else {
@@ -182,7 +193,6 @@ fn Filter.release(edit self, is_complete: Bool) -> List<u8> {
   @held.remove_range(0, used)
   @left_over = @held.size
   @waits.remove(used)
-  if used > 0 { @has_frames = false }
   @ended = proof_only(if is_complete { @ended + [Stretch { bytes: @open }] } else { @ended })
   @open = proof_only(if is_complete { [] } else { @open })
   prove every coming: Coming {
@@ -209,7 +219,7 @@ fn Filter.hold(edit self, chunk: [u8]) {
 
 // Takes more of the log, and returns the output that's now certain.
 pub fn Filter.feed(edit self, chunk: [u8]) -> List<u8> {
-  claim @output() == (old self).output() + result and @folder.has_settings_of(old @folder)
+  claim @output() == (old self).output() + result and @has_settings_of(old self)
   claim @ended == old @ended and @open == old @open + chunk
 
   @hold(chunk)
@@ -220,7 +230,7 @@ pub fn Filter.feed(edit self, chunk: [u8]) -> List<u8> {
 
 // Returns the output that's certain, which `feed` may have put off while it held a lot.
 pub fn Filter.catch_up(edit self) -> List<u8> {
-  claim @output() == (old self).output() + result and @folder.has_settings_of(old @folder)
+  claim @output() == (old self).output() + result and @has_settings_of(old self)
   claim @ended == old @ended and @open == old @open
 
   if @held.size == @left_over { return [] }
@@ -229,21 +239,36 @@ pub fn Filter.catch_up(edit self) -> List<u8> {
 
 // Counts time that was spent waiting for input, unless that was for the rest of a line.
 pub fn Filter.count_wait(edit self, time: Duration) {
-  if @held.ends_with("\n") { @waits.count(time) }
+  if @held.ends_with("\n") { @waits.count_wait(time) }
 }
 
-// How much longer the first held line may wait for frames.
-pub fn Filter.time_left(self, wait: Duration) -> Duration {
-  if @has_frames or not @held.ends_with("\n") { return forever }
-  max(wait - @waits.longest(), 0s)
+// The rest of a half-written line may take any time.
+fn Filter.until_overdue(self) -> Duration {
+  if @held.ends_with("\n") { @waits.until_overdue() } else { forever }
+}
+
+// How long the next read may wait, before `time_out` may have something to return.
+pub fn Filter.wait_limit(self) -> Duration {
+  until_quiet = @waits.until_quiet()
+  if until_quiet == 0s { forever } else { min(until_quiet, @until_overdue()) }
+}
+
+// Returns the output that's due, now that a read with this limit has timed out.
+pub fn Filter.time_out(edit self, limit: Duration) -> List<u8> {
+  claim @output() == (old self).output() + result and @has_settings_of(old self)
+  claim @input() == (old self).input() and @waits.timeouts == old @waits.timeouts + limit
+
+  @waits.count_timeout(limit)
+  if @waits.until_quiet() == 0s { @release_quiet() } else { @release_overdue() }
 }
 
 // Reads the first held line on its own, and then those after it without it.
 fn Filter.release_line(edit self, size: Size) -> List<u8> {
   require size <= @held.size
-  claim @output() == (old self).output() + result and @folder.has_settings_of(old @folder)
-  claim @log() == (old self).log()
+  claim @output() == (old self).output() + result and @has_settings_of(old self)
+  claim @input() == (old self).input()
 
+  // What was released before this line stays as it was read, with all that's now held below it.
   spec before = self
   @ended = proof_only(@ended + [Stretch { bytes: @open[..@open.size - @held.size], ahead: @held }])
   later = @held.split_off(size)
@@ -254,19 +279,18 @@ fn Filter.release_line(edit self, size: Size) -> List<u8> {
   out + @release(false)
 }
 
-// Returns the output for the lines that have had no frames within `wait`, and all that they held
-// up.
-pub fn Filter.release_overdue(edit self, wait: Duration) -> List<u8> {
-  claim @output() == (old self).output() + result and @folder.has_settings_of(old @folder)
-  claim @log() == (old self).log()
-  claim @time_left(wait) > 0s
+// Returns the output for the overdue lines that have no frames, and all that they held up.
+pub fn Filter.release_overdue(edit self) -> List<u8> {
+  claim @output() == (old self).output() + result and @has_settings_of(old self)
+  claim @input() == (old self).input()
+  claim @until_overdue() > 0s
 
   var out = @catch_up()
-  while @time_left(wait) == 0s {
+  while @until_overdue() == 0s {
     if reading.without_frames(whole_lines(@held, true))?.lines[0].size is some(size) {
       out.append(@release_line(size))
     } else {
-      @has_frames = true
+      @waits.note_frames()
     }
   }
 
@@ -275,13 +299,13 @@ pub fn Filter.release_overdue(edit self, wait: Duration) -> List<u8> {
 
 // Returns the output for what's held, when the log has gone quiet. A writer that stopped partway
 // through a line has more to say, so then its trace is still held.
-pub fn Filter.pause(edit self) -> List<u8> {
-  claim @output() == (old self).output() + result and @folder.has_settings_of(old @folder)
-  claim @log() == (old self).log()
+pub fn Filter.release_quiet(edit self) -> List<u8> {
+  claim @output() == (old self).output() + result and @has_settings_of(old self)
+  claim @input() == (old self).input()
 
-  // After a whole line, nothing is held back. In the middle of one, a silence ends nothing.
-  claim if @log().ends_with("\n") {
-    joined(lines_in(@folder.pieces)) == @log()
+  // After a whole line, nothing is held back. In the middle of one, nothing ends.
+  claim if @input().ends_with("\n") {
+    joined(lines_in(@folder.pieces)) == @input()
   } else {
     @ended == old @ended and @open == old @open
   }
@@ -291,9 +315,9 @@ pub fn Filter.pause(edit self) -> List<u8> {
 
 // Returns the rest of the output, when the log has ended.
 pub fn Filter.finish(edit self) -> List<u8> {
-  claim @output() == (old self).output() + result and @folder.has_settings_of(old @folder)
+  claim @output() == (old self).output() + result and @has_settings_of(old self)
   claim @ended == old @ended + [Stretch { bytes: old @open }] and @open.is_empty()
-  claim joined(lines_in(@folder.pieces)) == @log()
+  claim joined(lines_in(@folder.pieces)) == @input()
   claim if read_stretches(@ended) is some(all) { @folder.pieces == all }
 
   out = @release(true)

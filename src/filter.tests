@@ -91,15 +91,15 @@ test "a trace that's too long to read again for each chunk is still read whole" 
   trace = "{heading}\tat a.S.f(S.java:1)\n"
   var filter = new_filter(), out = List<u8>()
   for chunk in "{trace}{trace}done\n".bytes.chunks(60_000) { out.append(filter.feed(chunk)) }
-  out.append(filter.pause())
+  out.append(filter.release_quiet())
   expect out == "[trace #1]\n{trace}[trace #1, seen 2 times] {heading}done\n".bytes
 }
 
 test "a silence after a whole line ends a trace, and each part is judged by what it holds" {
   wrapper = "a.Wrapper\n\tat a.S.f(S.java:1)\n"
   var filter = new_filter()
-  expect filter.feed(wrapper) == [] and filter.pause() == "[trace #1]\n{wrapper}".bytes
-  expect filter.feed("{wrapper}Caused") == [] and filter.pause() == []
+  expect filter.feed(wrapper) == [] and filter.release_quiet() == "[trace #1]\n{wrapper}".bytes
+  expect filter.feed("{wrapper}Caused") == [] and filter.release_quiet() == []
   expect filter.feed(" by: a.Root\n") == []
   expect filter.finish() == "[trace #2]\n{wrapper}Caused by: a.Root\n".bytes
 }

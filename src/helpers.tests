@@ -3,11 +3,14 @@ import ./filter { Filter }
 import ./identity { Rules }
 import ./printing
 import ./search { Search }
+import ./waiting { Patience }
 
 // A chunk of this size holds any test's log.
 const whole = 1 << 40
 
-pub fn new_filter(search: Search = Search.everything()) -> Filter { Filter.new(Rules {}, search) }
+pub fn new_filter(search: Search = Search.everything()) -> Filter {
+  Filter.new(Rules {}, Patience { wait: 1s }, search)
+}
 
 // Gives the filter all of a log, and returns all of its output.
 pub fn run_filter(edit filter: Filter, log: [u8], chunk_size: Int = whole) -> List<u8> {

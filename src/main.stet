@@ -4,7 +4,6 @@ import io
 import sockets
 import system
 import tasks
-import ./backlog { Patience }
 import ./filter { Filter, Stretch, bytes_of, output_for, read_stretches }
 import ./identity { Rules }
 import ./lines { joined }
@@ -13,6 +12,7 @@ import ./prefixes { Pattern }
 import ./printing
 import ./reading { lines_in }
 import ./search { Search }
+import ./waiting { Patience }
 
 // How often a busy log's output catches up after a huge line or trace.
 const catch_up_interval = 1s
@@ -69,14 +69,14 @@ fn write(output: [u8]) {
   }
 }
 
-type Arrival = chunk(List<u8>) | quiet(Duration) | ended | stopped
+type Arrival = chunk(List<u8>) | timed_out(Duration) | ended | stopped
 
-fn receive(edit input: io.Reader, wait: Duration) -> Arrival {
+fn receive(edit input: io.Reader, limit: Duration) -> Arrival {
   claim io.Reader.next.calls.size <= 1
   claim if succeeds {
     match result {
       :chunk(chunk) => any io.Reader.next(_) returned next { next == chunk }
-      :quiet(time) => time == wait
+      :timed_out(time) => time == limit
         and (old input).size() is none
         and io.Reader.next failed io.Error { reason: :busy | :canceled, .. }
       :ended => io.Reader.next returned none
@@ -87,12 +87,13 @@ fn receive(edit input: io.Reader, wait: Duration) -> Arrival {
 
   if is_stopping() { return :stopped }
 
-  // Only a stream can go quiet. From a file, `busy` means that it was truncated as it was read.
+  // Only a stream's read can time out. From a file, `busy` means that it was truncated as it was
+  // read.
   next = if input.size() is not none {
     input.next() catch io.Error { reason: :canceled, .. } { return :stopped }
   } else {
-    tasks.limit_waits(wait, () => input.next()) catch io.Error { reason: :busy | :canceled, .. } {
-      return if is_stopping() { :stopped } else { :quiet(wait) }
+    tasks.limit_waits(limit, () => input.next()) catch io.Error { reason: :busy | :canceled, .. } {
+      return if is_stopping() { :stopped } else { :timed_out(limit) }
     }
   }
 
@@ -104,12 +105,12 @@ spec fn received() -> [u8] {
   receive.calls.flat_map(call => if call.result is some(:chunk(chunk)) { chunk } else { [] })
 }
 
-// How long it has been silent since the last chunk.
-spec fn silent_time() -> Duration { silence_after(receive.calls.map(call => call.result)) }
+// The limits of the reads that have timed out since the last chunk, added up.
+spec fn timeouts() -> Duration { timeouts_in(receive.calls.map(call => call.result)) }
 
-spec fn silence_after(arrivals: [Arrival?]) -> Duration {
-  some(some(:quiet(time))) = arrivals.last() else return 0s
-  silence_after(arrivals[..arrivals.size - 1]) + time
+spec fn timeouts_in(arrivals: [Arrival?]) -> Duration {
+  some(some(:timed_out(limit))) = arrivals.last() else return 0s
+  timeouts_in(arrivals[..arrivals.size - 1]) + limit
 }
 
 // Prints the output for the whole input, as it arrives.
@@ -128,15 +129,18 @@ fn fold_input(edit input: io.Reader, rules: Rules, search: Search, wait: Duratio
 
   claim if succeeds {
     bytes_of(result.ended) == received()
-      and (result.ended == [Stretch { bytes: received() }] or receive returned :quiet(_))
+      and (result.ended == [Stretch { bytes: received() }] or receive returned :timed_out(_))
   }
 
   // Only a silence of `wait` or the end of the input ends all that's held, and overdue lines are
   // only looked for when a read has timed out.
   claim before receive(_, limit) { limit <= wait or limit == forever }
-  claim before Filter.pause(_) { last receive returned :quiet(_) and silent_time() >= wait }
-  claim before Filter.release_overdue(_, limit) {
-    last receive returned :quiet(_) and limit == wait
+  claim before Filter.release_quiet(_) {
+    last receive returned :timed_out(_) and timeouts() >= wait
+  }
+
+  claim before Filter.release_overdue(filter) {
+    last receive returned :timed_out(_) and filter.waits.patience.wait == wait
   }
 
   claim Filter.finish.calls.size <= 1
@@ -151,17 +155,17 @@ fn fold_input(edit input: io.Reader, rules: Rules, search: Search, wait: Duratio
     }
   }
 
-  var filter = Filter.new(rules, search), silence = 0s, caught_up = Clock.monotonic()
+  var filter = Filter.new(rules, Patience { wait }, search), caught_up = Clock.monotonic()
   loop {
     invariant io.printed() == filter.output()
     invariant filter.folder.rules == rules and filter.folder.search == search
-    invariant filter.log() == received()
-    invariant filter.ended.is_empty() or receive returned :quiet(_)
-    invariant silence == silent_time() and silence >= 0s
+    invariant filter.input() == received()
+    invariant filter.ended.is_empty() or receive returned :timed_out(_)
+    invariant filter.waits.patience.wait == wait and filter.waits.timeouts == timeouts()
+    invariant timeouts() >= 0s
 
-    limit = if silence >= wait { forever } else { min(wait - silence, filter.time_left(wait)) }
     started = Clock.monotonic()
-    arrival = receive(edit input, limit) catch e {
+    arrival = receive(edit input, filter.wait_limit()) catch e {
       write(filter.finish())  // What was read before the failure isn't lost.
       fail Failure.read_failed(e)
     }
@@ -169,11 +173,9 @@ fn fold_input(edit input: io.Reader, rules: Rules, search: Search, wait: Duratio
     // Time spent on the output doesn't count, and a file never keeps a line waiting.
     if input.size() is none { filter.count_wait(Clock.monotonic() - started) }
 
-    silence = if arrival is :quiet(time) { silence + time } else { 0s }
     match arrival {
       :chunk(chunk) => write(filter.feed(chunk))
-      :quiet(_) =>
-        write(if silence >= wait { filter.pause() } else { filter.release_overdue(wait) })
+      :timed_out(limit) => write(filter.time_out(limit))
       :ended | :stopped => break
     }
 
@@ -215,7 +217,7 @@ fn fold_prefixed(edit input: io.Reader, edit filter: PrefixedFilter) {
 
     match arrival {
       :chunk(chunk) => write(filter.feed(chunk))
-      :quiet(_) => write(filter.catch_up())
+      :timed_out(_) => write(filter.catch_up())
       :ended | :stopped => break
     }
 

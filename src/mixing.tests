@@ -1,5 +1,4 @@
 // Interleaves several sources' logs, and works out the output from the ticket's words.
-import ./backlog { Patience }
 import ./damage { fragments }
 import ./folding { Folder }
 import ./identity { Rules }
@@ -10,6 +9,7 @@ import ./reading { Piece }
 import ./recursion
 import ./samples { python_frames }
 import ./search { Search }
+import ./waiting { Patience }
 
 const whole_traces: List<Text> = [
   "a.X: m\n\tat a.S.f(S.java:1)\nCaused by: a.Y: m\n\tat a.S.g(S.java:2)\n\t... 1 more",

@@ -5,7 +5,7 @@
 part proofs/prefixed
 
 import ./alone { Placed, first_alone, read_alone }
-import ./backlog { Backlog, Line, Patience, Window, is_quiet, is_unbroken, originals_of, texts_of }
+import ./backlog { Backlog, Line, Window, is_unbroken, originals_of, texts_of }
 import ./filter { eager_bytes, text_after }
 import ./folding { Folder }
 import ./identity { Rules }
@@ -14,6 +14,7 @@ import ./prefixes { Pattern, Source }
 import ./printing { SourceCounts }
 import ./reading { Piece, first_piece }
 import ./search { Search, is_shown }
+import ./waiting { Patience }
 
 // Most pieces are one line, so a reader is shown one, and then this many times more at each try.
 const window_growth = 16

@@ -1,7 +1,10 @@
 type Step = add(u8) | remove(u8) | wait(u8)
 
-test "the longest wait is that of the oldest byte that's left" (steps: List<Step>) {
-  var waits = Waits.new(), bytes = List<Duration>()
+// No test waits this long, so the time that's left always shows the whole wait.
+const long_wait = 1_000_000h
+
+test "a line is overdue by the wait of the oldest byte that's left" (steps: List<Step>) {
+  var waits = Waits.new(Patience { wait: long_wait }), bytes = List<Duration>()
   for step in steps {
     match step {
       :add(size) => {
@@ -14,11 +17,11 @@ test "the longest wait is that of the oldest byte that's left" (steps: List<Step
         bytes.remove_range(0, size)
       }
       :wait(seconds) => {
-        waits.count(1s * Int(seconds))
+        waits.count_wait(1s * Int(seconds))
         for edit waited in bytes { waited += 1s * Int(seconds) }
       }
     }
 
-    expect waits.longest() == (bytes.first() else 0s)
+    expect waits.until_overdue() == long_wait - (bytes.first() else 0s)
   }
 }
