@@ -182,7 +182,7 @@ pub fn Backlog.next_source_bytes(self) -> Int {
 }
 
 // How much more waiting would leave the oldest line overdue, or if it is, its source quiet.
-pub fn Backlog.time_left(self) -> Duration {
+pub fn Backlog.wait_limit(self) -> Duration {
   require not @is_empty()
 
   lines = @held[@next_source()]

@@ -39,8 +39,8 @@ test "a source is quiet after enough lines of others since its last, even if it 
 test "a source is quiet after enough waiting since its last line, whatever others write" {
   expect backlog_of("a.b").shown() == "a" and backlog_of("a.A.").shown() == "aA"
   expect backlog_of(each("a..", "a.b.", "a.b.A")).shown() == "a."
-  expect backlog_of(".a.b").time_left() == 1s and backlog_of("a.A.A").time_left() == 2s
-  expect backlog_of("a...").time_left() == 0s
+  expect backlog_of(".a.b").wait_limit() == 1s and backlog_of("a.A.A").wait_limit() == 2s
+  expect backlog_of("a...").wait_limit() == 0s
 }
 
 test "the oldest line is overdue after enough waiting since it came, whatever its source writes" {
@@ -48,7 +48,7 @@ test "the oldest line is overdue after enough waiting since it came, whatever it
     each(("a.A", 2, false), ("a.A.", 2, true), ("a.A.A", 2, true), (".a.AbA", 3, false))
   window = backlog_of(letters).window(9)
   expect window.in_time == in_time and window.is_overdue == is_overdue
-  expect backlog_of("a.A").time_left() == 1s and backlog_of("a.A.").time_left() == 1s
+  expect backlog_of("a.A").wait_limit() == 1s and backlog_of("a.A.").wait_limit() == 1s
 }
 
 test "the end of the log completes only a window that has all of a source's lines" {

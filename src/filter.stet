@@ -1,4 +1,5 @@
 // Turns a log's bytes into the output's, as they arrive. How they're cut up makes no difference.
+// It's for a log without prefixes, and any_filter.stet says how main uses it.
 part proofs/filter
 
 import ./folding { Folder, identities, shown_identities }
@@ -128,17 +129,25 @@ pub spec fn Filter.has_settings_of(self, other: Filter) -> Bool {
   @folder.has_settings_of(other.folder) and @waits.patience == other.waits.patience
 }
 
+pub spec fn Filter.is_new(self) -> Bool {
+  @folder.pieces.is_empty() and @ended.is_empty() and @open.is_empty() and @waits.timeouts == 0s
+}
+
+// Whether the pieces hold all of the input, in order, and are those of each stretch when it's read
+// all at once.
+pub spec fn Filter.is_all_printed(self) -> Bool {
+  @open.is_empty()
+    and joined(lines_in(@folder.pieces)) == @input()
+    and (read_stretches(@ended) is not some(all) or @folder.pieces == all)
+}
+
 pub fn Filter.new(
   rules: Rules,
   patience: Patience,
   search: Search = Search.everything(),
 ) -> Filter {
-  claim result.folder.rules == rules
-    and result.folder.search == search
-    and result.folder.pieces.is_empty()
-    and result.ended.is_empty()
-    and result.open.is_empty()
-  claim result.waits.patience == patience and result.waits.timeouts == 0s
+  claim result.folder.rules == rules and result.folder.search == search
+  claim result.waits.patience == patience and result.is_new()
 
   Filter { folder: Folder.new(rules, search), waits: Waits.new(patience) }
 }
@@ -176,6 +185,7 @@ fn whole_lines(held: [u8], is_complete: Bool) -> List<[u8]> {
   lines
 }
 
+// Returns the output for the held lines. Unless they're complete, that's only what's certain.
 fn Filter.release(edit self, is_complete: Bool) -> List<u8> {
   claim @output() == (old self).output() + result and @has_settings_of(old self)
   claim if is_complete {
@@ -217,7 +227,6 @@ fn Filter.hold(edit self, chunk: [u8]) {
   }
 }
 
-// Takes more of the log, and returns the output that's now certain.
 pub fn Filter.feed(edit self, chunk: [u8]) -> List<u8> {
   claim @output() == (old self).output() + result and @has_settings_of(old self)
   claim @ended == old @ended and @open == old @open + chunk
@@ -228,7 +237,6 @@ pub fn Filter.feed(edit self, chunk: [u8]) -> List<u8> {
   @release(false)
 }
 
-// Returns the output that's certain, which `feed` may have put off while it held a lot.
 pub fn Filter.catch_up(edit self) -> List<u8> {
   claim @output() == (old self).output() + result and @has_settings_of(old self)
   claim @ended == old @ended and @open == old @open
@@ -237,7 +245,6 @@ pub fn Filter.catch_up(edit self) -> List<u8> {
   @release(false)
 }
 
-// Counts time that was spent waiting for input, unless that was for the rest of a line.
 pub fn Filter.count_wait(edit self, time: Duration) {
   if @held.ends_with("\n") { @waits.count_wait(time) }
 }
@@ -247,13 +254,11 @@ fn Filter.until_overdue(self) -> Duration {
   if @held.ends_with("\n") { @waits.until_overdue() } else { forever }
 }
 
-// How long the next read may wait, before `time_out` may have something to return.
 pub fn Filter.wait_limit(self) -> Duration {
   until_quiet = @waits.until_quiet()
   if until_quiet == 0s { forever } else { min(until_quiet, @until_overdue()) }
 }
 
-// Returns the output that's due, now that a read with this limit has timed out.
 pub fn Filter.time_out(edit self, limit: Duration) -> List<u8> {
   claim @output() == (old self).output() + result and @has_settings_of(old self)
   claim @input() == (old self).input() and @waits.timeouts == old @waits.timeouts + limit
@@ -313,12 +318,9 @@ pub fn Filter.release_quiet(edit self) -> List<u8> {
   @release(@held.ends_with("\n"))
 }
 
-// Returns the rest of the output, when the log has ended.
 pub fn Filter.finish(edit self) -> List<u8> {
   claim @output() == (old self).output() + result and @has_settings_of(old self)
-  claim @ended == old @ended + [Stretch { bytes: old @open }] and @open.is_empty()
-  claim joined(lines_in(@folder.pieces)) == @input()
-  claim if read_stretches(@ended) is some(all) { @folder.pieces == all }
+  claim @ended == old @ended + [Stretch { bytes: old @open }] and @is_all_printed()
 
   out = @release(true)
   proof holds_for(self, Coming { bytes: [] })

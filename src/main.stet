@@ -4,13 +4,11 @@ import io
 import sockets
 import system
 import tasks
-import ./filter { Filter, Stretch, bytes_of, output_for, read_stretches }
+import ./any_filter { AnyFilter }
+import ./filter { Filter, Stretch }
 import ./identity { Rules }
-import ./lines { joined }
 import ./prefixed { PrefixedFilter }
 import ./prefixes { Pattern }
-import ./printing
-import ./reading { lines_in }
 import ./search { Search }
 import ./waiting { Patience }
 
@@ -114,55 +112,45 @@ spec fn timeouts_in(arrivals: [Arrival?]) -> Duration {
 }
 
 // Prints the output for the whole input, as it arrives.
-fn fold_input(edit input: io.Reader, rules: Rules, search: Search, wait: Duration) -> Filter {
-  // What's printed is the output for the pieces, which hold all that was read, in order.
-  claim if succeeds {
-    io.printed() == output_for(result.folder.pieces, rules, search)
-      and joined(lines_in(result.folder.pieces)) == received()
+fn fold_input(edit input: io.Reader, edit filter: AnyFilter) {
+  proved require filter.is_new()
+  claim filter.has_settings_of(old filter)
+
+  // It reads to the end or a signal, and prints the output for all that was read, even if a read
+  // then fails.
+  claim if succeeds { last receive returned :ended | :stopped }
+  claim if succeeds or fails :read_failed(_) {
+    filter.input() == received() and filter.is_all_printed() and io.printed() == filter.output()
   }
 
-  // They're the pieces of each stretch, read all at once. So unless a read times out, the output
-  // depends on the input's bytes alone.
-  claim if succeeds and read_stretches(result.ended) is some(pieces) {
-    result.folder.pieces == pieces
+  // Without prefixes, the log is one stretch unless a read times out. So the output then depends on
+  // the input's bytes alone.
+  claim if succeeds and filter is :plain(plain) {
+    plain.ended == [Stretch { bytes: received() }] or receive returned :timed_out(_)
   }
 
-  claim if succeeds {
-    bytes_of(result.ended) == received()
-      and (result.ended == [Stretch { bytes: received() }] or receive returned :timed_out(_))
+  // There, all that's held is only ended by timeouts that add up to `--wait`, or by the end of the
+  // input. Overdue lines are only looked for when a read has timed out.
+  claim before receive(_, limit) {
+    old filter is not :plain(plain) or limit <= plain.waits.patience.wait or limit == forever
   }
 
-  // Only a silence of `wait` or the end of the input ends all that's held, and overdue lines are
-  // only looked for when a read has timed out.
-  claim before receive(_, limit) { limit <= wait or limit == forever }
-  claim before Filter.release_quiet(_) {
-    last receive returned :timed_out(_) and timeouts() >= wait
+  claim before Filter.release_quiet(plain) {
+    last receive returned :timed_out(_) and timeouts() >= plain.waits.patience.wait
   }
 
-  claim before Filter.release_overdue(filter) {
-    last receive returned :timed_out(_) and filter.waits.patience.wait == wait
-  }
-
+  claim before Filter.release_overdue(_) { last receive returned :timed_out(_) }
   claim Filter.finish.calls.size <= 1
 
-  // It reads to the end or a signal. If a read fails, the output for all that came before is still
-  // printed.
-  claim if succeeds { last receive returned :ended | :stopped }
-  claim if fails :read_failed(_) {
-    any Filter.finish(finished) returned _ {
-      io.printed() == output_for(finished.folder.pieces, rules, search)
-        and joined(lines_in(finished.folder.pieces)) == received()
-    }
-  }
-
-  var filter = Filter.new(rules, Patience { wait }, search), caught_up = Clock.monotonic()
+  var caught_up = Clock.monotonic()
   loop {
-    invariant io.printed() == filter.output()
-    invariant filter.folder.rules == rules and filter.folder.search == search
-    invariant filter.input() == received()
-    invariant filter.ended.is_empty() or receive returned :timed_out(_)
-    invariant filter.waits.patience.wait == wait and filter.waits.timeouts == timeouts()
-    invariant timeouts() >= 0s
+    invariant io.printed() == filter.output() and filter.input() == received()
+    invariant filter.has_settings_of(old filter) and filter.is_open()
+    invariant if filter is :plain(plain) {
+      plain.waits.timeouts == timeouts()
+        and timeouts() >= 0s
+        and (plain.ended.is_empty() or receive returned :timed_out(_))
+    }
 
     started = Clock.monotonic()
     arrival = receive(edit input, filter.wait_limit()) catch e {
@@ -170,7 +158,8 @@ fn fold_input(edit input: io.Reader, rules: Rules, search: Search, wait: Duratio
       fail Failure.read_failed(e)
     }
 
-    // Time spent on the output doesn't count, and a file never keeps a line waiting.
+    // Only the read is timed, so a slow reader of the output uses up no line's wait. Nor does a
+    // file.
     if input.size() is none { filter.count_wait(Clock.monotonic() - started) }
 
     match arrival {
@@ -186,59 +175,12 @@ fn fold_input(edit input: io.Reader, rules: Rules, search: Search, wait: Duratio
   }
 
   write(filter.finish())
-  filter
-}
-
-// The same for a log with prefixes, where one source can go quiet while others keep writing.
-fn fold_prefixed(edit input: io.Reader, edit filter: PrefixedFilter) {
-  proved require filter.is_new()
-  claim filter.has_settings_of(old filter)
-
-  // It reads to the end or a signal, and prints the output for all that was read, even if a read
-  // then fails.
-  claim if succeeds { last receive returned :ended | :stopped }
-  claim if succeeds or fails :read_failed(_) {
-    filter.input() == received() and filter.is_all_printed() and io.printed() == filter.output()
-  }
-
-  var caught_up = Clock.monotonic()
-  loop {
-    invariant io.printed() == filter.output() and filter.has_settings_of(old filter)
-    invariant filter.input() == received()
-    invariant filter.is_cut_into_lines() and not filter.backlog.is_ended
-
-    started = Clock.monotonic()
-    arrival = receive(edit input, filter.wait_limit()) catch e {
-      write(filter.finish())
-      fail Failure.read_failed(e)
-    }
-
-    if input.size() is none { filter.count_wait(Clock.monotonic() - started) }
-
-    match arrival {
-      :chunk(chunk) => write(filter.feed(chunk))
-      :timed_out(_) => write(filter.catch_up())
-      :ended | :stopped => break
-    }
-
-    if Clock.monotonic() - caught_up >= catch_up_interval {
-      write(filter.catch_up())
-      caught_up = Clock.monotonic()
-    }
-  }
-
-  write(filter.finish())
 }
 
 fn run(options: Options, pattern: Pattern?, search: Search) {
-  claim never uses Stdout except [fold_input, fold_prefixed]
-  claim if succeeds and pattern is none {
-    fold_input.calls.size == 1 and fold_input returned _ and fold_prefixed never called
-  }
-
-  claim if succeeds and pattern is not none {
-    fold_prefixed.calls.size == 1 and fold_prefixed returned _ and fold_input never called
-  }
+  claim never uses Stdout except [fold_input]
+  claim if succeeds { fold_input.calls.size == 1 and fold_input returned _ }
+  claim before fold_input(_, filter) { (filter is :plain(_)) == (pattern is none) }
 
   var input = io.reader_or_stdin(options.file?.path()) catch e { fail Failure.read_failed(e) }
   rules = Rules {
@@ -247,15 +189,14 @@ fn run(options: Options, pattern: Pattern?, search: Search) {
     ignores_lines: options.ignore_lines,
   }
 
-  if pattern is some(prefix) {
-    patience = Patience { wait: options.wait }
-    var filter = PrefixedFilter.new(prefix, rules, patience, search, options.summary)
-    fold_prefixed(edit input, edit filter)
-    if options.summary { io.print_error(filter.summary()) }
-  } else {
-    filter = fold_input(edit input, rules, search, options.wait)
-    if options.summary { io.print_error(printing.summary(filter.folder)) }
+  patience = Patience { wait: options.wait }
+  var filter: AnyFilter = match pattern {
+    some(prefix) => :prefixed(PrefixedFilter.new(prefix, rules, patience, search, options.summary))
+    none => :plain(Filter.new(rules, patience, search))
   }
+
+  fold_input(edit input, edit filter)
+  if options.summary { io.print_error(filter.summary()) }
 }
 
 fn run_and_report(options: Options) -> u8 {

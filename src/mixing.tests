@@ -174,7 +174,7 @@ fn output(log: [Written], patience: Patience, chunk_size: Int, wanted: [Text] = 
 
     typed.clear()
     filter.count_wait(1s)
-    out.append(filter.catch_up())
+    out.append(filter.time_out())
   }
 
   (out + filter.finish()).utf8_lossy()

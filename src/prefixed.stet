@@ -1,4 +1,5 @@
-// Turns the bytes of a log with prefixes into the output's, as they arrive.
+// Turns the bytes of a log with prefixes into the output's, as they arrive. any_filter.stet says
+// how main uses it.
 //
 // Pieces come out in the order of their first lines, so only the source of the oldest held line is
 // ever read. The others cost nothing while they wait, however many there are.
@@ -249,7 +250,25 @@ fn PrefixedFilter.print_next(edit self, edit out: List<u8>) -> Bool {
   }
 }
 
-// Takes more of the log, and returns the output that's now certain.
+// Returns the output that's certain. Each line has its stamp, so that includes whatever is overdue
+// or quiet by now.
+fn PrefixedFilter.release(edit self) -> List<u8> {
+  claim @output() == (old self).output() + result and @has_settings_of(old self)
+  claim @log == old @log and @unfinished == old @unfinished
+  claim @backlog.is_ended == old @backlog.is_ended
+  claim if @backlog.is_ended { @backlog.is_empty() }
+
+  var out = List<u8>()
+  while not @backlog.is_empty() {
+    if not @print_next(edit out) { break }
+  }
+
+  left_over = @backlog.next_source_bytes()
+  @bytes_to_skip = if left_over > eager_bytes { left_over } else { 0 }
+  @is_behind = false
+  out
+}
+
 pub fn PrefixedFilter.feed(edit self, chunk: [u8]) -> List<u8> {
   require not @backlog.is_ended
   proved require @is_cut_into_lines()
@@ -270,11 +289,14 @@ pub fn PrefixedFilter.feed(edit self, chunk: [u8]) -> List<u8> {
 
   @bytes_to_skip -= chunk.size
   @is_behind = @bytes_to_skip > 0
-  if @is_behind { [] } else { @catch_up() }
+  if @is_behind { [] } else { @release() }
 }
 
-// Counts time that was spent waiting for input. A half-written line could be any source's, so the
-// wait for the rest of it doesn't count.
+pub fn PrefixedFilter.catch_up(edit self) -> List<u8> {
+  if @is_behind { @release() } else { [] }
+}
+
+// A half-written line could be any source's, so it stops the clock for all of them.
 pub fn PrefixedFilter.count_wait(edit self, time: Duration) {
   claim @output() == (old self).output() and @has_settings_of(old self)
   claim @log == old @log and @unfinished == old @unfinished
@@ -283,32 +305,14 @@ pub fn PrefixedFilter.count_wait(edit self, time: Duration) {
   if @unfinished.is_empty() { @backlog.count_wait(time) }
 }
 
-// How long a silence can last before `catch_up` may have something to return.
 pub fn PrefixedFilter.wait_limit(self) -> Duration {
   if @backlog.is_empty() { return forever }
-  if @unfinished.is_empty() { return @backlog.time_left() }
+  if @unfinished.is_empty() { return @backlog.wait_limit() }
   if @is_behind { @backlog.patience.wait } else { forever }
 }
 
-// Returns the output that a wait has made certain, or that `feed` put off while it held a lot.
-pub fn PrefixedFilter.catch_up(edit self) -> List<u8> {
-  claim @output() == (old self).output() + result and @has_settings_of(old self)
-  claim @log == old @log and @unfinished == old @unfinished
-  claim @backlog.is_ended == old @backlog.is_ended
-  claim if @backlog.is_ended { @backlog.is_empty() }
+pub fn PrefixedFilter.time_out(edit self) -> List<u8> { @release() }
 
-  var out = List<u8>()
-  while not @backlog.is_empty() {
-    if not @print_next(edit out) { break }
-  }
-
-  left_over = @backlog.next_source_bytes()
-  @bytes_to_skip = if left_over > eager_bytes { left_over } else { 0 }
-  @is_behind = false
-  out
-}
-
-// Returns the rest of the output, when the log has ended.
 pub fn PrefixedFilter.finish(edit self) -> List<u8> {
   proved require @is_cut_into_lines()
   claim @output() == (old self).output() + result and @has_settings_of(old self)
@@ -318,7 +322,7 @@ pub fn PrefixedFilter.finish(edit self) -> List<u8> {
   proof lines_come_back(@originals(), @unfinished)
   if not @unfinished.is_empty() { @end_line() }
   @backlog.end()
-  out = @catch_up()
+  out = @release()
   proof all_is_printed(self)
   out
 }
