@@ -2,7 +2,7 @@
 // anything in front of the type, and the message after it may name other types.
 part proofs/headings
 
-import ./lines { Cursor, indent, is_number }
+import ./lines { indent, is_number }
 
 const word_bytes = ascii_set_where(c => c is 'a'..='z' | 'A'..='Z' | '0'..='9' | '_' | '$' | '.')
 const type_suffixes: List<Text> = ["Exception", "Error", "Throwable"]
@@ -191,8 +191,6 @@ fn semicolon_names_in(line: [u8]) -> List<Name> {
   names.filter(name => name.start < exception.start)
 }
 
-pub fn has_semicolon_name(line: [u8]) -> Bool { not semicolon_names_in(line).is_empty() }
-
 pub fn starts_with_semicolon_name(line: [u8]) -> Bool {
   semicolon_names_in(line).first()?.start == 0
 }
@@ -218,13 +216,6 @@ fn Name.start_in_node(self, line: [u8]) -> Size {
 // Whether the line names an exception beyond much doubt, where "Hint: try again" only might.
 pub fn names_exception(line: [u8]) -> Bool {
   names_in(line.trim()).any(name => name.is_surely_type())
-}
-
-// The same for a line that a sure type's message reaches.
-fn names_another_exception(line: [u8], is_jvm: Bool) -> Bool {
-  text = line.trim()
-  names_in(text).any(name => name.is_surely_type() and not name.is_like_prose(text))
-    or (is_jvm and semicolon_names_in(text).any(name => name.is_surely_type()))
 }
 
 pub fn starts_with_name(line: [u8]) -> Bool { names_in(line).first()?.start == 0 }
@@ -345,22 +336,52 @@ pub fn leading_jvm_type(line: [u8]) -> [u8] {
   if word_start(name, name.size) == 0 and name.has('.') { name } else { leading_type(line) }
 }
 
-// Counts the lines of the heading that opens a trace at the cursor, if one does. A doubtful name
-// can have only blank lines between it and the line that `is_after` accepts.
-pub fn opening_size(
-  edit cursor: Cursor,
-  is_after: fn([u8]) -> Bool,
-  is_jvm: Bool = false,
-) -> Size? {
-  first = try cursor.peek()
-  var names = names_in(first.trim_start())
-  if is_jvm { names.append(semicolon_names_in(first.trim_start())) }
-  if names.is_empty() { return none }
+// What a line's names say for it as the first of a heading.
+type Evidence = no_name | doubtful_name | sure_type
 
-  is_sure = names.any(name => name.is_surely_type())
-  cursor.message_size(is_after, line => if is_sure {
-    indent(line) <= indent(first) and names_another_exception(line, is_jvm)
-  } else {
-    not line.is_empty()
-  })
+fn evidence_in(names: [Name]) -> Evidence {
+  if names.is_empty() { return :no_name }
+  if names.any(name => name.is_surely_type()) { :sure_type } else { :doubtful_name }
+}
+
+// A line that may be the first of a heading. Its names before a semicolon are kept apart, since
+// they only count if the heading turns out to be the JVM's.
+pub type Opening { indent: Int, anywhere: Evidence, in_jvm: Evidence }
+
+pub fn Opening.of(line: [u8]) -> Opening? {
+  text = line.trim_start()
+  (anywhere, in_jvm) = (evidence_in(names_in(text)), evidence_in(semicolon_names_in(text)))
+  if anywhere == :no_name and in_jvm == :no_name { return none }
+  Opening { indent: indent(line), anywhere, in_jvm }
+}
+
+pub fn Opening.has_semicolon_name(self) -> Bool { @in_jvm != :no_name }
+
+// A sure type's message ends at another that isn't prose, unless that's indented further.
+fn Opening.yields_to_name(self, later: [u8]) -> Bool {
+  text = later.trim()
+  indent(later) <= @indent
+    and names_in(text).any(name => name.is_surely_type() and not name.is_like_prose(text))
+}
+
+// In the JVM's headings, it also ends at one before a semicolon.
+pub fn Opening.yields_to_semicolon(self, later: [u8]) -> Bool {
+  indent(later) <= @indent and evidence_in(semicolon_names_in(later.trim())) == :sure_type
+}
+
+// Whether a later line can't be part of the heading, whichever runtime's that is. Without a sure
+// type, only blank lines can.
+pub fn Opening.is_interrupted_by(self, later: [u8]) -> Bool {
+  if @anywhere == :sure_type { return @yields_to_name(later) }
+  if @in_jvm == :sure_type { return @yields_to_name(later) or @yields_to_semicolon(later) }
+  not later.is_empty()
+}
+
+// Whether it takes a name before a semicolon to make a heading of this line and the later ones.
+pub fn Opening.needs_semicolon(self, later: [[u8]]) -> Bool {
+  match @anywhere {
+    :no_name => true
+    :doubtful_name => later.any(line => not line.is_empty())
+    :sure_type => false
+  }
 }

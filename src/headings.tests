@@ -1,3 +1,5 @@
+import ./lines { Cursor }
+
 fn type_of(heading: Str) -> Text { type_in(heading.bytes.lines()).utf8_lossy() }
 
 test "a type is found with or without a message or a prefix" {
@@ -38,17 +40,18 @@ test "a line that mentions an exception doesn't hide the type below it" {
   expect type_of("TypeError: x\nHint: y") != type_of("RangeError: x\nHint: y")
 }
 
-fn opening(text: Str) -> Size? {
+fn heading_size(text: Str) -> Size? {
   lines = text.bytes.split_inclusive('\n')
   var cursor = Cursor.new(lines)
-  opening_size(edit cursor, line => line == "frame")
+  opening = try Opening.of(try cursor.peek())
+  cursor.message_size(line => line == "frame", line => opening.is_interrupted_by(line))
 }
 
 test "a heading is the nearest exception above the frames" {
-  expect opening("TypeError: a\nb\nframe\n") == 2
-  expect opening("TypeError: a\n  RangeError: b\nframe\n") == 2
-  expect opening("NotFound: a\nframe\n") == 1
-  expect opening("Note: a\nb\nframe\n") is none
-  expect opening("TypeError: a\nRangeError: b\nframe\n") is none
-  expect opening("started\nframe\n") is none
+  expect heading_size("TypeError: a\nb\nframe\n") == 2
+  expect heading_size("TypeError: a\n  RangeError: b\nframe\n") == 2
+  expect heading_size("NotFound: a\nframe\n") == 1
+  expect heading_size("Note: a\nb\nframe\n") is none
+  expect heading_size("TypeError: a\nRangeError: b\nframe\n") is none
+  expect heading_size("started\nframe\n") is none
 }

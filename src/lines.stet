@@ -105,11 +105,6 @@ pub fn Cursor.peek(edit self, ahead: Size = 0) -> [u8]? {
   text_of(@lines[@at + ahead])
 }
 
-// Whether a later line of a message that `peek` has reached the end of has this byte.
-pub fn Cursor.has_below(self, size: Size, byte: u8) -> Bool {
-  @lines[@at + 1..@at + size].any(line => line.has(byte))
-}
-
 // Moves past lines that `peek` has returned.
 pub fn Cursor.skip(edit self, count: Size = 1) { @at += count }
 
@@ -143,13 +138,28 @@ pub fn Cursor.message_size(
   none
 }
 
+// Moves past lines that `peek` has returned, and returns them as it did.
+pub fn Cursor.take_lines(edit self, size: Size) -> List<[u8]> {
+  claim @follows(old self) and @at == old @at + size and @wants_more == old @wants_more
+  claim result == @lines[old @at..@at].map(line => text_of(line))
+
+  var taken = List<[u8]>()
+  for at in @at..@at + size { taken.push(text_of(@lines[at])) }
+  @skip(size)
+  taken
+}
+
+pub fn without_indents(take lines: List<[u8]>) -> List<[u8]> {
+  claim result == (old lines).map(line => line.trim_start())
+
+  for at in 0..lines.size { lines[at] = lines[at].trim_start() }
+  lines
+}
+
 // Moves past a message, and returns its lines without the blanks around them.
 pub fn Cursor.take_message(edit self, size: Size) -> List<[u8]> {
   claim @follows(old self) and @at == old @at + size and @wants_more == old @wants_more
   claim result == @lines[old @at..@at].map(line => text_of(line).trim_start())
 
-  var message = List<[u8]>()
-  for at in @at..@at + size { message.push(text_of(@lines[at]).trim_start()) }
-  @skip(size)
-  message
+  without_indents(@take_lines(size))
 }

@@ -1,9 +1,9 @@
 // Tells traces from the ordinary lines around them.
 part proofs/reading
 
-import ./headings
+import ./headings { Opening }
 import ./jvm
-import ./lines { Cursor, agree, is_in_step }
+import ./lines { Cursor, agree, is_in_step, without_indents }
 import ./lookalikes
 import ./node
 import ./python
@@ -16,14 +16,6 @@ fn ends_heading(line: [u8]) -> Bool {
     or python.opens_trace(line)
 }
 
-fn size_to_end(edit cursor: Cursor, ends_at_caption: Bool, is_jvm: Bool) -> Size? {
-  headings.opening_size(
-    edit cursor,
-    line => ends_heading(line) or (ends_at_caption and jvm.has_captioned_type(line)),
-    is_jvm,
-  )
-}
-
 fn reaches_jvm_frames(edit cursor: Cursor) -> Bool {
   size = cursor.message_size(
     line => jvm.opens_frames(line),
@@ -32,29 +24,28 @@ fn reaches_jvm_frames(edit cursor: Cursor) -> Bool {
   size is not none
 }
 
-// A JVM exception without frames ends at a caption, if an exception below that has some.
-fn size_as(edit cursor: Cursor, is_jvm: Bool) -> Size? {
-  size = try size_to_end(edit cursor, true, is_jvm)
+// Counts the lines of the heading that opens at the cursor. A JVM exception without frames ends at
+// a caption, if an exception below that has some.
+fn heading_size(edit cursor: Cursor, opening: Opening) -> Size? {
+  size = try cursor.message_size(
+    line => ends_heading(line) or jvm.has_captioned_type(line),
+    line => opening.is_interrupted_by(line),
+  )
   if not jvm.has_captioned_type(try cursor.peek(size)) or reaches_jvm_frames(edit cursor) {
     return size
   }
 
-  size_to_end(edit cursor, false, is_jvm)
+  cursor.message_size(line => ends_heading(line), line => opening.is_interrupted_by(line))
 }
 
 // Only the JVM's types may end at a semicolon, and only the line below a heading tells whose it is.
-// So it's read again as the JVM's, where that could make a difference.
-fn heading_size(edit cursor: Cursor) -> Size? {
-  if size_as(edit cursor, is_jvm: false) is some(size) {
-    if not cursor.has_below(size, ';') or not jvm.follows_heading(try cursor.peek(size)) {
-      return size
-    }
-  } else if not headings.has_semicolon_name((try cursor.peek()).trim_start()) {
-    return none
+// So that's when a semicolon can turn out to rule the heading out.
+fn suits_runtime(opening: Opening, later: [[u8]], below: [u8]) -> Bool {
+  if later.any(line => opening.yields_to_semicolon(line)) and jvm.follows_heading(below) {
+    return false
   }
 
-  jvm_size = try size_as(edit cursor, is_jvm: true)
-  if jvm.follows_heading(try cursor.peek(jvm_size)) { jvm_size } else { none }
+  not opening.needs_semicolon(later) or jvm.follows_heading(below)
 }
 
 fn read_heading(edit cursor: Cursor) -> Exception? {
@@ -65,12 +56,16 @@ fn read_heading(edit cursor: Cursor) -> Exception? {
     first.type_name.cut(' ').0 == word
   }
 
-  size = try heading_size(edit cursor)
+  opening = try Opening.of(try cursor.peek())
+  size = try heading_size(edit cursor, opening)
   below = try cursor.peek(size)
-  heading = cursor.take_message(size)
+  lines = cursor.take_lines(size)
+  if not suits_runtime(opening, lines[1..], below) { return none }
+
+  heading = without_indents(lines)
   if lookalikes.reaches_other_stack(heading, below) { return none }
 
-  type_name = if headings.has_semicolon_name(heading[0]) and jvm.follows_heading(below) {
+  type_name = if opening.has_semicolon_name() and jvm.follows_heading(below) {
     headings.jvm_type_in(heading)
   } else {
     headings.type_in(heading, is_node: node.opens_frames(below))

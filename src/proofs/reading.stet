@@ -1,19 +1,6 @@
 // A piece that didn't wait for more lines is the same once they've come (see proofs/lines.stet).
 part of reading
 
-fn after_size_to_end(take cursor: Cursor, ends_at_caption: Bool, is_jvm: Bool) -> (Cursor, Size?)? {
-  size = size_to_end(edit cursor, ends_at_caption, is_jvm)
-  (cursor, size)
-}
-
-proof fn size_to_end_settles(early: Cursor, late: Cursor, ends_at_caption: Bool, is_jvm: Bool) {
-  require is_in_step(early, late)
-  claim if after_size_to_end(early, ends_at_caption, is_jvm) returns one
-      and after_size_to_end(late, ends_at_caption, is_jvm) returns other {
-    agree(one, other)
-  }
-}
-
 fn after_reaching(take cursor: Cursor) -> (Cursor, Bool)? {
   reaches = reaches_jvm_frames(edit cursor)
   (cursor, reaches)
@@ -26,42 +13,19 @@ proof fn reaching_settles(early: Cursor, late: Cursor) {
   }
 }
 
-fn after_size_as(take cursor: Cursor, is_jvm: Bool) -> (Cursor, Size?)? {
-  size = size_as(edit cursor, is_jvm)
+fn after_heading_size(take cursor: Cursor, opening: Opening) -> (Cursor, Size?)? {
+  size = heading_size(edit cursor, opening)
   (cursor, size)
 }
 
-proof fn size_as_settles(early: Cursor, late: Cursor, is_jvm: Bool) {
+proof fn heading_size_settles(early: Cursor, late: Cursor, opening: Opening) {
   require is_in_step(early, late)
-  claim if after_size_as(early, is_jvm) returns one and after_size_as(late, is_jvm) returns other {
+  claim if after_heading_size(early, opening) returns one
+      and after_heading_size(late, opening) returns other {
     agree(one, other)
   }
 
-  size_to_end_settles(early, late, true, is_jvm)
-  (some((a, _)), some((b, _))) =
-    (after_size_to_end(early, true, is_jvm), after_size_to_end(late, true, is_jvm)) else return
-  if a.wants_more { return }
-
-  reaching_settles(a, b)
-  (some((c, _)), some((d, _))) = (after_reaching(a), after_reaching(b)) else return
-  if not c.wants_more { size_to_end_settles(c, d, false, is_jvm) }
-}
-
-fn after_heading_size(take cursor: Cursor) -> (Cursor, Size?)? {
-  size = heading_size(edit cursor)
-  (cursor, size)
-}
-
-proof fn heading_size_settles(early: Cursor, late: Cursor) {
-  require is_in_step(early, late)
-  claim if after_heading_size(early) returns one and after_heading_size(late) returns other {
-    agree(one, other)
-  }
-
-  size_as_settles(early, late, false)
-  (some((a, _)), some((b, _))) =
-    (after_size_as(early, false), after_size_as(late, false)) else return
-  if not a.wants_more { size_as_settles(a, b, true) }
+  reaching_settles(early, late)
 }
 
 fn after_heading(take cursor: Cursor) -> (Cursor, Exception?)? {
@@ -75,7 +39,9 @@ proof fn heading_settles(early: Cursor, late: Cursor) {
     agree(one, other)
   }
 
-  heading_size_settles(early, late)
+  if Opening.of(early.line(early.at)) is some(opening) {
+    heading_size_settles(early, late, opening)
+  }
 }
 
 fn after_rest(take cursor: Cursor, take first: Exception) -> (Cursor, Trace?)? {
