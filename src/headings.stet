@@ -13,7 +13,7 @@ type Name {
   word: [u8],
   text: [u8],  // The word, and Node's code if one follows it, as in `Error [ERR_CLOSED]`.
   start: Size,
-  has_colon: Bool,
+  ends_line: Bool,  // If not, a colon or a semicolon follows it.
   has_own_suffix: Bool,
   // Whether its brackets hold a sure type and not a code, as in `Declined [Error]`.
   has_base: Bool,
@@ -21,11 +21,17 @@ type Name {
   follows_thread: Bool = false,
 }
 
+fn Name.end(self) -> Int { @start + @text.size }
+
 fn Name.is_qualified(self) -> Bool { @word.has('.') }
 
 fn ends_in_suffix(word: [u8]) -> Bool { type_suffixes.any(suffix => word.ends_with(suffix)) }
 
 fn Name.has_suffix(self) -> Bool { @has_own_suffix or @has_base }
+
+// The JVM itself opens a line with a name such as `java.io.IOException`, so no other word can be
+// the type.
+fn Name.opens_jvm_line(self) -> Bool { @start == 0 and @is_qualified() and @has_own_suffix }
 
 // A plain "Error:" is as often a logger's prefix as it is a type.
 fn Name.is_specific(self) -> Bool {
@@ -35,7 +41,7 @@ fn Name.is_specific(self) -> Bool {
 // Whether it reads as the end of a sentence, as in "Internal Server Error". On a later line of a
 // sure type's message, that's all it is.
 fn Name.is_like_prose(self, line: [u8]) -> Bool {
-  not @has_colon
+  @ends_line
     and type_suffixes.any(suffix => @text == suffix.bytes)
     and line[..@start] is [.., last, ' ']
     and last != '.'
@@ -102,7 +108,14 @@ fn name_ending_at(line: [u8], end: Int) -> Name? {
   word = line[start..word_end]
   if not is_spelled_like_type(word) { return none }
   has_own_suffix = ends_in_suffix(word)
-  Name { word, text: line[start..end], start, has_colon: end < line.size, has_own_suffix, has_base }
+  Name {
+    word,
+    text: line[start..end],
+    start,
+    ends_line: end == line.size,
+    has_own_suffix,
+    has_base,
+  }
 }
 
 // The size of the quotation that the text starts with, which may have others inside it.
@@ -131,31 +144,40 @@ fn thread_ends(line: [u8]) -> Set<Int> {
   ends
 }
 
-// A name comes before ": " or ends the line. Any sentence may end with a capitalized word, so that
-// needs something more in its favor.
-fn names_in(line: [u8]) -> List<Name> {
-  claim open_with_type(result, line)
-
+// The names that come directly before this mark, where a space or the line's end follows it.
+inline fn names_before(mark: u8, line: [u8]) -> List<Name> {
   var names = List<Name>(), at = 0
-  while line[at..].find(':') is some(offset) {
-    invariant if at == 0 { names.is_empty() } else { open_with_type(names, line) }
-
+  while line[at..].find(mark) is some(offset) {
     at += offset + 1
     if line.get(at) is none | some(' ') and name_ending_at(line, at - 1) is some(name) {
       names.push(name)
     }
   }
 
+  names
+}
+
+// Following a thread's name makes a dotted name a sure type, so that's only looked for if one needs
+// it.
+inline fn note_threads(edit names: List<Name>, line: [u8]) {
+  if not names.any(name => not name.is_surely_type() and name.is_qualified()) { return }
+
+  ends = thread_ends(line)
+  for edit name in names { name.follows_thread = ends.has(name.start) }
+}
+
+// A name comes before ": " or ends the line. Any sentence may end with a capitalized word, so that
+// needs something more in its favor.
+fn names_in(line: [u8]) -> List<Name> {
+  claim open_with_type(result, line)
+
+  var names = names_before(':', line)
   if name_ending_at(line, line.size) is some(name)
       and (name.start == 0 or name.has_suffix() or name.is_qualified()) {
     names.push(name)
   }
 
-  if names.any(name => not name.is_surely_type() and name.is_qualified()) {
-    ends = thread_ends(line)
-    for edit name in names { name.follows_thread = ends.has(name.start) }
-  }
-
+  note_threads(edit names, line)
   names
 }
 
@@ -165,30 +187,29 @@ fn Name.is_surely_type(self) -> Bool {
 
 // The dotted names that a semicolon ends, as in the JVM's `org.xml.sax.SAXParseException; line…`.
 // It leaves out those in another exception's message, and the line in brackets that JAXB's have.
-fn semicolon_names_in(line: [u8]) -> List<Name> {
-  claim every name in result { line.get(name.start + name.text.size) == ';' }
-
-  var names = List<Name>(), at = 0
-  while line[at..].find(';') is some(offset) {
-    at += offset + 1
-    if line.get(at) is none | some(' ')
-        and name_ending_at(line, at - 1) is some(name)
-        and name.is_qualified()
-        and name.text == name.word
-        and line[..name.start] != "[".bytes {
-      names.push(name)
-    }
-  }
-
+inline fn semicolon_names_in(line: [u8]) -> List<Name> {
+  var names = names_before(';', line)
+  names.retain(
+    name => name.is_qualified() and name.text == name.word and line[..name.start] != "[".bytes
+  )
   if names.is_empty() { return names }
 
-  ends = thread_ends(line)
-  for edit name in names { name.follows_thread = ends.has(name.start) }
+  note_threads(edit names, line)
   others = names_in(line)
   exception = others.first_where(
     name => name.is_qualified() and (name.has_suffix() or name.follows_thread)
   ) else return names
   names.filter(name => name.start < exception.start)
+}
+
+// Both kinds of name, in their order on the line.
+fn jvm_names_in(line: [u8]) -> List<Name> {
+  claim open_with_type(result, line)
+
+  var names = names_in(line)
+  names.append(semicolon_names_in(line))
+  names.sort_by(name => name.start)
+  names
 }
 
 pub fn starts_with_semicolon_name(line: [u8]) -> Bool {
@@ -213,6 +234,11 @@ fn Name.start_in_node(self, line: [u8]) -> Size {
   start
 }
 
+fn Name.with_words_before(self, line: [u8]) -> [u8] {
+  start = @start_in_node(line)
+  if start < @start { line[start..@end()] } else { @text }
+}
+
 // Whether the line names an exception beyond much doubt, where "Hint: try again" only might.
 pub fn names_exception(line: [u8]) -> Bool {
   names_in(line.trim()).any(name => name.is_surely_type())
@@ -234,14 +260,20 @@ pub fn opens_plainly(line: [u8]) -> Bool {
     or names_in(line).any(name => name.start == 0 and name.is_surely_type())
 }
 
+// Whether the name stands alone between two colons. A semicolon that ends the name before it is as
+// good as one.
+fn Name.is_alone(self, line: [u8], previous: Name?) -> Bool {
+  before = line[..@start].trim_end()
+  not @ends_line and (before.ends_with(":") or previous?.end() == before.size - 1)
+}
+
 // After a sure type, the rest of a heading's first line is message. But that type may have been a
 // logger's prefix, so a name with a suffix still counts. After nothing but a plain "Error", so does
-// one that stands alone between two colons.
-fn names_that_count(line: [u8]) -> List<Name> {
-  claim open_with_type(result, line)
+// one that stands alone.
+fn counted_on_first_line(names: [Name], line: [u8]) -> List<Name> {
+  claim result.first() == names.first()
 
   var counted = List<Name>(), in_message = false, only_plain_errors = true
-  names = names_in(line)
   for at, name in names {
     invariant if at == 0 {
       counted.is_empty() and not in_message
@@ -249,8 +281,9 @@ fn names_that_count(line: [u8]) -> List<Name> {
       counted.first() == names[0]
     }
 
-    is_alone = name.has_colon and line[..name.start].trim_end().ends_with(":")
-    if not in_message or name.has_suffix() or (only_plain_errors and is_alone) {
+    if not in_message
+        or name.has_suffix()
+        or (only_plain_errors and name.is_alone(line, names.get(at - 1))) {
       counted.push(name)
     }
 
@@ -263,69 +296,56 @@ fn names_that_count(line: [u8]) -> List<Name> {
   counted
 }
 
-// Returns the type in a heading that may have a logger's prefix. Where several words could be the
-// type, it's all of them together, so that a wrong guess can't make two types look alike.
-pub fn type_in(heading: [[u8]], is_node: Bool = false) -> List<u8> {
-  // No message can take the place of the type that a heading opens with.
-  claim if heading.first() is some(line) and opening_type(line) is some(word) {
-    result.cut(' ').0 == word
-  }
-
-  var found = List<[u8]>(), is_settled = false, is_below_sure_type = false
-  spec opening = opening_type(heading.first() else [])
-  for number, line in heading {
-    names = if number == 0 { names_that_count(line) } else { names_in(line) }
-    for at, name in names {
-      invariant if number == 0 and at == 0 {
-        found.is_empty() and not is_settled
-      } else {
-        opening is none or found.first() == opening
-      }
-
-      if number == 0 and name.start == 0 and name.is_qualified() and name.has_own_suffix {
-        return name.text
-      }
-
+// On the later lines, every name but prose counts until there has been a specific one. From then
+// on, one needs a suffix, or a dot and a colon, or to open the last line. That line may be the real
+// heading, and those above it ordinary.
+fn counted_on_later_lines(on_first_line: [Name], later: [[u8]]) -> List<Name> {
+  var counted = List<Name>()
+  var is_below_sure_type = on_first_line.any(name => name.is_surely_type())
+  var is_after_specific = on_first_line.any(name => name.is_specific())
+  for number, line in later {
+    names = names_in(line)
+    for name in names {
       if is_below_sure_type and name.is_like_prose(line) { continue }
 
-      // The line above the frames may be the real heading, and those before it ordinary.
-      starts_last_line = number == heading.size - 1 and name.start == 0
-      if not is_settled
-          or starts_last_line
+      if not is_after_specific
           or name.has_suffix()
-          or (name.is_qualified() and name.has_colon) {
-        start = if is_node and number == 0 { name.start_in_node(line) } else { name.start }
-        found.push(
-          if start < name.start { line[start..name.start + name.text.size] } else { name.text }
-        )
+          or (name.is_qualified() and not name.ends_line)
+          or (number == later.size - 1 and name.start == 0) {
+        counted.push(name)
       }
 
-      if name.is_specific() { is_settled = true }
+      if name.is_specific() { is_after_specific = true }
     }
 
     if names.any(name => name.is_surely_type()) { is_below_sure_type = true }
   }
 
-  proof if opening is some(word) { first_word_is_kept(found, word) }
-  found.dedup()
-  found.join(" ".bytes)
+  counted
 }
 
-fn with_colons(line: [u8]) -> List<u8> {
-  claim if opening_type(line) is some(word) { opening_type(result) == word }
+// How a heading's first line may spell its type. Each but the first adds one runtime's rule.
+pub type Spelling = plain | jvm_semicolon | node_words
 
-  var changed = copy line
-  for name in semicolon_names_in(line) { changed[name.start + name.text.size] = ':' }
+// Returns the type in a heading that may have a logger's prefix. Where several words could be the
+// type, it's all of them together, so that a wrong guess can't make two types look alike.
+pub fn type_in(heading: [[u8]], spelling: Spelling) -> List<u8> {
+  // No message can take the place of the type that a heading opens with.
+  claim if heading.first() is some(line) and opening_type(line) is some(word) {
+    result.cut(' ').0 == word
+  }
 
-  changed
-}
+  line = heading[0]
+  names = if spelling == :jvm_semicolon { jvm_names_in(line) } else { names_in(line) }
+  if names.first() is some(name) and name.opens_jvm_line() { return name.text }
 
-// The same for the JVM, where a semicolon after a dotted name is as good as a colon.
-pub fn jvm_type_in(heading: [[u8]]) -> List<u8> {
-  claim if opening_type(heading[0]) is some(word) { result.cut(' ').0 == word }
+  var words = counted_on_first_line(names, line)
+    .map(name => if spelling == :node_words { name.with_words_before(line) } else { name.text })
+  for name in counted_on_later_lines(names, heading[1..]) { words.push(name.text) }
 
-  first = with_colons(heading[0])
-  type_in([first[..]] + heading[1..])
+  proof if opening_type(line) is some(word) { first_word_is_kept(words, word) }
+  words.dedup()
+  words.join(" ".bytes)
 }
 
 // Returns the type in a heading that's known to start with it.
@@ -358,7 +378,7 @@ pub fn Opening.of(line: [u8]) -> Opening? {
 pub fn Opening.has_semicolon_name(self) -> Bool { @in_jvm != :no_name }
 
 // A sure type's message ends at another that isn't prose, unless that's indented further.
-fn Opening.yields_to_name(self, later: [u8]) -> Bool {
+inline fn Opening.yields_to_name(self, later: [u8]) -> Bool {
   text = later.trim()
   indent(later) <= @indent
     and names_in(text).any(name => name.is_surely_type() and not name.is_like_prose(text))
@@ -371,7 +391,7 @@ pub fn Opening.yields_to_semicolon(self, later: [u8]) -> Bool {
 
 // Whether a later line can't be part of the heading, whichever runtime's that is. Without a sure
 // type, only blank lines can.
-pub fn Opening.is_interrupted_by(self, later: [u8]) -> Bool {
+pub inline fn Opening.is_interrupted_by(self, later: [u8]) -> Bool {
   if @anywhere == :sure_type { return @yields_to_name(later) }
   if @in_jvm == :sure_type { return @yields_to_name(later) or @yields_to_semicolon(later) }
   not later.is_empty()

@@ -1,6 +1,6 @@
 import ./lines { Cursor }
 
-fn type_of(heading: Str) -> Text { type_in(heading.bytes.lines()).utf8_lossy() }
+fn type_of(heading: Str) -> Text { type_in(heading.bytes.lines(), :plain).utf8_lossy() }
 
 test "a type is found with or without a message or a prefix" {
   expect type_of(

@@ -143,8 +143,7 @@ pub fn Cursor.take_lines(edit self, size: Size) -> List<[u8]> {
   claim @follows(old self) and @at == old @at + size and @wants_more == old @wants_more
   claim result == @lines[old @at..@at].map(line => text_of(line))
 
-  var taken = List<[u8]>()
-  for at in @at..@at + size { taken.push(text_of(@lines[at])) }
+  taken = @lines[@at..@at + size].map(line => text_of(line))
   @skip(size)
   taken
 }

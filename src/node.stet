@@ -503,7 +503,7 @@ fn read_stackless_heading(edit cursor: Cursor, outer_indent: Size) -> Exception?
 
 fn stackless_error(take heading: List<[u8]>) -> Exception {
   last = heading.remove(heading.size - 1).trim_end_chars(frame_endings)
-  type_name = headings.type_in(heading + [last[..last.size - 1]], is_node: true)
+  type_name = headings.type_in(heading + [last[..last.size - 1]], :node_words)
   Exception { type_name, heading: heading + [last] }
 }
 

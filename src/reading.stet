@@ -1,7 +1,7 @@
 // Tells traces from the ordinary lines around them.
 part proofs/reading
 
-import ./headings { Opening }
+import ./headings { Opening, Spelling }
 import ./jvm
 import ./lines { Cursor, agree, is_in_step, without_indents }
 import ./lookalikes
@@ -48,6 +48,12 @@ fn suits_runtime(opening: Opening, later: [[u8]], below: [u8]) -> Bool {
   not opening.needs_semicolon(later) or jvm.follows_heading(below)
 }
 
+// A frame can read as both the JVM's and Node's, and then a name before a semicolon decides.
+fn spelling_of(opening: Opening, below: [u8]) -> Spelling {
+  if opening.has_semicolon_name() and jvm.follows_heading(below) { return :jvm_semicolon }
+  if node.opens_frames(below) { :node_words } else { :plain }
+}
+
 fn read_heading(edit cursor: Cursor) -> Exception? {
   spec log = old cursor
   claim cursor.follows(log)
@@ -65,13 +71,7 @@ fn read_heading(edit cursor: Cursor) -> Exception? {
   heading = without_indents(lines)
   if lookalikes.reaches_other_stack(heading, below) { return none }
 
-  type_name = if opening.has_semicolon_name() and jvm.follows_heading(below) {
-    headings.jvm_type_in(heading)
-  } else {
-    headings.type_in(heading, is_node: node.opens_frames(below))
-  }
-
-  Exception { type_name, heading }
+  Exception { type_name: headings.type_in(heading, spelling_of(opening, below)), heading }
 }
 
 // Whether the trace that runs from the cursor to `to` has the root that its runtime's rule gives.
