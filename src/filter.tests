@@ -64,7 +64,7 @@ test "a new failure is printed with its recursion folded" {
       + "\tat a.S.main(S.java:3)\n\t[previous line repeated 3 more times]\n"
 }
 
-test "a Python reference keeps the logger's prefix" {
+test "a Python reference keeps what a logger put before the title" {
   trace = "12:00 {python_trace}"
   expect fold_both_ways("{trace}more\n{trace}more\n")
     == "[trace #1]\n{trace}more\n[trace #1, seen 2 times] 12:00 KeyError: 1\nmore\n"

@@ -6,7 +6,7 @@ part proofs/lines
 pub const max_message_lines = 200
 
 const byte_order_mark = "\u{feff}"
-const blanks = ascii_set(" \t")
+pub const blanks = ascii_set(" \t")
 const digits = ascii_set("0123456789")
 const capitals = ascii_set_where(c => c is 'A'..='Z')
 

@@ -223,7 +223,7 @@ fn run_and_report(options: Options) -> u8 {
 fn main() -> u8 {
   options = cli.read<Options>("tracefold") catch e { return cli.report(e) }
 
-  // A slow reader may need any time at all, so only `stall_limit` bounds the wait after a signal.
+  // A slow reader may need any time at all, so after a signal, only `write_block` limits the wait.
   (exit_code, caught) = sockets.until_signal([:int, :term], forever, () => run_and_report(options))
   if caught is some(signal) { Signals.exit_with_signal(signal) }
   exit_code

@@ -1,4 +1,4 @@
-// Interleaves several sources' logs, and works out the output from the ticket's words.
+// Interleaves several sources' logs, and works out the output by README.md's rules for `--prefix`.
 import ./damage { fragments }
 import ./folding { Folder }
 import ./identity { Rules }

@@ -34,13 +34,13 @@ spec fn break_after(pieces: [Piece], rules: Rules, search: Search) -> [u8] {
   line_break(first).bytes
 }
 
-// The whole output for the pieces. It's as without prefixes, but for that line break.
-spec fn output_for(pieces: [Piece], rules: Rules, search: Search) -> [u8] {
+// The whole output for the pieces. It's filter.stet's `output_for`, but for that line break.
+spec fn output_with_breaks(pieces: [Piece], rules: Rules, search: Search) -> [u8] {
   last = pieces.last() else return []
   earlier = pieces[..pieces.size - 1]
-  if not is_shown(last, search) { return output_for(earlier, rules, search) }
+  if not is_shown(last, search) { return output_with_breaks(earlier, rules, search) }
 
-  output_for(earlier, rules, search)
+  output_with_breaks(earlier, rules, search)
     + break_after(earlier, rules, search)
     + text_after(earlier, last, rules, search)
 }
@@ -53,7 +53,9 @@ pub type Printer {
 }
   claim @missing_break.bytes == break_after(@folder.pieces, @folder.rules, @folder.search)
 
-spec fn Printer.output(self) -> [u8] { output_for(@folder.pieces, @folder.rules, @folder.search) }
+spec fn Printer.output(self) -> [u8] {
+  output_with_breaks(@folder.pieces, @folder.rules, @folder.search)
+}
 
 fn Printer.print(edit self, piece: Piece, source: Source, edit out: List<u8>) {
   claim @folder.pieces == old @folder.pieces + [piece] and @folder.has_settings_of(old @folder)

@@ -1,7 +1,5 @@
 // Reads the pattern of `--prefix`, and finds the prefix that it describes on a line.
-import ./lines { mark_of }
-
-const blanks = ascii_set(" \t")
+import ./lines { blanks, mark_of }
 
 // Who wrote a line. The lines that don't match the pattern are one source, which has no name.
 pub type Source = named(List<u8>) | unmatched

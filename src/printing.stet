@@ -28,7 +28,7 @@ spec fn continued(opening: [u8], exceptions: [Exception]) -> [u8] {
 }
 
 spec fn messages_text(trace: Trace) -> [u8] {
-  continued(trace.prefix + heading_text(trace.chain[0]), related(trace))
+  continued(trace.logger_text + heading_text(trace.chain[0]), related(trace))
 }
 
 // The prefix of one of a piece's lines. Without `--prefix`, it's empty.
@@ -62,7 +62,7 @@ pub proof fn reference_has_every_message(trace: Trace) {
     messages_text(trace).contains(heading_text(exception))
   } by {
     continued_keeps(
-      trace.prefix + heading_text(trace.chain[0]),
+      trace.logger_text + heading_text(trace.chain[0]),
       related(trace),
       heading_text(exception),
     )
@@ -78,7 +78,7 @@ fn one_line(exception: Exception) -> List<u8> {
 fn messages(trace: Trace) -> List<u8> {
   claim result == messages_text(trace)
 
-  var said = concat([trace.prefix, one_line(trace.chain[0])])
+  var said = concat([trace.logger_text, one_line(trace.chain[0])])
   add_related(trace.chain[1..], edit said)
   add_related(trace.attached, edit said)
   said

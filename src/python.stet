@@ -397,8 +397,8 @@ pub fn read_trace(edit cursor: Cursor) -> Trace? {
   first = try cursor.peek()
   if not opens_trace(first) { return none }
 
-  prefix = first.strip_suffix(group_title) else first.strip_suffix(title) else ""
+  logger_text = first.strip_suffix(group_title) else first.strip_suffix(title) else ""
   var members = List<Exception>()
   root = try read_exception(edit cursor, edit members)
-  Trace { ..read_chain(edit cursor, root, members), prefix: prefix.trim_start() }
+  Trace { ..read_chain(edit cursor, root, members), logger_text: logger_text.trim_start() }
 }

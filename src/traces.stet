@@ -33,7 +33,7 @@ pub data Trace {
   // The exceptions that it shows beside the chain.
   attached: List<Exception> = [],
   // What a logger put on its first line, if that isn't part of a heading.
-  prefix: [u8] = "",
+  logger_text: [u8] = "",
 }
 
 pub fn Trace.root(self) -> read Exception {

@@ -66,7 +66,7 @@ proof fn pieces_are_certain(held: [u8], lines: [[u8]], pieces: [Piece], is_compl
   prove lines_of(held) == lines_in(pieces) + lines_of(held)[lines_in(pieces).size..]
 }
 
-// A Filter's second claim, for one choice of what's to come.
+// A Filter's claim about whatever comes next, for one choice of what that is.
 proof fn holds_for(filter: Filter, coming: Coming) {
   claim is_read_as(
     filter.ended,

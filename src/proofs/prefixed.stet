@@ -1,6 +1,7 @@
 part of prefixed
 
-// A PrefixedFilter's last claim, for one source and one choice of what's to come.
+// A PrefixedFilter's claim about whatever comes next, for one source and one choice of what that
+// is.
 proof fn holds_for(filter: PrefixedFilter, source: Source, coming: Coming) {
   claim filter.is_on_course(source, coming)
 }
