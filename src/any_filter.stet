@@ -1,6 +1,6 @@
 // What main's loop asks of a filter, with or without `--prefix`. Each call that returns bytes
 // returns the next part of the output. waiting.stet has the rules for waits.
-import ./filter { Filter }
+import ./filter { Filter, Stretch }
 import ./prefixed { PrefixedFilter }
 import ./printing
 
@@ -9,6 +9,11 @@ pub type AnyFilter = plain(Filter) | prefixed(PrefixedFilter)
 // Takes more of the log, and returns the output that's now certain.
 pub fn AnyFilter.feed(edit self, chunk: [u8]) -> List<u8> {
   proved require @is_open()
+  claim @output() == (old self).output() + result and @has_settings_of(old self)
+  claim @input() == (old self).input() + chunk and @is_open()
+  claim if self is :plain(filter) and old self is :plain(earlier) {
+    filter.ended == earlier.ended and filter.waits.timeouts == 0s
+  }
 
   match edit self {
     :plain(filter) => filter.feed(chunk)
@@ -18,6 +23,9 @@ pub fn AnyFilter.feed(edit self, chunk: [u8]) -> List<u8> {
 
 // Returns the output that `feed` put off while it held a lot.
 pub fn AnyFilter.catch_up(edit self) -> List<u8> {
+  claim @output() == (old self).output() + result and @has_settings_of(old self)
+  claim @stands_as(old self)
+
   match edit self {
     :plain(filter) => filter.catch_up()
     :prefixed(filter) => filter.catch_up()
@@ -34,6 +42,9 @@ pub fn AnyFilter.wait_limit(self) -> Duration {
 
 // Takes the time that a read spent, which is waiting unless a line was half written.
 pub fn AnyFilter.count_wait(edit self, time: Duration) {
+  claim @output() == (old self).output() and @has_settings_of(old self)
+  claim @stands_as(old self)
+
   match edit self {
     :plain(filter) => filter.count_wait(time)
     :prefixed(filter) => filter.count_wait(time)
@@ -43,6 +54,12 @@ pub fn AnyFilter.count_wait(edit self, time: Duration) {
 // Returns the output for overdue lines and quiet sources, once a read with this limit has timed
 // out.
 pub fn AnyFilter.time_out(edit self, limit: Duration) -> List<u8> {
+  claim @output() == (old self).output() + result and @has_settings_of(old self)
+  claim @input() == (old self).input() and @is_open() == (old self).is_open()
+  claim if self is :plain(filter) and old self is :plain(earlier) {
+    filter.waits.timeouts == earlier.waits.timeouts + limit
+  }
+
   match edit self {
     :plain(filter) => filter.time_out(limit)
     :prefixed(filter) => filter.time_out()
@@ -52,6 +69,11 @@ pub fn AnyFilter.time_out(edit self, limit: Duration) -> List<u8> {
 // Returns the rest of the output, when the log has ended.
 pub fn AnyFilter.finish(edit self) -> List<u8> {
   proved require @is_open()
+  claim @output() == (old self).output() + result and @has_settings_of(old self)
+  claim @input() == (old self).input() and @is_all_printed()
+  claim if self is :plain(filter) and old self is :plain(earlier) {
+    filter.ended == earlier.ended + [Stretch { bytes: earlier.open }]
+  }
 
   match edit self {
     :plain(filter) => filter.finish()
@@ -92,6 +114,15 @@ pub spec fn AnyFilter.is_new(self) -> Bool {
 // Whether it can take more of the log.
 pub spec fn AnyFilter.is_open(self) -> Bool {
   self is not :prefixed(filter) or (filter.is_cut_into_lines() and not filter.backlog.is_ended)
+}
+
+// Whether it has come no further in the log: there's no new input, stretch or timeout.
+pub spec fn AnyFilter.stands_as(self, earlier: AnyFilter) -> Bool {
+  @input() == earlier.input()
+    and @is_open() == earlier.is_open()
+    and (self is not :plain(filter)
+      or earlier is not :plain(same)
+      or (filter.ended == same.ended and filter.waits.timeouts == same.waits.timeouts))
 }
 
 // Whether all that has been fed is in the right pieces, and those have been printed.

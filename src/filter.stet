@@ -188,6 +188,7 @@ fn whole_lines(held: [u8], is_complete: Bool) -> List<[u8]> {
 // Returns the output for the held lines. Unless they're complete, that's only what's certain.
 fn Filter.release(edit self, is_complete: Bool) -> List<u8> {
   claim @output() == (old self).output() + result and @has_settings_of(old self)
+  claim @waits.timeouts == old @waits.timeouts
   claim if is_complete {
     @ended == old @ended + [Stretch { bytes: old @open }] and @open.is_empty() and @held.is_empty()
   } else {
@@ -216,6 +217,7 @@ fn Filter.release(edit self, is_complete: Bool) -> List<u8> {
 
 fn Filter.hold(edit self, chunk: [u8]) {
   claim identical(@folder, old @folder) and @ended == old @ended and @open == old @open + chunk
+  claim identical(@waits, old @waits)
 
   spec before = self
   @held.extend(chunk)
@@ -229,7 +231,7 @@ fn Filter.hold(edit self, chunk: [u8]) {
 
 pub fn Filter.feed(edit self, chunk: [u8]) -> List<u8> {
   claim @output() == (old self).output() + result and @has_settings_of(old self)
-  claim @ended == old @ended and @open == old @open + chunk
+  claim @ended == old @ended and @open == old @open + chunk and @waits.timeouts == 0s
 
   @hold(chunk)
   @waits.add(chunk.size)
@@ -239,7 +241,7 @@ pub fn Filter.feed(edit self, chunk: [u8]) -> List<u8> {
 
 pub fn Filter.catch_up(edit self) -> List<u8> {
   claim @output() == (old self).output() + result and @has_settings_of(old self)
-  claim @ended == old @ended and @open == old @open
+  claim @ended == old @ended and @open == old @open and @waits.timeouts == old @waits.timeouts
 
   if @held.size == @left_over { return [] }
   @release(false)
@@ -271,7 +273,7 @@ pub fn Filter.time_out(edit self, limit: Duration) -> List<u8> {
 fn Filter.release_line(edit self, size: Size) -> List<u8> {
   require size <= @held.size
   claim @output() == (old self).output() + result and @has_settings_of(old self)
-  claim @input() == (old self).input()
+  claim @input() == (old self).input() and @waits.timeouts == old @waits.timeouts
 
   // What was released before this line stays as it was read, with all that's now held below it.
   spec before = self
@@ -287,7 +289,7 @@ fn Filter.release_line(edit self, size: Size) -> List<u8> {
 // Returns the output for the overdue lines that have no frames, and all that they held up.
 pub fn Filter.release_overdue(edit self) -> List<u8> {
   claim @output() == (old self).output() + result and @has_settings_of(old self)
-  claim @input() == (old self).input()
+  claim @input() == (old self).input() and @waits.timeouts == old @waits.timeouts
   claim @until_overdue() > 0s
 
   var out = @catch_up()
@@ -306,7 +308,7 @@ pub fn Filter.release_overdue(edit self) -> List<u8> {
 // through a line has more to say, so then its trace is still held.
 pub fn Filter.release_quiet(edit self) -> List<u8> {
   claim @output() == (old self).output() + result and @has_settings_of(old self)
-  claim @input() == (old self).input()
+  claim @input() == (old self).input() and @waits.timeouts == old @waits.timeouts
 
   // After a whole line, nothing is held back. In the middle of one, nothing ends.
   claim if @input().ends_with("\n") {

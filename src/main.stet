@@ -162,15 +162,19 @@ fn fold_input(edit input: io.Reader, edit filter: AnyFilter) {
     // file.
     if input.size() is none { filter.count_wait(Clock.monotonic() - started) }
 
+    prove io.printed() == filter.output()
     match arrival {
       :chunk(chunk) => write(filter.feed(chunk))
       :timed_out(limit) => write(filter.time_out(limit))
       :ended | :stopped => break
     }
 
+    prove io.printed() == filter.output()
+    prove filter is not :plain(plain) or plain.waits.timeouts == timeouts()
     if Clock.monotonic() - caught_up >= catch_up_interval {
       write(filter.catch_up())
       caught_up = Clock.monotonic()
+      prove io.printed() == filter.output()
     }
   }
 

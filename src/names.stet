@@ -36,6 +36,10 @@ spec fn open_with_type(names: [Name], line: [u8]) -> Bool {
     and every name in names { name.start > 0 or name.text == word }
 }
 
+spec fn come_after_type(names: [Name], line: [u8]) -> Bool {
+  opening_type(line) is none or every name in names { name.start > 0 }
+}
+
 fn word_start(line: [u8], end: Int) -> Size {
   claim if 0 <= end <= line.size and is_word(line[..end]) { result == 0 }
   claim if 0 <= end <= line.size { result <= end and is_word(line[result..end]) }
@@ -114,8 +118,16 @@ fn thread_ends(line: [u8]) -> Set<Int> {
 
 // The names that come directly before this mark, where a space or the line's end follows it.
 inline fn names_before(mark: u8, line: [u8]) -> List<Name> {
+  claim if mark == ':' and line.has(':') { open_with_type(result, line) }
+  claim line.has(mark) or result.is_empty()
+  claim if mark == ';' { come_after_type(result, line) }
+
   var names = List<Name>(), at = 0
   while line[at..].find(mark) is some(offset) {
+    invariant if at == 0 { names.is_empty() } else { line.has(mark) }
+    invariant if mark == ':' and at > 0 { open_with_type(names, line) }
+    invariant if mark == ';' { come_after_type(names, line) }
+
     at += offset + 1
     if line.get(at) is none | some(' ') and name_ending_at(line, at - 1) is some(name) {
       names.push(name)
@@ -128,6 +140,11 @@ inline fn names_before(mark: u8, line: [u8]) -> List<Name> {
 // Following a thread's name makes a dotted name a sure type, so that's only looked for if one needs
 // it.
 inline fn note_threads(edit names: List<Name>, line: [u8]) {
+  claim names.size == old names.size
+  claim every at, name in names {
+    name.start == (old names)[at].start and name.text == (old names)[at].text
+  }
+
   if not names.any(name => not name.is_surely_type() and name.is_qualified()) { return }
 
   ends = thread_ends(line)
@@ -152,6 +169,8 @@ fn names_in(line: [u8]) -> List<Name> {
 // The dotted names that a semicolon ends, as in the JVM's `org.xml.sax.SAXParseException; line…`.
 // It leaves out those in another exception's message, and the line in brackets that JAXB's have.
 inline fn semicolon_names_in(line: [u8]) -> List<Name> {
+  claim come_after_type(result, line)
+
   var names = names_before(';', line)
   names.retain(
     name => name.is_qualified() and name.text == name.word and line[..name.start] != "[".bytes

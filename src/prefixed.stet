@@ -295,6 +295,10 @@ pub fn PrefixedFilter.feed(edit self, chunk: [u8]) -> List<u8> {
 }
 
 pub fn PrefixedFilter.catch_up(edit self) -> List<u8> {
+  claim @output() == (old self).output() + result and @has_settings_of(old self)
+  claim @log == old @log and @unfinished == old @unfinished
+  claim @backlog.is_ended == old @backlog.is_ended
+
   if @is_behind { @release() } else { [] }
 }
 
@@ -313,7 +317,13 @@ pub fn PrefixedFilter.wait_limit(self) -> Duration {
   if @is_behind { @backlog.patience.wait } else { forever }
 }
 
-pub fn PrefixedFilter.time_out(edit self) -> List<u8> { @release() }
+pub fn PrefixedFilter.time_out(edit self) -> List<u8> {
+  claim @output() == (old self).output() + result and @has_settings_of(old self)
+  claim @log == old @log and @unfinished == old @unfinished
+  claim @backlog.is_ended == old @backlog.is_ended
+
+  @release()
+}
 
 pub fn PrefixedFilter.finish(edit self) -> List<u8> {
   proved require @is_cut_into_lines()
