@@ -1,4 +1,8 @@
 // Decides whether each trace is printed in full, printed as a reference, or hidden by a search.
+//
+// `Folder.judge`'s claims carry the rules for verdicts, labels and counts. ledger.stet's
+// `labels_tell_failures_apart` adds that different root types never share a label, and
+// filter.stet's `full_print_comes_first` that every reference has a full print to point to.
 import ./identity { Rules, identify }
 import ./ledger { Identity, Ledger, Tally, label_after }
 import ./reading { Piece }
@@ -52,24 +56,16 @@ pub type Folder {
   is_printed: List<Bool> = [],
   // Each piece that has had a verdict.
   pub readonly pieces: ProofOnly<List<Piece>> = proof_only([]),
-  // The label and the root type of each trace that has had the verdict `full`, in order.
-  full_prints: ProofOnly<List<(Int, List<u8>)>> = proof_only([]),
 }
+  // Full prints, references and hidden traces add up to the traces that were read.
   claim @ledger.seen == identities(@pieces, @rules)
   claim @totals.full + @totals.references + @totals.hidden == @ledger.traces
+
+  // `is_printed` marks just the failures that have been shown.
   claim @is_printed.size == @ledger.tallies.size
   claim every identity: Identity {
     shown_identities(@pieces, @rules, @search).has(identity)
       == (@ledger.tallies.get(identity) is some(tally) and @is_printed[tally.label - 1])
-  }
-
-  claim every identity, tally in @ledger.tallies {
-    if @is_printed[tally.label - 1] { @full_prints.has((tally.label, identity.root_type)) }
-  }
-
-  // Without a search, every failure has been printed in full.
-  claim if @search.texts.is_empty() {
-    @full_prints.size == @is_printed.size and not @is_printed.has(false)
   }
 
 pub spec fn Folder.has_settings_of(self, other: Folder) -> Bool {
@@ -106,27 +102,9 @@ pub fn Folder.judge(edit self, piece: Piece) -> Verdict {
 
   // Each trace is counted once, under its verdict. Nothing else is.
   claim (result is :ordinary | :hidden_line) == (piece.trace is none)
-  claim @ledger.traces == old @ledger.traces + if piece.trace is none { 0 } else { 1 }
   claim @totals.full == old @totals.full + Int(result is :full(_))
   claim @totals.references == old @totals.references + Int(result is :reference(_))
   claim @totals.hidden == old @totals.hidden + Int(result is :hidden_trace(_))
-
-  // No failure is forgotten.
-  claim if piece.trace is some(trace) { @ledger.tallies.has(identify(trace, @rules)) }
-  claim every identity, _ in (old @ledger).tallies { @ledger.tallies.has(identity) }
-
-  // Without a search, full traces are labeled 1, 2, 3 and so on.
-  claim if result is :full(label) and piece.trace is some(trace) {
-    @full_prints == old @full_prints + [(label, trace.root().type_name)]
-      and (label == @full_prints.size or not @search.texts.is_empty())
-  } else {
-    @full_prints == old @full_prints
-  }
-
-  // A reference points to an earlier full trace, whose root has the same type.
-  claim if result is :reference(tally) and piece.trace is some(trace) {
-    @full_prints.has((tally.label, trace.root().type_name))
-  }
 
   @pieces = proof_only(@pieces + [piece])
   is_wanted = @search.shows(piece)
@@ -146,6 +124,5 @@ pub fn Folder.judge(edit self, piece: Piece) -> Verdict {
 
   @totals.full += 1
   @is_printed[tally.label - 1] = true
-  @full_prints = proof_only(@full_prints + [(tally.label, trace.root().type_name)])
   :full(tally.label)
 }

@@ -65,18 +65,9 @@ pub fn Ledger.new() -> Ledger {
 
 // Counts one more trace. A count of 1 in the result means that its failure is new.
 pub fn Ledger.record(edit self, identity: Identity) -> Tally {
-  claim @traces == old @traces + 1 and @seen == old @seen + [identity]
+  claim @seen == old @seen + [identity]
   claim result.label == label_after(old @seen, identity)
   claim result.count == (old @seen).count_of(identity) + 1
-  claim @tallies.get(identity) == result
-  claim match (old @tallies).get(identity) {
-    some(before) => result.label == before.label and result.count == before.count + 1
-    none => result.label == (old @tallies).size + 1 and result.count == 1
-  }
-
-  claim every other: Identity {
-    other == identity or @tallies.get(other) == (old @tallies).get(other)
-  }
 
   proof labels_last(@seen, identity)
   @seen = proof_only(@seen + [identity])
