@@ -1,15 +1,15 @@
 # tracefold
 
-Prints each distinct stack trace in a log once, and shrinks each repeat to one line with a label, a
-count and the current message. Every other line passes through. It reads the traces of the JVM,
-Python and Node.js, even mixed in one log.
+During an outage, one exception can bury a log under thousands of stack traces. tracefold is a
+command that makes such a log readable. It prints each distinct trace once, and shrinks each repeat
+to one line with a label, a count and the current message. Every other line passes through. It reads
+the traces of the JVM, Python and Node.js, even when they're mixed in one log.
+
+## Folding a log
+Build it in this folder, and give it a log:
 
     stet build -o tracefold
     ./tracefold examples/outage.log
-    tail -f examples/outage.log | ./tracefold
-
-The second trace in that log has another message, a proxy's frame and a wrapper, but it's the same
-failure. The third is new, and its recursion is folded.
 
 ```
 12:00:01 ERROR checkout failed
@@ -27,42 +27,43 @@ java.lang.StackOverflowError
 12:00:04 INFO recovered
 ```
 
-Two traces are the same failure if their root causes have the same type, and were reached through
-the same frames of the application's own. Frames of the runtime and of well-known libraries don't
-count. A Node error's `code` is part of its type if it's a string or a whole number, as in
-`Error [ENOENT]` or `Error [14]`, and `5` is the same code as `'5'`. NOTES.md has the details.
+That log has three traces. The first is printed in full under the label `#1`. The second has another
+message, a proxy's frame and a wrapper, but it's the same failure, so it becomes a one-line
+*reference*. The third is new, and its recursion is folded.
+
+With no file, it reads standard input, so it can follow a log that's still being written. Ctrl-C
+stops it.
+
+    tail -n +1 -f examples/outage.log | ./tracefold
 
 | Option | What it does |
 |-|-|
 | `--app TEXT` | Counts only frames whose function or file contains TEXT. It can be repeated. |
-| `--library TEXT` | Leaves out such frames, as for a library that it doesn't know. It can be repeated. |
+| `--library TEXT` | Doesn't count frames whose function or file contains TEXT, as for a library that it doesn't know. It can be repeated. |
 | `--ignore-lines` | Compares frames without line numbers, as for a log that spans a deploy. |
-| `--prefix PATTERN` | Reads a log with a prefix on every line, and each of its sources apart. See below. |
-| `--grep TEXT` | Shows only the ordinary lines and whole traces that contain TEXT. It can be repeated. See below. |
+| `--prefix PATTERN` | Reads a log with a prefix on every line, and each of its sources apart. |
+| `--grep TEXT` | Shows only the ordinary lines and whole traces that contain TEXT. It can be repeated. |
 | `--summary` | Ends with a count of each failure, on standard error. |
 | `--wait 5s` | How long a line waits for frames on a pipe, and how long a silence ends a trace. The default is 1s. |
 
 It exits with 2 for a wrong option or input that can't be read, and with 3 if output was lost.
 
-On a live log, a line that could be a heading but has no frames below it yet is held for about
-`--wait` at most, even while other lines keep coming, and then comes out as ordinary. Each line's
-wait starts when it comes. Only time spent waiting for a line to start counts, so a file, a slow
-reader or a half-written line uses none of it. Once a trace's frames have begun, it may take any
-time.
+## How far to trust it
+tracefold is written in Stet, whose compiler proves claims about the code for every input.
 
-At Ctrl-C (SIGINT) or SIGTERM it stops reading, and prints what it would have printed had the input
-ended there, with an unfinished last line and any `--summary`. Then it ends by that signal. A second
-Ctrl-C ends it at once. It gives up after about 5 seconds if nobody reads its standard output, but a
-summary waits for its reader.
+**It's proved** that each line goes into exactly one trace or is one ordinary line, and that ordinary
+lines come out unchanged and in order unless a search hides them. It's also proved that traces never
+share a label if different root types were read from them, that every reference points to a trace
+that was printed in full, and that the counts add up.
 
-UTF-8's byte-order mark is no part of a type. It stays in the output, at the start of its line, or
-after the count if that line is folded into a reference.
-
-Traces from other runtimes pass through unfolded, as do those in color or inside JSON, and those with
-a prefix on every line unless you give `--prefix`. A JVM's thread dump and the backtraces of Rust's
-errors and panics come out unchanged, and count as no trace.
+**It's only tested** that it takes the right lines for a trace, the right words for a type in most
+headings, and the right frames for a failure. So it can miss a trace, or fold two failures that you'd
+keep apart. [Limits](#limits) has the known cases, and the last two sections have the full lists of
+[what's proved](#whats-proved) and [what's only tested](#whats-only-tested).
 
 ## Searching a log
+`--grep` shows only the ordinary lines and the whole traces that contain some text.
+
     ./tracefold --grep 'order 18' --summary examples/outage.log
 
 ```
@@ -78,6 +79,11 @@ Caused by: java.sql.SQLException: timeout on order 18
        1  #2 java.lang.StackOverflowError
 ```
 
+**A logger's line and the trace below it are searched apart.** In that log, `--grep 'checkout failed'`
+shows `12:00:01 ERROR checkout failed` and hides the trace below it, which doesn't have those words.
+Likewise, a trace that matches is shown without the line above it. To see both, give a `--grep` for
+each.
+
 **TEXT** is plain text, and case matters. If there are several, any one is enough. It's looked for in
 each line as it came in, with any prefix, so `--grep web-2` works. What tracefold adds, such as
 `[trace #1]`, isn't searched. It exits with 2 if TEXT is empty or has a CR or LF, but with 0 if
@@ -92,6 +98,22 @@ reference's count includes the hidden traces before it. The summary's rows are t
 log. Its first line counts what was printed, and then the traces that were hidden, even if that's 0.
 
 ## Logs with a prefix on every line
+Docker, Kubernetes and journald put a prefix on every line, and mix the lines of several sources.
+Describe the prefix with `--prefix`, and each source's traces are found on their own. This log is
+like those of `docker compose logs -t`:
+
+    ./tracefold --prefix '{source} | {any} ' --summary examples/compose.log
+
+```
+web-1  | 12:00:01 [trace #1]
+web-1  | 12:00:01 java.io.IOException: disk 1
+web-1  | 12:00:02 	at com.acme.Store.save(Store.java:9)
+web-2  | 12:00:01 [trace #1, seen 2 times] java.io.IOException: disk 2
+db     | 12:00:02 checkpoint starting
+2 traces: 1 in full, 1 reference
+       2  #1 java.io.IOException from web-1 (1), web-2 (1)
+```
+
 | The log | The option |
 |-|-|
 | `docker logs -t`, `kubectl logs --timestamps` | `--prefix time`, which stands for `'{any} '` |
@@ -100,16 +122,6 @@ log. Its first line counts what was printed, and then the traces that were hidde
 | `kubectl logs --prefix` | `--prefix '[{source}] '` |
 | `kubectl logs --prefix --timestamps` | `--prefix '[{source}] {any} '` |
 | `journalctl` | `--prefix journal`, for `'{any} {any} {any} {source} {source}: '` |
-
-    docker compose logs -t | ./tracefold --prefix '{source} | {any} ' --summary
-
-```
-web-1  | 12:00:01 [trace #1]
-web-1  | 12:00:01 java.io.IOException: disk 1
-web-1  | 12:00:02 	at com.acme.Store.save(Store.java:9)
-web-2  | 12:00:01 [trace #1, seen 2 times] java.io.IOException: disk 2
-db     | 12:00:02 checkpoint starting
-```
 
 **The pattern** matches at a line's start, after any byte-order mark. `{source}` and `{any}` are
 fields. Each takes one or more characters, and stops at a space, a tab, the line's end or the
@@ -138,6 +150,34 @@ splits a trace. At Ctrl-C or SIGTERM, everything that's pending is printed.
 their counts, as in `#1 KeyError from web-2 (5), web-1 (2)`. The commonest comes first, and ties go to
 the one whose trace of that failure came out first. It shows three at most, and then, for instance,
 ` and 4 more`. The source of unmatched lines is shown as `-`.
+
+## Live logs and Ctrl-C
+On a live log, a line that could be a trace's heading but has no frames below it yet is held for
+about `--wait` at most, even while other lines keep coming, and then comes out as ordinary. Each
+line's wait starts when it comes. Only time spent waiting for a line to start counts, so a file, a
+slow reader or a half-written line uses none of it. Once a trace's frames have begun, it may take any
+time, but a silence of `--wait` after a whole line ends it.
+
+At Ctrl-C (SIGINT) or SIGTERM it stops reading, and prints what it would have printed had the input
+ended there, with an unfinished last line and any `--summary`. Then it ends by that signal. A second
+Ctrl-C ends it at once. It gives up after about 5 seconds if nobody reads its standard output, but a
+summary waits for its reader.
+
+## What counts as the same failure
+A trace's *heading* is the text above its frames, which gives an exception's type and message. Its
+*root* is the exception at the end of its chain of causes.
+
+Two traces are the same failure if their roots have the same type, and were reached through the same
+frames of the application's own, with the same line numbers. Frames of the runtime and of well-known
+libraries don't count. A Node error's `code` is part of its type if it's a string or a whole number,
+as in `Error [ENOENT]` or `Error [14]`, and `5` is the same code as `'5'`. NOTES.md has the details.
+
+UTF-8's byte-order mark is no part of a type. It stays in the output, at the start of its line, or
+after the count if that line is folded into a reference.
+
+Traces from other runtimes pass through unfolded, as do those in color or inside JSON, and those with
+a prefix on every line unless you give `--prefix`. A JVM's thread dump and the backtraces of Rust's
+errors and panics come out unchanged, and count as no trace.
 
 ## Type or message?
 Text can't always tell a logger's prefix from a message, so there's one rule. A word is a *sure
@@ -290,5 +330,7 @@ The tests use examples, models of generated logs, headings, searches and interle
 jumbled and damaged logs, live logs, the real output of Java, Python, Node and Rust, and logs of up
 to 143 MB. That a trace has at least one line is checked at run time.
 
-The claims are beside the code, and their lemmas are in src/proofs/. Before you change a loop that
-reads lines, see the top of src/proofs/lines.stet.
+`stet prove` checks the proofs, and `stet test --scripts` runs the tests. A module's tests are beside
+it. Those of the whole command are in src/command/, those of "Type or message?" are in src/types/, and
+the scripts in test/ run the built program. The claims are beside the code, and their lemmas are
+in src/proofs/. Before you change a loop that reads lines, see the top of src/proofs/lines.stet.
