@@ -46,7 +46,8 @@ stops it.
 | `--summary` | Ends with a count of each failure, on standard error. |
 | `--wait 5s` | How long a line waits for frames on a pipe, and how long a silence ends a trace. The default is 1s. |
 
-It exits with 2 for a wrong option or input that can't be read, and with 3 if output was lost.
+It exits with 2 for a wrong option or input that can't be read, and with 3 if output was lost. A
+summary that can't be written doesn't change the exit code.
 
 ## How far to trust it
 tracefold is written in Stet, whose compiler proves claims about the code for every input.
@@ -211,32 +212,75 @@ Below a line with a sure type, as far as its message reaches, a plain `Error`, `
 does start a heading, and so does `request failed Error` with no such line above it.
 
 ## Limits
-- **Some messages can still split one failure.** The two kinds of word above do, as in
-  `Error: Alice: declined` and `Error: Bob: declined`, and they set such an error apart from the same
-  one as a cause. So can a word that's spelled like a type before the sure type, on a line that has
-  none (`Declined: no card for Alice: skipped`), or on a message's later lines. And Node's
-  `RangeError: Maximum call stack size exceeded` is a stack overflow, unlike other RangeErrors.
-- **A type in mid-sentence after a logger's `Error:` is read as message,** unless it's a sure type
-  itself. So `Error: request failed NotFound: order 7` and
-  `Error: request failed Conflict: order 7` are folded together if their frames are the same. After
-  any other sure type, so are types that stand between colons. The reference still shows the line.
-- **A Node error's name of several words can't always be told from a logger's.** A logger's
-  capitalized word can split such a failure, as in `Warning Payment Required: x`. And the words before
-  a sure type don't count, so `Payment Error` can be folded with `Login Error`.
-- **A message's later line that names an exception,** such as `TimeoutError: a`, can be taken for the
+### Different failures can be folded
+A reference still shows its trace's messages, but not its frames.
+- A Python program that's installed by pip is taken for a library, so all of its errors of one type
+  get one label. Give its folder to `--app`, as in `--app site-packages/shop/`.
+- `--ignore-lines` makes all of a Node file's unnamed functions one, so leave it off for a file of
+  route handlers.
+- `--app` and `--library` don't see the class in a Node frame such as `Shop.load`. Give the file's
+  name or the method's.
+- Methods of one name in one Python or Node file can hide each other. So can Python's stack overflows
+  in different libraries, if a decorator's `wrapper` is on their stacks several times.
+- A type in mid-sentence after a logger's `Error:` is read as message, unless it's a sure type. So
+  `Error: request failed NotFound: x` is folded with `Error: request failed Conflict: x` if their
+  frames are the same. After any other sure type, so are types that stand between colons.
+- A message's later line that names an exception, such as `TimeoutError: a`, can be taken for the
   heading, so that different roots get one label.
-- **A trace directly below a JVM cause without frames** can be absorbed into it, as a never-raised
-  Python cause can into the traceback above.
-- **Another thread's bare word directly below Python's frames,** such as `done` or `done: 17`, can't
-  be told from their exception. Any line is taken for it whose text up to any colon is a name, made of
+- The words before a sure type don't count, so the Node errors `Payment Error` and `Login Error` can
+  be folded, as can `403: UnknownError` and `400: UnknownError`.
+- A Node `code` doesn't count if it has an apostrophe. A Node cause that starts with a capital is
+  taken for the root, even if it's another object, such as a `Response`.
+
+### One failure can be split
+- The two kinds of word that count in a message split it, as in `Error: Alice: declined` and
+  `Error: Bob: declined`, and they set such an error apart from the same one as a cause.
+- So can a word that's spelled like a type before the sure type, on a line that has none
+  (`Declined: no card for Alice: skipped`), on a message's later lines, or before a Node name of
+  several words (`Warning Payment Required: x`).
+- A JVM cause without a colon, such as `Declined(order=17)`, gets a new label for each message.
+- A wrapper splits a Python failure whose chain has "During handling", as a refused connection's does
+  in `requests` or `urllib`. Two decorators around a function that overflows its stack do too.
+- The line of a Python syntax error in the text that was parsed counts as a frame, unless you give
+  `--ignore-lines`.
+- Node prints only ten frames, so an extra wrapper can split a failure. And its
+  `RangeError: Maximum call stack size exceeded` is a stack overflow, unlike other RangeErrors.
+
+### A trace can be missed or cut
+A missed trace passes through as ordinary lines, so `--grep` shows only those that match. Each part
+of a cut trace is folded and searched on its own.
+- Node errors with names such as `NOT_FOUND`, `E404`, `notFound` or `Error [Validation Error]` are
+  missed. So are a heading with a line such as `1.5 !== 2`, which passes for a time, and a Python
+  traceback that quotes a blank source line.
+- A chain is cut at a message's later line that starts with a level, such as `FATAL:`, or that names
+  an exception, as a wrapped `SAXException`'s does. It's also cut at a Node cause that quotes its
+  source line, as one from `require` or `vm` does.
+- The later lines of a Python trace's last message, and text after Node's last frame, aren't part of
+  the trace. If only they match, `--grep` hides it.
+- In a log that was already folded, a recursion's note ends a trace, and the old labels look like new
+  ones. Search the original log.
+- With `--prefix`, time that tracefold spends paused counts as waiting, so that can cut a trace.
+
+### Ordinary lines can be taken into a trace
+They're then folded or hidden with it.
+- A line that names an exception, and those after it, can become the heading of a trace below them if
+  that's indented, as in Node's `console.log({id, err})`, or if its type isn't sure.
+- A trace directly below a JVM cause without frames can be absorbed into it, as a never-raised Python
+  cause can into the traceback above.
+- Another thread's bare word directly below Python's frames, such as `done` or `done: 17`, can't be
+  told from their exception. Any line is taken for it whose text up to any colon is a name, made of
   letters in any alphabet, digits and `_ . - < >`. After any other line, the frames are ordinary text.
-- **Node prints only ten frames,** so an extra wrapper can split a failure.
-- **Some headings aren't recognized,** such as one with the line `1.5 !== 2`.
-- **A live log can still be held up by a trace that ends in a message,** as Python's do, or a JVM
-  cause without frames. Only a silence, a line that starts a record or a trace, or 200 lines show
-  its end.
-- **With `--prefix`, all that comes after an unfinished trace waits in memory** until that trace ends
-  or its source goes quiet.
+- All that's in a Node error's braces is part of its trace, and a reference leaves it out. So a search
+  can show a reference that doesn't have the TEXT.
+
+### Some inputs are slow
+- An access log whose lines all end in `500 Internal Server Error` can take 40 to 70 times as long as
+  another, since each line may be a heading.
+- Each `--grep` adds to a search's time, so a thousand take about 30 times as long as one.
+- A live log can be held up by a trace that ends in a message, as Python's do, or by a JVM cause
+  without frames. Only a silence, a line that starts a record or a trace, or 200 lines show its end.
+- With `--prefix`, all that comes after an unfinished trace waits in memory until that trace ends or
+  its source goes quiet.
 
 ## What's proved
 These hold for every input, in a run that doesn't crash or lose its output.
@@ -244,7 +288,7 @@ These hold for every input, in a run that doesn't crash or lose its output.
 Below, a *trace* is whatever the program took for one, and every other line is *ordinary*. That it
 takes the right lines is only tested. So the proofs don't rule out a trace that's missed, one that's
 cut short before its real root, or an ordinary line that's taken into a trace, and then folded or
-hidden with it. REVIEWS.md has cases of each.
+hidden with it. "Limits" has cases of each.
 
 **From input to output, without `--prefix`** (src/main.stet, src/filter.stet)
 - Each line that's read goes into exactly one trace or is one ordinary line, once and in order. The
@@ -306,6 +350,7 @@ src/printing.stet)
   without a stack, whose heading is in brackets.
 
 ## What's only tested
+Tests check the following, and no proof covers them:
 - Where a trace and its first heading start and end, and which lines are frames, messages and
   Python's links. Also which text is a Python exception's name, and that thread dumps and Rust's
   backtraces are no traces.
