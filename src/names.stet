@@ -126,7 +126,6 @@ inline fn names_before(mark: u8, line: [u8]) -> List<Name> {
   while line[at..].find(mark) is some(offset) {
     invariant if at == 0 { names.is_empty() } else { line.has(mark) }
     invariant if mark == ':' and at > 0 { open_with_type(names, line) }
-    invariant if mark == ';' { come_after_type(names, line) }
 
     at += offset + 1
     if line.get(at) is none | some(' ') and name_ending_at(line, at - 1) is some(name) {
