@@ -50,7 +50,8 @@ It exits with 2 for a wrong option or input that can't be read, and with 3 if ou
 summary that can't be written doesn't change the exit code.
 
 ## How far to trust it
-tracefold is written in Stet, whose compiler proves claims about the code for every input.
+tracefold is written in Stet, whose compiler proves claims about the code. They hold for every input,
+in a run that doesn't crash or lose its output.
 
 **It's proved** that each line goes into exactly one trace or is one ordinary line, and that ordinary
 lines come out unchanged and in order unless a search hides them. It's also proved that traces never
